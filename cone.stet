@@ -1,0 +1,141 @@
+// The double description method.
+//
+// A region in n dimensions is kept as a cone in n + 1, so that corners and endless directions need
+// no separate cases. The last entry of a vector is its weight. A vector with a positive weight
+// stands for the point that dividing by the weight gives, and one with no weight is a direction.
+//
+// The cone is described twice. Its walls say what's in it: each vector whose dot product with
+// every wall, called its slack, is at least 0. Its rays and lines say how to make those vectors:
+// add up any positive multiples of the rays, and any multiples of the lines.
+
+import big { Integer }
+import bitset { BitSet }
+import ./vector { Vector }
+
+pub data Ray {
+  vector: Vector,
+  // The positions of the walls at which the ray has no slack.
+  touches: BitSet,
+}
+
+pub fn Ray.is_point(self) -> Bool { @vector[@vector.size - 1].sign() > 0 }
+
+// No ray or line is ever spare. The lines are in reduced row echelon form, every ray is 0 wherever
+// a line has its leading entry, and all are in lowest terms. So a cone has only one set of each,
+// whatever order its walls came in.
+pub type Cone {
+  pub readonly space: Size,
+  // The first wall keeps weights from being negative, and each cut adds another.
+  pub readonly walls: List<Vector>,
+  pub readonly rays: List<Ray>,
+  pub readonly lines: List<Vector>,
+}
+
+// Returns the cone for the whole of a space with this many dimensions.
+pub fn Cone.new(space: Size) -> Cone {
+  origin = vector.unit(space + 1, space)
+  Cone {
+    space,
+    walls: [origin],
+    rays: [Ray { vector: origin, touches: BitSet.new() }],
+    lines: List.filled_by(space, axis => vector.unit(space + 1, axis)),
+  }
+}
+
+// Returns true if the region has no points. Its cone may still have directions.
+pub fn Cone.is_empty(self) -> Bool { not @rays.any(ray => ray.is_point()) }
+
+// Keeps only the part of the cone whose slack at `wall` is at least 0.
+pub fn Cone.cut(edit self, take wall: Vector) {
+  require wall.size == @space + 1
+
+  // Taking the last line that crosses the wall leaves the others in echelon form.
+  if @lines.find_last_where(line => not vector.dot(wall, line).is_zero()) is some(at) {
+    @halve_line(at, wall)
+  } else {
+    @cut_rays(wall)
+  }
+}
+
+// Cuts by a wall that a line crosses. Everything else slides along that line to the wall, and the
+// half of the line that's inside becomes a ray.
+fn Cone.halve_line(edit self, at: Size, take wall: Vector) {
+  line = @lines.remove(at)
+  inward = if vector.dot(wall, line).sign() > 0 { line } else { vector.negated(line) }
+  for edit other in @lines { other = slide_to_wall(other, inward, wall) }
+  for edit ray in @rays {
+    ray.vector = slide_to_wall(ray.vector, inward, wall)
+    ray.touches.add(@walls.size)
+  }
+
+  var touches = BitSet.new()
+  _ = touches.add_range(0, @walls.size)
+  @rays.push(Ray { vector: inward, touches })
+  @walls.push(wall)
+}
+
+// Cuts by a wall that every line lies in. The rays outside are dropped, and each edge from one of
+// them to a ray inside leaves a new ray where it crosses the wall.
+fn Cone.cut_rays(edit self, take wall: Vector) {
+  sides = @rays.map(ray => vector.dot(wall, ray.vector).sign())
+  var crossings = List<Ray>()
+  for at, outside in @rays {
+    if sides[at] >= 0 { continue }
+    for neighbor in @neighbors(at) {
+      if sides[neighbor] > 0 {
+        crossings.push(crossing(outside, @rays[neighbor], wall, @walls.size))
+      }
+    }
+  }
+
+  var kept = List<Ray>()
+  for at, ray in take replace(edit @rays, []) {
+    if sides[at] < 0 { continue }
+    kept.push(ray)
+    if sides[at] == 0 { kept[kept.size - 1].touches.add(@walls.size) }
+  }
+
+  kept.append(crossings)
+  @rays = kept
+  @walls.push(wall)
+}
+
+// Returns the positions of the rays that share an edge with the one at `at`, in ascending order.
+// Two rays do if no third one touches all the walls that they both touch.
+pub fn Cone.neighbors(self, at: Size) -> List<Size> {
+  require at < @rays.size
+
+  // It takes this many walls to leave only an edge, which rules out most pairs quickly. A third
+  // ray that touches all of a pair's walls has as many, so it's a candidate too.
+  needed = @space - 1 - @lines.size
+  touches = @rays[at].touches
+  var candidates = List<(Size, BitSet)>()
+  for other, ray in @rays {
+    if other != at and touches.count_shared(ray.touches) >= needed {
+      candidates.push((other, shared(touches, ray.touches)))
+    }
+  }
+
+  candidates.filter_map(((other, walls)) => {
+    is_blocked = candidates.any(((third, its_walls)) => third != other and its_walls.has_all(walls))
+    if is_blocked { none } else { other }
+  })
+}
+
+// Returns the ray where the edge between two rays crosses a wall, which is to go at `position`.
+fn crossing(outside: Ray, inside: Ray, wall: Vector, position: Size) -> Ray {
+  var touches = shared(outside.touches, inside.touches)
+  touches.add(position)
+  Ray { vector: slide_to_wall(outside.vector, inside.vector, wall), touches }
+}
+
+// Adds to `start` the multiple of `inward` that leaves it with no slack at the wall.
+fn slide_to_wall(start: [Integer], inward: [Integer], wall: [Integer]) -> Vector {
+  vector.combine(vector.dot(wall, inward), start, vector.dot(wall, start).neg(), inward)
+}
+
+fn shared(a: BitSet, b: BitSet) -> BitSet {
+  var both = copy a
+  both.retain_all(b)
+  both
+}
