@@ -18,7 +18,25 @@ pub data Ray {
   touches: BitSet,
 }
 
-pub fn Ray.is_point(self) -> Bool { @vector[@vector.size - 1].sign() > 0 }
+fn Ray.weight(self) -> read Integer { @vector[@vector.size - 1] }
+
+pub fn Ray.is_point(self) -> Bool { @weight().sign() > 0 }
+
+// Points come before directions, and each are in order of their coordinates.
+fn Ray.comes_before(self, other: Ray) -> Bool {
+  if @is_point() != other.is_point() { return @is_point() }
+  for axis, entry in @vector {
+    order = if @is_point() {
+      entry.mul(other.weight()).compare(other.vector[axis].mul(@weight()))
+    } else {
+      entry.compare(other.vector[axis])
+    }
+
+    if order != 0 { return order < 0 }
+  }
+
+  false
+}
 
 // No ray or line is ever spare. The lines are in reduced row echelon form, every ray is 0 wherever
 // a line has its leading entry, and all are in lowest terms. So a cone has only one set of each,
@@ -44,6 +62,9 @@ pub fn Cone.new(space: Size) -> Cone {
 
 // Returns true if the region has no points. Its cone may still have directions.
 pub fn Cone.is_empty(self) -> Bool { not @rays.any(ray => ray.is_point()) }
+
+// Puts the rays in an order that doesn't depend on the order of the cuts.
+pub fn Cone.sort_rays(edit self) { @rays.sort_with((a, b) => a.comes_before(b)) }
 
 // Keeps only the part of the cone whose slack at `wall` is at least 0.
 pub fn Cone.cut(edit self, take wall: Vector) {

@@ -1,0 +1,23 @@
+import halfspaces { Limit, Point, Region, Shape, at_least, at_most }
+
+pub fn region_of(axes: Size, limits: [Limit]) -> Region {
+  var region = Region.new(axes)
+  for limit in limits { region.add(limit) }
+  region
+}
+
+pub fn shape_of(axes: Size, limits: [Limit]) -> Shape { region_of(axes, limits).shape() }
+
+pub fn texts(points: [Point]) -> Text { points.map(point => "{point}").join(" ") }
+
+// The limits that keep each coordinate from 0 to `side`, labeled "low 0", "high 0" and so on.
+pub fn cube(axes: Size, side: Int) -> List<Limit> {
+  var limits = List<Limit>()
+  for axis in 0..axes {
+    coefficients = List.filled_by(axes, at => Int(at == axis))
+    limits.push(at_least("low {axis}", coefficients, 0))
+    limits.push(at_most("high {axis}", coefficients, side))
+  }
+
+  limits
+}
