@@ -64,6 +64,15 @@ pub type Direction = List<Int>
 
 pub type Extent = empty | bounded | unbounded
 
+// An edge names its parts by their positions in the Shape's lists.
+pub type Edge =
+  // Joins two vertices, the earlier one first.
+  | segment(from: Size, to: Size)
+  // Leaves a vertex along a ray, and never ends.
+  | half_line(vertex: Size, ray: Size)
+  // Runs both ways through an anchor, in a region that has exactly one line.
+  | whole_line(anchor: Size)
+
 // A region's points are those that can be reached by starting at a weighted average of its vertices
 // (or its anchors), and going any distance forward along its rays and either way along its lines.
 // An empty region has none of these.
@@ -78,6 +87,7 @@ pub data Shape {
   rays: List<Direction>,
   // Independent directions in which it's endless both ways.
   lines: List<Direction>,
+  edges: List<Edge>,
 }
 
 pub type LimitError = wrong_size(expected: Size, given: Size) | label_in_use(Text)
@@ -131,7 +141,7 @@ pub fn Region.is_empty(self) -> Bool { @cone.is_empty() }
 // the corner that was too large.
 pub fn Region.shape(self) -> Shape fails Overflow {
   if @is_empty() {
-    return Shape { extent: :empty, vertices: [], anchors: [], rays: [], lines: [] }
+    return Shape { extent: :empty, vertices: [], anchors: [], rays: [], lines: [], edges: [] }
   }
 
   var cone = copy @cone
@@ -148,7 +158,32 @@ pub fn Region.shape(self) -> Shape fails Overflow {
     anchors: if lines.is_empty() { [] } else { points },
     rays,
     lines,
+    edges: edges_of(cone, points.size),
   }
+}
+
+// The cone has to be sorted, so that its first `point_count` rays are its points.
+fn edges_of(cone: Cone, point_count: Size) -> List<Edge> {
+  // Each line gives every face another dimension, so one makes edges of the points, and two leave
+  // no edges at all.
+  if cone.lines.size == 1 {
+    return List.filled_by(point_count, anchor => Edge.whole_line(anchor))
+  }
+
+  if cone.lines.size > 1 { return [] }
+
+  var edges = List<Edge>()
+  for from in 0..point_count {
+    for to in cone.neighbors(from) {
+      if to >= point_count {
+        edges.push(:half_line(from, to - point_count))
+      } else if to > from {
+        edges.push(:segment(from, to))
+      }
+    }
+  }
+
+  edges
 }
 
 fn point_of(entries: Vector) -> Point {

@@ -1,4 +1,4 @@
-import halfspaces { Shape }
+import halfspaces { Edge, Limit, Point, Shape }
 import random
 import ./helpers { shape_of }
 import ./model { Model }
@@ -22,10 +22,43 @@ fn expect_points_and_directions(given: Sample, shape: Shape, expected: Model) {
   expect (shape.extent == :unbounded) == is_endless
 }
 
+fn is_on(limit: Limit, point: Point) -> Bool {
+  model.room(limit, point.numerators, point.denominator) == 0
+}
+
+// Something is an edge if the limits that it lies on leave it just one way to move.
+fn is_edge(given: Sample, lies_on: fn(Limit) -> Bool) -> Bool {
+  model.rank(given.limits.filter(lies_on).map(limit => limit.coefficients)) == given.axes - 1
+}
+
+fn expect_edges(given: Sample, shape: Shape) {
+  var edges = List<Edge>()
+  for from, vertex in shape.vertices {
+    for to in from + 1..shape.vertices.size {
+      if is_edge(given, limit => is_on(limit, vertex) and is_on(limit, shape.vertices[to])) {
+        edges.push(:segment(from, to))
+      }
+    }
+
+    for at, ray in shape.rays {
+      if is_edge(given, limit => is_on(limit, vertex) and model.room(limit, ray, 0) == 0) {
+        edges.push(:half_line(from, at))
+      }
+    }
+  }
+
+  for at, anchor in shape.anchors {
+    if is_edge(given, limit => is_on(limit, anchor)) { edges.push(:whole_line(at)) }
+  }
+
+  expect shape.edges == edges
+}
+
 fn checked_shape(given: Sample) -> Shape {
   shape = shape_of(given.axes, given.limits)
   expected = model.solve(given.axes, given.limits)
   expect_points_and_directions(given, shape, expected)
+  expect_edges(given, shape)
   shape
 }
 
