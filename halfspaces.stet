@@ -10,6 +10,7 @@ pub module
 
 import big { Integer }
 import ./cone { Cone }
+import ./roles { Facet }
 import ./vector { Vector }
 
 pub type Relation = at_most | at_least
@@ -73,11 +74,20 @@ pub type Edge =
   // Runs both ways through an anchor, in a region that has exactly one line.
   | whole_line(anchor: Size)
 
+// A part of the region's boundary that has one dimension fewer than the region, such as a side of a
+// polygon. It has the label of the limit that forms it, and the positions in the Shape's lists of
+// what lies on it, in ascending order. It also contains all of the region's lines.
+pub data Face { label: Text, vertices: List<Size>, anchors: List<Size>, rays: List<Size> }
+
 // A region's points are those that can be reached by starting at a weighted average of its vertices
 // (or its anchors), and going any distance forward along its rays and either way along its lines.
 // An empty region has none of these.
 pub data Shape {
   extent: Extent,
+  // This is 0 for a point, 1 for a segment, 2 for a polygon and so on, or none if it's empty.
+  dimension: Size?,
+  // A flat region has some points, but fewer dimensions than its space. It may also be unbounded.
+  is_flat: Bool,
   // The corners, in order of their coordinates.
   vertices: List<Point>,
   // A region that has lines has no corners, and has these instead. There's one on each of its
@@ -88,6 +98,8 @@ pub data Shape {
   // Independent directions in which it's endless both ways.
   lines: List<Direction>,
   edges: List<Edge>,
+  // In order of their labels.
+  faces: List<Face>,
 }
 
 pub type LimitError = wrong_size(expected: Size, given: Size) | label_in_use(Text)
@@ -140,10 +152,24 @@ pub fn Region.is_empty(self) -> Bool { @cone.is_empty() }
 // does an overflow. After an overflow the region can still be used, and more limits may cut away
 // the corner that was too large.
 pub fn Region.shape(self) -> Shape fails Overflow {
-  if @is_empty() {
-    return Shape { extent: :empty, vertices: [], anchors: [], rays: [], lines: [], edges: [] }
-  }
+  if @is_empty() { @empty_shape() } else { @occupied_shape() }
+}
 
+fn Region.empty_shape(self) -> Shape {
+  Shape {
+    extent: :empty,
+    dimension: none,
+    is_flat: false,
+    vertices: [],
+    anchors: [],
+    rays: [],
+    lines: [],
+    edges: [],
+    faces: [],
+  }
+}
+
+fn Region.occupied_shape(self) -> Shape {
   var cone = copy @cone
   cone.sort_rays()
   var points = List<Point>(), rays = List<Direction>()
@@ -152,13 +178,37 @@ pub fn Region.shape(self) -> Shape fails Overflow {
   }
 
   lines = cone.lines.map(line => steps_of(line))
+  order = @walls_by_label()
+  dimension = roles.dimension(cone, roles.level_walls(cone, order))
+  facets = roles.facets(cone, order)
   Shape {
     extent: if rays.is_empty() and lines.is_empty() { :bounded } else { :unbounded },
+    dimension,
+    is_flat: dimension < cone.space,
     vertices: if lines.is_empty() { points } else { [] },
     anchors: if lines.is_empty() { [] } else { points },
     rays,
     lines,
     edges: edges_of(cone, points.size),
+    faces: facets.map(facet => @face_of(facet, points.size)),
+  }
+}
+
+// The cone's first wall isn't a limit, so each limit's wall is one place later.
+fn Region.label_of(self, wall: Size) -> Str { @limits[wall - 1].label }
+
+fn Region.walls_by_label(self) -> List<Size> {
+  List.filled_by(@limits.size, at => Size(at + 1)).sorted_by(wall => @label_of(wall))
+}
+
+// The facet has to be of the sorted cone, whose first `point_count` rays are its points.
+fn Region.face_of(self, facet: Facet, point_count: Size) -> Face {
+  points = facet.rays.filter(at => at < point_count)
+  Face {
+    label: @label_of(facet.wall),
+    vertices: if @cone.lines.is_empty() { points } else { [] },
+    anchors: if @cone.lines.is_empty() { [] } else { points },
+    rays: facet.rays[points.size..].map(at => Size(at - point_count)),
   }
 }
 

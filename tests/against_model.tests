@@ -1,4 +1,4 @@
-import halfspaces { Edge, Limit, Point, Shape }
+import halfspaces { Edge, Face, Limit, Point, Shape }
 import random
 import ./helpers { shape_of }
 import ./model { Model }
@@ -54,11 +54,40 @@ fn expect_edges(given: Sample, shape: Shape) {
   expect shape.edges == edges
 }
 
+fn positions<T>(items: [T], matches: fn(T) -> Bool) -> List<Size> {
+  List.filled_by(items.size, at => Size(at)).filter(at => matches(items[at]))
+}
+
+fn expect_dimension_and_faces(given: Sample, shape: Shape, expected: Model) {
+  dimension = expected.dimension_of(expected.points, expected.rays)
+  expect shape.dimension == dimension
+  expect shape.is_flat == (dimension is some(n) and n < given.axes)
+
+  var faces = List<Face>()
+  for limit in given.limits.sorted_by(limit => limit.label) {
+    points = expected.points.filter(point => is_on(limit, point))
+    rays = expected.rays.filter(ray => model.room(limit, ray, 0) == 0)
+    face_dimension = expected.dimension_of(points, rays) else continue
+    face = Face {
+      label: limit.label,
+      vertices: positions(shape.vertices, vertex => points.has(vertex)),
+      anchors: positions(shape.anchors, anchor => points.has(anchor)),
+      rays: positions(shape.rays, ray => rays.has(ray)),
+    }
+
+    is_repeat = faces.any(other => Face { ..other, label: limit.label } == face)
+    if dimension == face_dimension + 1 and not is_repeat { faces.push(face) }
+  }
+
+  expect shape.faces == faces
+}
+
 fn checked_shape(given: Sample) -> Shape {
   shape = shape_of(given.axes, given.limits)
   expected = model.solve(given.axes, given.limits)
   expect_points_and_directions(given, shape, expected)
   expect_edges(given, shape)
+  expect_dimension_and_faces(given, shape, expected)
   shape
 }
 
@@ -69,6 +98,8 @@ test "the model agrees on many regions of every kind" {
   shapes = List.filled_by(3000, seed => checked_shape(sample(u64(seed), 4)))
   expect shapes.count(shape => shape.extent == :empty) >= 50
   expect shapes.count(shape => shape.extent == :bounded and shape.vertices.size > 4) >= 20
+  expect shapes.count(shape => shape.is_flat and shape.extent == :bounded) >= 20
+  expect shapes.count(shape => shape.is_flat and shape.extent == :unbounded) >= 20
   expect shapes.count(shape => shape.rays.size > 4) >= 50
   expect shapes.count(shape => shape.anchors.size > 1) >= 20
 }

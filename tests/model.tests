@@ -91,3 +91,11 @@ pub fn solve(axes: Size, limits: [Limit]) -> Model {
 
   Model { free_axes, points, rays }
 }
+
+// Returns the dimension of the part of the region that's spanned by these points and rays, and all
+// of its lines, or none if there are no points.
+pub fn Model.dimension_of(self, points: [Point], rays: [Row]) -> Int? {
+  if points.is_empty() { return none }
+  rows = points.map(point => point.numerators + [point.denominator]) + rays.map(ray => ray + [0])
+  rank(rows) - 1 + @free_axes.size
+}
