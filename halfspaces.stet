@@ -98,8 +98,14 @@ pub data Shape {
   // Independent directions in which it's endless both ways.
   lines: List<Direction>,
   edges: List<Edge>,
-  // In order of their labels.
+  // Every limit is in exactly one of the remaining lists, and each is in order of its labels.
   faces: List<Face>,
+  // Limits that together keep a flat region flat.
+  flattening: List<Text>,
+  // Limits that together keep an empty region empty. Without any one, the others could be met.
+  conflict: List<Text>,
+  // Limits that can all be removed at once without changing the region. After that, no other can.
+  redundant: List<Text>,
 }
 
 pub type LimitError = wrong_size(expected: Size, given: Size) | label_in_use(Text)
@@ -156,6 +162,8 @@ pub fn Region.shape(self) -> Shape fails Overflow {
 }
 
 fn Region.empty_shape(self) -> Shape {
+  order = @walls_by_label()
+  conflict = roles.conflicting_walls(@cone, order)
   Shape {
     extent: :empty,
     dimension: none,
@@ -166,6 +174,9 @@ fn Region.empty_shape(self) -> Shape {
     lines: [],
     edges: [],
     faces: [],
+    flattening: [],
+    conflict: @labels_of(conflict),
+    redundant: @labels_of(without(order, conflict)),
   }
 }
 
@@ -179,7 +190,9 @@ fn Region.occupied_shape(self) -> Shape {
 
   lines = cone.lines.map(line => steps_of(line))
   order = @walls_by_label()
-  dimension = roles.dimension(cone, roles.level_walls(cone, order))
+  level = roles.level_walls(cone, order)
+  dimension = roles.dimension(cone, level)
+  flattening = roles.flattening_walls(cone, level, dimension)
   facets = roles.facets(cone, order)
   Shape {
     extent: if rays.is_empty() and lines.is_empty() { :bounded } else { :unbounded },
@@ -191,11 +204,21 @@ fn Region.occupied_shape(self) -> Shape {
     lines,
     edges: edges_of(cone, points.size),
     faces: facets.map(facet => @face_of(facet, points.size)),
+    flattening: @labels_of(flattening),
+    conflict: [],
+    redundant: @labels_of(without(order, flattening + facets.map(facet => facet.wall))),
   }
 }
 
 // The cone's first wall isn't a limit, so each limit's wall is one place later.
 fn Region.label_of(self, wall: Size) -> Str { @limits[wall - 1].label }
+
+fn Region.labels_of(self, walls: [Size]) -> List<Text> { walls.map(wall => copy @label_of(wall)) }
+
+fn without(walls: [Size], unwanted: [Size]) -> List<Size> {
+  unwanted_set = Set.of(unwanted)
+  walls.filter(wall => not unwanted_set.has(wall))
+}
 
 fn Region.walls_by_label(self) -> List<Size> {
   List.filled_by(@limits.size, at => Size(at + 1)).sorted_by(wall => @label_of(wall))

@@ -48,6 +48,41 @@ pub fn facets(cone: Cone, order: [Size]) -> List<Facet> {
   found
 }
 
+// Returns some of the level walls that keep the region as flat as they all do, with none to spare.
+pub fn flattening_walls(cone: Cone, level: [Size], dimension: Size) -> List<Size> {
+  // With a second ray or another line, there would be a way out of the space that the region spans.
+  just_enough(cone, level, partial => partial.rays.size == 1 and partial.lines.size == dimension)
+}
+
+// Returns some walls that no point is inside, with none to spare. The region has to be empty.
+pub fn conflicting_walls(cone: Cone, order: [Size]) -> List<Size> {
+  just_enough(cone, order, partial => partial.is_empty())
+}
+
+// Returns some of `walls`, in order, whose cone passes a test that it would fail without any one of
+// them. The test has to pass for all of them together, and another cut mustn't make it fail.
+//
+// Each round starts from the walls that are known to be needed, and cuts by the others in order
+// until the test passes. The last of those is needed too, and the ones after it aren't. So there
+// are as many rounds as walls in the answer, however many there were to choose from.
+fn just_enough(cone: Cone, walls: [Size], is_enough: fn(Cone) -> Bool) -> List<Size> {
+  var needed = List<Size>(), undecided = walls.size
+  loop {
+    decreases undecided
+
+    var partial = cut_by_only(cone, needed), used = 0
+    while not is_enough(partial) {
+      if used >= undecided { panic("all of the walls together are enough") }
+      partial.cut(cone.walls[walls[used]])
+      used += 1
+    }
+
+    if used == 0 { return needed }
+    undecided = used - 1
+    needed.insert(0, walls[undecided])
+  }
+}
+
 // Returns the cone that some of a cone's walls would make without the others.
 fn cut_by_only(cone: Cone, walls: [Size]) -> Cone {
   var partial = Cone.new(cone.space)

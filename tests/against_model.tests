@@ -82,12 +82,29 @@ fn expect_dimension_and_faces(given: Sample, shape: Shape, expected: Model) {
   expect shape.faces == faces
 }
 
+fn expect_redundant_limits(given: Sample, shape: Shape) {
+  lists = [shape.faces.map(face => face.label), shape.flattening, shape.conflict, shape.redundant]
+  expect lists.all(labels => labels.is_sorted())
+  expect lists.flat_map(labels => labels).sorted()
+    == given.limits.map(limit => limit.label).sorted()
+  expect shape.flattening.is_empty() == not shape.is_flat
+  expect shape.conflict.is_empty() == (shape.extent != :empty)
+
+  kept = given.limits.filter(limit => not shape.redundant.has(limit.label))
+  expect model.implies(given.axes, kept, given.limits)
+  expect shape_of(given.axes, kept) == Shape { ..shape, redundant: [] }
+  for at in 0..kept.size {
+    expect not model.implies(given.axes, kept[..at] + kept[at + 1..], kept)
+  }
+}
+
 fn checked_shape(given: Sample) -> Shape {
   shape = shape_of(given.axes, given.limits)
   expected = model.solve(given.axes, given.limits)
   expect_points_and_directions(given, shape, expected)
   expect_edges(given, shape)
   expect_dimension_and_faces(given, shape, expected)
+  expect_redundant_limits(given, shape)
   shape
 }
 
@@ -100,6 +117,8 @@ test "the model agrees on many regions of every kind" {
   expect shapes.count(shape => shape.extent == :bounded and shape.vertices.size > 4) >= 20
   expect shapes.count(shape => shape.is_flat and shape.extent == :bounded) >= 20
   expect shapes.count(shape => shape.is_flat and shape.extent == :unbounded) >= 20
+  expect shapes.count(shape => shape.flattening.size > 2) >= 20
+  expect shapes.count(shape => shape.conflict.size > 3) >= 20
   expect shapes.count(shape => shape.rays.size > 4) >= 50
   expect shapes.count(shape => shape.anchors.size > 1) >= 20
 }

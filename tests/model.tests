@@ -99,3 +99,15 @@ pub fn Model.dimension_of(self, points: [Point], rays: [Row]) -> Int? {
   rows = points.map(point => point.numerators + [point.denominator]) + rays.map(ray => ray + [0])
   rank(rows) - 1 + @free_axes.size
 }
+
+// Returns true if every point that satisfies the `kept` limits also satisfies the `others`.
+pub fn implies(axes: Size, kept: [Limit], others: [Limit]) -> Bool {
+  region = solve(axes, kept)
+  if region.points.is_empty() { return true }
+  keeps_lines =
+    rank((kept + others).map(limit => limit.coefficients)) == axes - region.free_axes.size
+  keeps_lines and others.all(limit => {
+    region.points.all(point => room(limit, point.numerators, point.denominator) >= 0)
+      and region.rays.all(ray => room(limit, ray, 0) >= 0)
+  })
+}
