@@ -10,7 +10,7 @@
 
 import big { Integer }
 import bitset { BitSet }
-import ./vector { Vector }
+import ./vector { Vector, exact_dot }
 
 pub data Ray {
   vector: Vector,
@@ -48,10 +48,32 @@ pub type Cone {
   pub readonly rays: List<Ray>,
   pub readonly lines: List<Vector>,
 }
+  claim @walls.size > 0, every wall in @walls { wall.size == @space + 1 }
+  claim every axis in 0..@space + 1 { @walls[0][axis].value() == Int(axis == @space) }
+  claim every ray in @rays {
+    ray.vector.size == @space + 1 and is_inside(ray.vector, @walls)
+  }
+  claim every line in @lines { line.size == @space + 1 and is_along(line, @walls) }
+
+pub spec fn is_inside(entries: [Integer], walls: [Vector]) -> Bool {
+  every wall in walls { exact_dot(wall, entries) >= 0 }
+}
+
+pub spec fn is_along(entries: [Integer], walls: [Vector]) -> Bool {
+  every wall in walls { exact_dot(wall, entries) == 0 }
+}
 
 // Returns the cone for the whole of a space with this many dimensions.
 pub fn Cone.new(space: Size) -> Cone {
+  claim result.space == space and result.walls.size == 1
+
   origin = vector.unit(space + 1, space)
+  prove every entries: Vector {
+    if entries.size == space + 1 { exact_dot(origin, entries) == entries[space].value() }
+  } by {
+    vector.unit_picks_entry(origin, space, entries, space + 1)
+  }
+
   Cone {
     space,
     walls: [origin],
@@ -64,11 +86,16 @@ pub fn Cone.new(space: Size) -> Cone {
 pub fn Cone.is_empty(self) -> Bool { not @rays.any(ray => ray.is_point()) }
 
 // Puts the rays in an order that doesn't depend on the order of the cuts.
-pub fn Cone.sort_rays(edit self) { @rays.sort_with((a, b) => a.comes_before(b)) }
+pub fn Cone.sort_rays(edit self) {
+  claim @space == old @space and @walls == old @walls and @is_empty() == (old self).is_empty()
+
+  @rays.sort_with((a, b) => a.comes_before(b))
+}
 
 // Keeps only the part of the cone whose slack at `wall` is at least 0.
 pub fn Cone.cut(edit self, take wall: Vector) {
   require wall.size == @space + 1
+  claim @space == old @space and @walls == old @walls + [old wall]
 
   // Taking the last line that crosses the wall leaves the others in echelon form.
   if @lines.find_last_where(line => not vector.dot(wall, line).is_zero()) is some(at) {
@@ -81,13 +108,19 @@ pub fn Cone.cut(edit self, take wall: Vector) {
 // Cuts by a wall that a line crosses. Everything else slides along that line to the wall, and the
 // half of the line that's inside becomes a ray.
 fn Cone.halve_line(edit self, at: Size, take wall: Vector) {
+  proved require wall.size == @space + 1, at < @lines.size, exact_dot(wall, @lines[at]) != 0
+  claim @space == old @space and @walls == old @walls + [old wall]
+
   line = @lines.remove(at)
   inward = if vector.dot(wall, line).sign() > 0 { line } else { vector.negated(line) }
-  for edit other in @lines { other = slide_to_wall(other, inward, wall) }
-  for edit ray in @rays {
-    ray.vector = slide_to_wall(ray.vector, inward, wall)
-    ray.touches.add(@walls.size)
-  }
+  prove is_along(inward, @walls) and exact_dot(wall, inward) > 0
+  @lines = @lines.map(other => slide_to_wall(other, inward, wall))
+  @rays = @rays.map(ray => {
+    Ray {
+      vector: slide_to_wall(ray.vector, inward, wall),
+      touches: including(ray.touches, @walls.size),
+    }
+  })
 
   var touches = BitSet.new()
   _ = touches.add_range(0, @walls.size)
@@ -98,11 +131,22 @@ fn Cone.halve_line(edit self, at: Size, take wall: Vector) {
 // Cuts by a wall that every line lies in. The rays outside are dropped, and each edge from one of
 // them to a ray inside leaves a new ray where it crosses the wall.
 fn Cone.cut_rays(edit self, take wall: Vector) {
+  proved require wall.size == @space + 1, every line in @lines { exact_dot(wall, line) == 0 }
+  claim @space == old @space and @walls == old @walls + [old wall]
+
   sides = @rays.map(ray => vector.dot(wall, ray.vector).sign())
   var crossings = List<Ray>()
   for at, outside in @rays {
+    invariant every ray in crossings {
+      ray.vector.size == @space + 1 and is_inside(ray.vector, @walls + [wall])
+    }
+
     if sides[at] >= 0 { continue }
     for neighbor in @neighbors(at) {
+      invariant every ray in crossings {
+        ray.vector.size == @space + 1 and is_inside(ray.vector, @walls + [wall])
+      }
+
       if sides[neighbor] > 0 {
         crossings.push(crossing(outside, @rays[neighbor], wall, @walls.size))
       }
@@ -111,6 +155,10 @@ fn Cone.cut_rays(edit self, take wall: Vector) {
 
   var kept = List<Ray>()
   for at, ray in take replace(edit @rays, []) {
+    invariant every each in kept {
+      each.vector.size == @space + 1 and is_inside(each.vector, @walls + [wall])
+    }
+
     if sides[at] < 0 { continue }
     kept.push(ray)
     if sides[at] == 0 { kept[kept.size - 1].touches.add(@walls.size) }
@@ -145,13 +193,27 @@ pub fn Cone.neighbors(self, at: Size) -> List<Size> {
 
 // Returns the ray where the edge between two rays crosses a wall, which is to go at `position`.
 fn crossing(outside: Ray, inside: Ray, wall: Vector, position: Size) -> Ray {
-  var touches = shared(outside.touches, inside.touches)
-  touches.add(position)
+  touches = including(shared(outside.touches, inside.touches), position)
   Ray { vector: slide_to_wall(outside.vector, inside.vector, wall), touches }
 }
 
 // Adds to `start` the multiple of `inward` that leaves it with no slack at the wall.
-fn slide_to_wall(start: [Integer], inward: [Integer], wall: [Integer]) -> Vector {
+fn slide_to_wall(start: [Integer], inward: [Integer], wall: Vector) -> Vector {
+  require start.size == wall.size, inward.size == wall.size
+  claim result.size == wall.size, exact_dot(wall, result) == 0
+  claim every other: Vector {
+    if other.size == wall.size and exact_dot(wall, inward) > 0 {
+      (if exact_dot(other, inward) == 0 {
+        exact_dot(other, result).sign() == exact_dot(other, start).sign()
+      })
+        and (if exact_dot(wall, start) < 0
+            and exact_dot(other, start) >= 0
+            and exact_dot(other, inward) >= 0 {
+              exact_dot(other, result) >= 0
+            })
+    }
+  }
+
   vector.combine(vector.dot(wall, inward), start, vector.dot(wall, start).neg(), inward)
 }
 
@@ -159,4 +221,9 @@ fn shared(a: BitSet, b: BitSet) -> BitSet {
   var both = copy a
   both.retain_all(b)
   both
+}
+
+fn including(take touches: BitSet, position: Size) -> BitSet {
+  touches.add(position)
+  touches
 }

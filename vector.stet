@@ -41,6 +41,11 @@ pub fn to_ints(vector: [Integer]) -> List<Int>? {
 pub fn negated(vector: [Integer]) -> Vector {
   claim result.size == vector.size
   claim every at, entry in vector { result[at].value() == -entry.value() }
+  claim every wall: Vector {
+    if wall.size == vector.size { exact_dot(wall, result) == -exact_dot(wall, vector) }
+  } by {
+    dot_is_linear(wall, 1, result, -1, vector, 0, vector, vector.size)
+  }
 
   vector.map(entry => entry.neg())
 }
@@ -123,4 +128,13 @@ pub proof fn dot_is_linear(
     == p * partial_dot(wall, a, count) + q * partial_dot(wall, b, count)
 
   if count > 0 { dot_is_linear(wall, scale, sum, p, a, q, b, count - 1) }
+}
+
+// A dot product with a unit vector is the other vector's entry at that axis.
+pub proof fn unit_picks_entry(picker: [Integer], axis: Int, other: [Integer], count: Int) {
+  require other.size == picker.size, 0 <= axis < picker.size, 0 <= count <= picker.size
+  require every at in 0..picker.size { picker[at].value() == Int(at == axis) }
+  claim partial_dot(picker, other, count) == if axis < count { other[axis].value() } else { 0 }
+
+  if count > 0 { unit_picks_entry(picker, axis, other, count - 1) }
 }
