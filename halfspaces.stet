@@ -8,10 +8,12 @@
 
 pub module
 
+part proofs/slacks
+
 import big { Integer }
-import ./cone { Cone }
+import ./cone { Cone, is_along, is_inside }
 import ./roles { Facet }
-import ./vector { Vector }
+import ./vector { Vector, exact_dot }
 
 pub type Relation = at_most | at_least
 
@@ -27,7 +29,46 @@ pub fn at_least(label: Str, coefficients: [Int], bound: Int) -> Limit {
   Limit { label, coefficients, relation: :at_least, bound }
 }
 
+// The sum of the first `count` numbers, each times its coefficient.
+pub spec fn Limit.total(self, numbers: [Int], count: Int) -> Int {
+  if count <= 0 or count > @coefficients.size or count > numbers.size { return 0 }
+  @total(numbers, count - 1) + @coefficients[count - 1] * numbers[count - 1]
+}
+
+// Whether the inequality holds for these numbers, with its bound multiplied by `scale`.
+pub spec fn Limit.holds(self, numbers: [Int], scale: Int) -> Bool {
+  numbers.size == @coefficients.size and match @relation {
+    :at_most => @total(numbers, numbers.size) <= @bound * scale
+    :at_least => @total(numbers, numbers.size) >= @bound * scale
+  }
+}
+
+pub spec fn Limit.allows_point(self, point: Point) -> Bool {
+  @holds(point.numerators, point.denominator)
+}
+
+// Whether a point that satisfies the limit still does, however far it moves this way.
+pub spec fn Limit.allows_ray(self, steps: [Int]) -> Bool { @holds(steps, 0) }
+
+// The same, for moving either way.
+pub spec fn Limit.allows_line(self, steps: [Int]) -> Bool {
+  steps.size == @coefficients.size and @total(steps, steps.size) == 0
+}
+
+spec fn Limit.side(self) -> Int {
+  if @relation == :at_least { 1 } else { -1 }
+}
+
+// Whether this is the limit's wall in the cone.
+spec fn Limit.has_wall(self, wall: [Integer]) -> Bool {
+  wall.size == @coefficients.size + 1
+    and wall[@coefficients.size].value() == -@side() * @bound
+    and every axis, coefficient in @coefficients { wall[axis].value() == @side() * coefficient }
+}
+
 fn Limit.wall(self) -> Vector {
+  claim @has_wall(result)
+
   var wall = vector.from_ints(@coefficients)
   wall.push(Integer.from_int(@bound).neg())
   match @relation {
@@ -108,6 +149,16 @@ pub data Shape {
   redundant: List<Text>,
 }
 
+// Whether all of the shape's points and directions satisfy all of the limits.
+pub spec fn Shape.is_within(self, limits: [Limit]) -> Bool {
+  every limit in limits {
+    (every vertex in @vertices { limit.allows_point(vertex) })
+      and (every anchor in @anchors { limit.allows_point(anchor) })
+      and (every ray in @rays { limit.allows_ray(ray) })
+      and (every line in @lines { limit.allows_line(line) })
+  }
+}
+
 pub type LimitError = wrong_size(expected: Size, given: Size) | label_in_use(Text)
 
 LimitError is Shown {
@@ -135,13 +186,27 @@ pub type Region {
   pub readonly limits: List<Limit>,
   cone: Cone,
 }
+  claim @cone.walls.size == @limits.size + 1
+  claim every at, limit in @limits { limit.has_wall(@cone.walls[at + 1]) }
+
+// Returns how many coordinates a point has.
+pub fn Region.axes(self) -> Size { @cone.space }
 
 // Returns a region with no limits yet, whose points have this many coordinates.
-pub fn Region.new(axes: Size) -> Region { Region { limits: [], cone: Cone.new(axes) } }
+pub fn Region.new(axes: Size) -> Region {
+  claim result.axes() == axes and result.limits.is_empty()
+
+  Region { limits: [], cone: Cone.new(axes) }
+}
 
 // Cuts away the part of the region that breaks a limit. The limit needs a coefficient for each
 // axis, and a label of its own. If it's refused, the region stays as it was.
 pub fn Region.add(edit self, take limit: Limit) fails LimitError {
+  spec is_new = not (old @limits).any(other => other.label == (old limit).label)
+  claim succeeds == ((old limit).coefficients.size == (old self).axes() and is_new)
+  claim if succeeds { @limits == old @limits + [old limit] } else { identical(self, old self) }
+  claim @axes() == (old self).axes()
+
   if limit.coefficients.size != @cone.space {
     fail :wrong_size(@cone.space, limit.coefficients.size)
   }
@@ -158,6 +223,12 @@ pub fn Region.is_empty(self) -> Bool { @cone.is_empty() }
 // does an overflow. After an overflow the region can still be used, and more limits may cut away
 // the corner that was too large.
 pub fn Region.shape(self) -> Shape fails Overflow {
+  claim if succeeds { result.is_within(@limits) }
+  claim if succeeds { (result.extent == :empty) == @is_empty() }
+  claim if succeeds {
+    @is_empty() == (result.vertices.is_empty() and result.anchors.is_empty())
+  }
+
   if @is_empty() { @empty_shape() } else { @occupied_shape() }
 }
 
@@ -181,14 +252,35 @@ fn Region.empty_shape(self) -> Shape {
 }
 
 fn Region.occupied_shape(self) -> Shape {
+  proved require not @is_empty()
+  claim if succeeds { result.is_within(@limits) and result.extent != :empty }
+  claim if succeeds { result.vertices.size + result.anchors.size > 0 }
+
   var cone = copy @cone
   cone.sort_rays()
-  var points = List<Point>(), rays = List<Direction>()
-  for ray in cone.rays {
-    if ray.is_point() { points.push(point_of(ray.vector)) } else { rays.push(steps_of(ray.vector)) }
+  var points = List<Point>(), rays = List<Direction>(), lines = List<Direction>()
+  for at, ray in cone.rays {
+    invariant every point in points {
+      every limit in @limits { limit.allows_point(point) }
+    }
+
+    invariant every steps in rays {
+      every limit in @limits { limit.allows_ray(steps) }
+    }
+
+    invariant points.is_empty() == not cone.rays[..at].any(each => each.is_point())
+
+    if ray.is_point() { points.push(@point_of(ray.vector)) } else { rays.push(@ray_of(ray.vector)) }
   }
 
-  lines = cone.lines.map(line => steps_of(line))
+  for line in cone.lines {
+    invariant every steps in lines {
+      every limit in @limits { limit.allows_line(steps) }
+    }
+
+    lines.push(@line_of(line))
+  }
+
   order = @walls_by_label()
   level = roles.level_walls(cone, order)
   dimension = roles.dimension(cone, level)
@@ -259,9 +351,40 @@ fn edges_of(cone: Cone, point_count: Size) -> List<Edge> {
   edges
 }
 
-fn point_of(entries: Vector) -> Point {
+fn Region.point_of(self, entries: Vector) -> Point {
+  proved require entries.size == @cone.space + 1, is_inside(entries, @cone.walls)
+  claim if succeeds {
+    every limit in @limits { limit.allows_point(result) }
+  }
+
   denominator = entries[entries.size - 1].to_int() else fail Overflow {}
-  Point { numerators: steps_of(entries), denominator }
+  numerators = steps_of(entries)
+  proof slacks_match_limits(self, entries, numerators)
+  Point { numerators, denominator }
+}
+
+fn Region.ray_of(self, entries: Vector) -> Direction {
+  proved require entries.size == @cone.space + 1,
+    is_inside(entries, @cone.walls),
+    entries[@cone.space].value() <= 0
+  claim if succeeds {
+    every limit in @limits { limit.allows_ray(result) }
+  }
+
+  steps = steps_of(entries)
+  proof slacks_match_limits(self, entries, steps)
+  steps
+}
+
+fn Region.line_of(self, entries: Vector) -> Direction {
+  proved require entries.size == @cone.space + 1, is_along(entries, @cone.walls)
+  claim if succeeds {
+    every limit in @limits { limit.allows_line(result) }
+  }
+
+  steps = steps_of(entries)
+  proof slacks_match_limits(self, entries, steps)
+  steps
 }
 
 // Returns all of a vector but its weight.
