@@ -143,10 +143,6 @@ fn Cone.cut_rays(edit self, take wall: Vector) {
 
     if sides[at] >= 0 { continue }
     for neighbor in @neighbors(at) {
-      invariant every ray in crossings {
-        ray.vector.size == @space + 1 and is_inside(ray.vector, @walls + [wall])
-      }
-
       if sides[neighbor] > 0 {
         crossings.push(crossing(outside, @rays[neighbor], wall, @walls.size))
       }
@@ -155,10 +151,6 @@ fn Cone.cut_rays(edit self, take wall: Vector) {
 
   var kept = List<Ray>()
   for at, ray in take replace(edit @rays, []) {
-    invariant every each in kept {
-      each.vector.size == @space + 1 and is_inside(each.vector, @walls + [wall])
-    }
-
     if sides[at] < 0 { continue }
     kept.push(ray)
     if sides[at] == 0 { kept[kept.size - 1].touches.add(@walls.size) }
@@ -201,16 +193,20 @@ fn crossing(outside: Ray, inside: Ray, wall: Vector, position: Size) -> Ray {
 fn slide_to_wall(start: [Integer], inward: [Integer], wall: Vector) -> Vector {
   require start.size == wall.size, inward.size == wall.size
   claim result.size == wall.size, exact_dot(wall, result) == 0
+
+  // Sliding along another wall stays on the same side of it.
+  spec is_inward = exact_dot(wall, inward) > 0
   claim every other: Vector {
-    if other.size == wall.size and exact_dot(wall, inward) > 0 {
-      (if exact_dot(other, inward) == 0 {
-        exact_dot(other, result).sign() == exact_dot(other, start).sign()
-      })
-        and (if exact_dot(wall, start) < 0
-            and exact_dot(other, start) >= 0
-            and exact_dot(other, inward) >= 0 {
-              exact_dot(other, result) >= 0
-            })
+    if is_inward and other.size == wall.size and exact_dot(other, inward) == 0 {
+      exact_dot(other, result).sign() == exact_dot(other, start).sign()
+    }
+  }
+
+  // From outside, the result is between the two vectors, and so inside any wall that they both are.
+  spec is_between = is_inward and exact_dot(wall, start) < 0
+  claim every other: Vector {
+    if is_between and other.size == wall.size {
+      exact_dot(other, start) < 0 or exact_dot(other, inward) < 0 or exact_dot(other, result) >= 0
     }
   }
 

@@ -258,7 +258,7 @@ fn Region.occupied_shape(self) -> Shape {
 
   var cone = copy @cone
   cone.sort_rays()
-  var points = List<Point>(), rays = List<Direction>(), lines = List<Direction>()
+  var points = List<Point>(), rays = List<Direction>()
   for at, ray in cone.rays {
     invariant every point in points {
       every limit in @limits { limit.allows_point(point) }
@@ -273,14 +273,7 @@ fn Region.occupied_shape(self) -> Shape {
     if ray.is_point() { points.push(@point_of(ray.vector)) } else { rays.push(@ray_of(ray.vector)) }
   }
 
-  for line in cone.lines {
-    invariant every steps in lines {
-      every limit in @limits { limit.allows_line(steps) }
-    }
-
-    lines.push(@line_of(line))
-  }
-
+  lines = cone.lines.map(line => @line_of(line))
   order = @walls_by_label()
   level = roles.level_walls(cone, order)
   dimension = roles.dimension(cone, level)

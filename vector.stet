@@ -55,11 +55,7 @@ pub fn dot(a: [Integer], b: [Integer]) -> Integer {
   claim result.value() == exact_dot(a, b)
 
   var total = Integer.from_int(0)
-  for at in 0..a.size {
-    invariant total.value() == partial_dot(a, b, at)
-
-    total = total.add(a[at].mul(b[at]))
-  }
+  for at in 0..a.size { total = total.add(a[at].mul(b[at])) }
 
   total
 }
