@@ -22,3 +22,17 @@
 5. Empty, flat and unbounded regions are never mistaken for each other, or for an ordinary one.
 6. If a number is too large, I'm told so, and never given a wrong one.
 7. A limit that's refused leaves my region as it was.
+
+## Other rules that a user would notice
+- Every limit includes its boundary. There's no strict `<` or `>`.
+- Labels are compared and sorted by their bytes, and any text will do, even an empty one.
+- Corners, anchors and rays are sorted by their coordinates, edges by their ends, and faces and
+  other lists of limits by label. So the same limits always give an equal `Shape`.
+- Of several limits that form the same face, the one with the earliest label is reported.
+- A point's coordinates share its least denominator, and it's in that form that they have to fit in
+  64 bits.
+- A limit that only touches a corner or an edge, without forming a face, is redundant.
+- A limit whose coefficients are all 0 is accepted. It's either redundant or can't be met.
+- An empty region isn't flat, and has no directions. A single point is flat and has no faces. A
+  space with no axes is allowed, and its one point isn't flat.
+- Each line's first nonzero step is positive, and every other line, ray and anchor is 0 on that axis.

@@ -45,11 +45,13 @@ test "a refused limit changes nothing" {
   expect region.add(at_most("new", [1], -5)) fails :wrong_size(2, 1)
   expect region.add(at_most("new", [1, 1, 1], -5)) fails :wrong_size(2, 3)
   expect region.add(at_most("low 0", [1, 1], -5)) fails :label_in_use("low 0")
+  expect region.axes() == 2
   expect region.limits == cube(2, 1) and region.shape() == shape_of(2, cube(2, 1))
 }
 
 expect "{LimitError.wrong_size(2, 1)}" == "a limit needs 2 coefficients, not 1"
 expect "{LimitError.label_in_use("a")}" == "there's already a limit labeled \"a\""
+expect "{Overflow {}}" == "the region's shape has a number that doesn't fit in 64 bits"
 
 test "the largest numbers that fit are returned" {
   (least, most) = (Int.min_value(), Int.max_value())
