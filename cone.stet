@@ -170,9 +170,19 @@ pub fn Cone.neighbors(self, at: Size) -> List<Size> {
   // ray that touches all of a pair's walls has as many, so it's a candidate too.
   needed = @space - 1 - @lines.size
   touches = @rays[at].touches
+
+  // Among thousands of walls, looking up the few that a ray touches beats comparing whole sets.
+  listed = touches.list()
+  is_sparse = listed.size * 64 < @walls.size
   var candidates = List<(Size, BitSet)>()
   for other, ray in @rays {
-    if other != at and touches.count_shared(ray.touches) >= needed {
+    in_common = if is_sparse {
+      listed.count(wall => ray.touches.has(wall))
+    } else {
+      touches.count_shared(ray.touches)
+    }
+
+    if other != at and in_common >= needed {
       candidates.push((other, shared(touches, ray.touches)))
     }
   }

@@ -1,4 +1,4 @@
-import halfspaces { at_least, at_most }
+import halfspaces { Shape, at_least, at_most }
 import ./helpers { cube, shape_of, texts }
 
 test "limits that miss, graze, repeat or say nothing are redundant" {
@@ -38,4 +38,12 @@ test "a space with no axes is one point, which isn't flat" {
   shape = shape_of(0, [at_most("true", [], each(0, 1))])
   expect texts(shape.vertices) == "()" and shape.dimension == 0 and not shape.is_flat
   expect shape.extent == :bounded and shape.redundant == ["true"]
+}
+
+test "hundreds of redundant limits leave the rest of the shape alone" {
+  far = List.filled_by(1000, at => at_most("far {at}", [1, 1, 1], 10 + at))
+  near = cube(3, 2) + [at_most("corner", [1, 1, 1], 5), at_most("edge", [1, 1, 0], 2)]
+  crowded = shape_of(3, far + near)
+  expect crowded.redundant.size == 1000 + shape_of(3, near).redundant.size
+  expect Shape { ..crowded, redundant: [] } == Shape { ..shape_of(3, near), redundant: [] }
 }
