@@ -63,7 +63,7 @@ and don't rule out a panic or an endless loop.
 
 ## What's only tested
 
-These are checked on thousands of random regions, in up to five dimensions, mostly against a
+These are checked on examples, and on random regions in up to five dimensions, mostly against a
 brute-force model (tests/):
 
 - The returned points really are the corners, and no corner, edge or direction is missing or
