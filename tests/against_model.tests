@@ -1,34 +1,35 @@
-import halfspaces { Edge, Face, Limit, Point, Shape }
+import halfspaces { Edge, Face, Limit, Overflow, Point, Shape }
 import random
 import ./helpers { shape_of }
-import ./model { Model }
-import ./samples { Sample, sample }
+import ./model { Model, Row, fits, row_of }
+import ./samples { Sample, large_sample, sample }
 
-fn expect_points_and_directions(given: Sample, shape: Shape, expected: Model) {
-  points = if expected.free_axes.is_empty() { shape.vertices } else { shape.anchors }
+fn point_row(point: Point) -> Row { row_of(point.numerators, point.denominator) }
+
+fn expect_points_and_directions(shape: Shape, expected: Model) {
+  points = if expected.lines.is_empty() { shape.vertices } else { shape.anchors }
   expect shape.vertices.size + shape.anchors.size == expected.points.size
-  expect expected.points.all(point => points.has(point))
-  expect points.map(point => point.to_floats()).is_sorted()
-  expect shape.rays == expected.rays.sorted()
+  expect points.map(point => point_row(point)) == expected.points
+  expect shape.rays.map(ray => row_of(ray, 0)) == expected.rays
+  expect shape.lines.map(line => row_of(line, 0)) == expected.lines
 
   expect shape.lines.size == expected.free_axes.size
   for at, line in shape.lines {
-    expect given.limits.all(limit => model.room(limit, line, 0) == 0)
-    for other, axis in expected.free_axes { expect line[axis].sign() == Int(other == at) }
+    expect line.find_where(step => step != 0) == expected.free_axes[at]
   }
 
-  is_endless = not expected.rays.is_empty() or not expected.free_axes.is_empty()
+  is_endless = not expected.rays.is_empty() or not expected.lines.is_empty()
   expect (shape.extent == :empty) == expected.points.is_empty()
   expect (shape.extent == :unbounded) == is_endless
 }
 
-fn is_on(limit: Limit, point: Point) -> Bool {
-  model.room(limit, point.numerators, point.denominator) == 0
-}
+fn is_on(limit: Limit, point: Point) -> Bool { model.side(limit, point_row(point)) == 0 }
+
+fn is_along(limit: Limit, ray: [Int]) -> Bool { model.side(limit, row_of(ray, 0)) == 0 }
 
 // Something is an edge if the limits that it lies on leave it just one way to move.
 fn is_edge(given: Sample, lies_on: fn(Limit) -> Bool) -> Bool {
-  model.rank(given.limits.filter(lies_on).map(limit => limit.coefficients)) == given.axes - 1
+  model.freedom(given.axes, given.limits.filter(lies_on)) == 1
 }
 
 fn expect_edges(given: Sample, shape: Shape) {
@@ -41,7 +42,7 @@ fn expect_edges(given: Sample, shape: Shape) {
     }
 
     for at, ray in shape.rays {
-      if is_edge(given, limit => is_on(limit, vertex) and model.room(limit, ray, 0) == 0) {
+      if is_edge(given, limit => is_on(limit, vertex) and is_along(limit, ray)) {
         edges.push(:half_line(from, at))
       }
     }
@@ -65,14 +66,14 @@ fn expect_dimension_and_faces(given: Sample, shape: Shape, expected: Model) {
 
   var faces = List<Face>()
   for limit in given.limits.sorted_by(limit => limit.label) {
-    points = expected.points.filter(point => is_on(limit, point))
-    rays = expected.rays.filter(ray => model.room(limit, ray, 0) == 0)
+    points = expected.points.filter(point => model.side(limit, point) == 0)
+    rays = expected.rays.filter(ray => model.side(limit, ray) == 0)
     face_dimension = expected.dimension_of(points, rays) else continue
     face = Face {
       label: limit.label,
-      vertices: positions(shape.vertices, vertex => points.has(vertex)),
-      anchors: positions(shape.anchors, anchor => points.has(anchor)),
-      rays: positions(shape.rays, ray => rays.has(ray)),
+      vertices: positions(shape.vertices, vertex => points.has(point_row(vertex))),
+      anchors: positions(shape.anchors, anchor => points.has(point_row(anchor))),
+      rays: positions(shape.rays, ray => rays.has(row_of(ray, 0))),
     }
 
     is_repeat = faces.any(other => Face { ..other, label: limit.label } == face)
@@ -98,21 +99,26 @@ fn expect_redundant_limits(given: Sample, shape: Shape) {
   }
 }
 
-fn checked_shape(given: Sample) -> Shape {
+fn checked_shape(given: Sample, expected: Model) -> Shape {
   shape = shape_of(given.axes, given.limits)
-  expected = model.solve(given.axes, given.limits)
-  expect_points_and_directions(given, shape, expected)
+  expect_points_and_directions(shape, expected)
   expect_edges(given, shape)
   expect_dimension_and_faces(given, shape, expected)
   expect_redundant_limits(given, shape)
   shape
 }
 
-test "a shape agrees with the model" (seed: u64) { _ = checked_shape(sample(seed)) }
+fn checked_small_shape(given: Sample) -> Shape {
+  shape = checked_shape(given, model.solve(given.axes, given.limits))
+  expect (shape.vertices + shape.anchors).map(point => point.to_floats()).is_sorted()
+  shape
+}
+
+test "a shape agrees with the model" (seed: u64) { _ = checked_small_shape(sample(seed)) }
 
 test "the model agrees on many regions of every kind" {
   set_time_limit(120s)
-  shapes = List.filled_by(3000, seed => checked_shape(sample(u64(seed), 4)))
+  shapes = List.filled_by(3000, seed => checked_small_shape(sample(u64(seed), 4)))
   expect shapes.count(shape => shape.extent == :empty) >= 50
   expect shapes.count(shape => shape.extent == :bounded and shape.vertices.size > 4) >= 20
   expect shapes.count(shape => shape.is_flat and shape.extent == :bounded) >= 20
@@ -130,4 +136,38 @@ test "the order of the limits never changes the shape" (seed: u64) {
     rng.shuffle(edit limits)
     expect shape_of(given.axes, limits) == shape_of(given.axes, given.limits)
   }
+}
+
+type Part = numerator | denominator | ray | line
+
+// Checks the shape, or that it overflows if the model's does. Returns the parts that don't fit.
+fn checked_overflows(given: Sample) -> List<Part> {
+  expected = model.solve(given.axes, given.limits)
+  too_large = Part.all.filter(part => match part {
+    :numerator => not expected.points.all(point => fits(point[..given.axes]))
+    :denominator => not expected.points.all(point => fits(point[given.axes..]))
+    :ray => not expected.rays.all(ray => fits(ray))
+    :line => not expected.lines.all(line => fits(line))
+  })
+
+  reversed = Sample { ..given, limits: given.limits.reversed() }
+  if too_large.is_empty() {
+    expect checked_shape(given, expected) == shape_of(given.axes, reversed.limits)
+  } else {
+    expect shape_of(given.axes, given.limits) fails Overflow {}
+    expect shape_of(given.axes, reversed.limits) fails Overflow {}
+  }
+
+  too_large
+}
+
+test "with large numbers, a shape agrees with the model or doesn't fit" (seed: u64) {
+  _ = checked_overflows(large_sample(seed))
+}
+
+test "each part of a shape is often the only one that doesn't fit" {
+  set_time_limit(120s)
+  found = List.filled_by(5000, seed => checked_overflows(large_sample(u64(seed))))
+  expect found.count(parts => parts.is_empty()) >= 2500
+  for part in Part.all { expect found.count(parts => parts == [part]) >= 10 }
 }

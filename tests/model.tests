@@ -1,51 +1,92 @@
-// A slow model of a region, for small numbers. It shares no code or method with the package: it
-// solves every choice of limits as equations, and keeps the solutions that satisfy the rest.
+// A slow model of a region, for numbers of any size. It shares no code or method with the package:
+// it solves every choice of limits as equations, and keeps the solutions that satisfy the rest.
 
-import halfspaces { Limit, Point }
+import big { Integer, Nat }
+import halfspaces { Limit }
 
-pub type Row = List<Int>
+// A point's numerators and then its denominator, or a direction's steps and then 0.
+pub type Row = List<Integer>
 
 pub data Model {
   // One axis for each independent line in the region. Points and rays are 0 along these.
   free_axes: List<Int>,
-  points: List<Point>,
+  // In order of their coordinates.
+  points: List<Row>,
   rays: List<Row>,
+  // Each goes forward along its own free axis, and is 0 along the others.
+  lines: List<Row>,
 }
 
-pub fn total(a: [Int], b: [Int]) -> Int { List.filled_by(a.size, at => a[at] * b[at]).sum() }
+pub fn row_of(numbers: [Int], last: Int) -> Row {
+  (numbers + [last]).map(number => Integer.from_int(number))
+}
 
-// Returns how far inside a limit a point is, times its denominator. A direction's is 0.
-pub fn room(limit: Limit, numerators: [Int], denominator: Int) -> Int {
-  excess = total(limit.coefficients, numerators) - limit.bound * denominator
+pub fn fits(row: [Integer]) -> Bool { row.all(entry => entry.to_int() is not none) }
+
+fn total(a: [Integer], b: [Integer]) -> Integer {
+  var sum = Integer.from_int(0)
+  for at, entry in a { sum = sum.add(entry.mul(b[at])) }
+  sum
+}
+
+fn opposite(row: [Integer]) -> Row { row.map(entry => entry.neg()) }
+
+fn equation(limit: Limit) -> Row {
+  limit.coefficients.map(number => Integer.from_int(number)) + [Integer.from_int(limit.bound).neg()]
+}
+
+// Returns 1 if a point or a direction is inside a limit, 0 if it's on it, and -1 if it's outside.
+pub fn side(limit: Limit, row: [Integer]) -> Int {
+  excess = total(equation(limit), row).sign()
   if limit.relation == :at_most { -excess } else { excess }
 }
 
-fn reduced(row: [Int]) -> Row {
-  var common = 0
-  for entry in row { common = common.gcd(entry) }
-  if common == 0 { row } else { row.map(entry => entry / common) }
+fn reduced(row: [Integer]) -> Row {
+  var common = Nat.zero()
+  for entry in row { common = common.gcd(entry.magnitude) }
+  divisor = common.to_integer()
+  row.map(entry => if entry.div_rem_floor(divisor) is some(part) { part.quotient } else { entry })
 }
 
-pub fn rank(rows: [Row]) -> Int {
+fn rank(rows: [Row]) -> Int {
   var left = copy rows, found = 0
   while left.pop() is some(row) {
-    pivot = row.find_where(entry => entry != 0) else continue
+    pivot = row.find_where(entry => not entry.is_zero()) else continue
     found += 1
     left = left.map(other => {
-      reduced(List.filled_by(row.size, at => other[at] * row[pivot] - row[at] * other[pivot]))
+      List.filled_by(row.size, at => other[at].mul(row[pivot]).sub(row[at].mul(other[pivot])))
     })
   }
 
   found
 }
 
+fn normals(limits: [Limit]) -> List<Row> { limits.map(limit => row_of(limit.coefficients, 0)) }
+
+// Returns how many independent directions go along all of these limits.
+pub fn freedom(axes: Size, limits: [Limit]) -> Int { axes - rank(normals(limits)) }
+
 // Given n - 1 rows of n numbers, returns a row at right angles to them all, or zeros if they aren't
-// independent. This is Cramer's rule.
+// independent. This is Cramer's rule. Each minor is of the first rows, and is kept under the set of
+// its columns.
 fn cofactors(rows: [Row]) -> Row {
-  List.filled_by(rows.size + 1, column => {
-    minor = rows.map(row => row[..column] + row[column + 1..])
-    determinant = if minor.is_empty() { 1 } else { total(minor[0], cofactors(minor[1..])) }
-    if column % 2 == 0 { determinant } else { -determinant }
+  width = rows.size + 1
+  all_columns = (1 << width) - 1
+  var minors: Row = [Integer.from_int(1)]
+  for columns in 1..all_columns {
+    var minor = Integer.from_int(0)
+    for column in 0..width {
+      if (columns >> column) & 1 == 0 { continue }
+      entry = rows[columns.count_ones() - 1][column]
+      minor = entry.mul(minors[columns - (1 << column)]).sub(minor)
+    }
+
+    minors.push(minor)
+  }
+
+  List.filled_by(width, column => {
+    minor = minors[all_columns - (1 << column)]
+    if column % 2 == 0 { minor } else { minor.neg() }
   })
 }
 
@@ -56,58 +97,91 @@ fn choices(rows: [Row], count: Int) -> List<List<Row>> {
   choices(rows[1..], count - 1).map(rest => first + rest) + choices(rows[1..], count)
 }
 
-// Returns the solutions, of both signs, for each choice of `count` rows beside the fixed ones.
-fn solutions(rows: [Row], count: Int, fixed: [Row]) -> List<Row> {
+// Returns the wanted solutions, of either sign, for each choice of rows that completes the fixed
+// ones.
+fn solutions(axes: Size, rows: [Row], fixed: [Row], is_wanted: fn(Row) -> Bool) -> List<Row> {
   var found = List<Row>()
-  for chosen in choices(rows, count) {
-    solution = reduced(cofactors(chosen + fixed))
-    if solution.all(entry => entry == 0) { continue }
-    found.push_unique(solution)
-    found.push_unique(solution.map(entry => -entry))
+  for chosen in choices(rows, axes - fixed.size) {
+    solution = cofactors(chosen + fixed)
+    if solution.all(entry => entry.is_zero()) { continue }
+    if is_wanted(solution) { found.push_unique(reduced(solution)) }
+    if is_wanted(opposite(solution)) { found.push_unique(reduced(opposite(solution))) }
   }
 
   found
 }
 
+// Returns the equation that says a row is 0 at this axis.
+fn pin(axes: Size, axis: Int) -> Row {
+  List.filled_by(axes + 1, at => Integer.from_int(Int(at == axis)))
+}
+
+// Sorts rows by their coordinates, with all of the points brought to one denominator.
+fn in_order(axes: Size, rows: [Row]) -> List<Row> {
+  var common = Integer.from_int(1), sorted = copy rows
+  for row in rows {
+    if not row[axes].is_zero() { common = common.mul(row[axes]) }
+  }
+
+  for axis in reverse 0..axes {
+    sorted.sort_with((a, b) => scaled(a, axis, common).compare(scaled(b, axis, common)) < 0)
+  }
+
+  sorted
+}
+
+fn scaled(row: Row, axis: Int, common: Integer) -> Integer {
+  division = common.div_rem_floor(row[row.size - 1]) else return row[axis]
+  row[axis].mul(division.quotient)
+}
+
 pub fn solve(axes: Size, limits: [Limit]) -> Model {
-  normals = limits.map(limit => limit.coefficients)
   var free_axes = List<Int>(), pins = List<Row>()
   for axis in 0..axes {
-    pin: List<Row> = [List.filled_by(axes, at => Int(at == axis))]
-    if rank(normals + pins + pin) > rank(normals + pins) {
+    more = pins + [pin(axes, axis)]
+    if rank(normals(limits) + more) > rank(normals(limits) + pins) {
       free_axes.push(axis)
-      pins.append(pin)
+      pins = more
     }
   }
 
-  equations = limits.map(limit => limit.coefficients + [-limit.bound])
-  points = solutions(equations, axes - pins.size, pins.map(pin => pin + [0]))
-    .filter(row => row[axes] > 0 and limits.all(limit => room(limit, row[..axes], row[axes]) >= 0))
-    .map(row => Point { numerators: row[..axes], denominator: row[axes] })
+  equations = limits.map(limit => equation(limit))
+  points = solutions(axes, equations, pins, row => {
+    row[axes].sign() > 0 and limits.all(limit => side(limit, row) >= 0)
+  })
 
-  if points.is_empty() { return Model { free_axes: [], points: [], rays: [] } }
-  rays = solutions(normals, axes - pins.size - 1, pins)
-    .filter(ray => limits.all(limit => room(limit, ray, 0) >= 0))
+  if points.is_empty() {
+    return Model { free_axes: [], points: [], rays: [], lines: [] }
+  }
 
-  Model { free_axes, points, rays }
+  pins.push(pin(axes, axes))
+  rays = solutions(axes, equations, pins, row => limits.all(limit => side(limit, row) >= 0))
+  lines = List.filled_by(free_axes.size, at => {
+    solutions(axes, equations, pins[..at] + pins[at + 1..], row => {
+      row[free_axes[at]].sign() > 0 and limits.all(limit => side(limit, row) == 0)
+    })
+  })
+
+  Model {
+    free_axes,
+    points: in_order(axes, points),
+    rays: in_order(axes, rays),
+    lines: lines.flat_map(found => found),
+  }
 }
 
 // Returns the dimension of the part of the region that's spanned by these points and rays, and all
 // of its lines, or none if there are no points.
-pub fn Model.dimension_of(self, points: [Point], rays: [Row]) -> Int? {
+pub fn Model.dimension_of(self, points: [Row], rays: [Row]) -> Int? {
   if points.is_empty() { return none }
-  rows = points.map(point => point.numerators + [point.denominator]) + rays.map(ray => ray + [0])
-  rank(rows) - 1 + @free_axes.size
+  rank(points + rays) - 1 + @lines.size
 }
 
 // Returns true if every point that satisfies the `kept` limits also satisfies the `others`.
 pub fn implies(axes: Size, kept: [Limit], others: [Limit]) -> Bool {
   region = solve(axes, kept)
-  if region.points.is_empty() { return true }
-  keeps_lines =
-    rank((kept + others).map(limit => limit.coefficients)) == axes - region.free_axes.size
-  keeps_lines and others.all(limit => {
-    region.points.all(point => room(limit, point.numerators, point.denominator) >= 0)
-      and region.rays.all(ray => room(limit, ray, 0) >= 0)
+  others.all(limit => {
+    (region.points + region.rays).all(row => side(limit, row) >= 0)
+      and region.lines.all(line => side(limit, line) == 0)
   })
 }

@@ -38,3 +38,39 @@ pub fn sample(seed: u64, most_axes: Int = 5) -> Sample {
 
   Sample { axes, limits }
 }
+
+// Returns a number of up to `bits` bits, at least 1, which is often just beside a power of two.
+fn factor(edit rng: random.Rng, bits: Int) -> Int {
+  top = 1 << rng.below(bits)
+  if rng.below(3) == 0 { max(1, top + rng.below(3) - 1) } else { top + rng.below(top) }
+}
+
+// A number that doesn't fit becomes the nearest one that does, so the extremes are common.
+fn nearest_int(number: i128) -> Int { Int(number.clamp(Int.min_value(), Int.max_value())) }
+
+// A sample with numbers of up to 64 bits. It's a small one that's moved and stretched along every
+// axis, which keeps its ties. In some, the coefficients are then nudged, so that ties become near
+// misses. In some, every limit goes through the origin, so that only a direction can be too large.
+pub fn large_sample(seed: u64) -> Sample {
+  small = sample(seed, 4)
+  var rng = random.new(seed ^ 1)
+  bits = 20 + rng.below(43)
+  squeezes =
+    List.filled_by(small.axes, _ => if rng.below(4) == 0 { 1 } else { factor(edit rng, bits) })
+  moves = List.filled_by(small.axes, _ => (rng.below(3) - 1) * factor(edit rng, 20))
+  stretch = [0, 1, factor(edit rng, bits)][rng.below(3)]
+  nudge = [1, 1, 2, factor(edit rng, bits)][rng.below(4)]
+
+  var limits = List<Limit>()
+  for limit in small.limits {
+    var bound = i128(limit.bound), coefficients = List<Int>()
+    for axis, coefficient in limit.coefficients {
+      bound += i128(coefficient) * moves[axis]
+      coefficients.push(nearest_int(i128(coefficient) * squeezes[axis] + rng.below(nudge)))
+    }
+
+    limits.push(Limit { ..limit, coefficients, bound: nearest_int(bound * stretch) })
+  }
+
+  Sample { ..small, limits }
+}
