@@ -10,7 +10,8 @@
 
 import big { Integer }
 import bitset { BitSet }
-import ./vector { Vector, exact_dot }
+import ./theory/row { Row, is_along, is_between, is_inside, is_slid }
+import ./vector { Vector, row_of, rows_of }
 
 pub data Ray {
   vector: Vector,
@@ -49,31 +50,19 @@ pub type Cone {
   pub readonly lines: List<Vector>,
 }
   claim @walls.size > 0, every wall in @walls { wall.size == @space + 1 }
-  claim every axis in 0..@space + 1 { @walls[0][axis].value() == Int(axis == @space) }
+  claim row_of(@walls[0]) == row.unit(@space + 1, @space)
   claim every ray in @rays {
-    ray.vector.size == @space + 1 and is_inside(ray.vector, @walls)
+    ray.vector.size == @space + 1 and is_inside(row_of(ray.vector), rows_of(@walls))
   }
-  claim every line in @lines { line.size == @space + 1 and is_along(line, @walls) }
-
-pub spec fn is_inside(entries: [Integer], walls: [Vector]) -> Bool {
-  every wall in walls { exact_dot(wall, entries) >= 0 }
-}
-
-pub spec fn is_along(entries: [Integer], walls: [Vector]) -> Bool {
-  every wall in walls { exact_dot(wall, entries) == 0 }
-}
+  claim every line in @lines {
+    line.size == @space + 1 and is_along(row_of(line), rows_of(@walls))
+  }
 
 // Returns the cone for the whole of a space with this many dimensions.
 pub fn Cone.new(space: Size) -> Cone {
   claim result.space == space and result.walls.size == 1
 
   origin = vector.unit(space + 1, space)
-  prove every entries: Vector {
-    if entries.size == space + 1 { exact_dot(origin, entries) == entries[space].value() }
-  } by {
-    vector.unit_picks_entry(origin, space, entries, space + 1)
-  }
-
   Cone {
     space,
     walls: [origin],
@@ -108,12 +97,14 @@ pub fn Cone.cut(edit self, take wall: Vector) {
 // Cuts by a wall that a line crosses. Everything else slides along that line to the wall, and the
 // half of the line that's inside becomes a ray.
 fn Cone.halve_line(edit self, at: Size, take wall: Vector) {
-  proved require wall.size == @space + 1, at < @lines.size, exact_dot(wall, @lines[at]) != 0
+  proved require wall.size == @space + 1,
+    at < @lines.size,
+    row_of(wall).dot(row_of(@lines[at])) != 0
   claim @space == old @space and @walls == old @walls + [old wall]
 
   line = @lines.remove(at)
   inward = if vector.dot(wall, line).sign() > 0 { line } else { vector.negated(line) }
-  prove is_along(inward, @walls) and exact_dot(wall, inward) > 0
+  prove is_along(row_of(inward), rows_of(@walls)) and row_of(wall).dot(row_of(inward)) > 0
   @lines = @lines.map(other => slide_to_wall(other, inward, wall))
   @rays = @rays.map(ray => {
     Ray {
@@ -131,14 +122,15 @@ fn Cone.halve_line(edit self, at: Size, take wall: Vector) {
 // Cuts by a wall that every line lies in. The rays outside are dropped, and each edge from one of
 // them to a ray inside leaves a new ray where it crosses the wall.
 fn Cone.cut_rays(edit self, take wall: Vector) {
-  proved require wall.size == @space + 1, every line in @lines { exact_dot(wall, line) == 0 }
+  proved require wall.size == @space + 1,
+    every line in @lines { row_of(wall).dot(row_of(line)) == 0 }
   claim @space == old @space and @walls == old @walls + [old wall]
 
   sides = @rays.map(ray => vector.dot(wall, ray.vector).sign())
   var crossings = List<Ray>()
   for at, outside in @rays {
     invariant every ray in crossings {
-      ray.vector.size == @space + 1 and is_inside(ray.vector, @walls + [wall])
+      ray.vector.size == @space + 1 and is_inside(row_of(ray.vector), rows_of(@walls + [wall]))
     }
 
     if sides[at] >= 0 { continue }
@@ -195,6 +187,8 @@ pub fn Cone.neighbors(self, at: Size) -> List<Size> {
 
 // Returns the ray where the edge between two rays crosses a wall, which is to go at `position`.
 fn crossing(outside: Ray, inside: Ray, wall: Vector, position: Size) -> Ray {
+  proved require row_of(wall).dot(row_of(inside.vector)) > 0
+
   touches = including(shared(outside.touches, inside.touches), position)
   Ray { vector: slide_to_wall(outside.vector, inside.vector, wall), touches }
 }
@@ -202,22 +196,11 @@ fn crossing(outside: Ray, inside: Ray, wall: Vector, position: Size) -> Ray {
 // Adds to `start` the multiple of `inward` that leaves it with no slack at the wall.
 fn slide_to_wall(start: [Integer], inward: [Integer], wall: Vector) -> Vector {
   require start.size == wall.size, inward.size == wall.size
-  claim result.size == wall.size, exact_dot(wall, result) == 0
-
-  // Sliding along another wall stays on the same side of it.
-  spec is_inward = exact_dot(wall, inward) > 0
-  claim every other: Vector {
-    if is_inward and other.size == wall.size and exact_dot(other, inward) == 0 {
-      exact_dot(other, result).sign() == exact_dot(other, start).sign()
-    }
-  }
-
-  // From outside, the result is between the two vectors, and so inside any wall that they both are.
-  spec is_between = is_inward and exact_dot(wall, start) < 0
-  claim every other: Vector {
-    if is_between and other.size == wall.size {
-      exact_dot(other, start) < 0 or exact_dot(other, inward) < 0 or exact_dot(other, result) >= 0
-    }
+  proved require row_of(wall).dot(row_of(inward)) > 0
+  claim result.size == wall.size
+  claim is_slid(row_of(result), row_of(start), row_of(inward), row_of(wall))
+  claim if row_of(wall).dot(row_of(start)) < 0 {
+    is_between(row_of(result), row_of(start), row_of(inward))
   }
 
   vector.combine(vector.dot(wall, inward), start, vector.dot(wall, start).neg(), inward)

@@ -11,9 +11,10 @@ pub module
 part proofs/slacks
 
 import big { Integer }
-import ./cone { Cone, is_along, is_inside }
+import ./cone { Cone }
 import ./roles { Facet }
-import ./vector { Vector, exact_dot }
+import ./theory/row { is_along, is_inside }
+import ./vector { Vector, row_of, rows_of }
 
 pub type Relation = at_most | at_least
 
@@ -345,7 +346,7 @@ fn edges_of(cone: Cone, point_count: Size) -> List<Edge> {
 }
 
 fn Region.point_of(self, entries: Vector) -> Point {
-  proved require entries.size == @cone.space + 1, is_inside(entries, @cone.walls)
+  proved require entries.size == @cone.space + 1, is_inside(row_of(entries), rows_of(@cone.walls))
   claim if succeeds {
     every limit in @limits { limit.allows_point(result) }
   }
@@ -358,7 +359,7 @@ fn Region.point_of(self, entries: Vector) -> Point {
 
 fn Region.ray_of(self, entries: Vector) -> Direction {
   proved require entries.size == @cone.space + 1,
-    is_inside(entries, @cone.walls),
+    is_inside(row_of(entries), rows_of(@cone.walls)),
     entries[@cone.space].value() <= 0
   claim if succeeds {
     every limit in @limits { limit.allows_ray(result) }
@@ -370,7 +371,7 @@ fn Region.ray_of(self, entries: Vector) -> Direction {
 }
 
 fn Region.line_of(self, entries: Vector) -> Direction {
-  proved require entries.size == @cone.space + 1, is_along(entries, @cone.walls)
+  proved require entries.size == @cone.space + 1, is_along(row_of(entries), rows_of(@cone.walls))
   claim if succeeds {
     every limit in @limits { limit.allows_line(result) }
   }

@@ -1,21 +1,25 @@
 // Exact arithmetic on lists of integers of any size.
 
 import big { Integer, Nat }
+import ./theory/row { Row }
 
 pub type Vector = List<Integer>
 
-// The dot product of two vectors' first `count` entries.
-pub spec fn partial_dot(a: [Integer], b: [Integer], count: Int) -> Int {
-  if count <= 0 or count > a.size or count > b.size { return 0 }
-  partial_dot(a, b, count - 1) + a[count - 1].value() * b[count - 1].value()
+pub spec fn row_of(vector: [Integer]) -> Row {
+  opaque
+
+  claim result.entries.size == vector.size
+  claim every at in 0..vector.size { result.entries[at] == vector[at].value() }
+
+  Row { entries: vector.map(entry => entry.value()) }
 }
 
-pub spec fn exact_dot(a: [Integer], b: [Integer]) -> Int { partial_dot(a, b, a.size) }
+pub spec fn rows_of(vectors: [Vector]) -> List<Row> { vectors.map(vector => row_of(vector)) }
 
 // Returns the vector that has a 1 at `axis`, and zeros elsewhere.
 pub fn unit(size: Size, axis: Size) -> Vector {
   require axis < size
-  claim result.size == size, every at in 0..size { result[at].value() == Int(at == axis) }
+  claim result.size == size, row_of(result) == row.unit(size, axis)
 
   List.filled_by(size, at => Integer.from_int(if at == axis { 1 } else { 0 }))
 }
@@ -41,10 +45,8 @@ pub fn to_ints(vector: [Integer]) -> List<Int>? {
 pub fn negated(vector: [Integer]) -> Vector {
   claim result.size == vector.size
   claim every at, entry in vector { result[at].value() == -entry.value() }
-  claim every wall: Vector {
-    if wall.size == vector.size { exact_dot(wall, result) == -exact_dot(wall, vector) }
-  } by {
-    dot_is_linear(wall, 1, result, -1, vector, 0, vector, vector.size)
+  claim every wall: Row { wall.dot(row_of(result)) == -wall.dot(row_of(vector)) } by {
+    row.dot_is_linear(wall, 1, row_of(result), -1, row_of(vector), 0, row_of(vector))
   }
 
   vector.map(entry => entry.neg())
@@ -52,10 +54,14 @@ pub fn negated(vector: [Integer]) -> Vector {
 
 pub fn dot(a: [Integer], b: [Integer]) -> Integer {
   require a.size == b.size
-  claim result.value() == exact_dot(a, b)
+  claim result.value() == row_of(a).dot(row_of(b))
 
   var total = Integer.from_int(0)
-  for at in 0..a.size { total = total.add(a[at].mul(b[at])) }
+  for at in 0..a.size {
+    invariant total.value() == row_of(a).partial_dot(row_of(b), at)
+
+    total = total.add(a[at].mul(b[at]))
+  }
 
   total
 }
@@ -64,23 +70,27 @@ pub fn dot(a: [Integer], b: [Integer]) -> Integer {
 pub fn combine(p: Integer, a: [Integer], q: Integer, b: [Integer]) -> Vector {
   require a.size == b.size
   claim result.size == a.size
-  claim every wall: Vector {
-    if wall.size == a.size {
-      exact_dot(wall, result).sign()
-        == (p.value() * exact_dot(wall, a) + q.value() * exact_dot(wall, b)).sign()
-    }
+  claim every wall: Row {
+    wall.dot(row_of(result)).sign()
+      == (p.value() * wall.dot(row_of(a)) + q.value() * wall.dot(row_of(b))).sign()
   }
 
   sum = List.filled_by(a.size, at => p.mul(a[at]).add(q.mul(b[at])))
   divisor = common_factor(sum)
   shortest = sum.map(entry => divide_exactly(entry, divisor))
-  prove every wall: Vector {
-    if wall.size == a.size {
-      divisor.value() * exact_dot(wall, shortest)
-        == p.value() * exact_dot(wall, a) + q.value() * exact_dot(wall, b)
-    }
+  prove every wall: Row {
+    divisor.value() * wall.dot(row_of(shortest))
+      == p.value() * wall.dot(row_of(a)) + q.value() * wall.dot(row_of(b))
   } by {
-    dot_is_linear(wall, divisor.value(), shortest, p.value(), a, q.value(), b, a.size)
+    row.dot_is_linear(
+      wall,
+      divisor.value(),
+      row_of(shortest),
+      p.value(),
+      row_of(a),
+      q.value(),
+      row_of(b),
+    )
   }
 
   shortest
@@ -102,35 +112,4 @@ fn divide_exactly(number: Integer, divisor: Integer) -> Integer {
   division = number.div_rem_truncated(divisor) else panic("a common factor isn't 0")
   if not division.remainder.is_zero() { panic("a common factor divides every entry") }
   division.quotient
-}
-
-// If `scale * sum` is `p * a + q * b`, then so it is with their dot products.
-pub proof fn dot_is_linear(
-  wall: [Integer],
-  scale: Int,
-  sum: [Integer],
-  p: Int,
-  a: [Integer],
-  q: Int,
-  b: [Integer],
-  count: Int,
-) {
-  require 0 <= count <= wall.size, sum.size == wall.size, a.size == wall.size, b.size == wall.size
-  require every at in 0..count {
-    sum[at].value() * scale == p * a[at].value() + q * b[at].value()
-  }
-
-  claim scale * partial_dot(wall, sum, count)
-    == p * partial_dot(wall, a, count) + q * partial_dot(wall, b, count)
-
-  if count > 0 { dot_is_linear(wall, scale, sum, p, a, q, b, count - 1) }
-}
-
-// A dot product with a unit vector is the other vector's entry at that axis.
-pub proof fn unit_picks_entry(picker: [Integer], axis: Int, other: [Integer], count: Int) {
-  require other.size == picker.size, 0 <= axis < picker.size, 0 <= count <= picker.size
-  require every at in 0..picker.size { picker[at].value() == Int(at == axis) }
-  claim partial_dot(picker, other, count) == if axis < count { other[axis].value() } else { 0 }
-
-  if count > 0 { unit_picks_entry(picker, axis, other, count - 1) }
 }

@@ -7,15 +7,13 @@ part of halfspaces
 proof fn slacks_match_limits(region: Region, entries: [Integer], steps: [Int]) {
   require entries.size == region.cone.space + 1, steps.size == region.cone.space
   require every axis, step in steps { step == entries[axis].value() }
-  claim exact_dot(region.cone.walls[0], entries) == entries[steps.size].value()
+  claim row_of(region.cone.walls[0]).dot(row_of(entries)) == entries[steps.size].value()
   claim every at, limit in region.limits {
-    exact_dot(region.cone.walls[at + 1], entries)
+    row_of(region.cone.walls[at + 1]).dot(row_of(entries))
       == limit.side() * (limit.total(steps, steps.size) - limit.bound * entries[steps.size].value())
   } by {
     dot_matches_total(limit, region.cone.walls[at + 1], entries, steps, steps.size)
   }
-
-  vector.unit_picks_entry(region.cone.walls[0], steps.size, entries, entries.size)
 }
 
 // The same, over the first `count` axes.
@@ -31,7 +29,7 @@ proof fn dot_matches_total(
     steps.size + 1 == wall.size,
     0 <= count <= steps.size
   require every axis, step in steps { step == entries[axis].value() }
-  claim vector.partial_dot(wall, entries, count) == limit.side() * limit.total(steps, count)
+  claim row_of(wall).partial_dot(row_of(entries), count) == limit.side() * limit.total(steps, count)
 
   if count > 0 { dot_matches_total(limit, wall, entries, steps, count - 1) }
 }

@@ -1,0 +1,104 @@
+// Vectors as proofs see them, whose numbers have no limit. Nothing in this folder is compiled.
+
+pub spec data Row { entries: List<Int> }
+
+// A row has zeros past its end, so that most facts about rows don't depend on their sizes.
+pub spec fn Row.at(self, axis: Int) -> Int {
+  if 0 <= axis < @entries.size { @entries[axis] } else { 0 }
+}
+
+// The dot product of two rows' first `count` entries.
+pub spec fn Row.partial_dot(self, other: Row, count: Int) -> Int {
+  if count <= 0 { return 0 }
+  @partial_dot(other, count - 1) + @at(count - 1) * other.at(count - 1)
+}
+
+pub spec fn Row.dot(self, other: Row) -> Int {
+  opaque
+  @partial_dot(other, @entries.size)
+}
+
+pub spec fn is_inside(x: Row, walls: [Row]) -> Bool {
+  every wall in walls { wall.dot(x) >= 0 }
+}
+
+pub spec fn is_along(x: Row, walls: [Row]) -> Bool {
+  every wall in walls { wall.dot(x) == 0 }
+}
+
+// The row of this size that has a 1 at `axis`, and zeros elsewhere.
+pub spec fn unit(size: Int, axis: Int) -> Row {
+  opaque
+
+  claim result.entries.size == max(size, 0)
+  claim every at in 0..size { result.entries[at] == Int(at == axis) }
+
+  Row { entries: range_list(0, size).map(at => Int(at == axis)) }
+}
+
+// A dot product with a unit row is the other row's entry at that axis.
+pub proof fn unit_picks_entry(size: Int, axis: Int, x: Row) {
+  require 0 <= axis < size
+
+  about unit(size, axis).dot(x)
+  claim unit(size, axis).dot(x) == x.at(axis)
+
+  prove every count in 0..size + 1 {
+    unit(size, axis).partial_dot(x, count) == if axis < count { x.at(axis) } else { 0 }
+  }
+}
+
+// The row `p * a + q * b`.
+pub spec fn mix(p: Int, a: Row, q: Int, b: Row) -> Row {
+  opaque
+  size = max(a.entries.size, b.entries.size)
+  Row { entries: range_list(0, size).map(axis => p * a.at(axis) + q * b.at(axis)) }
+}
+
+pub proof fn mix_at(p: Int, a: Row, q: Int, b: Row, axis: Int) {
+  about mix(p, a, q, b).at(axis)
+  claim mix(p, a, q, b).at(axis) == p * a.at(axis) + q * b.at(axis)
+
+  unfold mix(p, a, q, b)
+}
+
+// If `scale * sum` is `p * a + q * b`, then so it is with their dot products.
+pub proof fn dot_is_linear(wall: Row, scale: Int, sum: Row, p: Int, a: Row, q: Int, b: Row) {
+  require every axis in 0..wall.entries.size {
+    scale * sum.at(axis) == p * a.at(axis) + q * b.at(axis)
+  }
+
+  claim scale * wall.dot(sum) == p * wall.dot(a) + q * wall.dot(b)
+
+  prove every count in 0..wall.entries.size + 1 {
+    scale * wall.partial_dot(sum, count)
+      == p * wall.partial_dot(a, count) + q * wall.partial_dot(b, count)
+  }
+}
+
+pub proof fn mix_dot(wall: Row, p: Int, a: Row, q: Int, b: Row) {
+  about wall.dot(mix(p, a, q, b))
+  claim wall.dot(mix(p, a, q, b)) == p * wall.dot(a) + q * wall.dot(b)
+
+  dot_is_linear(wall, 1, mix(p, a, q, b), p, a, q, b)
+}
+
+// Whether `moved` is `start` after a slide along a line to a wall. It's on the same side as before
+// of any wall that the line lies in, and of every wall if it didn't have to move.
+pub spec fn is_slid(moved: Row, start: Row, line: Row, wall: Row) -> Bool {
+  wall.dot(moved) == 0 and every other: Row {
+    if other.dot(line) == 0 or wall.dot(start) == 0 {
+      other.dot(moved).sign() == other.dot(start).sign()
+    }
+  }
+}
+
+// Whether `middle` is between two rows. It's inside any wall that they both are, and then lies in
+// it only if they both do.
+pub spec fn is_between(middle: Row, a: Row, b: Row) -> Bool {
+  every wall: Row {
+    if wall.dot(a) >= 0 and wall.dot(b) >= 0 {
+      wall.dot(middle).sign() == max(wall.dot(a), wall.dot(b)).sign()
+    }
+  }
+}
