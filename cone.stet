@@ -10,6 +10,7 @@
 
 import big { Integer }
 import bitset { BitSet }
+import ./theory/basis { is_basis }
 import ./theory/row { Row, is_along, is_between, is_inside, is_slid }
 import ./vector { Vector, row_of, rows_of }
 
@@ -54,21 +55,18 @@ pub type Cone {
   claim every ray in @rays {
     ray.vector.size == @space + 1 and is_inside(row_of(ray.vector), rows_of(@walls))
   }
-  claim every line in @lines {
-    line.size == @space + 1 and is_along(row_of(line), rows_of(@walls))
-  }
+  claim every line in @lines { line.size == @space + 1 }
+  claim is_basis(@space + 1, rows_of(@walls), rows_of(@lines))
 
 // Returns the cone for the whole of a space with this many dimensions.
 pub fn Cone.new(space: Size) -> Cone {
   claim result.space == space and result.walls.size == 1
 
   origin = vector.unit(space + 1, space)
-  Cone {
-    space,
-    walls: [origin],
-    rays: [Ray { vector: origin, touches: BitSet.new() }],
-    lines: List.filled_by(space, axis => vector.unit(space + 1, axis)),
-  }
+  lines = List.filled_by(space, axis => vector.unit(space + 1, axis))
+  prove rows_of(lines) == range_list(0, space).map(axis => row.unit(space + 1, axis))
+  proof basis.units_are_basis(space + 1, space, rows_of([origin]))
+  Cone { space, walls: [origin], rays: [Ray { vector: origin, touches: BitSet.new() }], lines }
 }
 
 // Returns true if the region has no points. Its cone may still have directions.
@@ -100,12 +98,23 @@ fn Cone.halve_line(edit self, at: Size, take wall: Vector) {
   proved require wall.size == @space + 1,
     at < @lines.size,
     row_of(wall).dot(row_of(@lines[at])) != 0
+  proved require every later in at + 1..@lines.size { row_of(wall).dot(row_of(@lines[later])) == 0 }
   claim @space == old @space and @walls == old @walls + [old wall]
 
   line = @lines.remove(at)
   inward = if vector.dot(wall, line).sign() > 0 { line } else { vector.negated(line) }
   prove is_along(row_of(inward), rows_of(@walls)) and row_of(wall).dot(row_of(inward)) > 0
   @lines = @lines.map(other => slide_to_wall(other, inward, wall))
+  proof basis.halving_keeps_basis(
+    @space + 1,
+    rows_of(@walls),
+    rows_of(old @lines),
+    at,
+    row_of(inward),
+    row_of(wall),
+    rows_of(@lines),
+  )
+  prove rows_of(@walls + [wall]) == rows_of(@walls) + [row_of(wall)]
   @rays = @rays.map(ray => {
     Ray {
       vector: slide_to_wall(ray.vector, inward, wall),
@@ -126,6 +135,8 @@ fn Cone.cut_rays(edit self, take wall: Vector) {
     every line in @lines { row_of(wall).dot(row_of(line)) == 0 }
   claim @space == old @space and @walls == old @walls + [old wall]
 
+  proof basis.keeps_basis(@space + 1, rows_of(@walls), rows_of(@lines), row_of(wall))
+  prove rows_of(@walls + [wall]) == rows_of(@walls) + [row_of(wall)]
   sides = @rays.map(ray => vector.dot(wall, ray.vector).sign())
   var crossings = List<Ray>()
   for at, outside in @rays {

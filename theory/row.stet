@@ -102,3 +102,47 @@ pub spec fn is_between(middle: Row, a: Row, b: Row) -> Bool {
     }
   }
 }
+
+// The first axis at which a row isn't 0, or `size` if there's none before that.
+pub spec fn Row.lead(self, size: Int) -> Int {
+  opaque
+
+  claim min(0, size) <= result <= size
+  claim every axis in 0..result { @at(axis) == 0 }
+  claim result == size or @at(result) != 0
+
+  if size <= 0 { return size }
+  earlier = @lead(size - 1)
+  if earlier < size - 1 or @at(earlier) != 0 { earlier } else { size }
+}
+
+pub proof fn zero_dot(wall: Row, x: Row, size: Int) {
+  require wall.entries.size <= size, x.lead(size) == size
+  claim wall.dot(x) == 0
+
+  dot_is_linear(wall, 1, x, 0, x, 0, x)
+}
+
+// Slides `start` along a line that crosses a wall, until it lies in that wall.
+pub spec fn slide(start: Row, line: Row, wall: Row) -> Row {
+  opaque
+
+  require wall.dot(line) != 0
+  claim is_slid(result, start, line, wall)
+
+  if wall.dot(line) > 0 {
+    mix(wall.dot(line), start, -wall.dot(start), line)
+  } else {
+    mix(-wall.dot(line), start, wall.dot(start), line)
+  }
+}
+
+// A slide doesn't change the sign of an entry at which the line is 0.
+pub proof fn slid_entry(moved: Row, start: Row, line: Row, wall: Row, axis: Int) {
+  require is_slid(moved, start, line, wall), axis >= 0, line.at(axis) == 0 or wall.dot(start) == 0
+  claim moved.at(axis).sign() == start.at(axis).sign()
+
+  unit_picks_entry(axis + 1, axis, moved)
+  unit_picks_entry(axis + 1, axis, start)
+  unit_picks_entry(axis + 1, axis, line)
+}
