@@ -53,6 +53,21 @@ pub spec fn Frame.are_adjacent(self, i: Int, j: Int) -> Bool {
   }
 }
 
+// The position of a ray that keeps two others from sharing an edge.
+pub spec fn Frame.third_ray(self, i: Int, j: Int) -> Int {
+  opaque
+
+  require 0 <= i < @rays.size, 0 <= j < @rays.size, i != j, not @are_adjacent(i, j)
+  claim 0 <= result < @rays.size, result != i, result != j
+  claim is_on_shared_face(@rays[result], @rays[i], @rays[j], @walls)
+
+  for k, ray in @rays {
+    if k != i and k != j and is_on_shared_face(ray, @rays[i], @rays[j], @walls) { return k }
+  }
+
+  never
+}
+
 // The position of a ray on the face of `x`.
 pub spec fn Frame.ray_on(self, x: Row) -> Int {
   opaque
