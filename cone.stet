@@ -12,6 +12,7 @@ import big { Integer }
 import bitset { BitSet }
 import ./theory/basis { is_basis }
 import ./theory/row { Row, is_along, is_between, is_inside, is_slid }
+import ./wall_set { count_shared, including, shared }
 import ./vector { Vector, row_of, rows_of }
 
 pub data Ray {
@@ -182,7 +183,7 @@ pub fn Cone.neighbors(self, at: Size) -> List<Size> {
     in_common = if is_sparse {
       listed.count(wall => ray.touches.has(wall))
     } else {
-      touches.count_shared(ray.touches)
+      count_shared(touches, ray.touches)
     }
 
     if other != at and in_common >= needed {
@@ -215,15 +216,4 @@ fn slide_to_wall(start: [Integer], inward: [Integer], wall: Vector) -> Vector {
   }
 
   vector.combine(vector.dot(wall, inward), start, vector.dot(wall, start).neg(), inward)
-}
-
-fn shared(a: BitSet, b: BitSet) -> BitSet {
-  var both = copy a
-  both.retain_all(b)
-  both
-}
-
-fn including(take touches: BitSet, position: Size) -> BitSet {
-  touches.add(position)
-  touches
 }
