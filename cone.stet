@@ -8,11 +8,15 @@
 // every wall, called its slack, is at least 0. Its rays and lines say how to make those vectors:
 // add up any positive multiples of the rays, and any multiples of the lines.
 
+part proofs/cone
+
 import big { Integer }
 import bitset { BitSet }
-import ./theory/basis { is_basis }
-import ./theory/row { Row, is_along, is_between, is_inside, is_slid }
-import ./wall_set { count_shared, including, shared }
+import ./theory/adjacent
+import ./theory/cutting { Span }
+import ./theory/frame { Frame, is_on_shared_face }
+import ./theory/row { Row, is_between, is_slid }
+import ./wall_set { are_walls_of, count_shared, including, shared }
 import ./vector { Vector, row_of, rows_of }
 
 pub data Ray {
@@ -53,11 +57,22 @@ pub type Cone {
 }
   claim @walls.size > 0, every wall in @walls { wall.size == @space + 1 }
   claim row_of(@walls[0]) == row.unit(@space + 1, @space)
-  claim every ray in @rays {
-    ray.vector.size == @space + 1 and is_inside(row_of(ray.vector), rows_of(@walls))
-  }
+  claim every ray in @rays { ray.fits(@space, rows_of(@walls)) }
   claim every line in @lines { line.size == @space + 1 }
-  claim is_basis(@space + 1, rows_of(@walls), rows_of(@lines))
+  claim @frame().is_right()
+
+pub spec fn Ray.fits(self, space: Int, walls: [Row]) -> Bool {
+  @vector.size == space + 1 and are_walls_of(@touches, row_of(@vector), walls)
+}
+
+pub spec fn Cone.frame(self) -> Frame {
+  Frame {
+    size: @space + 1,
+    walls: rows_of(@walls),
+    rays: @rays.map(ray => row_of(ray.vector)),
+    lines: rows_of(@lines),
+  }
+}
 
 // Returns the cone for the whole of a space with this many dimensions.
 pub fn Cone.new(space: Size) -> Cone {
@@ -65,9 +80,15 @@ pub fn Cone.new(space: Size) -> Cone {
 
   origin = vector.unit(space + 1, space)
   lines = List.filled_by(space, axis => vector.unit(space + 1, axis))
-  prove rows_of(lines) == range_list(0, space).map(axis => row.unit(space + 1, axis))
-  proof basis.units_are_basis(space + 1, space, rows_of([origin]))
-  Cone { space, walls: [origin], rays: [Ray { vector: origin, touches: BitSet.new() }], lines }
+  cone = Cone {
+    space,
+    walls: [origin],
+    rays: [Ray { vector: origin, touches: BitSet.new() }],
+    lines,
+  }
+
+  proof cutting.whole_space_is_right(cone.frame())
+  cone
 }
 
 // Returns true if the region has no points. Its cone may still have directions.
@@ -78,6 +99,8 @@ pub fn Cone.sort_rays(edit self) {
   claim @space == old @space and @walls == old @walls and @is_empty() == (old self).is_empty()
 
   @rays.sort_with((a, b) => a.comes_before(b))
+  proof permutation_map(@rays, old @rays, ray => row_of(ray.vector))
+  proof any_order_is_right((old self).frame(), @frame())
 }
 
 // Keeps only the part of the cone whose slack at `wall` is at least 0.
@@ -104,29 +127,26 @@ fn Cone.halve_line(edit self, at: Size, take wall: Vector) {
 
   line = @lines.remove(at)
   inward = if vector.dot(wall, line).sign() > 0 { line } else { vector.negated(line) }
-  prove is_along(row_of(inward), rows_of(@walls)) and row_of(wall).dot(row_of(inward)) > 0
-  @lines = @lines.map(other => slide_to_wall(other, inward, wall))
-  proof basis.halving_keeps_basis(
-    @space + 1,
-    rows_of(@walls),
-    rows_of(old @lines),
-    at,
-    row_of(inward),
-    row_of(wall),
-    rows_of(@lines),
-  )
-  prove rows_of(@walls + [wall]) == rows_of(@walls) + [row_of(wall)]
-  @rays = @rays.map(ray => {
-    Ray {
-      vector: slide_to_wall(ray.vector, inward, wall),
-      touches: including(ray.touches, @walls.size),
-    }
-  })
+  prove every other: Row {
+    (other.dot(row_of(inward)) == 0) == (other.dot(row_of(old @lines[at])) == 0)
+  }
 
-  var touches = BitSet.new()
-  _ = touches.add_range(0, @walls.size)
-  @rays.push(Ray { vector: inward, touches })
+  prove row.is_along(row_of(inward), rows_of(@walls)) and row_of(wall).dot(row_of(inward)) > 0
+  @lines = @lines.map(other => slide_to_wall(other, inward, wall))
+  @rays = @rays.map(ray => slide_ray(ray, inward, wall, @walls))
+
+  half = Ray { vector: inward, touches: wall_set.all_before(@walls.size) }
+  prove half.fits(@space, rows_of(@walls) + [row_of(wall)])
+  @rays.push(half)
   @walls.push(wall)
+  prove rows_of(@walls) == rows_of(old @walls) + [row_of(old wall)]
+  proof cutting.halving_is_right(
+    (old self).frame(),
+    row_of(old wall),
+    at,
+    @frame().rays[@rays.size - 1],
+    @frame(),
+  )
 }
 
 // Cuts by a wall that every line lies in. The rays outside are dropped, and each edge from one of
@@ -136,39 +156,113 @@ fn Cone.cut_rays(edit self, take wall: Vector) {
     every line in @lines { row_of(wall).dot(row_of(line)) == 0 }
   claim @space == old @space and @walls == old @walls + [old wall]
 
-  proof basis.keeps_basis(@space + 1, rows_of(@walls), rows_of(@lines), row_of(wall))
-  prove rows_of(@walls + [wall]) == rows_of(@walls) + [row_of(wall)]
-  sides = @rays.map(ray => vector.dot(wall, ray.vector).sign())
-  var crossings = List<Ray>()
-  for at, outside in @rays {
-    invariant every ray in crossings {
-      ray.vector.size == @space + 1 and is_inside(row_of(ray.vector), rows_of(@walls + [wall]))
-    }
-
-    if sides[at] >= 0 { continue }
-    for neighbor in @neighbors(at) {
-      if sides[neighbor] > 0 {
-        crossings.push(crossing(outside, @rays[neighbor], wall, @walls.size))
-      }
-    }
-  }
-
-  var kept = List<Ray>()
-  for at, ray in take replace(edit @rays, []) {
-    if sides[at] < 0 { continue }
-    kept.push(ray)
-    if sides[at] == 0 { kept[kept.size - 1].touches.add(@walls.size) }
-  }
-
+  sides = @sides_of(wall)
+  edges = @edges_across(sides)
+  crossings = @crossings(edges, wall)
+  var kept = not_outside(replace(edit @rays, []), sides, @walls.size)
+  prove every ray in kept { ray.fits(@space, rows_of(@walls) + [row_of(wall)]) }
+  spec (count, added) = (kept.size, crossings)
   kept.append(crossings)
   @rays = kept
   @walls.push(wall)
+  prove rows_of(@walls) == rows_of(old @walls) + [row_of(old wall)]
+  prove every k, ray in added { @frame().rays[count + k] == row_of(ray.vector) }
+  proof cut_is_right((old self).frame(), row_of(old wall), sides, edges, @frame())
+}
+
+// Returns 1 for each ray that's inside a wall, 0 for one that lies in it, and -1 for one outside.
+fn Cone.sides_of(self, wall: Vector) -> List<Int> {
+  proved require wall.size == @space + 1
+  claim result.size == @rays.size
+  claim every at, ray in @frame().rays { result[at] == row_of(wall).dot(ray).sign() }
+
+  @rays.map(ray => vector.dot(wall, ray.vector).sign())
+}
+
+// Returns the ends of each edge that goes from a ray outside a wall to one inside it.
+fn Cone.edges_across(self, sides: [Int]) -> List<(Size, Size)> {
+  proved require sides.size == @rays.size
+  claim are_edges_across(result, @frame(), sides, sides.size)
+
+  var edges = List<(Size, Size)>()
+  for outside, side in sides {
+    invariant are_edges_across(edges, @frame(), sides, outside)
+
+    if side >= 0 { continue }
+    edges.append(
+      @neighbors(outside).filter(other => sides[other] > 0).map(inside => (outside, inside))
+    )
+  }
+
+  edges
+}
+
+// Drops the rays that are outside the wall that's to go at `position`, and notes which lie in it.
+fn not_outside(take rays: List<Ray>, sides: [Int], position: Size) -> List<Ray> {
+  proved require sides.size == rays.size
+  claim are_kept(result, rays, sides, sides.size, position)
+
+  var kept = List<Ray>()
+  for at, ray in take rays {
+    invariant are_kept(kept, old rays, sides, at, position)
+
+    if sides[at] < 0 { continue }
+    kept.push(ray)
+    if sides[at] == 0 { kept[kept.size - 1].touches.add(position) }
+  }
+
+  kept
 }
 
 // Returns the positions of the rays that share an edge with the one at `at`, in ascending order.
 // Two rays do if no third one touches all the walls that they both touch.
 pub fn Cone.neighbors(self, at: Size) -> List<Size> {
   require at < @rays.size
+  claim every other in result { @frame().are_adjacent(at, other) }
+  claim every other in 0..@rays.size {
+    not @frame().are_adjacent(at, other) or any found in result { found == other }
+  }
+
+  claim every j in 0..result.size {
+    every i in 0..j { result[i] < result[j] }
+  }
+
+  candidates = @candidates(at)
+  var found = List<Size>()
+  for done, (other, walls) in candidates {
+    invariant every each in found {
+      @frame().are_adjacent(at, each) and any k in 0..done { candidates[k].0 == each }
+    }
+
+    invariant every k in 0..done {
+      not @frame().are_adjacent(at, candidates[k].0) or found.has(candidates[k].0)
+    }
+
+    invariant every j in 0..found.size {
+      every i in 0..j { found[i] < found[j] }
+    }
+
+    is_blocked = candidates.any(((third, its_walls)) => third != other and its_walls.has_all(walls))
+    prove is_blocked == not @frame().are_adjacent(at, other) by {
+      blocked_means_apart(self, at, candidates, done)
+    }
+
+    if not is_blocked { found.push(other) }
+  }
+
+  prove every other in 0..@rays.size {
+    not @frame().are_adjacent(at, other) or @is_candidate(at, other)
+  } by {
+    neighbor_is_candidate(self, at, other)
+  }
+
+  found
+}
+
+// Returns the rays that might share an edge with the one at `at`, and the walls that each shares.
+fn Cone.candidates(self, at: Size) -> List<(Size, BitSet)> {
+  proved require at < @rays.size
+  claim @are_candidates(at, result, @rays.size)
 
   // It takes this many walls to leave only an edge, which rules out most pairs quickly. A third
   // ray that touches all of a pair's walls has as many, so it's a candidate too.
@@ -180,29 +274,64 @@ pub fn Cone.neighbors(self, at: Size) -> List<Size> {
   is_sparse = listed.size * 64 < @walls.size
   var candidates = List<(Size, BitSet)>()
   for other, ray in @rays {
+    invariant @are_candidates(at, candidates, other)
+
+    proof wall_set.listed_counts_shared(touches, listed, ray.touches, @walls.size)
     in_common = if is_sparse {
       listed.count(wall => ray.touches.has(wall))
     } else {
       count_shared(touches, ray.touches)
     }
 
+    prove in_common == wall_set.shared_before(touches, ray.touches, @walls.size)
     if other != at and in_common >= needed {
       candidates.push((other, shared(touches, ray.touches)))
     }
   }
 
-  candidates.filter_map(((other, walls)) => {
-    is_blocked = candidates.any(((third, its_walls)) => third != other and its_walls.has_all(walls))
-    if is_blocked { none } else { other }
-  })
+  candidates
 }
 
-// Returns the ray where the edge between two rays crosses a wall, which is to go at `position`.
-fn crossing(outside: Ray, inside: Ray, wall: Vector, position: Size) -> Ray {
-  proved require row_of(wall).dot(row_of(inside.vector)) > 0
+fn Cone.crossings(self, edges: [(Size, Size)], wall: Vector) -> List<Ray> {
+  proved require wall.size == @space + 1,
+    every edge in edges {
+      edge.0 < @rays.size
+        and edge.1 < @rays.size
+        and row_of(wall).dot(@frame().rays[edge.0]) < 0 < row_of(wall).dot(@frame().rays[edge.1])
+    }
 
-  touches = including(shared(outside.touches, inside.touches), position)
-  Ray { vector: slide_to_wall(outside.vector, inside.vector, wall), touches }
+  claim result.size == edges.size
+  claim every k, ray in result { @is_crossing(ray, edges[k].0, edges[k].1, row_of(wall)) }
+
+  edges.map(((outside, inside)) => @crossing(outside, inside, wall))
+}
+
+// Returns the ray where the edge between two rays crosses the next wall.
+fn Cone.crossing(self, outside: Size, inside: Size, wall: Vector) -> Ray {
+  proved require wall.size == @space + 1, outside < @rays.size, inside < @rays.size
+  proved require row_of(wall).dot(@frame().rays[outside])
+    < 0
+    < row_of(wall).dot(@frame().rays[inside])
+  claim @is_crossing(result, outside, inside, row_of(wall))
+
+  prove @frame().allows_ray(@frame().rays[outside]), @frame().allows_ray(@frame().rays[inside])
+  Ray {
+    vector: slide_to_wall(@rays[outside].vector, @rays[inside].vector, wall),
+    touches: including(shared(@rays[outside].touches, @rays[inside].touches), @walls.size),
+  }
+}
+
+// Slides a ray along a line to a wall, which is to follow `walls`.
+fn slide_ray(ray: Ray, inward: Vector, wall: Vector, walls: [Vector]) -> Ray {
+  proved require ray.fits(wall.size - 1, rows_of(walls)), inward.size == wall.size
+  proved require row_of(wall).dot(row_of(inward)) > 0, row.is_along(row_of(inward), rows_of(walls))
+  claim is_slid(row_of(result.vector), row_of(ray.vector), row_of(inward), row_of(wall))
+  claim result.fits(wall.size - 1, rows_of(walls) + [row_of(wall)])
+
+  Ray {
+    vector: slide_to_wall(ray.vector, inward, wall),
+    touches: including(ray.touches, walls.size),
+  }
 }
 
 // Adds to `start` the multiple of `inward` that leaves it with no slack at the wall.

@@ -10,6 +10,14 @@ pub spec fn are_walls_of(touches: BitSet, x: Row, walls: [Row]) -> Bool {
   }
 }
 
+pub fn all_before(end: Size) -> BitSet {
+  claim every at: Int { result.has(at) == (0 <= at < end) }
+
+  var all = BitSet.new()
+  _ = all.add_range(0, end)
+  all
+}
+
 pub fn shared(a: BitSet, b: BitSet) -> BitSet {
   claim every at: Int { result.has(at) == (a.has(at) and b.has(at)) }
 

@@ -86,6 +86,7 @@ pub proof fn mix_dot(wall: Row, p: Int, a: Row, q: Int, b: Row) {
 // Whether `moved` is `start` after a slide along a line to a wall. It's on the same side as before
 // of any wall that the line lies in, and of every wall if it didn't have to move.
 pub spec fn is_slid(moved: Row, start: Row, line: Row, wall: Row) -> Bool {
+  opaque
   wall.dot(moved) == 0 and every other: Row {
     if other.dot(line) == 0 or wall.dot(start) == 0 {
       other.dot(moved).sign() == other.dot(start).sign()
@@ -96,6 +97,7 @@ pub spec fn is_slid(moved: Row, start: Row, line: Row, wall: Row) -> Bool {
 // Whether `middle` is between two rows. It's inside any wall that they both are, and then lies in
 // it only if they both do.
 pub spec fn is_between(middle: Row, a: Row, b: Row) -> Bool {
+  opaque
   every wall: Row {
     if wall.dot(a) >= 0 and wall.dot(b) >= 0 {
       wall.dot(middle).sign() == max(wall.dot(a), wall.dot(b)).sign()

@@ -1,0 +1,200 @@
+// Connects the cone's code to the theory of its rays.
+
+part of cone
+
+// Comparing the sets of walls that rays touch finds the same faces as comparing their slacks.
+proof fn touches_show_face(cone: Cone, i: Int, j: Int, k: Int) {
+  require 0 <= i < cone.rays.size, 0 <= j < cone.rays.size, 0 <= k < cone.rays.size
+
+  spec (a, b, c) = (cone.rays[i].touches, cone.rays[j].touches, cone.rays[k].touches)
+  spec rays = cone.frame().rays
+  claim is_on_shared_face(rays[k], rays[i], rays[j], cone.frame().walls)
+    == every wall: Int { c.has(wall) or not (a.has(wall) and b.has(wall)) }
+
+  prove every at, wall in cone.frame().walls {
+    cone.rays[i].touches.has(at) == (wall.dot(cone.frame().rays[i]) == 0)
+      and cone.rays[j].touches.has(at) == (wall.dot(cone.frame().rays[j]) == 0)
+      and cone.rays[k].touches.has(at) == (wall.dot(cone.frame().rays[k]) == 0)
+  }
+}
+
+// Whether two rays lie in enough of the same walls that they might share an edge.
+spec fn Cone.is_candidate(self, at: Int, other: Int) -> Bool {
+  0 <= at < @rays.size
+    and 0 <= other < @rays.size
+    and other != at
+    and wall_set.shared_before(@rays[at].touches, @rays[other].touches, @walls.size)
+      >= @space - 1 - @lines.size
+}
+
+// A ray that shares an edge is a candidate.
+proof fn neighbor_is_candidate(cone: Cone, at: Int, other: Int) {
+  require cone.frame().are_adjacent(at, other)
+  claim cone.is_candidate(at, other)
+
+  (rays, walls) = (cone.frame().rays, cone.frame().walls)
+  adjacent.edge_has_enough_walls(cone.frame(), at, other)
+  wall_set.counts_shared_walls(
+    cone.rays[at].touches,
+    rays[at],
+    cone.rays[other].touches,
+    rays[other],
+    walls,
+  )
+}
+
+// So is any ray that keeps a candidate from sharing one.
+proof fn third_is_candidate(cone: Cone, at: Int, other: Int) {
+  require cone.is_candidate(at, other), not cone.frame().are_adjacent(at, other)
+  claim cone.is_candidate(at, cone.frame().third_ray(at, other))
+
+  third = cone.frame().third_ray(at, other)
+  touches_show_face(cone, at, other, third)
+  prove every end in 0..cone.walls.size + 1 {
+    wall_set.shared_before(cone.rays[at].touches, cone.rays[other].touches, end)
+      <= wall_set.shared_before(cone.rays[at].touches, cone.rays[third].touches, end)
+  }
+}
+
+// Whether these are the candidates among the first `end` rays, in order, with their shared walls.
+spec fn Cone.are_candidates(self, at: Int, found: [(Size, BitSet)], end: Int) -> Bool {
+  (every each in found {
+    each.0 < end and @is_candidate(at, each.0) and every wall: Int {
+      each.1.has(wall) == (@rays[at].touches.has(wall) and @rays[each.0].touches.has(wall))
+    }
+  })
+    and (every other in 0..end {
+      not @is_candidate(at, other) or any each in found { each.0 == other }
+    })
+    and every j in 0..found.size {
+      every i in 0..j { found[i].0 < found[j].0 }
+    }
+}
+
+// Only the other candidates have to be looked at, to see whether one shares an edge.
+proof fn blocked_means_apart(cone: Cone, at: Int, found: [(Size, BitSet)], k: Int) {
+  require cone.are_candidates(at, found, cone.rays.size), 0 <= k < found.size
+  claim cone.frame().are_adjacent(at, found[k].0) == every third in found {
+    third.0 == found[k].0 or any wall: Int { found[k].1.has(wall) and not third.1.has(wall) }
+  }
+
+  other = found[k].0
+  if cone.frame().are_adjacent(at, other) {
+    prove every third in found {
+      third.0 == other or any wall: Int { found[k].1.has(wall) and not third.1.has(wall) }
+    } by {
+      touches_show_face(cone, at, other, third.0)
+    }
+  } else {
+    third_is_candidate(cone, at, other)
+    third = cone.frame().third_ray(at, other)
+    touches_show_face(cone, at, other, third)
+    blocker = found[found.find_where(each => each.0 == third) else never]
+    prove every wall: Int { blocker.1.has(wall) or not found[k].1.has(wall) }
+  }
+}
+
+// The positions before `end` of the rays that aren't outside a wall.
+spec fn kept_before(sides: [Int], end: Int) -> List<Int> {
+  require end <= sides.size
+  claim every at in result { 0 <= at < end and sides[at] >= 0 }
+  claim every at in 0..end { sides[at] < 0 or result.has(at) }
+  claim every j in 0..result.size {
+    every i in 0..j { result[i] < result[j] }
+  }
+
+  if end <= 0 { return [] }
+  if sides[end - 1] < 0 {
+    kept_before(sides, end - 1)
+  } else {
+    kept_before(sides, end - 1) + [end - 1]
+  }
+}
+
+// Whether `kept` is what's left of the first `end` rays, given a wall that's to go at `position`.
+spec fn are_kept(kept: [Ray], rays: [Ray], sides: [Int], end: Int, position: Int) -> Bool {
+  end <= rays.size == sides.size
+    and kept.size == kept_before(sides, end).size
+    and every k, at in kept_before(sides, end) {
+      kept[k].vector == rays[at].vector and every wall: Int {
+        kept[k].touches.has(wall)
+          == (rays[at].touches.has(wall) or (wall == position and sides[at] == 0))
+      }
+    }
+}
+
+// Whether these are the edges from the first `end` rays that cross a wall, each just once.
+spec fn are_edges_across(edges: [(Size, Size)], frame: Frame, sides: [Int], end: Int) -> Bool {
+  sides.size == frame.rays.size
+    and (every edge in edges {
+      edge.0 < end and frame.are_adjacent(edge.0, edge.1) and sides[edge.0] < 0 < sides[edge.1]
+    })
+    and (every outside in 0..min(end, sides.size) {
+      every inside in 0..sides.size {
+        if sides[outside] < 0 < sides[inside] and frame.are_adjacent(outside, inside) {
+          any edge in edges { edge.0 == outside and edge.1 == inside }
+        }
+      }
+    })
+    and every j in 0..edges.size {
+      every i in 0..j { edges[i] != edges[j] }
+    }
+}
+
+// Whether this is where the edge between two rays crosses the next wall.
+spec fn Cone.is_crossing(self, ray: Ray, outside: Int, inside: Int, wall: Row) -> Bool {
+  0 <= outside < @rays.size
+    and 0 <= inside < @rays.size
+    and ray.fits(@space, rows_of(@walls) + [wall])
+    and wall.dot(row_of(ray.vector)) == 0
+    and is_between(row_of(ray.vector), @frame().rays[outside], @frame().rays[inside])
+}
+
+proof fn cut_is_right(before: Frame, wall: Row, sides: [Int], edges: [(Size, Size)], after: Frame) {
+  require before.is_right(), wall.entries.size == before.size, before.has_lines_in(wall)
+  require are_edges_across(edges, before, sides, sides.size)
+  require every at, ray in before.rays { sides[at] == wall.dot(ray).sign() }
+  require after.size == before.size,
+    after.walls == before.walls + [wall],
+    after.lines == before.lines
+
+  spec kept = kept_before(sides, sides.size)
+
+  require after.rays.size == kept.size + edges.size
+  require every k, at in kept { after.rays[k] == before.rays[at] }
+  require every k, edge in edges {
+    wall.dot(after.rays[kept.size + k]) == 0
+      and is_between(after.rays[kept.size + k], before.rays[edge.0], before.rays[edge.1])
+  }
+
+  claim after.is_right()
+
+  same = kept_before(sides, sides.size).map(at => Span { outside: at, inside: at })
+  across = edges.map(edge => Span { outside: edge.0, inside: edge.1 })
+  spans = same + across
+  prove every at, span in spans { cutting.is_made_from(after.rays[at], before, wall, span) } by {
+    if at >= same.size { prove span == across[at - same.size] }
+  }
+
+  prove every span: Span {
+    if cutting.makes_ray(before, wall, span) { spans.has(span) }
+  } by {
+    if span.outside == span.inside { prove same.has(span) } else { prove across.has(span) }
+  }
+
+  cutting.cutting_is_right(before, wall, spans, after)
+}
+
+// The order of a cone's rays doesn't matter.
+proof fn any_order_is_right(before: Frame, after: Frame) {
+  require before.is_right(), after == Frame { ..before, rays: after.rays }
+  require is_permutation(after.rays, before.rays)
+  claim after.is_right()
+
+  permutation_has_same_items(after.rays, before.rays)
+  permutation_all_pairs(after.rays, before.rays, (a, b) => not frame.is_on_face(a, b, before.walls))
+  unfold frame.has_every_face(before.walls, before.rays)
+  unfold frame.has_every_face(after.walls, after.rays)
+  unfold frame.has_none_spare(before.walls, before.rays)
+  unfold frame.has_none_spare(after.walls, after.rays)
+}
