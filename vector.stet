@@ -1,6 +1,8 @@
 // Exact arithmetic on lists of integers of any size.
 
 import big { Integer, Nat }
+import ./euclid
+import ./theory/factors { content, is_lowest }
 import ./theory/row { Row }
 
 pub type Vector = List<Integer>
@@ -70,6 +72,7 @@ pub fn dot(a: [Integer], b: [Integer]) -> Integer {
 pub fn combine(p: Integer, a: [Integer], q: Integer, b: [Integer]) -> Vector {
   require a.size == b.size
   claim result.size == a.size
+  claim is_lowest(row_of(result))
   claim every wall: Row {
     wall.dot(row_of(result)).sign()
       == (p.value() * wall.dot(row_of(a)) + q.value() * wall.dot(row_of(b))).sign()
@@ -77,7 +80,7 @@ pub fn combine(p: Integer, a: [Integer], q: Integer, b: [Integer]) -> Vector {
 
   sum = List.filled_by(a.size, at => p.mul(a[at]).add(q.mul(b[at])))
   divisor = common_factor(sum)
-  shortest = sum.map(entry => divide_exactly(entry, divisor))
+  shortest = divided(sum, divisor)
   prove every wall: Row {
     divisor.value() * wall.dot(row_of(shortest))
       == p.value() * wall.dot(row_of(a)) + q.value() * wall.dot(row_of(b))
@@ -93,23 +96,42 @@ pub fn combine(p: Integer, a: [Integer], q: Integer, b: [Integer]) -> Vector {
     )
   }
 
+  proof factors.content_scales(1, row_of(sum), divisor.value(), row_of(shortest), a.size)
   shortest
 }
 
 // Returns the entries' greatest common divisor, or 1 if they're all 0.
 fn common_factor(vector: [Integer]) -> Integer {
-  claim result.value() > 0
+  claim result.value() == max(content(row_of(vector), vector.size), 1)
 
   var common = Nat.zero()
-  for entry in vector { common = common.gcd(entry.magnitude) }
+  for at, entry in vector {
+    invariant common.value() == content(row_of(vector), at)
+
+    common = euclid.gcd(common, entry.magnitude)
+  }
+
   if common.is_zero() { Integer.from_int(1) } else { common.to_integer() }
 }
 
-// The library's gcd isn't proved, so this checks that nothing is lost by dividing by it.
-fn divide_exactly(number: Integer, divisor: Integer) -> Integer {
-  claim result.value() * divisor.value() == number.value()
+fn divided(vector: [Integer], divisor: Integer) -> Vector {
+  proved require divisor.value() == max(content(row_of(vector), vector.size), 1)
+  claim result.size == vector.size
+  claim every at, entry in vector { result[at].value() * divisor.value() == entry.value() }
 
-  division = number.div_rem_truncated(divisor) else panic("a common factor isn't 0")
-  if not division.remainder.is_zero() { panic("a common factor divides every entry") }
-  division.quotient
+  prove every at, entry in vector { entry.value().abs() % divisor.value() == 0 } by {
+    if divisor.value() > 1 { factors.content_divides(row_of(vector), vector.size, at) }
+  }
+
+  vector.map(entry => divide_exactly(entry, divisor))
+}
+
+fn divide_exactly(number: Integer, divisor: Integer) -> Integer {
+  require divisor.sign() > 0
+  claim if number.value().abs() % divisor.value() == 0 {
+    result.value() * divisor.value() == number.value()
+  }
+
+  division = number.magnitude.div_rem(divisor.magnitude) else never
+  Integer.from_sign_and_magnitude(number.negative, take division.quotient)
 }
