@@ -14,7 +14,9 @@ import big { Integer }
 import bitset { BitSet }
 import ./theory/adjacent
 import ./theory/cutting { Span }
+import ./theory/factors { is_lowest }
 import ./theory/frame { Frame, is_on_shared_face }
+import ./theory/order { are_in_order, is_before }
 import ./theory/row { Row, is_between, is_slid }
 import ./wall_set { are_walls_of, count_shared, including, shared }
 import ./vector { Vector, row_of, rows_of }
@@ -31,15 +33,21 @@ pub fn Ray.is_point(self) -> Bool { @weight().sign() > 0 }
 
 // Points come before directions, and each are in order of their coordinates.
 fn Ray.comes_before(self, other: Ray) -> Bool {
+  proved require @vector.size == other.vector.size > 0
+  claim result == @is_before(other, @vector.size - 1)
+
   if @is_point() != other.is_point() { return @is_point() }
   for axis, entry in @vector {
-    order = if @is_point() {
+    invariant order.compare_from(row_of(@vector), row_of(other.vector), @vector.size - 1, 0)
+      == order.compare_from(row_of(@vector), row_of(other.vector), @vector.size - 1, axis)
+
+    sign = if @is_point() {
       entry.mul(other.weight()).compare(other.vector[axis].mul(@weight()))
     } else {
       entry.compare(other.vector[axis])
     }
 
-    if order != 0 { return order < 0 }
+    if sign != 0 { return sign < 0 }
   }
 
   false
@@ -58,11 +66,13 @@ pub type Cone {
   claim @walls.size > 0, every wall in @walls { wall.size == @space + 1 }
   claim row_of(@walls[0]) == row.unit(@space + 1, @space)
   claim every ray in @rays { ray.fits(@space, rows_of(@walls)) }
-  claim every line in @lines { line.size == @space + 1 }
+  claim every line in @lines { line.size == @space + 1 and is_lowest(row_of(line)) }
   claim @frame().is_right()
 
 pub spec fn Ray.fits(self, space: Int, walls: [Row]) -> Bool {
-  @vector.size == space + 1 and are_walls_of(@touches, row_of(@vector), walls)
+  @vector.size == space + 1
+    and is_lowest(row_of(@vector))
+    and are_walls_of(@touches, row_of(@vector), walls)
 }
 
 pub spec fn Cone.frame(self) -> Frame {
@@ -97,10 +107,39 @@ pub fn Cone.is_empty(self) -> Bool { not @rays.any(ray => ray.is_point()) }
 // Puts the rays in an order that doesn't depend on the order of the cuts.
 pub fn Cone.sort_rays(edit self) {
   claim @space == old @space and @walls == old @walls and @is_empty() == (old self).is_empty()
+  claim are_in_order(@frame().rays, @space)
 
-  @rays.sort_with((a, b) => a.comes_before(b))
+  sort(edit @rays, proof_only(@space))
+  proof permutation_has_same_items(@rays, old @rays)
   proof permutation_map(@rays, old @rays, ray => row_of(ray.vector))
   proof any_order_is_right((old self).frame(), @frame())
+  proof rays_never_tie(@frame())
+}
+
+fn sort(edit rays: List<Ray>, space: ProofOnly<Size>) {
+  proved require every ray in rays { ray.vector.size == space + 1 }
+  claim is_permutation(rays, old rays)
+  claim every k in 1..rays.size { not rays[k].is_before(rays[k - 1], space) }
+
+  rays.sort_with((a, b) => a.comes_before(b))
+
+  // std's sort only says that it sorts if every comparison would return, which isn't known of big
+  // integers. So an insertion sort follows. It moves nothing, and proves the order in one pass.
+  for end in 0..rays.size {
+    invariant is_permutation(rays, old rays), every ray in rays { ray.vector.size == space + 1 }
+    invariant every k in 1..end { not rays[k].is_before(rays[k - 1], space) }
+
+    var at = end
+    while at > 0 and rays[at].comes_before(rays[at - 1]) {
+      invariant is_permutation(rays, old rays), every ray in rays { ray.vector.size == space + 1 }
+      invariant every k in 1..end + 1 { k == at or not rays[k].is_before(rays[k - 1], space) }
+      invariant if 0 < at < end { not rays[at + 1].is_before(rays[at - 1], space) }
+
+      proof order.is_one_way(row_of(rays[at].vector), row_of(rays[at - 1].vector), space)
+      rays.swap(at, at - 1)
+      at -= 1
+    }
+  }
 }
 
 // Keeps only the part of the cone whose slack at `wall` is at least 0.
@@ -338,7 +377,7 @@ fn slide_ray(ray: Ray, inward: Vector, wall: Vector, walls: [Vector]) -> Ray {
 fn slide_to_wall(start: [Integer], inward: [Integer], wall: Vector) -> Vector {
   require start.size == wall.size, inward.size == wall.size
   proved require row_of(wall).dot(row_of(inward)) > 0
-  claim result.size == wall.size
+  claim result.size == wall.size, is_lowest(row_of(result))
   claim is_slid(row_of(result), row_of(start), row_of(inward), row_of(wall))
   claim if row_of(wall).dot(row_of(start)) < 0 {
     is_between(row_of(result), row_of(start), row_of(inward))

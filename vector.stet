@@ -22,6 +22,7 @@ pub spec fn rows_of(vectors: [Vector]) -> List<Row> { vectors.map(vector => row_
 pub fn unit(size: Size, axis: Size) -> Vector {
   require axis < size
   claim result.size == size, row_of(result) == row.unit(size, axis)
+  claim is_lowest(row_of(result)) by { factors.unit_is_lowest(size, axis) }
 
   List.filled_by(size, at => Integer.from_int(if at == axis { 1 } else { 0 }))
 }
@@ -47,6 +48,12 @@ pub fn to_ints(vector: [Integer]) -> List<Int>? {
 pub fn negated(vector: [Integer]) -> Vector {
   claim result.size == vector.size
   claim every at, entry in vector { result[at].value() == -entry.value() }
+  claim is_lowest(row_of(result)) == is_lowest(row_of(vector)) by {
+    prove every count in 0..vector.size + 1 {
+      content(row_of(result), count) == content(row_of(vector), count)
+    }
+  }
+
   claim every wall: Row { wall.dot(row_of(result)) == -wall.dot(row_of(vector)) } by {
     row.dot_is_linear(wall, 1, row_of(result), -1, row_of(vector), 0, row_of(vector))
   }

@@ -198,3 +198,29 @@ proof fn any_order_is_right(before: Frame, after: Frame) {
   unfold frame.has_none_spare(before.walls, before.rays)
   unfold frame.has_none_spare(after.walls, after.rays)
 }
+
+proof fn rays_never_tie(cone: Frame) {
+  require cone.is_right()
+  require every k in 1..cone.rays.size {
+    not is_before(cone.rays[k], cone.rays[k - 1], cone.size - 1)
+  }
+
+  claim are_in_order(cone.rays, cone.size - 1)
+
+  prove every k in 1..cone.rays.size {
+    is_before(cone.rays[k - 1], cone.rays[k], cone.size - 1)
+  } by {
+    order.tie_is_parallel(
+      cone.rays[k - 1],
+      cone.rays[k],
+      cone.size - 1,
+      cone.wall_between(k - 1, k),
+    )
+  }
+
+  order.neighbors_are_enough(cone.rays, cone.size - 1)
+}
+
+spec fn Ray.is_before(self, other: Ray, space: Int) -> Bool {
+  is_before(row_of(@vector), row_of(other.vector), space)
+}

@@ -100,7 +100,10 @@ pub spec fn content(x: Row, count: Int) -> Int {
   if count <= 0 { 0 } else { gcd(content(x, count - 1), x.at(count - 1).abs()) }
 }
 
-pub spec fn is_lowest(x: Row) -> Bool { content(x, x.entries.size) <= 1 }
+pub spec fn is_lowest(x: Row) -> Bool {
+  opaque
+  content(x, x.entries.size) <= 1
+}
 
 pub proof fn content_divides(x: Row, count: Int, axis: Int) {
   require 0 <= axis < count, content(x, count) > 0
@@ -126,4 +129,11 @@ pub proof fn content_scales(p: Int, x: Row, q: Int, y: Row, count: Int) {
     gcd_scales(content(x, count - 1), x.at(count - 1).abs(), p)
     gcd_scales(content(y, count - 1), y.at(count - 1).abs(), q)
   }
+}
+
+pub proof fn unit_is_lowest(size: Int, axis: Int) {
+  require 0 <= axis < size
+  claim is_lowest(row.unit(size, axis))
+
+  if content(row.unit(size, axis), size) > 0 { content_divides(row.unit(size, axis), size, axis) }
 }
