@@ -16,7 +16,7 @@ import ./theory/adjacent
 import ./theory/cutting { Span }
 import ./theory/factors { is_lowest }
 import ./theory/frame { Frame, is_on_shared_face }
-import ./theory/order { are_in_order, is_before }
+import ./theory/ray_order { are_in_order, is_before }
 import ./theory/row { Row, is_between, is_slid }
 import ./wall_set { are_walls_of, count_shared, including, shared }
 import ./vector { Vector, row_of, rows_of }
@@ -38,8 +38,8 @@ fn Ray.comes_before(self, other: Ray) -> Bool {
 
   if @is_point() != other.is_point() { return @is_point() }
   for axis, entry in @vector {
-    invariant order.compare_from(row_of(@vector), row_of(other.vector), @vector.size - 1, 0)
-      == order.compare_from(row_of(@vector), row_of(other.vector), @vector.size - 1, axis)
+    invariant ray_order.compare_from(row_of(@vector), row_of(other.vector), @vector.size - 1, 0)
+      == ray_order.compare_from(row_of(@vector), row_of(other.vector), @vector.size - 1, axis)
 
     sign = if @is_point() {
       entry.mul(other.weight()).compare(other.vector[axis].mul(@weight()))
@@ -104,10 +104,89 @@ pub fn Cone.new(space: Size) -> Cone {
 // Returns true if the region has no points. Its cone may still have directions.
 pub fn Cone.is_empty(self) -> Bool { not @rays.any(ray => ray.is_point()) }
 
-// Puts the rays in an order that doesn't depend on the order of the cuts.
-pub fn Cone.sort_rays(edit self) {
+// Returns the same cone, with the wall at `order[0]` first, and so on. Its rays are in an order
+// that doesn't depend on the order of the cuts.
+pub fn Cone.sorted(self, order: [Size]) -> Cone {
+  proved require is_arrangement(order, @walls.size), order[0] == 0
+  claim result.space == @space, result.walls == order.map(at => @walls[at])
+  claim result.is_sorted(), result.is_empty() == @is_empty()
+
+  var cone = @reordered(order)
+  cone.sort_rays()
+  cone
+}
+
+// Whether this has each position in a list of `size` items, just once.
+pub spec fn is_arrangement(order: [Size], size: Int) -> Bool {
+  order.size == size
+    and (every at in order { at < size })
+    and (every at in 0..size {
+      any found in order { found == at }
+    })
+    and every j in 0..size {
+      every i in 0..j { order[i] != order[j] }
+    }
+}
+
+pub spec fn Cone.is_sorted(self) -> Bool {
+  are_in_order(@frame().rays, @space) and every ray in @rays { wall_set.is_tidy(ray.touches) }
+}
+
+fn Cone.reordered(self, order: [Size]) -> Cone {
+  proved require is_arrangement(order, @walls.size), order[0] == 0
+  claim result.space == @space, result.walls == order.map(at => @walls[at])
+  claim result.is_empty() == @is_empty(), every ray in result.rays { wall_set.is_tidy(ray.touches) }
+
+  places = inverse(order)
+  walls = order.map(at => @walls[at])
+  prove every at, place in places { rows_of(walls)[place] == rows_of(@walls)[at] }
+  var rays = List<Ray>()
+  for done, ray in @rays {
+    invariant rays.size == done,
+      every at, moved in rays {
+        moved.vector == @rays[at].vector
+          and moved.fits(@space, rows_of(walls))
+          and wall_set.is_tidy(moved.touches)
+      }
+
+    touches = wall_set.renumbered(ray.touches, places)
+    proof wall_set.renumbering_keeps_walls(
+      ray.touches,
+      touches,
+      order,
+      places,
+      row_of(ray.vector),
+      rows_of(@walls),
+      rows_of(walls),
+    )
+    rays.push(Ray { vector: ray.vector, touches })
+  }
+
+  cone = Cone { space: @space, walls, rays, lines: @lines }
+  proof frame.any_wall_order_is_right(@frame(), cone.frame())
+  cone
+}
+
+// Returns where each position is in the order.
+fn inverse(order: [Size]) -> List<Size> {
+  proved require is_arrangement(order, order.size)
+  claim result.size == order.size
+  claim every place, at in order { result[at] == place }
+  claim every at, place in result { place < order.size and order[place] == at }
+
+  var places = List.filled(order.size, Size(0))
+  for place, at in order {
+    invariant places.size == order.size, every done in 0..place { places[order[done]] == done }
+
+    places[at] = place
+  }
+
+  places
+}
+
+fn Cone.sort_rays(edit self) {
   claim @space == old @space and @walls == old @walls and @is_empty() == (old self).is_empty()
-  claim are_in_order(@frame().rays, @space)
+  claim are_in_order(@frame().rays, @space), is_permutation(@rays, old @rays)
 
   sort(edit @rays, proof_only(@space))
   proof permutation_has_same_items(@rays, old @rays)
@@ -135,7 +214,7 @@ fn sort(edit rays: List<Ray>, space: ProofOnly<Size>) {
       invariant every k in 1..end + 1 { k == at or not rays[k].is_before(rays[k - 1], space) }
       invariant if 0 < at < end { not rays[at + 1].is_before(rays[at - 1], space) }
 
-      proof order.is_one_way(row_of(rays[at].vector), row_of(rays[at - 1].vector), space)
+      proof ray_order.is_one_way(row_of(rays[at].vector), row_of(rays[at - 1].vector), space)
       rays.swap(at, at - 1)
       at -= 1
     }

@@ -11,7 +11,7 @@ pub module
 part proofs/slacks
 
 import big { Integer }
-import ./cone { Cone }
+import ./cone { Cone, is_arrangement }
 import ./roles { Facet }
 import ./theory/row { is_along, is_inside }
 import ./vector { Vector, row_of, rows_of }
@@ -189,6 +189,7 @@ pub type Region {
 }
   claim @cone.walls.size == @limits.size + 1
   claim every at, limit in @limits { limit.has_wall(@cone.walls[at + 1]) }
+  claim @limits.all_distinct(limit => limit.label)
 
 // Returns how many coordinates a point has.
 pub fn Region.axes(self) -> Size { @cone.space }
@@ -230,12 +231,66 @@ pub fn Region.shape(self) -> Shape fails Overflow {
     @is_empty() == (result.vertices.is_empty() and result.anchors.is_empty())
   }
 
+  @sorted().sorted_shape()
+}
+
+// Returns the region that adding the limits in order of their labels would give. Nothing in it
+// depends on the order in which they really were added.
+fn Region.sorted(self) -> Region {
+  claim result.axes() == @axes(), result.is_empty() == @is_empty(), result.is_sorted()
+  claim have_same_limits(result.limits, @limits)
+
+  order = by_label(@limits)
+  walls =
+    List.filled_by(order.size + 1, at => if at == 0 { Size(0) } else { Size(order[at - 1] + 1) })
+  prove every at in 1..walls.size {
+    any found in walls { found == at }
+  } by {
+    prove walls[(order.find_where(each => each == at - 1) else never) + 1] == at
+  }
+
+  Region { limits: order.map(at => @limits[at]), cone: @cone.sorted(walls) }
+}
+
+spec fn Region.is_sorted(self) -> Bool {
+  @cone.is_sorted() and every j in 0..@limits.size {
+    every i in 0..j { @limits[i].label < @limits[j].label }
+  }
+}
+
+spec fn have_same_limits(a: [Limit], b: [Limit]) -> Bool {
+  (every limit in a { b.has(limit) }) and every limit in b { a.has(limit) }
+}
+
+// Returns the limits' positions, in order of their labels.
+fn by_label(limits: [Limit]) -> List<Size> {
+  proved require limits.all_distinct(limit => limit.label)
+  claim is_arrangement(result, limits.size)
+  claim every j in 0..result.size {
+    every i in 0..j { limits[result[i]].label < limits[result[j]].label }
+  }
+
+  positions = List.filled_by(limits.size, at => Size(at))
+  prove is_arrangement(positions, limits.size) by {
+    prove every at in 0..limits.size { positions[at] == at }
+  }
+
+  positions.sorted_by(at => limits[at].label[..])
+}
+
+fn Region.sorted_shape(self) -> Shape {
+  proved require @is_sorted()
+  claim if succeeds { result.is_within(@limits) }
+  claim if succeeds { (result.extent == :empty) == @is_empty() }
+  claim if succeeds {
+    @is_empty() == (result.vertices.is_empty() and result.anchors.is_empty())
+  }
+
   if @is_empty() { @empty_shape() } else { @occupied_shape() }
 }
 
 fn Region.empty_shape(self) -> Shape {
-  order = @walls_by_label()
-  conflict = roles.conflicting_walls(@cone, order)
+  conflict = roles.conflicting_walls(@cone)
   Shape {
     extent: :empty,
     dimension: none,
@@ -248,7 +303,7 @@ fn Region.empty_shape(self) -> Shape {
     faces: [],
     flattening: [],
     conflict: @labels_of(conflict),
-    redundant: @labels_of(without(order, conflict)),
+    redundant: @labels_of(without(roles.limit_walls(@cone), conflict)),
   }
 }
 
@@ -257,8 +312,7 @@ fn Region.occupied_shape(self) -> Shape {
   claim if succeeds { result.is_within(@limits) and result.extent != :empty }
   claim if succeeds { result.vertices.size + result.anchors.size > 0 }
 
-  var cone = copy @cone
-  cone.sort_rays()
+  cone = @cone
   var points = List<Point>(), rays = List<Direction>()
   for at, ray in cone.rays {
     invariant every point in points {
@@ -275,11 +329,10 @@ fn Region.occupied_shape(self) -> Shape {
   }
 
   lines = cone.lines.map(line => @line_of(line))
-  order = @walls_by_label()
-  level = roles.level_walls(cone, order)
+  level = roles.level_walls(cone)
   dimension = roles.dimension(cone, level)
   flattening = roles.flattening_walls(cone, level, dimension)
-  facets = roles.facets(cone, order)
+  facets = roles.facets(cone)
   Shape {
     extent: if rays.is_empty() and lines.is_empty() { :bounded } else { :unbounded },
     dimension,
@@ -292,7 +345,9 @@ fn Region.occupied_shape(self) -> Shape {
     faces: facets.map(facet => @face_of(facet, points.size)),
     flattening: @labels_of(flattening),
     conflict: [],
-    redundant: @labels_of(without(order, flattening + facets.map(facet => facet.wall))),
+    redundant: @labels_of(
+      without(roles.limit_walls(cone), flattening + facets.map(facet => facet.wall))
+    ),
   }
 }
 
@@ -304,10 +359,6 @@ fn Region.labels_of(self, walls: [Size]) -> List<Text> { walls.map(wall => copy 
 fn without(walls: [Size], unwanted: [Size]) -> List<Size> {
   unwanted_set = Set.of(unwanted)
   walls.filter(wall => not unwanted_set.has(wall))
-}
-
-fn Region.walls_by_label(self) -> List<Size> {
-  List.filled_by(@limits.size, at => Size(at + 1)).sorted_by(wall => @label_of(wall))
 }
 
 // The facet has to be of the sorted cone, whose first `point_count` rays are its points.

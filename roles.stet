@@ -1,7 +1,6 @@
-// Works out what each wall does for a cone's region. A wall is named by its position in the cone.
-//
-// Where walls could stand in for each other, `order` decides. It lists every wall but the cone's
-// first, which isn't a limit, and an earlier one is preferred.
+// Works out what each wall does for a cone's region. A wall is named by its position in the cone,
+// and where walls could stand in for each other, an earlier one is preferred. The cone's first wall
+// isn't a limit, and is never returned.
 
 import bitset { BitSet }
 import ./cone { Cone }
@@ -9,9 +8,13 @@ import ./cone { Cone }
 // A wall that forms a face, and the positions of the rays on it, in ascending order.
 pub data Facet { wall: Size, rays: List<Size> }
 
+pub fn limit_walls(cone: Cone) -> List<Size> {
+  List.filled_by(cone.walls.size - 1, at => Size(at + 1))
+}
+
 // Returns the walls that the whole region lies in. The region mustn't be empty.
-pub fn level_walls(cone: Cone, order: [Size]) -> List<Size> {
-  order.filter(wall => cone.rays.all(ray => ray.touches.has(wall)))
+pub fn level_walls(cone: Cone) -> List<Size> {
+  limit_walls(cone).filter(wall => cone.rays.all(ray => ray.touches.has(wall)))
 }
 
 // Returns the dimension of the region that has these level walls. Alone, they leave just the point,
@@ -19,7 +22,7 @@ pub fn level_walls(cone: Cone, order: [Size]) -> List<Size> {
 pub fn dimension(cone: Cone, level: [Size]) -> Size { cut_by_only(cone, level).lines.size }
 
 // Returns one wall for each face of the region, in order. The region mustn't be empty.
-pub fn facets(cone: Cone, order: [Size]) -> List<Facet> {
+pub fn facets(cone: Cone) -> List<Facet> {
   var rays_on = List.filled(cone.walls.size, BitSet.new())
   for at, ray in cone.rays {
     for wall in ray.touches.iter() { rays_on[wall].add(at) }
@@ -27,8 +30,8 @@ pub fn facets(cone: Cone, order: [Size]) -> List<Facet> {
 
   // A face is a largest set of rays on one wall, short of all of them.
   is_level = rays_on.map(rays => rays.count() == cone.rays.size)
-  var found = List<Facet>(), is_chosen = List.filled(cone.walls.size, false)
-  for wall in order {
+  var found = List<Facet>()
+  for wall in 1..cone.walls.size {
     if is_level[wall] { continue }
 
     // A wall that touches only directions is parallel to the region there, and never meets it.
@@ -37,12 +40,10 @@ pub fn facets(cone: Cone, order: [Size]) -> List<Facet> {
     is_covered = cone.rays[point].touches.iter().any(other => {
       not is_level[other]
         and rays_on[other].has_all(rays_on[wall])
-        and (is_chosen[other] or not rays_on[wall].has_all(rays_on[other]))
+        and (other < wall or not rays_on[wall].has_all(rays_on[other]))
     })
 
-    if is_covered { continue }
-    is_chosen[wall] = true
-    found.push(Facet { wall, rays })
+    if not is_covered { found.push(Facet { wall, rays }) }
   }
 
   found
@@ -55,8 +56,8 @@ pub fn flattening_walls(cone: Cone, level: [Size], dimension: Size) -> List<Size
 }
 
 // Returns some walls that no point is inside, with none to spare. The region has to be empty.
-pub fn conflicting_walls(cone: Cone, order: [Size]) -> List<Size> {
-  just_enough(cone, order, partial => partial.is_empty())
+pub fn conflicting_walls(cone: Cone) -> List<Size> {
+  just_enough(cone, limit_walls(cone), partial => partial.is_empty())
 }
 
 // Returns some of `walls`, in order, whose cone passes a test that it would fail without any one of

@@ -33,6 +33,28 @@ pub fn including(take touches: BitSet, position: Size) -> BitSet {
   touches
 }
 
+// Whether a set keeps no spare words, so that it's identical to any other such set of its numbers.
+pub spec fn is_tidy(set: BitSet) -> Bool { identical(set, BitSet.of_words(set.key())) }
+
+// Returns the set that has `places[at]` for each `at` in this one.
+pub fn renumbered(touches: BitSet, places: [Size]) -> BitSet {
+  proved require every at: Int { not touches.has(at) or 0 <= at < places.size }
+  claim is_tidy(result)
+  claim every at, place in places { not touches.has(at) or result.has(place) }
+  claim every place: Int {
+    not result.has(place) or any at in 0..places.size { touches.has(at) and places[at] == place }
+  }
+
+  moved = BitSet.of(touches.list().map(at => places[at]))
+  tidied(moved)
+}
+
+fn tidied(set: BitSet) -> BitSet {
+  claim is_tidy(result), every at: Int { result.has(at) == set.has(at) }
+
+  BitSet.of_words(set.key())
+}
+
 pub spec fn both_have(a: BitSet, b: BitSet, at: Int) -> Bool {
   0 <= at <= Int.max_value() and a.has(at) and b.has(at)
 }
@@ -120,4 +142,31 @@ pub proof fn counts_shared_walls(a: BitSet, x: Row, b: BitSet, y: Row, walls: [R
   prove every end in 0..walls.size + 1 {
     shared_before(a, b, end) == walls[..end].count(wall => wall.dot(x) == 0 and wall.dot(y) == 0)
   }
+}
+
+pub proof fn renumbering_keeps_walls(
+  before: BitSet,
+  after: BitSet,
+  order: [Size],
+  places: [Size],
+  x: Row,
+  walls: [Row],
+  moved: [Row],
+) {
+  require are_walls_of(before, x, walls),
+    order.size == places.size == walls.size == moved.size,
+    walls.size <= Int.max_value()
+  require every place, at in order {
+    at < places.size and places[at] == place and moved[place] == walls[at]
+  }
+
+  require every at, place in places { place < order.size and order[place] == at }
+  require every at, place in places { not before.has(at) or after.has(place) }
+  require every place: Int {
+    not after.has(place) or any at in 0..places.size { before.has(at) and places[at] == place }
+  }
+
+  claim are_walls_of(after, x, moved)
+
+  prove every place, at in order { after.has(place) == before.has(at) }
 }

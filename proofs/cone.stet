@@ -210,7 +210,7 @@ proof fn rays_never_tie(cone: Frame) {
   prove every k in 1..cone.rays.size {
     is_before(cone.rays[k - 1], cone.rays[k], cone.size - 1)
   } by {
-    order.tie_is_parallel(
+    ray_order.tie_is_parallel(
       cone.rays[k - 1],
       cone.rays[k],
       cone.size - 1,
@@ -218,7 +218,7 @@ proof fn rays_never_tie(cone: Frame) {
     )
   }
 
-  order.neighbors_are_enough(cone.rays, cone.size - 1)
+  ray_order.neighbors_are_enough(cone.rays, cone.size - 1)
 }
 
 spec fn Ray.is_before(self, other: Ray, space: Int) -> Bool {

@@ -46,6 +46,28 @@ pub spec fn Frame.is_right(self) -> Bool {
     and has_none_spare(@walls, @rays)
 }
 
+pub spec fn have_same_rows(a: [Row], b: [Row]) -> Bool {
+  (every x in a { b.has(x) }) and every x in b { a.has(x) }
+}
+
+pub proof fn any_wall_order_is_right(before: Frame, after: Frame) {
+  require before.is_right(), have_same_rows(before.walls, after.walls)
+  require after.size == before.size, after.rays == before.rays, after.lines == before.lines
+  claim after.is_right()
+
+  prove every x: Row { is_inside(x, after.walls) == is_inside(x, before.walls) }
+  prove every x: Row { is_along(x, after.walls) == is_along(x, before.walls) }
+  prove every x: Row {
+    every y: Row {
+      is_on_face(y, x, after.walls) == is_on_face(y, x, before.walls)
+    }
+  }
+
+  prove basis.has_every_lead(after.size, after.walls, after.lines)
+  prove has_every_face(after.walls, after.rays)
+  prove has_none_spare(after.walls, after.rays)
+}
+
 // Whether two rays share an edge, which is a face that has no third ray.
 pub spec fn Frame.are_adjacent(self, i: Int, j: Int) -> Bool {
   0 <= i < @rays.size and 0 <= j < @rays.size and i != j and every k in 0..@rays.size {
