@@ -19,6 +19,7 @@ import ./theory/frame { Frame, is_on_shared_face }
 import ./theory/ray_order { are_in_order, is_before }
 import ./theory/row { Row, is_between, is_slid }
 import ./wall_set { are_walls_of, count_shared, including, shared }
+import ./theory/unique
 import ./vector { Vector, row_of, rows_of }
 
 pub data Ray {

@@ -8,7 +8,7 @@
 
 pub module
 
-part proofs/slacks
+part proofs/any_order, proofs/slacks
 
 import big { Integer }
 import ./cone { Cone, is_arrangement }
@@ -234,6 +234,23 @@ pub fn Region.shape(self) -> Shape fails Overflow {
   @sorted().sorted_shape()
 }
 
+// Regions that have the same limits, added in any order, have the same shape or both overflow.
+pub proof fn order_never_matters(a: Region, b: Region) {
+  require a.axes() == b.axes(), have_same_limits(a.limits, b.limits)
+  claim if a.outcome() returns first and b.outcome() returns second { first == second }
+
+  if a.sorted() returns first and b.sorted() returns second {
+    sorted_regions_are_identical(first, second)
+  }
+}
+
+// How a call of `shape` ends, as a value that the claim above can compare.
+type Outcome = shape(Shape) | overflow
+
+fn Region.outcome(self) -> Outcome {
+  :shape(@shape() catch _ { return :overflow })
+}
+
 // Returns the region that adding the limits in order of their labels would give. Nothing in it
 // depends on the order in which they really were added.
 fn Region.sorted(self) -> Region {
@@ -258,7 +275,7 @@ spec fn Region.is_sorted(self) -> Bool {
   }
 }
 
-spec fn have_same_limits(a: [Limit], b: [Limit]) -> Bool {
+pub spec fn have_same_limits(a: [Limit], b: [Limit]) -> Bool {
   (every limit in a { b.has(limit) }) and every limit in b { a.has(limit) }
 }
 

@@ -142,3 +142,13 @@ fn divide_exactly(number: Integer, divisor: Integer) -> Integer {
   division = number.magnitude.div_rem(divisor.magnitude) else never
   Integer.from_sign_and_magnitude(number.negative, take division.quotient)
 }
+
+pub proof fn same_row_is_same_vector(a: [Integer], b: [Integer]) {
+  require row_of(a) == row_of(b)
+  claim a == b
+
+  prove every at in 0..a.size { a[at] == b[at] } by {
+    prove row_of(a).entries[at] == row_of(b).entries[at]
+    a[at].equals_by_value(b[at])
+  }
+}

@@ -224,3 +224,31 @@ proof fn rays_never_tie(cone: Frame) {
 spec fn Ray.is_before(self, other: Ray, space: Int) -> Bool {
   is_before(row_of(@vector), row_of(other.vector), space)
 }
+
+pub proof fn sorted_cones_are_identical(a: Cone, b: Cone) {
+  require a.is_sorted(), b.is_sorted(), a.space == b.space, rows_of(a.walls) == rows_of(b.walls)
+  claim identical(a, b)
+
+  unique.only_one_frame(a.frame(), b.frame())
+  same_rows_are_same_vectors(a.walls, b.walls)
+  same_rows_are_same_vectors(a.lines, b.lines)
+  prove a.frame().rays.size == b.frame().rays.size
+  prove every at in 0..a.rays.size { identical(a.rays[at], b.rays[at]) } by {
+    prove a.frame().rays[at] == b.frame().rays[at]
+    vector.same_row_is_same_vector(a.rays[at].vector, b.rays[at].vector)
+    wall_set.tidy_sets_are_identical(a.rays[at].touches, b.rays[at].touches)
+  }
+
+  prove identical(a.rays, b.rays)
+}
+
+proof fn same_rows_are_same_vectors(a: [Vector], b: [Vector]) {
+  require rows_of(a) == rows_of(b)
+  claim a == b
+
+  prove rows_of(a).size == rows_of(b).size
+  prove every at in 0..a.size { a[at] == b[at] } by {
+    prove rows_of(a)[at] == rows_of(b)[at]
+    vector.same_row_is_same_vector(a[at], b[at])
+  }
+}
