@@ -103,7 +103,12 @@ pub fn Cone.new(space: Size) -> Cone {
 }
 
 // Returns true if the region has no points. Its cone may still have directions.
-pub fn Cone.is_empty(self) -> Bool { not @rays.any(ray => ray.is_point()) }
+pub fn Cone.is_empty(self) -> Bool {
+  claim result == not @frame().has_point()
+
+  prove every at, ray in @rays { ray.is_point() == (@frame().rays[at].at(@space) > 0) }
+  not @rays.any(ray => ray.is_point())
+}
 
 // Returns the same cone, with the wall at `order[0]` first, and so on. Its rays are in an order
 // that doesn't depend on the order of the cuts.

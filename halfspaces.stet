@@ -8,12 +8,16 @@
 
 pub module
 
-part proofs/any_order, proofs/slacks
+part meaning, proofs/any_order, proofs/points
 
 import big { Integer }
 import ./cone { Cone, is_arrangement }
 import ./roles { Facet }
+import ./theory/basis
+import ./theory/frame { Frame, is_on_face }
+import ./theory/ray_order
 import ./theory/row { is_along, is_inside }
+import ./theory/unique
 import ./vector { Vector, row_of, rows_of }
 
 pub type Relation = at_most | at_least
@@ -30,45 +34,8 @@ pub fn at_least(label: Str, coefficients: [Int], bound: Int) -> Limit {
   Limit { label, coefficients, relation: :at_least, bound }
 }
 
-// The sum of the first `count` numbers, each times its coefficient.
-pub spec fn Limit.total(self, numbers: [Int], count: Int) -> Int {
-  if count <= 0 or count > @coefficients.size or count > numbers.size { return 0 }
-  @total(numbers, count - 1) + @coefficients[count - 1] * numbers[count - 1]
-}
-
-// Whether the inequality holds for these numbers, with its bound multiplied by `scale`.
-pub spec fn Limit.holds(self, numbers: [Int], scale: Int) -> Bool {
-  numbers.size == @coefficients.size and match @relation {
-    :at_most => @total(numbers, numbers.size) <= @bound * scale
-    :at_least => @total(numbers, numbers.size) >= @bound * scale
-  }
-}
-
-pub spec fn Limit.allows_point(self, point: Point) -> Bool {
-  @holds(point.numerators, point.denominator)
-}
-
-// Whether a point that satisfies the limit still does, however far it moves this way.
-pub spec fn Limit.allows_ray(self, steps: [Int]) -> Bool { @holds(steps, 0) }
-
-// The same, for moving either way.
-pub spec fn Limit.allows_line(self, steps: [Int]) -> Bool {
-  steps.size == @coefficients.size and @total(steps, steps.size) == 0
-}
-
-spec fn Limit.side(self) -> Int {
-  if @relation == :at_least { 1 } else { -1 }
-}
-
-// Whether this is the limit's wall in the cone.
-spec fn Limit.has_wall(self, wall: [Integer]) -> Bool {
-  wall.size == @coefficients.size + 1
-    and wall[@coefficients.size].value() == -@side() * @bound
-    and every axis, coefficient in @coefficients { wall[axis].value() == @side() * coefficient }
-}
-
 fn Limit.wall(self) -> Vector {
-  claim @has_wall(result)
+  claim row_of(result) == @row()
 
   var wall = vector.from_ints(@coefficients)
   wall.push(Integer.from_int(@bound).neg())
@@ -150,16 +117,6 @@ pub data Shape {
   redundant: List<Text>,
 }
 
-// Whether all of the shape's points and directions satisfy all of the limits.
-pub spec fn Shape.is_within(self, limits: [Limit]) -> Bool {
-  every limit in limits {
-    (every vertex in @vertices { limit.allows_point(vertex) })
-      and (every anchor in @anchors { limit.allows_point(anchor) })
-      and (every ray in @rays { limit.allows_ray(ray) })
-      and (every line in @lines { limit.allows_line(line) })
-  }
-}
-
 pub type LimitError = wrong_size(expected: Size, given: Size) | label_in_use(Text)
 
 LimitError is Shown {
@@ -188,7 +145,7 @@ pub type Region {
   cone: Cone,
 }
   claim @cone.walls.size == @limits.size + 1
-  claim every at, limit in @limits { limit.has_wall(@cone.walls[at + 1]) }
+  claim every at, limit in @limits { row_of(@cone.walls[at + 1]) == limit.row() }
   claim @limits.all_distinct(limit => limit.label)
 
 // Returns how many coordinates a point has.
@@ -219,7 +176,11 @@ pub fn Region.add(edit self, take limit: Limit) fails LimitError {
 }
 
 // Returns true if no point satisfies every limit. It's much quicker than `shape`.
-pub fn Region.is_empty(self) -> Bool { @cone.is_empty() }
+pub fn Region.is_empty(self) -> Bool {
+  claim result == not can_be_met(@axes(), @limits) by { emptiness_is_right(self) }
+
+  @cone.is_empty()
+}
 
 // Describes the region. The answer doesn't depend on the order in which limits were added, and nor
 // does an overflow. After an overflow the region can still be used, and more limits may cut away
@@ -227,11 +188,17 @@ pub fn Region.is_empty(self) -> Bool { @cone.is_empty() }
 pub fn Region.shape(self) -> Shape fails Overflow {
   claim if succeeds { result.is_within(@limits) }
   claim if succeeds { (result.extent == :empty) == @is_empty() }
-  claim if succeeds {
-    @is_empty() == (result.vertices.is_empty() and result.anchors.is_empty())
-  }
+  claim if succeeds { result.has_right_extent(@axes(), @limits) }
+  claim if succeeds { result.has_just_the_corners(@axes(), @limits) }
+  claim if succeeds { result.misses_nothing(@axes(), @limits) }
+  claim if succeeds { result.has_nothing_spare(@axes(), @limits) }
+  claim if fails { is_too_large(@axes(), @limits) }
 
-  @sorted().sorted_shape()
+  sorted = @sorted()
+  proof cone_has_limits(sorted, @limits)
+  shape = sorted.sorted_shape()
+  proof points_are_right(shape, sorted.cone.frame(), @axes(), @limits)
+  shape
 }
 
 // Regions that have the same limits, added in any order, have the same shape or both overflow.
@@ -275,10 +242,6 @@ spec fn Region.is_sorted(self) -> Bool {
   }
 }
 
-pub spec fn have_same_limits(a: [Limit], b: [Limit]) -> Bool {
-  (every limit in a { b.has(limit) }) and every limit in b { a.has(limit) }
-}
-
 // Returns the limits' positions, in order of their labels.
 fn by_label(limits: [Limit]) -> List<Size> {
   proved require limits.all_distinct(limit => limit.label)
@@ -297,16 +260,16 @@ fn by_label(limits: [Limit]) -> List<Size> {
 
 fn Region.sorted_shape(self) -> Shape {
   proved require @is_sorted()
-  claim if succeeds { result.is_within(@limits) }
-  claim if succeeds { (result.extent == :empty) == @is_empty() }
-  claim if succeeds {
-    @is_empty() == (result.vertices.is_empty() and result.anchors.is_empty())
-  }
+  claim if succeeds { result.shows(@cone.frame()) }
+  claim if fails { @cone.frame().has_point() and not fits(@cone.frame()) }
 
-  if @is_empty() { @empty_shape() } else { @occupied_shape() }
+  if @cone.is_empty() { @empty_shape() } else { @occupied_shape() }
 }
 
 fn Region.empty_shape(self) -> Shape {
+  proved require @cone.is_empty()
+  claim result.shows(@cone.frame())
+
   conflict = roles.conflicting_walls(@cone)
   Shape {
     extent: :empty,
@@ -325,27 +288,12 @@ fn Region.empty_shape(self) -> Shape {
 }
 
 fn Region.occupied_shape(self) -> Shape {
-  proved require not @is_empty()
-  claim if succeeds { result.is_within(@limits) and result.extent != :empty }
-  claim if succeeds { result.vertices.size + result.anchors.size > 0 }
+  proved require not @cone.is_empty(), @cone.is_sorted()
+  claim if succeeds { result.shows(@cone.frame()) }
+  claim if fails { not fits(@cone.frame()) }
 
   cone = @cone
-  var points = List<Point>(), rays = List<Direction>()
-  for at, ray in cone.rays {
-    invariant every point in points {
-      every limit in @limits { limit.allows_point(point) }
-    }
-
-    invariant every steps in rays {
-      every limit in @limits { limit.allows_ray(steps) }
-    }
-
-    invariant points.is_empty() == not cone.rays[..at].any(each => each.is_point())
-
-    if ray.is_point() { points.push(@point_of(ray.vector)) } else { rays.push(@ray_of(ray.vector)) }
-  }
-
-  lines = cone.lines.map(line => @line_of(line))
+  (points, rays, lines) = points_and_directions(cone)
   level = roles.level_walls(cone)
   dimension = roles.dimension(cone, level)
   flattening = roles.flattening_walls(cone, level, dimension)
@@ -413,43 +361,62 @@ fn edges_of(cone: Cone, point_count: Size) -> List<Edge> {
   edges
 }
 
-fn Region.point_of(self, entries: Vector) -> Point {
-  proved require entries.size == @cone.space + 1, is_inside(row_of(entries), rows_of(@cone.walls))
+// Returns a sorted cone's points, its other rays and its lines, as 64-bit numbers.
+fn points_and_directions(cone: Cone) -> (List<Point>, List<Direction>, List<Direction>) {
+  proved require cone.is_sorted()
   claim if succeeds {
-    every limit in @limits { limit.allows_point(result) }
+    point_rows(result.0) + direction_rows(result.1) == cone.frame().rays
   }
 
-  denominator = entries[entries.size - 1].to_int() else fail Overflow {}
-  numerators = steps_of(entries)
-  proof slacks_match_limits(self, entries, numerators)
-  Point { numerators, denominator }
-}
+  claim if succeeds { direction_rows(result.2) == cone.frame().lines }
+  claim if fails { not fits(cone.frame()) }
 
-fn Region.ray_of(self, entries: Vector) -> Direction {
-  proved require entries.size == @cone.space + 1,
-    is_inside(row_of(entries), rows_of(@cone.walls)),
-    entries[@cone.space].value() <= 0
-  claim if succeeds {
-    every limit in @limits { limit.allows_ray(result) }
+  proof points_come_first(cone.frame())
+  var points = List<Point>(), rays = List<Direction>(), lines = List<Direction>()
+  for at, ray in cone.rays {
+    invariant point_rows(points) + direction_rows(rays) == cone.frame().rays[..at]
+    invariant rays.is_empty() or cone.frame().rays[at - 1].at(cone.space) == 0
+
+    prove row_of(ray.vector) == cone.frame().rays[at]
+    if ray.is_point() {
+      points.push(point_of(ray.vector))
+    } else {
+      rays.push(direction_of(ray.vector))
+    }
   }
 
-  steps = steps_of(entries)
-  proof slacks_match_limits(self, entries, steps)
-  steps
-}
+  for at, line in cone.lines {
+    invariant direction_rows(lines) == cone.frame().lines[..at]
 
-fn Region.line_of(self, entries: Vector) -> Direction {
-  proved require entries.size == @cone.space + 1, is_along(row_of(entries), rows_of(@cone.walls))
-  claim if succeeds {
-    every limit in @limits { limit.allows_line(result) }
+    prove row_of(line) == cone.frame().lines[at]
+    lines.push(direction_of(line))
   }
 
-  steps = steps_of(entries)
-  proof slacks_match_limits(self, entries, steps)
-  steps
+  (points, rays, lines)
 }
 
-// Returns all of a vector but its weight.
-fn steps_of(entries: Vector) -> List<Int> {
-  vector.to_ints(entries[..entries.size - 1]) else fail Overflow {}
+fn point_of(entries: Vector) -> Point {
+  proved require entries.size > 0, row_of(entries).at(entries.size - 1) > 0
+  claim if succeeds { result.row() == row_of(entries) } else { not row_fits(row_of(entries)) }
+
+  numbers = numbers_of(entries)
+  Point { numerators: numbers[..numbers.size - 1], denominator: numbers[numbers.size - 1] }
+}
+
+fn direction_of(entries: Vector) -> Direction {
+  proved require entries.size > 0, row_of(entries).at(entries.size - 1) == 0
+  claim if succeeds {
+    direction_row(result) == row_of(entries)
+  } else {
+    not row_fits(row_of(entries))
+  }
+
+  numbers = numbers_of(entries)
+  numbers[..numbers.size - 1]
+}
+
+fn numbers_of(entries: Vector) -> List<Int> {
+  claim if succeeds { result == row_of(entries).entries } else { not row_fits(row_of(entries)) }
+
+  vector.to_ints(entries) else fail Overflow {}
 }

@@ -10,10 +10,7 @@ proof fn sorted_regions_are_identical(a: Region, b: Region) {
   prove every at in 0..a.cone.walls.size {
     row_of(a.cone.walls[at]) == row_of(b.cone.walls[at])
   } by {
-    if at > 0 {
-      prove a.limits[at - 1].has_wall(a.cone.walls[at]), a.limits[at - 1].has_wall(b.cone.walls[at])
-      prove row_of(a.cone.walls[at]).entries == row_of(b.cone.walls[at]).entries
-    }
+    if at > 0 { prove row_of(a.cone.walls[at]) == a.limits[at - 1].row() }
   }
 
   cone.sorted_cones_are_identical(a.cone, b.cone)

@@ -46,6 +46,15 @@ pub spec fn Frame.is_right(self) -> Bool {
     and has_none_spare(@walls, @rays)
 }
 
+// Whether the first wall gives a row's weight, which is its last entry.
+pub spec fn Frame.is_weighted(self) -> Bool {
+  @size > 0 and @walls.size > 0 and @walls[0] == row.unit(@size, @size - 1)
+}
+
+pub spec fn Frame.has_point(self) -> Bool {
+  any ray in @rays { ray.at(@size - 1) > 0 }
+}
+
 pub spec fn have_same_rows(a: [Row], b: [Row]) -> Bool {
   (every x in a { b.has(x) }) and every x in b { a.has(x) }
 }

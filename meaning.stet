@@ -1,0 +1,194 @@
+// The terms that the package's claims are written in. None of this is compiled.
+//
+// Claims about all points can't stop at 64 bits, so they take a point as a Row: its numerators and
+// then its denominator, which may be of any size. A direction has 0 for its denominator.
+
+part of halfspaces
+
+pub type Row = row.Row
+
+// The sum of the first `count` numbers, each times its coefficient.
+pub spec fn Limit.total(self, numbers: [Int], count: Int) -> Int {
+  if count <= 0 or count > @coefficients.size or count > numbers.size { return 0 }
+  @total(numbers, count - 1) + @coefficients[count - 1] * numbers[count - 1]
+}
+
+// Whether the inequality holds for these numbers, with its bound multiplied by `scale`.
+pub spec fn Limit.holds(self, numbers: [Int], scale: Int) -> Bool {
+  numbers.size == @coefficients.size and match @relation {
+    :at_most => @total(numbers, numbers.size) <= @bound * scale
+    :at_least => @total(numbers, numbers.size) >= @bound * scale
+  }
+}
+
+pub spec fn Limit.allows_point(self, point: Point) -> Bool {
+  @holds(point.numerators, point.denominator)
+}
+
+// Whether a point that satisfies the limit still does, however far it moves this way.
+pub spec fn Limit.allows_ray(self, steps: [Int]) -> Bool { @holds(steps, 0) }
+
+// The same, for moving either way.
+pub spec fn Limit.allows_line(self, steps: [Int]) -> Bool {
+  steps.size == @coefficients.size and @total(steps, steps.size) == 0
+}
+
+// Whether all of the shape's points and directions satisfy all of the limits.
+pub spec fn Shape.is_within(self, limits: [Limit]) -> Bool {
+  every limit in limits {
+    (every vertex in @vertices { limit.allows_point(vertex) })
+      and (every anchor in @anchors { limit.allows_point(anchor) })
+      and (every ray in @rays { limit.allows_ray(ray) })
+      and (every line in @lines { limit.allows_line(line) })
+  }
+}
+
+pub spec fn have_same_limits(a: [Limit], b: [Limit]) -> Bool {
+  (every limit in a { b.has(limit) }) and every limit in b { a.has(limit) }
+}
+
+pub spec fn Point.row(self) -> Row { Row { entries: @numerators + [@denominator] } }
+
+pub spec fn direction_row(steps: [Int]) -> Row { Row { entries: steps + [0] } }
+
+pub spec fn point_rows(points: [Point]) -> List<Row> { points.map(point => point.row()) }
+
+pub spec fn direction_rows(directions: [Direction]) -> List<Row> {
+  directions.map(steps => direction_row(steps))
+}
+
+// A limit's dot product with a point is positive inside it, 0 on its boundary and negative outside.
+pub spec fn Limit.row(self) -> Row {
+  opaque
+
+  claim result.entries.size == @coefficients.size + 1
+
+  side = if @relation == :at_least { 1 } else { -1 }
+  Row { entries: @coefficients.map(coefficient => side * coefficient) + [-side * @bound] }
+}
+
+pub spec fn satisfies(x: Row, limits: [Limit]) -> Bool {
+  every limit in limits { limit.row().dot(x) >= 0 }
+}
+
+// Whether `x` is a point of the region that the limits describe.
+pub spec fn is_point_of(x: Row, axes: Int, limits: [Limit]) -> Bool {
+  x.at(axes) > 0 and satisfies(x, limits)
+}
+
+pub spec fn can_be_met(axes: Int, limits: [Limit]) -> Bool {
+  opaque
+  any x: Row { is_point_of(x, axes, limits) }
+}
+
+// Whether there's a direction in which a point could go for ever without breaking a limit.
+pub spec fn have_endless_direction(axes: Int, limits: [Limit]) -> Bool {
+  opaque
+  any x: Row {
+    x.at(axes) == 0 and satisfies(x, limits) and any axis in 0..axes { x.at(axis) != 0 }
+  }
+}
+
+// The extent is true of the limits, and agrees with the shape's lists.
+pub spec fn Shape.has_right_extent(self, axes: Int, limits: [Limit]) -> Bool {
+  opaque
+  has_points = @vertices.size + @anchors.size > 0
+  has_directions = @rays.size + @lines.size > 0
+  has_points == can_be_met(axes, limits)
+    and has_directions == (has_points and have_endless_direction(axes, limits))
+    and @extent
+      == (if has_directions { :unbounded } else if has_points { :bounded } else { :empty })
+    and if @lines.is_empty() { @anchors.is_empty() } else { @vertices.is_empty() }
+}
+
+// Whether `y` is on the boundary of every limit that `x` is.
+pub spec fn is_on_limits_of(y: Row, x: Row, limits: [Limit]) -> Bool {
+  every limit in limits { limit.row().dot(x) != 0 or limit.row().dot(y) == 0 }
+}
+
+pub spec fn is_same_point(a: Row, b: Row, axes: Int) -> Bool {
+  every axis in 0..axes { a.at(axis) * b.at(axes) == b.at(axis) * a.at(axes) }
+}
+
+// A corner is a point of the region that's the only one where its limits' boundaries meet.
+pub spec fn is_corner(x: Row, axes: Int, limits: [Limit]) -> Bool {
+  opaque
+  is_point_of(x, axes, limits) and every y: Row {
+    if y.at(axes) > 0 and is_on_limits_of(y, x, limits) { is_same_point(x, y, axes) }
+  }
+}
+
+// Every vertex is a corner, and every corner is a vertex.
+pub spec fn Shape.has_just_the_corners(self, axes: Int, limits: [Limit]) -> Bool {
+  opaque
+  (every vertex in @vertices { is_corner(vertex.row(), axes, limits) }) and every x: Row {
+    if is_corner(x, axes, limits) {
+      any vertex in @vertices { is_same_point(x, vertex.row(), axes) }
+    }
+  }
+}
+
+// The vertices or the anchors, and then the rays.
+pub spec fn Shape.rows(self) -> List<Row> {
+  point_rows(@vertices + @anchors) + direction_rows(@rays)
+}
+
+// No inequality cuts off a point of the region without cutting off something that the shape lists.
+// So the region has no point that can't be reached from those.
+pub spec fn Shape.misses_nothing(self, axes: Int, limits: [Limit]) -> Bool {
+  opaque
+  every x: Row {
+    every cut: Row {
+      if is_point_of(x, axes, limits) and cut.entries.size == axes + 1 and cut.dot(x) < 0 {
+        (any listed in @rows() { cut.dot(listed) < 0 })
+          or any line in direction_rows(@lines) { cut.dot(line) != 0 }
+      }
+    }
+  }
+}
+
+// The limits' rows, after one that keeps a denominator from being negative.
+pub spec fn walls_of(axes: Int, limits: [Limit]) -> List<Row> {
+  [row.unit(axes + 1, axes)] + limits.map(limit => limit.row())
+}
+
+// Nothing that's listed is all zeros, a repeat, or a mix of other things that are listed.
+pub spec fn Shape.has_nothing_spare(self, axes: Int, limits: [Limit]) -> Bool {
+  opaque
+
+  // Each point and ray is on a wall that any other is not, as a mix never is for all of its parts.
+  frame.has_none_spare(walls_of(axes, limits), @rows())
+    // A ray can't be followed backward, so it isn't a line, or zeros.
+    and (every ray in @rays {
+      any limit in limits { limit.row().dot(direction_row(ray)) > 0 }
+    })
+    // Each line starts with a positive step, on an axis where every other line and row is 0.
+    and basis.is_echelon(axes + 1, direction_rows(@lines))
+    and (every listed in @rows() { basis.is_reduced(axes + 1, listed, direction_rows(@lines)) })
+    // No common factor is left, and the points and the rays are in order.
+    and unique.are_lowest(@rows() + direction_rows(@lines), axes + 1)
+    and ray_order.are_in_order(@rows(), axes)
+}
+
+spec fn row_fits(x: Row) -> Bool {
+  every entry in x.entries { Int.min_value() <= entry <= Int.max_value() }
+}
+
+spec fn fits(cone: Frame) -> Bool {
+  (every ray in cone.rays { row_fits(ray) }) and every line in cone.lines { row_fits(line) }
+}
+
+// Whether this has exactly the right rays and lines for the limits, in lowest terms.
+spec fn is_cone_of(cone: Frame, axes: Int, limits: [Limit]) -> Bool {
+  cone.size == axes + 1
+    and cone.is_weighted()
+    and unique.is_standard(cone)
+    and frame.have_same_rows(cone.walls, walls_of(axes, limits))
+}
+
+// Whether the region has a point, and its exact shape has a number that doesn't fit in an Int.
+pub spec fn is_too_large(axes: Int, limits: [Limit]) -> Bool {
+  any cone: Frame {
+    is_cone_of(cone, axes, limits) and cone.has_point() and not fits(cone)
+  }
+}
