@@ -8,7 +8,7 @@
 
 pub module
 
-part meaning, proofs/any_order, proofs/points
+part meaning, proofs/any_order, proofs/edges, proofs/points
 
 import big { Integer }
 import ./cone { Cone, is_arrangement }
@@ -192,12 +192,14 @@ pub fn Region.shape(self) -> Shape fails Overflow {
   claim if succeeds { result.has_just_the_corners(@axes(), @limits) }
   claim if succeeds { result.misses_nothing(@axes(), @limits) }
   claim if succeeds { result.has_nothing_spare(@axes(), @limits) }
+  claim if succeeds { result.has_just_the_edges(@axes(), @limits) }
   claim if fails { is_too_large(@axes(), @limits) }
 
   sorted = @sorted()
   proof cone_has_limits(sorted, @limits)
   shape = sorted.sorted_shape()
   proof points_are_right(shape, sorted.cone.frame(), @axes(), @limits)
+  proof edges_are_right(shape, sorted.cone.frame(), @axes(), @limits)
   shape
 }
 
@@ -260,7 +262,10 @@ fn by_label(limits: [Limit]) -> List<Size> {
 
 fn Region.sorted_shape(self) -> Shape {
   proved require @is_sorted()
-  claim if succeeds { result.shows(@cone.frame()) }
+  claim if succeeds {
+    result.shows(@cone.frame()) and result.shows_edges(@cone.frame())
+  }
+
   claim if fails { @cone.frame().has_point() and not fits(@cone.frame()) }
 
   if @cone.is_empty() { @empty_shape() } else { @occupied_shape() }
@@ -268,7 +273,7 @@ fn Region.sorted_shape(self) -> Shape {
 
 fn Region.empty_shape(self) -> Shape {
   proved require @cone.is_empty()
-  claim result.shows(@cone.frame())
+  claim result.shows(@cone.frame()) and result.shows_edges(@cone.frame())
 
   conflict = roles.conflicting_walls(@cone)
   Shape {
@@ -289,7 +294,10 @@ fn Region.empty_shape(self) -> Shape {
 
 fn Region.occupied_shape(self) -> Shape {
   proved require not @cone.is_empty(), @cone.is_sorted()
-  claim if succeeds { result.shows(@cone.frame()) }
+  claim if succeeds {
+    result.shows(@cone.frame()) and result.shows_edges(@cone.frame())
+  }
+
   claim if fails { not fits(@cone.frame()) }
 
   cone = @cone
@@ -339,23 +347,66 @@ fn Region.face_of(self, facet: Facet, point_count: Size) -> Face {
 
 // The cone has to be sorted, so that its first `point_count` rays are its points.
 fn edges_of(cone: Cone, point_count: Size) -> List<Edge> {
+  proved require point_count <= cone.rays.size
+  claim are_edges_of(result, cone.frame(), point_count)
+
   // Each line gives every face another dimension, so one makes edges of the points, and two leave
   // no edges at all.
   if cone.lines.size == 1 {
-    return List.filled_by(point_count, anchor => Edge.whole_line(anchor))
+    edges = List.filled_by(point_count, anchor => Edge.whole_line(anchor))
+    prove every edge: Edge {
+      if edge is :whole_line(anchor) and anchor < point_count { edges[anchor] == edge }
+    }
+
+    return edges
   }
 
   if cone.lines.size > 1 { return [] }
 
   var edges = List<Edge>()
   for from in 0..point_count {
-    for to in cone.neighbors(from) {
-      if to >= point_count {
-        edges.push(:half_line(from, to - point_count))
-      } else if to > from {
-        edges.push(:segment(from, to))
-      }
+    invariant every edge: Edge {
+      edges.has(edge) == (edge.is_in(cone.frame(), point_count) and edge.ends(point_count).0 < from)
     }
+
+    invariant every j in 0..edges.size {
+      every i in 0..j { edges[i].is_before(edges[j], point_count) }
+    }
+
+    edges.append(edges_from(cone, from, point_count))
+  }
+
+  edges
+}
+
+// Returns the edges from a corner to the corners after it, and along rays.
+fn edges_from(cone: Cone, from: Size, point_count: Size) -> List<Edge> {
+  proved require from < point_count <= cone.rays.size, cone.lines.is_empty()
+  claim every edge: Edge {
+    result.has(edge) == (edge.is_in(cone.frame(), point_count) and edge.ends(point_count).0 == from)
+  }
+
+  claim every j in 0..result.size {
+    every i in 0..j { result[i].is_before(result[j], point_count) }
+  }
+
+  later = cone.neighbors(from).filter(to => to > from)
+  edges = later.map(to => if to < point_count {
+    Edge.segment(from, to)
+  } else {
+    Edge.half_line(from, to - point_count)
+  })
+
+  prove every at, edge in edges {
+    edge.ends(point_count) == (from, later[at]) and edge.is_in(cone.frame(), point_count)
+  }
+
+  prove every edge: Edge {
+    if edge.is_in(cone.frame(), point_count) and edge.ends(point_count).0 == from {
+      edges.has(edge)
+    }
+  } by {
+    prove edges[later.find_where(to => to == edge.ends(point_count).1) else never] == edge
   }
 
   edges

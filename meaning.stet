@@ -170,6 +170,58 @@ pub spec fn Shape.has_nothing_spare(self, axes: Int, limits: [Limit]) -> Bool {
     and ray_order.are_in_order(@rows(), axes)
 }
 
+// Whether an edge is one of the cone's, whose first `point_count` rays are points. Two of them
+// share an edge if no third one is on all of the walls that they both are.
+spec fn Edge.is_in(self, cone: Frame, point_count: Int) -> Bool {
+  (from, to) = @ends(point_count)
+  from < point_count and match self {
+    :segment(_, _) =>
+      cone.lines.is_empty() and from < to < point_count and cone.are_adjacent(from, to)
+    :half_line(_, _) => cone.lines.is_empty() and cone.are_adjacent(from, to)
+    :whole_line(_) => cone.lines.size == 1
+  }
+}
+
+// The positions of an edge's ends, in a list of the points and then the rays.
+spec fn Edge.ends(self, point_count: Int) -> (Int, Int) {
+  match self {
+    :segment(from, to) => (from, to)
+    :half_line(vertex, ray) => (vertex, point_count + ray)
+    :whole_line(anchor) => (anchor, anchor)
+  }
+}
+
+spec fn Edge.is_before(self, other: Edge, point_count: Int) -> Bool {
+  (mine, theirs) = (@ends(point_count), other.ends(point_count))
+  mine.0 < theirs.0 or (mine.0 == theirs.0 and mine.1 < theirs.1)
+}
+
+spec fn are_edges_of(edges: [Edge], cone: Frame, point_count: Int) -> Bool {
+  (every edge: Edge { edges.has(edge) == edge.is_in(cone, point_count) })
+    and every j in 0..edges.size {
+      every i in 0..j { edges[i].is_before(edges[j], point_count) }
+    }
+}
+
+// Each edge is listed once, in order of its ends, and nothing else is. Its positions are in range.
+pub spec fn Shape.has_just_the_edges(self, axes: Int, limits: [Limit]) -> Bool {
+  opaque
+  cone = Frame {
+    size: axes + 1,
+    walls: walls_of(axes, limits),
+    rays: @rows(),
+    lines: direction_rows(@lines),
+  }
+
+  are_edges_of(@edges, cone, @vertices.size + @anchors.size) and every edge in @edges {
+    match edge {
+      :segment(from, to) => from < to < @vertices.size
+      :half_line(vertex, ray) => vertex < @vertices.size and ray < @rays.size
+      :whole_line(anchor) => anchor < @anchors.size
+    }
+  }
+}
+
 spec fn row_fits(x: Row) -> Bool {
   every entry in x.entries { Int.min_value() <= entry <= Int.max_value() }
 }

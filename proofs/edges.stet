@@ -1,0 +1,34 @@
+// Connects a shape's edges to the limits as the caller wrote them.
+
+part of halfspaces
+
+spec fn Shape.shows_edges(self, cone: Frame) -> Bool {
+  are_edges_of(@edges, cone, @vertices.size + @anchors.size)
+}
+
+proof fn edges_are_right(shape: Shape, cone: Frame, axes: Int, limits: [Limit]) {
+  require is_cone_of(cone, axes, limits), shape.shows(cone), shape.shows_edges(cone)
+  claim shape.has_just_the_edges(axes, limits)
+
+  if cone.has_point() {
+    listed_rows(shape, cone)
+    listed = Frame { ..cone, walls: walls_of(axes, limits) }
+    prove every a: Row {
+      every b: Row {
+        every c: Row {
+          frame.is_on_shared_face(c, a, b, cone.walls)
+            == frame.is_on_shared_face(c, a, b, listed.walls)
+        }
+      }
+    }
+
+    count = shape.vertices.size + shape.anchors.size
+    prove every edge: Edge { edge.is_in(cone, count) == edge.is_in(listed, count) } by {
+      (from, to) = edge.ends(count)
+      prove cone.are_adjacent(from, to) == listed.are_adjacent(from, to)
+    }
+  }
+
+  prove every edge in shape.edges { edge.is_in(cone, shape.vertices.size + shape.anchors.size) }
+  unfold shape.has_just_the_edges(axes, limits)
+}
