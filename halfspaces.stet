@@ -8,12 +8,13 @@
 
 pub module
 
-part meaning, proofs/any_order, proofs/edges, proofs/points
+part meaning, proofs/any_order, proofs/dimension, proofs/edges, proofs/points
 
 import big { Integer }
 import ./cone { Cone, is_arrangement }
 import ./roles { Facet }
 import ./theory/basis
+import ./theory/spans
 import ./theory/frame { Frame, is_on_face }
 import ./theory/ray_order
 import ./theory/row { is_along, is_inside }
@@ -189,6 +190,7 @@ pub fn Region.shape(self) -> Shape fails Overflow {
   claim if succeeds { result.is_within(@limits) }
   claim if succeeds { (result.extent == :empty) == @is_empty() }
   claim if succeeds { result.has_right_extent(@axes(), @limits) }
+  claim if succeeds { result.has_right_dimension(@axes(), @limits) }
   claim if succeeds { result.has_just_the_corners(@axes(), @limits) }
   claim if succeeds { result.misses_nothing(@axes(), @limits) }
   claim if succeeds { result.has_nothing_spare(@axes(), @limits) }
@@ -200,6 +202,7 @@ pub fn Region.shape(self) -> Shape fails Overflow {
   shape = sorted.sorted_shape()
   proof points_are_right(shape, sorted.cone.frame(), @axes(), @limits)
   proof edges_are_right(shape, sorted.cone.frame(), @axes(), @limits)
+  proof dimension_is_right(shape, sorted.cone.frame(), @axes(), @limits)
   shape
 }
 
@@ -260,11 +263,15 @@ fn by_label(limits: [Limit]) -> List<Size> {
   positions.sorted_by(at => limits[at].label[..])
 }
 
+spec fn Region.is_shown_by(self, shape: Shape) -> Bool {
+  shape.shows(@cone.frame())
+    and shape.shows_edges(@cone.frame())
+    and shape.shows_dimension(@cone.frame())
+}
+
 fn Region.sorted_shape(self) -> Shape {
   proved require @is_sorted()
-  claim if succeeds {
-    result.shows(@cone.frame()) and result.shows_edges(@cone.frame())
-  }
+  claim if succeeds { @is_shown_by(result) }
 
   claim if fails { @cone.frame().has_point() and not fits(@cone.frame()) }
 
@@ -273,7 +280,7 @@ fn Region.sorted_shape(self) -> Shape {
 
 fn Region.empty_shape(self) -> Shape {
   proved require @cone.is_empty()
-  claim result.shows(@cone.frame()) and result.shows_edges(@cone.frame())
+  claim @is_shown_by(result)
 
   conflict = roles.conflicting_walls(@cone)
   Shape {
@@ -294,9 +301,7 @@ fn Region.empty_shape(self) -> Shape {
 
 fn Region.occupied_shape(self) -> Shape {
   proved require not @cone.is_empty(), @cone.is_sorted()
-  claim if succeeds {
-    result.shows(@cone.frame()) and result.shows_edges(@cone.frame())
-  }
+  claim if succeeds { @is_shown_by(result) }
 
   claim if fails { not fits(@cone.frame()) }
 

@@ -222,6 +222,32 @@ pub spec fn Shape.has_just_the_edges(self, axes: Int, limits: [Limit]) -> Bool {
   }
 }
 
+// Whether the whole region is on a limit's boundary.
+pub spec fn Limit.is_equation(self, axes: Int, limits: [Limit]) -> Bool {
+  opaque
+  every x: Row {
+    if is_point_of(x, axes, limits) { @row().dot(x) == 0 }
+  }
+}
+
+// The dimension is the number of independent directions that keep all of the region's equations.
+// It's flat just if one of those says something.
+pub spec fn Shape.has_right_dimension(self, axes: Int, limits: [Limit]) -> Bool {
+  opaque
+  equations = limits.filter(limit => limit.is_equation(axes, limits))
+  if can_be_met(axes, limits) {
+    @dimension is some(count)
+      and spans.have_dimension(axes + 1, walls_of(axes, equations), count)
+      and count <= axes
+      and @is_flat == (count < axes)
+      and @is_flat == any limit in equations {
+        any coefficient in limit.coefficients { coefficient != 0 }
+      }
+  } else {
+    @dimension is none and not @is_flat
+  }
+}
+
 spec fn row_fits(x: Row) -> Bool {
   every entry in x.entries { Int.min_value() <= entry <= Int.max_value() }
 }

@@ -4,22 +4,51 @@
 
 import bitset { BitSet }
 import ./cone { Cone }
+import ./theory/spans { are_level_walls }
+import ./theory/frame { Frame }
 
 // A wall that forms a face, and the positions of the rays on it, in ascending order.
 pub data Facet { wall: Size, rays: List<Size> }
 
 pub fn limit_walls(cone: Cone) -> List<Size> {
+  claim result.size == cone.walls.size - 1, every at, wall in result { wall == at + 1 }
+  claim every wall in 1..cone.walls.size { result[wall - 1] == wall }
+
   List.filled_by(cone.walls.size - 1, at => Size(at + 1))
 }
 
 // Returns the walls that the whole region lies in. The region mustn't be empty.
 pub fn level_walls(cone: Cone) -> List<Size> {
-  limit_walls(cone).filter(wall => cone.rays.all(ray => ray.touches.has(wall)))
+  claim are_level_walls(cone.frame(), result)
+
+  limit_walls(cone).filter(wall => is_level(cone, wall))
+}
+
+fn is_level(cone: Cone, wall: Size) -> Bool {
+  claim if wall < cone.walls.size { result == cone.frame().is_level(wall) }
+
+  prove every at, ray in cone.rays {
+    wall >= cone.walls.size
+      or ray.touches.has(wall) == (cone.frame().slack(wall, cone.frame().rays[at]) == 0)
+  }
+
+  cone.rays.all(ray => ray.touches.has(wall))
+}
+
+pub spec fn is_dimension(count: Int, cone: Frame) -> Bool {
+  spans.have_dimension(cone.size, cone.level_rows(), count)
 }
 
 // Returns the dimension of the region that has these level walls. Alone, they leave just the point,
 // line, plane or larger space that the region spans, and that has a line for each dimension.
-pub fn dimension(cone: Cone, level: [Size]) -> Size { cut_by_only(cone, level).lines.size }
+pub fn dimension(cone: Cone, level: [Size]) -> Size {
+  proved require cone.frame().has_point(), are_level_walls(cone.frame(), level)
+  claim is_dimension(result, cone.frame())
+
+  span = cut_by_only(cone, level)
+  proof spans.level_part_has_dimension(cone.frame(), level, span.frame())
+  span.lines.size
+}
 
 // Returns one wall for each face of the region, in order. The region mustn't be empty.
 pub fn facets(cone: Cone) -> List<Facet> {
@@ -29,16 +58,16 @@ pub fn facets(cone: Cone) -> List<Facet> {
   }
 
   // A face is a largest set of rays on one wall, short of all of them.
-  is_level = rays_on.map(rays => rays.count() == cone.rays.size)
+  are_level = rays_on.map(rays => rays.count() == cone.rays.size)
   var found = List<Facet>()
   for wall in 1..cone.walls.size {
-    if is_level[wall] { continue }
+    if are_level[wall] { continue }
 
     // A wall that touches only directions is parallel to the region there, and never meets it.
     rays = rays_on[wall].list()
     point = rays.first_where(at => cone.rays[at].is_point()) else continue
     is_covered = cone.rays[point].touches.iter().any(other => {
-      not is_level[other]
+      not are_level[other]
         and rays_on[other].has_all(rays_on[wall])
         and (other < wall or not rays_on[wall].has_all(rays_on[other]))
     })
@@ -86,7 +115,15 @@ fn just_enough(cone: Cone, walls: [Size], is_enough: fn(Cone) -> Bool) -> List<S
 
 // Returns the cone that some of a cone's walls would make without the others.
 fn cut_by_only(cone: Cone, walls: [Size]) -> Cone {
+  require every wall in walls { wall < cone.walls.size }
+  claim cone.frame().has_part(result.frame(), walls)
+
   var partial = Cone.new(cone.space)
-  for wall in walls { partial.cut(cone.walls[wall]) }
+  for done, wall in walls {
+    invariant cone.frame().has_part(partial.frame(), walls[..done])
+
+    partial.cut(cone.walls[wall])
+  }
+
   partial
 }

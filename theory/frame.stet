@@ -55,6 +55,35 @@ pub spec fn Frame.has_point(self) -> Bool {
   any ray in @rays { ray.at(@size - 1) > 0 }
 }
 
+pub spec fn Frame.slack(self, wall: Int, x: Row) -> Int {
+  if 0 <= wall < @walls.size { @walls[wall].dot(x) } else { 0 }
+}
+
+// Whether the whole region lies in a wall.
+pub spec fn Frame.is_level(self, wall: Int) -> Bool {
+  every ray in @rays { @slack(wall, ray) == 0 }
+}
+
+// The first wall, and then the level ones.
+pub spec fn Frame.level_rows(self) -> List<Row> {
+  [row.unit(@size, @size - 1)] + @walls.filter(wall => every ray in @rays { wall.dot(ray) == 0 })
+}
+
+// Whether these are positions of walls after the first, in ascending order.
+pub spec fn Frame.are_limits(self, walls: [Size]) -> Bool {
+  (every wall in walls { 1 <= wall < @walls.size }) and every j in 0..walls.size {
+    every i in 0..j { walls[i] < walls[j] }
+  }
+}
+
+// Whether `fewer` has this cone's first wall, those at these positions, and no others.
+pub spec fn Frame.has_part(self, fewer: Frame, walls: [Size]) -> Bool {
+  fewer.size == @size
+    and fewer.is_weighted()
+    and fewer.walls.size == walls.size + 1
+    and every at, wall in walls { wall < @walls.size and fewer.walls[at + 1] == @walls[wall] }
+}
+
 pub spec fn have_same_rows(a: [Row], b: [Row]) -> Bool {
   (every x in a { b.has(x) }) and every x in b { a.has(x) }
 }

@@ -48,6 +48,15 @@ pub proof fn unit_picks_entry(size: Int, axis: Int, x: Row) {
   }
 }
 
+pub proof fn picks_entry_of_wall(wall: Row, size: Int, axis: Int) {
+  require 0 <= axis < size, wall.entries.size == size
+  claim wall.dot(unit(size, axis)) == wall.at(axis)
+
+  prove every count in 0..size + 1 {
+    wall.partial_dot(unit(size, axis), count) == if axis < count { wall.at(axis) } else { 0 }
+  }
+}
+
 // The row `p * a + q * b`.
 pub spec fn mix(p: Int, a: Row, q: Int, b: Row) -> Row {
   opaque

@@ -1,0 +1,94 @@
+// Connects a shape's dimension to the limits as the caller wrote them.
+
+part of halfspaces
+
+spec fn Shape.shows_dimension(self, cone: Frame) -> Bool {
+  if cone.has_point() {
+    @dimension is some(count)
+      and roles.is_dimension(count, cone)
+      and @is_flat == (count < cone.size - 1)
+  } else {
+    @dimension is none and not @is_flat
+  }
+}
+
+// A limit is an equation just if its wall is level.
+proof fn equation_is_level(cone: Frame, axes: Int, limits: [Limit], limit: Limit, wall: Int) {
+  require cone.is_right(), has_walls_of(cone, axes, limits), cone.has_point()
+  require 0 <= wall < cone.walls.size, cone.walls[wall] == limit.row()
+  claim limit.is_equation(axes, limits) == cone.is_level(wall)
+
+  prove is_point_of(spans.center(cone), axes, limits)
+  prove every x: Row {
+    if is_point_of(x, axes, limits) and cone.is_level(wall) { limit.row().dot(x) == 0 }
+  } by {
+    spans.lies_in_level_wall(cone, wall, x)
+  }
+
+  unfold limit.is_equation(axes, limits)
+}
+
+proof fn equations_are_level_walls(cone: Frame, axes: Int, limits: [Limit]) {
+  require cone.is_right(), has_walls_of(cone, axes, limits), cone.has_point()
+
+  spec equations = limits.filter(limit => limit.is_equation(axes, limits))
+  claim frame.have_same_rows(cone.level_rows(), walls_of(axes, equations))
+
+  prove every limit in limits {
+    limit.is_equation(axes, limits) == every ray in cone.rays { limit.row().dot(ray) == 0 }
+  } by {
+    equation_is_level(
+      cone,
+      axes,
+      limits,
+      limit,
+      cone.walls.find_where(wall => wall == limit.row()) else never,
+    )
+  }
+
+  found = limits.filter(limit => limit.is_equation(axes, limits))
+  prove every at, limit in found { walls_of(axes, found)[at + 1] == limit.row() }
+  prove every limit in found { cone.level_rows().has(limit.row()) }
+}
+
+proof fn dimension_is_right(shape: Shape, cone: Frame, axes: Int, limits: [Limit]) {
+  require is_cone_of(cone, axes, limits), shape.shows_dimension(cone)
+  claim shape.has_right_dimension(axes, limits)
+
+  walls_are_limits(cone, axes, limits)
+  has_point_if_met(cone, axes, limits)
+  if cone.has_point() and shape.dimension is some(count) {
+    equations = limits.filter(limit => limit.is_equation(axes, limits))
+    walls = walls_of(axes, equations)
+    equations_are_level_walls(cone, axes, limits)
+    lines = spans.lines_along(cone.size, cone.level_rows(), count)
+    spans.basis_gives_dimension(cone.size, cone.level_rows(), lines, walls)
+    prove every limit in limits { limit.coefficients.size == axes } by {
+      prove cone.walls.has(limit.row())
+    }
+
+    flat_if_pressed(axes, equations, count)
+  }
+
+  unfold shape.has_right_dimension(axes, limits)
+}
+
+proof fn flat_if_pressed(axes: Int, equations: [Limit], count: Int) {
+  require axes >= 0, every limit in equations { limit.coefficients.size == axes }
+  require spans.have_dimension(axes + 1, walls_of(axes, equations), count)
+  claim count <= axes
+  claim (count < axes) == any limit in equations {
+    any coefficient in limit.coefficients { coefficient != 0 }
+  }
+
+  walls = walls_of(axes, equations)
+  prove walls[0] == row.unit(axes + 1, axes)
+  spans.is_flat_if_pressed(axes, walls, count)
+  prove every at, limit in equations {
+    every axis, coefficient in limit.coefficients {
+      (walls[at + 1].at(axis) == 0) == (coefficient == 0)
+    }
+  } by {
+    unfold limit.row()
+  }
+}
