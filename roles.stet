@@ -2,9 +2,12 @@
 // and where walls could stand in for each other, an earlier one is preferred. The cone's first wall
 // isn't a limit, and is never returned.
 
+part proofs/roles
+
 import bitset { BitSet }
 import ./cone { Cone }
 import ./theory/spans { are_level_walls }
+import ./theory/forcing { forces, just_forces, needs }
 import ./theory/frame { Frame }
 
 // A wall that forms a face, and the positions of the rays on it, in ascending order.
@@ -80,37 +83,113 @@ pub fn facets(cone: Cone) -> List<Facet> {
 
 // Returns some of the level walls that keep the region as flat as they all do, with none to spare.
 pub fn flattening_walls(cone: Cone, level: [Size], dimension: Size) -> List<Size> {
-  // With a second ray or another line, there would be a way out of the space that the region spans.
-  just_enough(cone, level, partial => partial.rays.size == 1 and partial.lines.size == dimension)
+  proved require cone.frame().has_point(), are_level_walls(cone.frame(), level)
+  proved require is_dimension(dimension, cone.frame())
+  claim cone.frame().are_limits(result), every wall in result { level.has(wall) }
+  claim just_forces(cone.frame(), result, level)
+
+  proof forcing.level_walls_force_themselves(cone.frame(), level)
+  just_enough(cone, level, :flat(dimension))
 }
 
-// Returns some walls that no point is inside, with none to spare. The region has to be empty.
+// Returns some walls that no point is inside, with none to spare.
 pub fn conflicting_walls(cone: Cone) -> List<Size> {
-  just_enough(cone, limit_walls(cone), partial => partial.is_empty())
+  proved require not cone.frame().has_point()
+  claim cone.frame().are_limits(result), just_forces(cone.frame(), result, [0])
+
+  walls = limit_walls(cone)
+  proof forcing.empty_part_forces(cone.frame(), cone.frame(), walls)
+  just_enough(cone, walls, :empty)
 }
 
-// Returns some of `walls`, in order, whose cone passes a test that it would fail without any one of
-// them. The test has to pass for all of them together, and another cut mustn't make it fail.
+// What some walls have to do without the others. Once they have, another cut can't undo it.
+type Goal = empty | flat(dimension: Size)
+
+fn Goal.is_met_by(self, partial: Cone) -> Bool {
+  match self {
+    :empty => partial.is_empty()
+    // With a second ray or another line, there would be a way out of the space that the region
+    // spans.
+    :flat(dimension) => partial.rays.size == 1 and partial.lines.size == dimension
+  }
+}
+
+// Returns some of `walls`, in order, that meet a goal and wouldn't without any one of them.
 //
 // Each round starts from the walls that are known to be needed, and cuts by the others in order
-// until the test passes. The last of those is needed too, and the ones after it aren't. So there
+// until the goal is met. The last of those is needed too, and the ones after it aren't. So there
 // are as many rounds as walls in the answer, however many there were to choose from.
-fn just_enough(cone: Cone, walls: [Size], is_enough: fn(Cone) -> Bool) -> List<Size> {
-  var needed = List<Size>(), undecided = walls.size
-  loop {
-    decreases undecided
+fn just_enough(cone: Cone, walls: [Size], goal: Goal) -> List<Size> {
+  proved require cone.frame().are_limits(walls), goal.suits(cone.frame(), walls)
+  proved require forces(cone.frame(), walls, goal.targets(walls))
+  claim cone.frame().are_limits(result), every wall in result { walls.has(wall) }
+  claim just_forces(cone.frame(), result, goal.targets(walls))
 
-    var partial = cut_by_only(cone, needed), used = 0
-    while not is_enough(partial) {
-      if used >= undecided { panic("all of the walls together are enough") }
-      partial.cut(cone.walls[walls[used]])
-      used += 1
+  spec (whole, targets) = (cone.frame(), goal.targets(walls))
+  var needed = List<Size>(), undecided = walls.size
+  prove needed + walls[..undecided] == walls
+  loop {
+    invariant undecided <= walls.size, whole.are_limits(needed)
+    invariant every wall in needed {
+      walls.has(wall) and every at in 0..undecided { walls[at] < wall }
     }
 
-    if used == 0 { return needed }
+    invariant forces(whole, needed + walls[..undecided], targets)
+    invariant every wall in needed { needs(whole, needed + walls[..undecided], wall, targets) }
+    decreases undecided
+
+    used = count_until_met(cone, needed, walls, proof_only(undecided), goal)
+    spec left = needed + walls[..undecided]
+    if used == 0 {
+      prove needed + walls[..0] == needed
+      proof forcing.fewer_are_needed_too(whole, left, needed, targets)
+      return needed
+    }
+
+    spec earlier = needed
     undecided = used - 1
     needed.insert(0, walls[undecided])
+    prove earlier + walls[..used] == earlier + walls[..undecided] + [walls[undecided]]
+    proof forcing.round_keeps_forcing(
+      whole,
+      left,
+      earlier,
+      earlier + walls[..undecided],
+      walls[undecided],
+      needed + walls[..undecided],
+      targets,
+    )
   }
+}
+
+// Returns how many of `walls` it takes to meet a goal, beside the needed ones. `enough` of them do.
+fn count_until_met(
+  cone: Cone,
+  needed: [Size],
+  walls: [Size],
+  enough: ProofOnly<Size>,
+  goal: Goal,
+) -> Size {
+  spec targets = goal.targets(walls)
+  proved require cone.frame().are_limits(walls), goal.suits(cone.frame(), walls)
+  proved require enough <= walls.size, every wall in needed { walls.has(wall) }
+  proved require forces(cone.frame(), needed + walls[..enough], targets)
+  claim result <= enough, forces(cone.frame(), needed + walls[..result], targets)
+  claim result == 0 or not forces(cone.frame(), needed + walls[..result - 1], targets)
+
+  var partial = cut_by_only(cone, needed), used: Size = 0
+  while not goal.is_met_by(partial) {
+    invariant used <= enough, cone.frame().has_part(partial.frame(), needed + walls[..used])
+    invariant used == 0 or not forces(cone.frame(), needed + walls[..used - 1], goal.targets(walls))
+    decreases walls.size - used
+
+    proof goal_is_forced(goal, cone, walls, partial, needed + walls[..used])
+    partial.cut(cone.walls[walls[used]])
+    used += 1
+  }
+
+  proof goal_is_forced(goal, cone, walls, partial, needed + walls[..used])
+  used
 }
 
 // Returns the cone that some of a cone's walls would make without the others.
