@@ -310,7 +310,7 @@ fn Region.occupied_shape(self) -> Shape {
   level = roles.level_walls(cone)
   dimension = roles.dimension(cone, level)
   flattening = roles.flattening_walls(cone, level, dimension)
-  facets = roles.facets(cone)
+  facets = roles.facets_of(cone)
   Shape {
     extent: if rays.is_empty() and lines.is_empty() { :bounded } else { :unbounded },
     dimension,

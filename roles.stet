@@ -7,8 +7,11 @@ part proofs/roles
 import bitset { BitSet }
 import ./cone { Cone }
 import ./theory/spans { are_level_walls }
+import ./theory/facets { are_facets, is_covered_by, is_facet, is_under }
 import ./theory/forcing { forces, just_forces, needs }
 import ./theory/frame { Frame }
+import ./vector
+import ./wall_set
 
 // A wall that forms a face, and the positions of the rays on it, in ascending order.
 pub data Facet { wall: Size, rays: List<Size> }
@@ -54,31 +57,116 @@ pub fn dimension(cone: Cone, level: [Size]) -> Size {
 }
 
 // Returns one wall for each face of the region, in order. The region mustn't be empty.
-pub fn facets(cone: Cone) -> List<Facet> {
+pub fn facets_of(cone: Cone) -> List<Facet> {
+  claim are_facets(cone.frame(), result.map(facet => facet.wall))
+  claim every facet in result { facet.lists_its_rays(cone.frame()) }
+
+  rays_on = rays_on_walls(cone)
+  all_rays = wall_set.all_before(cone.rays.size)
+  are_level = rays_on.map(rays => rays.has_all(all_rays))
+  prove every wall in 0..rays_on.size { are_level[wall] == cone.frame().is_level(wall) } by {
+    sets_show_level(cone.frame(), rays_on, wall)
+  }
+
+  walls = limit_walls(cone).filter(wall => forms_face(cone, rays_on, are_level, wall))
+  prove not is_facet(cone.frame(), 0)
+  prove are_facets(cone.frame(), walls)
+  whole: ProofOnly<Frame> = proof_only(cone.frame())
+  found = walls.map(wall => facet_at(whole, rays_on, wall))
+  prove found.map(facet => facet.wall) == walls
+  found
+}
+
+pub spec fn Facet.lists_its_rays(self, cone: Frame) -> Bool {
+  (every at in @rays {
+    at < cone.rays.size and cone.slack(@wall, cone.rays[at]) == 0
+  })
+    and (every at, ray in cone.rays {
+      cone.slack(@wall, ray) != 0 or any listed in @rays { listed == at }
+    })
+    and every j in 0..@rays.size {
+      every i in 0..j { @rays[i] < @rays[j] }
+    }
+}
+
+fn facet_at(cone: ProofOnly<Frame>, rays_on: [BitSet], wall: Size) -> Facet {
+  proved require are_rays_on(cone, rays_on, cone.rays.size), wall < rays_on.size
+  claim result.wall == wall, result.lists_its_rays(cone)
+
+  Facet { wall, rays: rays_on[wall].list() }
+}
+
+// Returns the positions of the rays that are on each wall.
+fn rays_on_walls(cone: Cone) -> List<BitSet> {
+  claim are_rays_on(cone.frame(), result, cone.rays.size)
+
   var rays_on = List.filled(cone.walls.size, BitSet.new())
   for at, ray in cone.rays {
-    for wall in ray.touches.iter() { rays_on[wall].add(at) }
+    invariant are_rays_on(cone.frame(), rays_on, at)
+
+    prove cone.frame().rays[at] == vector.row_of(ray.vector)
+    add_to_each(edit rays_on, ray.touches.list(), at)
   }
 
-  // A face is a largest set of rays on one wall, short of all of them.
-  are_level = rays_on.map(rays => rays.count() == cone.rays.size)
-  var found = List<Facet>()
-  for wall in 1..cone.walls.size {
-    if are_level[wall] { continue }
+  rays_on
+}
 
-    // A wall that touches only directions is parallel to the region there, and never meets it.
-    rays = rays_on[wall].list()
-    point = rays.first_where(at => cone.rays[at].is_point()) else continue
-    is_covered = cone.rays[point].touches.iter().any(other => {
-      not are_level[other]
-        and rays_on[other].has_all(rays_on[wall])
-        and (other < wall or not rays_on[wall].has_all(rays_on[other]))
-    })
-
-    if not is_covered { found.push(Facet { wall, rays }) }
+fn add_to_each(edit sets: [BitSet], chosen: [Size], number: Size) {
+  proved require every at in chosen { at < sets.size }
+  claim sets.size == old sets.size
+  claim every at, set in sets {
+    every n: Int {
+      set.has(n) == ((old sets)[at].has(n) or (n == number and chosen.has(at)))
+    }
   }
 
-  found
+  for done, at in chosen {
+    invariant sets.size == old sets.size,
+      every k, set in sets {
+        every n: Int {
+          set.has(n) == ((old sets)[k].has(n) or (n == number and chosen[..done].has(k)))
+        }
+      }
+
+    sets[at].add(number)
+  }
+}
+
+// A face is a largest set of rays on one wall, short of all of them.
+fn forms_face(cone: Cone, rays_on: [BitSet], are_level: [Bool], wall: Size) -> Bool {
+  proved require are_rays_on(cone.frame(), rays_on, cone.rays.size), wall < rays_on.size
+  proved require are_level.size == rays_on.size
+  proved require every at, level in are_level { level == cone.frame().is_level(at) }
+  claim result == is_facet(cone.frame(), wall)
+
+  if are_level[wall] { return false }
+
+  // A wall that touches only directions is parallel to the region there, and never meets it.
+  proof points_have_weight(cone)
+  point = rays_on[wall].list().first_where(at => cone.rays[at].is_point()) else return false
+
+  // Any wall that covers this one touches each of its points.
+  others = cone.rays[point].touches.list()
+  prove cone.frame().slack(wall, cone.frame().rays[point]) == 0,
+    facets.is_boundary(cone.frame(), wall)
+  prove every other in 0..rays_on.size {
+    not is_covered_by(cone.frame(), wall, other) or cone.rays[point].touches.has(other)
+  }
+
+  whole: ProofOnly<Frame> = proof_only(cone.frame())
+  not others.any(other => not are_level[other] and covers(whole, rays_on, other, wall))
+}
+
+fn covers(cone: ProofOnly<Frame>, rays_on: [BitSet], other: Size, wall: Size) -> Bool {
+  proved require are_rays_on(cone, rays_on, cone.rays.size),
+    wall < rays_on.size,
+    other < rays_on.size
+  claim cone.is_level(other) or result == is_covered_by(cone, wall, other)
+
+  proof sets_show_under(cone, rays_on, wall, other)
+  proof sets_show_under(cone, rays_on, other, wall)
+  rays_on[other].has_all(rays_on[wall])
+    and (other < wall or not rays_on[wall].has_all(rays_on[other]))
 }
 
 // Returns some of the level walls that keep the region as flat as they all do, with none to spare.

@@ -1,6 +1,43 @@
-// Connects the search for the walls that are needed to the theory of what they force.
+// Connects the search for each wall's role to the theory of faces, and of what walls force.
 
 part of roles
+
+// Whether each set has the positions of just the rays before `end` that are on its wall.
+spec fn are_rays_on(cone: Frame, rays_on: [BitSet], end: Int) -> Bool {
+  rays_on.size == cone.walls.size
+    and end <= cone.rays.size <= Size.max_items()
+    and every wall, rays in rays_on {
+      every at: Int {
+        rays.has(at) == (0 <= at < end and cone.slack(wall, cone.rays[at]) == 0)
+      }
+    }
+}
+
+proof fn sets_show_level(cone: Frame, rays_on: [BitSet], wall: Int) {
+  require are_rays_on(cone, rays_on, cone.rays.size), 0 <= wall < rays_on.size
+  claim cone.is_level(wall) == every at in 0..cone.rays.size { rays_on[wall].has(at) }
+
+  prove every at, ray in cone.rays { rays_on[wall].has(at) == (cone.slack(wall, ray) == 0) }
+}
+
+proof fn sets_show_under(cone: Frame, rays_on: [BitSet], wall: Int, other: Int) {
+  require are_rays_on(cone, rays_on, cone.rays.size),
+    0 <= wall < rays_on.size,
+    0 <= other < rays_on.size
+  claim is_under(cone, wall, other)
+    == every at: Int { rays_on[other].has(at) or not rays_on[wall].has(at) }
+
+  prove every at, ray in cone.rays {
+    rays_on[wall].has(at) == (cone.slack(wall, ray) == 0)
+      and rays_on[other].has(at) == (cone.slack(other, ray) == 0)
+  }
+}
+
+proof fn points_have_weight(cone: Cone) {
+  claim every at, ray in cone.rays {
+    ray.is_point() == (cone.frame().slack(0, cone.frame().rays[at]) > 0)
+  }
+}
 
 // The walls that a goal has the region lie in, given those that there are to choose from.
 spec fn Goal.targets(self, walls: [Size]) -> List<Size> {

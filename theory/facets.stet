@@ -1,0 +1,245 @@
+// The walls that form a region's faces, with those that keep it flat, are just enough to describe
+// it.
+
+import ./forcing { forces, just_forces, needs, passes, pushed }
+import ./frame { Frame }
+import ./row { Row, is_inside, mix }
+import ./spans { are_level_walls, center }
+
+// Whether every ray on one wall is on another.
+pub spec fn is_under(cone: Frame, wall: Int, other: Int) -> Bool {
+  every ray in cone.rays { cone.slack(wall, ray) != 0 or cone.slack(other, ray) == 0 }
+}
+
+// Whether a wall has some of the region's points on it, but not all.
+pub spec fn is_boundary(cone: Frame, wall: Int) -> Bool {
+  0 <= wall < cone.walls.size
+    and not cone.is_level(wall)
+    and any ray in cone.rays { cone.slack(0, ray) > 0 and cone.slack(wall, ray) == 0 }
+}
+
+// Whether another wall forms a larger part of the boundary, or is earlier and forms the same part.
+pub spec fn is_covered_by(cone: Frame, wall: Int, other: Int) -> Bool {
+  0 <= other < cone.walls.size
+    and not cone.is_level(other)
+    and is_under(cone, wall, other)
+    and (other < wall or not is_under(cone, other, wall))
+}
+
+pub spec fn is_facet(cone: Frame, wall: Int) -> Bool {
+  is_boundary(cone, wall)
+    and every other in 0..cone.walls.size { not is_covered_by(cone, wall, other) }
+}
+
+pub spec fn are_facets(cone: Frame, walls: [Size]) -> Bool {
+  cone.are_limits(walls)
+    and (every wall in walls { is_facet(cone, wall) })
+    and every wall in 0..cone.walls.size {
+      not is_facet(cone, wall) or any each in walls { each == wall }
+    }
+}
+
+spec fn rays_off(cone: Frame, wall: Int, end: Int) -> Int {
+  require end <= cone.rays.size
+  claim result >= 0
+
+  if end <= 0 {
+    0
+  } else {
+    rays_off(cone, wall, end - 1) + Int(cone.slack(wall, cone.rays[end - 1]) != 0)
+  }
+}
+
+proof fn larger_face_has_more(cone: Frame, wall: Int, other: Int, end: Int) {
+  require is_under(cone, wall, other), end <= cone.rays.size
+  claim rays_off(cone, other, end) <= rays_off(cone, wall, end)
+  claim rays_off(cone, other, end) < rays_off(cone, wall, end) or every at in 0..end {
+    cone.slack(other, cone.rays[at]) != 0 or cone.slack(wall, cone.rays[at]) == 0
+  }
+
+  if end > 0 { larger_face_has_more(cone, wall, other, end - 1) }
+}
+
+// Every part of the boundary is on some face.
+spec fn facet_over(cone: Frame, wall: Int) -> Int {
+  opaque
+
+  require is_boundary(cone, wall)
+  decreases (rays_off(cone, wall, cone.rays.size), wall)
+  claim is_facet(cone, result), is_under(cone, wall, result)
+
+  for other in 0..cone.walls.size {
+    if is_covered_by(cone, wall, other) {
+      proof larger_face_has_more(cone, wall, other, cone.rays.size)
+      return facet_over(cone, other)
+    }
+  }
+
+  wall
+}
+
+// Whether every point that's inside the kept walls is inside them all.
+pub spec fn are_enough(cone: Frame, kept: [Size]) -> Bool {
+  opaque
+  every x: Row {
+    if cone.slack(0, x) > 0 and passes(cone, kept, x) { is_inside(x, cone.walls) }
+  }
+}
+
+// Whether some point is outside one of the kept walls, and inside the others.
+pub spec fn is_needed(cone: Frame, kept: [Size], needed: Int) -> Bool {
+  opaque
+  any x: Row { is_only_outside(cone, kept, needed, x) }
+}
+
+pub spec fn is_only_outside(cone: Frame, kept: [Size], needed: Int, x: Row) -> Bool {
+  cone.slack(0, x) > 0
+    and cone.slack(needed, x) < 0
+    and every wall in kept { wall == needed or cone.slack(wall, x) >= 0 }
+}
+
+pub spec fn are_just_enough(cone: Frame, kept: [Size]) -> Bool {
+  are_enough(cone, kept) and every wall in kept { is_needed(cone, kept, wall) }
+}
+
+pub proof fn conflict_is_just_enough(cone: Frame, conflict: [Size]) {
+  require just_forces(cone, conflict, [0])
+  claim are_just_enough(cone, conflict)
+
+  unfold forces(cone, conflict, [0])
+  prove are_enough(cone, conflict) by { unfold are_enough(cone, conflict) }
+  prove every wall in conflict { is_needed(cone, conflict, wall) } by {
+    unfold needs(cone, conflict, wall, [0])
+    unfold is_needed(cone, conflict, wall)
+  }
+}
+
+// The way from the center to a point outside leaves the region through a face.
+proof fn leaves_through_facet(cone: Frame, facets: [Size], x: Row) {
+  require cone.is_right(), cone.is_weighted(), cone.has_point(), are_facets(cone, facets)
+  require cone.slack(0, x) > 0, passes(cone, facets, x)
+  require every wall in 0..cone.walls.size { not cone.is_level(wall) or cone.slack(wall, x) == 0 }
+  claim is_inside(x, cone.walls)
+
+  if not is_inside(x, cone.walls) {
+    (middle, back) = (center(cone), mix(-1, x, 0, x))
+    prove every at, wall in cone.walls { wall.dot(middle) != 0 or wall.dot(back) == 0 } by {
+      prove cone.slack(at, middle) == wall.dot(middle), cone.slack(at, x) == wall.dot(x)
+    }
+
+    found = frame.retreat(cone.walls, middle, back)
+    prove every wall in 0..cone.walls.size {
+      cone.slack(wall, middle) <= 0 or cone.slack(wall, x) < 0 or cone.slack(wall, found.end) > 0
+    } by {
+      prove cone.walls[wall].dot(found.end)
+        == found.kept * cone.slack(wall, middle) + found.taken * cone.slack(wall, x)
+    }
+
+    met = cone.walls.find_where(wall => wall == found.wall) else never
+    prove cone.slack(0, found.end) > 0, cone.slack(met, middle) > 0
+    point = cone.rays[cone.ray_beside(found.end, cone.walls[0])]
+    prove cone.slack(0, point) > 0 and cone.slack(met, point) == 0
+    facet = facet_over(cone, met)
+    prove cone.slack(facet, middle) > 0, cone.slack(facet, x) >= 0, cone.slack(facet, found.end) > 0
+    off = cone.rays[cone.ray_beside(found.end, cone.walls[facet])]
+    prove cone.slack(met, off) == 0 and cone.slack(facet, off) > 0
+  }
+}
+
+// Just beyond the middle of a face, a point is inside every other.
+proof fn facet_is_needed(cone: Frame, kept: [Size], facet: Int) {
+  require cone.is_right(), cone.is_weighted(), cone.has_point(), is_facet(cone, facet)
+  require every wall in kept {
+    wall < cone.walls.size and (cone.is_level(wall) or is_facet(cone, wall))
+  }
+
+  claim is_needed(cone, kept, facet)
+
+  rays = cone.rays.filter(ray => cone.slack(facet, ray) == 0)
+  (middle, on_face) = (center(cone), spans.sum_of(rays))
+  prove every ray in rays { is_inside(ray, cone.walls) }
+  prove every wall in 0..cone.walls.size {
+    cone.slack(wall, on_face) >= 0
+      and (cone.slack(wall, on_face) == 0) == is_under(cone, facet, wall)
+  }
+
+  x = pushed(cone.walls, on_face, mix(-1, middle, 0, middle))
+  prove cone.slack(0, on_face) > 0, cone.slack(0, x) > 0
+  prove cone.slack(facet, on_face) == 0, cone.slack(facet, middle) > 0, cone.slack(facet, x) < 0
+  prove every wall in kept { wall == facet or cone.slack(wall, x) >= 0 } by {
+    if wall != facet and not cone.is_level(wall) {
+      prove not is_covered_by(cone, facet, wall), not is_covered_by(cone, wall, facet)
+      prove cone.slack(wall, on_face) > 0
+    }
+  }
+
+  prove is_only_outside(cone, kept, facet, x)
+  unfold is_needed(cone, kept, facet)
+}
+
+// A way out of the region's span that starts at its center stays inside every face for a while.
+proof fn flattening_wall_is_needed(
+  cone: Frame,
+  level: [Size],
+  flattening: [Size],
+  facets: [Size],
+  needed: Size,
+) {
+  require cone.is_right(), cone.is_weighted(), cone.has_point()
+  require are_level_walls(cone, level),
+    are_facets(cone, facets),
+    just_forces(cone, flattening, level)
+  require flattening.has(needed), every wall in flattening { level.has(wall) }
+  claim is_needed(cone, flattening + facets, needed)
+
+  prove every way: Row {
+    if cone.slack(0, way) >= 0
+        and (every wall in flattening { wall == needed or cone.slack(wall, way) >= 0 })
+        and (any target in level { cone.slack(target, way) != 0 }) {
+      is_needed(cone, flattening + facets, needed)
+    }
+  } by {
+    prove cone.slack(needed, way) < 0 by { unfold forces(cone, flattening, level) }
+    x = pushed(cone.walls, center(cone), way)
+    prove every wall in flattening {
+      cone.slack(wall, center(cone)) == 0 and cone.slack(wall, x) == cone.slack(wall, way)
+    }
+
+    prove every wall in facets {
+      cone.slack(wall, center(cone)) > 0 and cone.slack(wall, x) > 0
+    }
+
+    prove is_only_outside(cone, flattening + facets, needed, x)
+    unfold is_needed(cone, flattening + facets, needed)
+  }
+
+  unfold needs(cone, flattening, needed, level)
+}
+
+pub proof fn kept_are_just_enough(cone: Frame, level: [Size], flattening: [Size], facets: [Size]) {
+  require cone.is_right(), cone.is_weighted(), cone.has_point()
+  require are_level_walls(cone, level),
+    are_facets(cone, facets),
+    just_forces(cone, flattening, level)
+  require every wall in flattening { level.has(wall) }
+  claim are_just_enough(cone, flattening + facets)
+
+  kept = flattening + facets
+  prove not cone.is_level(0)
+  prove every x: Row {
+    if cone.slack(0, x) > 0 and passes(cone, kept, x) { is_inside(x, cone.walls) }
+  } by {
+    prove passes(cone, flattening, x), passes(cone, facets, x)
+    unfold forces(cone, flattening, level)
+    leaves_through_facet(cone, facets, x)
+  }
+
+  prove are_enough(cone, kept) by { unfold are_enough(cone, kept) }
+  prove every wall in flattening { is_needed(cone, kept, wall) } by {
+    flattening_wall_is_needed(cone, level, flattening, facets, wall)
+  }
+
+  prove every wall in facets { is_needed(cone, kept, wall) } by {
+    facet_is_needed(cone, kept, wall)
+  }
+}
