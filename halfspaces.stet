@@ -8,13 +8,16 @@
 
 pub module
 
-part meaning, proofs/any_order, proofs/dimension, proofs/edges, proofs/points
+part meaning, proofs/any_order, proofs/dimension, proofs/edges, proofs/labels, proofs/points
 
 import big { Integer }
+import bitset { BitSet }
 import ./cone { Cone, is_arrangement }
 import ./roles { Facet }
 import ./theory/basis
 import ./theory/spans
+import ./theory/facets
+import ./theory/forcing
 import ./theory/frame { Frame, is_on_face }
 import ./theory/ray_order
 import ./theory/row { is_along, is_inside }
@@ -195,6 +198,9 @@ pub fn Region.shape(self) -> Shape fails Overflow {
   claim if succeeds { result.misses_nothing(@axes(), @limits) }
   claim if succeeds { result.has_nothing_spare(@axes(), @limits) }
   claim if succeeds { result.has_just_the_edges(@axes(), @limits) }
+  claim if succeeds { result.has_each_limit_once(@limits) }
+  claim if succeeds { result.has_right_redundant(@axes(), @limits) }
+  claim if succeeds { result.has_right_roles(@axes(), @limits) }
   claim if fails { is_too_large(@axes(), @limits) }
 
   sorted = @sorted()
@@ -203,6 +209,7 @@ pub fn Region.shape(self) -> Shape fails Overflow {
   proof points_are_right(shape, sorted.cone.frame(), @axes(), @limits)
   proof edges_are_right(shape, sorted.cone.frame(), @axes(), @limits)
   proof dimension_is_right(shape, sorted.cone.frame(), @axes(), @limits)
+  proof labels_are_right(shape, @axes(), sorted.limits, @limits)
   shape
 }
 
@@ -267,23 +274,24 @@ spec fn Region.is_shown_by(self, shape: Shape) -> Bool {
   shape.shows(@cone.frame())
     and shape.shows_edges(@cone.frame())
     and shape.shows_dimension(@cone.frame())
+    and shape.has_right_labels(@axes(), @limits)
 }
 
 fn Region.sorted_shape(self) -> Shape {
   proved require @is_sorted()
   claim if succeeds { @is_shown_by(result) }
-
   claim if fails { @cone.frame().has_point() and not fits(@cone.frame()) }
 
   if @cone.is_empty() { @empty_shape() } else { @occupied_shape() }
 }
 
 fn Region.empty_shape(self) -> Shape {
-  proved require @cone.is_empty()
+  proved require @cone.is_empty(), @is_sorted()
   claim @is_shown_by(result)
 
   conflict = roles.conflicting_walls(@cone)
-  Shape {
+  redundant = all_but(@cone, conflict)
+  shape = Shape {
     extent: :empty,
     dimension: none,
     is_flat: false,
@@ -295,14 +303,16 @@ fn Region.empty_shape(self) -> Shape {
     faces: [],
     flattening: [],
     conflict: @labels_of(conflict),
-    redundant: @labels_of(without(roles.limit_walls(@cone), conflict)),
+    redundant: @labels_of(redundant),
   }
+
+  proof empty_labels_are_right(self, shape, conflict, redundant)
+  shape
 }
 
 fn Region.occupied_shape(self) -> Shape {
-  proved require not @cone.is_empty(), @cone.is_sorted()
+  proved require not @cone.is_empty(), @is_sorted()
   claim if succeeds { @is_shown_by(result) }
-
   claim if fails { not fits(@cone.frame()) }
 
   cone = @cone
@@ -310,8 +320,11 @@ fn Region.occupied_shape(self) -> Shape {
   level = roles.level_walls(cone)
   dimension = roles.dimension(cone, level)
   flattening = roles.flattening_walls(cone, level, dimension)
-  facets = roles.facets_of(cone)
-  Shape {
+  found = roles.facets_of(cone)
+  face_walls = found.map(facet => facet.wall)
+  spec walls = face_walls
+  redundant = all_but(cone, flattening + face_walls)
+  shape = Shape {
     extent: if rays.is_empty() and lines.is_empty() { :bounded } else { :unbounded },
     dimension,
     is_flat: dimension < cone.space,
@@ -320,33 +333,71 @@ fn Region.occupied_shape(self) -> Shape {
     rays,
     lines,
     edges: edges_of(cone, points.size),
-    faces: facets.map(facet => @face_of(facet, points.size)),
+    faces: @faces_of(found, points.size),
     flattening: @labels_of(flattening),
     conflict: [],
-    redundant: @labels_of(
-      without(roles.limit_walls(cone), flattening + facets.map(facet => facet.wall))
-    ),
+    redundant: @labels_of(redundant),
   }
+
+  prove shape.shows(cone.frame())
+  proof occupied_labels_are_right(self, shape, level, flattening, walls, redundant)
+  shape
 }
 
 // The cone's first wall isn't a limit, so each limit's wall is one place later.
-fn Region.label_of(self, wall: Size) -> Str { @limits[wall - 1].label }
+fn Region.label_of(self, wall: Size) -> Str {
+  require 1 <= wall <= @limits.size
 
-fn Region.labels_of(self, walls: [Size]) -> List<Text> { walls.map(wall => copy @label_of(wall)) }
+  @limits[wall - 1].label
+}
 
-fn without(walls: [Size], unwanted: [Size]) -> List<Size> {
-  unwanted_set = Set.of(unwanted)
-  walls.filter(wall => not unwanted_set.has(wall))
+fn Region.labels_of(self, walls: [Size]) -> List<Text> {
+  proved require @is_sorted(), @cone.frame().are_limits(walls)
+  claim are_labels_of(result, @limits, walls) by { labels_follow_walls(self, result, walls) }
+
+  walls.map(wall => copy @label_of(wall))
+}
+
+fn all_but(cone: Cone, kept: [Size]) -> List<Size> {
+  claim are_the_rest(cone.frame(), result, kept)
+
+  kept_set = BitSet.of(kept)
+  roles.limit_walls(cone).filter(wall => not kept_set.has(wall))
+}
+
+fn Region.faces_of(self, found: [Facet], point_count: Size) -> List<Face> {
+  proved require point_count <= @cone.rays.size,
+    every facet in found {
+      1 <= facet.wall <= @limits.size and facet.lists_its_rays(@cone.frame())
+    }
+
+  claim result.size == found.size,
+    every at, face in result {
+      face.label == @limits[found[at].wall - 1].label
+        and face.shows(@cone.frame(), found[at].wall, point_count)
+    }
+
+  found.map(facet => @face_of(facet, point_count))
 }
 
 // The facet has to be of the sorted cone, whose first `point_count` rays are its points.
 fn Region.face_of(self, facet: Facet, point_count: Size) -> Face {
+  proved require point_count <= @cone.rays.size
+  proved require 1 <= facet.wall <= @limits.size, facet.lists_its_rays(@cone.frame())
+  claim result.label == @limits[facet.wall - 1].label
+  claim result.shows(@cone.frame(), facet.wall, point_count)
+
   points = facet.rays.filter(at => at < point_count)
+  later = facet.rays.filter(at => at >= point_count)
+  rays = later.map(at => Size(at - point_count))
+  prove every k, at in later { rays[k] == at - point_count }
+  prove are_positions_on(points, @cone.frame().rays[..point_count], @cone.frame().walls[facet.wall])
+  prove are_positions_on(rays, @cone.frame().rays[point_count..], @cone.frame().walls[facet.wall])
   Face {
     label: @label_of(facet.wall),
     vertices: if @cone.lines.is_empty() { points } else { [] },
     anchors: if @cone.lines.is_empty() { [] } else { points },
-    rays: facet.rays[points.size..].map(at => Size(at - point_count)),
+    rays,
   }
 }
 

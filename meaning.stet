@@ -248,6 +248,94 @@ pub spec fn Shape.has_right_dimension(self, axes: Int, limits: [Limit]) -> Bool 
   }
 }
 
+pub spec fn are_labels_in_order(labels: [Text], limits: [Limit]) -> Bool {
+  (every label in labels {
+    any limit in limits { limit.label == label }
+  })
+    and every j in 0..labels.size {
+      every i in 0..j { labels[i] < labels[j] }
+    }
+}
+
+// Each limit is in exactly one of the four lists, which are in order and have nothing else.
+pub spec fn Shape.has_each_limit_once(self, limits: [Limit]) -> Bool {
+  opaque
+  faces = @faces.map(face => face.label)
+  are_labels_in_order(faces, limits)
+    and are_labels_in_order(@flattening, limits)
+    and are_labels_in_order(@conflict, limits)
+    and are_labels_in_order(@redundant, limits)
+    and every limit in limits {
+      Int(faces.has(limit.label))
+          + Int(@flattening.has(limit.label))
+          + Int(@conflict.has(limit.label))
+          + Int(@redundant.has(limit.label))
+        == 1
+    }
+}
+
+// Whether a point satisfies all of the limits that aren't called redundant.
+pub spec fn Shape.keeps(self, x: Row, axes: Int, limits: [Limit]) -> Bool {
+  x.at(axes) > 0
+    and every limit in limits { @redundant.has(limit.label) or limit.row().dot(x) >= 0 }
+}
+
+// Whether some point breaks this limit, and none of the others that aren't called redundant.
+pub spec fn Shape.needs(self, needed: Limit, axes: Int, limits: [Limit]) -> Bool {
+  opaque
+  any x: Row {
+    x.at(axes) > 0 and needed.row().dot(x) < 0 and every limit in limits {
+      limit == needed or @redundant.has(limit.label) or limit.row().dot(x) >= 0
+    }
+  }
+}
+
+// Removing all the redundant limits lets no point in. Removing any other as well would.
+pub spec fn Shape.has_right_redundant(self, axes: Int, limits: [Limit]) -> Bool {
+  opaque
+  (every x: Row {
+    if @keeps(x, axes, limits) { satisfies(x, limits) }
+  }) and every limit in limits { @redundant.has(limit.label) or @needs(limit, axes, limits) }
+}
+
+// Whether these are the positions of just the rows that lie in a wall, in ascending order.
+pub spec fn are_positions_on(positions: [Size], rows: [Row], wall: Row) -> Bool {
+  (every at in positions { at < rows.size and wall.dot(rows[at]) == 0 })
+    and (every at, x in rows {
+      wall.dot(x) != 0 or any listed in positions { listed == at }
+    })
+    and every j in 0..positions.size {
+      every i in 0..j { positions[i] < positions[j] }
+    }
+}
+
+pub spec fn Shape.has_face_on(self, face: Face, limit: Limit) -> Bool {
+  are_positions_on(face.vertices, point_rows(@vertices), limit.row())
+    and are_positions_on(face.anchors, point_rows(@anchors), limit.row())
+    and are_positions_on(face.rays, direction_rows(@rays), limit.row())
+}
+
+// Of the limits that aren't redundant, an empty region's are its conflict. In any other, the
+// equations keep it flat, and each of the rest has a face that lists just what's on it.
+pub spec fn Shape.has_right_roles(self, axes: Int, limits: [Limit]) -> Bool {
+  opaque
+  (if can_be_met(axes, limits) {
+    @conflict.is_empty()
+  } else {
+    @faces.is_empty() and @flattening.is_empty()
+  })
+    and (every limit in limits {
+      not @flattening.has(limit.label) or limit.is_equation(axes, limits)
+    })
+    and every face in @faces {
+      any limit in limits {
+        limit.label == face.label
+          and not limit.is_equation(axes, limits)
+          and @has_face_on(face, limit)
+      }
+    }
+}
+
 spec fn row_fits(x: Row) -> Bool {
   every entry in x.entries { Int.min_value() <= entry <= Int.max_value() }
 }

@@ -1,0 +1,212 @@
+// Connects a shape's lists of labels to the limits as the caller wrote them.
+
+part of halfspaces
+
+// Whether these are the labels of the limits that have these walls, in order.
+spec fn are_labels_of(labels: [Text], limits: [Limit], walls: [Size]) -> Bool {
+  are_labels_in_order(labels, limits) and every at, limit in limits {
+    labels.has(limit.label) == any wall in walls { wall == at + 1 }
+  }
+}
+
+proof fn labels_follow_walls(region: Region, labels: [Text], walls: [Size]) {
+  require region.is_sorted(), region.cone.frame().are_limits(walls), labels.size == walls.size
+  require every at, wall in walls { labels[at] == region.limits[wall - 1].label }
+  claim are_labels_of(labels, region.limits, walls)
+}
+
+spec fn Shape.has_right_labels(self, axes: Int, limits: [Limit]) -> Bool {
+  @has_each_limit_once(limits)
+    and @has_right_redundant(axes, limits)
+    and @has_right_roles(axes, limits)
+}
+
+proof fn limits_have_walls(region: Region) {
+  claim has_walls_of(region.cone.frame(), region.axes(), region.limits)
+  claim every at, limit in region.limits { region.cone.frame().walls[at + 1] == limit.row() }
+  claim region.cone.frame().has_point() == can_be_met(region.axes(), region.limits)
+
+  region_has_its_walls(region)
+  walls_are_limits(region.cone.frame(), region.axes(), region.limits)
+  emptiness_is_right(region)
+}
+
+proof fn redundant_are_right(region: Region, shape: Shape, kept: [Size]) {
+  require facets.are_just_enough(region.cone.frame(), kept)
+  require every wall in kept { 1 <= wall <= region.limits.size }
+  require every at, limit in region.limits {
+    shape.redundant.has(limit.label) == every wall in kept { wall != at + 1 }
+  }
+
+  claim shape.has_right_redundant(region.axes(), region.limits)
+
+  (cone, axes, limits) = (region.cone.frame(), region.axes(), region.limits)
+  limits_have_walls(region)
+  prove every wall in kept {
+    not shape.redundant.has(limits[wall - 1].label) and cone.walls[wall] == limits[wall - 1].row()
+  }
+
+  prove every x: Row {
+    if shape.keeps(x, axes, limits) { satisfies(x, limits) }
+  } by {
+    prove forcing.passes(cone, kept, x), cone.slack(0, x) > 0
+    unfold facets.are_enough(cone, kept)
+    prove is_inside(x, cone.walls)
+  }
+
+  prove every at, needed in limits {
+    shape.redundant.has(needed.label) or shape.needs(needed, axes, limits)
+  } by {
+    if not shape.redundant.has(needed.label) { limit_is_needed(region, shape, kept, at) }
+  }
+
+  unfold shape.has_right_redundant(axes, limits)
+}
+
+proof fn limit_is_needed(region: Region, shape: Shape, kept: [Size], at: Int) {
+  require 0 <= at < region.limits.size, facets.is_needed(region.cone.frame(), kept, at + 1)
+  require every k, limit in region.limits {
+    shape.redundant.has(limit.label) or any wall in kept { wall == k + 1 }
+  }
+
+  claim shape.needs(region.limits[at], region.axes(), region.limits)
+
+  (cone, axes, limits) = (region.cone.frame(), region.axes(), region.limits)
+  limits_have_walls(region)
+  prove every x: Row {
+    if facets.is_only_outside(cone, kept, at + 1, x) { shape.needs(limits[at], axes, limits) }
+  } by {
+    prove x.at(axes) > 0, limits[at].row().dot(x) < 0
+    prove every k, limit in limits {
+      k == at or shape.redundant.has(limit.label) or limit.row().dot(x) >= 0
+    } by {
+      prove cone.slack(k + 1, x) == limit.row().dot(x)
+    }
+
+    unfold shape.needs(limits[at], axes, limits)
+  }
+
+  unfold facets.is_needed(cone, kept, at + 1)
+}
+
+// Whether `rest` is all of the limits' walls that aren't in `kept`.
+spec fn are_the_rest(cone: Frame, rest: [Size], kept: [Size]) -> Bool {
+  cone.are_limits(rest) and every wall in 1..cone.walls.size {
+    (any each in rest { each == wall }) == every each in kept { each != wall }
+  }
+}
+
+proof fn empty_labels_are_right(region: Region, shape: Shape, conflict: [Size], rest: [Size]) {
+  spec cone = region.cone.frame()
+
+  require not cone.has_point(), shape.faces.is_empty(), shape.flattening.is_empty()
+  require cone.are_limits(conflict),
+    forcing.just_forces(cone, conflict, [0]),
+    are_the_rest(cone, rest, conflict)
+  require are_labels_of(shape.conflict, region.limits, conflict)
+  require are_labels_of(shape.redundant, region.limits, rest)
+
+  claim shape.has_right_labels(region.axes(), region.limits)
+
+  emptiness_is_right(region)
+  facets.conflict_is_just_enough(region.cone.frame(), conflict)
+  redundant_are_right(region, shape, conflict)
+  unfold shape.has_each_limit_once(region.limits)
+  unfold shape.has_right_roles(region.axes(), region.limits)
+}
+
+// Whether a face lists what's on a wall of a sorted cone, whose first `point_count` rays are
+// points.
+spec fn Face.shows(self, cone: Frame, wall: Int, point_count: Int) -> Bool {
+  0 <= wall < cone.walls.size
+    and 0 <= point_count <= cone.rays.size
+    and are_positions_on(@rays, cone.rays[point_count..], cone.walls[wall])
+    and if cone.lines.is_empty() {
+      @anchors.is_empty()
+        and are_positions_on(@vertices, cone.rays[..point_count], cone.walls[wall])
+    } else {
+      @vertices.is_empty()
+        and are_positions_on(@anchors, cone.rays[..point_count], cone.walls[wall])
+    }
+}
+
+proof fn face_is_right(shape: Shape, cone: Frame, face: Face, wall: Int, limit: Limit) {
+  require shape.shows(cone),
+    cone.has_point(),
+    face.shows(cone, wall, shape.vertices.size + shape.anchors.size)
+  require cone.walls[wall] == limit.row()
+  claim shape.has_face_on(face, limit)
+
+  count = shape.vertices.size + shape.anchors.size
+  prove cone.rays[count..] == direction_rows(shape.rays)
+  prove cone.rays[..count]
+    == point_rows(if cone.lines.is_empty() { shape.vertices } else { shape.anchors })
+}
+
+proof fn occupied_labels_are_right(
+  region: Region,
+  shape: Shape,
+  level: [Size],
+  flattening: [Size],
+  walls: [Size],
+  rest: [Size],
+) {
+  spec cone = region.cone.frame()
+
+  require region.is_sorted(), cone.has_point(), shape.shows(cone), shape.conflict.is_empty()
+  require spans.are_level_walls(cone, level), facets.are_facets(cone, walls)
+  require every wall in flattening { level.has(wall) }, forcing.just_forces(cone, flattening, level)
+  require are_the_rest(cone, rest, flattening + walls)
+  require are_labels_of(shape.flattening, region.limits, flattening)
+  require are_labels_of(shape.redundant, region.limits, rest)
+  require shape.faces.size == walls.size,
+    every at, face in shape.faces {
+      face.label == region.limits[walls[at] - 1].label
+        and face.shows(cone, walls[at], shape.vertices.size + shape.anchors.size)
+    }
+
+  claim shape.has_right_labels(region.axes(), region.limits)
+
+  (whole, axes, limits) = (region.cone.frame(), region.axes(), region.limits)
+  limits_have_walls(region)
+  labels_follow_walls(region, shape.faces.map(face => face.label), walls)
+  facets.kept_are_just_enough(whole, level, flattening, walls)
+  redundant_are_right(region, shape, flattening + walls)
+  prove every at, limit in limits { limit.is_equation(axes, limits) == whole.is_level(at + 1) } by {
+    equation_is_level(whole, axes, limits, limit, at + 1)
+  }
+
+  prove every at, face in shape.faces {
+    any limit in limits {
+      limit.label == face.label
+        and not limit.is_equation(axes, limits)
+        and shape.has_face_on(face, limit)
+    }
+  } by {
+    face_is_right(shape, whole, face, walls[at], limits[walls[at] - 1])
+    prove not limits[walls[at] - 1].is_equation(axes, limits)
+  }
+
+  prove shape.has_each_limit_once(limits) by { unfold shape.has_each_limit_once(limits) }
+  prove shape.has_right_roles(axes, limits) by { unfold shape.has_right_roles(axes, limits) }
+}
+
+// None of this depends on the order of the limits.
+proof fn labels_are_right(shape: Shape, axes: Int, sorted: [Limit], limits: [Limit]) {
+  require shape.has_right_labels(axes, sorted), have_same_limits(sorted, limits)
+  claim shape.has_right_labels(axes, limits)
+
+  prove every x: Row { satisfies(x, sorted) == satisfies(x, limits) }
+  prove can_be_met(axes, sorted) == can_be_met(axes, limits)
+  prove every limit in limits {
+    limit.is_equation(axes, sorted) == limit.is_equation(axes, limits)
+  }
+
+  prove every limit in limits {
+    not shape.needs(limit, axes, sorted) or shape.needs(limit, axes, limits)
+  }
+
+  prove shape.has_each_limit_once(limits)
+  prove shape.has_right_redundant(axes, limits)
+  prove shape.has_right_roles(axes, limits)
+}
