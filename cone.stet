@@ -26,7 +26,7 @@ pub data Ray {
   vector: Vector,
   // The positions of the walls at which the ray has no slack.
   touches: BitSet,
-}
+} where vector.size > 0
 
 fn Ray.weight(self) -> read Integer { @vector[@vector.size - 1] }
 
@@ -87,6 +87,7 @@ pub spec fn Cone.frame(self) -> Frame {
 
 // Returns the cone for the whole of a space with this many dimensions.
 pub fn Cone.new(space: Size) -> Cone {
+  require space < Size.max_items()
   claim result.space == space and result.walls.size == 1
 
   origin = vector.unit(space + 1, space)
@@ -202,28 +203,56 @@ fn Cone.sort_rays(edit self) {
 }
 
 fn sort(edit rays: List<Ray>, space: ProofOnly<Size>) {
-  proved require every ray in rays { ray.vector.size == space + 1 }
-  claim is_permutation(rays, old rays)
-  claim every k in 1..rays.size { not rays[k].is_before(rays[k - 1], space) }
+  proved require have_space(rays, space)
+  claim is_permutation(rays, old rays), are_sorted(rays, rays.size, space)
+
+  sort_quickly(edit rays, space)
+  spec between = rays
+  confirm_order(edit rays, space)
+  proof permutation_transitive(rays, between, old rays)
+}
+
+fn sort_quickly(edit rays: List<Ray>, space: ProofOnly<Size>) {
+  proved require have_space(rays, space)
+  claim is_permutation(rays, old rays), have_space(rays, space)
+  claim terminates
 
   rays.sort_with((a, b) => a.comes_before(b))
+}
 
-  // std's sort only says that it sorts if every comparison would return, which isn't known of big
-  // integers. So an insertion sort follows. It moves nothing, and proves the order in one pass.
+// std's sort only says that it sorts if every comparison would return, which isn't known of big
+// integers. So this insertion sort follows it. It moves nothing, and proves the order in one pass.
+fn confirm_order(edit rays: List<Ray>, space: ProofOnly<Size>) {
+  proved require have_space(rays, space)
+  claim is_permutation(rays, old rays), are_sorted(rays, rays.size, space)
+
   for end in 0..rays.size {
-    invariant is_permutation(rays, old rays), every ray in rays { ray.vector.size == space + 1 }
-    invariant every k in 1..end { not rays[k].is_before(rays[k - 1], space) }
+    invariant is_permutation(rays, old rays), rays.size == old rays.size
+    invariant have_space(rays, space), are_sorted(rays, end, space)
 
-    var at = end
-    while at > 0 and rays[at].comes_before(rays[at - 1]) {
-      invariant is_permutation(rays, old rays), every ray in rays { ray.vector.size == space + 1 }
-      invariant every k in 1..end + 1 { k == at or not rays[k].is_before(rays[k - 1], space) }
-      invariant if 0 < at < end { not rays[at + 1].is_before(rays[at - 1], space) }
+    spec before = rays
+    move_into_place(edit rays, end, space)
+    proof permutation_transitive(rays, before, old rays)
+  }
+}
 
-      proof ray_order.is_one_way(row_of(rays[at].vector), row_of(rays[at - 1].vector), space)
-      rays.swap(at, at - 1)
-      at -= 1
-    }
+// Moves the ray at `end` back among the earlier ones, which are in order.
+fn move_into_place(edit rays: List<Ray>, end: Size, space: ProofOnly<Size>) {
+  proved require end < rays.size, have_space(rays, space), are_sorted(rays, end, space)
+  claim is_permutation(rays, old rays), rays.size == old rays.size
+  claim have_space(rays, space), are_sorted(rays, end + 1, space)
+
+  var at = end
+  while at > 0 and rays[at].comes_before(rays[at - 1]) {
+    invariant is_permutation(rays, old rays), rays.size == old rays.size, have_space(rays, space)
+    invariant at <= end,
+      every k in 1..end + 1 { k == at or not rays[k].is_before(rays[k - 1], space) }
+    invariant if 0 < at < end { not rays[at + 1].is_before(rays[at - 1], space) }
+    decreases at
+
+    proof ray_order.is_one_way(row_of(rays[at].vector), row_of(rays[at - 1].vector), space)
+    rays.swap(at, at - 1)
+    at -= 1
   }
 }
 

@@ -8,6 +8,8 @@
 
 pub module
 
+must not panic
+
 part meaning, proofs/any_order, proofs/dimension, proofs/edges, proofs/labels, proofs/points
 
 import big { Integer }
@@ -157,7 +159,9 @@ pub fn Region.axes(self) -> Size { @cone.space }
 
 // Returns a region with no limits yet, whose points have this many coordinates.
 pub fn Region.new(axes: Size) -> Region {
+  require axes < Size.max_items()  // A list has to hold one more number than that.
   claim result.axes() == axes and result.limits.is_empty()
+  claim terminates
 
   Region { limits: [], cone: Cone.new(axes) }
 }
@@ -169,6 +173,7 @@ pub fn Region.add(edit self, take limit: Limit) fails LimitError {
   claim succeeds == ((old limit).coefficients.size == (old self).axes() and is_new)
   claim if succeeds { @limits == old @limits + [old limit] } else { identical(self, old self) }
   claim @axes() == (old self).axes()
+  claim terminates
 
   if limit.coefficients.size != @cone.space {
     fail :wrong_size(@cone.space, limit.coefficients.size)
@@ -182,6 +187,7 @@ pub fn Region.add(edit self, take limit: Limit) fails LimitError {
 // Returns true if no point satisfies every limit. It's much quicker than `shape`.
 pub fn Region.is_empty(self) -> Bool {
   claim result == not can_be_met(@axes(), @limits) by { emptiness_is_right(self) }
+  claim terminates
 
   @cone.is_empty()
 }
@@ -202,6 +208,7 @@ pub fn Region.shape(self) -> Shape fails Overflow {
   claim if succeeds { result.has_right_redundant(@axes(), @limits) }
   claim if succeeds { result.has_right_roles(@axes(), @limits) }
   claim if fails { is_too_large(@axes(), @limits) }
+  claim terminates
 
   sorted = @sorted()
   proof cone_has_limits(sorted, @limits)

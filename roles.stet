@@ -282,7 +282,7 @@ fn count_until_met(
 
 // Returns the cone that some of a cone's walls would make without the others.
 fn cut_by_only(cone: Cone, walls: [Size]) -> Cone {
-  require every wall in walls { wall < cone.walls.size }
+  proved require every wall in walls { wall < cone.walls.size }
   claim cone.frame().has_part(result.frame(), walls)
 
   var partial = Cone.new(cone.space)

@@ -225,6 +225,15 @@ spec fn Ray.is_before(self, other: Ray, space: Int) -> Bool {
   is_before(row_of(@vector), row_of(other.vector), space)
 }
 
+spec fn have_space(rays: [Ray], space: Int) -> Bool {
+  every ray in rays { ray.vector.size == space + 1 }
+}
+
+// Whether none of the first `end` rays comes before the one that it follows.
+spec fn are_sorted(rays: [Ray], end: Int, space: Int) -> Bool {
+  end <= rays.size and every at in 1..end { not rays[at].is_before(rays[at - 1], space) }
+}
+
 pub proof fn sorted_cones_are_identical(a: Cone, b: Cone) {
   require a.is_sorted(), b.is_sorted(), a.space == b.space, rows_of(a.walls) == rows_of(b.walls)
   claim identical(a, b)
