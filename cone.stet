@@ -8,7 +8,7 @@
 // every wall, called its slack, is at least 0. Its rays and lines say how to make those vectors:
 // add up any positive multiples of the rays, and any multiples of the lines.
 
-part proofs/cone
+part cone_sorting, proofs/cone
 
 import big { Integer }
 import bitset { BitSet }
@@ -18,9 +18,9 @@ import ./theory/factors { is_lowest }
 import ./theory/frame { Frame, is_on_shared_face }
 import ./theory/ray_order { are_in_order, is_before }
 import ./theory/row { Row, is_between, is_slid }
-import ./wall_set { are_walls_of, count_shared, including, shared }
 import ./theory/unique
 import ./vector { Vector, row_of, rows_of }
+import ./wall_set { are_walls_of, count_shared, including, shared }
 
 pub data Ray {
   vector: Vector,
@@ -31,28 +31,6 @@ pub data Ray {
 fn Ray.weight(self) -> read Integer { @vector[@vector.size - 1] }
 
 pub fn Ray.is_point(self) -> Bool { @weight().sign() > 0 }
-
-// Points come before directions, and each are in order of their coordinates.
-fn Ray.comes_before(self, other: Ray) -> Bool {
-  proved require @vector.size == other.vector.size > 0
-  claim result == @is_before(other, @vector.size - 1)
-
-  if @is_point() != other.is_point() { return @is_point() }
-  for axis, entry in @vector {
-    invariant ray_order.compare_from(row_of(@vector), row_of(other.vector), @vector.size - 1, 0)
-      == ray_order.compare_from(row_of(@vector), row_of(other.vector), @vector.size - 1, axis)
-
-    sign = if @is_point() {
-      entry.mul(other.weight()).compare(other.vector[axis].mul(@weight()))
-    } else {
-      entry.compare(other.vector[axis])
-    }
-
-    if sign != 0 { return sign < 0 }
-  }
-
-  false
-}
 
 // No ray or line is ever spare. The lines are in reduced row echelon form, every ray is 0 wherever
 // a line has its leading entry, and all are in lowest terms. So a cone has only one set of each,
@@ -70,12 +48,14 @@ pub type Cone {
   claim every line in @lines { line.size == @space + 1 and is_lowest(row_of(line)) }
   claim @frame().is_right()
 
+// Whether a ray has the right size, is in lowest terms, and knows which of the walls it touches.
 pub spec fn Ray.fits(self, space: Int, walls: [Row]) -> Bool {
   @vector.size == space + 1
     and is_lowest(row_of(@vector))
     and are_walls_of(@touches, row_of(@vector), walls)
 }
 
+// The cone as the theory sees it.
 pub spec fn Cone.frame(self) -> Frame {
   Frame {
     size: @space + 1,
@@ -109,151 +89,6 @@ pub fn Cone.is_empty(self) -> Bool {
 
   prove every at, ray in @rays { ray.is_point() == (@frame().rays[at].at(@space) > 0) }
   not @rays.any(ray => ray.is_point())
-}
-
-// Returns the same cone, with the wall at `order[0]` first, and so on. Its rays are in an order
-// that doesn't depend on the order of the cuts.
-pub fn Cone.sorted(self, order: [Size]) -> Cone {
-  proved require is_arrangement(order, @walls.size), order[0] == 0
-  claim result.space == @space, result.walls == order.map(at => @walls[at])
-  claim result.is_sorted(), result.is_empty() == @is_empty()
-
-  var cone = @reordered(order)
-  cone.sort_rays()
-  cone
-}
-
-// Whether this has each position in a list of `size` items, just once.
-pub spec fn is_arrangement(order: [Size], size: Int) -> Bool {
-  order.size == size
-    and (every at in order { at < size })
-    and (every at in 0..size {
-      any found in order { found == at }
-    })
-    and every j in 0..size {
-      every i in 0..j { order[i] != order[j] }
-    }
-}
-
-pub spec fn Cone.is_sorted(self) -> Bool {
-  are_in_order(@frame().rays, @space) and every ray in @rays { wall_set.is_tidy(ray.touches) }
-}
-
-fn Cone.reordered(self, order: [Size]) -> Cone {
-  proved require is_arrangement(order, @walls.size), order[0] == 0
-  claim result.space == @space, result.walls == order.map(at => @walls[at])
-  claim result.is_empty() == @is_empty(), every ray in result.rays { wall_set.is_tidy(ray.touches) }
-
-  places = inverse(order)
-  walls = order.map(at => @walls[at])
-  prove every at, place in places { rows_of(walls)[place] == rows_of(@walls)[at] }
-  var rays = List<Ray>()
-  for done, ray in @rays {
-    invariant rays.size == done,
-      every at, moved in rays {
-        moved.vector == @rays[at].vector
-          and moved.fits(@space, rows_of(walls))
-          and wall_set.is_tidy(moved.touches)
-      }
-
-    touches = wall_set.renumbered(ray.touches, places)
-    proof wall_set.renumbering_keeps_walls(
-      ray.touches,
-      touches,
-      order,
-      places,
-      row_of(ray.vector),
-      rows_of(@walls),
-      rows_of(walls),
-    )
-    rays.push(Ray { vector: ray.vector, touches })
-  }
-
-  cone = Cone { space: @space, walls, rays, lines: @lines }
-  proof frame.any_wall_order_is_right(@frame(), cone.frame())
-  cone
-}
-
-// Returns where each position is in the order.
-fn inverse(order: [Size]) -> List<Size> {
-  proved require is_arrangement(order, order.size)
-  claim result.size == order.size
-  claim every place, at in order { result[at] == place }
-  claim every at, place in result { place < order.size and order[place] == at }
-
-  var places = List.filled(order.size, Size(0))
-  for place, at in order {
-    invariant places.size == order.size, every done in 0..place { places[order[done]] == done }
-
-    places[at] = place
-  }
-
-  places
-}
-
-fn Cone.sort_rays(edit self) {
-  claim @space == old @space and @walls == old @walls and @is_empty() == (old self).is_empty()
-  claim are_in_order(@frame().rays, @space), is_permutation(@rays, old @rays)
-
-  sort(edit @rays, proof_only(@space))
-  proof permutation_has_same_items(@rays, old @rays)
-  proof permutation_map(@rays, old @rays, ray => row_of(ray.vector))
-  proof any_order_is_right((old self).frame(), @frame())
-  proof rays_never_tie(@frame())
-}
-
-fn sort(edit rays: List<Ray>, space: ProofOnly<Size>) {
-  proved require have_space(rays, space)
-  claim is_permutation(rays, old rays), are_sorted(rays, rays.size, space)
-
-  sort_quickly(edit rays, space)
-  spec between = rays
-  confirm_order(edit rays, space)
-  proof permutation_transitive(rays, between, old rays)
-}
-
-fn sort_quickly(edit rays: List<Ray>, space: ProofOnly<Size>) {
-  proved require have_space(rays, space)
-  claim is_permutation(rays, old rays), have_space(rays, space)
-  claim terminates
-
-  rays.sort_with((a, b) => a.comes_before(b))
-}
-
-// std's sort only says that it sorts if every comparison would return, which isn't known of big
-// integers. So this insertion sort follows it. It moves nothing, and proves the order in one pass.
-fn confirm_order(edit rays: List<Ray>, space: ProofOnly<Size>) {
-  proved require have_space(rays, space)
-  claim is_permutation(rays, old rays), are_sorted(rays, rays.size, space)
-
-  for end in 0..rays.size {
-    invariant is_permutation(rays, old rays), rays.size == old rays.size
-    invariant have_space(rays, space), are_sorted(rays, end, space)
-
-    spec before = rays
-    move_into_place(edit rays, end, space)
-    proof permutation_transitive(rays, before, old rays)
-  }
-}
-
-// Moves the ray at `end` back among the earlier ones, which are in order.
-fn move_into_place(edit rays: List<Ray>, end: Size, space: ProofOnly<Size>) {
-  proved require end < rays.size, have_space(rays, space), are_sorted(rays, end, space)
-  claim is_permutation(rays, old rays), rays.size == old rays.size
-  claim have_space(rays, space), are_sorted(rays, end + 1, space)
-
-  var at = end
-  while at > 0 and rays[at].comes_before(rays[at - 1]) {
-    invariant is_permutation(rays, old rays), rays.size == old rays.size, have_space(rays, space)
-    invariant at <= end,
-      every k in 1..end + 1 { k == at or not rays[k].is_before(rays[k - 1], space) }
-    invariant if 0 < at < end { not rays[at + 1].is_before(rays[at - 1], space) }
-    decreases at
-
-    proof ray_order.is_one_way(row_of(rays[at].vector), row_of(rays[at - 1].vector), space)
-    rays.swap(at, at - 1)
-    at -= 1
-  }
 }
 
 // Keeps only the part of the cone whose slack at `wall` is at least 0.
@@ -445,6 +280,7 @@ fn Cone.candidates(self, at: Size) -> List<(Size, BitSet)> {
   candidates
 }
 
+// Returns the rays where these edges cross the next wall.
 fn Cone.crossings(self, edges: [(Size, Size)], wall: Vector) -> List<Ray> {
   proved require wall.size == @space + 1,
     every edge in edges {

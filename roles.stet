@@ -16,6 +16,7 @@ import ./wall_set
 // A wall that forms a face, and the positions of the rays on it, in ascending order.
 pub data Facet { wall: Size, rays: List<Size> }
 
+// Returns every wall but the first.
 pub fn limit_walls(cone: Cone) -> List<Size> {
   claim result.size == cone.walls.size - 1, every at, wall in result { wall == at + 1 }
   claim every wall in 1..cone.walls.size { result[wall - 1] == wall }
@@ -62,19 +63,36 @@ pub fn facets_of(cone: Cone) -> List<Facet> {
   claim every facet in result { facet.lists_its_rays(cone.frame()) }
 
   rays_on = rays_on_walls(cone)
-  all_rays = wall_set.all_before(cone.rays.size)
-  are_level = rays_on.map(rays => rays.has_all(all_rays))
-  prove every wall in 0..rays_on.size { are_level[wall] == cone.frame().is_level(wall) } by {
+  walls = facet_walls(cone, rays_on)
+  found = walls.map(wall => facet_at(cone, rays_on, wall))
+  prove found.map(facet => facet.wall) == walls
+  found
+}
+
+fn facet_walls(cone: Cone, rays_on: [BitSet]) -> List<Size> {
+  proved require are_rays_on(cone.frame(), rays_on, cone.rays.size)
+  claim are_facets(cone.frame(), result)
+
+  are_level = level_flags(cone, rays_on)
+  var walls = List<Size>()
+  for wall in 1..cone.walls.size {
+    invariant facets.are_facets_before(cone.frame(), walls, wall)
+
+    if forms_face(cone, rays_on, are_level, wall) { walls.push(wall) }
+  }
+
+  walls
+}
+
+fn level_flags(cone: Cone, rays_on: [BitSet]) -> List<Bool> {
+  proved require are_rays_on(cone.frame(), rays_on, cone.rays.size)
+  claim result.size == rays_on.size
+  claim every wall, level in result { level == cone.frame().is_level(wall) } by {
     sets_show_level(cone.frame(), rays_on, wall)
   }
 
-  walls = limit_walls(cone).filter(wall => forms_face(cone, rays_on, are_level, wall))
-  prove not is_facet(cone.frame(), 0)
-  prove are_facets(cone.frame(), walls)
-  whole: ProofOnly<Frame> = proof_only(cone.frame())
-  found = walls.map(wall => facet_at(whole, rays_on, wall))
-  prove found.map(facet => facet.wall) == walls
-  found
+  all_rays = wall_set.all_before(cone.rays.size)
+  rays_on.map(rays => rays.has_all(all_rays))
 }
 
 pub spec fn Facet.lists_its_rays(self, cone: Frame) -> Bool {
@@ -89,9 +107,9 @@ pub spec fn Facet.lists_its_rays(self, cone: Frame) -> Bool {
     }
 }
 
-fn facet_at(cone: ProofOnly<Frame>, rays_on: [BitSet], wall: Size) -> Facet {
-  proved require are_rays_on(cone, rays_on, cone.rays.size), wall < rays_on.size
-  claim result.wall == wall, result.lists_its_rays(cone)
+fn facet_at(_cone: Cone, rays_on: [BitSet], wall: Size) -> Facet {
+  proved require are_rays_on(_cone.frame(), rays_on, _cone.rays.size), wall < rays_on.size
+  claim result.wall == wall, result.lists_its_rays(_cone.frame())
 
   Facet { wall, rays: rays_on[wall].list() }
 }
@@ -153,18 +171,17 @@ fn forms_face(cone: Cone, rays_on: [BitSet], are_level: [Bool], wall: Size) -> B
     not is_covered_by(cone.frame(), wall, other) or cone.rays[point].touches.has(other)
   }
 
-  whole: ProofOnly<Frame> = proof_only(cone.frame())
-  not others.any(other => not are_level[other] and covers(whole, rays_on, other, wall))
+  not others.any(other => not are_level[other] and covers(cone, rays_on, other, wall))
 }
 
-fn covers(cone: ProofOnly<Frame>, rays_on: [BitSet], other: Size, wall: Size) -> Bool {
-  proved require are_rays_on(cone, rays_on, cone.rays.size),
-    wall < rays_on.size,
-    other < rays_on.size
-  claim cone.is_level(other) or result == is_covered_by(cone, wall, other)
+// Returns true if another wall has all of this one's rays, and either has more or is earlier.
+fn covers(_cone: Cone, rays_on: [BitSet], other: Size, wall: Size) -> Bool {
+  proved require are_rays_on(_cone.frame(), rays_on, _cone.rays.size)
+  proved require wall < rays_on.size, other < rays_on.size
+  claim _cone.frame().is_level(other) or result == is_covered_by(_cone.frame(), wall, other)
 
-  proof sets_show_under(cone, rays_on, wall, other)
-  proof sets_show_under(cone, rays_on, other, wall)
+  proof sets_show_under(_cone.frame(), rays_on, wall, other)
+  proof sets_show_under(_cone.frame(), rays_on, other, wall)
   rays_on[other].has_all(rays_on[wall])
     and (other < wall or not rays_on[wall].has_all(rays_on[other]))
 }
@@ -226,7 +243,7 @@ fn just_enough(cone: Cone, walls: [Size], goal: Goal) -> List<Size> {
     invariant every wall in needed { needs(whole, needed + walls[..undecided], wall, targets) }
     decreases undecided
 
-    used = count_until_met(cone, needed, walls, proof_only(undecided), goal)
+    used = count_until_met(cone, needed, walls, undecided, goal)
     spec left = needed + walls[..undecided]
     if used == 0 {
       prove needed + walls[..0] == needed
@@ -251,13 +268,7 @@ fn just_enough(cone: Cone, walls: [Size], goal: Goal) -> List<Size> {
 }
 
 // Returns how many of `walls` it takes to meet a goal, beside the needed ones. `enough` of them do.
-fn count_until_met(
-  cone: Cone,
-  needed: [Size],
-  walls: [Size],
-  enough: ProofOnly<Size>,
-  goal: Goal,
-) -> Size {
+fn count_until_met(cone: Cone, needed: [Size], walls: [Size], enough: Size, goal: Goal) -> Size {
   spec targets = goal.targets(walls)
   proved require cone.frame().are_limits(walls), goal.suits(cone.frame(), walls)
   proved require enough <= walls.size, every wall in needed { walls.has(wall) }

@@ -185,53 +185,67 @@ proof fn cut_is_right(before: Frame, wall: Row, sides: [Int], edges: [(Size, Siz
   cutting.cutting_is_right(before, wall, spans, after)
 }
 
-// The order of a cone's rays doesn't matter.
-proof fn any_order_is_right(before: Frame, after: Frame) {
-  require before.is_right(), after == Frame { ..before, rays: after.rays }
-  require is_permutation(after.rays, before.rays)
-  claim after.is_right()
-
-  permutation_has_same_items(after.rays, before.rays)
-  permutation_all_pairs(after.rays, before.rays, (a, b) => not frame.is_on_face(a, b, before.walls))
-  unfold frame.has_every_face(before.walls, before.rays)
-  unfold frame.has_every_face(after.walls, after.rays)
-  unfold frame.has_none_spare(before.walls, before.rays)
-  unfold frame.has_none_spare(after.walls, after.rays)
+spec fn precedes(cone: Frame, i: Int, j: Int) -> Bool {
+  0 <= i < cone.rays.size
+    and 0 <= j < cone.rays.size
+    and is_before(cone.rays[i], cone.rays[j], cone.size - 1)
 }
 
-proof fn rays_never_tie(cone: Frame) {
-  require cone.is_right()
-  require every k in 1..cone.rays.size {
-    not is_before(cone.rays[k], cone.rays[k - 1], cone.size - 1)
+// Whether each of the rays at these positions comes before the next.
+spec fn is_sequence(cone: Frame, sequence: [Size]) -> Bool {
+  every at in 1..sequence.size { precedes(cone, sequence[at - 1], sequence[at]) }
+}
+
+proof fn insertion_keeps_sequence(cone: Frame, before: [Size], place: Int, after: [Size]) {
+  spec next = before.size
+
+  require cone.is_right(),
+    next < cone.rays.size,
+    is_arrangement(before, next),
+    is_sequence(cone, before)
+  require 0 <= place <= next, after.size == next + 1, after[place] == next
+  require every at in 0..place { after[at] == before[at] },
+    every at in place..next { after[at + 1] == before[at] }
+  require place == 0 or not precedes(cone, next, before[place - 1])
+  require place == next or precedes(cone, next, before[place])
+
+  claim is_arrangement(after, next + 1), is_sequence(cone, after)
+
+  // Two rays never tie, since one lies in a wall that the other doesn't.
+  if place > 0 and not precedes(cone, before[place - 1], before.size) {
+    (i, j) = (before[place - 1], before.size)
+    ray_order.tie_is_parallel(cone.rays[i], cone.rays[j], cone.size - 1, cone.wall_between(i, j))
   }
 
-  claim are_in_order(cone.rays, cone.size - 1)
+  prove every at in place + 1..after.size { after[at] == before[at - 1] }
+  prove every k, at in before {
+    after[if k < place { k } else { k + 1 }] == at
+  }
+}
 
-  prove every k in 1..cone.rays.size {
-    is_before(cone.rays[k - 1], cone.rays[k], cone.size - 1)
-  } by {
-    ray_order.tie_is_parallel(
-      cone.rays[k - 1],
-      cone.rays[k],
-      cone.size - 1,
-      cone.wall_between(k - 1, k),
-    )
+// The order of a cone's walls and rays doesn't matter.
+proof fn sorted_is_right(before: Frame, order: [Size], sequence: [Size], after: Frame) {
+  require before.is_right(), after.size == before.size, after.lines == before.lines
+  require is_arrangement(order, before.walls.size), after.walls.size == order.size
+  require every place, at in order { after.walls[place] == before.walls[at] }
+  require is_arrangement(sequence, before.rays.size), is_sequence(before, sequence)
+  require after.rays.size == sequence.size,
+    every place, at in sequence { after.rays[place] == before.rays[at] }
+  claim after.is_right(), are_in_order(after.rays, after.size - 1)
+
+  between = Frame { ..before, rays: after.rays }
+  prove frame.have_same_rows(before.rays, after.rays),
+    frame.have_same_rows(before.walls, after.walls)
+  prove frame.has_every_face(before.walls, after.rays) by {
+    unfold frame.has_every_face(before.walls, before.rays)
   }
 
-  ray_order.neighbors_are_enough(cone.rays, cone.size - 1)
-}
+  prove frame.has_none_spare(before.walls, after.rays) by {
+    unfold frame.has_none_spare(before.walls, before.rays)
+  }
 
-spec fn Ray.is_before(self, other: Ray, space: Int) -> Bool {
-  is_before(row_of(@vector), row_of(other.vector), space)
-}
-
-spec fn have_space(rays: [Ray], space: Int) -> Bool {
-  every ray in rays { ray.vector.size == space + 1 }
-}
-
-// Whether none of the first `end` rays comes before the one that it follows.
-spec fn are_sorted(rays: [Ray], end: Int, space: Int) -> Bool {
-  end <= rays.size and every at in 1..end { not rays[at].is_before(rays[at - 1], space) }
+  frame.any_wall_order_is_right(between, after)
+  ray_order.neighbors_are_enough(after.rays, after.size - 1)
 }
 
 pub proof fn sorted_cones_are_identical(a: Cone, b: Cone) {

@@ -31,12 +31,17 @@ pub spec fn is_facet(cone: Frame, wall: Int) -> Bool {
     and every other in 0..cone.walls.size { not is_covered_by(cone, wall, other) }
 }
 
-pub spec fn are_facets(cone: Frame, walls: [Size]) -> Bool {
+// Whether these are just the walls before `end` that form faces, in ascending order.
+pub spec fn are_facets_before(cone: Frame, walls: [Size], end: Int) -> Bool {
   cone.are_limits(walls)
-    and (every wall in walls { is_facet(cone, wall) })
-    and every wall in 0..cone.walls.size {
+    and (every wall in walls { wall < end and is_facet(cone, wall) })
+    and every wall in 1..end {
       not is_facet(cone, wall) or any each in walls { each == wall }
     }
+}
+
+pub spec fn are_facets(cone: Frame, walls: [Size]) -> Bool {
+  are_facets_before(cone, walls, cone.walls.size)
 }
 
 spec fn rays_off(cone: Frame, wall: Int, end: Int) -> Int {

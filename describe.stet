@@ -1,0 +1,304 @@
+// Works out a region's Shape from its cone.
+
+part of halfspaces
+
+// Returns the region that adding the limits in order of their labels would give. Nothing in it
+// depends on the order in which they really were added.
+fn Region.sorted(self) -> Region {
+  claim result.axes() == @axes(), result.is_sorted()
+  claim have_same_limits(result.limits, @limits)
+
+  order = by_label(@limits)
+  walls =
+    List.filled_by(order.size + 1, at => if at == 0 { Size(0) } else { Size(order[at - 1] + 1) })
+  prove every at in 1..walls.size {
+    any found in walls { found == at }
+  } by {
+    prove walls[(order.find_where(each => each == at - 1) else never) + 1] == at
+  }
+
+  Region { limits: order.map(at => @limits[at]), cone: @cone.sorted(walls) }
+}
+
+spec fn Region.is_sorted(self) -> Bool {
+  @cone.is_sorted() and every j in 0..@limits.size {
+    every i in 0..j { @limits[i].label < @limits[j].label }
+  }
+}
+
+// Returns the limits' positions, in order of their labels.
+fn by_label(limits: [Limit]) -> List<Size> {
+  proved require limits.all_distinct(limit => limit.label)
+  claim is_arrangement(result, limits.size)
+  claim every j in 0..result.size {
+    every i in 0..j { limits[result[i]].label < limits[result[j]].label }
+  }
+
+  pairs = List.filled_by(limits.size, at => (limits[at].label[..], Size(at)))
+  prove every at in 0..limits.size { pairs[at].1 == at }
+  sorted = pairs.sorted()
+  prove every pair in sorted { pair.1 < limits.size and pair.0 == limits[pair.1].label }
+  prove every j in 0..sorted.size {
+    every i in 0..j { sorted[i].1 != sorted[j].1 }
+  }
+
+  sorted.map(pair => pair.1)
+}
+
+spec fn Region.is_shown_by(self, shape: Shape) -> Bool {
+  shape.shows(@cone.frame())
+    and shape.shows_edges(@cone.frame())
+    and shape.shows_dimension(@cone.frame())
+    and shape.has_right_labels(@axes(), @limits)
+}
+
+fn Region.sorted_shape(self) -> Shape {
+  proved require @is_sorted()
+  claim if succeeds { @is_shown_by(result) }
+  claim if fails { @cone.frame().has_point() and not fits(@cone.frame()) }
+
+  if @cone.is_empty() { @empty_shape() } else { @occupied_shape() }
+}
+
+fn Region.empty_shape(self) -> Shape {
+  proved require @cone.is_empty(), @is_sorted()
+  claim @is_shown_by(result)
+
+  conflict = roles.conflicting_walls(@cone)
+  redundant = all_but(@cone, conflict)
+  shape = Shape {
+    extent: :empty,
+    dimension: none,
+    is_flat: false,
+    vertices: [],
+    anchors: [],
+    rays: [],
+    lines: [],
+    edges: [],
+    faces: [],
+    flattening: [],
+    conflict: @labels_of(conflict),
+    redundant: @labels_of(redundant),
+  }
+
+  proof empty_labels_are_right(self, shape, conflict, redundant)
+  shape
+}
+
+fn Region.occupied_shape(self) -> Shape {
+  proved require not @cone.is_empty(), @is_sorted()
+  claim if succeeds { @is_shown_by(result) }
+  claim if fails { not fits(@cone.frame()) }
+
+  cone = @cone
+  (points, rays, lines) = points_and_directions(cone)
+  level = roles.level_walls(cone)
+  dimension = roles.dimension(cone, level)
+  flattening = roles.flattening_walls(cone, level, dimension)
+  found = roles.facets_of(cone)
+  face_walls = found.map(facet => facet.wall)
+  spec walls = face_walls
+  redundant = all_but(cone, flattening + face_walls)
+  shape = Shape {
+    extent: if rays.is_empty() and lines.is_empty() { :bounded } else { :unbounded },
+    dimension,
+    is_flat: dimension < cone.space,
+    vertices: if lines.is_empty() { points } else { [] },
+    anchors: if lines.is_empty() { [] } else { points },
+    rays,
+    lines,
+    edges: edges_of(cone, points.size),
+    faces: @faces_of(found, points.size),
+    flattening: @labels_of(flattening),
+    conflict: [],
+    redundant: @labels_of(redundant),
+  }
+
+  prove shape.shows(cone.frame())
+  proof occupied_labels_are_right(self, shape, level, flattening, walls, redundant)
+  shape
+}
+
+// The cone's first wall isn't a limit, so each limit's wall is one place later.
+fn Region.label_of(self, wall: Size) -> Str {
+  require 1 <= wall <= @limits.size
+
+  @limits[wall - 1].label
+}
+
+fn Region.labels_of(self, walls: [Size]) -> List<Text> {
+  proved require @is_sorted(), @cone.frame().are_limits(walls)
+  claim are_labels_of(result, @limits, walls) by { labels_follow_walls(self, result, walls) }
+
+  walls.map(wall => copy @label_of(wall))
+}
+
+fn all_but(cone: Cone, kept: [Size]) -> List<Size> {
+  claim are_the_rest(cone.frame(), result, kept)
+
+  kept_set = BitSet.of(kept)
+  roles.limit_walls(cone).filter(wall => not kept_set.has(wall))
+}
+
+fn Region.faces_of(self, found: [Facet], point_count: Size) -> List<Face> {
+  proved require point_count <= @cone.rays.size,
+    every facet in found {
+      1 <= facet.wall <= @limits.size and facet.lists_its_rays(@cone.frame())
+    }
+
+  claim result.size == found.size,
+    every at, face in result {
+      face.label == @limits[found[at].wall - 1].label
+        and face.shows(@cone.frame(), found[at].wall, point_count)
+    }
+
+  found.map(facet => @face_of(facet, point_count))
+}
+
+// The facet has to be of the sorted cone, whose first `point_count` rays are its points.
+fn Region.face_of(self, facet: Facet, point_count: Size) -> Face {
+  proved require point_count <= @cone.rays.size
+  proved require 1 <= facet.wall <= @limits.size, facet.lists_its_rays(@cone.frame())
+  claim result.label == @limits[facet.wall - 1].label
+  claim result.shows(@cone.frame(), facet.wall, point_count)
+
+  points = facet.rays.filter(at => at < point_count)
+  later = facet.rays.filter(at => at >= point_count)
+  rays = later.map(at => Size(at - point_count))
+  prove every k, at in later { rays[k] == at - point_count }
+  prove are_positions_on(points, @cone.frame().rays[..point_count], @cone.frame().walls[facet.wall])
+  prove are_positions_on(rays, @cone.frame().rays[point_count..], @cone.frame().walls[facet.wall])
+  Face {
+    label: @label_of(facet.wall),
+    vertices: if @cone.lines.is_empty() { points } else { [] },
+    anchors: if @cone.lines.is_empty() { [] } else { points },
+    rays,
+  }
+}
+
+// The cone has to be sorted, so that its first `point_count` rays are its points.
+fn edges_of(cone: Cone, point_count: Size) -> List<Edge> {
+  proved require point_count <= cone.rays.size
+  claim are_edges_of(result, cone.frame(), point_count)
+
+  // Each line gives every face another dimension, so one makes edges of the points, and two leave
+  // no edges at all.
+  if cone.lines.size == 1 {
+    edges = List.filled_by(point_count, anchor => Edge.whole_line(anchor))
+    prove every edge: Edge {
+      if edge is :whole_line(anchor) and anchor < point_count { edges[anchor] == edge }
+    }
+
+    return edges
+  }
+
+  if cone.lines.size > 1 { return [] }
+
+  var edges = List<Edge>()
+  for from in 0..point_count {
+    invariant every edge: Edge {
+      edges.has(edge) == (edge.is_in(cone.frame(), point_count) and edge.ends(point_count).0 < from)
+    }
+
+    invariant every j in 0..edges.size {
+      every i in 0..j { edges[i].is_before(edges[j], point_count) }
+    }
+
+    edges.append(edges_from(cone, from, point_count))
+  }
+
+  edges
+}
+
+// Returns the edges from a corner to the corners after it, and along rays.
+fn edges_from(cone: Cone, from: Size, point_count: Size) -> List<Edge> {
+  proved require from < point_count <= cone.rays.size, cone.lines.is_empty()
+  claim every edge: Edge {
+    result.has(edge) == (edge.is_in(cone.frame(), point_count) and edge.ends(point_count).0 == from)
+  }
+
+  claim every j in 0..result.size {
+    every i in 0..j { result[i].is_before(result[j], point_count) }
+  }
+
+  later = cone.neighbors(from).filter(to => to > from)
+  edges = later.map(to => if to < point_count {
+    Edge.segment(from, to)
+  } else {
+    Edge.half_line(from, to - point_count)
+  })
+
+  prove every at, edge in edges {
+    edge.ends(point_count) == (from, later[at]) and edge.is_in(cone.frame(), point_count)
+  }
+
+  prove every edge: Edge {
+    if edge.is_in(cone.frame(), point_count) and edge.ends(point_count).0 == from {
+      edges.has(edge)
+    }
+  } by {
+    prove edges[later.find_where(to => to == edge.ends(point_count).1) else never] == edge
+  }
+
+  edges
+}
+
+// Returns a sorted cone's points, its other rays and its lines, as 64-bit numbers.
+fn points_and_directions(cone: Cone) -> (List<Point>, List<Direction>, List<Direction>) {
+  proved require cone.is_sorted()
+  claim if succeeds {
+    point_rows(result.0) + direction_rows(result.1) == cone.frame().rays
+  }
+
+  claim if succeeds { direction_rows(result.2) == cone.frame().lines }
+  claim if fails { not fits(cone.frame()) }
+
+  proof points_come_first(cone.frame())
+  var points = List<Point>(), rays = List<Direction>(), lines = List<Direction>()
+  for at, ray in cone.rays {
+    invariant point_rows(points) + direction_rows(rays) == cone.frame().rays[..at]
+    invariant rays.is_empty() or cone.frame().rays[at - 1].at(cone.space) == 0
+
+    prove row_of(ray.vector) == cone.frame().rays[at]
+    if ray.is_point() {
+      points.push(point_of(ray.vector))
+    } else {
+      rays.push(direction_of(ray.vector))
+    }
+  }
+
+  for at, line in cone.lines {
+    invariant direction_rows(lines) == cone.frame().lines[..at]
+
+    prove row_of(line) == cone.frame().lines[at]
+    lines.push(direction_of(line))
+  }
+
+  (points, rays, lines)
+}
+
+fn point_of(entries: Vector) -> Point {
+  proved require entries.size > 0, row_of(entries).at(entries.size - 1) > 0
+  claim if succeeds { result.row() == row_of(entries) } else { not row_fits(row_of(entries)) }
+
+  numbers = numbers_of(entries)
+  Point { numerators: numbers[..numbers.size - 1], denominator: numbers[numbers.size - 1] }
+}
+
+fn direction_of(entries: Vector) -> Direction {
+  proved require entries.size > 0, row_of(entries).at(entries.size - 1) == 0
+  claim if succeeds {
+    direction_row(result) == row_of(entries)
+  } else {
+    not row_fits(row_of(entries))
+  }
+
+  numbers = numbers_of(entries)
+  numbers[..numbers.size - 1]
+}
+
+fn numbers_of(entries: Vector) -> List<Int> {
+  claim if succeeds { result == row_of(entries).entries } else { not row_fits(row_of(entries)) }
+
+  vector.to_ints(entries) else fail Overflow {}
+}
