@@ -258,7 +258,7 @@ fn Cone.candidates(self, at: Size) -> List<(Size, BitSet)> {
   touches = @rays[at].touches
 
   // Among thousands of walls, looking up the few that a ray touches beats comparing whole sets.
-  listed = touches.list()
+  (listed, words) = (touches.list(), touches.key())
   is_sparse = listed.size * 64 < @walls.size
   var candidates = List<(Size, BitSet)>()
   for other, ray in @rays {
@@ -268,7 +268,7 @@ fn Cone.candidates(self, at: Size) -> List<(Size, BitSet)> {
     in_common = if is_sparse {
       listed.count(wall => ray.touches.has(wall))
     } else {
-      count_shared(touches, ray.touches)
+      count_shared(touches, words, ray.touches)
     }
 
     prove in_common == wall_set.shared_before(touches, ray.touches, @walls.size)

@@ -1,10 +1,11 @@
 // Greatest common divisors. The library has its own, but that one isn't proved.
 
-import big { Nat }
+import big { Integer, Nat }
 import ./theory/factors
 
 pub fn gcd(take a: Nat, take b: Nat) -> Nat {
   claim result.value() == factors.gcd(a.value(), b.value())
+  claim terminates
 
   loop {
     invariant factors.gcd(a.value(), b.value()) == factors.gcd((old a).value(), (old b).value())
@@ -72,12 +73,14 @@ fn leap(a: Nat, b: Nat) -> (Nat, Nat)? {
     (p, q, r, s) = (r, s, p - times * r, q - times * s)
   }
 
-  if q == 0 { none } else { (mixed(p, a, q, b), mixed(r, a, s, b)) }
+  if q == 0 { return none }
+  (first, second) = (a.to_integer(), b.to_integer())
+  (mixed(p, first, q, second), mixed(r, first, s, second))
 }
 
-fn mixed(p: Int, a: Nat, q: Int, b: Nat) -> Nat {
+fn mixed(p: Int, a: Integer, q: Int, b: Integer) -> Nat {
   claim result.value() == (p * a.value() + q * b.value()).abs()
 
-  sum = a.to_integer().mul_int(p).add(b.to_integer().mul_int(q))
+  sum = a.mul_int(p).add(b.mul_int(q))
   take sum.magnitude
 }

@@ -229,6 +229,7 @@ fn just_enough(cone: Cone, walls: [Size], goal: Goal) -> List<Size> {
   proved require forces(cone.frame(), walls, goal.targets(walls))
   claim cone.frame().are_limits(result), every wall in result { walls.has(wall) }
   claim just_forces(cone.frame(), result, goal.targets(walls))
+  claim terminates
 
   spec (whole, targets) = (cone.frame(), goal.targets(walls))
   var needed = List<Size>(), undecided = walls.size
