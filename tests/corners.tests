@@ -10,6 +10,33 @@ test "corners are exact fractions, in order" {
   expect shape.anchors.is_empty() and shape.rays.is_empty() and shape.lines.is_empty()
 }
 
+test "a point's text gives each coordinate exactly, in lowest terms" (point: Point) {
+  text = "{point}"
+  expect text.starts_with("(") and text.ends_with(")")
+  parts = if point.numerators.is_empty() {
+    []
+  } else {
+    text[1..text.size - 1].split_text(", ").list()
+  }
+
+  expect parts.size == point.numerators.size
+  for axis, part in parts {
+    (above, below) = part.cut('/')
+    expect below != "1"
+    numerator = above.to_int() else panic("it's a number")
+    denominator = (below else "1").to_int() else panic("it's a number")
+    expect denominator > 0 and denominator.gcd(numerator % denominator) == 1
+    expect i128(numerator) * point.denominator == i128(point.numerators[axis]) * denominator
+  }
+}
+
+test "a point is shown and rounded at the ends of an Int" {
+  (least, most) = (Int.min_value(), Int.max_value())
+  point = Point { numerators: [least, most, -6, 0], denominator: 4 }
+  expect "{point}" == "({least / 4}, {most}/4, -3/2, 0)"
+  expect point.to_floats() == [F64(least) / 4.0, F64(most) / 4.0, -1.5, 0.0]
+}
+
 test "a region shrinks from the whole plane to nothing" {
   var region = Region.new(2)
   plane = region.shape()
