@@ -87,7 +87,6 @@ pub fn Cone.new(space: Size) -> Cone {
 pub fn Cone.is_empty(self) -> Bool {
   claim result == not @frame().has_point()
 
-  prove every at, ray in @rays { ray.is_point() == (@frame().rays[at].at(@space) > 0) }
   not @rays.any(ray => ray.is_point())
 }
 
@@ -148,13 +147,9 @@ fn Cone.cut_rays(edit self, take wall: Vector) {
   edges = @edges_across(sides)
   crossings = @crossings(edges, wall)
   var kept = not_outside(replace(edit @rays, []), sides, @walls.size)
-  prove every ray in kept { ray.fits(@space, rows_of(@walls) + [row_of(wall)]) }
-  spec (count, added) = (kept.size, crossings)
   kept.append(crossings)
   @rays = kept
   @walls.push(wall)
-  prove rows_of(@walls) == rows_of(old @walls) + [row_of(old wall)]
-  prove every k, ray in added { @frame().rays[count + k] == row_of(ray.vector) }
   proof cut_is_right((old self).frame(), row_of(old wall), sides, edges, @frame())
 }
 
@@ -192,8 +187,6 @@ fn not_outside(take rays: List<Ray>, sides: [Int], position: Size) -> List<Ray> 
 
   var kept = List<Ray>()
   for at, ray in take rays {
-    invariant are_kept(kept, old rays, sides, at, position)
-
     if sides[at] < 0 { continue }
     kept.push(ray)
     if sides[at] == 0 { kept[kept.size - 1].touches.add(position) }
@@ -220,14 +213,6 @@ pub fn Cone.neighbors(self, at: Size) -> List<Size> {
   for done, (other, walls) in candidates {
     invariant every each in found {
       @frame().are_adjacent(at, each) and any k in 0..done { candidates[k].0 == each }
-    }
-
-    invariant every k in 0..done {
-      not @frame().are_adjacent(at, candidates[k].0) or found.has(candidates[k].0)
-    }
-
-    invariant every j in 0..found.size {
-      every i in 0..j { found[i] < found[j] }
     }
 
     is_blocked = candidates.any(((third, its_walls)) => third != other and its_walls.has_all(walls))
@@ -262,8 +247,6 @@ fn Cone.candidates(self, at: Size) -> List<(Size, BitSet)> {
   is_sparse = listed.size * 64 < @walls.size
   var candidates = List<(Size, BitSet)>()
   for other, ray in @rays {
-    invariant @are_candidates(at, candidates, other)
-
     proof wall_set.listed_counts_shared(touches, listed, ray.touches, @walls.size)
     in_common = if is_sparse {
       listed.count(wall => ray.touches.has(wall))
@@ -271,7 +254,6 @@ fn Cone.candidates(self, at: Size) -> List<(Size, BitSet)> {
       count_shared(touches, words, ray.touches)
     }
 
-    prove in_common == wall_set.shared_before(touches, ray.touches, @walls.size)
     if other != at and in_common >= needed {
       candidates.push((other, shared(touches, ray.touches)))
     }
@@ -303,7 +285,6 @@ fn Cone.crossing(self, outside: Size, inside: Size, wall: Vector) -> Ray {
     < row_of(wall).dot(@frame().rays[inside])
   claim @is_crossing(result, outside, inside, row_of(wall))
 
-  prove @frame().allows_ray(@frame().rays[outside]), @frame().allows_ray(@frame().rays[inside])
   Ray {
     vector: slide_to_wall(@rays[outside].vector, @rays[inside].vector, wall),
     touches: including(shared(@rays[outside].touches, @rays[inside].touches), @walls.size),

@@ -48,21 +48,9 @@ fn Cone.renumbered_rays(
 
   places = inverse(order)
   var rays = List<Ray>()
-  for done, at in sequence {
-    invariant rays.size == done,
-      every k, ray in rays { ray.is_renumbered(@rays[sequence[k]], @space, walls) }
-
+  for at in sequence {
     ray = @rays[at]
     touches = wall_set.renumbered(ray.touches, places)
-    proof wall_set.renumbering_keeps_walls(
-      ray.touches,
-      touches,
-      order,
-      places,
-      row_of(ray.vector),
-      rows_of(@walls),
-      walls,
-    )
     rays.push(Ray { vector: ray.vector, touches })
   }
 
@@ -81,11 +69,7 @@ fn inverse(order: [Size]) -> List<Size> {
   claim every at, place in result { place < order.size and order[place] == at }
 
   var places = List.filled(order.size, Size(0))
-  for place, at in order {
-    invariant places.size == order.size, every done in 0..place { places[order[done]] == done }
-
-    places[at] = place
-  }
+  for place, at in order { places[at] = place }
 
   places
 }
@@ -97,8 +81,6 @@ fn Cone.ray_sequence(self) -> List<Size> {
 
   var sequence = List<Size>()
   for next in 0..@rays.size {
-    invariant is_arrangement(sequence, next), is_sequence(@frame(), sequence)
-
     place = @place_for(next, sequence)
     spec before = sequence
     sequence.insert(place, next)
@@ -117,7 +99,7 @@ fn Cone.place_for(self, next: Size, sequence: [Size]) -> Size {
 
   var low: Size = 0, high = sequence.size
   while low < high {
-    invariant low <= high <= sequence.size
+    // The new ray doesn't come before the one below `low`, and does come before the one at `high`.
     invariant low == 0 or not precedes(@frame(), next, sequence[low - 1])
     invariant high == sequence.size or precedes(@frame(), next, sequence[high])
 

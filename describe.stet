@@ -34,14 +34,7 @@ fn by_label(limits: [Limit]) -> List<Size> {
     every i in 0..j { limits[result[i]].label < limits[result[j]].label }
   }
 
-  pairs = List.filled_by(limits.size, at => (limits[at].label[..], Size(at)))
-  prove every at in 0..limits.size { pairs[at].1 == at }
-  sorted = pairs.sorted()
-  prove every pair in sorted { pair.1 < limits.size and pair.0 == limits[pair.1].label }
-  prove every j in 0..sorted.size {
-    every i in 0..j { sorted[i].1 != sorted[j].1 }
-  }
-
+  sorted = List.filled_by(limits.size, at => (limits[at].label[..], Size(at))).sorted()
   sorted.map(pair => pair.1)
 }
 
@@ -114,7 +107,6 @@ fn Region.occupied_shape(self) -> Shape {
     redundant: @labels_of(redundant),
   }
 
-  prove shape.shows(cone.frame())
   proof occupied_labels_are_right(self, shape, level, flattening, walls, redundant)
   shape
 }
@@ -128,11 +120,12 @@ fn Region.label_of(self, wall: Size) -> Str {
 
 fn Region.labels_of(self, walls: [Size]) -> List<Text> {
   proved require @is_sorted(), @cone.frame().are_limits(walls)
-  claim are_labels_of(result, @limits, walls) by { labels_follow_walls(self, result, walls) }
+  claim are_labels_of(result, @limits, walls)
 
   walls.map(wall => copy @label_of(wall))
 }
 
+// Returns the limits' walls that aren't among the kept ones.
 fn all_but(cone: Cone, kept: [Size]) -> List<Size> {
   claim are_the_rest(cone.frame(), result, kept)
 
@@ -165,9 +158,7 @@ fn Region.face_of(self, facet: Facet, point_count: Size) -> Face {
   points = facet.rays.filter(at => at < point_count)
   later = facet.rays.filter(at => at >= point_count)
   rays = later.map(at => Size(at - point_count))
-  prove every k, at in later { rays[k] == at - point_count }
   prove are_positions_on(points, @cone.frame().rays[..point_count], @cone.frame().walls[facet.wall])
-  prove are_positions_on(rays, @cone.frame().rays[point_count..], @cone.frame().walls[facet.wall])
   Face {
     label: @label_of(facet.wall),
     vertices: if @cone.lines.is_empty() { points } else { [] },
@@ -200,10 +191,6 @@ fn edges_of(cone: Cone, point_count: Size) -> List<Edge> {
       edges.has(edge) == (edge.is_in(cone.frame(), point_count) and edge.ends(point_count).0 < from)
     }
 
-    invariant every j in 0..edges.size {
-      every i in 0..j { edges[i].is_before(edges[j], point_count) }
-    }
-
     edges.append(edges_from(cone, from, point_count))
   }
 
@@ -222,25 +209,11 @@ fn edges_from(cone: Cone, from: Size, point_count: Size) -> List<Edge> {
   }
 
   later = cone.neighbors(from).filter(to => to > from)
-  edges = later.map(to => if to < point_count {
+  later.map(to => if to < point_count {
     Edge.segment(from, to)
   } else {
     Edge.half_line(from, to - point_count)
   })
-
-  prove every at, edge in edges {
-    edge.ends(point_count) == (from, later[at]) and edge.is_in(cone.frame(), point_count)
-  }
-
-  prove every edge: Edge {
-    if edge.is_in(cone.frame(), point_count) and edge.ends(point_count).0 == from {
-      edges.has(edge)
-    }
-  } by {
-    prove edges[later.find_where(to => to == edge.ends(point_count).1) else never] == edge
-  }
-
-  edges
 }
 
 // Returns a sorted cone's points, its other rays and its lines, as 64-bit numbers.

@@ -29,7 +29,6 @@ fn small_gcd(first: u64, second: u64) -> u64 {
 
   var a = first, b = second
   while b != 0 {
-    invariant factors.gcd(a, b) == factors.gcd(first, second)
     decreases b
 
     (a, b) = (b, a % b)

@@ -156,7 +156,7 @@ pub spec fn walls_of(axes: Int, limits: [Limit]) -> List<Row> {
 pub spec fn Shape.has_nothing_spare(self, axes: Int, limits: [Limit]) -> Bool {
   opaque
 
-  // Each point and ray is on a wall that any other is not, as a mix never is for all of its parts.
+  // No point or ray is on all the walls that another is, as each part of a mix would be.
   frame.has_none_spare(walls_of(axes, limits), @rows())
     // A ray can't be followed backward, so it isn't a line, or zeros.
     and (every ray in @rays {

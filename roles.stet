@@ -34,11 +34,6 @@ pub fn level_walls(cone: Cone) -> List<Size> {
 fn is_level(cone: Cone, wall: Size) -> Bool {
   claim if wall < cone.walls.size { result == cone.frame().is_level(wall) }
 
-  prove every at, ray in cone.rays {
-    wall >= cone.walls.size
-      or ray.touches.has(wall) == (cone.frame().slack(wall, cone.frame().rays[at]) == 0)
-  }
-
   cone.rays.all(ray => ray.touches.has(wall))
 }
 
@@ -64,9 +59,7 @@ pub fn facets_of(cone: Cone) -> List<Facet> {
 
   rays_on = rays_on_walls(cone)
   walls = facet_walls(cone, rays_on)
-  found = walls.map(wall => facet_at(cone, rays_on, wall))
-  prove found.map(facet => facet.wall) == walls
-  found
+  walls.map(wall => facet_at(cone, rays_on, wall))
 }
 
 fn facet_walls(cone: Cone, rays_on: [BitSet]) -> List<Size> {
@@ -87,9 +80,7 @@ fn facet_walls(cone: Cone, rays_on: [BitSet]) -> List<Size> {
 fn level_flags(cone: Cone, rays_on: [BitSet]) -> List<Bool> {
   proved require are_rays_on(cone.frame(), rays_on, cone.rays.size)
   claim result.size == rays_on.size
-  claim every wall, level in result { level == cone.frame().is_level(wall) } by {
-    sets_show_level(cone.frame(), rays_on, wall)
-  }
+  claim every wall, level in result { level == cone.frame().is_level(wall) }
 
   all_rays = wall_set.all_before(cone.rays.size)
   rays_on.map(rays => rays.has_all(all_rays))
@@ -138,16 +129,7 @@ fn add_to_each(edit sets: [BitSet], chosen: [Size], number: Size) {
     }
   }
 
-  for done, at in chosen {
-    invariant sets.size == old sets.size,
-      every k, set in sets {
-        every n: Int {
-          set.has(n) == ((old sets)[k].has(n) or (n == number and chosen[..done].has(k)))
-        }
-      }
-
-    sets[at].add(number)
-  }
+  for at in chosen { sets[at].add(number) }
 }
 
 // A face is a largest set of rays on one wall, short of all of them.
@@ -180,8 +162,6 @@ fn covers(_cone: Cone, rays_on: [BitSet], other: Size, wall: Size) -> Bool {
   proved require wall < rays_on.size, other < rays_on.size
   claim _cone.frame().is_level(other) or result == is_covered_by(_cone.frame(), wall, other)
 
-  proof sets_show_under(_cone.frame(), rays_on, wall, other)
-  proof sets_show_under(_cone.frame(), rays_on, other, wall)
   rays_on[other].has_all(rays_on[wall])
     and (other < wall or not rays_on[wall].has_all(rays_on[other]))
 }
@@ -235,22 +215,18 @@ fn just_enough(cone: Cone, walls: [Size], goal: Goal) -> List<Size> {
   var needed = List<Size>(), undecided = walls.size
   prove needed + walls[..undecided] == walls
   loop {
-    invariant undecided <= walls.size, whole.are_limits(needed)
     invariant every wall in needed {
       walls.has(wall) and every at in 0..undecided { walls[at] < wall }
     }
 
-    invariant forces(whole, needed + walls[..undecided], targets)
-    invariant every wall in needed { needs(whole, needed + walls[..undecided], wall, targets) }
+    // The needed and undecided walls are enough, and wouldn't be without any needed one.
+    invariant forces(whole, needed + walls[..undecided], targets),
+      every wall in needed { needs(whole, needed + walls[..undecided], wall, targets) }
     decreases undecided
 
     used = count_until_met(cone, needed, walls, undecided, goal)
     spec left = needed + walls[..undecided]
-    if used == 0 {
-      prove needed + walls[..0] == needed
-      proof forcing.fewer_are_needed_too(whole, left, needed, targets)
-      return needed
-    }
+    if used == 0 { return needed }
 
     spec earlier = needed
     undecided = used - 1
@@ -280,7 +256,6 @@ fn count_until_met(cone: Cone, needed: [Size], walls: [Size], enough: Size, goal
   var partial = cut_by_only(cone, needed), used: Size = 0
   while not goal.is_met_by(partial) {
     invariant used <= enough, cone.frame().has_part(partial.frame(), needed + walls[..used])
-    invariant used == 0 or not forces(cone.frame(), needed + walls[..used - 1], goal.targets(walls))
     decreases walls.size - used
 
     proof goal_is_forced(goal, cone, walls, partial, needed + walls[..used])

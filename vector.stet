@@ -66,11 +66,7 @@ pub fn dot(a: [Integer], b: [Integer]) -> Integer {
   claim result.value() == row_of(a).dot(row_of(b))
 
   var total = Integer.from_int(0)
-  for at in 0..a.size {
-    invariant total.value() == row_of(a).partial_dot(row_of(b), at)
-
-    total = total.add(a[at].mul(b[at]))
-  }
+  for at in 0..a.size { total = total.add(a[at].mul(b[at])) }
 
   total
 }
@@ -147,8 +143,5 @@ pub proof fn same_row_is_same_vector(a: [Integer], b: [Integer]) {
   require row_of(a) == row_of(b)
   claim a == b
 
-  prove every at in 0..a.size { a[at] == b[at] } by {
-    prove row_of(a).entries[at] == row_of(b).entries[at]
-    a[at].equals_by_value(b[at])
-  }
+  prove every at in 0..a.size { a[at] == b[at] } by { a[at].equals_by_value(b[at]) }
 }

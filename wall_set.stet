@@ -3,7 +3,6 @@
 part proofs/wall_set
 
 import bitset { BitSet }
-import lemmas
 import ./theory/row { Row }
 
 // Whether these are the positions of just the walls that `x` lies in.

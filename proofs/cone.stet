@@ -10,12 +10,6 @@ proof fn touches_show_face(cone: Cone, i: Int, j: Int, k: Int) {
   spec rays = cone.frame().rays
   claim is_on_shared_face(rays[k], rays[i], rays[j], cone.frame().walls)
     == every wall: Int { c.has(wall) or not (a.has(wall) and b.has(wall)) }
-
-  prove every at, wall in cone.frame().walls {
-    cone.rays[i].touches.has(at) == (wall.dot(cone.frame().rays[i]) == 0)
-      and cone.rays[j].touches.has(at) == (wall.dot(cone.frame().rays[j]) == 0)
-      and cone.rays[k].touches.has(at) == (wall.dot(cone.frame().rays[k]) == 0)
-  }
 }
 
 // Whether two rays lie in enough of the same walls that they might share an edge.
@@ -47,13 +41,6 @@ proof fn neighbor_is_candidate(cone: Cone, at: Int, other: Int) {
 proof fn third_is_candidate(cone: Cone, at: Int, other: Int) {
   require cone.is_candidate(at, other), not cone.frame().are_adjacent(at, other)
   claim cone.is_candidate(at, cone.frame().third_ray(at, other))
-
-  third = cone.frame().third_ray(at, other)
-  touches_show_face(cone, at, other, third)
-  prove every end in 0..cone.walls.size + 1 {
-    wall_set.shared_before(cone.rays[at].touches, cone.rays[other].touches, end)
-      <= wall_set.shared_before(cone.rays[at].touches, cone.rays[third].touches, end)
-  }
 }
 
 // Whether these are the candidates among the first `end` rays, in order, with their shared walls.
@@ -87,10 +74,6 @@ proof fn blocked_means_apart(cone: Cone, at: Int, found: [(Size, BitSet)], k: In
     }
   } else {
     third_is_candidate(cone, at, other)
-    third = cone.frame().third_ray(at, other)
-    touches_show_face(cone, at, other, third)
-    blocker = found[found.find_where(each => each.0 == third) else never]
-    prove every wall: Int { blocker.1.has(wall) or not found[k].1.has(wall) }
   }
 }
 
@@ -172,14 +155,9 @@ proof fn cut_is_right(before: Frame, wall: Row, sides: [Int], edges: [(Size, Siz
   same = kept_before(sides, sides.size).map(at => Span { outside: at, inside: at })
   across = edges.map(edge => Span { outside: edge.0, inside: edge.1 })
   spans = same + across
-  prove every at, span in spans { cutting.is_made_from(after.rays[at], before, wall, span) } by {
-    if at >= same.size { prove span == across[at - same.size] }
-  }
 
   prove every span: Span {
     if cutting.makes_ray(before, wall, span) { spans.has(span) }
-  } by {
-    if span.outside == span.inside { prove same.has(span) } else { prove across.has(span) }
   }
 
   cutting.cutting_is_right(before, wall, spans, after)
@@ -216,11 +194,6 @@ proof fn insertion_keeps_sequence(cone: Frame, before: [Size], place: Int, after
     (i, j) = (before[place - 1], before.size)
     ray_order.tie_is_parallel(cone.rays[i], cone.rays[j], cone.size - 1, cone.wall_between(i, j))
   }
-
-  prove every at in place + 1..after.size { after[at] == before[at - 1] }
-  prove every k, at in before {
-    after[if k < place { k } else { k + 1 }] == at
-  }
 }
 
 // The order of a cone's walls and rays doesn't matter.
@@ -240,10 +213,6 @@ proof fn sorted_is_right(before: Frame, order: [Size], sequence: [Size], after: 
     unfold frame.has_every_face(before.walls, before.rays)
   }
 
-  prove frame.has_none_spare(before.walls, after.rays) by {
-    unfold frame.has_none_spare(before.walls, before.rays)
-  }
-
   frame.any_wall_order_is_right(between, after)
   ray_order.neighbors_are_enough(after.rays, after.size - 1)
 }
@@ -255,23 +224,15 @@ pub proof fn sorted_cones_are_identical(a: Cone, b: Cone) {
   unique.only_one_frame(a.frame(), b.frame())
   same_rows_are_same_vectors(a.walls, b.walls)
   same_rows_are_same_vectors(a.lines, b.lines)
-  prove a.frame().rays.size == b.frame().rays.size
   prove every at in 0..a.rays.size { identical(a.rays[at], b.rays[at]) } by {
-    prove a.frame().rays[at] == b.frame().rays[at]
     vector.same_row_is_same_vector(a.rays[at].vector, b.rays[at].vector)
     wall_set.tidy_sets_are_identical(a.rays[at].touches, b.rays[at].touches)
   }
-
-  prove identical(a.rays, b.rays)
 }
 
 proof fn same_rows_are_same_vectors(a: [Vector], b: [Vector]) {
   require rows_of(a) == rows_of(b)
   claim a == b
 
-  prove rows_of(a).size == rows_of(b).size
-  prove every at in 0..a.size { a[at] == b[at] } by {
-    prove rows_of(a)[at] == rows_of(b)[at]
-    vector.same_row_is_same_vector(a[at], b[at])
-  }
+  prove every at in 0..a.size { a[at] == b[at] } by { vector.same_row_is_same_vector(a[at], b[at]) }
 }

@@ -24,8 +24,6 @@ proof fn equation_is_level(cone: Frame, axes: Int, limits: [Limit], limit: Limit
   } by {
     spans.lies_in_level_wall(cone, wall, x)
   }
-
-  unfold limit.is_equation(axes, limits)
 }
 
 proof fn equations_are_level_walls(cone: Frame, axes: Int, limits: [Limit]) {
@@ -47,7 +45,6 @@ proof fn equations_are_level_walls(cone: Frame, axes: Int, limits: [Limit]) {
   }
 
   found = limits.filter(limit => limit.is_equation(axes, limits))
-  prove every at, limit in found { walls_of(axes, found)[at + 1] == limit.row() }
   prove every limit in found { cone.level_rows().has(limit.row()) }
 }
 
@@ -63,14 +60,9 @@ proof fn dimension_is_right(shape: Shape, cone: Frame, axes: Int, limits: [Limit
     equations_are_level_walls(cone, axes, limits)
     lines = spans.lines_along(cone.size, cone.level_rows(), count)
     spans.basis_gives_dimension(cone.size, cone.level_rows(), lines, walls)
-    prove every limit in limits { limit.coefficients.size == axes } by {
-      prove cone.walls.has(limit.row())
-    }
 
     flat_if_pressed(axes, equations, count)
   }
-
-  unfold shape.has_right_dimension(axes, limits)
 }
 
 proof fn flat_if_pressed(axes: Int, equations: [Limit], count: Int) {
@@ -82,13 +74,5 @@ proof fn flat_if_pressed(axes: Int, equations: [Limit], count: Int) {
   }
 
   walls = walls_of(axes, equations)
-  prove walls[0] == row.unit(axes + 1, axes)
   spans.is_flat_if_pressed(axes, walls, count)
-  prove every at, limit in equations {
-    every axis, coefficient in limit.coefficients {
-      (walls[at + 1].at(axis) == 0) == (coefficient == 0)
-    }
-  } by {
-    unfold limit.row()
-  }
 }

@@ -11,7 +11,6 @@ proof fn edges_are_right(shape: Shape, cone: Frame, axes: Int, limits: [Limit]) 
   claim shape.has_just_the_edges(axes, limits)
 
   if cone.has_point() {
-    listed_rows(shape, cone)
     listed = Frame { ..cone, walls: walls_of(axes, limits) }
     prove every a: Row {
       every b: Row {
@@ -23,12 +22,6 @@ proof fn edges_are_right(shape: Shape, cone: Frame, axes: Int, limits: [Limit]) 
     }
 
     count = shape.vertices.size + shape.anchors.size
-    prove every edge: Edge { edge.is_in(cone, count) == edge.is_in(listed, count) } by {
-      (from, to) = edge.ends(count)
-      prove cone.are_adjacent(from, to) == listed.are_adjacent(from, to)
-    }
+    prove every edge: Edge { edge.is_in(cone, count) == edge.is_in(listed, count) }
   }
-
-  prove every edge in shape.edges { edge.is_in(cone, shape.vertices.size + shape.anchors.size) }
-  unfold shape.has_just_the_edges(axes, limits)
 }

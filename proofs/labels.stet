@@ -26,7 +26,6 @@ proof fn limits_have_walls(region: Region) {
   claim every at, limit in region.limits { region.cone.frame().walls[at + 1] == limit.row() }
   claim region.cone.frame().has_point() == can_be_met(region.axes(), region.limits)
 
-  region_has_its_walls(region)
   walls_are_limits(region.cone.frame(), region.axes(), region.limits)
   emptiness_is_right(region)
 }
@@ -42,16 +41,11 @@ proof fn redundant_are_right(region: Region, shape: Shape, kept: [Size]) {
 
   (cone, axes, limits) = (region.cone.frame(), region.axes(), region.limits)
   limits_have_walls(region)
-  prove every wall in kept {
-    not shape.redundant.has(limits[wall - 1].label) and cone.walls[wall] == limits[wall - 1].row()
-  }
 
   prove every x: Row {
     if shape.keeps(x, axes, limits) { satisfies(x, limits) }
   } by {
     prove forcing.passes(cone, kept, x), cone.slack(0, x) > 0
-    unfold facets.are_enough(cone, kept)
-    prove is_inside(x, cone.walls)
   }
 
   prove every at, needed in limits {
@@ -59,8 +53,6 @@ proof fn redundant_are_right(region: Region, shape: Shape, kept: [Size]) {
   } by {
     if not shape.redundant.has(needed.label) { limit_is_needed(region, shape, kept, at) }
   }
-
-  unfold shape.has_right_redundant(axes, limits)
 }
 
 proof fn limit_is_needed(region: Region, shape: Shape, kept: [Size], at: Int) {
@@ -76,17 +68,10 @@ proof fn limit_is_needed(region: Region, shape: Shape, kept: [Size], at: Int) {
   prove every x: Row {
     if facets.is_only_outside(cone, kept, at + 1, x) { shape.needs(limits[at], axes, limits) }
   } by {
-    prove x.at(axes) > 0, limits[at].row().dot(x) < 0
     prove every k, limit in limits {
       k == at or shape.redundant.has(limit.label) or limit.row().dot(x) >= 0
-    } by {
-      prove cone.slack(k + 1, x) == limit.row().dot(x)
     }
-
-    unfold shape.needs(limits[at], axes, limits)
   }
-
-  unfold facets.is_needed(cone, kept, at + 1)
 }
 
 // Whether `rest` is all of the limits' walls that aren't in `kept`.
@@ -109,10 +94,7 @@ proof fn empty_labels_are_right(region: Region, shape: Shape, conflict: [Size], 
   claim shape.has_right_labels(region.axes(), region.limits)
 
   emptiness_is_right(region)
-  facets.conflict_is_just_enough(region.cone.frame(), conflict)
   redundant_are_right(region, shape, conflict)
-  unfold shape.has_each_limit_once(region.limits)
-  unfold shape.has_right_roles(region.axes(), region.limits)
 }
 
 // Whether a face lists what's on a wall of a sorted cone, whose first `point_count` rays are
@@ -136,11 +118,6 @@ proof fn face_is_right(shape: Shape, cone: Frame, face: Face, wall: Int, limit: 
     face.shows(cone, wall, shape.vertices.size + shape.anchors.size)
   require cone.walls[wall] == limit.row()
   claim shape.has_face_on(face, limit)
-
-  count = shape.vertices.size + shape.anchors.size
-  prove cone.rays[count..] == direction_rows(shape.rays)
-  prove cone.rays[..count]
-    == point_rows(if cone.lines.is_empty() { shape.vertices } else { shape.anchors })
 }
 
 proof fn occupied_labels_are_right(
@@ -184,11 +161,10 @@ proof fn occupied_labels_are_right(
     }
   } by {
     face_is_right(shape, whole, face, walls[at], limits[walls[at] - 1])
-    prove not limits[walls[at] - 1].is_equation(axes, limits)
   }
 
-  prove shape.has_each_limit_once(limits) by { unfold shape.has_each_limit_once(limits) }
-  prove shape.has_right_roles(axes, limits) by { unfold shape.has_right_roles(axes, limits) }
+  prove shape.has_each_limit_once(limits)
+  prove shape.has_right_roles(axes, limits)
 }
 
 // None of this depends on the order of the limits.
@@ -197,7 +173,6 @@ proof fn labels_are_right(shape: Shape, axes: Int, sorted: [Limit], limits: [Lim
   claim shape.has_right_labels(axes, limits)
 
   prove every x: Row { satisfies(x, sorted) == satisfies(x, limits) }
-  prove can_be_met(axes, sorted) == can_be_met(axes, limits)
   prove every limit in limits {
     limit.is_equation(axes, sorted) == limit.is_equation(axes, limits)
   }
@@ -205,8 +180,4 @@ proof fn labels_are_right(shape: Shape, axes: Int, sorted: [Limit], limits: [Lim
   prove every limit in limits {
     not shape.needs(limit, axes, sorted) or shape.needs(limit, axes, limits)
   }
-
-  prove shape.has_each_limit_once(limits)
-  prove shape.has_right_redundant(axes, limits)
-  prove shape.has_right_roles(axes, limits)
 }

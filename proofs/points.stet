@@ -18,12 +18,6 @@ spec fn Shape.shows(self, cone: Frame) -> Bool {
 proof fn region_has_its_walls(region: Region) {
   claim region.cone.frame().walls == walls_of(region.axes(), region.limits)
   claim region.cone.frame().is_weighted()
-
-  prove every at in 1..region.cone.walls.size {
-    region.cone.frame().walls[at] == walls_of(region.axes(), region.limits)[at]
-  } by {
-    prove row_of(region.cone.walls[at]) == region.limits[at - 1].row()
-  }
 }
 
 proof fn cone_has_limits(sorted: Region, limits: [Limit]) {
@@ -31,7 +25,6 @@ proof fn cone_has_limits(sorted: Region, limits: [Limit]) {
   claim is_cone_of(sorted.cone.frame(), sorted.axes(), limits)
 
   region_has_its_walls(sorted)
-  prove unique.is_standard(sorted.cone.frame())
 }
 
 // What's true of all of a cone's walls is true of a row's weight, and of each limit.
@@ -51,10 +44,6 @@ proof fn walls_are_limits(cone: Frame, axes: Int, limits: [Limit]) {
     cone.is_weighted(),
     frame.have_same_rows(cone.walls, walls_of(axes, limits))
   claim has_walls_of(cone, axes, limits)
-
-  prove every at, limit in limits { cone.walls.has(limit.row()) } by {
-    prove walls_of(axes, limits)[at + 1] == limit.row()
-  }
 }
 
 // The position of a listed point on the face of a point of the region.
@@ -81,16 +70,11 @@ proof fn has_point_if_met(cone: Frame, axes: Int, limits: [Limit]) {
   } by {
     prove cone.rays[point_on(cone, axes, limits, x)].at(axes) > 0
   }
-
-  prove every ray in cone.rays { satisfies(ray, limits) } by { prove cone.allows_ray(ray) }
-
-  unfold can_be_met(axes, limits)
 }
 
 proof fn emptiness_is_right(region: Region) {
   claim region.cone.frame().has_point() == can_be_met(region.axes(), region.limits)
 
-  region_has_its_walls(region)
   walls_are_limits(region.cone.frame(), region.axes(), region.limits)
   has_point_if_met(region.cone.frame(), region.axes(), region.limits)
 }
@@ -129,19 +113,6 @@ proof fn listed_weights(shape: Shape, cone: Frame) {
 
   spec count = shape.vertices.size + shape.anchors.size
   claim every at in 0..cone.rays.size { cone.rays[at].at(cone.size - 1).sign() == Int(at < count) }
-
-  listed_rows(shape, cone)
-  prove every at in 0..cone.rays.size {
-    cone.rays[at].at(cone.size - 1).sign() == Int(at < shape.vertices.size + shape.anchors.size)
-  } by {
-    prove cone.rays[at].entries.size == cone.size
-    points = shape.vertices + shape.anchors
-    if at < points.size {
-      prove cone.rays[at] == points[at].row()
-    } else {
-      prove cone.rays[at] == direction_row(shape.rays[at - points.size])
-    }
-  }
 }
 
 // A dot product with a limit's row is how far inside the limit the numbers are.
@@ -153,7 +124,6 @@ proof fn dot_matches_total(limit: Limit, numbers: [Int], scale: Int) {
   claim dot == if limit.relation == :at_least { excess } else { -excess }
 
   x = Row { entries: numbers + [scale] }
-  unfold limit.row()
   prove every count in 0..numbers.size + 1 {
     limit.row().partial_dot(x, count)
       == if limit.relation == :at_least {
@@ -162,8 +132,6 @@ proof fn dot_matches_total(limit: Limit, numbers: [Int], scale: Int) {
         -limit.total(numbers, count)
       }
   }
-
-  unfold limit.row().dot(x)
 }
 
 proof fn limit_allows(cone: Frame, limit: Limit, numbers: [Int], scale: Int) {
@@ -187,21 +155,18 @@ proof fn shape_is_within(shape: Shape, cone: Frame, axes: Int, limits: [Limit]) 
   prove every limit in limits {
     every point in shape.vertices + shape.anchors { limit.allows_point(point) }
   } by {
-    prove cone.rays.has(point.row())
     limit_allows(cone, limit, point.numerators, point.denominator)
   }
 
   prove every limit in limits {
     every ray in shape.rays { limit.allows_ray(ray) }
   } by {
-    prove cone.rays.has(direction_row(ray))
     limit_allows(cone, limit, ray, 0)
   }
 
   prove every limit in limits {
     every line in shape.lines { limit.allows_line(line) }
   } by {
-    prove cone.lines.has(direction_row(line))
     limit_allows(cone, limit, line, 0)
   }
 }
@@ -219,24 +184,12 @@ proof fn has_direction_if_endless(cone: Frame, axes: Int, limits: [Limit]) {
         and x.lead(axes + 1) < axes {
       any ray in cone.rays { ray.at(axes) == 0 }
     }
-  } by {
-    prove is_inside(x, cone.walls)
-    if is_along(x, cone.walls) { unique.reduced_is_zero(cone.size, cone.walls, cone.lines, x) }
-    prove cone.walls[0].dot(cone.rays[cone.ray_on(x)]) == 0
   }
 
   prove every ray in cone.rays { satisfies(ray, limits) and ray.lead(axes + 1) <= axes } by {
-    prove cone.allows_ray(ray)
     wall = cone.walls[cone.walls.find_where(each => each.dot(ray) != 0) else never]
     if ray.lead(cone.size) == cone.size { row.zero_dot(wall, ray, cone.size) }
   }
-
-  if cone.lines.size > 0 {
-    line = cone.lines[0]
-    prove cone.walls[0].dot(line) == 0, satisfies(line, limits), line.lead(axes + 1) < axes
-  }
-
-  unfold have_endless_direction(axes, limits)
 }
 
 proof fn extent_is_right(shape: Shape, cone: Frame, axes: Int, limits: [Limit]) {
@@ -245,13 +198,7 @@ proof fn extent_is_right(shape: Shape, cone: Frame, axes: Int, limits: [Limit]) 
 
   has_point_if_met(cone, axes, limits)
   has_direction_if_endless(cone, axes, limits)
-  if cone.has_point() {
-    listed_rows(shape, cone)
-    listed_weights(shape, cone)
-    if shape.rays.size > 0 { prove cone.rays[cone.rays.size - 1].at(axes) == 0 }
-  }
-
-  unfold shape.has_right_extent(axes, limits)
+  if cone.has_point() { listed_weights(shape, cone) }
 }
 
 proof fn point_is_corner(cone: Frame, axes: Int, limits: [Limit], at: Int) {
@@ -260,15 +207,11 @@ proof fn point_is_corner(cone: Frame, axes: Int, limits: [Limit], at: Int) {
   claim is_corner(cone.rays[at], axes, limits)
 
   x = cone.rays[at]
-  prove cone.allows_ray(x), is_point_of(x, axes, limits)
   prove every y: Row {
     if is_on_limits_of(y, x, limits) { is_same_point(x, y, axes) }
   } by {
     unique.is_multiple_of_ray(cone, at, cone.walls[0], y)
-    prove cone.walls[0].dot(x) == x.at(axes), cone.walls[0].dot(y) == y.at(axes)
   }
-
-  unfold is_corner(x, axes, limits)
 }
 
 proof fn corner_is_listed(cone: Frame, axes: Int, limits: [Limit], x: Row) {
@@ -276,14 +219,10 @@ proof fn corner_is_listed(cone: Frame, axes: Int, limits: [Limit], x: Row) {
   claim is_point_of(x, axes, limits), cone.lines.is_empty()
   claim is_same_point(x, cone.rays[point_on(cone, axes, limits, x)], axes)
 
-  unfold is_corner(x, axes, limits)
   if cone.lines.size > 0 {
     line = cone.lines[0]
     (moved, axis) = (row.mix(1, x, 1, line), line.lead(axes + 1))
-    prove cone.walls[0].dot(line) == 0, line.at(axes) == 0, 0 <= axis < axes, line.at(axis) > 0
     prove moved.at(axes) == x.at(axes), moved.at(axis) == x.at(axis) + line.at(axis)
-    prove is_on_limits_of(moved, x, limits), is_same_point(x, moved, axes)
-    prove x.at(axis) * x.at(axes) == (x.at(axis) + line.at(axis)) * x.at(axes)
   }
 }
 
@@ -291,10 +230,7 @@ proof fn corners_are_right(shape: Shape, cone: Frame, axes: Int, limits: [Limit]
   require unique.is_standard(cone), has_walls_of(cone, axes, limits), shape.shows(cone)
   claim shape.has_just_the_corners(axes, limits)
 
-  if cone.has_point() {
-    listed_rows(shape, cone)
-    listed_weights(shape, cone)
-  }
+  if cone.has_point() { listed_rows(shape, cone) }
 
   prove every at, vertex in shape.vertices { is_corner(vertex.row(), axes, limits) } by {
     point_is_corner(cone, axes, limits, at)
@@ -306,12 +242,7 @@ proof fn corners_are_right(shape: Shape, cone: Frame, axes: Int, limits: [Limit]
     }
   } by {
     corner_is_listed(cone, axes, limits, x)
-    at = point_on(cone, axes, limits, x)
-    prove cone.has_point(), at < shape.vertices.size
-    prove is_same_point(x, shape.vertices[at].row(), axes)
   }
-
-  unfold shape.has_just_the_corners(axes, limits)
 }
 
 proof fn nothing_is_missing(shape: Shape, cone: Frame, axes: Int, limits: [Limit]) {
@@ -331,8 +262,6 @@ proof fn nothing_is_missing(shape: Shape, cone: Frame, axes: Int, limits: [Limit
       if cone.has_lines_in(cut) { prove cut.dot(cone.rays[cone.ray_beside(x, cut)]) < 0 }
     }
   }
-
-  unfold shape.misses_nothing(axes, limits)
 }
 
 proof fn nothing_is_spare(shape: Shape, cone: Frame, axes: Int, limits: [Limit]) {
@@ -343,18 +272,7 @@ proof fn nothing_is_spare(shape: Shape, cone: Frame, axes: Int, limits: [Limit])
     frame.any_wall_order_is_right(cone, Frame { ..cone, walls: walls_of(axes, limits) })
     listed_rows(shape, cone)
     listed_weights(shape, cone)
-    prove every at, ray in shape.rays {
-      any limit in limits { limit.row().dot(direction_row(ray)) > 0 }
-    } by {
-      listed = cone.rays[shape.vertices.size + shape.anchors.size + at]
-      prove cone.allows_ray(listed), cone.walls[0].dot(listed) == 0
-    }
-  } else {
-    prove shape.rows().is_empty()
-    unfold frame.has_none_spare(walls_of(axes, limits), shape.rows())
   }
-
-  unfold shape.has_nothing_spare(axes, limits)
 }
 
 proof fn points_are_right(shape: Shape, cone: Frame, axes: Int, limits: [Limit]) {
@@ -364,7 +282,6 @@ proof fn points_are_right(shape: Shape, cone: Frame, axes: Int, limits: [Limit])
   claim shape.misses_nothing(axes, limits), shape.has_nothing_spare(axes, limits)
 
   walls_are_limits(cone, axes, limits)
-  has_point_if_met(cone, axes, limits)
   if cone.has_point() { shape_is_within(shape, cone, axes, limits) }
   extent_is_right(shape, cone, axes, limits)
   corners_are_right(shape, cone, axes, limits)

@@ -13,26 +13,6 @@ spec fn are_rays_on(cone: Frame, rays_on: [BitSet], end: Int) -> Bool {
     }
 }
 
-proof fn sets_show_level(cone: Frame, rays_on: [BitSet], wall: Int) {
-  require are_rays_on(cone, rays_on, cone.rays.size), 0 <= wall < rays_on.size
-  claim cone.is_level(wall) == every at in 0..cone.rays.size { rays_on[wall].has(at) }
-
-  prove every at, ray in cone.rays { rays_on[wall].has(at) == (cone.slack(wall, ray) == 0) }
-}
-
-proof fn sets_show_under(cone: Frame, rays_on: [BitSet], wall: Int, other: Int) {
-  require are_rays_on(cone, rays_on, cone.rays.size),
-    0 <= wall < rays_on.size,
-    0 <= other < rays_on.size
-  claim is_under(cone, wall, other)
-    == every at: Int { rays_on[other].has(at) or not rays_on[wall].has(at) }
-
-  prove every at, ray in cone.rays {
-    rays_on[wall].has(at) == (cone.slack(wall, ray) == 0)
-      and rays_on[other].has(at) == (cone.slack(other, ray) == 0)
-  }
-}
-
 proof fn points_have_weight(cone: Cone) {
   claim every at, ray in cone.rays {
     ray.is_point() == (cone.frame().slack(0, cone.frame().rays[at]) > 0)

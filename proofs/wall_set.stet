@@ -54,56 +54,15 @@ pub proof fn counts_shared_walls(a: BitSet, x: Row, b: BitSet, y: Row, walls: [R
   require walls.size <= Int.max_value(), are_walls_of(a, x, walls), are_walls_of(b, y, walls)
   claim shared_before(a, b, walls.size)
     == walls.count(wall => wall.dot(x) == 0 and wall.dot(y) == 0)
-
-  prove every end in 0..walls.size + 1 {
-    shared_before(a, b, end) == walls[..end].count(wall => wall.dot(x) == 0 and wall.dot(y) == 0)
-  }
-}
-
-pub proof fn renumbering_keeps_walls(
-  before: BitSet,
-  after: BitSet,
-  order: [Size],
-  places: [Size],
-  x: Row,
-  walls: [Row],
-  moved: [Row],
-) {
-  require are_walls_of(before, x, walls),
-    order.size == places.size == walls.size == moved.size,
-    walls.size <= Int.max_value()
-  require every place, at in order {
-    at < places.size and places[at] == place and moved[place] == walls[at]
-  }
-
-  require every at, place in places { place < order.size and order[place] == at }
-  require every at, place in places { not before.has(at) or after.has(place) }
-  require every place: Int {
-    not after.has(place) or any at in 0..places.size { before.has(at) and places[at] == place }
-  }
-
-  claim are_walls_of(after, x, moved)
-
-  prove every place, at in order { after.has(place) == before.has(at) }
 }
 
 spec fn word_at(set: BitSet, at: Int) -> u64 { set.key().get(at) else 0 }
-
-proof fn word_has(set: BitSet, at: Int, bit: Int) {
-  require 0 <= at < Size.max_items(), 0 <= bit < 64
-  claim set.has(64 * at + bit) == ((word_at(set, at) >> bit) & 1 == 1)
-}
 
 proof fn words_are_equal(a: BitSet, b: BitSet, at: Int) {
   require 0 <= at < Size.max_items(), every wall: Int { a.has(wall) == b.has(wall) }
   claim word_at(a, at) == word_at(b, at)
 
-  prove every bit in 0..64 { (word_at(a, at) >> bit) & 1 == (word_at(b, at) >> bit) & 1 } by {
-    word_has(a, at, bit)
-    word_has(b, at, bit)
-  }
-
-  lemmas.same_bits_are_equal(word_at(a, at), word_at(b, at))
+  prove every bit in 0..64 { (word_at(a, at) >> bit) & 1 == (word_at(b, at) >> bit) & 1 }
 }
 
 proof fn key_has_no_spare_word(set: BitSet) {
@@ -119,7 +78,4 @@ pub proof fn tidy_sets_are_identical(a: BitSet, b: BitSet) {
   prove every at in 0..max(a.key().size, b.key().size) { word_at(a, at) == word_at(b, at) } by {
     words_are_equal(a, b, at)
   }
-
-  prove a.key().size == b.key().size
-  prove a.key() == b.key()
 }

@@ -18,17 +18,12 @@ pub proof fn edge_has_enough_walls(cone: Frame, i: Int, j: Int) {
   solutions = basis.basis_of(cone.size, equations)
   if solutions.size > 0 {
     way = solutions[0]
-    prove is_along(way, shared), is_along(way, leads), is_along(way, ends)
     prove every k, line in cone.lines { way.at(line.lead(cone.size)) == 0 } by {
       row.unit_picks_entry(cone.size, line.lead(cone.size), way)
-      prove leads[k].dot(way) == 0
     }
 
-    prove not is_along(way, cone.walls) by {
-      unfold basis.has_every_lead(cone.size, cone.walls, cone.lines)
-    }
+    prove not is_along(way, cone.walls)
 
-    prove is_on_shared_face(way, cone.rays[i], cone.rays[j], cone.walls)
     no_way_off_edge(cone, i, j, way)
     no_way_off_edge(cone, i, j, mix(-1, way, 0, way))
   }
@@ -45,6 +40,5 @@ proof fn no_way_off_edge(cone: Frame, i: Int, j: Int, way: Row) {
     found = frame.retreat(cone.walls, middle, way)
     prove cone.ray_beside(found.end, cone.wall_between(i, j)) == j
     prove cone.ray_beside(found.end, cone.wall_between(j, i)) == i
-    prove found.wall.dot(middle) == 0
   }
 }

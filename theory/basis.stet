@@ -48,10 +48,8 @@ pub proof fn made_of_lines(size: Int, walls: [Row], lines: [Row], wall: Row, x: 
     return
   }
 
-  unfold has_every_lead(size, walls, lines)
   line = lines[lines.find_where(each => each.lead(size) == lead) else never]
   rest = row.mix(line.at(lead), x, -x.at(lead), line)
-  prove every axis in 0..lead + 1 { rest.at(axis) == 0 }
   prove every other in lines { wall.dot(other) == 0 or rest.at(other.lead(size)) == 0 }
   made_of_lines(size, walls, lines, wall, rest)
 }
@@ -60,9 +58,6 @@ pub proof fn made_of_lines(size: Int, walls: [Row], lines: [Row], wall: Row, x: 
 pub proof fn keeps_basis(size: Int, walls: [Row], lines: [Row], wall: Row) {
   require is_basis(size, walls, lines), every line in lines { wall.dot(line) == 0 }
   claim is_basis(size, walls + [wall], lines)
-
-  unfold has_every_lead(size, walls, lines)
-  unfold has_every_lead(size, walls + [wall], lines)
 }
 
 // Whether `inward` goes along the line at `at`, which is the last that crosses the wall, and `slid`
@@ -99,12 +94,8 @@ proof fn halving_keeps_leads(
     if lines[at].at(axis) == 0 or i >= at { slid[i].at(axis).sign() == before.at(axis).sign() }
   } by {
     row.unit_picks_entry(size, axis, inward)
-    row.unit_picks_entry(size, axis, lines[at])
     row.slid_entry(slid[i], before, inward, wall, axis)
   }
-
-  prove every axis in 0..before.lead(size) + 1 { slid[i].at(axis).sign() == before.at(axis).sign() }
-  prove every k, line in lines { k == at or lines[at].at(line.lead(size)) == 0 }
 }
 
 // Halving a line leaves a basis for the rows that lie in the new wall too.
@@ -165,7 +156,6 @@ proof fn crosses_like_its_lead(size: Int, walls: [Row], lines: [Row], at: Int, w
 
   lead = x.lead(size)
   rest = row.mix(lines[at].at(lead), x, -x.at(lead), lines[at])
-  prove every axis in 0..lead + 1 { rest.at(axis) == 0 }
   made_of_lines(size, walls, lines, wall, rest)
 }
 
@@ -201,10 +191,6 @@ pub proof fn units_are_basis(size: Int, count: Int, walls: [Row]) {
   spec lines = range_list(0, count).map(axis => row.unit(size, axis))
   claim is_basis(size, walls, lines)
 
-  prove every axis in 0..count { lines[axis].lead(size) == axis } by {
-    prove lines[axis].at(axis) == 1
-  }
-
   prove every x: Row {
     if is_along(x, walls) and x.lead(size) < size {
       any line in lines { line.lead(size) == x.lead(size) }
@@ -213,6 +199,4 @@ pub proof fn units_are_basis(size: Int, count: Int, walls: [Row]) {
     if x.lead(size) >= count { prove walls[x.lead(size) - count].dot(x) != 0 }
     prove lines[x.lead(size)].lead(size) == x.lead(size)
   }
-
-  unfold has_every_lead(size, walls, lines)
 }

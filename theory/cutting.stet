@@ -15,12 +15,6 @@ pub proof fn whole_space_is_right(cone: Frame) {
 
   basis.units_are_basis(cone.size, cone.size - 1, cone.walls)
   prove origin.dot(origin) == 1
-  prove every axis, line in cone.lines { line.lead(cone.size) == axis } by {
-    prove line.at(axis) == 1
-  }
-
-  unfold has_every_face(cone.walls, cone.rays)
-  unfold has_none_spare(cone.walls, cone.rays)
 }
 
 // A cut by a wall that the line at `at` crosses.
@@ -40,7 +34,6 @@ pub proof fn halving_is_right(before: Frame, wall: Row, at: Int, inward: Row, af
   prove is_along(inward, before.walls)
   prove every k, line in before.lines { k == at or inward.at(line.lead(size)) == 0 } by {
     row.unit_picks_entry(size, line.lead(size), inward)
-    row.unit_picks_entry(size, line.lead(size), before.lines[at])
   }
 
   prove after.allows_ray(inward)
@@ -62,7 +55,6 @@ pub proof fn halving_is_right(before: Frame, wall: Row, at: Int, inward: Row, af
       any ray in after.rays { is_on_face(ray, x, after.walls) }
     }
   } by {
-    prove is_inside(x, before.walls)
     found = if is_along(x, before.walls) { count } else { before.ray_on(x) }
     prove is_on_face(after.rays[found], x, after.walls)
   }
@@ -73,12 +65,7 @@ pub proof fn halving_is_right(before: Frame, wall: Row, at: Int, inward: Row, af
     }
   } by {
     if i != j and i < count and j < count { prove before.walls.has(before.wall_between(j, i)) }
-    if i < count { prove before.allows_ray(before.rays[i]) }
-    prove after.walls[before.walls.size] == wall
   }
-
-  unfold has_every_face(after.walls, after.rays)
-  unfold has_none_spare(after.walls, after.rays)
 }
 
 // The positions of two rays, or of the same ray twice.
@@ -147,7 +134,6 @@ proof fn retreat_leaves_some(
   (a, b, c) = (wall.dot(cone.rays[i]), wall.dot(cone.rays[j]), wall.dot(cone.rays[third]))
   prove cone.allows_ray(cone.rays[i]), a >= 0
   prove wall.dot(first) == q * a + p * b, wall.dot(second) == r * a + p * c
-  prove wall.dot(found.end) == found.kept * wall.dot(first) - found.taken * wall.dot(second)
   prove wall.dot(found.end) == share * a + found.kept * p * b - found.taken * p * c
   prove wall.dot(found.end) != 0
 }
@@ -242,11 +228,8 @@ proof fn made_ray_is_between(ray: Row, cone: Frame, wall: Row, span: Span) {
 
   claim cone.allows_ray(ray)
 
-  prove cone.allows_ray(a), cone.allows_ray(b)
   prove every line in cone.lines { ray.at(line.lead(cone.size)) == 0 } by {
     row.unit_picks_entry(cone.size, line.lead(cone.size), a)
-    row.unit_picks_entry(cone.size, line.lead(cone.size), b)
-    row.unit_picks_entry(cone.size, line.lead(cone.size), ray)
   }
 }
 
@@ -278,7 +261,6 @@ pub proof fn cutting_is_right(before: Frame, wall: Row, spans: [Span], after: Fr
   require spans.all_distinct(span => span)
   claim after.is_right()
 
-  basis.keeps_basis(before.size, before.walls, before.lines, wall)
   prove every at, ray in after.rays { after.allows_ray(ray) } by {
     made_ray_is_between(ray, before, wall, spans[at])
   }
@@ -288,17 +270,14 @@ pub proof fn cutting_is_right(before: Frame, wall: Row, spans: [Span], after: Fr
       any ray in after.rays { is_on_face(ray, x, after.walls) }
     }
   } by {
-    prove is_inside(x, before.walls), wall.dot(x) >= 0
     span = if wall.dot(x) == 0 {
       span_on(before, wall, x)
     } else {
       Span { outside: before.ray_beside(x, wall), inside: before.ray_beside(x, wall) }
     }
 
-    prove makes_ray(before, wall, span)
     at = spans.find_where(other => other == span) else never
     made_ray_is_between(after.rays[at], before, wall, span)
-    prove is_on_face(after.rays[at], x, after.walls)
   }
 
   prove every i in 0..spans.size {
@@ -310,7 +289,4 @@ pub proof fn cutting_is_right(before: Frame, wall: Row, spans: [Span], after: Fr
       made_rays_differ(before, wall, after.rays[j], spans[j], after.rays[i], spans[i])
     }
   }
-
-  unfold has_every_face(after.walls, after.rays)
-  unfold has_none_spare(after.walls, after.rays)
 }

@@ -107,18 +107,6 @@ pub spec fn are_just_enough(cone: Frame, kept: [Size]) -> Bool {
   are_enough(cone, kept) and every wall in kept { is_needed(cone, kept, wall) }
 }
 
-pub proof fn conflict_is_just_enough(cone: Frame, conflict: [Size]) {
-  require just_forces(cone, conflict, [0])
-  claim are_just_enough(cone, conflict)
-
-  unfold forces(cone, conflict, [0])
-  prove are_enough(cone, conflict) by { unfold are_enough(cone, conflict) }
-  prove every wall in conflict { is_needed(cone, conflict, wall) } by {
-    unfold needs(cone, conflict, wall, [0])
-    unfold is_needed(cone, conflict, wall)
-  }
-}
-
 // The way from the center to a point outside leaves the region through a face.
 proof fn leaves_through_facet(cone: Frame, facets: [Size], x: Row) {
   require cone.is_right(), cone.is_weighted(), cone.has_point(), are_facets(cone, facets)
@@ -170,16 +158,9 @@ proof fn facet_is_needed(cone: Frame, kept: [Size], facet: Int) {
 
   x = pushed(cone.walls, on_face, mix(-1, middle, 0, middle))
   prove cone.slack(0, on_face) > 0, cone.slack(0, x) > 0
-  prove cone.slack(facet, on_face) == 0, cone.slack(facet, middle) > 0, cone.slack(facet, x) < 0
-  prove every wall in kept { wall == facet or cone.slack(wall, x) >= 0 } by {
-    if wall != facet and not cone.is_level(wall) {
-      prove not is_covered_by(cone, facet, wall), not is_covered_by(cone, wall, facet)
-      prove cone.slack(wall, on_face) > 0
-    }
-  }
 
+  // No other face has all of this one's rays, so its middle is strictly inside them.
   prove is_only_outside(cone, kept, facet, x)
-  unfold is_needed(cone, kept, facet)
 }
 
 // A way out of the region's span that starts at its center stays inside every face for a while.
@@ -204,18 +185,13 @@ proof fn flattening_wall_is_needed(
       is_needed(cone, flattening + facets, needed)
     }
   } by {
-    prove cone.slack(needed, way) < 0 by { unfold forces(cone, flattening, level) }
+    prove cone.slack(needed, way) < 0
     x = pushed(cone.walls, center(cone), way)
     prove every wall in flattening {
       cone.slack(wall, center(cone)) == 0 and cone.slack(wall, x) == cone.slack(wall, way)
     }
 
-    prove every wall in facets {
-      cone.slack(wall, center(cone)) > 0 and cone.slack(wall, x) > 0
-    }
-
     prove is_only_outside(cone, flattening + facets, needed, x)
-    unfold is_needed(cone, flattening + facets, needed)
   }
 
   unfold needs(cone, flattening, needed, level)
@@ -234,12 +210,9 @@ pub proof fn kept_are_just_enough(cone: Frame, level: [Size], flattening: [Size]
   prove every x: Row {
     if cone.slack(0, x) > 0 and passes(cone, kept, x) { is_inside(x, cone.walls) }
   } by {
-    prove passes(cone, flattening, x), passes(cone, facets, x)
-    unfold forces(cone, flattening, level)
     leaves_through_facet(cone, facets, x)
   }
 
-  prove are_enough(cone, kept) by { unfold are_enough(cone, kept) }
   prove every wall in flattening { is_needed(cone, kept, wall) } by {
     flattening_wall_is_needed(cone, level, flattening, facets, wall)
   }

@@ -10,46 +10,22 @@ pub spec fn gcd(a: Int, b: Int) -> Int {
   if b == 0 { a } else { gcd(b, a % b) }
 }
 
-pub proof fn multiple_divides(divisor: Int, times: Int) {
-  require divisor > 0
-  claim (times * divisor) % divisor == 0, times * divisor / divisor == times
-}
-
 proof fn gcd_divides(a: Int, b: Int) {
   require a >= 0, b >= 0, gcd(a, b) > 0
   decreases b
   claim a % gcd(a, b) == 0, b % gcd(a, b) == 0
 
-  if b > 0 {
-    common = gcd(a, b)
-    gcd_divides(b, a % b)
-    prove b == b / common * common, a % b == a % b / common * common
-    prove a == (a / b * (b / common) + a % b / common) * common
-    multiple_divides(common, a / b * (b / common) + a % b / common)
-  }
+  if b > 0 { gcd_divides(b, a % b) }
 }
 
 spec fn divides(divisor: Int, number: Int) -> Bool { divisor > 0 and number % divisor == 0 }
-
-proof fn divides_sum(divisor: Int, a: Int, times: Int, b: Int) {
-  require divides(divisor, a), divides(divisor, b)
-  claim divides(divisor, a + times * b)
-
-  prove a == a / divisor * divisor, b == b / divisor * divisor
-  prove a + times * b == (a / divisor + times * (b / divisor)) * divisor
-
-  multiple_divides(divisor, a / divisor + times * (b / divisor))
-}
 
 proof fn gcd_is_greatest(divisor: Int, a: Int, b: Int) {
   require a >= 0, b >= 0, divides(divisor, a), divides(divisor, b)
   decreases b
   claim divides(divisor, gcd(a, b)), gcd(a, b) == 0 or divisor <= gcd(a, b)
 
-  if b > 0 {
-    divides_sum(divisor, a, -(a / b), b)
-    gcd_is_greatest(divisor, b, a % b)
-  }
+  if b > 0 { gcd_is_greatest(divisor, b, a % b) }
 }
 
 proof fn step_keeps_divisors(a: Int, b: Int, times: Int) {
@@ -60,10 +36,7 @@ proof fn step_keeps_divisors(a: Int, b: Int, times: Int) {
 
   common = gcd(a.abs(), b.abs())
   gcd_divides(a.abs(), b.abs())
-  divides_sum(common, a, -times, b)
   gcd_is_greatest(common, b.abs(), (a - times * b).abs())
-  gcd_is_greatest(common, (a - times * b).abs(), b.abs())
-  gcd_is_greatest(common, b.abs(), a.abs())
 }
 
 // A step of Euclid's algorithm keeps the gcd, whatever multiple it subtracts.
@@ -72,7 +45,6 @@ pub proof fn step_keeps_gcd(a: Int, b: Int, times: Int) {
 
   if b != 0 {
     step_keeps_divisors(a, b, times)
-    step_keeps_divisors(b, a - times * b, 0)
     step_keeps_divisors(a - times * b, b, -times)
   }
 }
@@ -82,15 +54,7 @@ proof fn gcd_scales(a: Int, b: Int, scale: Int) {
   decreases b
   claim gcd(scale * a, scale * b) == scale * gcd(a, b)
 
-  if b > 0 {
-    remainder_is(scale * a, scale * b, a / b, scale * (a % b))
-    gcd_scales(b, a % b, scale)
-  }
-}
-
-proof fn remainder_is(a: Int, b: Int, times: Int, rest: Int) {
-  require a >= 0, 0 <= rest < b, a == times * b + rest
-  claim a % b == rest
+  if b > 0 { gcd_scales(b, a % b, scale) }
 }
 
 // The greatest common divisor of a row's first `count` entries, or 0 if they're all 0.
@@ -111,12 +75,7 @@ pub proof fn content_divides(x: Row, count: Int, axis: Int) {
 
   (earlier, common, entry) = (content(x, count - 1), content(x, count), x.at(axis).abs())
   gcd_divides(earlier, x.at(count - 1).abs())
-  if axis < count - 1 and earlier > 0 {
-    content_divides(x, count - 1, axis)
-    prove entry == entry / earlier * earlier, earlier == earlier / common * common
-    prove entry == entry / earlier * (earlier / common) * common
-    multiple_divides(common, entry / earlier * (earlier / common))
-  }
+  if axis < count - 1 and earlier > 0 { content_divides(x, count - 1, axis) }
 }
 
 pub proof fn content_scales(p: Int, x: Row, q: Int, y: Row, count: Int) {
@@ -125,7 +84,6 @@ pub proof fn content_scales(p: Int, x: Row, q: Int, y: Row, count: Int) {
 
   if count > 0 {
     content_scales(p, x, q, y, count - 1)
-    prove p * x.at(count - 1).abs() == q * y.at(count - 1).abs()
     gcd_scales(content(x, count - 1), x.at(count - 1).abs(), p)
     gcd_scales(content(y, count - 1), y.at(count - 1).abs(), q)
   }

@@ -49,31 +49,12 @@ pub proof fn round_keeps_forcing(
   require every wall in tried + [last] { after.has(wall) }
   require every wall in after { before.has(wall) and (wall == last or tried.has(wall)) }
   claim forces(cone, after, targets), needs(cone, after, last, targets)
-  claim every wall in needed { needs(cone, after, wall, targets) } by {
-    unfold needs(cone, before, wall, targets)
-    unfold needs(cone, after, wall, targets)
-  }
-
-  unfold forces(cone, tried, targets)
-  unfold forces(cone, tried + [last], targets)
-  unfold forces(cone, after, targets)
-  unfold needs(cone, after, last, targets)
-}
-
-pub proof fn fewer_are_needed_too(cone: Frame, walls: [Size], fewer: [Size], targets: [Size]) {
-  require every wall in fewer { walls.has(wall) and needs(cone, walls, wall, targets) }
-  claim every wall in fewer { needs(cone, fewer, wall, targets) } by {
-    unfold needs(cone, walls, wall, targets)
-    unfold needs(cone, fewer, wall, targets)
-  }
+  claim every wall in needed { needs(cone, after, wall, targets) }
 }
 
 proof fn inside_part_passes(cone: Frame, fewer: Frame, walls: [Size]) {
   require cone.is_weighted(), cone.has_part(fewer, walls)
-  claim every x: Row { is_inside(x, fewer.walls) == passes(cone, walls, x) } by {
-    prove every at in 1..fewer.walls.size { fewer.walls[at].dot(x) == cone.slack(walls[at - 1], x) }
-    prove every at, wall in walls { fewer.walls[at + 1].dot(x) == cone.slack(wall, x) }
-  }
+  claim every x: Row { is_inside(x, fewer.walls) == passes(cone, walls, x) }
 }
 
 pub proof fn empty_part_forces(cone: Frame, fewer: Frame, walls: [Size]) {
@@ -92,8 +73,6 @@ pub proof fn empty_part_forces(cone: Frame, fewer: Frame, walls: [Size]) {
   } by {
     prove fewer.allows_ray(ray)
   }
-
-  unfold forces(cone, walls, [0])
 }
 
 // Adds so much of `base` to `way` that it's inside every wall that `base` is strictly inside.
@@ -124,14 +103,10 @@ pub proof fn level_walls_force_themselves(cone: Frame, level: [Size]) {
     }
   } by {
     near = pushed(cone.walls, center(cone), x)
-    prove every wall in 0..cone.walls.size { cone.slack(wall, near) >= 0 }
-    prove is_inside(near, cone.walls)
     prove every target in level { cone.slack(target, near) == 0 } by {
       spans.lies_in_level_wall(cone, target, near)
     }
   }
-
-  unfold forces(cone, level, level)
 }
 
 // If a cone has just one ray, a wall that has its lines and any other row has the ray too.
@@ -140,11 +115,8 @@ proof fn only_ray_lies_in(cone: Frame, x: Row, wall: Row) {
   require is_inside(x, cone.walls), not is_along(x, cone.walls), wall.dot(x) == 0
   claim wall.dot(cone.rays[0]) == 0
 
-  prove cone.ray_on(x) == 0, cone.allows_ray(cone.rays[0])
-
   if wall.dot(cone.rays[0]) != 0 {
     rest = frame.retreat(cone.walls, x, cone.rays[0]).end
-    prove wall.dot(rest).sign() == -wall.dot(cone.rays[0]).sign()
     prove cone.ray_beside(rest, wall) == 0
   }
 }
@@ -177,28 +149,18 @@ pub proof fn flat_part_forces(
     prove every x: Row {
       every target in level { not passes(cone, walls, x) or cone.slack(target, x) == 0 }
     } by {
-      prove fewer.has_lines_in(cone.walls[target]), cone.slack(target, middle) == 0
       only_ray_lies_in(fewer, middle, cone.walls[target])
       if passes(cone, walls, x) and cone.slack(target, x) != 0 {
         prove fewer.ray_beside(x, cone.walls[target]) == 0
       }
     }
-
-    prove forces(cone, walls, level) by { unfold forces(cone, walls, level) }
   } else if forces(cone, walls, level) {
-    unfold forces(cone, walls, level)
-    prove every line in fewer.lines { is_along(line, cone.level_rows()) } by {
-      prove is_along(line, fewer.walls), passes(cone, walls, line), fewer.walls[0].dot(line) == 0
-    }
-
     spans.more_walls_fewer_lines(cone.size, cone.level_rows(), lines, fewer.walls, fewer.lines)
     (first, second, apart) = (fewer.rays[0], fewer.rays[1], fewer.wall_between(0, 1))
     prove fewer.allows_ray(first), fewer.allows_ray(second)
     prove every at in 1..fewer.walls.size {
       fewer.walls[at].dot(first) == 0 and fewer.walls[at].dot(second) == 0
     }
-
-    prove apart == fewer.walls[0], is_along(first, fewer.walls)
   }
 }
 
@@ -207,15 +169,5 @@ proof fn level_rows_are_level_walls(cone: Frame, level: [Size]) {
   claim every x: Row {
     is_along(x, cone.level_rows())
       == (cone.slack(0, x) == 0 and every wall in level { cone.slack(wall, x) == 0 })
-  }
-
-  prove every wall in level { cone.level_rows().has(cone.walls[wall]) }
-  prove cone.level_rows().has(cone.walls[0])
-  prove every wall in cone.level_rows() {
-    wall == cone.walls[0] or any at in level { cone.walls[at] == wall }
-  } by {
-    if wall != cone.walls[0] {
-      prove cone.is_level(cone.walls.find_where(each => each == wall) else never)
-    }
   }
 }

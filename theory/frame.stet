@@ -95,15 +95,6 @@ pub proof fn any_wall_order_is_right(before: Frame, after: Frame) {
 
   prove every x: Row { is_inside(x, after.walls) == is_inside(x, before.walls) }
   prove every x: Row { is_along(x, after.walls) == is_along(x, before.walls) }
-  prove every x: Row {
-    every y: Row {
-      is_on_face(y, x, after.walls) == is_on_face(y, x, before.walls)
-    }
-  }
-
-  prove basis.has_every_lead(after.size, after.walls, after.lines)
-  prove has_every_face(after.walls, after.rays)
-  prove has_none_spare(after.walls, after.rays)
 }
 
 // Whether two rays share an edge, which is a face that has no third ray.

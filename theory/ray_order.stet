@@ -38,17 +38,6 @@ proof fn swapping_reverses(a: Row, b: Row, space: Int, axis: Int) {
   if axis <= space { swapping_reverses(a, b, space, axis + 1) }
 }
 
-proof fn fractions_chain(a: Int, under_a: Int, b: Int, under_b: Int, c: Int, under_c: Int) {
-  require under_a > 0, under_b > 0, under_c > 0
-  require a * under_b <= b * under_a, b * under_c <= c * under_b
-  claim a * under_c <= c * under_a
-  claim (a * under_c == c * under_a) == (a * under_b == b * under_a and b * under_c == c * under_b)
-
-  scaling_keeps_order(a * under_b, b * under_a, under_c)
-  scaling_keeps_order(b * under_c, c * under_b, under_a)
-  scaling_keeps_order(a * under_c, c * under_a, under_b)
-}
-
 proof fn comparisons_chain(a: Row, b: Row, c: Row, space: Int, axis: Int) {
   require compare_from(a, b, space, axis) <= 0, compare_from(b, c, space, axis) <= 0
   decreases space + 1 - axis
@@ -56,14 +45,6 @@ proof fn comparisons_chain(a: Row, b: Row, c: Row, space: Int, axis: Int) {
     == min(compare_from(a, b, space, axis), compare_from(b, c, space, axis))
 
   if axis <= space {
-    fractions_chain(
-      a.at(axis),
-      divisor(a, space),
-      b.at(axis),
-      divisor(b, space),
-      c.at(axis),
-      divisor(c, space),
-    )
     if a.at(axis) * divisor(c, space) == c.at(axis) * divisor(a, space) {
       comparisons_chain(a, b, c, space, axis + 1)
     }
@@ -84,7 +65,6 @@ pub proof fn neighbors_are_enough(rows: [Row], space: Int) {
     last = rows.size - 1
     neighbors_are_enough(rows[..last], space)
     prove every i in 0..last - 1 { is_before(rows[i], rows[last], space) } by {
-      prove is_before(rows[i], rows[last - 1], space), is_before(rows[last - 1], rows[last], space)
       if compare_from(rows[i], rows[last - 1], space, 0) < 0
           and compare_from(rows[last - 1], rows[last], space, 0) < 0 {
         comparisons_chain(rows[i], rows[last - 1], rows[last], space, 0)
@@ -99,12 +79,6 @@ pub proof fn tie_is_parallel(a: Row, b: Row, space: Int, wall: Row) {
   claim wall.dot(a).sign() == wall.dot(b).sign()
 
   swapping_reverses(a, b, space, 0)
-  prove every axis in 0..space + 2 { compare_from(a, b, space, axis) == 0 }
-  prove every axis in 0..space + 1 {
-    divisor(b, space) * a.at(axis) == divisor(a, space) * b.at(axis)
-  } by {
-    prove compare_from(a, b, space, axis) == 0
-  }
 
   row.dot_is_linear(wall, divisor(b, space), a, divisor(a, space), b, 0, b)
 }

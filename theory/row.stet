@@ -42,10 +42,6 @@ pub proof fn unit_picks_entry(size: Int, axis: Int, x: Row) {
 
   about unit(size, axis).dot(x)
   claim unit(size, axis).dot(x) == x.at(axis)
-
-  prove every count in 0..size + 1 {
-    unit(size, axis).partial_dot(x, count) == if axis < count { x.at(axis) } else { 0 }
-  }
 }
 
 pub proof fn picks_entry_of_wall(wall: Row, size: Int, axis: Int) {
@@ -67,8 +63,6 @@ pub spec fn mix(p: Int, a: Row, q: Int, b: Row) -> Row {
 pub proof fn mix_at(p: Int, a: Row, q: Int, b: Row, axis: Int) {
   about mix(p, a, q, b).at(axis)
   claim mix(p, a, q, b).at(axis) == p * a.at(axis) + q * b.at(axis)
-
-  unfold mix(p, a, q, b)
 }
 
 // If `scale * sum` is `p * a + q * b`, then so it is with their dot products.
@@ -130,8 +124,6 @@ pub spec fn Row.lead(self, size: Int) -> Int {
 pub proof fn zero_dot(wall: Row, x: Row, size: Int) {
   require wall.entries.size <= size, x.lead(size) == size
   claim wall.dot(x) == 0
-
-  dot_is_linear(wall, 1, x, 0, x, 0, x)
 }
 
 // Slides `start` along a line that crosses a wall, until it lies in that wall.
@@ -154,6 +146,4 @@ pub proof fn slid_entry(moved: Row, start: Row, line: Row, wall: Row, axis: Int)
   claim moved.at(axis).sign() == start.at(axis).sign()
 
   unit_picks_entry(axis + 1, axis, moved)
-  unit_picks_entry(axis + 1, axis, start)
-  unit_picks_entry(axis + 1, axis, line)
 }

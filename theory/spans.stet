@@ -21,16 +21,12 @@ pub proof fn more_walls_fewer_lines(
     every line in of_few { is_along(line, many) }
   }
 
-  unique.has_leads(size, few, of_few, of_many)
   pigeonhole(leads_of(size, of_many), lead => lead, leads_of(size, of_few))
   if of_many.size == of_few.size {
     prove every line in of_few {
       any other in of_many { other.lead(size) == line.lead(size) }
-    } by {
-      prove leads_of(size, of_few).has(line.lead(size))
     }
 
-    prove has_every_lead(size, few, of_many) by { unfold has_every_lead(size, few, of_few) }
     prove every line in of_few {
       every wall in many { wall.dot(line) == 0 }
     } by {
@@ -135,15 +131,7 @@ pub proof fn level_part_has_dimension(cone: Frame, level: [Size], fewer: Frame) 
   require fewer.is_right(), cone.has_part(fewer, level)
   claim have_dimension(cone.size, cone.level_rows(), fewer.lines.size)
 
-  prove every at in 1..fewer.walls.size { cone.level_rows().has(fewer.walls[at]) } by {
-    prove fewer.walls[at] == cone.walls[level[at - 1]], cone.is_level(level[at - 1])
-  }
-
-  prove every at, wall in cone.walls { not cone.is_level(at) or fewer.walls.has(wall) } by {
-    if at > 0 and cone.is_level(at) {
-      prove fewer.walls[(level.find_where(each => each == at) else never) + 1] == wall
-    }
-  }
+  prove every at in 1..fewer.walls.size { cone.level_rows().has(fewer.walls[at]) }
 
   basis_gives_dimension(cone.size, fewer.walls, fewer.lines, cone.level_rows())
 }
@@ -174,7 +162,6 @@ pub proof fn is_flat_if_pressed(space: Int, walls: [Row], dimension: Int) {
   if every wall in walls {
     every axis in 0..space { wall.at(axis) == 0 }
   } {
-    prove every line in axes { is_along(line, walls) }
     more_walls_fewer_lines(size, walls, lines, weight, axes)
   }
 }

@@ -14,9 +14,6 @@ pub spec fn are_lowest(rows: [Row], size: Int) -> Bool {
 pub proof fn reduced_is_zero(size: Int, walls: [Row], lines: [Row], x: Row) {
   require is_basis(size, walls, lines), is_along(x, walls), is_reduced(size, x, lines)
   claim every axis in 0..size { x.at(axis) == 0 }
-
-  unfold has_every_lead(size, walls, lines)
-  prove x.lead(size) == size
 }
 
 proof fn parallel_rows_are_equal(size: Int, p: Int, x: Row, q: Int, y: Row) {
@@ -25,10 +22,6 @@ proof fn parallel_rows_are_equal(size: Int, p: Int, x: Row, q: Int, y: Row) {
   claim x == y
 
   factors.content_scales(p, x, q, y, size)
-  prove content(x, size) == content(y, size), content(x, size) == 0 or p == q
-  prove every axis in 0..size { x.entries[axis] == y.entries[axis] } by {
-    prove x.at(axis) == y.at(axis)
-  }
 }
 
 // A way off a ray that stays on its face would lead to another ray there.
@@ -38,11 +31,8 @@ proof fn no_way_off_ray(cone: Frame, at: Int, wall: Row, way: Row) {
   claim every other in cone.walls { other.dot(way) <= 0 }
 
   if any other in cone.walls { other.dot(way) > 0 } {
-    prove cone.allows_ray(cone.rays[at])
     found = frame.retreat(cone.walls, cone.rays[at], way)
-    prove wall.dot(found.end) > 0
     next = cone.ray_on(found.end)
-    prove is_on_face(cone.rays[next], cone.rays[at], cone.walls), next != at
     prove cone.walls.has(cone.wall_between(at, next))
   }
 }
@@ -57,13 +47,9 @@ pub proof fn is_multiple_of_ray(cone: Frame, at: Int, wall: Row, y: Row) {
 
   ray = cone.rays[at]
   rest = mix(wall.dot(ray), y, -wall.dot(y), ray)
-  prove cone.allows_ray(ray), is_on_face(rest, ray, cone.walls), wall.dot(rest) == 0
   no_way_off_ray(cone, at, wall, rest)
   no_way_off_ray(cone, at, wall, mix(-1, rest, 0, rest))
   reduced_is_zero(cone.size, cone.walls, cone.lines, rest)
-  prove every axis in 0..cone.size {
-    rest.at(axis) == wall.dot(ray) * y.at(axis) - wall.dot(y) * ray.at(axis)
-  }
 }
 
 pub spec fn leads_of(size: Int, lines: [Row]) -> List<Int> { lines.map(line => line.lead(size)) }
@@ -73,8 +59,6 @@ pub proof fn has_leads(size: Int, walls: [Row], lines: [Row], others: [Row]) {
   require is_basis(size, walls, lines), basis.is_echelon(size, others)
   require every other in others { is_along(other, walls) }
   claim every lead in leads_of(size, others) { leads_of(size, lines).has(lead) }
-
-  unfold has_every_lead(size, walls, lines)
 }
 
 proof fn only_one_basis(size: Int, walls: [Row], a: [Row], b: [Row]) {
@@ -84,12 +68,10 @@ proof fn only_one_basis(size: Int, walls: [Row], a: [Row], b: [Row]) {
     are_lowest(b, size)
   claim a == b
 
+  // Each basis leads wherever the other does.
   has_leads(size, walls, a, b)
   has_leads(size, walls, b, a)
   same_members_sorted(leads_of(size, a), leads_of(size, b), (x, y) => x < y)
-  prove a.size == b.size, every at in 0..a.size { a[at].lead(size) == b[at].lead(size) } by {
-    prove leads_of(size, a).size == leads_of(size, b).size
-  }
 
   prove every at in 0..a.size { a[at] == b[at] } by { lines_are_equal(size, walls, a, b, at) }
 }
@@ -106,16 +88,8 @@ proof fn lines_are_equal(size: Int, walls: [Row], a: [Row], b: [Row], at: Int) {
 
   (p, q) = (b[at].at(a[at].lead(size)), a[at].at(a[at].lead(size)))
   rest = mix(p, a[at], -q, b[at])
-  prove every k, line in a { rest.at(line.lead(size)) == 0 } by {
-    if k != at {
-      prove a[at].at(line.lead(size)) == 0, b[at].at(b[k].lead(size)) == 0
-    }
-  }
 
   reduced_is_zero(size, walls, a, rest)
-  prove every axis in 0..size { p * a[at].at(axis) == q * b[at].at(axis) } by {
-    prove rest.at(axis) == 0
-  }
 
   parallel_rows_are_equal(size, p, a[at], q, b[at])
 }
@@ -133,11 +107,8 @@ proof fn has_same_ray(a: Frame, b: Frame, at: Int) {
   claim b.rays.has(a.rays[at])
 
   ray = a.rays[at]
-  prove a.allows_ray(ray)
   other = b.rays[b.ray_on(ray)]
-  prove b.allows_ray(other)
   wall = a.walls[a.walls.find_where(each => each.dot(other) != 0) else never]
-  prove wall.dot(other) > 0, wall.dot(ray) > 0
   is_multiple_of_ray(a, at, wall, other)
   parallel_rows_are_equal(a.size, wall.dot(ray), other, wall.dot(other), ray)
 }
@@ -147,6 +118,8 @@ pub proof fn only_one_frame(a: Frame, b: Frame) {
   claim a == b
 
   only_one_basis(a.size, a.walls, a.lines, b.lines)
+
+  // Each has all of the other's rays, and both are in order.
   prove every at, ray in a.rays { b.rays.has(ray) } by { has_same_ray(a, b, at) }
   prove every at, ray in b.rays { a.rays.has(ray) } by { has_same_ray(b, a, at) }
   prove every x: Row {
