@@ -17,11 +17,12 @@
 1. Every corner that I'm given satisfies every one of my limits, exactly.
 2. No corner, edge or endless direction is missing, made up or given twice.
 3. The order in which I add my limits never changes the answer.
-4. If I remove all the limits that are called redundant, my region stays the same. If I remove any
-   other, it changes.
+4. If I remove all the limits that are called redundant, my region stays the same. If I then remove
+   any other, it changes.
 5. Empty, flat and unbounded regions are never mistaken for each other, or for an ordinary one.
 6. If a number is too large, I'm told so, and never given a wrong one.
 7. A limit that's refused leaves my region as it was.
+8. No limits that I add can make a call panic, or go on for ever.
 
 ## Other rules that a user would notice
 - Every limit includes its boundary. There's no strict `<` or `>`.
@@ -36,3 +37,4 @@
 - An empty region isn't flat, and has no directions. A single point is flat and has no faces. A
   space with no axes is allowed, and its one point isn't flat.
 - Each line's first nonzero step is positive, and every other line, ray and anchor is 0 on that axis.
+- `Region.new` requires fewer than 2^48 axes, though memory runs out long before that.

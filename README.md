@@ -50,28 +50,49 @@ demo/main.stet is a longer example, which narrows down the ways to mix concrete.
 
 ## What's proved
 
-- Every corner and anchor that's returned satisfies every limit that was added, exactly. No limit
-  is ever broken by going along a returned ray, or either way along a returned line.
-- A shape that isn't called empty has a corner or an anchor, so its limits really can all be met.
-  `is_empty` and `extent` agree.
-- A limit is accepted exactly when its label is new and its size is right. One that's refused
-  changes nothing.
+These hold for any limits, in any number of dimensions. "Every point" means every point whose
+coordinates are fractions, of any size.
 
-The proofs rely on what Stet's big integers claim. Their greatest common divisor isn't proved, so
-each division by one is checked to be exact at run time. The proofs are about calls that return,
-and don't rule out a panic or an endless loop.
+- **Corners.** Every corner and anchor satisfies every limit exactly, and no limit is broken by
+  going along a ray, or either way along a line. The vertices are exactly the region's corners.
+- **Nothing is missing.** Any inequality that the listed points, rays and lines all keep is kept by
+  every point of the region.
+- **Nothing is spare.** No point or ray is a repeat or a mix of others, the lines are independent,
+  and no ray or line is all zeros. All are in lowest terms, and in order.
+- **Edges.** Each is listed once, and its positions are within their lists. Two corners, or a corner
+  and a ray, have an edge exactly when no third one is on all the limits that both are on.
+- **Empty, unbounded and flat.** A region is called empty exactly when no point meets its limits,
+  by `is_empty` and by `extent`. Any other is unbounded exactly when some direction never breaks a
+  limit, and then has a ray or a line. Its dimension is the number of independent directions along
+  the limits that it lies in, and it's flat exactly when that's less than the number of axes.
+- **Redundant limits.** Removing them all lets no new point in, and removing any other as well does.
+  Each limit is in exactly one of `faces`, `flattening`, `conflict` and `redundant`, as its role
+  says. A face lists just the corners, anchors and rays that are on its limit.
+- **Order.** Two regions with the same limits give equal shapes, or both overflow.
+- **Overflow** is reported only if the exact answer, in lowest terms, has a number that doesn't fit.
+- **Adding.** A limit is accepted exactly when its label is new and its size is right. One that's
+  refused changes nothing.
+- **No call panics,** given fewer than 2^48 axes, and `new`, `add`, `is_empty` and `shape` all end.
+  Running out of memory isn't ruled out, and nothing limits how long a call takes.
+
+The claims are on the calls in halfspaces.stet, in terms that meaning.stet defines. theory/ has the
+geometry, and proofs/ ties it to the code. They rely on the claims of Stet's own lists, big integers
+and bit sets. No rule is left to a check at run time.
+
+`stet add` mentions two loops that may not end, which those claims do rule out. Since the package
+says `must not panic`, the first `stet prove` of a program that imports it takes a minute or two.
 
 ## What's only tested
 
-These are checked on examples, and on random regions in up to five dimensions, mostly against a
-brute-force model (tests/):
+- Which limit is chosen where several would do, such as the earliest label for a face.
+- That the test for an edge above agrees with counting dimensions, and that each face has one
+  dimension fewer than the region.
+- `at_most` and `at_least`, which error a refusal gives, the text of points and errors, and
+  `to_floats`.
 
-- The returned points really are the corners, and no corner, edge or direction is missing or
-  repeated. A region that's called empty really is.
-- The dimension and the faces are right, and so are "flat", "bounded" and "unbounded".
-- The order of the limits doesn't change the shape.
-- Removing all the redundant limits leaves the region the same, and then no other can be removed.
-- Overflow is reported only when the answer doesn't fit.
+tests/ also compares whole shapes with a brute-force model that shares no code with the package or
+its claims. The regions are random: in up to five dimensions with tiny numbers, and in up to four
+with numbers of up to 64 bits, where each of a numerator, a denominator, a ray and a line overflows.
 
 ## Speed
 
