@@ -30,6 +30,8 @@
 - Corners, anchors and rays are sorted by their coordinates, edges by their ends, and faces and
   other lists of limits by label. So the same limits always give an equal `Shape`.
 - Of several limits that form the same face, the one with the earliest label is reported.
+- Of several sets of limits that keep a region empty or flat, the one whose last label is earliest
+  is reported. If they share that label, the one before it decides, and so on.
 - A point's coordinates share its least denominator, and it's in that form that they have to fit in
   64 bits.
 - A limit that only touches a corner or an edge, without forming a face, is redundant.
