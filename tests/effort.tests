@@ -1,8 +1,8 @@
 // Regions with little to describe have to be quick. These tests fail by running out of steps.
 
-import halfspaces { Limit, at_least, at_most }
+import halfspaces { Limit, Shape, at_least, at_most }
 import random
-import ./helpers { shape_of }
+import ./helpers { cube, shape_of }
 
 // Limits in random directions that all allow the cube of side 1. Alone, a few hundred of them in
 // seven dimensions make a region with about 100,000 corners.
@@ -17,4 +17,28 @@ test "two limits that conflict are found among hundreds with earlier labels" {
   along = [1, 0, 0, 0, 0, 0, 0]
   pair = [at_least("too far", along, 1), at_most("too near", along, 0)]
   expect shape_of(7, pair + clearances(edit rng, 7, 300)).conflict == ["too far", "too near"]
+}
+
+// The cube of side 0 is a point. The clearances are made to go through it, and all lean one way, so
+// that they can't close in on it without the cube's help.
+fn crowded_point(edit rng: random.Rng, axes: Size) -> List<Limit> {
+  cube(axes, 0) + clearances(edit rng, axes - 1, 300)
+    .map(limit => { at_most(limit.label, limit.coefficients + [-1], 0) })
+}
+
+fn crowded_nothing(edit rng: random.Rng, axes: Size) -> List<Limit> {
+  beyond = at_least("over", List.filled_by(axes, _ => rng.below(3) - 1), axes + 1)
+  cube(axes, 1) + [beyond] + clearances(edit rng, axes, 300)
+}
+
+test "an empty or a flat region is described without building what its spare limits would make" {
+  var rng = random.new(u64(each(0..24)))
+  axes = Size(7 + rng.below(2))
+  is_empty = each(true, false)
+  limits = if is_empty { crowded_nothing(edit rng, axes) } else { crowded_point(edit rng, axes) }
+
+  shape = shape_of(axes, limits)
+  expect shape.dimension == if is_empty { none } else { 0 }
+  kept = limits.filter(limit => not shape.redundant.has(limit.label))
+  expect shape_of(axes, kept) == Shape { ..shape, redundant: [] }
 }
