@@ -100,4 +100,6 @@ test/large.stet checks large regions whose shapes are known. In an optimized bui
 with as many corners in three dimensions take about 1.2 s in all, and 40 limits with 8,400 corners
 in six take about 0.3 s. Each `add` looks at every corner, and `shape` at every pair of them. The
 number of corners can grow exponentially with the dimension. For a flat or an empty region, `shape`
-also repeats some of the cuts, to find which limits are needed.
+also makes cuts of its own, to find which limits are needed. Those take milliseconds for hundreds of
+limits in eight dimensions, but can grow exponentially with the dimension too, even if each `add`
+was quick.

@@ -86,8 +86,8 @@ fn Region.occupied_shape(self) -> Shape {
   cone = @cone
   (points, rays, lines) = points_and_directions(cone)
   level = roles.level_walls(cone)
-  dimension = roles.dimension(cone, level)
-  flattening = roles.flattening_walls(cone, level, dimension)
+  flattening = roles.flattening_walls(cone, level)
+  dimension = roles.dimension(cone, flattening, level)
   found = roles.facets_of(cone)
   face_walls = found.map(facet => facet.wall)
   spec walls = face_walls

@@ -4,13 +4,15 @@
 
 part proofs/roles
 
+import big { Integer }
 import bitset { BitSet }
 import ./cone { Cone }
 import ./theory/spans { are_level_walls }
 import ./theory/facets { are_facets, is_covered_by, is_facet, is_under }
-import ./theory/forcing { forces, just_forces, needs }
+import ./theory/forcing { forces, is_stray, just_forces, needs }
 import ./theory/frame { Frame }
-import ./vector
+import ./theory/row { is_inside }
+import ./vector { Vector, row_of }
 import ./wall_set
 
 // A wall that forms a face, and the positions of the rays on it, in ascending order.
@@ -41,14 +43,16 @@ pub spec fn is_dimension(count: Int, cone: Frame) -> Bool {
   spans.have_dimension(cone.size, cone.level_rows(), count)
 }
 
-// Returns the dimension of the region that has these level walls. Alone, they leave just the point,
+// Returns the dimension of the region that these walls keep flat. Alone, they leave just the point,
 // line, plane or larger space that the region spans, and that has a line for each dimension.
-pub fn dimension(cone: Cone, level: [Size]) -> Size {
-  proved require cone.frame().has_point(), are_level_walls(cone.frame(), level)
+pub fn dimension(cone: Cone, flattening: [Size], _level: [Size]) -> Size {
+  proved require cone.frame().has_point(), are_level_walls(cone.frame(), _level)
+  proved require every wall in flattening { _level.has(wall) }
+  proved require forces(cone.frame(), flattening, _level)
   claim is_dimension(result, cone.frame())
 
-  span = cut_by_only(cone, level)
-  proof spans.level_part_has_dimension(cone.frame(), level, span.frame())
+  span = cut_by_only(cone, flattening)
+  proof forcing.flat_part_has_dimension(cone.frame(), _level, span.frame(), flattening)
   span.lines.size
 }
 
@@ -167,14 +171,13 @@ fn covers(_cone: Cone, rays_on: [BitSet], other: Size, wall: Size) -> Bool {
 }
 
 // Returns some of the level walls that keep the region as flat as they all do, with none to spare.
-pub fn flattening_walls(cone: Cone, level: [Size], dimension: Size) -> List<Size> {
+pub fn flattening_walls(cone: Cone, level: [Size]) -> List<Size> {
   proved require cone.frame().has_point(), are_level_walls(cone.frame(), level)
-  proved require is_dimension(dimension, cone.frame())
   claim cone.frame().are_limits(result), every wall in result { level.has(wall) }
   claim just_forces(cone.frame(), result, level)
 
   proof forcing.level_walls_force_themselves(cone.frame(), level)
-  just_enough(cone, level, :flat(dimension))
+  just_enough(cone, level, level)
 }
 
 // Returns some walls that no point is inside, with none to spare.
@@ -184,34 +187,25 @@ pub fn conflicting_walls(cone: Cone) -> List<Size> {
 
   walls = limit_walls(cone)
   proof forcing.empty_part_forces(cone.frame(), cone.frame(), walls)
-  just_enough(cone, walls, :empty)
+
+  // Only directions lie in the first wall, so to keep everything in it is to leave no point.
+  just_enough(cone, walls, [0])
 }
 
-// What some walls have to do without the others. Once they have, another cut can't undo it.
-type Goal = empty | flat(dimension: Size)
-
-fn Goal.is_met_by(self, partial: Cone) -> Bool {
-  match self {
-    :empty => partial.is_empty()
-    // With a second ray or another line, there would be a way out of the space that the region
-    // spans.
-    :flat(dimension) => partial.rays.size == 1 and partial.lines.size == dimension
-  }
-}
-
-// Returns some of `walls`, in order, that meet a goal and wouldn't without any one of them.
+// Returns some of `walls`, in order, that force a cone to lie in the target walls, and wouldn't
+// without any one of them.
 //
-// Each round starts from the walls that are known to be needed, and cuts by the others in order
-// until the goal is met. The last of those is needed too, and the ones after it aren't. So there
-// are as many rounds as walls in the answer, however many there were to choose from.
-fn just_enough(cone: Cone, walls: [Size], goal: Goal) -> List<Size> {
-  proved require cone.frame().are_limits(walls), goal.suits(cone.frame(), walls)
-  proved require forces(cone.frame(), walls, goal.targets(walls))
+// Each round starts from the walls that are known to be needed, and counts how many of the others
+// it takes, in order. The last of those is needed too, and the ones after it aren't. So there are
+// as many rounds as walls in the answer, however many there were to choose from.
+fn just_enough(cone: Cone, walls: [Size], targets: [Size]) -> List<Size> {
+  proved require cone.frame().are_limits(walls), cone.frame().has_walls(targets)
+  proved require forces(cone.frame(), walls, targets)
   claim cone.frame().are_limits(result), every wall in result { walls.has(wall) }
-  claim just_forces(cone.frame(), result, goal.targets(walls))
+  claim just_forces(cone.frame(), result, targets)
   claim terminates
 
-  spec (whole, targets) = (cone.frame(), goal.targets(walls))
+  spec whole = cone.frame()
   var needed = List<Size>(), undecided = walls.size
   prove needed + walls[..undecided] == walls
   loop {
@@ -224,7 +218,7 @@ fn just_enough(cone: Cone, walls: [Size], goal: Goal) -> List<Size> {
       every wall in needed { needs(whole, needed + walls[..undecided], wall, targets) }
     decreases undecided
 
-    used = count_until_met(cone, needed, walls, undecided, goal)
+    used = count_to_force(cone, needed, walls[..undecided], targets)
     spec left = needed + walls[..undecided]
     if used == 0 { return needed }
 
@@ -244,32 +238,118 @@ fn just_enough(cone: Cone, walls: [Size], goal: Goal) -> List<Size> {
   }
 }
 
-// Returns how many of `walls` it takes to meet a goal, beside the needed ones. `enough` of them do.
-fn count_until_met(cone: Cone, needed: [Size], walls: [Size], enough: Size, goal: Goal) -> Size {
-  spec targets = goal.targets(walls)
-  proved require cone.frame().are_limits(walls), goal.suits(cone.frame(), walls)
-  proved require enough <= walls.size, every wall in needed { walls.has(wall) }
-  proved require forces(cone.frame(), needed + walls[..enough], targets)
-  claim result <= enough, forces(cone.frame(), needed + walls[..result], targets)
+// Returns how many of `walls` it takes, beside the needed ones, to force the targets.
+//
+// Cutting by each wall in turn could build a vast cone that has no part in the answer. So this
+// looks for a stray, which is a vector that's still off a target, and cuts only by the first wall
+// that stops it. The stray shows that the walls before that one aren't enough.
+fn count_to_force(cone: Cone, needed: [Size], walls: [Size], targets: [Size]) -> Size {
+  proved require cone.frame().has_walls(needed), cone.frame().has_walls(walls)
+  proved require cone.frame().has_walls(targets), forces(cone.frame(), needed + walls, targets)
+  claim result <= walls.size, forces(cone.frame(), needed + walls[..result], targets)
   claim result == 0 or not forces(cone.frame(), needed + walls[..result - 1], targets)
 
-  var partial = cut_by_only(cone, needed), used: Size = 0
-  while not goal.is_met_by(partial) {
-    invariant used <= enough, cone.frame().has_part(partial.frame(), needed + walls[..used])
-    decreases walls.size - used
+  var partial = cut_by_only(cone, needed), is_cut = List.filled(walls.size, false), used: Size = 0
+  spec var chosen = needed + []
+  loop {
+    invariant cone.frame().has_part(partial.frame(), chosen), is_cut.size == walls.size
+    invariant used <= walls.size, every wall in chosen { (needed + walls[..used]).has(wall) }
+    invariant every wall in needed { chosen.has(wall) }
+    invariant every at, wall in walls { not is_cut[at] or chosen.has(wall) }
+    invariant used == 0 or not forces(cone.frame(), needed + walls[..used - 1], targets)
+    decreases is_cut.count(done => not done)
 
-    proof goal_is_forced(goal, cone, walls, partial, needed + walls[..used])
-    partial.cut(cone.walls[walls[used]])
-    used += 1
+    stray = find_stray(cone, partial, proof_only(chosen), targets) else return used
+    at = first_to_stop(cone, walls, is_cut, stray)
+    prove is_stray(cone.frame(), needed + walls[..at], targets, row_of(stray))
+    partial.cut(cone.walls[walls[at]])
+    spec chosen = chosen + [walls[at]]
+    is_cut[at] = true
+    used = max(used, at + 1)
+  }
+}
+
+// Returns a vector in `partial`, which the chosen walls make, that's off one of the targets.
+fn find_stray(
+  cone: Cone,
+  partial: Cone,
+  chosen: ProofOnly<List<Size>>,
+  targets: [Size],
+) -> Vector? {
+  proved require cone.frame().has_part(partial.frame(), chosen), cone.frame().has_walls(targets)
+  claim if result is some(stray) {
+    stray.size == cone.space + 1 and is_stray(cone.frame(), chosen, targets, row_of(stray))
+  } else {
+    forces(cone.frame(), chosen, targets)
   }
 
-  proof goal_is_forced(goal, cone, walls, partial, needed + walls[..used])
-  used
+  proof forcing.strays_are_listed(cone.frame(), partial.frame(), chosen, targets)
+
+  // A ray is on the cone's very edge, so most walls would stop it, and each would cost a cut.
+  middle = middle_of(partial)
+  if is_off(cone, targets, middle) { return middle }
+  if partial.lines.first_where(line => is_off(cone, targets, line)) is some(line) { return line }
+  partial.rays.first_where(ray => is_off(cone, targets, ray.vector))?.vector
+}
+
+// Returns a vector that's well inside a cone.
+fn middle_of(cone: Cone) -> Vector {
+  claim result.size == cone.space + 1, is_inside(row_of(result), cone.frame().walls)
+
+  var sum = List.filled(cone.space + 1, Integer.from_int(0))
+  prove every wall in cone.frame().walls { wall.dot(row_of(sum)) == 0 } by {
+    row.zero_dot(wall, row_of(sum), cone.space + 1)
+  }
+
+  one = Integer.from_int(1)
+  for at, ray in cone.rays {
+    invariant sum.size == cone.space + 1, is_inside(row_of(sum), cone.frame().walls)
+
+    prove cone.frame().allows_ray(cone.frame().rays[at])
+    sum = vector.combine(one, sum, one, ray.vector)
+  }
+
+  sum
+}
+
+fn is_off(cone: Cone, targets: [Size], x: Vector) -> Bool {
+  require x.size == cone.space + 1
+  proved require cone.frame().has_walls(targets)
+  claim result == cone.frame().is_off(targets, row_of(x))
+
+  targets.any(target => side_of(cone, target, x) != 0)
+}
+
+// Returns 1 if a vector is inside a wall, 0 if it lies in it, and -1 if it's outside.
+fn side_of(cone: Cone, wall: Size, x: Vector) -> Int {
+  require wall < cone.walls.size, x.size == cone.space + 1
+  claim result == cone.frame().slack(wall, row_of(x)).sign()
+
+  vector.dot(cone.walls[wall], x).sign()
+}
+
+// Returns the position of the first wall that a stray is outside. It's inside those that are cut.
+fn first_to_stop(cone: Cone, walls: [Size], is_cut: [Bool], stray: Vector) -> Size {
+  spec whole = cone.frame()
+  spec x = row_of(stray)
+  proved require whole.has_walls(walls), is_cut.size == walls.size, stray.size == cone.space + 1
+  proved require every at, wall in walls { not is_cut[at] or whole.slack(wall, x) >= 0 }
+  proved require any wall in walls { whole.slack(wall, x) < 0 }
+  claim result < walls.size, whole.slack(walls[result], x) < 0
+  claim every at in 0..result { whole.slack(walls[at], x) >= 0 }
+
+  for at, wall in walls {
+    invariant every earlier in 0..at { whole.slack(walls[earlier], x) >= 0 }
+
+    if not is_cut[at] and side_of(cone, wall, stray) < 0 { return at }
+  }
+
+  never
 }
 
 // Returns the cone that some of a cone's walls would make without the others.
 fn cut_by_only(cone: Cone, walls: [Size]) -> Cone {
-  proved require every wall in walls { wall < cone.walls.size }
+  proved require cone.frame().has_walls(walls)
   claim cone.frame().has_part(result.frame(), walls)
 
   var partial = Cone.new(cone.space)

@@ -117,7 +117,7 @@ fn main() {
     redundant: 2,
   })
 
-  // This conflicts with the bowl's lowest plane. Its label comes last, which is the slowest case.
+  // This conflicts with the bowl's lowest plane, and its label comes after all of the others.
   check("empty bowl", bowl(50) + [at_least("under", [0, 0, -1], 1)], Counts {
     dimension: none,
     vertices: 0,

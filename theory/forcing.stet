@@ -1,6 +1,6 @@
 // When some of a cone's walls are enough to keep it flat, or empty.
 
-import ./frame { Frame, is_on_face }
+import ./frame { Frame }
 import ./row { Row, is_along, is_inside, mix }
 import ./spans { are_level_walls, center, have_dimension }
 
@@ -18,6 +18,11 @@ pub spec fn forces(cone: Frame, walls: [Size], targets: [Size]) -> Bool {
       every target in targets { cone.slack(target, x) == 0 }
     }
   }
+}
+
+// Whether a row shows that some walls don't force the targets.
+pub spec fn is_stray(cone: Frame, walls: [Size], targets: [Size], x: Row) -> Bool {
+  passes(cone, walls, x) and cone.is_off(targets, x)
 }
 
 // Whether the walls would no longer force the targets if one was left out.
@@ -55,6 +60,30 @@ pub proof fn round_keeps_forcing(
 proof fn inside_part_passes(cone: Frame, fewer: Frame, walls: [Size]) {
   require cone.is_weighted(), cone.has_part(fewer, walls)
   claim every x: Row { is_inside(x, fewer.walls) == passes(cone, walls, x) }
+}
+
+// If some walls leave any stray, then one of the rays or lines that they make is one.
+pub proof fn strays_are_listed(cone: Frame, fewer: Frame, walls: [Size], targets: [Size]) {
+  require cone.is_right(), cone.is_weighted(), cone.has_walls(targets)
+  require fewer.is_right(), cone.has_part(fewer, walls)
+  claim every x: Row { is_inside(x, fewer.walls) == passes(cone, walls, x) }
+  claim every ray in fewer.rays { passes(cone, walls, ray) }
+  claim every line in fewer.lines { passes(cone, walls, line) }
+  claim forces(cone, walls, targets)
+    or (any ray in fewer.rays { cone.is_off(targets, ray) })
+    or any line in fewer.lines { cone.is_off(targets, line) }
+
+  inside_part_passes(cone, fewer, walls)
+  if (every ray in fewer.rays { not cone.is_off(targets, ray) })
+      and every line in fewer.lines { not cone.is_off(targets, line) } {
+    prove every x: Row {
+      every target in targets { not passes(cone, walls, x) or cone.slack(target, x) == 0 }
+    } by {
+      if passes(cone, walls, x) and cone.slack(target, x) != 0 {
+        prove cone.slack(target, fewer.rays[fewer.ray_beside(x, cone.walls[target])]) != 0
+      }
+    }
+  }
 }
 
 pub proof fn empty_part_forces(cone: Frame, fewer: Frame, walls: [Size]) {
@@ -109,59 +138,16 @@ pub proof fn level_walls_force_themselves(cone: Frame, level: [Size]) {
   }
 }
 
-// If a cone has just one ray, a wall that has its lines and any other row has the ray too.
-proof fn only_ray_lies_in(cone: Frame, x: Row, wall: Row) {
-  require cone.is_right(), cone.rays.size == 1, cone.has_lines_in(wall)
-  require is_inside(x, cone.walls), not is_along(x, cone.walls), wall.dot(x) == 0
-  claim wall.dot(cone.rays[0]) == 0
-
-  if wall.dot(cone.rays[0]) != 0 {
-    rest = frame.retreat(cone.walls, x, cone.rays[0]).end
-    prove cone.ray_beside(rest, wall) == 0
-  }
-}
-
-// Some level walls keep the region as flat as it is just if they leave one ray, and no extra line.
-pub proof fn flat_part_forces(
-  cone: Frame,
-  level: [Size],
-  dimension: Int,
-  fewer: Frame,
-  walls: [Size],
-) {
-  require cone.is_right(), cone.is_weighted(), cone.has_point(), are_level_walls(cone, level)
-  require have_dimension(cone.size, cone.level_rows(), dimension)
+// Level walls that force all of the others leave as many lines as the region has dimensions.
+pub proof fn flat_part_has_dimension(cone: Frame, level: [Size], fewer: Frame, walls: [Size]) {
+  require cone.is_weighted(), cone.has_point(), are_level_walls(cone, level)
   require fewer.is_right(), cone.has_part(fewer, walls), every wall in walls { level.has(wall) }
-  claim forces(cone, walls, level) == (fewer.rays.size == 1 and fewer.lines.size == dimension)
+  require forces(cone, walls, level)
+  claim have_dimension(cone.size, cone.level_rows(), fewer.lines.size)
 
-  inside_part_passes(cone, fewer, walls)
-  lines = spans.lines_along(cone.size, cone.level_rows(), dimension)
   level_rows_are_level_walls(cone, level)
-  prove every at in 1..fewer.walls.size {
-    level.has(walls[at - 1]) and fewer.walls[at] == cone.walls[walls[at - 1]]
-  }
-
-  prove every line in lines { is_along(line, fewer.walls) }
-  spans.more_walls_fewer_lines(cone.size, fewer.walls, fewer.lines, cone.level_rows(), lines)
-  middle = center(cone)
-  prove passes(cone, walls, middle), fewer.walls[0].dot(middle) > 0, fewer.ray_on(middle) >= 0
-  if fewer.rays.size == 1 and fewer.lines.size == dimension {
-    prove every x: Row {
-      every target in level { not passes(cone, walls, x) or cone.slack(target, x) == 0 }
-    } by {
-      only_ray_lies_in(fewer, middle, cone.walls[target])
-      if passes(cone, walls, x) and cone.slack(target, x) != 0 {
-        prove fewer.ray_beside(x, cone.walls[target]) == 0
-      }
-    }
-  } else if forces(cone, walls, level) {
-    spans.more_walls_fewer_lines(cone.size, cone.level_rows(), lines, fewer.walls, fewer.lines)
-    (first, second, apart) = (fewer.rays[0], fewer.rays[1], fewer.wall_between(0, 1))
-    prove fewer.allows_ray(first), fewer.allows_ray(second)
-    prove every at in 1..fewer.walls.size {
-      fewer.walls[at].dot(first) == 0 and fewer.walls[at].dot(second) == 0
-    }
-  }
+  prove every x: Row { is_along(x, fewer.walls) == is_along(x, cone.level_rows()) }
+  spans.basis_gives_dimension(cone.size, fewer.walls, fewer.lines, cone.level_rows())
 }
 
 proof fn level_rows_are_level_walls(cone: Frame, level: [Size]) {

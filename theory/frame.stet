@@ -69,6 +69,15 @@ pub spec fn Frame.level_rows(self) -> List<Row> {
   [row.unit(@size, @size - 1)] + @walls.filter(wall => every ray in @rays { wall.dot(ray) == 0 })
 }
 
+pub spec fn Frame.has_walls(self, walls: [Size]) -> Bool {
+  every wall in walls { wall < @walls.size }
+}
+
+// Whether a row doesn't lie in one of the walls at these positions.
+pub spec fn Frame.is_off(self, walls: [Size], x: Row) -> Bool {
+  any wall in walls { @slack(wall, x) != 0 }
+}
+
 // Whether these are positions of walls after the first, in ascending order.
 pub spec fn Frame.are_limits(self, walls: [Size]) -> Bool {
   (every wall in walls { 1 <= wall < @walls.size }) and every j in 0..walls.size {

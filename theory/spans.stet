@@ -116,24 +116,13 @@ pub spec fn lines_along(size: Int, walls: [Row], dimension: Int) -> List<Row> {
 }
 
 pub proof fn basis_gives_dimension(size: Int, walls: [Row], lines: [Row], same: [Row]) {
-  require is_basis(size, walls, lines), frame.have_same_rows(walls, same)
+  require is_basis(size, walls, lines), every x: Row { is_along(x, walls) == is_along(x, same) }
   claim have_dimension(size, same, lines.size)
 
   span = Frame { size, walls: same, rays: [], lines }
-  prove every x: Row { is_along(x, walls) == is_along(x, same) }
   prove has_every_lead(size, same, span.lines) by { unfold has_every_lead(size, walls, lines) }
   prove is_basis(size, same, span.lines)
   unfold have_dimension(size, same, lines.size)
-}
-
-pub proof fn level_part_has_dimension(cone: Frame, level: [Size], fewer: Frame) {
-  require cone.is_weighted(), cone.has_point(), are_level_walls(cone, level)
-  require fewer.is_right(), cone.has_part(fewer, level)
-  claim have_dimension(cone.size, cone.level_rows(), fewer.lines.size)
-
-  prove every at in 1..fewer.walls.size { cone.level_rows().has(fewer.walls[at]) }
-
-  basis_gives_dimension(cone.size, fewer.walls, fewer.lines, cone.level_rows())
 }
 
 // The dimension is less than the space's just if some wall isn't 0 along every axis.
