@@ -42,3 +42,8 @@ test "an empty or a flat region is described without building what its spare lim
   kept = limits.filter(limit => not shape.redundant.has(limit.label))
   expect shape_of(axes, kept) == Shape { ..shape, redundant: [] }
 }
+
+test "a cube takes 100,000 limits that miss it" {
+  far = List.filled_by(100_000, at => at_most("far {at}", [1, 1, 1], 10 + at))
+  expect shape_of(3, cube(3, 1) + far).redundant.size == far.size
+}
