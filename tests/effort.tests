@@ -47,3 +47,24 @@ test "a cube takes 100,000 limits that miss it" {
   far = List.filled_by(100_000, at => at_most("far {at}", [1, 1, 1], 10 + at))
   expect shape_of(3, cube(3, 1) + far).redundant.size == far.size
 }
+
+type Spare = misses | grazes | repeats | says_nothing
+
+fn Spare.limit(self, edit rng: random.Rng, label: Str) -> Limit {
+  slope = List.filled_by(2, _ => 1 + rng.below(1000))
+  match self {
+    :misses => at_most(label, slope, slope.sum() + 1)
+    :grazes => at_most(label, slope, slope.sum())
+    :repeats => at_most(label, [slope[0], 0], slope[0])
+    :says_nothing => at_most(label, [0, 0], rng.below(2))
+  }
+}
+
+test "a limit that changes nothing costs no more for coming after many others" {
+  kind = each(Spare.all)
+  var rng = random.new(1)
+  spare = List.filled_by(100_000, at => kind.limit(edit rng, "spare {at}"))
+  shape = shape_of(2, cube(2, 1) + spare)
+  expect shape.redundant.size == spare.size
+  expect Shape { ..shape, redundant: [] } == shape_of(2, cube(2, 1))
+}
