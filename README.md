@@ -77,7 +77,8 @@ coordinates are fractions, of any size.
 
 The claims are on the calls in halfspaces.stet, in terms that meaning.stet defines. theory/ has the
 geometry, and proofs/ ties it to the code. They rely on the claims of Stet's own lists, big integers
-and bit sets. No rule is left to a check at run time.
+and bit sets. The one about order also takes two sets with the same labels in the same order to be
+the same, as Stet's model of sets does. No rule is left to a check at run time.
 
 `stet add` mentions two loops that may not end, which those claims do rule out. Since the package
 says `must not panic`, the first `stet prove` of a program that imports it takes a minute or two.

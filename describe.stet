@@ -17,7 +17,8 @@ fn Region.sorted(self) -> Region {
     prove walls[(order.find_where(each => each == at - 1) else never) + 1] == at
   }
 
-  Region { limits: order.map(at => @limits[at]), cone: @cone.sorted(walls) }
+  limits = order.map(at => @limits[at])
+  Region { limits, labels: Set.of(limits.map(limit => limit.label)), cone: @cone.sorted(walls) }
 }
 
 spec fn Region.is_sorted(self) -> Bool {

@@ -150,11 +150,14 @@ Overflow is Shown {
 pub type Region {
   // In the order that they were added.
   pub readonly limits: List<Limit>,
+  // Lets `add` refuse a label without looking at every limit.
+  labels: Set<Text>,
   cone: Cone,
 }
   claim @cone.walls.size == @limits.size + 1
   claim every at, limit in @limits { row_of(@cone.walls[at + 1]) == limit.row() }
   claim @limits.all_distinct(limit => limit.label)
+  claim @labels.keys() == @limits.map(limit => limit.label)
 
 // Returns how many coordinates a point has.
 pub fn Region.axes(self) -> Size { @cone.space }
@@ -165,7 +168,7 @@ pub fn Region.new(axes: Size) -> Region {
   claim result.axes() == axes and result.limits.is_empty()
   claim terminates
 
-  Region { limits: [], cone: Cone.new(axes) }
+  Region { limits: [], labels: Set(), cone: Cone.new(axes) }
 }
 
 // Cuts away the part of the region that breaks a limit. The limit needs a coefficient for each
@@ -181,7 +184,8 @@ pub fn Region.add(edit self, take limit: Limit) fails LimitError {
     fail :wrong_size(@cone.space, limit.coefficients.size)
   }
 
-  if @limits.any(other => other.label == limit.label) { fail :label_in_use(limit.label) }
+  if @labels.has(limit.label) { fail :label_in_use(limit.label) }
+  @labels.add(limit.label)
   @cone.cut(limit.wall())
   @limits.push(limit)
 }

@@ -71,11 +71,12 @@ fn facet_walls(cone: Cone, rays_on: [BitSet]) -> List<Size> {
   claim are_facets(cone.frame(), result)
 
   are_level = level_flags(cone, rays_on)
+  touched = cone.rays.map(ray => ray.touches.list())
   var walls = List<Size>()
   for wall in 1..cone.walls.size {
     invariant facets.are_facets_before(cone.frame(), walls, wall)
 
-    if forms_face(cone, rays_on, are_level, wall) { walls.push(wall) }
+    if forms_face(cone, rays_on, are_level, touched, wall) { walls.push(wall) }
   }
 
   walls
@@ -136,11 +137,20 @@ fn add_to_each(edit sets: [BitSet], chosen: [Size], number: Size) {
   for at in chosen { sets[at].add(number) }
 }
 
-// A face is a largest set of rays on one wall, short of all of them.
-fn forms_face(cone: Cone, rays_on: [BitSet], are_level: [Bool], wall: Size) -> Bool {
+// A face is a largest set of rays on one wall, short of all of them. `touched` lists the walls that
+// each ray is on.
+fn forms_face(
+  cone: Cone,
+  rays_on: [BitSet],
+  are_level: [Bool],
+  touched: [List<Size>],
+  wall: Size,
+) -> Bool {
   proved require are_rays_on(cone.frame(), rays_on, cone.rays.size), wall < rays_on.size
   proved require are_level.size == rays_on.size
   proved require every at, level in are_level { level == cone.frame().is_level(at) }
+  proved require touched.size == cone.rays.size,
+    every at, ray in cone.rays { lists(touched[at], ray.touches) }
   claim result == is_facet(cone.frame(), wall)
 
   if are_level[wall] { return false }
@@ -150,7 +160,7 @@ fn forms_face(cone: Cone, rays_on: [BitSet], are_level: [Bool], wall: Size) -> B
   point = rays_on[wall].list().first_where(at => cone.rays[at].is_point()) else return false
 
   // Any wall that covers this one touches each of its points.
-  others = cone.rays[point].touches.list()
+  others = touched[point]
   prove cone.frame().slack(wall, cone.frame().rays[point]) == 0,
     facets.is_boundary(cone.frame(), wall)
   prove every other in 0..rays_on.size {

@@ -13,6 +13,13 @@ spec fn are_rays_on(cone: Frame, rays_on: [BitSet], end: Int) -> Bool {
     }
 }
 
+// Whether this lists just the numbers in a set.
+spec fn lists(numbers: [Size], set: BitSet) -> Bool {
+  (every listed in numbers { set.has(listed) }) and every number: Int {
+    not set.has(number) or any listed in numbers { listed == number }
+  }
+}
+
 proof fn points_have_weight(cone: Cone) {
   claim every at, ray in cone.rays {
     ray.is_point() == (cone.frame().slack(0, cone.frame().rays[at]) > 0)
