@@ -68,3 +68,16 @@ test "a limit that changes nothing costs no more for coming after many others" {
   expect shape.redundant.size == spare.size
   expect Shape { ..shape, redundant: [] } == shape_of(2, cube(2, 1))
 }
+
+// The same limits, in a space that has more axes.
+fn widened(limits: [Limit], more: Size) -> List<Limit> {
+  limits.map(limit => Limit { ..limit, coefficients: limit.coefficients + List.filled(more, 0) })
+}
+
+test "five equations don't slow a region with thousands of corners" {
+  var rng = random.new(1)
+  solid = clearances(edit rng, 7, 50)
+  shape = shape_of(12, cube(12, 0)[14..] + widened(solid, 5))
+  expect shape.dimension == 7 and shape.vertices.size > 4000
+  expect shape.edges == shape_of(7, solid).edges
+}
