@@ -81,3 +81,29 @@ test "five equations don't slow a region with thousands of corners" {
   expect shape.dimension == 7 and shape.vertices.size > 4000
   expect shape.edges == shape_of(7, solid).edges
 }
+
+// Equations can be given in pairs, or as one side of each and the other side of their sum.
+type Equations = paired | paired_twice | closed_by_sum
+
+// Returns limits that make each of five more coordinates a random mix of the first `axes`.
+fn Equations.limits(self, edit rng: random.Rng, axes: Size) -> List<Limit> {
+  rows = List.filled_by(5, at => {
+    List.filled_by(axes, _ => rng.below(5) - 2) + List.filled_by(5, axis => Int(axis == at))
+  })
+
+  lows = List.filled_by(5, at => at_least("low {at}", rows[at], 0))
+  pairs = lows + List.filled_by(5, at => at_most("high {at}", rows[at], 0))
+  sum = List.filled_by(axes + 5, axis => rows.sum(row => row[axis]))
+  match self {
+    :paired => pairs
+    :paired_twice => pairs + pairs.map(limit => Limit { ..limit, label: "{limit.label} again" })
+    :closed_by_sum => lows + [at_most("sum", sum, 0)]
+  }
+}
+
+test "a flat region has the edges of a solid one like it, and costs about as much" {
+  var rng = random.new(u64(each(0..2)))
+  solid = clearances(edit rng, 7, 50)
+  flat = shape_of(12, each(Equations.all).limits(edit rng, 7) + widened(solid, 5))
+  expect flat.dimension == 7 and flat.edges == shape_of(7, solid).edges
+}
