@@ -8,11 +8,12 @@
 // every wall, called its slack, is at least 0. Its rays and lines say how to make those vectors:
 // add up any positive multiples of the rays, and any multiples of the lines.
 
-part cone_sorting, proofs/cone
+part cone_sorting, edge_walls, proofs/cone
 
 import big { Integer }
 import bitset { BitSet }
-import ./theory/adjacent
+import ./theory/adjacent { edges_have_walls }
+import ./theory/basis { is_basis }
 import ./theory/cutting { Span }
 import ./theory/factors { is_lowest }
 import ./theory/frame { Frame, is_on_shared_face }
@@ -112,8 +113,7 @@ fn Cone.halve_line(edit self, at: Size, take wall: Vector) {
   proved require every later in at + 1..@lines.size { row_of(wall).dot(row_of(@lines[later])) == 0 }
   claim @space == old @space and @walls == old @walls + [old wall]
 
-  line = @lines.remove(at)
-  inward = if vector.dot(wall, line).sign() > 0 { line } else { vector.negated(line) }
+  inward = turned_inward(@lines.remove(at), wall)
   prove every other: Row {
     (other.dot(row_of(inward)) == 0) == (other.dot(row_of(old @lines[at])) == 0)
   }
@@ -168,12 +168,14 @@ fn Cone.edges_across(self, sides: [Int]) -> List<(Size, Size)> {
   claim are_edges_across(result, @frame(), sides, sides.size)
 
   var edges = List<(Size, Size)>()
+  if sides.all(side => side >= 0) { return edges }
+  needed = @walls_per_edge()
   for outside, side in sides {
     invariant are_edges_across(edges, @frame(), sides, outside)
 
     if side >= 0 { continue }
     edges.append(
-      @neighbors(outside).filter(other => sides[other] > 0).map(inside => (outside, inside))
+      @neighbors(outside, needed).filter(other => sides[other] > 0).map(inside => (outside, inside))
     )
   }
 
@@ -196,9 +198,11 @@ fn not_outside(take rays: List<Ray>, sides: [Int], position: Size) -> List<Ray> 
 }
 
 // Returns the positions of the rays that share an edge with the one at `at`, in ascending order.
-// Two rays do if no third one touches all the walls that they both touch.
-pub fn Cone.neighbors(self, at: Size) -> List<Size> {
+// Two rays do if no third one touches all the walls that they both touch. `needed` is what
+// `walls_per_edge` gives, so that it's found just once for many rays.
+pub fn Cone.neighbors(self, at: Size, needed: Int) -> List<Size> {
   require at < @rays.size
+  proved require edges_have_walls(@frame(), needed)
   claim every other in result { @frame().are_adjacent(at, other) }
   claim every other in 0..@rays.size {
     not @frame().are_adjacent(at, other) or any found in result { found == other }
@@ -208,7 +212,7 @@ pub fn Cone.neighbors(self, at: Size) -> List<Size> {
     every i in 0..j { result[i] < result[j] }
   }
 
-  candidates = @candidates(at)
+  candidates = @candidates(at, needed)
   var found = List<Size>()
   for done, (other, walls) in candidates {
     invariant every each in found {
@@ -217,29 +221,28 @@ pub fn Cone.neighbors(self, at: Size) -> List<Size> {
 
     is_blocked = candidates.any(((third, its_walls)) => third != other and its_walls.has_all(walls))
     prove is_blocked == not @frame().are_adjacent(at, other) by {
-      blocked_means_apart(self, at, candidates, done)
+      blocked_means_apart(self, at, needed, candidates, done)
     }
 
     if not is_blocked { found.push(other) }
   }
 
   prove every other in 0..@rays.size {
-    not @frame().are_adjacent(at, other) or @is_candidate(at, other)
+    not @frame().are_adjacent(at, other) or @is_candidate(at, needed, other)
   } by {
-    neighbor_is_candidate(self, at, other)
+    neighbor_is_candidate(self, at, needed, other)
   }
 
   found
 }
 
 // Returns the rays that might share an edge with the one at `at`, and the walls that each shares.
-fn Cone.candidates(self, at: Size) -> List<(Size, BitSet)> {
+fn Cone.candidates(self, at: Size, needed: Int) -> List<(Size, BitSet)> {
   proved require at < @rays.size
-  claim @are_candidates(at, result, @rays.size)
+  claim @are_candidates(at, needed, result, @rays.size)
 
-  // It takes this many walls to leave only an edge, which rules out most pairs quickly. A third
-  // ray that touches all of a pair's walls has as many, so it's a candidate too.
-  needed = @space - 1 - @lines.size
+  // Counting the shared walls rules out most pairs quickly. A third ray that touches all of a
+  // pair's walls has as many, so it's a candidate too.
   touches = @rays[at].touches
 
   // Among thousands of walls, looking up the few that a ray touches beats comparing whole sets.
@@ -289,6 +292,18 @@ fn Cone.crossing(self, outside: Size, inside: Size, wall: Vector) -> Ray {
     vector: slide_to_wall(@rays[outside].vector, @rays[inside].vector, wall),
     touches: including(shared(@rays[outside].touches, @rays[inside].touches), @walls.size),
   }
+}
+
+// Returns the direction along a line that goes to the inside of a wall that it crosses.
+fn turned_inward(take line: Vector, wall: Vector) -> Vector {
+  proved require line.size == wall.size, row_of(wall).dot(row_of(line)) != 0
+  claim result.size == wall.size, row_of(wall).dot(row_of(result)) > 0
+  claim is_lowest(row_of(result)) == is_lowest(row_of(old line))
+  claim every other: Row {
+    (other.dot(row_of(result)) == 0) == (other.dot(row_of(old line)) == 0)
+  }
+
+  if vector.dot(wall, line).sign() > 0 { line } else { vector.negated(line) }
 }
 
 // Slides a ray along a line to a wall, which is to follow `walls`.

@@ -18,6 +18,7 @@ import big { Integer }
 import bitset { BitSet }
 import ./cone { Cone, is_arrangement }
 import ./roles { Facet }
+import ./theory/adjacent
 import ./theory/basis
 import ./theory/facets
 import ./theory/forcing

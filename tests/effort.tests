@@ -107,3 +107,13 @@ test "a flat region has the edges of a solid one like it, and costs about as muc
   flat = shape_of(12, each(Equations.all).limits(edit rng, 7) + widened(solid, 5))
   expect flat.dimension == 7 and flat.edges == shape_of(7, solid).edges
 }
+
+test "a polygon isn't slowed by having far more equations than dimensions" {
+  (more, repeats) = each((38, 1), (1, 3000))
+  polygon = List.filled_by(600, x => at_most("side {x}", [2 * x, -1], x * x))
+  equations = cube(2 + more, 0)[4..].flat_map(limit => {
+    List.filled_by(repeats, at => Limit { ..limit, label: "{limit.label} {at}" })
+  })
+
+  expect shape_of(2 + more, equations + widened(polygon, more)).edges == shape_of(2, polygon).edges
+}

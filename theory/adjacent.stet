@@ -3,19 +3,89 @@
 import ./basis
 import ./frame { Frame, is_on_shared_face }
 import ./row { Row, is_along, mix }
+import ./spans
+
+pub spec fn has_all_rays(wall: Row, cone: Frame) -> Bool {
+  every ray in cone.rays { wall.dot(ray) == 0 }
+}
+
+pub spec fn level_walls(cone: Frame) -> List<Row> {
+  cone.walls.filter(wall => has_all_rays(wall, cone))
+}
+
+pub spec fn shared_walls(cone: Frame, i: Int, j: Int) -> List<Row> {
+  require 0 <= i < cone.rays.size, 0 <= j < cone.rays.size
+
+  cone.walls.filter(wall => wall.dot(cone.rays[i]) == 0 and wall.dot(cone.rays[j]) == 0)
+}
+
+// Whether every edge lies in at least this many walls.
+pub spec fn edges_have_walls(cone: Frame, count: Int) -> Bool {
+  opaque
+  every i in 0..cone.rays.size {
+    every j in 0..cone.rays.size {
+      not cone.are_adjacent(i, j) or shared_walls(cone, i, j).size >= count
+    }
+  }
+}
+
+pub proof fn edges_have_enough_walls(cone: Frame, span: [Row]) {
+  require cone.is_right(), basis.is_basis(cone.size, level_walls(cone), span)
+  claim edges_have_walls(cone, level_walls(cone).size + span.size - cone.lines.size - 2)
+
+  prove every i in 0..cone.rays.size {
+    every j in 0..cone.rays.size {
+      if cone.are_adjacent(i, j) {
+        shared_walls(cone, i, j).size >= level_walls(cone).size + span.size - cone.lines.size - 2
+      }
+    }
+  } by {
+    edge_has_enough_walls(cone, span, i, j)
+  }
+}
+
+pub proof fn edges_have_a_wall_per_dimension(cone: Frame) {
+  require cone.is_right(), cone.size >= 0
+  claim edges_have_walls(cone, cone.size - cone.lines.size - 2)
+
+  edges_have_enough_walls(cone, basis.basis_of(cone.size, level_walls(cone)))
+}
+
+// Each further wall takes away at most one line.
+proof fn lines_are_left(size: Int, walls: [Row], more: [Row]) {
+  require size >= 0, every wall in walls + more { wall.entries.size <= size }
+  claim basis.basis_of(size, walls + more).size >= basis.basis_of(size, walls).size - more.size
+
+  if more.size > 0 {
+    lines_are_left(size, walls, more[..more.size - 1])
+    prove (walls + more)[..walls.size + more.size - 1] == walls + more[..more.size - 1]
+    unfold basis.basis_of(size, walls + more)
+  } else {
+    prove walls + more == walls
+  }
+}
 
 // With fewer walls, there would be a way off the edge that stays in all of them.
-pub proof fn edge_has_enough_walls(cone: Frame, i: Int, j: Int) {
-  require cone.is_right(), cone.are_adjacent(i, j)
+proof fn edge_has_enough_walls(cone: Frame, span: [Row], i: Int, j: Int) {
+  require cone.is_right(),
+    cone.are_adjacent(i, j),
+    basis.is_basis(cone.size, level_walls(cone), span)
+  claim shared_walls(cone, i, j).size >= level_walls(cone).size + span.size - cone.lines.size - 2
 
-  spec shared =
-    cone.walls.filter(wall => wall.dot(cone.rays[i]) == 0 and wall.dot(cone.rays[j]) == 0)
-  claim shared.size >= cone.size - 2 - cone.lines.size
+  level = level_walls(cone)
+  others = cone.walls.filter(
+    wall => wall.dot(cone.rays[i]) == 0
+      and wall.dot(cone.rays[j]) == 0
+      and not has_all_rays(wall, cone)
+  )
+  prove shared_walls(cone, i, j).size == level.size + others.size
 
   leads = cone.lines.map(line => row.unit(cone.size, line.lead(cone.size)))
   ends: List<Row> = [cone.wall_between(i, j), cone.wall_between(j, i)]
-  equations = shared + leads + ends
-  solutions = basis.basis_of(cone.size, equations)
+  more = others + leads + ends
+  solutions = basis.basis_of(cone.size, level + more)
+  lines_are_left(cone.size, level, more)
+  spans.more_walls_fewer_lines(cone.size, level, basis.basis_of(cone.size, level), level, span)
   if solutions.size > 0 {
     way = solutions[0]
     prove every k, line in cone.lines { way.at(line.lead(cone.size)) == 0 } by {
