@@ -27,6 +27,7 @@
 ## Other rules that a user would notice
 - Every limit includes its boundary. There's no strict `<` or `>`.
 - Labels are compared and sorted by their bytes, and any text will do, even an empty one.
+- A limit that has both the wrong size and a label in use is refused for its size.
 - Corners, anchors and rays are sorted by their coordinates, edges by their ends, and faces and
   other lists of limits by label. So the same limits always give an equal `Shape`.
 - Of several limits that form the same face, the one with the earliest label is reported.

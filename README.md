@@ -71,7 +71,7 @@ coordinates are fractions, of any size.
 - **Order.** Two regions with the same limits give equal shapes, or both overflow.
 - **Overflow** is reported only if the exact answer, in lowest terms, has a number that doesn't fit.
 - **Adding.** A limit is accepted exactly when its label is new and its size is right. One that's
-  refused changes nothing.
+  refused changes nothing, and its error says why.
 - **No call panics,** given fewer than 2^48 axes, and `new`, `add`, `is_empty` and `shape` all end.
   Running out of memory isn't ruled out, and nothing limits how long a call takes.
 
@@ -88,8 +88,7 @@ says `must not panic`, the first `stet prove` of a program that imports it takes
 - Which limit is chosen where several would do, such as the earliest label for a face.
 - That the test for an edge above agrees with counting dimensions, and that each face has one
   dimension fewer than the region.
-- `at_most` and `at_least`, which error a refusal gives, the text of points and errors, and
-  `to_floats`.
+- `at_most` and `at_least`, the text of points and errors, and `to_floats`.
 
 tests/ also compares whole shapes with a brute-force model that shares no code with the package or
 its claims. The regions are random: in up to five dimensions with tiny numbers, and in up to four

@@ -178,6 +178,14 @@ pub fn Region.add(edit self, take limit: Limit) fails LimitError {
   spec is_new = not (old @limits).any(other => other.label == (old limit).label)
   claim succeeds == ((old limit).coefficients.size == (old self).axes() and is_new)
   claim if succeeds { @limits == old @limits + [old limit] } else { identical(self, old self) }
+  claim if fails :wrong_size(expected, given) {
+    expected == @axes() and given == (old limit).coefficients.size and given != expected
+  }
+
+  claim if fails :label_in_use(label) {
+    label == (old limit).label and (old limit).coefficients.size == @axes()
+  }
+
   claim @axes() == (old self).axes()
   claim terminates
 

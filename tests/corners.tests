@@ -72,8 +72,12 @@ test "a refused limit changes nothing" {
   expect region.add(at_most("new", [1], -5)) fails :wrong_size(2, 1)
   expect region.add(at_most("new", [1, 1, 1], -5)) fails :wrong_size(2, 3)
   expect region.add(at_most("low 0", [1, 1], -5)) fails :label_in_use("low 0")
+  expect region.add(at_most("low 0", [1], -5)) fails :wrong_size(2, 1)
   expect region.axes() == 2
   expect region.limits == cube(2, 1) and region.shape() == shape_of(2, cube(2, 1))
+
+  region.add(at_most("new", [1, 1], -5))
+  expect region.is_empty()
 }
 
 expect "{LimitError.wrong_size(2, 1)}" == "a limit needs 2 coefficients, not 1"
