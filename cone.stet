@@ -114,10 +114,6 @@ fn Cone.halve_line(edit self, at: Size, take wall: Vector) {
   claim @space == old @space and @walls == old @walls + [old wall]
 
   inward = turned_inward(@lines.remove(at), wall)
-  prove every other: Row {
-    (other.dot(row_of(inward)) == 0) == (other.dot(row_of(old @lines[at])) == 0)
-  }
-
   prove row.is_along(row_of(inward), rows_of(@walls)) and row_of(wall).dot(row_of(inward)) > 0
   @lines = @lines.map(other => slide_to_wall(other, inward, wall))
   @rays = @rays.map(ray => slide_ray(ray, inward, wall, @walls))

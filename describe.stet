@@ -9,6 +9,17 @@ fn Region.sorted(self) -> Region {
   claim have_same_limits(result.limits, @limits)
 
   order = by_label(@limits)
+  walls = wall_order(order)
+  limits = order.map(at => @limits[at])
+  Region { limits, labels: Set.of(limits.map(limit => limit.label)), cone: @cone.sorted(walls) }
+}
+
+// Returns the order of a cone's walls, given that of its limits. The first wall stays first.
+fn wall_order(order: [Size]) -> List<Size> {
+  proved require is_arrangement(order, order.size)
+  claim is_arrangement(result, order.size + 1), result[0] == 0
+  claim every place, at in order { result[place + 1] == at + 1 }
+
   walls =
     List.filled_by(order.size + 1, at => if at == 0 { Size(0) } else { Size(order[at - 1] + 1) })
   prove every at in 1..walls.size {
@@ -17,8 +28,7 @@ fn Region.sorted(self) -> Region {
     prove walls[(order.find_where(each => each == at - 1) else never) + 1] == at
   }
 
-  limits = order.map(at => @limits[at])
-  Region { limits, labels: Set.of(limits.map(limit => limit.label)), cone: @cone.sorted(walls) }
+  walls
 }
 
 spec fn Region.is_sorted(self) -> Bool {

@@ -65,10 +65,8 @@ fn lines_along(size: Size, walls: [Vector]) -> List<Vector> {
   var lines = List.filled_by(size, axis => vector.unit(size, axis))
   proof basis.units_are_basis(size, size, rows_of(walls)[..0])
   for done, wall in walls {
-    invariant every line in lines { line.size == size }
     invariant is_basis(size, rows_of(walls)[..done], rows_of(lines))
 
-    prove rows_of(walls)[..done + 1] == rows_of(walls)[..done] + [row_of(wall)]
     lines = lines_in(lines, wall, proof_only(rows_of(walls)[..done]))
   }
 
@@ -82,10 +80,7 @@ fn lines_in(take lines: List<Vector>, wall: Vector, walls: ProofOnly<List<Row>>)
   claim every line in result { line.size == wall.size }
   claim is_basis(wall.size, walls + [row_of(wall)], rows_of(result))
 
-  at = lines.find_last_where(line => not vector.dot(wall, line).is_zero()) else {
-    proof basis.keeps_basis(wall.size, walls, rows_of(lines), row_of(wall))
-    return lines
-  }
+  at = lines.find_last_where(line => not vector.dot(wall, line).is_zero()) else return lines
 
   inward = turned_inward(lines.remove(at), wall)
   slid = lines.map(other => slide_to_wall(other, inward, wall))

@@ -217,7 +217,6 @@ fn just_enough(cone: Cone, walls: [Size], targets: [Size]) -> List<Size> {
 
   spec whole = cone.frame()
   var needed = List<Size>(), undecided = walls.size
-  prove needed + walls[..undecided] == walls
   loop {
     invariant every wall in needed {
       walls.has(wall) and every at in 0..undecided { walls[at] < wall }
@@ -235,7 +234,6 @@ fn just_enough(cone: Cone, walls: [Size], targets: [Size]) -> List<Size> {
     spec earlier = needed
     undecided = used - 1
     needed.insert(0, walls[undecided])
-    prove earlier + walls[..used] == earlier + walls[..undecided] + [walls[undecided]]
     proof forcing.round_keeps_forcing(
       whole,
       left,
@@ -262,10 +260,13 @@ fn count_to_force(cone: Cone, needed: [Size], walls: [Size], targets: [Size]) ->
   var partial = cut_by_only(cone, needed), is_cut = List.filled(walls.size, false), used: Size = 0
   spec var chosen = needed + []
   loop {
+    // The chosen walls make `partial`, and are among the needed and the used ones.
     invariant cone.frame().has_part(partial.frame(), chosen), is_cut.size == walls.size
     invariant used <= walls.size, every wall in chosen { (needed + walls[..used]).has(wall) }
     invariant every wall in needed { chosen.has(wall) }
     invariant every at, wall in walls { not is_cut[at] or chosen.has(wall) }
+
+    // One fewer wouldn't do, since a stray got as far as the last used wall.
     invariant used == 0 or not forces(cone.frame(), needed + walls[..used - 1], targets)
     decreases is_cut.count(done => not done)
 
@@ -313,8 +314,6 @@ fn middle_of(cone: Cone) -> Vector {
 
   one = Integer.from_int(1)
   for at, ray in cone.rays {
-    invariant sum.size == cone.space + 1, is_inside(row_of(sum), cone.frame().walls)
-
     prove cone.frame().allows_ray(cone.frame().rays[at])
     sum = vector.combine(one, sum, one, ray.vector)
   }
@@ -349,8 +348,6 @@ fn first_to_stop(cone: Cone, walls: [Size], is_cut: [Bool], stray: Vector) -> Si
   claim every at in 0..result { whole.slack(walls[at], x) >= 0 }
 
   for at, wall in walls {
-    invariant every earlier in 0..at { whole.slack(walls[earlier], x) >= 0 }
-
     if not is_cut[at] and side_of(cone, wall, stray) < 0 { return at }
   }
 

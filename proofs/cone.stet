@@ -208,9 +208,7 @@ proof fn sorted_is_right(before: Frame, order: [Size], sequence: [Size], after: 
   between = Frame { ..before, rays: after.rays }
   prove frame.have_same_rows(before.rays, after.rays),
     frame.have_same_rows(before.walls, after.walls)
-  prove frame.has_every_face(before.walls, after.rays) by {
-    unfold frame.has_every_face(before.walls, before.rays)
-  }
+  prove frame.has_every_face(before.walls, after.rays)
 
   frame.any_wall_order_is_right(between, after)
   ray_order.neighbors_are_enough(after.rays, after.size - 1)

@@ -12,15 +12,6 @@ proof fn edges_are_right(shape: Shape, cone: Frame, axes: Int, limits: [Limit]) 
 
   if cone.has_point() {
     listed = Frame { ..cone, walls: walls_of(axes, limits) }
-    prove every a: Row {
-      every b: Row {
-        every c: Row {
-          frame.is_on_shared_face(c, a, b, cone.walls)
-            == frame.is_on_shared_face(c, a, b, listed.walls)
-        }
-      }
-    }
-
     count = shape.vertices.size + shape.anchors.size
     prove every edge: Edge { edge.is_in(cone, count) == edge.is_in(listed, count) }
   }

@@ -67,10 +67,6 @@ proof fn limit_is_needed(region: Region, shape: Shape, kept: [Size], at: Int) {
   limits_have_walls(region)
   prove every x: Row {
     if facets.is_only_outside(cone, kept, at + 1, x) { shape.needs(limits[at], axes, limits) }
-  } by {
-    prove every k, limit in limits {
-      k == at or shape.redundant.has(limit.label) or limit.row().dot(x) >= 0
-    }
   }
 }
 
@@ -163,7 +159,6 @@ proof fn occupied_labels_are_right(
     face_is_right(shape, whole, face, walls[at], limits[walls[at] - 1])
   }
 
-  prove shape.has_each_limit_once(limits)
   prove shape.has_right_roles(axes, limits)
 }
 

@@ -56,13 +56,7 @@ proof fn lines_are_left(size: Int, walls: [Row], more: [Row]) {
   require size >= 0, every wall in walls + more { wall.entries.size <= size }
   claim basis.basis_of(size, walls + more).size >= basis.basis_of(size, walls).size - more.size
 
-  if more.size > 0 {
-    lines_are_left(size, walls, more[..more.size - 1])
-    prove (walls + more)[..walls.size + more.size - 1] == walls + more[..more.size - 1]
-    unfold basis.basis_of(size, walls + more)
-  } else {
-    prove walls + more == walls
-  }
+  if more.size > 0 { lines_are_left(size, walls, more[..more.size - 1]) }
 }
 
 // With fewer walls, there would be a way off the edge that stays in all of them.

@@ -43,14 +43,10 @@ pub proof fn made_of_lines(size: Int, walls: [Row], lines: [Row], wall: Row, x: 
   claim wall.dot(x) == 0
 
   lead = x.lead(size)
-  if lead == size {
-    row.zero_dot(wall, x, size)
-    return
-  }
+  if lead == size { return }
 
   line = lines[lines.find_where(each => each.lead(size) == lead) else never]
   rest = row.mix(line.at(lead), x, -x.at(lead), line)
-  prove every other in lines { wall.dot(other) == 0 or rest.at(other.lead(size)) == 0 }
   made_of_lines(size, walls, lines, wall, rest)
 }
 
@@ -94,7 +90,6 @@ proof fn halving_keeps_leads(
     if lines[at].at(axis) == 0 or i >= at { slid[i].at(axis).sign() == before.at(axis).sign() }
   } by {
     row.unit_picks_entry(size, axis, inward)
-    row.slid_entry(slid[i], before, inward, wall, axis)
   }
 }
 

@@ -157,7 +157,6 @@ proof fn facet_is_needed(cone: Frame, kept: [Size], facet: Int) {
   }
 
   x = pushed(cone.walls, on_face, mix(-1, middle, 0, middle))
-  prove cone.slack(0, on_face) > 0, cone.slack(0, x) > 0
 
   // No other face has all of this one's rays, so its middle is strictly inside them.
   prove is_only_outside(cone, kept, facet, x)

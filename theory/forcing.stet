@@ -73,7 +73,6 @@ pub proof fn strays_are_listed(cone: Frame, fewer: Frame, walls: [Size], targets
     or (any ray in fewer.rays { cone.is_off(targets, ray) })
     or any line in fewer.lines { cone.is_off(targets, line) }
 
-  inside_part_passes(cone, fewer, walls)
   if (every ray in fewer.rays { not cone.is_off(targets, ray) })
       and every line in fewer.lines { not cone.is_off(targets, line) } {
     prove every x: Row {
@@ -147,6 +146,8 @@ pub proof fn flat_part_has_dimension(cone: Frame, level: [Size], fewer: Frame, w
 
   level_rows_are_level_walls(cone, level)
   prove every x: Row { is_along(x, fewer.walls) == is_along(x, cone.level_rows()) }
+
+  // So the lines of one are a basis for the other.
   spans.basis_gives_dimension(cone.size, fewer.walls, fewer.lines, cone.level_rows())
 }
 
