@@ -35,6 +35,8 @@
   is reported. If they share that label, the one before it decides, and so on.
 - A point's coordinates share its least denominator, and it's in that form that they have to fit in
   64 bits.
+- If a point has a number above 2^53, `to_floats` may be off in its last digit, even for a whole
+  coordinate.
 - A limit that only touches a corner or an edge, without forming a face, is redundant.
 - A limit whose coefficients are all 0 is accepted. It's either redundant or can't be met.
 - An empty region isn't flat, and has no directions. A single point is flat and has no faces. A

@@ -80,12 +80,12 @@ geometry, and proofs/ ties it to the code. They rely on the claims of Stet's own
 and bit sets. The one about order also takes two sets with the same labels in the same order to be
 the same, as Stet's model of sets does. No rule is left to a check at run time.
 
-`stet add` mentions two loops that may not end, which those claims do rule out. Since the package
+`stet add` mentions three loops that may not end, which those claims do rule out. Since the package
 says `must not panic`, the first `stet prove` of a program that imports it takes a minute or two.
 
 ## What's only tested
 
-- Which limit is chosen where several would do, such as the earliest label for a face.
+- Which limits are chosen where several would do: for a face, a conflict or keeping a region flat.
 - That the test for an edge above agrees with counting dimensions, and that each face has one
   dimension fewer than the region.
 - `at_most` and `at_least`, the text of points and errors, and `to_floats`.
@@ -102,4 +102,7 @@ in six take about 0.3 s. Each `add` looks at every corner, and `shape` at every 
 number of corners can grow exponentially with the dimension. For a flat or an empty region, `shape`
 also makes cuts of its own, to find which limits are needed. Those take milliseconds for hundreds of
 limits in eight dimensions, but can grow exponentially with the dimension too, even if each `add`
-was quick.
+was quick. Giving each limit twice can make a large region several times slower.
+
+tests/effort.tests checks that equations cost little, and so do 100,000 limits that change nothing,
+and hundreds around an empty or a flat region.
