@@ -1,17 +1,7 @@
 # Notes
 
 ## Open questions about the spec
-- **When is overflow reported?** If adding a limit could overflow, then one order of the same limits
-  might work where another fails. So the work is done in integers of any size, and overflow is only
-  reported when the shape is asked for and one of its numbers doesn't fit in 64 bits. "Small"
-  coefficients are therefore any that fit in 64 bits.
-- **What are the corners of a region that contains a whole line,** such as a half-plane? It has
-  none, so none are returned. It's described by its lines and by anchor points instead.
-- **Which of two limits that do the same job is redundant?** Removing both would change the region,
-  so one stays. Labels decide which, since the order of adding mustn't matter. That needs every
-  label to be different.
-- **Which limits of an empty or a flat region are redundant?** All but its faces and one set that
-  keeps it empty or flat. That set has no limit to spare, but a smaller set may exist.
+None.
 
 ## Rules that must always hold
 1. Every corner that I'm given satisfies every one of my limits, exactly.
@@ -22,10 +12,21 @@
 5. Empty, flat and unbounded regions are never mistaken for each other, or for an ordinary one.
 6. If a number is too large, I'm told so, and never given a wrong one.
 7. A limit that's refused leaves my region as it was.
-8. No limits that I add can make a call panic, or go on for ever.
+8. No limits that I add, and no view that I ask for, can make a call panic, or go on for ever.
+9. A view is exactly the part of my region's shadow that's in the window: no corner, side or face is
+   missing or made up.
+10. Every outline goes once around, in the stated direction, and never crosses itself.
+11. Neither the order of my limits, nor removing those called redundant, changes a view.
 
 ## Other rules that a user would notice
 - Every limit includes its boundary. There's no strict `<` or `>`.
+- Coefficients and bounds may be any numbers that fit in 64 bits. Adding a limit never overflows.
+  Overflow is only reported when a shape or a view is asked for, and one of its numbers doesn't fit.
+- A region that contains a whole line, such as a half-plane, has no corners. It's described by its
+  lines and by anchor points instead.
+- Every label has to be different. Of two limits that do the same job, labels decide which stays.
+- An empty or a flat region's limits are all redundant but for its faces and one set that keeps it
+  empty or flat. That set has no limit to spare, but a smaller set may exist.
 - Labels are compared and sorted by their bytes, and any text will do, even an empty one.
 - A limit that has both the wrong size and a label in use is refused for its size.
 - Corners, anchors and rays are sorted by their coordinates, edges by their ends, and faces and
@@ -43,3 +44,29 @@
   space with no axes is allowed, and its one point isn't flat.
 - Each line's first nonzero step is positive, and every other line, ray and anchor is 0 on that axis.
 - `Region.new` requires fewer than 2^48 axes, though memory runs out long before that.
+
+### Views
+- A view is on two or three different axes, in any order, counting from 0. A point is in the shadow
+  if some values of the other axes complete it to a point of the region.
+- A window has a whole-number low and high for each chosen axis, in the same order, ends included.
+  An empty list is a window of the wrong size, and not the lack of one.
+- Where there's nothing to draw, the first of these that applies is why: refused, empty, out of
+  sight, endless, overflow. A view is endless only if there's no window and the shadow is unbounded.
+- A refusal names the first of these faults: not two or three axes, a repeated axis, one that
+  doesn't exist, a window of the wrong size, and a low that isn't below its high. Of several axes
+  with that fault, it names the first that was chosen.
+- A view's corners have just the chosen coordinates, and are reduced and sorted like a shape's. Only
+  they can overflow, and not those that are hidden or cut away.
+- A point or a segment has just its dimension and corners. A polygon has an outline, and on two axes
+  it has sides. A solid has faces, and no outline of its own.
+- A polygon's outline starts at corner 0. On two axes it runs counterclockwise, with the first axis
+  pointing right and the second up. On three, it goes first to the earlier neighbor.
+- Each side runs from the corner at the same place in the outline to the next.
+- A face's outline starts at its earliest corner, and runs counterclockwise as seen from outside,
+  taking the chosen axes as right-handed. Faces are sorted by their outlines.
+- The window forms a side or a face only if the shadow goes on beyond it. Its axis is then given by
+  its number in the region, and not by its place among the chosen ones.
+- Any other is formed by limits that together keep the shadow behind it, with none to spare and none
+  that's redundant for the whole region. Of several such sets, one is chosen as for a conflict.
+- Asking for a view changes nothing in the region. It takes a few seconds at most for 1,000 faces on
+  three axes, or a ten-ingredient mix with 2,000 corners.
