@@ -80,8 +80,10 @@ geometry, and proofs/ ties it to the code. They rely on the claims of Stet's own
 and bit sets. The one about order also takes two sets with the same labels in the same order to be
 the same, as Stet's model of sets does. No rule is left to a check at run time.
 
-`stet add` mentions three loops that may not end, which those claims do rule out. Since the package
-says `must not panic`, the first `stet prove` of a program that imports it takes a minute or two.
+`stet add` mentions unproved guards, and loops that may not end. The claims rule those out, and
+proved.stet has that checked here, so that your first `stet add` and `stet build` take only about
+8 seconds in all. But **your first `stet prove` or `stet release` takes a minute or two,** since
+Stet proves again what the package's functions require of each other. Later ones use its cache.
 
 ## What's only tested
 

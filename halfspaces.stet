@@ -8,9 +8,6 @@
 
 pub module
 
-// This covers every module that the package is made of.
-must not panic
-
 part describe, meaning
 part proofs/any_order, proofs/dimension, proofs/edges, proofs/labels, proofs/points
 
