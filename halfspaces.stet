@@ -8,13 +8,14 @@
 
 pub module
 
-part describe, meaning
+part describe, meaning, view
 part proofs/any_order, proofs/dimension, proofs/edges, proofs/labels, proofs/points
 
 import big { Integer }
 import bitset { BitSet }
 import ./cone { Cone, is_arrangement }
 import ./roles { Facet }
+import ./shadow
 import ./theory/adjacent
 import ./theory/basis
 import ./theory/facets

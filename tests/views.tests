@@ -1,0 +1,178 @@
+import halfspaces { Interval, Limit, Overflow, View, ViewError, at_least, at_most }
+import ./helpers { region_of, shape_of, texts }
+
+const x = 0
+const y = 1
+const z = 2
+
+fn window(ends: [(Int, Int)]) -> List<Interval> {
+  ends.map(((low, high)) => Interval { low, high })
+}
+
+fn view_of(limits: [Limit], axes: [Int], intervals: [Interval]? = none) -> View {
+  region_of(limits[0].coefficients.size, limits).view(axes, intervals)
+}
+
+fn triangle() -> List<Limit> {
+  [
+    at_least("left", [1, 0], 0),
+    at_least("floor", [0, 1], 0),
+    at_most("roof", [2, 3], 4),
+    at_most("right", [1, 0], 5),
+  ]
+}
+
+fn cube() -> List<Limit> {
+  [
+    at_least("x0", [1, 0, 0], 0),
+    at_most("x1", [1, 0, 0], 1),
+    at_least("y0", [0, 1, 0], 0),
+    at_most("y1", [0, 1, 0], 1),
+    at_least("z0", [0, 0, 1], 0),
+    at_most("z1", [0, 0, 1], 1),
+  ]
+}
+
+fn concrete() -> List<Limit> {
+  [
+    at_least("cement", [1, 0, 0], 1),
+    at_least("sand", [0, 1, 0], 1),
+    at_least("gravel", [0, -1, 1], 0),
+    at_most("mixer", [1, 1, 1], 12),
+    at_least("form", [1, 1, 1], 12),
+    at_most("workable", [0, -2, 1], 0),
+    at_most("budget", [9, 2, 3], 50),
+  ]
+}
+
+fn strip() -> List<Limit> { [at_least("over", [-1, 1], 0), at_most("under", [-1, 1], 1)] }
+
+// Its top edge is at z = 2^64.
+fn tall_wedge() -> List<Limit> {
+  [
+    at_most("a", [1, 0, 0], 4),
+    at_least("b", [0, 1, 0], 0),
+    at_most("c", [0, 1, 0], 1),
+    at_least("d", [0, 0, 1], 0),
+    at_least("e", [4611686018427387904, 0, -1], 0),
+  ]
+}
+
+test "a triangle on its own axes" {
+  view = view_of(triangle(), [x, y])
+  expect view.dimension == 2
+  expect texts(view.corners) == "(0, 0) (0, 4/3) (2, 0)"
+}
+
+test "a triangle with its axes swapped" {
+  view = view_of(triangle(), [y, x])
+  expect texts(view.corners) == "(0, 0) (0, 2) (4/3, 0)"
+}
+
+test "a refusal says what's wrong" {
+  region = region_of(2, triangle())
+  expect region.view([x]) fails :refused(:axis_count(1))
+  expect region.view([x, x]) fails :refused(:repeated_axis(0))
+  expect region.view([x, z]) fails :refused(:no_such_axis(2))
+  expect region.view([-1, x]) fails :refused(:no_such_axis(-1))
+  expect region.view([x, y], window([(0, 1)])) fails :refused(:window_size(2, 1))
+  expect region.view([x, y], window([])) fails :refused(:window_size(2, 0))
+  expect region.view([x, y], window([(0, 1), (3, 3)])) fails :refused(:low_not_below_high(1))
+  expect region.view([y, x], window([(0, 1), (4, 3)])) fails :refused(:low_not_below_high(0))
+}
+
+test "the first fault is the one that's reported, even for an empty region" {
+  region = region_of(2, [at_least("never", [0, 0], 1)])
+  expect region.view([x, y, z, z], window([])) fails :refused(:axis_count(4))
+  expect region.view([7, y, y], window([])) fails :refused(:repeated_axis(1))
+  expect region.view([8, y, 7], window([])) fails :refused(:no_such_axis(8))
+  expect region.view([y, x], window([(1, 0)])) fails :refused(:window_size(2, 1))
+  expect region.view([y, x], window([(1, 0), (1, 0)])) fails :refused(:low_not_below_high(1))
+  expect region.view([y, x]) fails :empty
+}
+
+fn message(error: ViewError) -> Text { "{error}" }
+
+test message {
+  :refused(:axis_count(1))         => "a view needs two or three axes, not 1"
+  :refused(:repeated_axis(0))      => "axis 0 is chosen more than once"
+  :refused(:no_such_axis(2))       => "the region has no axis 2"
+  :refused(:window_size(2, 1))     => "the window needs 2 intervals, not 1"
+  :refused(:low_not_below_high(1)) => "the window's low isn't below its high on axis 1"
+  :empty                           => "no point meets the region's limits"
+  :out_of_sight                    => "the window misses the region"
+  :endless                         => "the region's shadow is endless, so it needs a window"
+  :overflow                        => "a corner of the view has a number that doesn't fit in 64 bits"
+}
+
+test "a window cuts a corner off the triangle" {
+  view = view_of(triangle(), [x, y], window([(0, 1), (-1, 5)]))
+  expect texts(view.corners) == "(0, 0) (0, 4/3) (1, 0) (1, 2/3)"
+}
+
+test "a window that just touches the triangle shows a point or a segment" {
+  point = view_of(triangle(), [x, y], window([(2, 3), (0, 1)]))
+  expect point.dimension == 0 and texts(point.corners) == "(2, 0)"
+
+  segment = view_of(triangle(), [x, y], window([(1, 3), (-1, 0)]))
+  expect segment.dimension == 1 and texts(segment.corners) == "(1, 0) (2, 0)"
+}
+
+test "a region that's out of sight isn't mistaken for an empty one" {
+  beside = window([(3, 4), (0, 1)])
+  expect view_of(triangle(), [x, y], beside) fails :out_of_sight
+  expect view_of(triangle() + [at_least("far", [1, 0], 3)], [x, y], beside) fails :empty
+}
+
+test "a cube" {
+  view = view_of(cube(), [x, y, z])
+  expect view.dimension == 3
+  expect texts(view.corners)
+    == "(0, 0, 0) (0, 0, 1) (0, 1, 0) (0, 1, 1) (1, 0, 0) (1, 0, 1) (1, 1, 0) (1, 1, 1)"
+}
+
+test "concrete on two axes" {
+  view = view_of(concrete(), [x, y])
+  expect texts(view.corners) == "(1, 11/3) (1, 11/2) (54/19, 58/19) (40/13, 58/13)"
+}
+
+test "concrete on three axes is a polygon" {
+  view = view_of(concrete(), [x, y, z])
+  expect view.dimension == 2
+  expect texts(view.corners)
+    == "(1, 11/3, 22/3) (1, 11/2, 11/2) (54/19, 58/19, 116/19) (40/13, 58/13, 58/13)"
+}
+
+test "a strip needs a window" {
+  expect view_of(strip(), [x, y]) fails :endless
+
+  view = view_of(strip(), [x, y], window([(0, 2), (0, 2)]))
+  expect texts(view.corners) == "(0, 0) (0, 1) (1, 2) (2, 2)"
+}
+
+test "an endless column has a bounded shadow" {
+  column = cube()[..4]
+  expect view_of(column, [x, z]) fails :endless
+
+  view = view_of(column, [x, y])
+  expect texts(view.corners) == "(0, 0) (0, 1) (1, 0) (1, 1)"
+}
+
+test "a hidden corner doesn't overflow" {
+  expect shape_of(3, tall_wedge()) fails Overflow {}
+  expect view_of(tall_wedge(), [x, z]) fails :overflow
+
+  view = view_of(tall_wedge(), [x, y])
+  expect texts(view.corners) == "(0, 0) (0, 1) (4, 0) (4, 1)"
+}
+
+test "a corner that's cut away doesn't overflow" {
+  view = view_of(tall_wedge(), [x, z], window([(1, 9), (0, 9)]))
+  expect texts(view.corners) == "(1, 0) (1, 9) (4, 0) (4, 9)"
+}
+
+test "a window can be as wide as an Int" {
+  (low, high) = (Int.min_value(), Int.max_value())
+  view = region_of(2, []).view([x, y], window([(low, high), (low, high)]))
+  expect texts(view.corners) == "({low}, {low}) ({low}, {high}) ({high}, {low}) ({high}, {high})"
+}

@@ -1,0 +1,106 @@
+// A region's shadow on two or three of its axes, in a form that can be drawn.
+
+part of halfspaces
+
+// The part of one axis that a window shows. Both ends are included.
+pub data Interval { low: Int, high: Int }
+
+// The part of a region's shadow that's in a window.
+pub data View {
+  // This is 0 for a point, 1 for a segment, 2 for a polygon and 3 for a solid.
+  dimension: Size,
+  // They have just the chosen coordinates, and are in order of those.
+  corners: List<Point>,
+}
+
+// What's wrong with the axes or the window. Each axis here is numbered as it is in the region.
+pub type Refusal =
+  | axis_count(given: Size)
+  | repeated_axis(Int)
+  | no_such_axis(Int)
+  | window_size(expected: Size, given: Size)
+  | low_not_below_high(axis: Int)
+
+// Why there's nothing to draw. It's the first of these that applies.
+pub type ViewError =
+  | refused(Refusal)
+  // No point meets the limits.
+  | empty
+  // The region has points, but the window misses them.
+  | out_of_sight
+  // There's no window, and the shadow is unbounded.
+  | endless
+  // A corner of the view has a number that doesn't fit in an Int.
+  | overflow
+
+Refusal is Shown {
+  fn text(self) -> Text {
+    match self {
+      :axis_count(given) => "a view needs two or three axes, not {given}"
+      :repeated_axis(axis) => "axis {axis} is chosen more than once"
+      :no_such_axis(axis) => "the region has no axis {axis}"
+      :window_size(expected, given) =>
+        "the window needs {expected.with_noun("interval")}, not {given}"
+      :low_not_below_high(axis) => "the window's low isn't below its high on axis {axis}"
+    }
+  }
+}
+
+ViewError is Shown {
+  fn text(self) -> Text {
+    match self {
+      :refused(refusal) => refusal.text()
+      :empty => "no point meets the region's limits"
+      :out_of_sight => "the window misses the region"
+      :endless => "the region's shadow is endless, so it needs a window"
+      :overflow => "a corner of the view has a number that doesn't fit in 64 bits"
+    }
+  }
+}
+
+// Returns the region's shadow on two or three different axes, which count from 0. If there's a
+// window, it has an interval for each of those, in the same order, and the shadow is cut to it.
+pub fn Region.view(self, axes: [Int], window: [Interval]? = none) -> View fails ViewError {
+  if refusal_of(@axes(), axes, window) is some(refusal) { fail :refused(refusal) }
+  if @is_empty() { fail :empty }
+
+  @sorted().sorted_view(axes.map(axis => Size(axis)), window else [])
+}
+
+fn refusal_of(space: Size, axes: [Int], window: [Interval]?) -> Refusal? {
+  if not 2 <= axes.size <= 3 { return :axis_count(axes.size) }
+  if axes.first_where(axis => axes.count(other => other == axis) > 1) is some(axis) {
+    return :repeated_axis(axis)
+  }
+
+  if axes.first_where(axis => not 0 <= axis < space) is some(axis) { return :no_such_axis(axis) }
+
+  intervals = try window
+  if intervals.size != axes.size { return :window_size(axes.size, intervals.size) }
+  :low_not_below_high(axes[try intervals.find_where(interval => interval.low >= interval.high)])
+}
+
+// Here, a view without a window has no intervals.
+fn Region.sorted_view(self, axes: [Size], window: [Interval]) -> View fails ViewError {
+  seen = visible_part(@cone, axes, window)
+  if seen.is_empty() { fail :out_of_sight }
+  if not seen.lines.is_empty() or not seen.rays.all(ray => ray.is_point()) { fail :endless }
+
+  (corners, _, _) = points_and_directions(seen) catch _ { fail :overflow }
+  level = roles.level_walls(seen)
+  View { dimension: roles.dimension(seen, level, level), corners }
+}
+
+// Returns the sorted cone of the part of a shadow that's in a window. After its first wall come the
+// low and the high of each interval, and then the shadow's own.
+fn visible_part(whole: Cone, axes: [Size], window: [Interval]) -> Cone {
+  var seen = Cone.new(axes.size)
+  for at, interval in window {
+    along = List.filled_by(axes.size, axis => Int(axis == at))
+    seen.cut(at_least("", along, interval.low).wall())
+    seen.cut(at_most("", along, interval.high).wall())
+  }
+
+  shadow.cut_by_all(edit seen, shadow.walls_of(whole, axes))
+  seen.sorted(List.filled_by(seen.walls.size, at => Size(at)))
+}
