@@ -14,6 +14,7 @@ part proofs/any_order, proofs/dimension, proofs/edges, proofs/labels, proofs/poi
 import big { Integer }
 import bitset { BitSet }
 import ./cone { Cone, is_arrangement }
+import ./outline
 import ./roles { Facet }
 import ./shadow
 import ./theory/adjacent

@@ -11,7 +11,17 @@ pub data View {
   dimension: Size,
   // They have just the chosen coordinates, and are in order of those.
   corners: List<Point>,
+  // A polygon's corners in order around it, by their positions, starting at 0. On two axes it runs
+  // counterclockwise, with the first axis pointing right and the second up. On three, it goes first
+  // to the earlier neighbor. Any other view has none.
+  outline: List<Size> = [],
+  // A solid's faces, in order of their outlines. Any other view has none.
+  faces: List<ViewFace> = [],
 }
+
+// Its outline starts at its earliest corner. It runs counterclockwise as seen from outside, taking
+// the chosen axes as right-handed.
+pub data ViewFace { outline: List<Size> }
 
 // What's wrong with the axes or the window. Each axis here is numbered as it is in the region.
 pub type Refusal =
@@ -88,7 +98,19 @@ fn Region.sorted_view(self, axes: [Size], window: [Interval]) -> View fails View
 
   (corners, _, _) = points_and_directions(seen) catch _ { fail :overflow }
   level = roles.level_walls(seen)
-  View { dimension: roles.dimension(seen, level, level), corners }
+  dimension = roles.dimension(seen, level, level)
+  View {
+    dimension,
+    corners,
+    outline: if dimension == 2 { outline.of_polygon(seen, level) } else { [] },
+    faces: if dimension == 3 { view_faces(seen) } else { [] },
+  }
+}
+
+fn view_faces(seen: Cone) -> List<ViewFace> {
+  roles.facets_of(seen)
+    .map(facet => ViewFace { outline: outline.of_face(seen, facet.wall, facet.rays) })
+    .sorted_by(face => face.outline[..])
 }
 
 // Returns the sorted cone of the part of a shadow that's in a window. After its first wall come the

@@ -62,11 +62,13 @@ test "a triangle on its own axes" {
   view = view_of(triangle(), [x, y])
   expect view.dimension == 2
   expect texts(view.corners) == "(0, 0) (0, 4/3) (2, 0)"
+  expect view.outline == [0, 2, 1] and view.faces == []
 }
 
 test "a triangle with its axes swapped" {
   view = view_of(triangle(), [y, x])
   expect texts(view.corners) == "(0, 0) (0, 2) (4/3, 0)"
+  expect view.outline == [0, 2, 1]
 }
 
 test "a refusal says what's wrong" {
@@ -108,6 +110,7 @@ test message {
 test "a window cuts a corner off the triangle" {
   view = view_of(triangle(), [x, y], window([(0, 1), (-1, 5)]))
   expect texts(view.corners) == "(0, 0) (0, 4/3) (1, 0) (1, 2/3)"
+  expect view.outline == [0, 2, 3, 1]
 }
 
 test "a window that just touches the triangle shows a point or a segment" {
@@ -116,6 +119,8 @@ test "a window that just touches the triangle shows a point or a segment" {
 
   segment = view_of(triangle(), [x, y], window([(1, 3), (-1, 0)]))
   expect segment.dimension == 1 and texts(segment.corners) == "(1, 0) (2, 0)"
+  expect point == View { dimension: 0, corners: point.corners }
+  expect segment == View { dimension: 1, corners: segment.corners }
 }
 
 test "a region that's out of sight isn't mistaken for an empty one" {
@@ -129,11 +134,15 @@ test "a cube" {
   expect view.dimension == 3
   expect texts(view.corners)
     == "(0, 0, 0) (0, 0, 1) (0, 1, 0) (0, 1, 1) (1, 0, 0) (1, 0, 1) (1, 1, 0) (1, 1, 1)"
+  expect view.outline == []
+  expect view.faces.map(face => face.outline)
+    == [[0, 1, 3, 2], [0, 2, 6, 4], [0, 4, 5, 1], [1, 5, 7, 3], [2, 3, 7, 6], [4, 6, 7, 5]]
 }
 
 test "concrete on two axes" {
   view = view_of(concrete(), [x, y])
   expect texts(view.corners) == "(1, 11/3) (1, 11/2) (54/19, 58/19) (40/13, 58/13)"
+  expect view.outline == [0, 2, 3, 1]
 }
 
 test "concrete on three axes is a polygon" {
@@ -141,6 +150,14 @@ test "concrete on three axes is a polygon" {
   expect view.dimension == 2
   expect texts(view.corners)
     == "(1, 11/3, 22/3) (1, 11/2, 11/2) (54/19, 58/19, 116/19) (40/13, 58/13, 58/13)"
+  expect view.outline == [0, 1, 3, 2] and view.faces == []
+}
+
+test "a polygon on three axes goes first to the earlier neighbor, whichever way it faces" {
+  var intervals = window([(0, 1), (0, 1), (0, 1)])
+  intervals[each(0..3)] = each(Interval { low: -1, high: 0 }, Interval { low: 1, high: 2 })
+  view = view_of(cube(), each([x, y, z], [y, x, z]), intervals)
+  expect view.dimension == 2 and view.outline == [0, 1, 3, 2]
 }
 
 test "a strip needs a window" {
@@ -148,6 +165,7 @@ test "a strip needs a window" {
 
   view = view_of(strip(), [x, y], window([(0, 2), (0, 2)]))
   expect texts(view.corners) == "(0, 0) (0, 1) (1, 2) (2, 2)"
+  expect view.outline == [0, 3, 2, 1]
 }
 
 test "an endless column has a bounded shadow" {
@@ -156,6 +174,7 @@ test "an endless column has a bounded shadow" {
 
   view = view_of(column, [x, y])
   expect texts(view.corners) == "(0, 0) (0, 1) (1, 0) (1, 1)"
+  expect view.outline == [0, 2, 3, 1]
 }
 
 test "a hidden corner doesn't overflow" {
@@ -164,6 +183,7 @@ test "a hidden corner doesn't overflow" {
 
   view = view_of(tall_wedge(), [x, y])
   expect texts(view.corners) == "(0, 0) (0, 1) (4, 0) (4, 1)"
+  expect view.outline == [0, 2, 3, 1]
 }
 
 test "a corner that's cut away doesn't overflow" {
