@@ -12,7 +12,7 @@ import ./theory/facets { are_facets, is_covered_by, is_facet, is_under }
 import ./theory/forcing { forces, is_stray, just_forces, needs }
 import ./theory/frame { Frame }
 import ./theory/row { is_inside }
-import ./vector { Vector, row_of }
+import ./vector { Vector, row_of, rows_of }
 import ./wall_set
 
 // A wall that forms a face, and the positions of the rays on it, in ascending order.
@@ -51,7 +51,7 @@ pub fn dimension(cone: Cone, flattening: [Size], _level: [Size]) -> Size {
   proved require forces(cone.frame(), flattening, _level)
   claim is_dimension(result, cone.frame())
 
-  span = cut_by_only(cone, flattening)
+  span = cut_by_only(walls_of(cone), flattening)
   proof forcing.flat_part_has_dimension(cone.frame(), _level, span.frame(), flattening)
   span.lines.size
 }
@@ -187,7 +187,7 @@ pub fn flattening_walls(cone: Cone, level: [Size]) -> List<Size> {
   claim just_forces(cone.frame(), result, level)
 
   proof forcing.level_walls_force_themselves(cone.frame(), level)
-  just_enough(cone, level, level)
+  just_enough(walls_of(cone), level, level)
 }
 
 // Returns some walls that no point is inside, with none to spare.
@@ -199,8 +199,20 @@ pub fn conflicting_walls(cone: Cone) -> List<Size> {
   proof forcing.empty_part_forces(cone.frame(), cone.frame(), walls)
 
   // Only directions lie in the first wall, so to keep everything in it is to leave no point.
-  just_enough(cone, walls, [0])
+  just_enough(walls_of(cone), walls, [0])
 }
+
+// A cone that's known only by its walls. That's enough to search among them, and its rays might
+// take far longer to find.
+type Walls { space: Size, walls: [Vector] }
+  claim @walls.size > 0, every wall in @walls { wall.size == @space + 1 }
+  claim row_of(@walls[0]) == row.unit(@space + 1, @space)
+
+spec fn Walls.frame(self) -> Frame {
+  Frame { size: @space + 1, walls: rows_of(@walls), rays: [], lines: [] }
+}
+
+fn walls_of(cone: Cone) -> Walls { Walls { space: cone.space, walls: cone.walls } }
 
 // Returns some of `walls`, in order, that force a cone to lie in the target walls, and wouldn't
 // without any one of them.
@@ -208,7 +220,7 @@ pub fn conflicting_walls(cone: Cone) -> List<Size> {
 // Each round starts from the walls that are known to be needed, and counts how many of the others
 // it takes, in order. The last of those is needed too, and the ones after it aren't. So there are
 // as many rounds as walls in the answer, however many there were to choose from.
-fn just_enough(cone: Cone, walls: [Size], targets: [Size]) -> List<Size> {
+fn just_enough(cone: Walls, walls: [Size], targets: [Size]) -> List<Size> {
   proved require cone.frame().are_limits(walls), cone.frame().has_walls(targets)
   proved require forces(cone.frame(), walls, targets)
   claim cone.frame().are_limits(result), every wall in result { walls.has(wall) }
@@ -251,7 +263,7 @@ fn just_enough(cone: Cone, walls: [Size], targets: [Size]) -> List<Size> {
 // Cutting by each wall in turn could build a vast cone that has no part in the answer. So this
 // looks for a stray, which is a vector that's still off a target, and cuts only by the first wall
 // that stops it. The stray shows that the walls before that one aren't enough.
-fn count_to_force(cone: Cone, needed: [Size], walls: [Size], targets: [Size]) -> Size {
+fn count_to_force(cone: Walls, needed: [Size], walls: [Size], targets: [Size]) -> Size {
   proved require cone.frame().has_walls(needed), cone.frame().has_walls(walls)
   proved require cone.frame().has_walls(targets), forces(cone.frame(), needed + walls, targets)
   claim result <= walls.size, forces(cone.frame(), needed + walls[..result], targets)
@@ -282,7 +294,7 @@ fn count_to_force(cone: Cone, needed: [Size], walls: [Size], targets: [Size]) ->
 
 // Returns a vector in `partial`, which the chosen walls make, that's off one of the targets.
 fn find_stray(
-  cone: Cone,
+  cone: Walls,
   partial: Cone,
   chosen: ProofOnly<List<Size>>,
   targets: [Size],
@@ -321,7 +333,7 @@ fn middle_of(cone: Cone) -> Vector {
   sum
 }
 
-fn is_off(cone: Cone, targets: [Size], x: Vector) -> Bool {
+fn is_off(cone: Walls, targets: [Size], x: Vector) -> Bool {
   require x.size == cone.space + 1
   proved require cone.frame().has_walls(targets)
   claim result == cone.frame().is_off(targets, row_of(x))
@@ -330,7 +342,7 @@ fn is_off(cone: Cone, targets: [Size], x: Vector) -> Bool {
 }
 
 // Returns 1 if a vector is inside a wall, 0 if it lies in it, and -1 if it's outside.
-fn side_of(cone: Cone, wall: Size, x: Vector) -> Int {
+fn side_of(cone: Walls, wall: Size, x: Vector) -> Int {
   require wall < cone.walls.size, x.size == cone.space + 1
   claim result == cone.frame().slack(wall, row_of(x)).sign()
 
@@ -338,7 +350,7 @@ fn side_of(cone: Cone, wall: Size, x: Vector) -> Int {
 }
 
 // Returns the position of the first wall that a stray is outside. It's inside those that are cut.
-fn first_to_stop(cone: Cone, walls: [Size], is_cut: [Bool], stray: Vector) -> Size {
+fn first_to_stop(cone: Walls, walls: [Size], is_cut: [Bool], stray: Vector) -> Size {
   spec whole = cone.frame()
   spec x = row_of(stray)
   proved require whole.has_walls(walls), is_cut.size == walls.size, stray.size == cone.space + 1
@@ -355,7 +367,7 @@ fn first_to_stop(cone: Cone, walls: [Size], is_cut: [Bool], stray: Vector) -> Si
 }
 
 // Returns the cone that some of a cone's walls would make without the others.
-fn cut_by_only(cone: Cone, walls: [Size]) -> Cone {
+fn cut_by_only(cone: Walls, walls: [Size]) -> Cone {
   proved require cone.frame().has_walls(walls)
   claim cone.frame().has_part(result.frame(), walls)
 

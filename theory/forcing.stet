@@ -64,7 +64,8 @@ proof fn inside_part_passes(cone: Frame, fewer: Frame, walls: [Size]) {
 
 // If some walls leave any stray, then one of the rays or lines that they make is one.
 pub proof fn strays_are_listed(cone: Frame, fewer: Frame, walls: [Size], targets: [Size]) {
-  require cone.is_right(), cone.is_weighted(), cone.has_walls(targets)
+  require cone.is_weighted(), cone.has_walls(targets)
+  require every wall in cone.walls { wall.entries.size == cone.size }
   require fewer.is_right(), cone.has_part(fewer, walls)
   claim every x: Row { is_inside(x, fewer.walls) == passes(cone, walls, x) }
   claim every ray in fewer.rays { passes(cone, walls, ray) }
