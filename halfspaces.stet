@@ -16,7 +16,7 @@ import bitset { BitSet }
 import ./cone { Cone, is_arrangement }
 import ./outline
 import ./roles { Facet }
-import ./shadow
+import ./shadow { Shadow }
 import ./theory/adjacent
 import ./theory/basis
 import ./theory/facets

@@ -202,6 +202,20 @@ pub fn conflicting_walls(cone: Cone) -> List<Size> {
   just_enough(walls_of(cone), walls, [0])
 }
 
+// Returns the walls that aren't redundant. The region mustn't be empty.
+pub fn kept_walls(cone: Cone) -> BitSet {
+  BitSet.of(flattening_walls(cone, level_walls(cone)) + facets_of(cone).map(facet => facet.wall))
+}
+
+// Returns some of the candidates that together keep the region inside `bound`, with none to spare.
+pub fn bounding_walls(cone: Cone, candidates: [Size], bound: Vector) -> List<Size> {
+  // They do that if, beside the opposite wall, they keep everything lying in it.
+  walls = [cone.walls[0], vector.negated(bound)] + candidates.map(wall => cone.walls[wall])
+  positions = List.filled_by(candidates.size + 1, at => Size(at + 1))
+  found = just_enough(Walls { space: cone.space, walls }, positions, [1])
+  found.filter(at => at > 1).map(at => candidates[at - 2])
+}
+
 // A cone that's known only by its walls. That's enough to search among them, and its rays might
 // take far longer to find.
 type Walls { space: Size, walls: [Vector] }

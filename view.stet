@@ -15,13 +15,26 @@ pub data View {
   // counterclockwise, with the first axis pointing right and the second up. On three, it goes first
   // to the earlier neighbor. Any other view has none.
   outline: List<Size> = [],
+  // What forms each side of a polygon on two axes. A side runs from the corner at the same place in
+  // the outline to the next. Any other view has none.
+  sides: List<Boundary> = [],
   // A solid's faces, in order of their outlines. Any other view has none.
   faces: List<ViewFace> = [],
 }
 
 // Its outline starts at its earliest corner. It runs counterclockwise as seen from outside, taking
 // the chosen axes as right-handed.
-pub data ViewFace { outline: List<Size> }
+pub data ViewFace { outline: List<Size>, formed_by: Boundary }
+
+// What forms a side or a face.
+pub type Boundary =
+  // The shadow goes on beyond it. The axis is numbered as it is in the region.
+  | window(axis: Size, end: End)
+  // The sorted labels of limits that together keep the shadow behind it. None is to spare, and none
+  // is redundant for the whole region.
+  | limits(List<Text>)
+
+pub type End = low | high
 
 // What's wrong with the axes or the window. Each axis here is numbered as it is in the region.
 pub type Refusal =
@@ -92,37 +105,70 @@ fn refusal_of(space: Size, axes: [Int], window: [Interval]?) -> Refusal? {
 
 // Here, a view without a window has no intervals.
 fn Region.sorted_view(self, axes: [Size], window: [Interval]) -> View fails ViewError {
-  seen = visible_part(@cone, axes, window)
+  whole = Shadow.new(@cone, axes)
+  seen = visible_part(whole, window)
   if seen.is_empty() { fail :out_of_sight }
   if not seen.lines.is_empty() or not seen.rays.all(ray => ray.is_point()) { fail :endless }
 
   (corners, _, _) = points_and_directions(seen) catch _ { fail :overflow }
   level = roles.level_walls(seen)
   dimension = roles.dimension(seen, level, level)
-  View {
-    dimension,
-    corners,
-    outline: if dimension == 2 { outline.of_polygon(seen, level) } else { [] },
-    faces: if dimension == 3 { view_faces(seen) } else { [] },
-  }
-}
+  around = if dimension == 2 { outline.of_polygon(seen, level) } else { [] }
+  if dimension < axes.size { return View { dimension, corners, outline: around } }
 
-fn view_faces(seen: Cone) -> List<ViewFace> {
-  roles.facets_of(seen)
-    .map(facet => ViewFace { outline: outline.of_face(seen, facet.wall, facet.rays) })
-    .sorted_by(face => face.outline[..])
+  facets = roles.facets_of(seen)
+  kept = roles.kept_walls(@cone)
+  boundaries = facets.map(facet => @boundary_at(whole, window, seen, facet.wall, kept))
+  if dimension == 2 {
+    View { dimension, corners, outline: around, sides: sides_along(around, facets, boundaries) }
+  } else {
+    View { dimension, corners, faces: view_faces(seen, facets, boundaries) }
+  }
 }
 
 // Returns the sorted cone of the part of a shadow that's in a window. After its first wall come the
 // low and the high of each interval, and then the shadow's own.
-fn visible_part(whole: Cone, axes: [Size], window: [Interval]) -> Cone {
-  var seen = Cone.new(axes.size)
+fn visible_part(whole: Shadow, window: [Interval]) -> Cone {
+  var seen = Cone.new(whole.axes.size)
   for at, interval in window {
-    along = List.filled_by(axes.size, axis => Int(axis == at))
+    along = List.filled_by(whole.axes.size, axis => Int(axis == at))
     seen.cut(at_least("", along, interval.low).wall())
     seen.cut(at_most("", along, interval.high).wall())
   }
 
-  shadow.cut_by_all(edit seen, shadow.walls_of(whole, axes))
+  shadow.cut_by_all(edit seen, whole.walls())
   seen.sorted(List.filled_by(seen.walls.size, at => Size(at)))
+}
+
+// Returns what forms the side or the face that's on one of the visible part's walls.
+fn Region.boundary_at(
+  self,
+  whole: Shadow,
+  window: [Interval],
+  seen: Cone,
+  wall: Size,
+  kept: BitSet,
+) -> Boundary {
+  if wall <= 2 * window.size and whole.goes_beyond(seen.walls[wall]) {
+    return :window(whole.axes[(wall - 1) / 2], if wall % 2 == 1 { :low } else { :high })
+  }
+
+  :limits(@labels_of(whole.walls_behind(seen.walls[wall], kept)))
+}
+
+// Puts a polygon's boundaries, of which there's one for each facet, in the order of its outline.
+fn sides_along(around: [Size], facets: [Facet], boundaries: [Boundary]) -> List<Boundary> {
+  List.filled_by(around.size, at => {
+    (from, to) = (around[at], around[(at + 1) % around.size])
+    boundaries[facets.find_where(facet => facet.rays.has(from) and facet.rays.has(to)) else never]
+  })
+}
+
+fn view_faces(seen: Cone, facets: [Facet], boundaries: [Boundary]) -> List<ViewFace> {
+  faces = List.filled_by(facets.size, at => ViewFace {
+    outline: outline.of_face(seen, facets[at].wall, facets[at].rays),
+    formed_by: boundaries[at],
+  })
+
+  faces.sorted_by(face => face.outline[..])
 }

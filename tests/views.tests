@@ -1,4 +1,4 @@
-import halfspaces { Interval, Limit, Overflow, View, ViewError, at_least, at_most }
+import halfspaces { Boundary, Interval, Limit, Overflow, View, ViewError, at_least, at_most }
 import ./helpers { region_of, shape_of, texts }
 
 const x = 0
@@ -11,6 +11,15 @@ fn window(ends: [(Int, Int)]) -> List<Interval> {
 
 fn view_of(limits: [Limit], axes: [Int], intervals: [Interval]? = none) -> View {
   region_of(limits[0].coefficients.size, limits).view(axes, intervals)
+}
+
+fn names(boundaries: [Boundary]) -> Text {
+  boundaries
+    .map(boundary => match boundary {
+      :window(axis, end) => "{end.name} {["x", "y", "z"][axis]}"
+      :limits(labels) => labels.join(" and ")
+    })
+    .join(", ")
 }
 
 fn triangle() -> List<Limit> {
@@ -63,12 +72,14 @@ test "a triangle on its own axes" {
   expect view.dimension == 2
   expect texts(view.corners) == "(0, 0) (0, 4/3) (2, 0)"
   expect view.outline == [0, 2, 1] and view.faces == []
+  expect names(view.sides) == "floor, roof, left"
 }
 
 test "a triangle with its axes swapped" {
   view = view_of(triangle(), [y, x])
   expect texts(view.corners) == "(0, 0) (0, 2) (4/3, 0)"
   expect view.outline == [0, 2, 1]
+  expect names(view.sides) == "left, roof, floor"
 }
 
 test "a refusal says what's wrong" {
@@ -111,6 +122,7 @@ test "a window cuts a corner off the triangle" {
   view = view_of(triangle(), [x, y], window([(0, 1), (-1, 5)]))
   expect texts(view.corners) == "(0, 0) (0, 4/3) (1, 0) (1, 2/3)"
   expect view.outline == [0, 2, 3, 1]
+  expect names(view.sides) == "floor, high x, roof, left"
 }
 
 test "a window that just touches the triangle shows a point or a segment" {
@@ -137,12 +149,15 @@ test "a cube" {
   expect view.outline == []
   expect view.faces.map(face => face.outline)
     == [[0, 1, 3, 2], [0, 2, 6, 4], [0, 4, 5, 1], [1, 5, 7, 3], [2, 3, 7, 6], [4, 6, 7, 5]]
+  expect names(view.faces.map(face => face.formed_by)) == "x0, z0, y0, z1, y1, x1"
+  expect view.sides == []
 }
 
 test "concrete on two axes" {
   view = view_of(concrete(), [x, y])
   expect texts(view.corners) == "(1, 11/3) (1, 11/2) (54/19, 58/19) (40/13, 58/13)"
   expect view.outline == [0, 2, 3, 1]
+  expect names(view.sides) == "form and workable, budget and form, gravel and mixer, cement"
 }
 
 test "concrete on three axes is a polygon" {
@@ -150,7 +165,7 @@ test "concrete on three axes is a polygon" {
   expect view.dimension == 2
   expect texts(view.corners)
     == "(1, 11/3, 22/3) (1, 11/2, 11/2) (54/19, 58/19, 116/19) (40/13, 58/13, 58/13)"
-  expect view.outline == [0, 1, 3, 2] and view.faces == []
+  expect view.outline == [0, 1, 3, 2] and view.sides == [] and view.faces == []
 }
 
 test "a polygon on three axes goes first to the earlier neighbor, whichever way it faces" {
@@ -166,6 +181,7 @@ test "a strip needs a window" {
   view = view_of(strip(), [x, y], window([(0, 2), (0, 2)]))
   expect texts(view.corners) == "(0, 0) (0, 1) (1, 2) (2, 2)"
   expect view.outline == [0, 3, 2, 1]
+  expect names(view.sides) == "over, high y, under, low x"
 }
 
 test "an endless column has a bounded shadow" {
@@ -175,6 +191,7 @@ test "an endless column has a bounded shadow" {
   view = view_of(column, [x, y])
   expect texts(view.corners) == "(0, 0) (0, 1) (1, 0) (1, 1)"
   expect view.outline == [0, 2, 3, 1]
+  expect names(view.sides) == "y0, x1, y1, x0"
 }
 
 test "a hidden corner doesn't overflow" {
@@ -184,11 +201,31 @@ test "a hidden corner doesn't overflow" {
   view = view_of(tall_wedge(), [x, y])
   expect texts(view.corners) == "(0, 0) (0, 1) (4, 0) (4, 1)"
   expect view.outline == [0, 2, 3, 1]
+  expect names(view.sides) == "b, a, c, d and e"
 }
 
 test "a corner that's cut away doesn't overflow" {
   view = view_of(tall_wedge(), [x, z], window([(1, 9), (0, 9)]))
   expect texts(view.corners) == "(1, 0) (1, 9) (4, 0) (4, 9)"
+}
+
+test "the window's axes are numbered as they are in the region" {
+  view = view_of(tall_wedge(), [z, x], window([(-1, 5), (1, 4)]))
+  expect names(view.sides) == "low x, high z, a, d"
+}
+
+test "of several sets that form a side, the one whose last label is earliest is given" {
+  // Either pair of opposite slopes keeps the shadow where x >= 0.
+  slopes = [[1, 0, 1, 0], [1, 0, -1, 0], [1, 0, 0, 1], [1, 0, 0, -1]]
+  (labels, expected) = each((["a", "d", "b", "c"], "b and c"), (["c", "a", "b", "d"], "a and c"))
+  limits = List.filled_by(4, at => at_least(labels[at], slopes[at], 0))
+  view = view_of(limits, [x, y], window([(-1, 1), (0, 1)]))
+  expect names(view.sides) == "low y, high x, high y, {expected}"
+}
+
+test "a redundant limit forms no side, even if it alone would do" {
+  view = view_of(tall_wedge() + [at_least("a shortcut", [1, 0, 0], 0)], [x, y])
+  expect names(view.sides) == "b, a, c, d and e"
 }
 
 test "a window can be as wide as an Int" {
