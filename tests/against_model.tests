@@ -99,23 +99,13 @@ fn expect_redundant_limits(given: Sample, shape: Shape) {
   }
 }
 
-// Going from the latest label to the earliest, drops each limit that the ones still left imply.
-fn earliest_set(axes: Size, limits: [Limit]) -> List<Text> {
-  var kept = limits.sorted_by(limit => limit.label)
-  for at in reverse 0..limits.size {
-    if model.implies(axes, kept[..at] + kept[at + 1..], limits) { _ = kept.remove(at) }
-  }
-
-  kept.map(limit => limit.label)
-}
-
 fn expect_earliest_sets(given: Sample, shape: Shape, expected: Model) {
   if expected.points.is_empty() {
-    expect shape.conflict == earliest_set(given.axes, given.limits)
+    expect shape.conflict == model.earliest_set(given.axes, given.limits)
   } else {
     rows = expected.points + expected.rays
     equations = given.limits.filter(limit => rows.all(row => model.side(limit, row) == 0))
-    expect shape.flattening == earliest_set(given.axes, equations)
+    expect shape.flattening == model.earliest_set(given.axes, equations)
   }
 }
 

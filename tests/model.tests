@@ -23,7 +23,7 @@ pub fn row_of(numbers: [Int], last: Int) -> Row {
 
 pub fn fits(row: [Integer]) -> Bool { row.all(entry => entry.to_int() is not none) }
 
-fn total(a: [Integer], b: [Integer]) -> Integer {
+pub fn total(a: [Integer], b: [Integer]) -> Integer {
   var sum = Integer.from_int(0)
   for at, entry in a { sum = sum.add(entry.mul(b[at])) }
   sum
@@ -41,14 +41,14 @@ pub fn side(limit: Limit, row: [Integer]) -> Int {
   if limit.relation == :at_most { -excess } else { excess }
 }
 
-fn reduced(row: [Integer]) -> Row {
+pub fn reduced(row: [Integer]) -> Row {
   var common = Nat.zero()
   for entry in row { common = common.gcd(entry.magnitude) }
   divisor = common.to_integer()
   row.map(entry => if entry.div_rem_floor(divisor) is some(part) { part.quotient } else { entry })
 }
 
-fn rank(rows: [Row]) -> Int {
+pub fn rank(rows: [Row]) -> Int {
   var left = copy rows, found = 0
   while left.pop() is some(row) {
     pivot = row.find_where(entry => not entry.is_zero()) else continue
@@ -99,7 +99,7 @@ fn choices(rows: [Row], count: Int) -> List<List<Row>> {
 
 // Returns the wanted solutions, of either sign, for each choice of rows that completes the fixed
 // ones.
-fn solutions(axes: Size, rows: [Row], fixed: [Row], is_wanted: fn(Row) -> Bool) -> List<Row> {
+pub fn solutions(axes: Size, rows: [Row], fixed: [Row], is_wanted: fn(Row) -> Bool) -> List<Row> {
   var found = List<Row>()
   for chosen in choices(rows, axes - fixed.size) {
     solution = cofactors(chosen + fixed)
@@ -112,12 +112,12 @@ fn solutions(axes: Size, rows: [Row], fixed: [Row], is_wanted: fn(Row) -> Bool) 
 }
 
 // Returns the equation that says a row is 0 at this axis.
-fn pin(axes: Size, axis: Int) -> Row {
+pub fn pin(axes: Size, axis: Int) -> Row {
   List.filled_by(axes + 1, at => Integer.from_int(Int(at == axis)))
 }
 
 // Sorts rows by their coordinates, with all of the points brought to one denominator.
-fn in_order(axes: Size, rows: [Row]) -> List<Row> {
+pub fn in_order(axes: Size, rows: [Row]) -> List<Row> {
   var common = Integer.from_int(1), sorted = copy rows
   for row in rows {
     if not row[axes].is_zero() { common = common.mul(row[axes]) }
@@ -184,4 +184,14 @@ pub fn implies(axes: Size, kept: [Limit], others: [Limit]) -> Bool {
     (region.points + region.rays).all(row => side(limit, row) >= 0)
       and region.lines.all(line => side(limit, line) == 0)
   })
+}
+
+// Going from the latest label to the earliest, drops each limit that the ones still left imply.
+pub fn earliest_set(axes: Size, limits: [Limit]) -> List<Text> {
+  var kept = limits.sorted_by(limit => limit.label)
+  for at in reverse 0..limits.size {
+    if implies(axes, kept[..at] + kept[at + 1..], limits) { _ = kept.remove(at) }
+  }
+
+  kept.map(limit => limit.label)
 }
