@@ -8,8 +8,9 @@
 
 pub module
 
-part describe, meaning, view
+part describe, meaning, view, view_meaning
 part proofs/any_order, proofs/dimension, proofs/edges, proofs/labels, proofs/points
+part proofs/view_corners
 
 import big { Integer }
 import bitset { BitSet }
@@ -19,6 +20,7 @@ import ./roles { Facet }
 import ./shadow { Shadow }
 import ./theory/adjacent
 import ./theory/basis
+import ./theory/casting { Source }
 import ./theory/facets
 import ./theory/forcing
 import ./theory/frame { Frame, is_on_face }

@@ -29,7 +29,7 @@ pub data ViewFace { outline: List<Size>, formed_by: Boundary }
 // What forms a side or a face.
 pub type Boundary =
   // The shadow goes on beyond it. The axis is numbered as it is in the region.
-  | window(axis: Size, end: End)
+  | window(axis: Int, end: End)
   // The sorted labels of limits that together keep the shadow behind it. None is to spare, and none
   // is redundant for the whole region.
   | limits(List<Text>)
@@ -84,13 +84,27 @@ ViewError is Shown {
 // Returns the region's shadow on two or three different axes, which count from 0. If there's a
 // window, it has an interval for each of those, in the same order, and the shadow is cut to it.
 pub fn Region.view(self, axes: [Int], window: [Interval]? = none) -> View fails ViewError {
-  if refusal_of(@axes(), axes, window) is some(refusal) { fail :refused(refusal) }
-  if @is_empty() { fail :empty }
+  // view_meaning.stet says what each of these terms means.
+  spec scene = @scene(axes, window else [])
+  claim if fails :refused(refusal) { refusal.is_true_of(@axes(), axes, window) }
+  claim (fails :refused(_)) == not is_good_request(@axes(), axes, window)
+  claim if fails ViewError(error) { error is :refused(_) or scene.is_hidden_by(error) }
+  claim if succeeds { scene.has_corners(point_rows(result.corners)) }
+  claim if succeeds {
+    span_dimensions(point_rows(result.corners), axes.size, result.dimension)
+  }
 
-  @sorted().sorted_view(axes.map(axis => Size(axis)), window else [])
+  if refusal_of(@axes(), axes, window) is some(refusal) { fail :refused(refusal) }
+
+  sorted = @sorted()
+  proof same_limits_show_the_same(sorted.scene(axes, window else []), @scene(axes, window else []))
+  sorted.sorted_view(axes, window else [])
 }
 
 fn refusal_of(space: Size, axes: [Int], window: [Interval]?) -> Refusal? {
+  claim (result is none) == is_good_request(space, axes, window)
+  claim if result is some(refusal) { refusal.is_true_of(space, axes, window) }
+
   if not 2 <= axes.size <= 3 { return :axis_count(axes.size) }
   if axes.first_where(axis => axes.count(other => other == axis) > 1) is some(axis) {
     return :repeated_axis(axis)
@@ -104,15 +118,27 @@ fn refusal_of(space: Size, axes: [Int], window: [Interval]?) -> Refusal? {
 }
 
 // Here, a view without a window has no intervals.
-fn Region.sorted_view(self, axes: [Size], window: [Interval]) -> View fails ViewError {
+fn Region.sorted_view(self, axes: [Int], window: [Interval]) -> View fails ViewError {
+  spec scene = @scene(axes, window)
+  proved require @is_sorted(), scene.is_good()
+  claim if fails ViewError(error) { scene.is_hidden_by(error) }
+  claim if succeeds { scene.has_corners(point_rows(result.corners)) }
+  claim if succeeds {
+    span_dimensions(point_rows(result.corners), axes.size, result.dimension)
+  }
+
+  proof limits_have_walls(self)
+  if @cone.is_empty() { fail :empty }
+
   whole = Shadow.new(@cone, axes)
   seen = visible_part(whole, window)
-  if seen.is_empty() { fail :out_of_sight }
-  if not seen.lines.is_empty() or not seen.rays.all(ray => ray.is_point()) { fail :endless }
+  proof fault_is_right(scene, @cone.frame(), seen.frame())
+  corners = corners_of(seen)
+  proof rays_are_corners(scene, @cone.frame(), seen.frame())
 
-  (corners, _, _) = points_and_directions(seen) catch _ { fail :overflow }
   level = roles.level_walls(seen)
-  dimension = roles.dimension(seen, level, level)
+  dimension = roles.dimension(seen, roles.flattening_walls(seen, level), level)
+  proof corners_span_dimension(seen.frame(), dimension)
   around = if dimension == 2 { outline.of_polygon(seen, level) } else { [] }
   if dimension < axes.size { return View { dimension, corners, outline: around } }
 
@@ -129,15 +155,77 @@ fn Region.sorted_view(self, axes: [Size], window: [Interval]) -> View fails View
 // Returns the sorted cone of the part of a shadow that's in a window. After its first wall come the
 // low and the high of each interval, and then the shadow's own.
 fn visible_part(whole: Shadow, window: [Interval]) -> Cone {
-  var seen = Cone.new(whole.axes.size)
-  for at, interval in window {
-    along = List.filled_by(whole.axes.size, axis => Int(axis == at))
-    seen.cut(at_least("", along, interval.low).wall())
-    seen.cut(at_most("", along, interval.high).wall())
+  proved require window.size < whole.places.size
+  claim result.is_sorted(),
+    is_visible_part(result.frame(), whole.cone.frame(), whole.places, window)
+
+  var seen = window_cone(whole.places.size - 1, window)
+  spec framed = seen.frame()
+  walls = whole.walls()
+  spec planes = rows_of(walls)
+  shadow.cut_by_all(edit seen, walls)
+  sorted = seen.sorted(List.filled_by(seen.walls.size, at => Size(at)))
+  prove sorted.frame().walls == seen.frame().walls
+  proof cuts_make_visible_part(
+    framed,
+    planes,
+    sorted.frame(),
+    whole.cone.frame(),
+    whole.places,
+    window,
+  )
+  sorted
+}
+
+fn window_cone(axes: Size, window: [Interval]) -> Cone {
+  proved require window.size <= axes <= 3
+  claim result.space == axes, result.walls.size == 2 * window.size + 1
+  claim every at, interval in window { has_interval(result.frame().walls, interval, at, axes) }
+
+  var inside = Cone.new(axes)
+  for done, interval in window {
+    invariant inside.space == axes, inside.walls.size == 2 * done + 1
+    invariant every at in 0..done { has_interval(inside.frame().walls, window[at], at, axes) }
+
+    inside.cut(interval.wall(:low, done, axes))
+    inside.cut(interval.wall(:high, done, axes))
   }
 
-  shadow.cut_by_all(edit seen, whole.walls())
-  seen.sorted(List.filled_by(seen.walls.size, at => Size(at)))
+  inside
+}
+
+// Returns the wall at one end of the interval for the coordinate at `at`.
+fn Interval.wall(self, end: End, at: Size, axes: Size) -> Vector {
+  proved require at < axes <= 3
+  claim result.size == axes + 1
+  claim every y: Row {
+    row_of(result).dot(y).sign() == @room(end, y, at, axes).sign()
+  } by {
+    row.dot_commutes(row_of(result), y)
+    row.dot_commutes(row.unit(axes + 1, at), y)
+    row.dot_commutes(row.unit(axes + 1, axes), y)
+  }
+
+  (along, weight) = (vector.unit(axes + 1, at), vector.unit(axes + 1, axes))
+  match end {
+    :low => vector.combine(Integer.from_int(1), along, Integer.from_int(@low).neg(), weight)
+    :high => vector.combine(Integer.from_int(-1), along, Integer.from_int(@high), weight)
+  }
+}
+
+fn corners_of(seen: Cone) -> List<Point> fails ViewError {
+  proved require seen.is_sorted()
+  claim if succeeds {
+    is_bounded(seen.frame()) and point_rows(result) == seen.frame().rays
+  }
+
+  claim if fails ViewError(error) { is_fault_of(error, seen.frame()) }
+
+  if seen.is_empty() { fail :out_of_sight }
+  if not seen.lines.is_empty() or not seen.rays.all(ray => ray.is_point()) { fail :endless }
+
+  (corners, _, _) = points_and_directions(seen) catch _ { fail :overflow }
+  corners
 }
 
 // Returns what forms the side or the face that's on one of the visible part's walls.
@@ -150,7 +238,7 @@ fn Region.boundary_at(
   kept: BitSet,
 ) -> Boundary {
   if wall <= 2 * window.size and whole.goes_beyond(seen.walls[wall]) {
-    return :window(whole.axes[(wall - 1) / 2], if wall % 2 == 1 { :low } else { :high })
+    return :window(whole.places[(wall - 1) / 2], if wall % 2 == 1 { :low } else { :high })
   }
 
   :limits(@labels_of(whole.walls_behind(seen.walls[wall], kept)))

@@ -13,7 +13,7 @@ fn Request.cast(self, row: Row) -> Row { @axes.map(axis => row[axis]) + [row[@sp
 fn Request.window_ends(self) -> List<(Limit, Boundary)> {
   var ends = List<(Limit, Boundary)>()
   for at, interval in @window else [] {
-    axis = Size(@axes[at])
+    axis = @axes[at]
     along = List.filled_by(@space, other => Int(other == axis))
     ends.push((at_least("", along, interval.low), :window(axis, :low)))
     ends.push((at_most("", along, interval.high), :window(axis, :high)))

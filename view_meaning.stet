@@ -1,0 +1,139 @@
+// The terms that a view's claims are written in. None of this is compiled.
+
+part of halfspaces
+
+// What a view is asked to show. Without a window, it has no intervals. Below, `x` is a Row in the
+// region's space, and `y` is one with just the chosen coordinates.
+pub spec data Scene { space: Int, limits: List<Limit>, axes: List<Int>, window: List<Interval> }
+
+pub spec fn Region.scene(self, axes: [Int], window: [Interval]) -> Scene {
+  Scene { space: @axes(), limits: @limits, axes, window }
+}
+
+pub spec fn is_good_request(space: Int, axes: [Int], window: [Interval]?) -> Bool {
+  2 <= axes.size <= 3
+    and (every j in 0..axes.size {
+      0 <= axes[j] < space and every i in 0..j { axes[i] != axes[j] }
+    })
+    and if window is some(intervals) {
+      intervals.size == axes.size and every interval in intervals { interval.low < interval.high }
+    }
+}
+
+pub spec fn Refusal.is_true_of(self, space: Int, axes: [Int], window: [Interval]?) -> Bool {
+  match self {
+    :axis_count(given) => given == axes.size and not 2 <= given <= 3
+    :repeated_axis(axis) => axes.count_of(axis) > 1
+    :no_such_axis(axis) => axes.has(axis) and not 0 <= axis < space
+    :window_size(expected, given) =>
+      expected == axes.size and given != expected and window is some(all) and given == all.size
+    :low_not_below_high(axis) => window is some(all)
+      and any at in 0..min(axes.size, all.size) { axes[at] == axis and all[at].low >= all[at].high }
+  }
+}
+
+// The chosen coordinates of a point, and then its denominator.
+pub spec fn Scene.shadow_of(self, x: Row) -> Row { casting.cast(x, @axes + [@space]) }
+
+// This is positive if a point is inside one end of the interval for its coordinate at `at`.
+pub spec fn Interval.room(self, end: End, y: Row, at: Int, axes: Int) -> Int {
+  match end {
+    :low => y.at(at) - @low * y.at(axes)
+    :high => @high * y.at(axes) - y.at(at)
+  }
+}
+
+// Whether `y` is a point in the window, and the shadow of a point of the region.
+pub spec fn Scene.shows(self, y: Row) -> Bool {
+  opaque
+  y.at(@axes.size) > 0
+    and (every at, interval in @window {
+      interval.room(:low, y, at, @axes.size) >= 0 and interval.room(:high, y, at, @axes.size) >= 0
+    })
+    and any x: Row {
+      is_point_of(x, @space, @limits) and is_same_point(@shadow_of(x), y, @axes.size)
+    }
+}
+
+// Whether the plane has some of the corners on it, and all the others strictly inside it.
+pub spec fn has_just(plane: Row, corners: [Row], on: [Size]) -> Bool {
+  every at, corner in corners {
+    plane.dot(corner).sign() == if any each in on { each == at } { 0 } else { 1 }
+  }
+}
+
+// Whether some plane has just this corner on it, so that it isn't between any of the others.
+pub spec fn sticks_out(corners: [Row], at: Int) -> Bool {
+  opaque
+  any plane: Row {
+    every other, corner in corners { plane.dot(corner).sign() == Int(other != at) }
+  }
+}
+
+// Whether no inequality cuts off a point that's shown without cutting off one of these.
+pub spec fn Scene.is_spanned_by(self, corners: [Row]) -> Bool {
+  opaque
+  every y: Row {
+    every cut: Row {
+      if @shows(y) and cut.entries.size == @axes.size + 1 and cut.dot(y) < 0 {
+        any corner in corners { cut.dot(corner) < 0 }
+      }
+    }
+  }
+}
+
+// What's shown is just the weighted averages of these, and none is to spare. They're in lowest
+// terms, and in order.
+pub spec fn Scene.has_corners(self, corners: [Row]) -> Bool {
+  corners.size > 0
+    and (every at, corner in corners { @shows(corner) and sticks_out(corners, at) })
+    and @is_spanned_by(corners)
+    and unique.are_lowest(corners, @axes.size + 1)
+    and ray_order.are_in_order(corners, @axes.size)
+}
+
+// Whether `y` is a direction that goes along every plane that has all of the corners on it.
+pub spec fn goes_along(y: Row, corners: [Row], axes: Int) -> Bool {
+  opaque
+  y.at(axes) == 0 and every plane: Row {
+    if plane.entries.size == axes + 1 and every corner in corners { plane.dot(corner) == 0 } {
+      plane.dot(y) == 0
+    }
+  }
+}
+
+// The dimension is the number of such directions that are independent.
+pub spec fn span_dimensions(corners: [Row], axes: Int, count: Int) -> Bool {
+  opaque
+  any span: Frame {
+    spans.have_dimension(axes + 1, span.walls, count)
+      and every y: Row { is_along(y, span.walls) == goes_along(y, corners, axes) }
+  }
+}
+
+// Whether a point could go for ever without breaking a limit, while its shadow moves too.
+pub spec fn Scene.has_endless_shadow(self) -> Bool {
+  opaque
+  any x: Row {
+    x.at(@space) == 0 and satisfies(x, @limits) and any axis in @axes { x.at(axis) != 0 }
+  }
+}
+
+pub spec fn Scene.has_huge_corner(self) -> Bool {
+  opaque
+  any exact: Frame {
+    @has_corners(exact.rays) and any corner in exact.rays { not row_fits(corner) }
+  }
+}
+
+// Whether this is why a good request has nothing to draw. No two of these can both be true, and
+// none can be if the scene has corners that fit.
+pub spec fn Scene.is_hidden_by(self, error: ViewError) -> Bool {
+  match error {
+    :refused(_) => false
+    :empty => not can_be_met(@space, @limits)
+    :out_of_sight => can_be_met(@space, @limits) and every y: Row { not @shows(y) }
+    :endless => can_be_met(@space, @limits) and @window.is_empty() and @has_endless_shadow()
+    :overflow => @has_huge_corner()
+  }
+}
