@@ -27,6 +27,7 @@ import ./theory/frame { Frame, is_on_face }
 import ./theory/ray_order
 import ./theory/row { is_along, is_inside }
 import ./theory/spans
+import ./theory/turning
 import ./theory/unique
 import ./vector { Vector, row_of, rows_of }
 

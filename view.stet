@@ -139,6 +139,7 @@ fn Region.sorted_view(self, axes: [Int], window: [Interval]) -> View fails ViewE
   level = roles.level_walls(seen)
   dimension = roles.dimension(seen, roles.flattening_walls(seen, level), level)
   proof corners_span_dimension(seen.frame(), dimension)
+  proof corners_can_be_drawn(seen, level, dimension)
   around = if dimension == 2 { outline.of_polygon(seen, level) } else { [] }
   if dimension < axes.size { return View { dimension, corners, outline: around } }
 
@@ -148,7 +149,7 @@ fn Region.sorted_view(self, axes: [Int], window: [Interval]) -> View fails ViewE
   if dimension == 2 {
     View { dimension, corners, outline: around, sides: sides_along(around, facets, boundaries) }
   } else {
-    View { dimension, corners, faces: view_faces(seen, facets, boundaries) }
+    View { dimension, corners, outline: around, faces: view_faces(seen, facets, boundaries) }
   }
 }
 
@@ -254,7 +255,7 @@ fn sides_along(around: [Size], facets: [Facet], boundaries: [Boundary]) -> List<
 
 fn view_faces(seen: Cone, facets: [Facet], boundaries: [Boundary]) -> List<ViewFace> {
   faces = List.filled_by(facets.size, at => ViewFace {
-    outline: outline.of_face(seen, facets[at].wall, facets[at].rays),
+    outline: outline.of_face(seen, facets[at]),
     formed_by: boundaries[at],
   })
 

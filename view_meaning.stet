@@ -111,6 +111,12 @@ pub spec fn span_dimensions(corners: [Row], axes: Int, count: Int) -> Bool {
   }
 }
 
+// theory/turning.stet says what it means for an outline to go around.
+pub spec fn View.has_right_outline(self, axes: Int) -> Bool {
+  if @dimension != 2 { return @outline.is_empty() }
+  turning.is_polygons_outline(@outline, turning.spots(point_rows(@corners), axes), axes)
+}
+
 // Whether a point could go for ever without breaking a limit, while its shadow moves too.
 pub spec fn Scene.has_endless_shadow(self) -> Bool {
   opaque

@@ -300,6 +300,67 @@ proof fn corners_span_dimension(cone: Frame, count: Int) {
   spans.is_flat_if_pressed(cone.size - 1, span.walls, count)
 }
 
+proof fn spots_are_convex(seen: Frame) {
+  require unique.is_standard(seen), is_bounded(seen), 3 <= seen.size <= 4
+  claim turning.are_convex(turning.spots(seen.rays, seen.size - 1))
+
+  axes = seen.size - 1
+  spots = turning.spots(seen.rays, axes)
+  prove every j in 0..spots.size {
+    every i in 0..j { turning.comes_before(spots[i], spots[j]) }
+  } by {
+    turning.spots_have_same_order(seen.rays[i], seen.rays[j], axes)
+  }
+
+  prove every at in 0..spots.size { turning.can_stand_alone(spots, at) } by {
+    ray_sticks_out(seen, at)
+    spot_stands_alone(seen.rays, axes, at)
+  }
+}
+
+proof fn spot_stands_alone(corners: [Row], axes: Int, at: Int) {
+  require sticks_out(corners, at), 2 <= axes <= 3
+  require every corner in corners { corner.entries.size == axes + 1 }
+  claim turning.can_stand_alone(turning.spots(corners, axes), at)
+
+  spots = turning.spots(corners, axes)
+  prove every plane: Row {
+    if every other, corner in corners { plane.dot(corner).sign() == Int(other != at) } {
+      turning.can_stand_alone(spots, at)
+    }
+  } by {
+    prove every other, corner in corners {
+      turning.spot(plane, axes).dot(spots[other]) == plane.dot(corner)
+    } by {
+      turning.spots_have_same_dot(plane, corner, axes)
+    }
+
+    prove turning.spot(plane, axes).has_only(spots, at)
+  }
+
+  unfold sticks_out(corners, at)
+}
+
+proof fn corners_can_be_drawn(seen: Cone, level: [Size], dimension: Int) {
+  require seen.is_sorted(), is_bounded(seen.frame()), 2 <= seen.space <= 3
+  require spans.are_level_walls(seen.frame(), level), roles.is_dimension(dimension, seen.frame())
+  claim outline.can_be_drawn(seen)
+  claim dimension >= seen.space
+    or seen.space == 2
+    or any wall in level { turning.spot(seen.frame().walls[wall], 3).has_direction() }
+
+  cone = seen.frame()
+  spots_are_convex(cone)
+  rows = cone.level_rows()
+  prove rows[0] == row.unit(cone.size, cone.size - 1)
+  spans.is_flat_if_pressed(seen.space, rows, dimension)
+  if dimension < seen.space and seen.space == 3 {
+    plane = rows[rows.find_where(each => turning.spot(each, 3).has_direction()) else never]
+    wall = cone.walls.find_where(each => each == plane) else never
+    prove wall > 0, cone.is_level(wall)
+  }
+}
+
 // The order of the limits has no part in any of this.
 proof fn same_limits_show_the_same(a: Scene, b: Scene) {
   require a == Scene { ..b, limits: a.limits }, have_same_limits(a.limits, b.limits)
