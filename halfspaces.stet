@@ -8,9 +8,9 @@
 
 pub module
 
-part describe, meaning, view, view_meaning
+part describe, meaning, view, view_faces, view_meaning
 part proofs/any_order, proofs/dimension, proofs/edges, proofs/labels, proofs/points
-part proofs/view_corners
+part proofs/view_corners, proofs/view_faces
 
 import big { Integer }
 import bitset { BitSet }
@@ -20,6 +20,7 @@ import ./roles { Facet }
 import ./shadow { Shadow }
 import ./theory/adjacent
 import ./theory/basis
+import ./theory/bounding
 import ./theory/casting { Source }
 import ./theory/facets
 import ./theory/forcing
@@ -27,7 +28,7 @@ import ./theory/frame { Frame, is_on_face }
 import ./theory/ray_order
 import ./theory/row { is_along, is_inside }
 import ./theory/spans
-import ./theory/turning
+import ./theory/turning { next_place }
 import ./theory/unique
 import ./vector { Vector, row_of, rows_of }
 

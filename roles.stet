@@ -7,11 +7,12 @@ part proofs/roles
 import big { Integer }
 import bitset { BitSet }
 import ./cone { Cone }
+import ./theory/bounding
 import ./theory/spans { are_level_walls }
 import ./theory/facets { are_facets, is_covered_by, is_facet, is_under }
 import ./theory/forcing { forces, is_stray, just_forces, needs }
 import ./theory/frame { Frame }
-import ./theory/row { is_inside }
+import ./theory/row { Row, is_inside }
 import ./vector { Vector, row_of, rows_of }
 import ./wall_set
 
@@ -203,17 +204,49 @@ pub fn conflicting_walls(cone: Cone) -> List<Size> {
 }
 
 // Returns the walls that aren't redundant. The region mustn't be empty.
-pub fn kept_walls(cone: Cone) -> BitSet {
-  BitSet.of(flattening_walls(cone, level_walls(cone)) + facets_of(cone).map(facet => facet.wall))
+pub fn kept_walls(cone: Cone) -> List<Size> {
+  proved require cone.frame().has_point()
+  claim facets.are_enough(cone.frame(), result), every wall in result { 0 < wall < cone.walls.size }
+
+  level = level_walls(cone)
+  flattening = flattening_walls(cone, level)
+  faces = facet_walls(cone, rays_on_walls(cone))
+  proof facets.kept_are_just_enough(cone.frame(), level, flattening, faces)
+  flattening + faces
 }
 
 // Returns some of the candidates that together keep the region inside `bound`, with none to spare.
 pub fn bounding_walls(cone: Cone, candidates: [Size], bound: Vector) -> List<Size> {
+  spec whole = cone.frame()
+  proved require whole.has_point(), whole.are_limits(candidates), bound.size == cone.space + 1
+  proved require bounding.keep_inside(whole, candidates, row_of(bound))
+  proved require any x: Row { is_inside(x, whole.walls) and row_of(bound).dot(x) != 0 }
+  claim whole.are_limits(result), bounding.just_keep_inside(whole, result, row_of(bound))
+
   // They do that if, beside the opposite wall, they keep everything lying in it.
-  walls = [cone.walls[0], vector.negated(bound)] + candidates.map(wall => cone.walls[wall])
-  positions = List.filled_by(candidates.size + 1, at => Size(at + 1))
-  found = just_enough(Walls { space: cone.space, walls }, positions, [1])
-  found.filter(at => at > 1).map(at => candidates[at - 2])
+  opposite = vector.negated(bound)
+  prove every x: Row { row_of(opposite).dot(x) == -row_of(bound).dot(x) } by {
+    row.dot_commutes(row_of(opposite), x)
+    row.dot_commutes(row_of(bound), x)
+  }
+
+  walls = [cone.walls[0], opposite] + walls_at(cone, candidates)
+  search = Walls { space: cone.space, walls }
+  all = List.filled_by(candidates.size + 1, at => Size(at + 1))
+  prove bounding.is_search(search.frame(), whole, candidates, row_of(bound))
+  proof bounding.search_can_succeed(search.frame(), whole, candidates, row_of(bound), all)
+  found = just_enough(search, all, [1])
+  proof bounding.search_needs_opposite(search.frame(), whole, candidates, row_of(bound), found)
+  needed = found[1..].map(at => candidates[at - 2])
+  proof bounding.search_is_right(search.frame(), whole, candidates, row_of(bound), found, needed)
+  needed
+}
+
+fn walls_at(cone: Cone, positions: [Size]) -> List<Vector> {
+  proved require every at in positions { at < cone.walls.size }
+  claim result.size == positions.size, every k, at in positions { result[k] == cone.walls[at] }
+
+  positions.map(at => cone.walls[at])
 }
 
 // A cone that's known only by its walls. That's enough to search among them, and its rays might

@@ -10,7 +10,9 @@ import bitset { BitSet }
 import random
 import ./cone { Cone }
 import ./roles
+import ./theory/bounding
 import ./theory/casting { generate, is_behind }
+import ./theory/facets
 import ./theory/frame
 import ./theory/row { Row }
 import ./vector { Vector, row_of, rows_of }
@@ -95,19 +97,66 @@ pub fn Shadow.goes_beyond(self, wall: Vector) -> Bool {
   claim result == not is_behind(row_of(wall), @cone.frame().walls, @places)
 
   proof casting.casts_decide(@cone.frame(), @sources, @places, rows_of(@casts), row_of(wall))
-  @casts.any(x => vector.dot(wall, x).sign() < 0)
+  prove every at, x in @casts { rows_of(@casts)[at] == row_of(x) }
+  prove is_behind(row_of(wall), @cone.frame().walls, @places)
+    == every x in @casts { row_of(wall).dot(row_of(x)) >= 0 }
+
+  @casts.any(x => side_of(wall, x) < 0)
+}
+
+// Returns 1 if a vector is inside a wall, 0 if it lies in it, and -1 if it's outside.
+fn side_of(wall: Vector, x: Vector) -> Int {
+  require wall.size == x.size
+  claim result == row_of(wall).dot(row_of(x)).sign()
+
+  vector.dot(wall, x).sign()
 }
 
 // Returns some of the cone's `kept` walls that together keep the shadow inside one of its own, with
 // none to spare.
-pub fn Shadow.walls_behind(self, wall: Vector, kept: BitSet) -> List<Size> {
-  // A wall is only of use if it touches all that casts its shadow on this one.
-  var candidates = copy kept
-  for at, ray in @cone.rays {
-    if vector.dot(wall, @casts[at]).is_zero() { candidates.retain_all(ray.touches) }
+pub fn Shadow.walls_behind(self, wall: Vector, kept: [Size]) -> List<Size> {
+  spec whole = @cone.frame()
+  spec bound = casting.lifted(row_of(wall), @places, @cone.space + 1, @places.size)
+  proved require wall.size == @places.size, is_behind(row_of(wall), whole.walls, @places)
+  proved require whole.has_point(), casting.is_off_plane(row_of(wall), whole.walls, @places)
+  proved require facets.are_enough(whole, kept), every each in kept { 0 < each < whole.walls.size }
+  claim whole.are_limits(result), bounding.just_keep_inside(whole, result, bound)
+
+  // Only the walls that are there, wherever the region meets this one, can be of use.
+  candidates = @walls_touching(wall, kept)
+  proof casting.lifted_looks_the_same(row_of(wall), @places, @cone.space + 1)
+  proof casting.cone_is_off_plane(row_of(wall), whole.walls, @places)
+  proof unfold is_behind(row_of(wall), whole.walls, @places)
+  proof bounding.touching_walls_are_enough(whole, kept, candidates, bound)
+  roles.bounding_walls(@cone, candidates, @lifted(wall))
+}
+
+// Returns the `kept` walls that touch every ray whose shadow is on this wall.
+fn Shadow.walls_touching(self, wall: Vector, kept: [Size]) -> List<Size> {
+  spec whole = @cone.frame()
+  proved require wall.size == @places.size, every each in kept { 0 < each < whole.walls.size }
+  claim whole.are_limits(result)
+  claim every each in kept {
+    result.has(each) or any ray in whole.rays {
+      row_of(wall).dot(casting.cast(ray, @places)) == 0 and whole.slack(each, ray) != 0
+    }
   }
 
-  roles.bounding_walls(@cone, candidates.list(), @lifted(wall))
+  var touching = BitSet.of(kept)
+  for at, ray in @cone.rays {
+    invariant every each: Int { not touching.has(each) or 0 < each < whole.walls.size }
+    invariant every each in kept {
+      touching.has(each) or any x in whole.rays {
+        row_of(wall).dot(casting.cast(x, @places)) == 0 and whole.slack(each, x) != 0
+      }
+    }
+
+    prove @sources[at] == whole.rays[at],
+      row_of(@casts[at]) == casting.cast(whole.rays[at], @places)
+    if side_of(wall, @casts[at]) == 0 { touching.retain_all(ray.touches) }
+  }
+
+  touching.list()
 }
 
 // Returns the wall in the cone's space that ignores the other axes, and looks like this one.

@@ -94,11 +94,18 @@ pub fn Region.view(self, axes: [Int], window: [Interval]? = none) -> View fails 
     span_dimensions(point_rows(result.corners), axes.size, result.dimension)
   }
 
+  claim if succeeds { result.has_right_outline(axes.size) }
+  claim if succeeds {
+    result.has_right_sides(scene) and result.has_right_faces(scene)
+  }
+
   if refusal_of(@axes(), axes, window) is some(refusal) { fail :refused(refusal) }
 
-  sorted = @sorted()
-  proof same_limits_show_the_same(sorted.scene(axes, window else []), @scene(axes, window else []))
-  sorted.sorted_view(axes, window else [])
+  (sorted, intervals) = (@sorted(), window else [])
+  proof same_limits_show_the_same(sorted.scene(axes, intervals), scene)
+  view = sorted.sorted_view(axes, intervals)
+  proof same_limits_form_the_same(sorted.scene(axes, intervals), scene, view)
+  view
 }
 
 fn refusal_of(space: Size, axes: [Int], window: [Interval]?) -> Refusal? {
@@ -127,6 +134,11 @@ fn Region.sorted_view(self, axes: [Int], window: [Interval]) -> View fails ViewE
     span_dimensions(point_rows(result.corners), axes.size, result.dimension)
   }
 
+  claim if succeeds { result.has_right_outline(axes.size) }
+  claim if succeeds {
+    result.has_right_sides(scene) and result.has_right_faces(scene)
+  }
+
   proof limits_have_walls(self)
   if @cone.is_empty() { fail :empty }
 
@@ -143,13 +155,11 @@ fn Region.sorted_view(self, axes: [Int], window: [Interval]) -> View fails ViewE
   around = if dimension == 2 { outline.of_polygon(seen, level) } else { [] }
   if dimension < axes.size { return View { dimension, corners, outline: around } }
 
-  facets = roles.facets_of(seen)
-  kept = roles.kept_walls(@cone)
-  boundaries = facets.map(facet => @boundary_at(whole, window, seen, facet.wall, kept))
+  sight = Sight { region: self, axes, window, whole, seen, kept: roles.kept_walls(@cone) }
   if dimension == 2 {
-    View { dimension, corners, outline: around, sides: sides_along(around, facets, boundaries) }
+    View { dimension, corners, outline: around, sides: sight.sides(around) }
   } else {
-    View { dimension, corners, outline: around, faces: view_faces(seen, facets, boundaries) }
+    View { dimension, corners, faces: sight.faces() }
   }
 }
 
@@ -227,37 +237,4 @@ fn corners_of(seen: Cone) -> List<Point> fails ViewError {
 
   (corners, _, _) = points_and_directions(seen) catch _ { fail :overflow }
   corners
-}
-
-// Returns what forms the side or the face that's on one of the visible part's walls.
-fn Region.boundary_at(
-  self,
-  whole: Shadow,
-  window: [Interval],
-  seen: Cone,
-  wall: Size,
-  kept: BitSet,
-) -> Boundary {
-  if wall <= 2 * window.size and whole.goes_beyond(seen.walls[wall]) {
-    return :window(whole.places[(wall - 1) / 2], if wall % 2 == 1 { :low } else { :high })
-  }
-
-  :limits(@labels_of(whole.walls_behind(seen.walls[wall], kept)))
-}
-
-// Puts a polygon's boundaries, of which there's one for each facet, in the order of its outline.
-fn sides_along(around: [Size], facets: [Facet], boundaries: [Boundary]) -> List<Boundary> {
-  List.filled_by(around.size, at => {
-    (from, to) = (around[at], around[(at + 1) % around.size])
-    boundaries[facets.find_where(facet => facet.rays.has(from) and facet.rays.has(to)) else never]
-  })
-}
-
-fn view_faces(seen: Cone, facets: [Facet], boundaries: [Boundary]) -> List<ViewFace> {
-  faces = List.filled_by(facets.size, at => ViewFace {
-    outline: outline.of_face(seen, facets[at]),
-    formed_by: boundaries[at],
-  })
-
-  faces.sorted_by(face => face.outline[..])
 }

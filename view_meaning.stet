@@ -55,13 +55,6 @@ pub spec fn Scene.shows(self, y: Row) -> Bool {
     }
 }
 
-// Whether the plane has some of the corners on it, and all the others strictly inside it.
-pub spec fn has_just(plane: Row, corners: [Row], on: [Size]) -> Bool {
-  every at, corner in corners {
-    plane.dot(corner).sign() == if any each in on { each == at } { 0 } else { 1 }
-  }
-}
-
 // Whether some plane has just this corner on it, so that it isn't between any of the others.
 pub spec fn sticks_out(corners: [Row], at: Int) -> Bool {
   opaque
@@ -115,6 +108,141 @@ pub spec fn span_dimensions(corners: [Row], axes: Int, count: Int) -> Bool {
 pub spec fn View.has_right_outline(self, axes: Int) -> Bool {
   if @dimension != 2 { return @outline.is_empty() }
   turning.is_polygons_outline(@outline, turning.spots(point_rows(@corners), axes), axes)
+}
+
+pub spec fn Scene.goes_beyond(self, plane: Row) -> Bool {
+  opaque
+  any x: Row {
+    is_point_of(x, @space, @limits) and plane.dot(@shadow_of(x)) < 0
+  }
+}
+
+// Whether a plane is this end of the window, and the shadow goes on beyond it.
+pub spec fn Scene.is_windows_end(self, plane: Row, axis: Int, end: End) -> Bool {
+  @goes_beyond(plane) and any at in 0..min(@axes.size, @window.size) {
+    @axes[at] == axis and every y: Row {
+      plane.dot(y).sign() == @window[at].room(end, y, at, @axes.size).sign()
+    }
+  }
+}
+
+// Whether `x` is a point that satisfies the limits with these labels.
+pub spec fn Scene.lets_through(self, labels: [Text], x: Row) -> Bool {
+  x.at(@space) > 0
+    and every limit in @limits { not labels.has(limit.label) or limit.row().dot(x) >= 0 }
+}
+
+// Whether the shadow would go beyond a plane without one of these limits.
+pub spec fn Scene.needs(self, labels: [Text], label: Text, plane: Row) -> Bool {
+  opaque
+  any x: Row {
+    @lets_through(labels.filter(other => other != label), x) and plane.dot(@shadow_of(x)) < 0
+  }
+}
+
+// Whether these are the sorted labels of limits that keep the shadow behind a plane, with none to
+// spare.
+pub spec fn Scene.are_just_enough(self, labels: [Text], plane: Row) -> Bool {
+  are_labels_in_order(labels, @limits)
+    and (every x: Row {
+      not @lets_through(labels, x) or plane.dot(@shadow_of(x)) >= 0
+    })
+    and every label in labels { @needs(labels, label, plane) }
+}
+
+pub spec fn Scene.is_formed_by(self, plane: Row, boundary: Boundary) -> Bool {
+  opaque
+  match boundary {
+    :window(axis, end) => @is_windows_end(plane, axis, end)
+    :limits(labels) => @are_just_enough(labels, plane)
+  }
+}
+
+// Whether this is what forms the line through two corners, which has the polygon inside it.
+pub spec fn Scene.has_side(self, corners: [Row], from: Size, to: Size, side: Boundary) -> Bool {
+  opaque
+  from < corners.size and to < corners.size and any plane: Row {
+    bounding.supports(plane, corners)
+      and plane.dot(corners[from]) == 0
+      and plane.dot(corners[to]) == 0
+      and @is_formed_by(plane, side)
+  }
+}
+
+pub spec fn View.has_right_sides(self, scene: Scene) -> Bool {
+  opaque
+  if @dimension != 2 or scene.axes.size != 2 { return @sides.is_empty() }
+  scene.has_sides(point_rows(@corners), @outline, @sides)
+}
+
+pub spec fn Scene.has_sides(self, corners: [Row], around: [Size], sides: [Boundary]) -> Bool {
+  sides.size == around.size and every at, side in sides {
+    @has_side(corners, around[at], around[next_place(at, around.size)], side)
+  }
+}
+
+// Whether the plane has some of the corners on it, and all the others strictly inside it.
+pub spec fn has_just(plane: Row, corners: [Row], on: [Size]) -> Bool {
+  every at, corner in corners {
+    plane.dot(corner).sign() == if any each in on { each == at } { 0 } else { 1 }
+  }
+}
+
+// Whether a face goes around just the corners on a plane that has the solid inside it, as seen from
+// outside, and says what forms that plane.
+pub spec fn Scene.has_face(self, corners: [Row], face: ViewFace) -> Bool {
+  opaque
+  any plane: Row {
+    bounding.supports(plane, corners)
+      and has_just(plane, corners, face.outline)
+      and turning.is_outline(
+        face.outline,
+        turning.spots(corners, 3),
+        turning.spot(plane, 3).opposite(),
+      )
+      and @is_formed_by(plane, face.formed_by)
+  }
+}
+
+pub spec fn ViewFace.has_all_on(self, plane: Row, corners: [Row]) -> Bool {
+  every at, corner in corners {
+    plane.dot(corner) != 0 or any each in @outline { each == at }
+  }
+}
+
+// Whether some face has all the corners where any plane touches the solid from outside.
+pub spec fn cover_the_surface(faces: [ViewFace], corners: [Row]) -> Bool {
+  opaque
+  every plane: Row {
+    if plane.entries.size == 4
+        and bounding.supports(plane, corners)
+        and any corner in corners { plane.dot(corner) == 0 } {
+      any face in faces { face.has_all_on(plane, corners) }
+    }
+  }
+}
+
+pub spec fn ViewFace.is_part_of(self, other: ViewFace) -> Bool {
+  opaque
+  every at in @outline { other.outline.has(at) }
+}
+
+// No face is missing, and none is a repeat, or just an edge or a corner of another.
+pub spec fn Scene.has_faces(self, corners: [Row], faces: [ViewFace]) -> Bool {
+  (every face in faces { @has_face(corners, face) })
+    and cover_the_surface(faces, corners)
+    and every j in 0..faces.size {
+      every i in 0..j {
+        faces[i].outline <= faces[j].outline
+          and not faces[i].is_part_of(faces[j])
+          and not faces[j].is_part_of(faces[i])
+      }
+    }
+}
+
+pub spec fn View.has_right_faces(self, scene: Scene) -> Bool {
+  opaque
+  if @dimension == 3 { scene.has_faces(point_rows(@corners), @faces) } else { @faces.is_empty() }
 }
 
 // Whether a point could go for ever without breaking a limit, while its shadow moves too.

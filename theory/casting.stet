@@ -102,7 +102,7 @@ pub spec fn lifted(plane: Row, places: [Int], size: Int, count: Int) -> Row {
   }
 }
 
-pub proof fn lifted_dot(plane: Row, places: [Int], size: Int, count: Int, x: Row) {
+proof fn lifted_dot(plane: Row, places: [Int], size: Int, count: Int, x: Row) {
   require 0 <= count <= places.size, size >= 0, every place in places { 0 <= place < size }
   claim lifted(plane, places, size, count).dot(x) == plane.partial_dot(cast(x, places), count)
 
@@ -122,16 +122,44 @@ pub spec fn are_places(places: [Int], size: Int) -> Bool {
   size >= 0 and every place in places { 0 <= place < size }
 }
 
+pub proof fn lifted_looks_the_same(plane: Row, places: [Int], size: Int) {
+  require are_places(places, size), plane.entries.size == places.size
+  claim every x: Row {
+    lifted(plane, places, size, places.size).dot(x) == plane.dot(cast(x, places))
+  } by {
+    lifted_dot(plane, places, size, places.size, x)
+  }
+}
+
+// Whether some of the shadow isn't on a plane.
+pub spec fn is_off_plane(plane: Row, walls: [Row], places: [Int]) -> Bool {
+  opaque
+  any y: Row { is_cast(y, walls, places) and plane.dot(y) != 0 }
+}
+
+pub proof fn cone_is_off_plane(plane: Row, walls: [Row], places: [Int]) {
+  require plane.entries.size == places.size, is_off_plane(plane, walls, places)
+  claim any x: Row { is_inside(x, walls) and plane.dot(cast(x, places)) != 0 }
+
+  if every x: Row { not is_inside(x, walls) or plane.dot(cast(x, places)) == 0 } {
+    prove every y: Row {
+      every source: Source { not source.casts(y, walls, places) or plane.dot(y) == 0 }
+    } by {
+      if source.casts(y, walls, places) {
+        row.dot_is_linear(plane, 1, cast(source.x, places), source.scale, y, 0, y)
+      }
+    }
+
+    prove every y: Row { not is_cast(y, walls, places) or plane.dot(y) == 0 }
+  }
+}
+
 // A plane has the shadow behind it just if it has what the generators cast.
 proof fn generators_decide(cone: Frame, rows: [Row], places: [Int], plane: Row) {
   require generate(rows, cone), are_places(places, cone.size), plane.entries.size == places.size
   claim is_behind(plane, cone.walls, places) == every x in rows { plane.dot(cast(x, places)) >= 0 }
 
-  wall = lifted(plane, places, cone.size, places.size)
-  prove every x: Row { wall.dot(x) == plane.dot(cast(x, places)) } by {
-    lifted_dot(plane, places, cone.size, places.size, x)
-  }
-
+  lifted_looks_the_same(plane, places, cone.size)
   unfold miss_nothing(rows, cone)
   unfold is_behind(plane, cone.walls, places)
 }

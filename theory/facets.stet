@@ -66,7 +66,7 @@ proof fn larger_face_has_more(cone: Frame, wall: Int, other: Int, end: Int) {
 }
 
 // Every part of the boundary is on some face.
-spec fn facet_over(cone: Frame, wall: Int) -> Int {
+pub spec fn facet_over(cone: Frame, wall: Int) -> Int {
   opaque
 
   require is_boundary(cone, wall)

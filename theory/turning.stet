@@ -452,3 +452,66 @@ pub proof fn spots_have_same_order(a: Row, b: Row, axes: Int) {
   unfold ray_order.is_before(a, b, axes)
   unfold ray_order.compare_from(a, b, axes, 0) 5
 }
+
+// The place after `at` in an outline of this size.
+pub spec fn next_place(at: Int, size: Int) -> Int {
+  if at + 1 < size { at + 1 } else { 0 }
+}
+
+spec fn line_through(a: Spot, b: Spot) -> Row {
+  Row {
+    entries: [
+      a.y * b.weight - a.weight * b.y,
+      a.weight * b.x - a.x * b.weight,
+      a.x * b.y - a.y * b.x,
+    ],
+  }
+}
+
+proof fn line_gives_turn(a: Spot, b: Spot, c: Spot) {
+  require b.weight > 0
+
+  spec up = Spot { x: 0, y: 0, z: 1, weight: 0 }
+  claim spot(line_through(a, b), 2).dot(c).sign() == turn(up, a, b, c)
+  claim spot(line_through(a, b), 2).dot(a) == 0, spot(line_through(a, b), 2).dot(b) == 0
+
+  area_gives_turn(up, a, b, c)
+  prove spot(line_through(a, b), 2).dot(c) == area(up, a, b, c)
+}
+
+// A line along one side of an outline on two axes, which has the whole polygon inside it.
+pub spec fn side_of(outline: [Size], corners: [Spot], at: Int) -> Row {
+  opaque
+
+  require is_polygons_outline(outline, corners, 2), are_convex(corners), 0 <= at < outline.size
+  require every corner in corners { corner.z == 0 }
+  claim result.entries.size == 3, result.at(0) != 0 or result.at(1) != 0
+  claim every corner in corners { spot(result, 2).dot(corner) >= 0 }
+  claim spot(result, 2).dot(corners[outline[at]]) == 0
+  claim spot(result, 2).dot(corners[outline[next_place(at, outline.size)]]) == 0
+
+  next = next_place(at, outline.size)
+  (a, b) = (corners[outline[at]], corners[outline[next]])
+  if outline.size == 1 { return Row { entries: [a.weight, 0, -a.x] } }
+
+  prove comes_before(a, b) or comes_before(b, a)
+  prove step(a, b).x != 0 or step(a, b).y != 0
+  prove every k, corner in corners { spot(line_through(a, b), 2).dot(corner) >= 0 } by {
+    place = outline.find_where(each => each == k) else never
+    line_gives_turn(a, b, corner)
+    up = Spot { x: 0, y: 0, z: 1, weight: 0 }
+    turn_in_any_order(up, a, b, corner)
+    if place != at and place != next {
+      if next == 0 {
+        prove turn(up, corners[outline[0]], corners[outline[place]], corners[outline[at]]) > 0
+      } else if place < at {
+        prove turn(up, corners[outline[place]], corners[outline[at]], corners[outline[next]]) > 0
+      } else {
+        prove turn(up, corners[outline[at]], corners[outline[next]], corners[outline[place]]) > 0
+      }
+    }
+  }
+
+  proof line_gives_turn(a, b, a)
+  line_through(a, b)
+}

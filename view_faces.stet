@@ -1,0 +1,132 @@
+// Works out a view's sides or faces, and what forms each.
+
+part of halfspaces
+
+// A sorted region's shadow, and the part of it that's seen, which is bounded and isn't flat.
+type Sight {
+  region: read Region,
+  axes: [Int],
+  window: [Interval],
+  whole: read Shadow,
+  seen: read Cone,
+  // The region's walls that aren't redundant.
+  kept: List<Size>,
+}
+  claim @region.is_sorted(), @region.cone.frame().has_point()
+  claim @whole.cone.frame() == @region.cone.frame(), @whole.places == @axes + [Int(@region.axes())]
+  claim @scene().has_cones(@region.cone.frame(), @seen.frame()), outline.can_be_drawn(@seen)
+  claim is_bounded(@seen.frame()), roles.is_dimension(@axes.size, @seen.frame())
+  claim facets.are_enough(@region.cone.frame(), @kept)
+  claim every wall in @kept { 0 < wall < @region.cone.walls.size }
+
+spec fn Sight.scene(self) -> Scene { @region.scene(@axes, @window) }
+
+// Returns what forms each side of a polygon, in the order of its outline.
+fn Sight.sides(self, around: [Size]) -> List<Boundary> {
+  proved require @axes.size == 2, turning.is_polygons_outline(around, outline.spots_of(@seen), 2)
+  claim @scene().has_sides(@seen.frame().rays, around, result)
+
+  found = roles.facets_of(@seen)
+  var sides = List<Boundary>()
+  for at, from in around {
+    invariant sides.size == at,
+      every k, side in sides {
+        @scene().has_side(@seen.frame().rays, around[k], around[next_place(k, around.size)], side)
+      }
+
+    proof side_is_on_facet(@seen.frame(), found, around, at)
+    sides.push(@side_between(found, from, around[if at + 1 < around.size { at + 1 } else { 0 }]))
+  }
+
+  sides
+}
+
+fn Sight.side_between(self, found: [Facet], from: Size, to: Size) -> Boundary {
+  proved require are_all_facets(@seen.frame(), found), are_joined(found, from, to)
+  claim @scene().has_side(@seen.frame().rays, from, to, result)
+
+  at = found.find_where(facet => facet.rays.has(from) and facet.rays.has(to)) else never
+  proof facet_is_boundary(@seen.frame(), found, at)
+  @boundary_at(found[at].wall)
+}
+
+// Returns a solid's faces, in order of their outlines.
+fn Sight.faces(self) -> List<ViewFace> {
+  proved require @axes.size == 3
+  claim @scene().has_faces(@seen.frame().rays, result)
+
+  found = roles.facets_of(@seen)
+  var faces = List<ViewFace>()
+  for at in 0..found.size {
+    invariant @scene().follow_facets(faces, @seen.frame(), found[..at])
+
+    faces.push(@face_at(found, at))
+  }
+
+  proof faces_are_right(@scene(), @seen.frame(), found, faces)
+  in_order(faces, proof_only(@scene()), proof_only(@seen.frame().rays))
+}
+
+fn in_order(
+  faces: [ViewFace],
+  scene: ProofOnly<Scene>,
+  corners: ProofOnly<List<Row>>,
+) -> List<ViewFace> {
+  proved require every face in faces { scene.has_face(corners, face) },
+    cover_the_surface(faces, corners)
+  proved require every i in 0..faces.size {
+    every j in 0..faces.size { i == j or not faces[i].is_part_of(faces[j]) }
+  }
+
+  claim scene.has_faces(corners, result)
+
+  sorted = faces.sorted_by(face => face.outline[..])
+  prove every face in faces { sorted.has(face) }, every face in sorted { faces.has(face) }
+  prove cover_the_surface(sorted, corners) by { unfold cover_the_surface(faces, corners) }
+  prove every j in 0..sorted.size {
+    every i in 0..j { sorted[i].outline <= sorted[j].outline }
+  }
+
+  prove every j in 0..sorted.size {
+    every i in 0..j {
+      not sorted[i].is_part_of(sorted[j]) and not sorted[j].is_part_of(sorted[i])
+    }
+  }
+
+  sorted
+}
+
+fn Sight.face_at(self, found: [Facet], at: Size) -> ViewFace {
+  proved require @axes.size == 3, are_all_facets(@seen.frame(), found), at < found.size
+  claim turning.have_same_corners(result.outline, found[at].rays)
+  claim @scene().has_face(@seen.frame().rays, result)
+
+  proof facet_is_boundary(@seen.frame(), found, at)
+  face = ViewFace {
+    outline: outline.of_face(@seen, found[at]),
+    formed_by: @boundary_at(found[at].wall),
+  }
+
+  proof facet_is_face(@scene(), @seen.frame(), found[at], face)
+  face
+}
+
+// Returns what forms the side or the face that's on one of the visible part's walls.
+fn Sight.boundary_at(self, wall: Size) -> Boundary {
+  proved require wall > 0, facets.is_facet(@seen.frame(), wall)
+  claim @scene().is_formed_by(@seen.frame().walls[wall], result)
+
+  plane = @seen.walls[wall]
+  prove row_of(plane) == @seen.frame().walls[wall]
+  if wall <= 2 * @window.size and @whole.goes_beyond(plane) {
+    end: End = if wall % 2 == 1 { :low } else { :high }
+    proof window_forms_it(@scene(), @region.cone.frame(), @seen.frame(), wall, end)
+    return :window(@axes[(wall - 1) / 2], end)
+  }
+
+  proof shadow_leaves_wall(@seen.frame(), @region.cone.frame(), @whole.places, @window, wall)
+  walls = @whole.walls_behind(plane, @kept)
+  labels = @region.labels_of(walls)
+  proof limits_form_it(@region, @scene(), row_of(plane), walls, labels)
+  :limits(labels)
+}
