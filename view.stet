@@ -99,6 +99,8 @@ pub fn Region.view(self, axes: [Int], window: [Interval]? = none) -> View fails 
     result.has_right_sides(scene) and result.has_right_faces(scene)
   }
 
+  claim terminates
+
   if refusal_of(@axes(), axes, window) is some(refusal) { fail :refused(refusal) }
 
   (sorted, intervals) = (@sorted(), window else [])
@@ -106,6 +108,26 @@ pub fn Region.view(self, axes: [Int], window: [Interval]? = none) -> View fails 
   view = sorted.sorted_view(axes, intervals)
   proof same_limits_form_the_same(sorted.scene(axes, intervals), scene, view)
   view
+}
+
+// Regions that have the same limits, added in any order, give the same view or the same error.
+pub proof fn order_never_changes_a_view(a: Region, b: Region, axes: [Int], window: [Interval]?) {
+  require a.axes() == b.axes(), have_same_limits(a.limits, b.limits)
+  claim if a.view_outcome(axes, window) returns first
+      and b.view_outcome(axes, window) returns second {
+    first == second
+  }
+
+  if a.sorted() returns first and b.sorted() returns second {
+    sorted_regions_are_identical(first, second)
+  }
+}
+
+// How a call of `view` ends, as a value that the claim above can compare.
+type ViewOutcome = view(View) | nothing(ViewError)
+
+fn Region.view_outcome(self, axes: [Int], window: [Interval]?) -> ViewOutcome {
+  :view(@view(axes, window) catch error { return :nothing(error) })
 }
 
 fn refusal_of(space: Size, axes: [Int], window: [Interval]?) -> Refusal? {
