@@ -3,7 +3,7 @@
 A Stet package that turns linear inequalities in a few dimensions into the exact shape of the
 region that they describe: its corners, edges, faces and endless directions, and which of the
 limits are redundant. It uses the double description method, so you can add limits one at a time
-and look after each.
+and look after each. It also gives views of the region on two or three axes, ready to draw.
 
 Add it to your project with `stet add PATH_TO_THIS_FOLDER local/halfspaces`, and then:
 
@@ -26,6 +26,52 @@ fn main() {
 
 demo/main.stet is a longer example, which narrows down the ways to mix concrete.
 
+## Drawing a mix
+
+A view is the region's shadow on two or three of its axes, cut to a window if you give one. This
+draws the ways to mix concrete as SVG for a web page, with cement going right and sand going up.
+Pointing at a side shows what forms it. The same program is in demo/draw.stet.
+
+```stet
+import local/halfspaces { Interval, Region, at_least, at_most }
+
+fn main() {
+  var mixes = Region.new(3)  // A point is the buckets of (cement, sand, gravel).
+  mixes.add(at_least("cement", [1, 0, 0], 1))
+  mixes.add(at_least("gravel", [0, -1, 1], 0))
+  mixes.add(at_most("mixer", [1, 1, 1], 12))
+  mixes.add(at_least("form", [1, 1, 1], 12))
+  mixes.add(at_most("workable", [0, -2, 1], 0))
+  mixes.add(at_most("budget", [9, 2, 3], 50))
+
+  view = mixes.view([0, 1], [Interval { low: 0, high: 5 }, Interval { low: 0, high: 5 }])
+
+  // In SVG, y goes down.
+  points = view.outline.map(at => {
+    corner = view.corners[at].to_floats()
+    "{corner[0].to_fixed(2)},{(5.0 - corner[1]).to_fixed(2)}"
+  })
+
+  Console.print("<svg viewBox='0 0 5 5' stroke-width='0.05'>")
+  Console.print("<polygon points='{points.join(" ")}' fill='tan'/>")
+  for at, side in view.sides {
+    name = match side {
+      :limits(labels) => labels.join(" and ")
+      :window(axis, end) => "the window's {end.name} end on axis {axis}"
+    }
+
+    ends = "{points[at]} {points[(at + 1) % points.size]}"
+    Console.print("<polyline points='{ends}' stroke='black'><title>{name}</title></polyline>")
+  }
+
+  Console.print("</svg>")
+}
+```
+
+That draws five sides: `form and workable`, `budget and form`, `gravel and mixer`, the top of the
+window, and `cement`. Gravel isn't drawn, so it takes two limits to form most of them. Without the
+window, as `mixes.view([0, 1])`, you get the whole shadow, which has four.
+
 ## Calls
 
 | Call | What it does |
@@ -34,6 +80,7 @@ demo/main.stet is a longer example, which narrows down the ways to mix concrete.
 | `region.add(limit)` | Cuts the region by an `at_most` or an `at_least`. For an equation, add both. It fails if the label is in use, or if there isn't one coefficient for each axis. |
 | `region.is_empty()` | Says quickly whether the limits can't all be met. |
 | `region.shape()` | Describes the region, or fails with `Overflow` if a number in the answer doesn't fit in 64 bits. The region can still be used after that. |
+| `region.view(axes, window)` | Gives the shadow on two or three different axes, in any order, counting from 0. The window is optional, and has an `Interval` for each of them, ends included. It fails with a `ViewError` if there's nothing to draw. |
 | `region.limits`, `region.axes()` | Give back what you put in. To drop a limit, add the others to a new region. |
 
 | In a `Shape` | What it is |
@@ -47,6 +94,26 @@ demo/main.stet is a longer example, which narrows down the ways to mix concrete.
 | `faces` | The label of the limit that forms each face, and what lies on that face |
 | `flattening`, `conflict` | The labels of limits that together keep it flat, or empty |
 | `redundant` | The labels of all the other limits. They can all be removed at once. |
+
+| In a `View` | What it is |
+|-|-|
+| `dimension`, `corners` | As in a shape, with just the chosen coordinates. A point or a segment has nothing more. |
+| `outline` | A polygon's corners in order around it, by position, starting at 0. On two axes it runs counterclockwise, with the first axis pointing right and the second up. On three, it goes first to the earlier neighbor. |
+| `sides` | For a polygon on two axes, what forms the side from each corner of the outline to the next |
+| `faces` | A solid's faces, in order of their outlines. Each has an `outline` that starts at its earliest corner and runs counterclockwise as seen from outside, with the axes right-handed, and what it's `formed_by`. |
+
+A side or a face is formed by `:window(axis, end)` if the shadow goes on beyond it, where `axis` is
+the region's number for it and `end` is `:low` or `:high`. Otherwise it's formed by
+`:limits(labels)`, which together keep the shadow behind it. None of those is to spare, or redundant
+for the whole region.
+
+| A `ViewError` | When, taking the first that applies |
+|-|-|
+| `:refused(why)` | There aren't two or three axes, one is repeated or doesn't exist, or the window has the wrong size or a low that isn't below its high. |
+| `:empty` | No point meets the limits. |
+| `:out_of_sight` | The region has points, but the window misses them. |
+| `:endless` | There's no window, and the shadow is unbounded. |
+| `:overflow` | A corner of the view doesn't fit in 64 bits. Corners that are hidden or cut away don't count. |
 
 ## What's proved
 
@@ -68,17 +135,33 @@ coordinates are fractions, of any size.
 - **Redundant limits.** Removing them all lets no new point in, and removing any other as well does.
   Each limit is in exactly one of `faces`, `flattening`, `conflict` and `redundant`, as its role
   says. A face lists just the corners, anchors and rays that are on its limit.
-- **Order.** Two regions with the same limits give equal shapes, or both overflow.
+- **A view's corners.** Each is in the window, and is the shadow of a point of the region. Any
+  inequality that they all keep is kept by all of the shadow that's in the window, and none of them
+  is a mix of others. They're in lowest terms and in order, and span the dimension that's given.
+- **Outlines.** Each has every corner of its polygon or face just once, and starts at the earliest.
+  Any three of its corners, in its order, turn in the stated direction. So it goes once around, and
+  never crosses itself.
+- **A view's faces.** Each has just the corners on a plane that has the solid behind it. Wherever
+  such a plane touches, one face has all of those corners, and no face is part of another. They're
+  in order.
+- **What forms a side or a face.** An end of the window is named only if the side or face lies in it
+  and the shadow goes on beyond. Limits that are named are sorted, keep the shadow behind it, and
+  wouldn't without any one of them.
+- **Nothing to draw.** A view is refused exactly when the axes or the window are wrong, and the fault
+  that's named is real. Each other error is given only when its reason is true.
+- **Order.** Two regions with the same limits give equal shapes, or both overflow. They give equal
+  views too, or the same error.
 - **Overflow** is reported only if the exact answer, in lowest terms, has a number that doesn't fit.
 - **Adding.** A limit is accepted exactly when its label is new and its size is right. One that's
   refused changes nothing, and its error says why.
-- **No call panics,** given fewer than 2^48 axes, and `new`, `add`, `is_empty` and `shape` all end.
-  Running out of memory isn't ruled out, and nothing limits how long a call takes.
+- **No call panics,** given fewer than 2^48 axes, and `new`, `add`, `is_empty`, `shape` and `view`
+  all end. Running out of memory isn't ruled out, and nothing limits how long a call takes.
 
-The claims are on the calls in halfspaces.stet, in terms that meaning.stet defines. theory/ has the
-geometry, and proofs/ ties it to the code. They rely on the claims of Stet's own lists, big integers
-and bit sets. The one about order also takes two sets with the same labels in the same order to be
-the same, as Stet's model of sets does. No rule is left to a check at run time.
+The claims are on the calls in halfspaces.stet and view.stet, in terms that meaning.stet and
+view_meaning.stet define. theory/ has the geometry, and proofs/ ties it to the code. They rely on
+the claims of Stet's own lists, big integers, bit sets and shuffle. The two about order also take
+two sets with the same labels in the same order to be the same, as Stet's model of sets does. No
+rule is left to a check at run time.
 
 `stet add` mentions unproved guards, and loops that may not end. The claims rule those out, and
 proved.stet has that checked here, so that your first `stet add` and `stet build` take only about
@@ -87,14 +170,18 @@ Stet proves again what the package's functions require of each other. Later ones
 
 ## What's only tested
 
-- Which limits are chosen where several would do: for a face, a conflict or keeping a region flat.
+- Which limits are chosen where several would do: for a face, a conflict, keeping a region flat, or
+  a view's side or face. Also which fault a refused view names, if it has several.
+- That a view names no redundant limit, and so names the same ones once those are removed. The rest
+  of a view depends only on the region's points, which are proved to stay the same.
 - That the test for an edge above agrees with counting dimensions, and that each face has one
   dimension fewer than the region.
 - `at_most` and `at_least`, the text of points and errors, and `to_floats`.
 
-tests/ also compares whole shapes with a brute-force model that shares no code with the package or
-its claims. The regions are random: in up to five dimensions with tiny numbers, and in up to four
-with numbers of up to 64 bits, where each of a numerator, a denominator, a ray and a line overflows.
+tests/ also compares whole shapes and views with brute-force models that share no code with the
+package or its claims. The regions are random: in up to five dimensions with tiny numbers, and in up
+to four with numbers of up to 64 bits, where each of a numerator, a denominator, a ray and a line
+overflows.
 
 ## Speed
 
@@ -108,3 +195,8 @@ was quick. Giving each limit twice can make a large region several times slower.
 
 tests/effort.tests checks that equations cost little, and so do 100,000 limits that change nothing,
 and hundreds around an empty or a flat region.
+
+test/large_views.stet times views. In an optimized build, 1,000 faces on three axes take up to 1 s,
+and a ten-ingredient mix with over 2,000 corners about 0.1 s. The slowest is a region of ten axes
+whose view has 1,000 faces, each formed by up to eight limits, which takes about 3 s. The time grows
+with the region's corners times the faces of its whole shadow, however small the window is.
