@@ -233,7 +233,6 @@ pub fn bounding_walls(cone: Cone, candidates: [Size], bound: Vector) -> List<Siz
   walls = [cone.walls[0], opposite] + walls_at(cone, candidates)
   search = Walls { space: cone.space, walls }
   all = List.filled_by(candidates.size + 1, at => Size(at + 1))
-  prove bounding.is_search(search.frame(), whole, candidates, row_of(bound))
   proof bounding.search_can_succeed(search.frame(), whole, candidates, row_of(bound), all)
   found = just_enough(search, all, [1])
   proof bounding.search_needs_opposite(search.frame(), whole, candidates, row_of(bound), found)

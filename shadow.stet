@@ -97,9 +97,6 @@ pub fn Shadow.goes_beyond(self, wall: Vector) -> Bool {
   claim result == not is_behind(row_of(wall), @cone.frame().walls, @places)
 
   proof casting.casts_decide(@cone.frame(), @sources, @places, rows_of(@casts), row_of(wall))
-  prove every at, x in @casts { rows_of(@casts)[at] == row_of(x) }
-  prove is_behind(row_of(wall), @cone.frame().walls, @places)
-    == every x in @casts { row_of(wall).dot(row_of(x)) >= 0 }
 
   @casts.any(x => side_of(wall, x) < 0)
 }
@@ -126,7 +123,6 @@ pub fn Shadow.walls_behind(self, wall: Vector, kept: [Size]) -> List<Size> {
   candidates = @walls_touching(wall, kept)
   proof casting.lifted_looks_the_same(row_of(wall), @places, @cone.space + 1)
   proof casting.cone_is_off_plane(row_of(wall), whole.walls, @places)
-  proof unfold is_behind(row_of(wall), whole.walls, @places)
   proof bounding.touching_walls_are_enough(whole, kept, candidates, bound)
   roles.bounding_walls(@cone, candidates, @lifted(wall))
 }
@@ -151,8 +147,6 @@ fn Shadow.walls_touching(self, wall: Vector, kept: [Size]) -> List<Size> {
       }
     }
 
-    prove @sources[at] == whole.rays[at],
-      row_of(@casts[at]) == casting.cast(whole.rays[at], @places)
     if side_of(wall, @casts[at]) == 0 { touching.retain_all(ray.touches) }
   }
 

@@ -234,7 +234,6 @@ fn Interval.wall(self, end: End, at: Size, axes: Size) -> Vector {
   claim every y: Row {
     row_of(result).dot(y).sign() == @room(end, y, at, axes).sign()
   } by {
-    row.dot_commutes(row_of(result), y)
     row.dot_commutes(row.unit(axes + 1, at), y)
     row.dot_commutes(row.unit(axes + 1, axes), y)
   }

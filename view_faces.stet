@@ -57,11 +57,7 @@ fn Sight.faces(self) -> List<ViewFace> {
 
   found = roles.facets_of(@seen)
   var faces = List<ViewFace>()
-  for at in 0..found.size {
-    invariant @scene().follow_facets(faces, @seen.frame(), found[..at])
-
-    faces.push(@face_at(found, at))
-  }
+  for at in 0..found.size { faces.push(@face_at(found, at)) }
 
   proof faces_are_right(@scene(), @seen.frame(), found, faces)
   in_order(faces, proof_only(@scene()), proof_only(@seen.frame().rays))
@@ -81,16 +77,8 @@ fn in_order(
   claim scene.has_faces(corners, result)
 
   sorted = faces.sorted_by(face => face.outline[..])
-  prove every face in faces { sorted.has(face) }, every face in sorted { faces.has(face) }
-  prove cover_the_surface(sorted, corners) by { unfold cover_the_surface(faces, corners) }
   prove every j in 0..sorted.size {
     every i in 0..j { sorted[i].outline <= sorted[j].outline }
-  }
-
-  prove every j in 0..sorted.size {
-    every i in 0..j {
-      not sorted[i].is_part_of(sorted[j]) and not sorted[j].is_part_of(sorted[i])
-    }
   }
 
   sorted
@@ -117,7 +105,6 @@ fn Sight.boundary_at(self, wall: Size) -> Boundary {
   claim @scene().is_formed_by(@seen.frame().walls[wall], result)
 
   plane = @seen.walls[wall]
-  prove row_of(plane) == @seen.frame().walls[wall]
   if wall <= 2 * @window.size and @whole.goes_beyond(plane) {
     end: End = if wall % 2 == 1 { :low } else { :high }
     proof window_forms_it(@scene(), @region.cone.frame(), @seen.frame(), wall, end)

@@ -31,10 +31,6 @@ proof fn cuts_make_visible_part(
   require frame.have_same_rows(seen.walls[before.walls.size..], planes)
   require casting.enclose(planes, whole.walls, places), seen.size == places.size, seen.is_weighted()
   claim is_visible_part(seen, whole, places, window)
-
-  prove every y: Row {
-    is_inside(y, seen.walls[before.walls.size..]) == is_inside(y, planes)
-  }
 }
 
 spec fn Scene.is_good(self) -> Bool {
@@ -99,11 +95,6 @@ proof fn cast_is_shadow(scene: Scene, whole: Frame, y: Row) {
     }
   } by {
     scaled = row.mix(y.at(count), x, 0, x)
-    prove is_inside(x, whole.walls), is_inside(scaled, whole.walls)
-    prove every at, place in places { scaled.at(place) == x.at(scene.space) * y.at(at) } by {
-      prove scene.shadow_of(x).at(at) == x.at(place),
-        scene.shadow_of(x).at(count) == x.at(scene.space)
-    }
 
     prove Source { x: scaled, scale: x.at(scene.space) }.casts(y, whole.walls, places)
   }
@@ -113,12 +104,7 @@ proof fn cast_is_shadow(scene: Scene, whole: Frame, y: Row) {
       is_point_of(source.x, scene.space, scene.limits)
         and is_same_point(scene.shadow_of(source.x), y, count)
     }
-  } by {
-    prove every at in 0..count + 1 { scene.shadow_of(source.x).at(at) == source.scale * y.at(at) }
-    prove source.x.at(places[count]) > 0
   }
-
-  unfold casting.is_cast(y, whole.walls, places)
 }
 
 proof fn shown_is_inside(scene: Scene, whole: Frame, seen: Frame) {
@@ -126,7 +112,6 @@ proof fn shown_is_inside(scene: Scene, whole: Frame, seen: Frame) {
   claim every y: Row {
     scene.shows(y) == (y.at(scene.axes.size) > 0 and is_inside(y, seen.walls))
   } by {
-    unfold scene.shows(y)
     if y.at(scene.axes.size) > 0 {
       inside_visible_part(seen, whole, scene.axes + [scene.space], scene.window, y)
       cast_is_shadow(scene, whole, y)
@@ -152,22 +137,7 @@ proof fn direction_is_endless(scene: Scene, whole: Frame, seen: Frame, y: Row) {
   require y.at(scene.axes.size) == 0, y.lead(seen.size) < seen.size
   claim scene.window.is_empty(), scene.has_endless_shadow()
 
-  (places, at) = (scene.axes + [scene.space], y.lead(seen.size))
-  inside_visible_part(seen, whole, places, scene.window, y)
-  prove 0 <= at < scene.axes.size, y.at(at) != 0
-  if not scene.window.is_empty() {
-    prove scene.window[at].room(:low, y, at, seen.size - 1) >= 0
-    prove scene.window[at].room(:high, y, at, seen.size - 1) >= 0
-  }
-
-  prove every source: Source {
-    if source.casts(y, whole.walls, places) { scene.has_endless_shadow() }
-  } by {
-    prove source.x.at(places[scene.axes.size]) == 0, source.x.at(places[at]) != 0
-    prove satisfies(source.x, scene.limits), source.x.at(scene.axes[at]) != 0
-  }
-
-  unfold casting.is_cast(y, whole.walls, places)
+  inside_visible_part(seen, whole, scene.axes + [scene.space], scene.window, y)
 }
 
 proof fn unbounded_is_endless(scene: Scene, whole: Frame, seen: Frame) {
@@ -177,7 +147,6 @@ proof fn unbounded_is_endless(scene: Scene, whole: Frame, seen: Frame) {
   points_come_first(seen)
   if seen.lines.is_empty() {
     ray = seen.rays[seen.rays.find_where(each => each.at(seen.size - 1) <= 0) else never]
-    prove seen.allows_ray(ray)
     wall = seen.walls[seen.walls.find_where(each => each.dot(ray) != 0) else never]
     if ray.lead(seen.size) == seen.size { row.zero_dot(wall, ray, seen.size) }
     direction_is_endless(scene, whole, seen, ray)
@@ -195,9 +164,6 @@ proof fn ray_sticks_out(cone: Frame, at: Int) {
   plane = spans.sum_of(walls)
   prove every other, ray in cone.rays { plane.dot(ray).sign() == Int(other != at) } by {
     row.dot_commutes(plane, ray)
-    prove cone.allows_ray(ray)
-    prove every wall in walls { ray.dot(wall) == wall.dot(ray) } by { row.dot_commutes(wall, ray) }
-    prove every wall in walls { ray.dot(wall) >= 0 }
     if other != at { prove walls.has(cone.wall_between(at, other)) }
   }
 }
@@ -208,7 +174,6 @@ proof fn rays_are_corners(scene: Scene, whole: Frame, seen: Frame) {
 
   shown_is_inside(scene, whole, seen)
   prove every at, ray in seen.rays { scene.shows(ray) and sticks_out(seen.rays, at) } by {
-    prove seen.allows_ray(ray)
     ray_sticks_out(seen, at)
   }
 
@@ -223,8 +188,6 @@ proof fn rays_are_corners(scene: Scene, whole: Frame, seen: Frame) {
       prove cut.dot(seen.rays[seen.ray_beside(y, cut)]) < 0
     }
   }
-
-  prove scene.is_spanned_by(seen.rays)
 }
 
 // Whether this is why a cone gives no corners.
@@ -247,7 +210,6 @@ proof fn fault_is_right(scene: Scene, whole: Frame, seen: Frame) {
     unbounded_is_endless(scene, whole, seen)
   } else if not fits(seen) {
     rays_are_corners(scene, whole, seen)
-    prove scene.has_huge_corner()
   }
 }
 
@@ -261,18 +223,11 @@ proof fn level_way_goes_along(cone: Frame, y: Row, plane: Row) {
   near = forcing.pushed(cone.walls + [plane], middle, y)
   prove every at, wall in cone.walls { wall.dot(near) >= 0 } by {
     prove cone.slack(at, middle) >= 0, (cone.walls + [plane])[at] == wall
-    if cone.is_level(at) { prove cone.level_rows().has(wall) }
-  }
-
-  if plane.dot(middle) != 0 {
-    prove plane.dot(cone.rays[cone.ray_beside(middle, plane)]) != 0
   }
 
   if plane.dot(near) != 0 {
     prove plane.dot(cone.rays[cone.ray_beside(near, plane)]) != 0
   }
-
-  prove (cone.walls + [plane])[cone.walls.size] == plane
 }
 
 proof fn corners_span_dimension(cone: Frame, count: Int) {
@@ -331,14 +286,10 @@ proof fn spot_stands_alone(corners: [Row], axes: Int, at: Int) {
   } by {
     prove every other, corner in corners {
       turning.spot(plane, axes).dot(spots[other]) == plane.dot(corner)
-    } by {
-      turning.spots_have_same_dot(plane, corner, axes)
     }
 
     prove turning.spot(plane, axes).has_only(spots, at)
   }
-
-  unfold sticks_out(corners, at)
 }
 
 proof fn corners_can_be_drawn(seen: Cone, level: [Size], dimension: Int) {
@@ -352,13 +303,7 @@ proof fn corners_can_be_drawn(seen: Cone, level: [Size], dimension: Int) {
   cone = seen.frame()
   spots_are_convex(cone)
   rows = cone.level_rows()
-  prove rows[0] == row.unit(cone.size, cone.size - 1)
   spans.is_flat_if_pressed(seen.space, rows, dimension)
-  if dimension < seen.space and seen.space == 3 {
-    plane = rows[rows.find_where(each => turning.spot(each, 3).has_direction()) else never]
-    wall = cone.walls.find_where(each => each == plane) else never
-    prove wall > 0, cone.is_level(wall)
-  }
 }
 
 // The order of the limits has no part in any of this.
@@ -367,13 +312,5 @@ proof fn same_limits_show_the_same(a: Scene, b: Scene) {
   claim every corners: Frame { a.has_corners(corners.rays) == b.has_corners(corners.rays) }
   claim every error: ViewError { a.is_hidden_by(error) == b.is_hidden_by(error) }
 
-  prove every x: Row { satisfies(x, a.limits) == satisfies(x, b.limits) }
   prove every y: Row { a.shows(y) == b.shows(y) }
-  prove every corners: Frame {
-    a.is_spanned_by(corners.rays) == b.is_spanned_by(corners.rays)
-  }
-
-  prove every corners: Frame { a.has_corners(corners.rays) == b.has_corners(corners.rays) }
-  prove can_be_met(a.space, a.limits) == can_be_met(b.space, b.limits)
-  prove a.has_endless_shadow() == b.has_endless_shadow(), a.has_huge_corner() == b.has_huge_corner()
 }

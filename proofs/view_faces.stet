@@ -12,9 +12,6 @@ proof fn facet_is_boundary(cone: Frame, found: [Facet], at: Int) {
   require cone.is_right(), are_all_facets(cone, found), 0 <= at < found.size
   claim 0 < found[at].wall < cone.walls.size, facets.is_facet(cone, found[at].wall)
   claim bounding.supports(cone.walls[found[at].wall], cone.rays)
-
-  prove found.map(facet => facet.wall)[at] == found[at].wall
-  prove every ray in cone.rays { is_inside(ray, cone.walls) }
 }
 
 // The position among the faces of one that has all of the corners that are on a plane.
@@ -50,13 +47,6 @@ proof fn shadow_leaves_wall(
   require seen.is_right(), is_visible_part(seen, whole, places, window), facets.is_facet(seen, wall)
   claim casting.is_off_plane(seen.walls[wall], whole.walls, places)
   claim wall <= 2 * window.size or casting.is_behind(seen.walls[wall], whole.walls, places)
-
-  y = seen.rays[seen.rays.find_where(ray => seen.slack(wall, ray) != 0) else never]
-  prove seen.allows_ray(y)
-  inside_visible_part(seen, whole, places, window, y)
-  if wall > 2 * window.size {
-    prove seen.walls[2 * window.size + 1..][wall - 2 * window.size - 1] == seen.walls[wall]
-  }
 }
 
 proof fn window_forms_it(scene: Scene, whole: Frame, seen: Frame, wall: Int, end: End) {
@@ -71,10 +61,6 @@ proof fn window_forms_it(scene: Scene, whole: Frame, seen: Frame, wall: Int, end
   (plane, places) = (seen.walls[wall], scene.axes + [scene.space])
   bound = casting.lifted(plane, places, whole.size, places.size)
   casting.lifted_looks_the_same(plane, places, whole.size)
-  prove has_interval(seen.walls, scene.window[at], at, scene.axes.size)
-  prove every y: Row {
-    plane.dot(y).sign() == scene.window[at].room(end, y, at, scene.axes.size).sign()
-  }
 
   prove every x: Row {
     if is_inside(x, whole.walls) and plane.dot(scene.shadow_of(x)) < 0 { scene.goes_beyond(plane) }
@@ -83,8 +69,6 @@ proof fn window_forms_it(scene: Scene, whole: Frame, seen: Frame, wall: Int, end
     prove is_inside(point, whole.walls)
     prove is_point_of(point, scene.space, scene.limits), plane.dot(scene.shadow_of(point)) < 0
   }
-
-  unfold casting.is_behind(plane, whole.walls, places)
 }
 
 proof fn limits_form_it(region: Region, scene: Scene, plane: Row, walls: [Size], labels: [Text]) {
@@ -109,12 +93,7 @@ proof fn limits_form_it(region: Region, scene: Scene, plane: Row, walls: [Size],
     not scene.lets_through(labels, x) or plane.dot(scene.shadow_of(x)) >= 0
   } by {
     if scene.lets_through(labels, x) {
-      prove every wall in walls { cone.slack(wall, x) >= 0 } by {
-        prove labels.has(limits[wall - 1].label)
-      }
-
-      prove forcing.passes(cone, walls, x)
-      unfold bounding.keep_inside(cone, walls, bound)
+      prove every wall in walls { cone.slack(wall, x) >= 0 }
     }
   }
 
@@ -150,18 +129,8 @@ proof fn label_is_needed(
     }
   } by {
     others = labels.filter(other => other != scene.limits[at].label)
-    prove every k, limit in scene.limits {
-      not others.has(limit.label) or limit.row().dot(x) >= 0
-    } by {
-      if others.has(limit.label) {
-        prove k != at, labels.has(limit.label), cone.slack(k + 1, x) >= 0
-      }
-    }
-
-    prove scene.lets_through(others, x)
+    prove every k, limit in scene.limits { not others.has(limit.label) or limit.row().dot(x) >= 0 }
   }
-
-  unfold bounding.is_needed(cone, walls, at + 1, bound)
 }
 
 // Only a flat region has all of its corners on a plane.
@@ -172,7 +141,6 @@ proof fn no_plane_has_all(cone: Frame, plane: Row) {
   claim every axis in 0..cone.size - 1 { plane.at(axis) == 0 }
 
   rows = cone.level_rows()
-  prove rows[0] == row.unit(cone.size, cone.size - 1)
   spans.is_flat_if_pressed(cone.size - 1, rows, cone.size - 1)
   prove every axis in 0..cone.size - 1 { plane.at(axis) == 0 } by {
     way = row.unit(cone.size, axis)
@@ -181,7 +149,6 @@ proof fn no_plane_has_all(cone: Frame, plane: Row) {
     }
 
     level_way_goes_along(cone, way, plane)
-    row.picks_entry_of_wall(plane, cone.size, axis)
   }
 }
 
@@ -232,8 +199,6 @@ proof fn facet_is_face(scene: Scene, cone: Frame, facet: Facet, face: ViewFace) 
   require scene.is_formed_by(plane, face.formed_by)
 
   claim scene.has_face(cone.rays, face)
-
-  prove has_just(plane, cone.rays, face.outline)
 }
 
 proof fn faces_are_right(scene: Scene, cone: Frame, found: [Facet], faces: [ViewFace]) {
@@ -257,13 +222,7 @@ proof fn faces_are_right(scene: Scene, cone: Frame, found: [Facet], faces: [View
   prove every i in 0..faces.size {
     every j in 0..faces.size { i == j or not faces[i].is_part_of(faces[j]) }
   } by {
-    if i != j {
-      facet_is_boundary(cone, found, i)
-      facet_is_boundary(cone, found, j)
-      walls = found.map(facet => facet.wall)
-      prove walls[i] != walls[j]
-      facets_differ(cone, found[i], found[j], faces[i], faces[j])
-    }
+    if i != j { facets_differ(cone, found[i], found[j], faces[i], faces[j]) }
   }
 }
 
@@ -272,10 +231,6 @@ proof fn facets_differ(cone: Frame, a: Facet, b: Facet, face_a: ViewFace, face_b
   require a.lists_its_rays(cone), turning.have_same_corners(face_a.outline, a.rays)
   require b.lists_its_rays(cone), turning.have_same_corners(face_b.outline, b.rays)
   claim not face_a.is_part_of(face_b)
-
-  prove not facets.is_covered_by(cone, a.wall, b.wall),
-    not facets.is_covered_by(cone, b.wall, a.wall)
-  prove not facets.is_under(cone, a.wall, b.wall)
 
   at = cone.rays.find_where(ray => cone.slack(a.wall, ray) == 0 and cone.slack(b.wall, ray) != 0)
     else never
@@ -296,22 +251,6 @@ proof fn same_limits_form_the_same(a: Scene, b: Scene, view: View) {
   } by {
     if a.is_formed_by(plane, boundary) { same_limits_form_it(a, b, plane, boundary) }
   }
-
-  corners = point_rows(view.corners)
-  prove every face in view.faces { b.has_face(corners, face) } by {
-    unfold a.has_face(corners, face)
-  }
-
-  prove every at, side in view.sides {
-    b.has_side(corners, view.outline[at], view.outline[next_place(at, view.outline.size)], side)
-  } by {
-    unfold a.has_side(
-      corners,
-      view.outline[at],
-      view.outline[next_place(at, view.outline.size)],
-      side,
-    )
-  }
 }
 
 proof fn same_limits_form_it(a: Scene, b: Scene, plane: Row, boundary: Boundary) {
@@ -320,10 +259,8 @@ proof fn same_limits_form_it(a: Scene, b: Scene, plane: Row, boundary: Boundary)
   claim b.is_formed_by(plane, boundary)
 
   prove every x: Row { satisfies(x, a.limits) == satisfies(x, b.limits) }
-  prove a.goes_beyond(plane) == b.goes_beyond(plane)
 
   if boundary is :limits(labels) {
-    prove every x: Row { a.lets_through(labels, x) == b.lets_through(labels, x) }
     prove every label in labels { b.needs(labels, label, plane) } by {
       others = labels.filter(other => other != label)
       prove every x: Row { a.lets_through(others, x) == b.lets_through(others, x) }

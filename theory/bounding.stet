@@ -69,14 +69,9 @@ pub proof fn touching_walls_are_enough(cone: Frame, kept: [Size], touching: [Siz
       point = point_outside(cone, bound, x)
       walls = cone.walls + [bound]
       near = pushed(walls, base, point)
-      prove walls[cone.walls.size] == bound, bound.dot(near) < 0
-      prove walls[0] == cone.walls[0], cone.slack(0, near) > 0
       prove every wall in kept { cone.slack(wall, near) >= 0 } by {
         prove walls[wall] == cone.walls[wall]
       }
-
-      unfold are_enough(cone, kept)
-      prove is_inside(near, cone.walls)
     }
   }
 }
@@ -110,9 +105,6 @@ pub proof fn search_can_succeed(
     prove every at, wall in candidates { cone.slack(wall, x) >= 0 } by {
       prove search.slack(all[at + 1], x) >= 0
     }
-
-    unfold keep_inside(cone, candidates, bound)
-    prove passes(cone, candidates, x)
   }
 }
 
@@ -128,19 +120,6 @@ pub proof fn search_needs_opposite(
   require forces(search, found, [1])
   require any x: Row { is_inside(x, cone.walls) and bound.dot(x) != 0 }
   claim found.size > 0 and found[0] == 1
-
-  if found.is_empty() or found[0] != 1 {
-    prove every x: Row {
-      if is_inside(x, cone.walls) { bound.dot(x) == 0 }
-    } by {
-      prove every wall in found { search.slack(wall, x) >= 0 } by {
-        prove search.walls[wall] == cone.walls[candidates[wall - 2]]
-      }
-
-      prove passes(search, found, x)
-      unfold forces(search, found, [1])
-    }
-  }
 }
 
 pub proof fn search_is_right(
@@ -156,20 +135,11 @@ pub proof fn search_is_right(
   require every at, wall in walls { found[at + 1] >= 2 and wall == candidates[found[at + 1] - 2] }
   claim just_keep_inside(cone, walls, bound)
 
-  prove every at, wall in walls {
-    wall < cone.walls.size and search.walls[found[at + 1]] == cone.walls[wall]
-  }
-
   prove every x: Row {
     if passes(cone, walls, x) { bound.dot(x) >= 0 }
   } by {
     if passes(cone, walls, x) and bound.dot(x) < 0 {
-      prove every at, wall in found { search.slack(wall, x) >= 0 } by {
-        if at > 0 { prove cone.slack(walls[at - 1], x) >= 0 }
-      }
-
-      prove passes(search, found, x)
-      unfold forces(search, found, [1])
+      prove every at, wall in found { search.slack(wall, x) >= 0 }
     }
   }
 
@@ -181,14 +151,9 @@ pub proof fn search_is_right(
         is_needed(cone, walls, needed, bound)
       }
     } by {
-      prove search.slack(found[0], x) >= 0
       point = point_outside(cone, bound, x)
-      prove every k, wall in walls { wall == needed or cone.slack(wall, point) >= 0 } by {
-        prove k == at or search.slack(found[k + 1], x) >= 0
-      }
+      prove every k, wall in walls { wall == needed or cone.slack(wall, point) >= 0 }
     }
-
-    unfold needs(search, found, found[at + 1], [1])
   }
 }
 

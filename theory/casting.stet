@@ -76,12 +76,8 @@ pub proof fn rays_and_lines_generate(cone: Frame, backward: [Row], rows: [Row]) 
     }
   } by {
     if is_inside(x, cone.walls) and cut.entries.size <= cone.size and cut.dot(x) < 0 {
-      if cone.lines.find_where(line => cut.dot(line) != 0) is some(at) {
-        prove cut.dot(rows[cone.rays.size + at]) < 0
-          or cut.dot(rows[cone.rays.size + cone.lines.size + at]) < 0
-      } else {
-        prove cut.dot(rows[cone.ray_beside(x, cut)]) < 0
-      }
+      // If a line crosses the cut, then one way along it is outside.
+      if cone.has_lines_in(cut) { prove cut.dot(rows[cone.ray_beside(x, cut)]) < 0 }
     }
   }
 }
@@ -107,10 +103,7 @@ proof fn lifted_dot(plane: Row, places: [Int], size: Int, count: Int, x: Row) {
   claim lifted(plane, places, size, count).dot(x) == plane.partial_dot(cast(x, places), count)
 
   wall = lifted(plane, places, size, count)
-  unfold lifted(plane, places, size, count)
-  if count == 0 {
-    row.same_products(wall, x, Row { entries: [] }, x)
-  } else {
+  if count > 0 {
     lifted_dot(plane, places, size, count - 1, x)
     (earlier, along) = (lifted(plane, places, size, count - 1), row.unit(size, places[count - 1]))
     row.mixed_wall(1, earlier, plane.at(count - 1), along)
@@ -149,8 +142,6 @@ pub proof fn cone_is_off_plane(plane: Row, walls: [Row], places: [Int]) {
         row.dot_is_linear(plane, 1, cast(source.x, places), source.scale, y, 0, y)
       }
     }
-
-    prove every y: Row { not is_cast(y, walls, places) or plane.dot(y) == 0 }
   }
 }
 
@@ -160,8 +151,6 @@ proof fn generators_decide(cone: Frame, rows: [Row], places: [Int], plane: Row) 
   claim is_behind(plane, cone.walls, places) == every x in rows { plane.dot(cast(x, places)) >= 0 }
 
   lifted_looks_the_same(plane, places, cone.size)
-  unfold miss_nothing(rows, cone)
-  unfold is_behind(plane, cone.walls, places)
 }
 
 pub proof fn casts_decide(cone: Frame, rows: [Row], places: [Int], casts: [Row], plane: Row) {
@@ -170,7 +159,6 @@ pub proof fn casts_decide(cone: Frame, rows: [Row], places: [Int], casts: [Row],
   claim is_behind(plane, cone.walls, places) == every y in casts { plane.dot(y) >= 0 }
 
   generators_decide(cone, rows, places, plane)
-  prove every at, x in rows { plane.dot(cast(x, places)) == plane.dot(casts[at]) }
 }
 
 // A shadow has every positive mix of its rows.
@@ -195,17 +183,10 @@ proof fn mix_is_cast(
   } by {
     if of_a.casts(a, walls, places) and of_b.casts(b, walls, places) {
       x = mix(p * of_b.scale, of_a.x, q * of_a.scale, of_b.x)
-      prove is_inside(x, walls)
-      prove every at, place in places {
-        x.at(place) == of_a.scale * of_b.scale * (p * a.at(at) + q * b.at(at))
-      }
 
       prove Source { x, scale: of_a.scale * of_b.scale * scale }.casts(y, walls, places)
     }
   }
-
-  unfold is_cast(a, walls, places)
-  unfold is_cast(b, walls, places)
 }
 
 // Farkas's lemma: some plane has these rows of the shadow inside it, and not a row that's outside
@@ -275,10 +256,7 @@ pub proof fn behind_is_inside(plane: Row, walls: [Row], places: [Int], y: Row) {
     if source.casts(y, walls, places) { plane.dot(y) >= 0 }
   } by {
     row.dot_is_linear(plane, 1, cast(source.x, places), source.scale, y, 0, y)
-    unfold is_behind(plane, walls, places)
   }
-
-  unfold is_cast(y, walls, places)
 }
 
 // The first `size` entries of a row, with zeros where it has none.

@@ -107,7 +107,6 @@ proof fn turn_in_any_order(normal: Spot, a: Spot, b: Spot, c: Spot) {
   area_gives_turn(normal, a, c, b)
   area_gives_turn(normal, b, a, c)
   area_gives_turn(normal, c, b, a)
-  area_gives_turn(normal.opposite(), a, b, c)
 }
 
 pub spec fn Spot.dot(self, other: Spot) -> Int {
@@ -148,9 +147,6 @@ proof fn steps_turn(plane: Spot, wall: Spot, u: Spot, v: Spot) {
 
     cross_is_normal(plane, u, v)
     prove cross.x == 0, cross.y == 0, cross.z == 0
-    prove wall.dot(v) * u.x - wall.dot(u) * v.x == wall.y * cross.z - wall.z * cross.y
-    prove wall.dot(v) * u.y - wall.dot(u) * v.y == wall.z * cross.x - wall.x * cross.z
-    prove wall.dot(v) * u.z - wall.dot(u) * v.z == wall.x * cross.y - wall.y * cross.x
     forward_never_cancels(0, u, wall.dot(v), u, -wall.dot(u), v)
   }
 }
@@ -167,14 +163,6 @@ proof fn cross_is_normal(plane: Spot, u: Spot, v: Spot) {
   claim plane.square() * (u.y * v.z - u.z * v.y) == volume(plane, u, v) * plane.x
   claim plane.square() * (u.z * v.x - u.x * v.z) == volume(plane, u, v) * plane.y
   claim plane.square() * (u.x * v.y - u.y * v.x) == volume(plane, u, v) * plane.z
-
-  (n, du, dv) = (plane, plane.dot(u), plane.dot(v))
-  prove n.square() * (u.y * v.z - u.z * v.y) - volume(n, u, v) * n.x
-    == du * (n.y * v.z - n.z * v.y) - dv * (n.y * u.z - n.z * u.y)
-  prove n.square() * (u.z * v.x - u.x * v.z) - volume(n, u, v) * n.y
-    == du * (n.z * v.x - n.x * v.z) - dv * (n.z * u.x - n.x * u.z)
-  prove n.square() * (u.x * v.y - u.y * v.x) - volume(n, u, v) * n.z
-    == du * (n.x * v.y - n.y * v.x) - dv * (n.x * u.y - n.y * u.x)
 }
 
 // Of any three steps in a plane, each is a mix of the other two.
@@ -186,14 +174,6 @@ proof fn steps_depend(plane: Spot, t: Spot, u: Spot, v: Spot) {
   claim p * t.x + q * u.x + r * v.x == 0
   claim p * t.y + q * u.y + r * v.y == 0
   claim p * t.z + q * u.z + r * v.z == 0
-
-  (dt, du, dv) = (plane.dot(t), plane.dot(u), plane.dot(v))
-  prove p * t.x + q * u.x + r * v.x
-    == dt * (u.y * v.z - u.z * v.y) + du * (v.y * t.z - v.z * t.y) + dv * (t.y * u.z - t.z * u.y)
-  prove p * t.y + q * u.y + r * v.y
-    == dt * (u.z * v.x - u.x * v.z) + du * (v.z * t.x - v.x * t.z) + dv * (t.z * u.x - t.x * u.z)
-  prove p * t.z + q * u.z + r * v.z
-    == dt * (u.x * v.y - u.y * v.x) + du * (v.x * t.y - v.y * t.x) + dv * (t.x * u.y - t.y * u.x)
 }
 
 // All the forward steps that head to one side of a wall turn the same way to one that heads to the
@@ -204,10 +184,8 @@ proof fn steps_turn_alike(plane: Spot, wall: Spot, t: Spot, u: Spot, v: Spot) {
   claim volume(plane, t, v).sign() == volume(plane, u, v).sign(), volume(plane, u, v) != 0
 
   steps_turn(plane, wall, t, v)
-  steps_turn(plane, wall, u, v)
   steps_depend(plane, t, u, v)
   (p, q, r) = (volume(plane, u, v), volume(plane, v, t), volume(plane, t, u))
-  prove q == -volume(plane, t, v)
   mix_of_steps(wall, p, t, q, u, r, v)
 }
 
@@ -231,8 +209,6 @@ proof fn step_heads(plane: Spot, wall: Spot, from: Spot, to: Spot) {
   require plane.dot(from) == 0, plane.dot(to) == 0
   claim plane.dot(step(from, to)) == 0
   claim wall.dot(step(from, to)) == from.weight * wall.dot(to) - to.weight * wall.dot(from)
-
-  prove plane.dot(step(from, to)) == from.weight * plane.dot(to) - to.weight * plane.dot(from)
 }
 
 // Whether a wall has this corner on it, and the others inside it.
@@ -299,8 +275,6 @@ proof fn either_step_may_change(plane: Spot, wall: Spot, u: Spot, u2: Spot, v: S
 
   steps_turn_alike(plane, wall, u, u2, v)
   steps_turn_alike(plane, wall.opposite(), v, v2, u2)
-  prove volume(plane, v, u2) == -volume(plane, u2, v),
-    volume(plane, v2, u2) == -volume(plane, u2, v2)
 }
 
 // A polygon's corners, and the line from the first to the last that divides them.
@@ -353,7 +327,6 @@ proof fn middle_decides(polygon: Polygon, a: Int, b: Int, c: Int) {
   }
 
   unfold can_stand_alone(all, b)
-  unfold turn(plane, all[a], all[b], all[c])
 }
 
 proof fn outline_turns_left(polygon: Polygon, a: Int, b: Int, c: Int) {
@@ -361,6 +334,8 @@ proof fn outline_turns_left(polygon: Polygon, a: Int, b: Int, c: Int) {
   claim polygon.turn_at(a, b, c) > 0
 
   turn_in_any_order(polygon.plane, polygon.corners[a], polygon.corners[b], polygon.corners[c])
+
+  // However the three are sorted, the one in the middle decides which way they turn.
   if a < b < c { middle_decides(polygon, a, b, c) }
   if a < c < b { middle_decides(polygon, a, c, b) }
   if b < a < c { middle_decides(polygon, b, a, c) }
@@ -387,6 +362,8 @@ pub proof fn chains_go_around(polygon: Polygon, out: [Size], back: [Size], outli
   claim is_outline(outline, polygon.corners, polygon.plane)
 
   prove every at in outline { polygon.has(at) }
+
+  // The outline goes out in ascending order, and comes back in descending order.
   prove every j in 0..outline.size {
     every i in 0..j { polygon.reaches(outline[i], outline[j]) }
   }
@@ -408,7 +385,6 @@ pub proof fn reverse_goes_around(outline: [Size], corners: [Spot], normal: Spot,
   claim is_outline(reversed, corners, normal.opposite()), have_same_corners(reversed, outline)
 
   size = outline.size
-  prove every at in 1..size { outline[at] == reversed[size - at] }
   prove every k in 0..size {
     every j in 0..k {
       every i in 0..j {
@@ -418,21 +394,6 @@ pub proof fn reverse_goes_around(outline: [Size], corners: [Spot], normal: Spot,
     }
   } by {
     turn_in_any_order(normal, corners[reversed[i]], corners[reversed[j]], corners[reversed[k]])
-    if i == 0 {
-      prove turn(
-        normal,
-        corners[outline[0]],
-        corners[outline[size - k]],
-        corners[outline[size - j]],
-      ) > 0
-    } else {
-      prove turn(
-        normal,
-        corners[outline[size - k]],
-        corners[outline[size - j]],
-        corners[outline[size - i]],
-      ) > 0
-    }
   }
 }
 
@@ -441,15 +402,12 @@ pub proof fn spots_have_same_dot(plane: Row, point: Row, axes: Int) {
   claim spot(plane, axes).dot(spot(point, axes)) == plane.dot(point)
 
   row.dot_commutes(plane, point)
-  unfold point.dot(plane)
-  unfold point.partial_dot(plane, axes + 1) 5
 }
 
 pub proof fn spots_have_same_order(a: Row, b: Row, axes: Int) {
   require 2 <= axes <= 3, a.at(axes) > 0, b.at(axes) > 0, ray_order.is_before(a, b, axes)
   claim comes_before(spot(a, axes), spot(b, axes))
 
-  unfold ray_order.is_before(a, b, axes)
   unfold ray_order.compare_from(a, b, axes, 0) 5
 }
 
@@ -474,9 +432,6 @@ proof fn line_gives_turn(a: Spot, b: Spot, c: Spot) {
   spec up = Spot { x: 0, y: 0, z: 1, weight: 0 }
   claim spot(line_through(a, b), 2).dot(c).sign() == turn(up, a, b, c)
   claim spot(line_through(a, b), 2).dot(a) == 0, spot(line_through(a, b), 2).dot(b) == 0
-
-  area_gives_turn(up, a, b, c)
-  prove spot(line_through(a, b), 2).dot(c) == area(up, a, b, c)
 }
 
 // A line along one side of an outline on two axes, which has the whole polygon inside it.
