@@ -8,6 +8,8 @@ import ./theory/spans
 import ./theory/turning { are_convex, are_on, have_same_corners, is_outline, spot }
 import ./vector { Vector, row_of }
 
+spec fn spot_of(x: Vector) -> turning.Spot { spot(row_of(x), 3) }
+
 pub spec fn spots_of(cone: Cone) -> List<turning.Spot> {
   turning.spots(cone.frame().rays, cone.space)
 }
@@ -29,22 +31,28 @@ pub fn of_polygon(cone: Cone, level: [Size]) -> List<Size> {
 
   plane = level.first_where(wall => has_direction(cone.walls[wall])) else never
   proof spots_are_on_wall(cone, plane, corners)
-  one_way = around(cone, corners, cone.walls[plane])
+  earlier_way_around(cone, corners, cone.walls[plane])
+}
+
+// Returns the corners on a plane in order around it, going first to the earlier neighbor.
+fn earlier_way_around(cone: Cone, corners: [Size], plane: Vector) -> List<Size> {
+  spec normal = spot_of(plane)
+  proved require can_be_drawn(cone), plane.size == 4, are_on(normal, spots_of(cone), corners)
+  claim have_same_corners(result, corners), result.size < 2 or result[1] <= result[result.size - 1]
+  claim is_outline(result, spots_of(cone), normal)
+    or is_outline(result, spots_of(cone), normal.opposite())
+
+  one_way = around(cone, corners, plane)
   if one_way.size < 2 or one_way[1] < one_way[one_way.size - 1] { return one_way }
 
   other_way = one_way[..1] + one_way[1..].reversed()
-  proof turning.reverse_goes_around(
-    one_way,
-    spots_of(cone),
-    spot(row_of(cone.walls[plane]), 3),
-    other_way,
-  )
+  proof turning.reverse_goes_around(one_way, spots_of(cone), normal, other_way)
   other_way
 }
 
 fn has_direction(wall: Vector) -> Bool {
   proved require wall.size == 4
-  claim result == spot(row_of(wall), 3).has_direction()
+  claim result == spot_of(wall).has_direction()
 
   not (wall[0].is_zero() and wall[1].is_zero() and wall[2].is_zero())
 }
@@ -59,7 +67,7 @@ pub fn of_face(cone: Cone, face: Facet) -> List<Size> {
   outward = vector.negated(cone.walls[face.wall])
   proof boundary_has_direction(cone, face.wall)
   proof spots_are_on_wall(cone, face.wall, face.rays)
-  prove spot(row_of(outward), 3) == spot(cone.frame().walls[face.wall], 3).opposite()
+  prove spot_of(outward) == spot(cone.frame().walls[face.wall], 3).opposite()
   around(cone, face.rays, outward)
 }
 
@@ -68,7 +76,7 @@ pub fn of_face(cone: Cone, face: Facet) -> List<Size> {
 // They're given in order of their coordinates. So the outline goes from the first to the last past
 // those on one side of the line between them, in that order, and comes back past the others.
 fn around(cone: Cone, corners: [Size], plane: Vector) -> List<Size> {
-  spec normal = spot(row_of(plane), 3)
+  spec normal = spot_of(plane)
   proved require can_be_drawn(cone), plane.size == 4, are_on(normal, spots_of(cone), corners)
   claim have_same_corners(result, corners), is_outline(result, spots_of(cone), normal)
 
@@ -88,7 +96,7 @@ fn around(cone: Cone, corners: [Size], plane: Vector) -> List<Size> {
 
 // Divides the corners between the first and the last by which side of that line they're on.
 fn chains(cone: Cone, corners: [Size], plane: Vector) -> (List<Size>, List<Size>) {
-  spec normal = spot(row_of(plane), 3)
+  spec normal = spot_of(plane)
   proved require can_be_drawn(cone), plane.size == 4, are_on(normal, spots_of(cone), corners)
   proved require corners.size >= 2
 
@@ -118,20 +126,26 @@ fn turn(cone: Cone, plane: Vector, first: Size, second: Size, third: Size) -> In
   proved require can_be_drawn(cone),
     plane.size == 4,
     max(first, max(second, third)) < cone.rays.size
-  claim result == turning.turn(spot(row_of(plane), 3), all[first], all[second], all[third])
+  claim result == turning.turn(spot_of(plane), all[first], all[second], all[third])
 
   (a, b, c) = (in_space(cone, first), in_space(cone, second), in_space(cone, third))
-  proof turning.area_gives_turn(spot(row_of(plane), 3), all[first], all[second], all[third])
+  proof turning.area_gives_turn(spot_of(plane), all[first], all[second], all[third])
+  area(plane, a, b, c).sign()
+}
+
+fn area(plane: Vector, a: Vector, b: Vector, c: Vector) -> Integer {
+  proved require plane.size == 4, a.size == 4, b.size == 4, c.size == 4
+  claim result.value() == turning.area(spot_of(plane), spot_of(a), spot_of(b), spot_of(c))
+
   a[3].mul(volume(plane, b, c))
     .add(b[3].mul(volume(plane, c, a)))
     .add(c[3].mul(volume(plane, a, b)))
-    .sign()
 }
 
 // Returns a corner's three coordinates and its weight. On two axes, the third coordinate is 0.
 fn in_space(cone: Cone, corner: Size) -> Vector {
   proved require 2 <= cone.space <= 3, corner < cone.rays.size
-  claim result.size == 4, spot(row_of(result), 3) == spots_of(cone)[corner]
+  claim result.size == 4, spot_of(result) == spots_of(cone)[corner]
 
   x = cone.rays[corner].vector
   if cone.space == 3 { x } else { [x[0], x[1], Integer.from_int(0), x[2]] }
@@ -139,7 +153,7 @@ fn in_space(cone: Cone, corner: Size) -> Vector {
 
 fn volume(a: Vector, b: Vector, c: Vector) -> Integer {
   proved require a.size == 4, b.size == 4, c.size == 4
-  claim result.value() == turning.volume(spot(row_of(a), 3), spot(row_of(b), 3), spot(row_of(c), 3))
+  claim result.value() == turning.volume(spot_of(a), spot_of(b), spot_of(c))
 
   a[0].mul(b[1].mul(c[2]).sub(b[2].mul(c[1])))
     .add(a[1].mul(b[2].mul(c[0]).sub(b[0].mul(c[2]))))

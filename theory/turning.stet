@@ -81,6 +81,7 @@ pub spec fn is_polygons_outline(outline: [Size], corners: [Spot], axes: Int) -> 
 
 // The same as `turn` but for its size, in a form that treats the three points alike.
 pub spec fn area(normal: Spot, a: Spot, b: Spot, c: Spot) -> Int {
+  opaque
   a.weight * volume(normal, b, c)
     + b.weight * volume(normal, c, a)
     + c.weight * volume(normal, a, b)
