@@ -167,6 +167,8 @@ rule is left to a check at run time.
 proved.stet has that checked here, so that your first `stet add` and `stet build` take only about
 8 seconds in all. But **your first `stet prove` or `stet release` takes a minute or two,** since
 Stet proves again what the package's functions require of each other. Later ones use its cache.
+Stet doesn't let code of your own that says `must not panic` call the package, but
+`must only panic explicitly` is fine.
 
 ## What's only tested
 
@@ -199,4 +201,6 @@ and hundreds around an empty or a flat region.
 test/large_views.stet times views. In an optimized build, 1,000 faces on three axes take up to 1 s,
 and a ten-ingredient mix with over 2,000 corners about 0.1 s. The slowest is a region of ten axes
 whose view has 1,000 faces, each formed by up to eight limits, which takes about 3 s. The time grows
-with the region's corners times the faces of its whole shadow, however small the window is.
+with the region's corners times the faces of its whole shadow, however small the window is, so 6,000
+faces take about a minute. Naming the limits that form one face grows with about the fourth power of
+the axes, from 2 ms at ten to 3 s at sixty.
