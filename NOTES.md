@@ -17,6 +17,7 @@ None.
    missing or made up.
 10. Every outline goes once around, in the stated direction, and never crosses itself.
 11. Neither the order of my limits, nor removing those called redundant, changes a view.
+12. An equation lets through exactly the points where its sum equals its value.
 
 ## Other rules that a user would notice
 - Every limit includes its boundary. There's no strict `<` or `>`.
@@ -44,6 +45,18 @@ None.
   space with no axes is allowed, and its one point isn't flat.
 - Each line's first nonzero step is positive, and every other line, ray and anchor is 0 on that axis.
 - `Region.new` requires fewer than 2^48 axes, though memory runs out long before that.
+
+### Equations
+- An equation is one limit. It takes the same numbers as any other, is refused for the same reasons,
+  and is given back once, just as it was added.
+- It leaves the same points as an "at most" and an "at least" would. Two such limits are still two,
+  and are never taken for an equation.
+- A shape or a view names it by its one label, and no list has that label twice. It never forms one
+  of a shape's faces.
+- It's kept or dropped whole, so no limit is named beside it that either of its sides makes spare.
+- Where there's a choice, only labels decide. So an equation is redundant if limits with earlier
+  labels do its job, even if it takes two of them.
+- An equation whose coefficients are all 0 is redundant if its value is 0, and otherwise can't be met.
 
 ### Views
 - A view is on two or three different axes, in any order, counting from 0. A point is in the shadow
