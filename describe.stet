@@ -68,7 +68,7 @@ fn Region.empty_shape(self) -> Shape {
   proved require @cone.is_empty(), @is_sorted()
   claim @is_shown_by(result)
 
-  conflict = roles.conflicting_walls(@cone)
+  conflict = roles.conflicting_walls(@cone, @owners())
   redundant = all_but(@cone, conflict)
   shape = Shape {
     extent: :empty,
@@ -97,7 +97,7 @@ fn Region.occupied_shape(self) -> Shape {
   cone = @cone
   (points, rays, lines) = points_and_directions(cone)
   level = roles.level_walls(cone)
-  flattening = roles.flattening_walls(cone, level)
+  flattening = roles.flattening_walls(cone, @owners(), level)
   dimension = roles.dimension(cone, flattening, level)
   found = roles.facets_of(cone)
   face_walls = found.map(facet => facet.wall)
@@ -121,6 +121,8 @@ fn Region.occupied_shape(self) -> Shape {
   proof occupied_labels_are_right(self, shape, level, flattening, walls, redundant)
   shape
 }
+
+fn Region.owners(self) -> List<Size> { roles.separate_owners(@cone) }
 
 // The cone's first wall isn't a limit, so each limit's wall is one place later.
 fn Region.label_of(self, wall: Size) -> Str {

@@ -1,6 +1,9 @@
 // Works out what each wall does for a cone's region. A wall is named by its position in the cone,
 // and where walls could stand in for each other, an earlier one is preferred. The cone's first wall
 // isn't a limit, and is never returned.
+//
+// A limit may have two walls, side by side, which are kept or dropped together. `owners` has a
+// number for each wall, which those two share.
 
 part proofs/roles
 
@@ -12,6 +15,7 @@ import ./theory/spans { are_level_walls }
 import ./theory/facets { are_facets, is_covered_by, is_facet, is_under }
 import ./theory/forcing { forces, is_stray, just_forces, needs }
 import ./theory/frame { Frame }
+import ./theory/ownership { are_owners, are_whole, are_whole_among }
 import ./theory/row { Row, is_inside }
 import ./vector { Vector, row_of, rows_of }
 import ./wall_set
@@ -25,6 +29,13 @@ pub fn limit_walls(cone: Cone) -> List<Size> {
   claim every wall in 1..cone.walls.size { result[wall - 1] == wall }
 
   List.filled_by(cone.walls.size - 1, at => Size(at + 1))
+}
+
+// Returns the owners for a cone in which no limit has two walls.
+pub fn separate_owners(cone: Cone) -> List<Size> {
+  claim are_owners(result, cone.frame())
+
+  List.filled_by(cone.walls.size, wall => Size(wall))
 }
 
 // Returns the walls that the whole region lies in. The region mustn't be empty.
@@ -182,46 +193,52 @@ fn covers(_cone: Cone, rays_on: [BitSet], other: Size, wall: Size) -> Bool {
 }
 
 // Returns some of the level walls that keep the region as flat as they all do, with none to spare.
-pub fn flattening_walls(cone: Cone, level: [Size]) -> List<Size> {
+pub fn flattening_walls(cone: Cone, owners: [Size], level: [Size]) -> List<Size> {
+  proved require are_owners(owners, cone.frame())
   proved require cone.frame().has_point(), are_level_walls(cone.frame(), level)
   claim cone.frame().are_limits(result), every wall in result { level.has(wall) }
-  claim just_forces(cone.frame(), result, level)
+  claim just_forces(cone.frame(), owners, result, level), are_whole(owners, result)
 
   proof forcing.level_walls_force_themselves(cone.frame(), level)
-  just_enough(walls_of(cone), level, level)
+  proof ownership.shared_walls_are_level(owners, cone.frame())
+  just_enough(walls_of(cone), owners, level, level)
 }
 
 // Returns some walls that no point is inside, with none to spare.
-pub fn conflicting_walls(cone: Cone) -> List<Size> {
-  proved require not cone.frame().has_point()
-  claim cone.frame().are_limits(result), just_forces(cone.frame(), result, [0])
+pub fn conflicting_walls(cone: Cone, owners: [Size]) -> List<Size> {
+  proved require not cone.frame().has_point(), are_owners(owners, cone.frame())
+  claim cone.frame().are_limits(result), just_forces(cone.frame(), owners, result, [0])
+  claim are_whole(owners, result)
 
   walls = limit_walls(cone)
   proof forcing.empty_part_forces(cone.frame(), cone.frame(), walls)
 
   // Only directions lie in the first wall, so to keep everything in it is to leave no point.
-  just_enough(walls_of(cone), walls, [0])
+  just_enough(walls_of(cone), owners, walls, [0])
 }
 
 // Returns the walls that aren't redundant. The region mustn't be empty.
-pub fn kept_walls(cone: Cone) -> List<Size> {
-  proved require cone.frame().has_point()
+pub fn kept_walls(cone: Cone, owners: [Size]) -> List<Size> {
+  proved require cone.frame().has_point(), are_owners(owners, cone.frame())
+  claim are_whole(owners, result)
   claim facets.are_enough(cone.frame(), result), every wall in result { 0 < wall < cone.walls.size }
 
   level = level_walls(cone)
-  flattening = flattening_walls(cone, level)
+  flattening = flattening_walls(cone, owners, level)
   faces = facet_walls(cone, rays_on_walls(cone))
-  proof facets.kept_are_just_enough(cone.frame(), level, flattening, faces)
+  proof facets.kept_are_just_enough(cone.frame(), owners, level, flattening, faces)
+  proof facets.kept_are_whole(cone.frame(), owners, flattening, faces)
   flattening + faces
 }
 
 // Returns some of the candidates that together keep the region inside `bound`, with none to spare.
-pub fn bounding_walls(cone: Cone, candidates: [Size], bound: Vector) -> List<Size> {
+pub fn bounding_walls(cone: Cone, owners: [Size], candidates: [Size], bound: Vector) -> List<Size> {
   spec whole = cone.frame()
   proved require whole.has_point(), whole.are_limits(candidates), bound.size == cone.space + 1
+  proved require are_owners(owners, whole), are_whole(owners, candidates)
   proved require bounding.keep_inside(whole, candidates, row_of(bound))
   proved require any x: Row { is_inside(x, whole.walls) and row_of(bound).dot(x) != 0 }
-  claim whole.are_limits(result), bounding.just_keep_inside(whole, result, row_of(bound))
+  claim whole.are_limits(result), bounding.just_keep_inside(whole, owners, result, row_of(bound))
 
   // They do that if, beside the opposite wall, they keep everything lying in it.
   opposite = vector.negated(bound)
@@ -232,12 +249,22 @@ pub fn bounding_walls(cone: Cone, candidates: [Size], bound: Vector) -> List<Siz
 
   walls = [cone.walls[0], opposite] + walls_at(cone, candidates)
   search = Walls { space: cone.space, walls }
+  search_owners = [Size(0), Size(0)] + candidates.map(wall => owners[wall])
   all = List.filled_by(candidates.size + 1, at => Size(at + 1))
   proof bounding.search_can_succeed(search.frame(), whole, candidates, row_of(bound), all)
-  found = just_enough(search, all, [1])
+  found = just_enough(search, search_owners, all, [1])
   proof bounding.search_needs_opposite(search.frame(), whole, candidates, row_of(bound), found)
   needed = found[1..].map(at => candidates[at - 2])
-  proof bounding.search_is_right(search.frame(), whole, candidates, row_of(bound), found, needed)
+  proof bounding.search_is_right(
+    search.frame(),
+    search_owners,
+    whole,
+    owners,
+    candidates,
+    row_of(bound),
+    found,
+    needed,
+  )
   needed
 }
 
@@ -261,44 +288,46 @@ spec fn Walls.frame(self) -> Frame {
 fn walls_of(cone: Cone) -> Walls { Walls { space: cone.space, walls: cone.walls } }
 
 // Returns some of `walls`, in order, that force a cone to lie in the target walls, and wouldn't
-// without any one of them.
+// without those of any one limit.
 //
 // Each round starts from the walls that are known to be needed, and counts how many of the others
-// it takes, in order. The last of those is needed too, and the ones after it aren't. So there are
-// as many rounds as walls in the answer, however many there were to choose from.
-fn just_enough(cone: Walls, walls: [Size], targets: [Size]) -> List<Size> {
+// it takes, in order. The limit that owns the last of those is needed too, and the ones after it
+// aren't. So there are as many rounds as limits in the answer, however many there were to choose
+// from.
+fn just_enough(cone: Walls, owners: [Size], walls: [Size], targets: [Size]) -> List<Size> {
+  proved require owners.size == cone.walls.size, ownership.are_ascending(owners)
   proved require cone.frame().are_limits(walls), cone.frame().has_walls(targets)
   proved require forces(cone.frame(), walls, targets)
   claim cone.frame().are_limits(result), every wall in result { walls.has(wall) }
-  claim just_forces(cone.frame(), result, targets)
+  claim just_forces(cone.frame(), owners, result, targets), are_whole_among(owners, result, walls)
   claim terminates
 
   spec whole = cone.frame()
-  var needed = List<Size>(), undecided = walls.size
+  var needed = List<Size>(), undecided = copy walls
   loop {
-    invariant every wall in needed {
-      walls.has(wall) and every at in 0..undecided { walls[at] < wall }
-    }
+    invariant is_search_state(whole, owners, walls, undecided, needed)
 
-    // The needed and undecided walls are enough, and wouldn't be without any needed one.
-    invariant forces(whole, needed + walls[..undecided], targets),
-      every wall in needed { needs(whole, needed + walls[..undecided], wall, targets) }
-    decreases undecided
+    // The needed and undecided walls are enough, and wouldn't be without any needed limit.
+    invariant forces(whole, needed + undecided, targets),
+      every wall in needed { needs(whole, owners, needed + undecided, wall, targets) }
+    decreases undecided.size
 
-    used = count_to_force(cone, needed, walls[..undecided], targets)
-    spec left = needed + walls[..undecided]
+    used = count_to_force(cone, needed, undecided, targets)
     if used == 0 { return needed }
 
     spec earlier = needed
-    undecided = used - 1
-    needed.insert(0, walls[undecided])
+    spec left = undecided
+    last = undecided[used - 1]
+    needed = undecided.filter(wall => owners[wall] == owners[last]) + needed
+    undecided = undecided.filter(wall => owners[wall] < owners[last])
     proof forcing.round_keeps_forcing(
       whole,
-      left,
+      owners,
+      earlier + left,
       earlier,
-      earlier + walls[..undecided],
-      walls[undecided],
-      needed + walls[..undecided],
+      earlier + left[..used - 1],
+      last,
+      needed + undecided,
       targets,
     )
   }

@@ -14,6 +14,7 @@ import ./theory/bounding
 import ./theory/casting { generate, is_behind }
 import ./theory/facets
 import ./theory/frame
+import ./theory/ownership { are_owners, are_whole }
 import ./theory/row { Row }
 import ./vector { Vector, row_of, rows_of }
 
@@ -111,27 +112,29 @@ fn side_of(wall: Vector, x: Vector) -> Int {
 
 // Returns some of the cone's `kept` walls that together keep the shadow inside one of its own, with
 // none to spare.
-pub fn Shadow.walls_behind(self, wall: Vector, kept: [Size]) -> List<Size> {
+pub fn Shadow.walls_behind(self, wall: Vector, owners: [Size], kept: [Size]) -> List<Size> {
   spec whole = @cone.frame()
   spec bound = casting.lifted(row_of(wall), @places, @cone.space + 1, @places.size)
   proved require wall.size == @places.size, is_behind(row_of(wall), whole.walls, @places)
   proved require whole.has_point(), casting.is_off_plane(row_of(wall), whole.walls, @places)
   proved require facets.are_enough(whole, kept), every each in kept { 0 < each < whole.walls.size }
-  claim whole.are_limits(result), bounding.just_keep_inside(whole, result, bound)
+  proved require are_owners(owners, whole), are_whole(owners, kept)
+  claim whole.are_limits(result), bounding.just_keep_inside(whole, owners, result, bound)
 
   // Only the walls that are there, wherever the region meets this one, can be of use.
   candidates = @walls_touching(wall, kept)
   proof casting.lifted_looks_the_same(row_of(wall), @places, @cone.space + 1)
   proof casting.cone_is_off_plane(row_of(wall), whole.walls, @places)
   proof bounding.touching_walls_are_enough(whole, kept, candidates, bound)
-  roles.bounding_walls(@cone, candidates, @lifted(wall))
+  proof ownership.shared_walls_are_level(owners, whole)
+  roles.bounding_walls(@cone, owners, candidates, @lifted(wall))
 }
 
 // Returns the `kept` walls that touch every ray whose shadow is on this wall.
 fn Shadow.walls_touching(self, wall: Vector, kept: [Size]) -> List<Size> {
   spec whole = @cone.frame()
   proved require wall.size == @places.size, every each in kept { 0 < each < whole.walls.size }
-  claim whole.are_limits(result)
+  claim whole.are_limits(result), every each in result { kept.has(each) }
   claim every each in kept {
     result.has(each) or any ray in whole.rays {
       row_of(wall).dot(casting.cast(ray, @places)) == 0 and whole.slack(each, ray) != 0
@@ -140,7 +143,10 @@ fn Shadow.walls_touching(self, wall: Vector, kept: [Size]) -> List<Size> {
 
   var touching = BitSet.of(kept)
   for at, ray in @cone.rays {
-    invariant every each: Int { not touching.has(each) or 0 < each < whole.walls.size }
+    invariant every each: Int {
+      not touching.has(each) or any other in kept { other == each }
+    }
+
     invariant every each in kept {
       touching.has(each) or any x in whole.rays {
         row_of(wall).dot(casting.cast(x, @places)) == 0 and whole.slack(each, x) != 0

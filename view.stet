@@ -171,13 +171,22 @@ fn Region.sorted_view(self, axes: [Int], window: [Interval]) -> View fails ViewE
   proof rays_are_corners(scene, @cone.frame(), seen.frame())
 
   level = roles.level_walls(seen)
-  dimension = roles.dimension(seen, roles.flattening_walls(seen, level), level)
+  flattening = roles.flattening_walls(seen, roles.separate_owners(seen), level)
+  dimension = roles.dimension(seen, flattening, level)
   proof corners_span_dimension(seen.frame(), dimension)
   proof corners_can_be_drawn(seen, level, dimension)
   around = if dimension == 2 { outline.of_polygon(seen, level) } else { [] }
   if dimension < axes.size { return View { dimension, corners, outline: around } }
 
-  sight = Sight { region: self, axes, window, whole, seen, kept: roles.kept_walls(@cone) }
+  sight = Sight {
+    region: self,
+    axes,
+    window,
+    whole,
+    seen,
+    kept: roles.kept_walls(@cone, @owners()),
+  }
+
   if dimension == 2 {
     View { dimension, corners, outline: around, sides: sight.sides(around) }
   } else {

@@ -112,7 +112,7 @@ fn Sight.boundary_at(self, wall: Size) -> Boundary {
   }
 
   proof shadow_leaves_wall(@seen.frame(), @region.cone.frame(), @whole.places, @window, wall)
-  walls = @whole.walls_behind(plane, @kept)
+  walls = @whole.walls_behind(plane, @region.owners(), @kept)
   labels = @region.labels_of(walls)
   proof limits_form_it(@region, @scene(), row_of(plane), walls, labels)
   :limits(labels)

@@ -31,7 +31,7 @@ proof fn limits_have_walls(region: Region) {
 }
 
 proof fn redundant_are_right(region: Region, shape: Shape, kept: [Size]) {
-  require facets.are_just_enough(region.cone.frame(), kept)
+  require facets.are_just_enough(region.cone.frame(), region.owners(), kept)
   require every wall in kept { 1 <= wall <= region.limits.size }
   require every at, limit in region.limits {
     shape.redundant.has(limit.label) == every wall in kept { wall != at + 1 }
@@ -56,7 +56,8 @@ proof fn redundant_are_right(region: Region, shape: Shape, kept: [Size]) {
 }
 
 proof fn limit_is_needed(region: Region, shape: Shape, kept: [Size], at: Int) {
-  require 0 <= at < region.limits.size, facets.is_needed(region.cone.frame(), kept, at + 1)
+  require 0 <= at < region.limits.size,
+    facets.is_needed(region.cone.frame(), region.owners(), kept, at + 1)
   require every k, limit in region.limits {
     shape.redundant.has(limit.label) or any wall in kept { wall == k + 1 }
   }
@@ -66,7 +67,9 @@ proof fn limit_is_needed(region: Region, shape: Shape, kept: [Size], at: Int) {
   (cone, axes, limits) = (region.cone.frame(), region.axes(), region.limits)
   limits_have_walls(region)
   prove every x: Row {
-    if facets.is_only_outside(cone, kept, at + 1, x) { shape.needs(limits[at], axes, limits) }
+    if facets.is_only_outside(cone, region.owners(), kept, at + 1, x) {
+      shape.needs(limits[at], axes, limits)
+    }
   }
 }
 
@@ -82,7 +85,7 @@ proof fn empty_labels_are_right(region: Region, shape: Shape, conflict: [Size], 
 
   require not cone.has_point(), shape.faces.is_empty(), shape.flattening.is_empty()
   require cone.are_limits(conflict),
-    forcing.just_forces(cone, conflict, [0]),
+    forcing.just_forces(cone, region.owners(), conflict, [0]),
     are_the_rest(cone, rest, conflict)
   require are_labels_of(shape.conflict, region.limits, conflict)
   require are_labels_of(shape.redundant, region.limits, rest)
@@ -128,7 +131,8 @@ proof fn occupied_labels_are_right(
 
   require region.is_sorted(), cone.has_point(), shape.shows(cone), shape.conflict.is_empty()
   require spans.are_level_walls(cone, level), facets.are_facets(cone, walls)
-  require every wall in flattening { level.has(wall) }, forcing.just_forces(cone, flattening, level)
+  require every wall in flattening { level.has(wall) },
+    forcing.just_forces(cone, region.owners(), flattening, level)
   require are_the_rest(cone, rest, flattening + walls)
   require are_labels_of(shape.flattening, region.limits, flattening)
   require are_labels_of(shape.redundant, region.limits, rest)
@@ -143,7 +147,7 @@ proof fn occupied_labels_are_right(
   (whole, axes, limits) = (region.cone.frame(), region.axes(), region.limits)
   limits_have_walls(region)
   labels_follow_walls(region, shape.faces.map(face => face.label), walls)
-  facets.kept_are_just_enough(whole, level, flattening, walls)
+  facets.kept_are_just_enough(whole, region.owners(), level, flattening, walls)
   redundant_are_right(region, shape, flattening + walls)
   prove every at, limit in limits { limit.is_equation(axes, limits) == whole.is_level(at + 1) } by {
     equation_is_level(whole, axes, limits, limit, at + 1)

@@ -25,3 +25,21 @@ proof fn points_have_weight(cone: Cone) {
     ray.is_point() == (cone.frame().slack(0, cone.frame().rays[at]) > 0)
   }
 }
+
+// Both lists have whole limits from among `walls`, in order, and the undecided ones are earlier.
+spec fn is_search_state(
+  cone: Frame,
+  owners: [Size],
+  walls: [Size],
+  undecided: [Size],
+  needed: [Size],
+) -> Bool {
+  cone.are_limits(undecided)
+    and cone.are_limits(needed)
+    and are_whole_among(owners, undecided, walls)
+    and are_whole_among(owners, needed, walls)
+    and (every wall in undecided { walls.has(wall) })
+    and every wall in needed {
+      walls.has(wall) and every other in undecided { other < wall }
+    }
+}

@@ -79,6 +79,7 @@ proof fn limits_form_it(region: Region, scene: Scene, plane: Row, walls: [Size],
   require are_labels_of(labels, region.limits, walls)
   require bounding.just_keep_inside(
     region.cone.frame(),
+    region.owners(),
     walls,
     casting.lifted(plane, places, scene.space + 1, places.size),
   )
@@ -99,20 +100,21 @@ proof fn limits_form_it(region: Region, scene: Scene, plane: Row, walls: [Size],
 
   prove every label in labels { scene.needs(labels, label, plane) } by {
     at = limits.find_where(limit => limit.label == label) else never
-    label_is_needed(scene, cone, plane, bound, walls, labels, at)
+    label_is_needed(scene, cone, region.owners(), plane, bound, walls, labels, at)
   }
 }
 
 proof fn label_is_needed(
   scene: Scene,
   cone: Frame,
+  owners: [Size],
   plane: Row,
   bound: Row,
   walls: [Size],
   labels: [Text],
   at: Int,
 ) {
-  require 0 <= at < scene.limits.size, bounding.is_needed(cone, walls, at + 1, bound)
+  require 0 <= at < scene.limits.size, bounding.is_needed(cone, owners, walls, at + 1, bound)
   require are_labels_of(labels, scene.limits, walls), cone.walls.size == scene.limits.size + 1
   require every k, limit in scene.limits { cone.walls[k + 1] == limit.row() }
   require every x: Row {
@@ -124,7 +126,7 @@ proof fn label_is_needed(
   prove every x: Row {
     if cone.slack(0, x) > 0
         and bound.dot(x) < 0
-        and every wall in walls { wall == at + 1 or cone.slack(wall, x) >= 0 } {
+        and forcing.passes_others(cone, owners, walls, at + 1, x) {
       scene.needs(labels, scene.limits[at].label, plane)
     }
   } by {

@@ -1,8 +1,9 @@
 // When some of a cone's walls are enough to keep its points inside another wall, called the bound.
 
 import ./facets { are_enough, is_boundary, is_facet }
-import ./forcing { forces, just_forces, needs, passes, pushed }
+import ./forcing { forces, just_forces, needs, passes, passes_others, pushed }
 import ./frame { Frame, is_on_face }
+import ./ownership { are_whole }
 import ./row { Row, is_inside, mix }
 import ./spans { center }
 
@@ -18,18 +19,18 @@ pub spec fn keep_inside(cone: Frame, walls: [Size], bound: Row) -> Bool {
   }
 }
 
-// Whether a point is outside the bound, and inside all of the walls but one.
-pub spec fn is_needed(cone: Frame, walls: [Size], needed: Int, bound: Row) -> Bool {
+// Whether a point is outside the bound, and inside all of the walls but one limit's.
+pub spec fn is_needed(cone: Frame, owners: [Size], walls: [Size], needed: Int, bound: Row) -> Bool {
   opaque
   any x: Row {
-    cone.slack(0, x) > 0
-      and bound.dot(x) < 0
-      and every wall in walls { wall == needed or cone.slack(wall, x) >= 0 }
+    cone.slack(0, x) > 0 and bound.dot(x) < 0 and passes_others(cone, owners, walls, needed, x)
   }
 }
 
-pub spec fn just_keep_inside(cone: Frame, walls: [Size], bound: Row) -> Bool {
-  keep_inside(cone, walls, bound) and every wall in walls { is_needed(cone, walls, wall, bound) }
+pub spec fn just_keep_inside(cone: Frame, owners: [Size], walls: [Size], bound: Row) -> Bool {
+  keep_inside(cone, walls, bound)
+    and are_whole(owners, walls)
+    and every wall in walls { is_needed(cone, owners, walls, wall, bound) }
 }
 
 // Turns a row that's outside the bound, and may be a direction, into a point that is.
@@ -87,6 +88,13 @@ pub spec fn is_search(search: Frame, cone: Frame, candidates: [Size], bound: Row
     }
 }
 
+// In a search, the candidates keep their owners, and the opposite wall has none of theirs.
+pub spec fn are_search_owners(theirs: [Size], owners: [Size], candidates: [Size]) -> Bool {
+  theirs.size == candidates.size + 2 and every at, wall in candidates {
+    wall < owners.size and theirs[at + 2] == owners[wall] and theirs[1] < owners[wall]
+  }
+}
+
 pub proof fn search_can_succeed(
   search: Frame,
   cone: Frame,
@@ -124,16 +132,22 @@ pub proof fn search_needs_opposite(
 
 pub proof fn search_is_right(
   search: Frame,
+  search_owners: [Size],
   cone: Frame,
+  owners: [Size],
   candidates: [Size],
   bound: Row,
   found: [Size],
   walls: [Size],
 ) {
   require is_occupied(cone), is_search(search, cone, candidates, bound), search.are_limits(found)
-  require just_forces(search, found, [1]), found.size == walls.size + 1, found[0] == 1
+  require are_search_owners(search_owners, owners, candidates)
+  require just_forces(search, search_owners, found, [1]),
+    found.size == walls.size + 1,
+    found[0] == 1
   require every at, wall in walls { found[at + 1] >= 2 and wall == candidates[found[at + 1] - 2] }
-  claim just_keep_inside(cone, walls, bound)
+  require are_whole(owners, walls)
+  claim just_keep_inside(cone, owners, walls, bound)
 
   prove every x: Row {
     if passes(cone, walls, x) { bound.dot(x) >= 0 }
@@ -143,16 +157,16 @@ pub proof fn search_is_right(
     }
   }
 
-  prove every at, needed in walls { is_needed(cone, walls, needed, bound) } by {
+  prove every at, needed in walls { is_needed(cone, owners, walls, needed, bound) } by {
     prove every x: Row {
       if search.slack(0, x) >= 0
           and search.slack(1, x) != 0
-          and every wall in found { wall == found[at + 1] or search.slack(wall, x) >= 0 } {
-        is_needed(cone, walls, needed, bound)
+          and passes_others(search, search_owners, found, found[at + 1], x) {
+        is_needed(cone, owners, walls, needed, bound)
       }
     } by {
       point = point_outside(cone, bound, x)
-      prove every k, wall in walls { wall == needed or cone.slack(wall, point) >= 0 }
+      prove passes_others(cone, owners, walls, needed, point)
     }
   }
 }

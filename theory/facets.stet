@@ -1,8 +1,9 @@
 // The walls that form a region's faces, with those that keep it flat, are just enough to describe
 // it.
 
-import ./forcing { forces, just_forces, needs, passes, pushed }
+import ./forcing { forces, just_forces, needs, passes, passes_others, pushed }
 import ./frame { Frame }
+import ./ownership { are_owners, are_whole }
 import ./row { Row, is_inside, mix }
 import ./spans { are_level_walls, center }
 
@@ -91,20 +92,26 @@ pub spec fn are_enough(cone: Frame, kept: [Size]) -> Bool {
   }
 }
 
-// Whether some point is outside one of the kept walls, and inside the others.
-pub spec fn is_needed(cone: Frame, kept: [Size], needed: Int) -> Bool {
+// Whether the kept walls would let a new point in if one's limit was left out.
+pub spec fn is_needed(cone: Frame, owners: [Size], kept: [Size], needed: Int) -> Bool {
   opaque
-  any x: Row { is_only_outside(cone, kept, needed, x) }
+  any x: Row { is_only_outside(cone, owners, kept, needed, x) }
 }
 
-pub spec fn is_only_outside(cone: Frame, kept: [Size], needed: Int, x: Row) -> Bool {
+pub spec fn is_only_outside(
+  cone: Frame,
+  owners: [Size],
+  kept: [Size],
+  needed: Int,
+  x: Row,
+) -> Bool {
   cone.slack(0, x) > 0
-    and cone.slack(needed, x) < 0
-    and every wall in kept { wall == needed or cone.slack(wall, x) >= 0 }
+    and not is_inside(x, cone.walls)
+    and passes_others(cone, owners, kept, needed, x)
 }
 
-pub spec fn are_just_enough(cone: Frame, kept: [Size]) -> Bool {
-  are_enough(cone, kept) and every wall in kept { is_needed(cone, kept, wall) }
+pub spec fn are_just_enough(cone: Frame, owners: [Size], kept: [Size]) -> Bool {
+  are_enough(cone, kept) and every wall in kept { is_needed(cone, owners, kept, wall) }
 }
 
 // The way from the center to a point outside leaves the region through a face.
@@ -140,13 +147,14 @@ proof fn leaves_through_facet(cone: Frame, facets: [Size], x: Row) {
 }
 
 // Just beyond the middle of a face, a point is inside every other.
-proof fn facet_is_needed(cone: Frame, kept: [Size], facet: Int) {
+proof fn facet_is_needed(cone: Frame, owners: [Size], kept: [Size], facet: Int) {
+  require owners.size == cone.walls.size
   require cone.is_right(), cone.is_weighted(), cone.has_point(), is_facet(cone, facet)
   require every wall in kept {
     wall < cone.walls.size and (cone.is_level(wall) or is_facet(cone, wall))
   }
 
-  claim is_needed(cone, kept, facet)
+  claim is_needed(cone, owners, kept, facet)
 
   rays = cone.rays.filter(ray => cone.slack(facet, ray) == 0)
   (middle, on_face) = (center(cone), spans.sum_of(rays))
@@ -159,12 +167,13 @@ proof fn facet_is_needed(cone: Frame, kept: [Size], facet: Int) {
   x = pushed(cone.walls, on_face, mix(-1, middle, 0, middle))
 
   // No other face has all of this one's rays, so its middle is strictly inside them.
-  prove is_only_outside(cone, kept, facet, x)
+  prove is_only_outside(cone, owners, kept, facet, x)
 }
 
 // A way out of the region's span that starts at its center stays inside every face for a while.
 proof fn flattening_wall_is_needed(
   cone: Frame,
+  owners: [Size],
   level: [Size],
   flattening: [Size],
   facets: [Size],
@@ -173,36 +182,43 @@ proof fn flattening_wall_is_needed(
   require cone.is_right(), cone.is_weighted(), cone.has_point()
   require are_level_walls(cone, level),
     are_facets(cone, facets),
-    just_forces(cone, flattening, level)
+    just_forces(cone, owners, flattening, level)
   require flattening.has(needed), every wall in flattening { level.has(wall) }
-  claim is_needed(cone, flattening + facets, needed)
+  claim is_needed(cone, owners, flattening + facets, needed)
 
   prove every way: Row {
     if cone.slack(0, way) >= 0
-        and (every wall in flattening { wall == needed or cone.slack(wall, way) >= 0 })
+        and passes_others(cone, owners, flattening, needed, way)
         and (any target in level { cone.slack(target, way) != 0 }) {
-      is_needed(cone, flattening + facets, needed)
+      is_needed(cone, owners, flattening + facets, needed)
     }
   } by {
-    prove cone.slack(needed, way) < 0
+    prove any wall in flattening { cone.slack(wall, way) < 0 }
     x = pushed(cone.walls, center(cone), way)
     prove every wall in flattening {
       cone.slack(wall, center(cone)) == 0 and cone.slack(wall, x) == cone.slack(wall, way)
     }
 
-    prove is_only_outside(cone, flattening + facets, needed, x)
+    prove is_only_outside(cone, owners, flattening + facets, needed, x)
   }
 
-  unfold needs(cone, flattening, needed, level)
+  unfold needs(cone, owners, flattening, needed, level)
 }
 
-pub proof fn kept_are_just_enough(cone: Frame, level: [Size], flattening: [Size], facets: [Size]) {
+pub proof fn kept_are_just_enough(
+  cone: Frame,
+  owners: [Size],
+  level: [Size],
+  flattening: [Size],
+  facets: [Size],
+) {
+  require owners.size == cone.walls.size
   require cone.is_right(), cone.is_weighted(), cone.has_point()
   require are_level_walls(cone, level),
     are_facets(cone, facets),
-    just_forces(cone, flattening, level)
+    just_forces(cone, owners, flattening, level)
   require every wall in flattening { level.has(wall) }
-  claim are_just_enough(cone, flattening + facets)
+  claim are_just_enough(cone, owners, flattening + facets)
 
   kept = flattening + facets
   prove not cone.is_level(0)
@@ -212,11 +228,20 @@ pub proof fn kept_are_just_enough(cone: Frame, level: [Size], flattening: [Size]
     leaves_through_facet(cone, facets, x)
   }
 
-  prove every wall in flattening { is_needed(cone, kept, wall) } by {
-    flattening_wall_is_needed(cone, level, flattening, facets, wall)
+  prove every wall in flattening { is_needed(cone, owners, kept, wall) } by {
+    flattening_wall_is_needed(cone, owners, level, flattening, facets, wall)
   }
 
-  prove every wall in facets { is_needed(cone, kept, wall) } by {
-    facet_is_needed(cone, kept, wall)
+  prove every wall in facets { is_needed(cone, owners, kept, wall) } by {
+    facet_is_needed(cone, owners, kept, wall)
   }
+}
+
+// A wall that forms a face isn't a side of an equation.
+pub proof fn kept_are_whole(cone: Frame, owners: [Size], flattening: [Size], facets: [Size]) {
+  require cone.is_right(), are_owners(owners, cone), are_facets(cone, facets)
+  require are_whole(owners, flattening)
+  claim are_whole(owners, flattening + facets)
+
+  ownership.shared_walls_are_level(owners, cone)
 }

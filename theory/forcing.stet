@@ -1,6 +1,7 @@
 // When some of a cone's walls are enough to keep it flat, or empty.
 
 import ./frame { Frame }
+import ./ownership { have_same_owner }
 import ./row { Row, is_along, is_inside, mix }
 import ./spans { are_level_walls, center, have_dimension }
 
@@ -25,23 +26,37 @@ pub spec fn is_stray(cone: Frame, walls: [Size], targets: [Size], x: Row) -> Boo
   passes(cone, walls, x) and cone.is_off(targets, x)
 }
 
-// Whether the walls would no longer force the targets if one was left out.
-pub spec fn needs(cone: Frame, walls: [Size], needed: Int, targets: [Size]) -> Bool {
+// Whether a row is inside these walls, but for those of the limit that owns `needed`.
+pub spec fn passes_others(cone: Frame, owners: [Size], walls: [Size], needed: Int, x: Row) -> Bool {
+  every wall in walls {
+    have_same_owner(owners, wall, needed) or cone.slack(wall, x) >= 0
+  }
+}
+
+// Whether the walls would no longer force the targets if one's limit was left out.
+pub spec fn needs(
+  cone: Frame,
+  owners: [Size],
+  walls: [Size],
+  needed: Int,
+  targets: [Size],
+) -> Bool {
   opaque
   any x: Row {
     cone.slack(0, x) >= 0
-      and (every wall in walls { wall == needed or cone.slack(wall, x) >= 0 })
+      and passes_others(cone, owners, walls, needed, x)
       and any target in targets { cone.slack(target, x) != 0 }
   }
 }
 
-pub spec fn just_forces(cone: Frame, walls: [Size], targets: [Size]) -> Bool {
-  forces(cone, walls, targets) and every wall in walls { needs(cone, walls, wall, targets) }
+pub spec fn just_forces(cone: Frame, owners: [Size], walls: [Size], targets: [Size]) -> Bool {
+  forces(cone, walls, targets) and every wall in walls { needs(cone, owners, walls, wall, targets) }
 }
 
 // One round of the search for such walls. Those in `tried` weren't enough until `last` joined them.
 pub proof fn round_keeps_forcing(
   cone: Frame,
+  owners: [Size],
   before: [Size],
   needed: [Size],
   tried: [Size],
@@ -49,12 +64,19 @@ pub proof fn round_keeps_forcing(
   after: [Size],
   targets: [Size],
 ) {
-  require every wall in needed { needs(cone, before, wall, targets) }
+  require every wall in needed { needs(cone, owners, before, wall, targets) }
   require not forces(cone, tried, targets), forces(cone, tried + [last], targets)
   require every wall in tried + [last] { after.has(wall) }
-  require every wall in after { before.has(wall) and (wall == last or tried.has(wall)) }
-  claim forces(cone, after, targets), needs(cone, after, last, targets)
-  claim every wall in needed { needs(cone, after, wall, targets) }
+  require every wall in after {
+    before.has(wall) and (have_same_owner(owners, wall, last) or tried.has(wall))
+  }
+
+  claim forces(cone, after, targets)
+  claim every wall in after {
+    not have_same_owner(owners, wall, last) or needs(cone, owners, after, wall, targets)
+  }
+
+  claim every wall in needed { needs(cone, owners, after, wall, targets) }
 }
 
 proof fn inside_part_passes(cone: Frame, fewer: Frame, walls: [Size]) {
