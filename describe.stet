@@ -2,16 +2,30 @@
 
 part of halfspaces
 
-// Returns the region that adding the limits in order of their labels would give. Nothing in it
-// depends on the order in which they really were added.
-fn Region.sorted(self) -> Region {
-  claim result.axes() == @axes(), result.is_sorted()
-  claim have_same_limits(result.limits, @limits)
+// A region with its limits in order of their labels. Nothing in it depends on the order in which
+// they really were added.
+type Sorted {
+  limits: List<Limit>,
+  cone: Cone,
+  // Says which limit each wall belongs to.
+  owners: List<Size>,
+}
+  claim @cone.walls.size == @limits.size + 1, @cone.is_sorted()
+  claim every at, limit in @limits { row_of(@cone.walls[at + 1]) == limit.row() }
+  claim every j in 0..@limits.size {
+    every i in 0..j { @limits[i].label < @limits[j].label }
+  }
+
+  claim ownership.are_owners(@owners, @cone.frame())
+
+fn Sorted.axes(self) -> Size { @cone.space }
+
+fn Region.sorted(self) -> Sorted {
+  claim result.axes() == @axes(), have_same_limits(result.limits, @limits)
 
   order = by_label(@limits)
-  walls = wall_order(order)
-  limits = order.map(at => @limits[at])
-  Region { limits, labels: Set.of(limits.map(limit => limit.label)), cone: @cone.sorted(walls) }
+  cone = @cone.sorted(wall_order(order))
+  Sorted { limits: order.map(at => @limits[at]), cone, owners: roles.separate_owners(cone) }
 }
 
 // Returns the order of a cone's walls, given that of its limits. The first wall stays first.
@@ -31,12 +45,6 @@ fn wall_order(order: [Size]) -> List<Size> {
   walls
 }
 
-spec fn Region.is_sorted(self) -> Bool {
-  @cone.is_sorted() and every j in 0..@limits.size {
-    every i in 0..j { @limits[i].label < @limits[j].label }
-  }
-}
-
 // Returns the limits' positions, in order of their labels.
 fn by_label(limits: [Limit]) -> List<Size> {
   proved require limits.all_distinct(limit => limit.label)
@@ -49,26 +57,25 @@ fn by_label(limits: [Limit]) -> List<Size> {
   sorted.map(pair => pair.1)
 }
 
-spec fn Region.is_shown_by(self, shape: Shape) -> Bool {
+spec fn Sorted.is_shown_by(self, shape: Shape) -> Bool {
   shape.shows(@cone.frame())
     and shape.shows_edges(@cone.frame())
     and shape.shows_dimension(@cone.frame())
     and shape.has_right_labels(@axes(), @limits)
 }
 
-fn Region.sorted_shape(self) -> Shape {
-  proved require @is_sorted()
+fn Sorted.shape(self) -> Shape {
   claim if succeeds { @is_shown_by(result) }
   claim if fails { @cone.frame().has_point() and not fits(@cone.frame()) }
 
   if @cone.is_empty() { @empty_shape() } else { @occupied_shape() }
 }
 
-fn Region.empty_shape(self) -> Shape {
-  proved require @cone.is_empty(), @is_sorted()
+fn Sorted.empty_shape(self) -> Shape {
+  proved require @cone.is_empty()
   claim @is_shown_by(result)
 
-  conflict = roles.conflicting_walls(@cone, @owners())
+  conflict = roles.conflicting_walls(@cone, @owners)
   redundant = all_but(@cone, conflict)
   shape = Shape {
     extent: :empty,
@@ -89,15 +96,15 @@ fn Region.empty_shape(self) -> Shape {
   shape
 }
 
-fn Region.occupied_shape(self) -> Shape {
-  proved require not @cone.is_empty(), @is_sorted()
+fn Sorted.occupied_shape(self) -> Shape {
+  proved require not @cone.is_empty()
   claim if succeeds { @is_shown_by(result) }
   claim if fails { not fits(@cone.frame()) }
 
   cone = @cone
   (points, rays, lines) = points_and_directions(cone)
   level = roles.level_walls(cone)
-  flattening = roles.flattening_walls(cone, @owners(), level)
+  flattening = roles.flattening_walls(cone, @owners, level)
   dimension = roles.dimension(cone, flattening, level)
   found = roles.facets_of(cone)
   face_walls = found.map(facet => facet.wall)
@@ -122,17 +129,15 @@ fn Region.occupied_shape(self) -> Shape {
   shape
 }
 
-fn Region.owners(self) -> List<Size> { roles.separate_owners(@cone) }
-
 // The cone's first wall isn't a limit, so each limit's wall is one place later.
-fn Region.label_of(self, wall: Size) -> Str {
+fn Sorted.label_of(self, wall: Size) -> Str {
   require 1 <= wall <= @limits.size
 
   @limits[wall - 1].label
 }
 
-fn Region.labels_of(self, walls: [Size]) -> List<Text> {
-  proved require @is_sorted(), @cone.frame().are_limits(walls)
+fn Sorted.labels_of(self, walls: [Size]) -> List<Text> {
+  proved require @cone.frame().are_limits(walls)
   claim are_labels_of(result, @limits, walls)
 
   walls.map(wall => copy @label_of(wall))
@@ -146,7 +151,7 @@ fn all_but(cone: Cone, kept: [Size]) -> List<Size> {
   roles.limit_walls(cone).filter(wall => not kept_set.has(wall))
 }
 
-fn Region.faces_of(self, found: [Facet], point_count: Size) -> List<Face> {
+fn Sorted.faces_of(self, found: [Facet], point_count: Size) -> List<Face> {
   proved require point_count <= @cone.rays.size,
     every facet in found {
       1 <= facet.wall <= @limits.size and facet.lists_its_rays(@cone.frame())
@@ -162,7 +167,7 @@ fn Region.faces_of(self, found: [Facet], point_count: Size) -> List<Face> {
 }
 
 // The facet has to be of the sorted cone, whose first `point_count` rays are its points.
-fn Region.face_of(self, facet: Facet, point_count: Size) -> Face {
+fn Sorted.face_of(self, facet: Facet, point_count: Size) -> Face {
   proved require point_count <= @cone.rays.size
   proved require 1 <= facet.wall <= @limits.size, facet.lists_its_rays(@cone.frame())
   claim result.label == @limits[facet.wall - 1].label

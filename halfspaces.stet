@@ -25,6 +25,7 @@ import ./theory/casting { Source }
 import ./theory/facets
 import ./theory/forcing
 import ./theory/frame { Frame, is_on_face }
+import ./theory/ownership
 import ./theory/ray_order
 import ./theory/row { is_along, is_inside }
 import ./theory/spans
@@ -231,7 +232,7 @@ pub fn Region.shape(self) -> Shape fails Overflow {
 
   sorted = @sorted()
   proof cone_has_limits(sorted, @limits)
-  shape = sorted.sorted_shape()
+  shape = sorted.shape()
   proof points_are_right(shape, sorted.cone.frame(), @axes(), @limits)
   proof edges_are_right(shape, sorted.cone.frame(), @axes(), @limits)
   proof dimension_is_right(shape, sorted.cone.frame(), @axes(), @limits)

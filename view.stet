@@ -105,7 +105,7 @@ pub fn Region.view(self, axes: [Int], window: [Interval]? = none) -> View fails 
 
   (sorted, intervals) = (@sorted(), window else [])
   proof same_limits_show_the_same(sorted.scene(axes, intervals), scene)
-  view = sorted.sorted_view(axes, intervals)
+  view = sorted.view(axes, intervals)
   proof same_limits_form_the_same(sorted.scene(axes, intervals), scene, view)
   view
 }
@@ -147,9 +147,9 @@ fn refusal_of(space: Size, axes: [Int], window: [Interval]?) -> Refusal? {
 }
 
 // Here, a view without a window has no intervals.
-fn Region.sorted_view(self, axes: [Int], window: [Interval]) -> View fails ViewError {
+fn Sorted.view(self, axes: [Int], window: [Interval]) -> View fails ViewError {
   spec scene = @scene(axes, window)
-  proved require @is_sorted(), scene.is_good()
+  proved require scene.is_good()
   claim if fails ViewError(error) { scene.is_hidden_by(error) }
   claim if succeeds { scene.has_corners(point_rows(result.corners)) }
   claim if succeeds {
@@ -178,14 +178,7 @@ fn Region.sorted_view(self, axes: [Int], window: [Interval]) -> View fails ViewE
   around = if dimension == 2 { outline.of_polygon(seen, level) } else { [] }
   if dimension < axes.size { return View { dimension, corners, outline: around } }
 
-  sight = Sight {
-    region: self,
-    axes,
-    window,
-    whole,
-    seen,
-    kept: roles.kept_walls(@cone, @owners()),
-  }
+  sight = Sight { region: self, axes, window, whole, seen, kept: roles.kept_walls(@cone, @owners) }
 
   if dimension == 2 {
     View { dimension, corners, outline: around, sides: sight.sides(around) }

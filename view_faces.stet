@@ -4,7 +4,7 @@ part of halfspaces
 
 // A sorted region's shadow, and the part of it that's seen, which is bounded and isn't flat.
 type Sight {
-  region: read Region,
+  region: read Sorted,
   axes: [Int],
   window: [Interval],
   whole: read Shadow,
@@ -12,7 +12,7 @@ type Sight {
   // The region's walls that aren't redundant.
   kept: List<Size>,
 }
-  claim @region.is_sorted(), @region.cone.frame().has_point()
+  claim @region.cone.frame().has_point()
   claim @whole.cone.frame() == @region.cone.frame(), @whole.places == @axes + [Int(@region.axes())]
   claim @scene().has_cones(@region.cone.frame(), @seen.frame()), outline.can_be_drawn(@seen)
   claim is_bounded(@seen.frame()), roles.is_dimension(@axes.size, @seen.frame())
@@ -112,7 +112,7 @@ fn Sight.boundary_at(self, wall: Size) -> Boundary {
   }
 
   proof shadow_leaves_wall(@seen.frame(), @region.cone.frame(), @whole.places, @window, wall)
-  walls = @whole.walls_behind(plane, @region.owners(), @kept)
+  walls = @whole.walls_behind(plane, @region.owners, @kept)
   labels = @region.labels_of(walls)
   proof limits_form_it(@region, @scene(), row_of(plane), walls, labels)
   :limits(labels)

@@ -9,8 +9,8 @@ spec fn are_labels_of(labels: [Text], limits: [Limit], walls: [Size]) -> Bool {
   }
 }
 
-proof fn labels_follow_walls(region: Region, labels: [Text], walls: [Size]) {
-  require region.is_sorted(), region.cone.frame().are_limits(walls), labels.size == walls.size
+proof fn labels_follow_walls(region: Sorted, labels: [Text], walls: [Size]) {
+  require region.cone.frame().are_limits(walls), labels.size == walls.size
   require every at, wall in walls { labels[at] == region.limits[wall - 1].label }
   claim are_labels_of(labels, region.limits, walls)
 }
@@ -21,17 +21,17 @@ spec fn Shape.has_right_labels(self, axes: Int, limits: [Limit]) -> Bool {
     and @has_right_roles(axes, limits)
 }
 
-proof fn limits_have_walls(region: Region) {
+proof fn limits_have_walls(region: Sorted) {
   claim has_walls_of(region.cone.frame(), region.axes(), region.limits)
   claim every at, limit in region.limits { region.cone.frame().walls[at + 1] == limit.row() }
   claim region.cone.frame().has_point() == can_be_met(region.axes(), region.limits)
 
   walls_are_limits(region.cone.frame(), region.axes(), region.limits)
-  emptiness_is_right(region)
+  has_point_if_met(region.cone.frame(), region.axes(), region.limits)
 }
 
-proof fn redundant_are_right(region: Region, shape: Shape, kept: [Size]) {
-  require facets.are_just_enough(region.cone.frame(), region.owners(), kept)
+proof fn redundant_are_right(region: Sorted, shape: Shape, kept: [Size]) {
+  require facets.are_just_enough(region.cone.frame(), region.owners, kept)
   require every wall in kept { 1 <= wall <= region.limits.size }
   require every at, limit in region.limits {
     shape.redundant.has(limit.label) == every wall in kept { wall != at + 1 }
@@ -55,9 +55,9 @@ proof fn redundant_are_right(region: Region, shape: Shape, kept: [Size]) {
   }
 }
 
-proof fn limit_is_needed(region: Region, shape: Shape, kept: [Size], at: Int) {
+proof fn limit_is_needed(region: Sorted, shape: Shape, kept: [Size], at: Int) {
   require 0 <= at < region.limits.size,
-    facets.is_needed(region.cone.frame(), region.owners(), kept, at + 1)
+    facets.is_needed(region.cone.frame(), region.owners, kept, at + 1)
   require every k, limit in region.limits {
     shape.redundant.has(limit.label) or any wall in kept { wall == k + 1 }
   }
@@ -67,7 +67,7 @@ proof fn limit_is_needed(region: Region, shape: Shape, kept: [Size], at: Int) {
   (cone, axes, limits) = (region.cone.frame(), region.axes(), region.limits)
   limits_have_walls(region)
   prove every x: Row {
-    if facets.is_only_outside(cone, region.owners(), kept, at + 1, x) {
+    if facets.is_only_outside(cone, region.owners, kept, at + 1, x) {
       shape.needs(limits[at], axes, limits)
     }
   }
@@ -80,19 +80,19 @@ spec fn are_the_rest(cone: Frame, rest: [Size], kept: [Size]) -> Bool {
   }
 }
 
-proof fn empty_labels_are_right(region: Region, shape: Shape, conflict: [Size], rest: [Size]) {
+proof fn empty_labels_are_right(region: Sorted, shape: Shape, conflict: [Size], rest: [Size]) {
   spec cone = region.cone.frame()
 
   require not cone.has_point(), shape.faces.is_empty(), shape.flattening.is_empty()
   require cone.are_limits(conflict),
-    forcing.just_forces(cone, region.owners(), conflict, [0]),
+    forcing.just_forces(cone, region.owners, conflict, [0]),
     are_the_rest(cone, rest, conflict)
   require are_labels_of(shape.conflict, region.limits, conflict)
   require are_labels_of(shape.redundant, region.limits, rest)
 
   claim shape.has_right_labels(region.axes(), region.limits)
 
-  emptiness_is_right(region)
+  limits_have_walls(region)
   redundant_are_right(region, shape, conflict)
 }
 
@@ -120,7 +120,7 @@ proof fn face_is_right(shape: Shape, cone: Frame, face: Face, wall: Int, limit: 
 }
 
 proof fn occupied_labels_are_right(
-  region: Region,
+  region: Sorted,
   shape: Shape,
   level: [Size],
   flattening: [Size],
@@ -129,10 +129,10 @@ proof fn occupied_labels_are_right(
 ) {
   spec cone = region.cone.frame()
 
-  require region.is_sorted(), cone.has_point(), shape.shows(cone), shape.conflict.is_empty()
+  require cone.has_point(), shape.shows(cone), shape.conflict.is_empty()
   require spans.are_level_walls(cone, level), facets.are_facets(cone, walls)
   require every wall in flattening { level.has(wall) },
-    forcing.just_forces(cone, region.owners(), flattening, level)
+    forcing.just_forces(cone, region.owners, flattening, level)
   require are_the_rest(cone, rest, flattening + walls)
   require are_labels_of(shape.flattening, region.limits, flattening)
   require are_labels_of(shape.redundant, region.limits, rest)
@@ -147,7 +147,7 @@ proof fn occupied_labels_are_right(
   (whole, axes, limits) = (region.cone.frame(), region.axes(), region.limits)
   limits_have_walls(region)
   labels_follow_walls(region, shape.faces.map(face => face.label), walls)
-  facets.kept_are_just_enough(whole, region.owners(), level, flattening, walls)
+  facets.kept_are_just_enough(whole, region.owners, level, flattening, walls)
   redundant_are_right(region, shape, flattening + walls)
   prove every at, limit in limits { limit.is_equation(axes, limits) == whole.is_level(at + 1) } by {
     equation_is_level(whole, axes, limits, limit, at + 1)

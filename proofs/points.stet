@@ -15,13 +15,13 @@ spec fn Shape.shows(self, cone: Frame) -> Bool {
   }
 }
 
-proof fn region_has_its_walls(region: Region) {
+proof fn region_has_its_walls(region: Sorted) {
   claim region.cone.frame().walls == walls_of(region.axes(), region.limits)
   claim region.cone.frame().is_weighted()
 }
 
-proof fn cone_has_limits(sorted: Region, limits: [Limit]) {
-  require sorted.is_sorted(), have_same_limits(sorted.limits, limits)
+proof fn cone_has_limits(sorted: Sorted, limits: [Limit]) {
+  require have_same_limits(sorted.limits, limits)
   claim is_cone_of(sorted.cone.frame(), sorted.axes(), limits)
 
   region_has_its_walls(sorted)

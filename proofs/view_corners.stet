@@ -33,6 +33,10 @@ proof fn cuts_make_visible_part(
   claim is_visible_part(seen, whole, places, window)
 }
 
+spec fn Sorted.scene(self, axes: [Int], window: [Interval]) -> Scene {
+  Scene { space: @axes(), limits: @limits, axes, window }
+}
+
 spec fn Scene.is_good(self) -> Bool {
   2 <= @axes.size <= 3
     and (every axis in @axes { 0 <= axis < @space })

@@ -71,7 +71,7 @@ proof fn window_forms_it(scene: Scene, whole: Frame, seen: Frame, wall: Int, end
   }
 }
 
-proof fn limits_form_it(region: Region, scene: Scene, plane: Row, walls: [Size], labels: [Text]) {
+proof fn limits_form_it(region: Sorted, scene: Scene, plane: Row, walls: [Size], labels: [Text]) {
   spec places = scene.axes + [scene.space]
 
   require scene.is_good(), scene.space == region.axes(), scene.limits == region.limits
@@ -79,7 +79,7 @@ proof fn limits_form_it(region: Region, scene: Scene, plane: Row, walls: [Size],
   require are_labels_of(labels, region.limits, walls)
   require bounding.just_keep_inside(
     region.cone.frame(),
-    region.owners(),
+    region.owners,
     walls,
     casting.lifted(plane, places, scene.space + 1, places.size),
   )
@@ -100,7 +100,7 @@ proof fn limits_form_it(region: Region, scene: Scene, plane: Row, walls: [Size],
 
   prove every label in labels { scene.needs(labels, label, plane) } by {
     at = limits.find_where(limit => limit.label == label) else never
-    label_is_needed(scene, cone, region.owners(), plane, bound, walls, labels, at)
+    label_is_needed(scene, cone, region.owners, plane, bound, walls, labels, at)
   }
 }
 
