@@ -2,30 +2,37 @@
 
 part of halfspaces
 
-// A region with its limits in order of their labels. Nothing in it depends on the order in which
-// they really were added.
+// A region with an inequality for each wall, in order of their labels. Nothing in it depends on the
+// order in which limits really were added.
 type Sorted {
+  // An equation is here as its two sides.
   limits: List<Limit>,
   cone: Cone,
-  // Says which limit each wall belongs to.
+  // For each wall, the first one that has the same label.
   owners: List<Size>,
 }
-  claim @cone.walls.size == @limits.size + 1, @cone.is_sorted()
-  claim every at, limit in @limits { row_of(@cone.walls[at + 1]) == limit.row() }
-  claim every j in 0..@limits.size {
-    every i in 0..j { @limits[i].label < @limits[j].label }
-  }
-
-  claim ownership.are_owners(@owners, @cone.frame())
+  claim has_wall_for_each(@cone.frame(), @limits), @cone.is_sorted(), are_sorted_sides(@limits)
+  claim are_owners_of(@owners, @limits), ownership.are_owners(@owners, @cone.frame())
 
 fn Sorted.axes(self) -> Size { @cone.space }
 
 fn Region.sorted(self) -> Sorted {
-  claim result.axes() == @axes(), have_same_limits(result.limits, @limits)
+  claim result.axes() == @axes(), have_same_limits(result.limits, sides_of(@limits))
 
-  order = by_label(@limits)
-  cone = @cone.sorted(wall_order(order))
-  Sorted { limits: order.map(at => @limits[at]), cone, owners: roles.separate_owners(cone) }
+  inequalities = @limits.flat_map(limit => limit.inequalities())
+  order = by_label(inequalities)
+  limits = order.map(at => inequalities[at])
+  Sorted { limits, cone: @cone.sorted(wall_order(order)), owners: owners_of(limits) }
+}
+
+fn owners_of(limits: [Limit]) -> List<Size> {
+  proved require are_sorted_sides(limits)
+  claim are_owners_of(result, limits)
+
+  List.filled_by(limits.size + 1, wall => {
+    is_second = wall > 1 and limits[wall - 1].label == limits[wall - 2].label
+    Size(wall - Int(is_second))
+  })
 }
 
 // Returns the order of a cone's walls, given that of its limits. The first wall stays first.
@@ -45,16 +52,19 @@ fn wall_order(order: [Size]) -> List<Size> {
   walls
 }
 
-// Returns the limits' positions, in order of their labels.
+// Returns the inequalities' positions, in order of their labels. An equation's "at most" is first.
 fn by_label(limits: [Limit]) -> List<Size> {
-  proved require limits.all_distinct(limit => limit.label)
+  proved require are_distinct_sides(limits)
   claim is_arrangement(result, limits.size)
   claim every j in 0..result.size {
-    every i in 0..j { limits[result[i]].label < limits[result[j]].label }
+    every i in 0..j { limits[result[i]].is_before(limits[result[j]]) }
   }
 
-  sorted = List.filled_by(limits.size, at => (limits[at].label[..], Size(at))).sorted()
-  sorted.map(pair => pair.1)
+  keys = List.filled_by(limits.size, at => {
+    (limits[at].label[..], Int(limits[at].relation), Size(at))
+  })
+
+  keys.sorted().map(key => key.2)
 }
 
 spec fn Sorted.is_shown_by(self, shape: Shape) -> Bool {
@@ -136,11 +146,12 @@ fn Sorted.label_of(self, wall: Size) -> Str {
   @limits[wall - 1].label
 }
 
+// Returns each label once, though an equation has two walls.
 fn Sorted.labels_of(self, walls: [Size]) -> List<Text> {
-  proved require @cone.frame().are_limits(walls)
+  proved require @cone.frame().are_limits(walls), ownership.are_whole(@owners, walls)
   claim are_labels_of(result, @limits, walls)
 
-  walls.map(wall => copy @label_of(wall))
+  walls.filter(wall => @owners[wall] == wall).map(wall => copy @label_of(wall))
 }
 
 // Returns the limits' walls that aren't among the kept ones.

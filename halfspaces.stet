@@ -1,4 +1,4 @@
-// Turns linear inequalities into the exact shape of the region that they describe.
+// Turns linear inequalities and equations into the exact shape of the region that they describe.
 //
 //     var region = Region.new(2)
 //     region.add(at_least("left", [1, 0], 0))    // x >= 0
@@ -9,7 +9,12 @@
 pub module
 
 part describe, meaning, view, view_faces, view_meaning
-part proofs/any_order, proofs/dimension, proofs/edges, proofs/labels, proofs/points
+part proofs/any_order
+part proofs/dimension
+part proofs/edges
+part proofs/equations
+part proofs/labels
+part proofs/points
 part proofs/view_corners, proofs/view_faces
 
 import big { Integer }
@@ -33,10 +38,10 @@ import ./theory/turning { next_place }
 import ./theory/unique
 import ./vector { Vector, row_of, rows_of }
 
-pub type Relation = at_most | at_least
+pub type Relation = at_most | at_least | exactly
 
-// An inequality. A point satisfies it if the sum of each coordinate times its coefficient is at
-// most, or at least, the bound.
+// An inequality or an equation. A point satisfies it if the sum of each coordinate times its
+// coefficient is at most, at least or exactly the bound.
 pub data Limit { label: Text, coefficients: List<Int>, relation: Relation, bound: Int }
 
 pub fn at_most(label: Str, coefficients: [Int], bound: Int) -> Limit {
@@ -47,15 +52,25 @@ pub fn at_least(label: Str, coefficients: [Int], bound: Int) -> Limit {
   Limit { label, coefficients, relation: :at_least, bound }
 }
 
+pub fn exactly(label: Str, coefficients: [Int], value: Int) -> Limit {
+  Limit { label, coefficients, relation: :exactly, bound: value }
+}
+
+// Returns an equation's two sides, which both have its label, or any other limit as it is.
+fn Limit.inequalities(self) -> List<Limit> {
+  claim result == @sides()
+
+  if @relation != :exactly { return [self] }
+  [Limit { ..self, relation: :at_most }, Limit { ..self, relation: :at_least }]
+}
+
 fn Limit.wall(self) -> Vector {
+  proved require @relation != :exactly
   claim row_of(result) == @row()
 
   var wall = vector.from_ints(@coefficients)
   wall.push(Integer.from_int(@bound).neg())
-  match @relation {
-    :at_least => wall
-    :at_most => vector.negated(wall)
-  }
+  if @relation == :at_least { wall } else { vector.negated(wall) }
 }
 
 // An exact point. Each coordinate is its numerator over the denominator, which is the least that
@@ -159,8 +174,7 @@ pub type Region {
   labels: Set<Text>,
   cone: Cone,
 }
-  claim @cone.walls.size == @limits.size + 1
-  claim every at, limit in @limits { row_of(@cone.walls[at + 1]) == limit.row() }
+  claim has_wall_for_each(@cone.frame(), sides_of(@limits))
   claim @limits.all_distinct(limit => limit.label)
   claim @labels.keys() == @limits.map(limit => limit.label)
 
@@ -199,7 +213,7 @@ pub fn Region.add(edit self, take limit: Limit) fails LimitError {
 
   if @labels.has(limit.label) { fail :label_in_use(limit.label) }
   @labels.add(limit.label)
-  @cone.cut(limit.wall())
+  for inequality in limit.inequalities() { @cone.cut(inequality.wall()) }
   @limits.push(limit)
 }
 
@@ -240,11 +254,24 @@ pub fn Region.shape(self) -> Shape fails Overflow {
   shape
 }
 
+// An equation lets through exactly the points where its sum equals its value. The claims above say
+// that a region has just the points that satisfy its limits.
+pub proof fn equation_means_equal(label: Str, coefficients: [Int], value: Int, point: Row) {
+  spec axes = coefficients.size
+
+  require point.entries.size == axes + 1
+
+  claim satisfies(point, [exactly(label, coefficients, value)])
+    == (range_list(0, axes).sum(axis => coefficients[axis] * point.at(axis))
+      == value * point.at(axes))
+}
+
 // Regions that have the same limits, added in any order, have the same shape or both overflow.
 pub proof fn order_never_matters(a: Region, b: Region) {
   require a.axes() == b.axes(), have_same_limits(a.limits, b.limits)
   claim if a.outcome() returns first and b.outcome() returns second { first == second }
 
+  same_limits_have_same_sides(a.limits, b.limits)
   if a.sorted() returns first and b.sorted() returns second {
     sorted_regions_are_identical(first, second)
   }

@@ -13,11 +13,12 @@ pub spec fn Limit.total(self, numbers: [Int], count: Int) -> Int {
   @total(numbers, count - 1) + @coefficients[count - 1] * numbers[count - 1]
 }
 
-// Whether the inequality holds for these numbers, with its bound multiplied by `scale`.
+// Whether the limit holds for these numbers, with its bound multiplied by `scale`.
 pub spec fn Limit.holds(self, numbers: [Int], scale: Int) -> Bool {
   numbers.size == @coefficients.size and match @relation {
     :at_most => @total(numbers, numbers.size) <= @bound * scale
     :at_least => @total(numbers, numbers.size) >= @bound * scale
+    :exactly => @total(numbers, numbers.size) == @bound * scale
   }
 }
 
@@ -58,6 +59,7 @@ pub spec fn direction_rows(directions: [Direction]) -> List<Row> {
 }
 
 // A limit's dot product with a point is positive inside it, 0 on its boundary and negative outside.
+// An equation has no inside, and has the row of its "at most" side.
 pub spec fn Limit.row(self) -> Row {
   opaque
 
@@ -67,9 +69,21 @@ pub spec fn Limit.row(self) -> Row {
   Row { entries: @coefficients.map(coefficient => side * coefficient) + [-side * @bound] }
 }
 
-pub spec fn satisfies(x: Row, limits: [Limit]) -> Bool {
-  every limit in limits { limit.row().dot(x) >= 0 }
+pub spec fn Limit.allows(self, x: Row) -> Bool {
+  if @relation == :exactly { @row().dot(x) == 0 } else { @row().dot(x) >= 0 }
 }
+
+pub spec fn satisfies(x: Row, limits: [Limit]) -> Bool {
+  every limit in limits { limit.allows(x) }
+}
+
+// The inequalities that say the same as a limit.
+pub spec fn Limit.sides(self) -> List<Limit> {
+  if @relation != :exactly { return [self] }
+  [Limit { ..self, relation: :at_most }, Limit { ..self, relation: :at_least }]
+}
+
+pub spec fn sides_of(limits: [Limit]) -> List<Limit> { limits.flat_map(limit => limit.sides()) }
 
 // Whether `x` is a point of the region that the limits describe.
 pub spec fn is_point_of(x: Row, axes: Int, limits: [Limit]) -> Bool {
@@ -147,9 +161,9 @@ pub spec fn Shape.misses_nothing(self, axes: Int, limits: [Limit]) -> Bool {
   }
 }
 
-// The limits' rows, after one that keeps a denominator from being negative.
+// The rows of the limits' sides, after one that keeps a denominator from being negative.
 pub spec fn walls_of(axes: Int, limits: [Limit]) -> List<Row> {
-  [row.unit(axes + 1, axes)] + limits.map(limit => limit.row())
+  [row.unit(axes + 1, axes)] + sides_of(limits).map(side => side.row())
 }
 
 // Nothing that's listed is all zeros, a repeat, or a mix of other things that are listed.
@@ -222,7 +236,7 @@ pub spec fn Shape.has_just_the_edges(self, axes: Int, limits: [Limit]) -> Bool {
   }
 }
 
-// Whether the whole region is on a limit's boundary.
+// Whether the whole region is on a limit's boundary, whether or not it was added as an equation.
 pub spec fn Limit.is_equation(self, axes: Int, limits: [Limit]) -> Bool {
   opaque
   every x: Row {
@@ -276,16 +290,15 @@ pub spec fn Shape.has_each_limit_once(self, limits: [Limit]) -> Bool {
 
 // Whether a point satisfies all of the limits that aren't called redundant.
 pub spec fn Shape.keeps(self, x: Row, axes: Int, limits: [Limit]) -> Bool {
-  x.at(axes) > 0
-    and every limit in limits { @redundant.has(limit.label) or limit.row().dot(x) >= 0 }
+  x.at(axes) > 0 and every limit in limits { @redundant.has(limit.label) or limit.allows(x) }
 }
 
-// Whether some point breaks this limit, and none of the others that aren't called redundant.
+// Whether a point outside the region would get in, without this limit and those called redundant.
 pub spec fn Shape.needs(self, needed: Limit, axes: Int, limits: [Limit]) -> Bool {
   opaque
   any x: Row {
-    x.at(axes) > 0 and needed.row().dot(x) < 0 and every limit in limits {
-      limit == needed or @redundant.has(limit.label) or limit.row().dot(x) >= 0
+    x.at(axes) > 0 and not satisfies(x, limits) and every limit in limits {
+      limit.label == needed.label or @redundant.has(limit.label) or limit.allows(x)
     }
   }
 }

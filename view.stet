@@ -118,6 +118,7 @@ pub proof fn order_never_changes_a_view(a: Region, b: Region, axes: [Int], windo
     first == second
   }
 
+  same_limits_have_same_sides(a.limits, b.limits)
   if a.sorted() returns first and b.sorted() returns second {
     sorted_regions_are_identical(first, second)
   }

@@ -128,8 +128,7 @@ pub spec fn Scene.is_windows_end(self, plane: Row, axis: Int, end: End) -> Bool 
 
 // Whether `x` is a point that satisfies the limits with these labels.
 pub spec fn Scene.lets_through(self, labels: [Text], x: Row) -> Bool {
-  x.at(@space) > 0
-    and every limit in @limits { not labels.has(limit.label) or limit.row().dot(x) >= 0 }
+  x.at(@space) > 0 and every limit in @limits { not labels.has(limit.label) or limit.allows(x) }
 }
 
 // Whether the shadow would go beyond a plane without one of these limits.
