@@ -2,7 +2,7 @@ import halfspaces { Edge, Face, Limit, Overflow, Point, Shape }
 import random
 import ./helpers { shape_of }
 import ./model { Model, Row, fits, row_of }
-import ./samples { Sample, large_sample, sample }
+import ./samples { Sample, as_pairs, large_sample, sample, with_equations }
 
 fn point_row(point: Point) -> Row { row_of(point.numerators, point.denominator) }
 
@@ -181,4 +181,44 @@ test "each part of a shape is often the only one that doesn't fit" {
   found = List.filled_by(5000, seed => checked_overflows(large_sample(u64(seed))))
   expect found.count(parts => parts.is_empty()) >= 2500
   for part in Part.all { expect found.count(parts => parts == [part]) >= 10 }
+}
+
+// Leaves out all that names a limit.
+fn unlabeled(shape: Shape) -> Shape {
+  Shape { ..shape, faces: [], flattening: [], conflict: [], redundant: [] }
+}
+
+fn checked_equations(seed: u64, most_axes: Int) -> (Sample, Shape) {
+  given = with_equations(sample(seed, most_axes), seed)
+  shape = checked_small_shape(given)
+  expect unlabeled(shape) == unlabeled(shape_of(given.axes, as_pairs(given.limits)))
+
+  var limits = copy given.limits, rng = random.new(seed)
+  rng.shuffle(edit limits)
+  expect shape_of(given.axes, limits) == shape
+  (given, shape)
+}
+
+test "with equations, a shape agrees with the model and with pairs, in any order" (seed: u64) {
+  _ = checked_equations(seed, 5)
+}
+
+test "the model agrees on many regions whose equations have each role" {
+  set_time_limit(120s)
+  var flattening = List<Int>(), conflicting = List<Int>(), redundant = 0
+  for seed in 0..3000 {
+    (given, shape) = checked_equations(u64(seed), 4)
+    labels = given.limits.filter(limit => limit.relation == :exactly).map(limit => limit.label)
+    if labels.any(label => shape.flattening.has(label)) { flattening.push(shape.flattening.size) }
+    if labels.any(label => shape.conflict.has(label)) { conflicting.push(shape.conflict.size) }
+    if shape.is_flat and labels.any(label => shape.redundant.has(label)) { redundant += 1 }
+  }
+
+  expect flattening.count(size => size > 2) >= 20
+  expect conflicting.count(size => size > 3) >= 20
+  expect redundant >= 20
+}
+
+test "with equations and large numbers, a shape agrees with the model or doesn't fit" (seed: u64) {
+  _ = checked_overflows(with_equations(large_sample(seed), seed))
 }

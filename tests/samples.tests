@@ -1,7 +1,7 @@
 // Random sets of limits. Their numbers are tiny, and many are made from earlier ones, so that ties,
 // repeats and flat regions are common.
 
-import halfspaces { Limit, at_least, at_most }
+import halfspaces { Limit, at_least, at_most, exactly }
 import random
 
 pub data Sample { axes: Size, limits: List<Limit> }
@@ -73,4 +73,31 @@ pub fn large_sample(seed: u64) -> Sample {
   }
 
   Sample { ..small, limits }
+}
+
+// Turns a sample's first limit into an equation, and some of the others.
+pub fn with_equations(given: Sample, seed: u64) -> Sample {
+  var rng = random.new(seed ^ 2), limits = copy given.limits
+  for at, limit in given.limits {
+    if at == 0 or rng.below(6) == 0 {
+      limits[at] = exactly(limit.label, limit.coefficients, limit.bound)
+    }
+  }
+
+  Sample { ..given, limits }
+}
+
+// Replaces each equation with an "at most" and an "at least".
+pub fn as_pairs(limits: [Limit]) -> List<Limit> {
+  var paired = List<Limit>()
+  for limit in limits {
+    if limit.relation == :exactly {
+      paired.push(at_least("{limit.label} low", limit.coefficients, limit.bound))
+      paired.push(at_most("{limit.label} high", limit.coefficients, limit.bound))
+    } else {
+      paired.push(limit)
+    }
+  }
+
+  paired
 }

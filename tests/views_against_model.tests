@@ -1,7 +1,7 @@
-import halfspaces { Boundary, Interval, Limit, View, ViewError }
+import halfspaces { Boundary, Interval, Limit, View, ViewError, ViewFace }
 import random
 import ./helpers { cube, region_of, shape_of }
-import ./samples { Sample, large_sample, sample }
+import ./samples { Sample, as_pairs, large_sample, sample, with_equations }
 import ./view_model { Request }
 
 type Outcome = view(View) | nothing(ViewError)
@@ -105,15 +105,57 @@ test "a view often overflows, and often doesn't though the shape does" {
   expect overflows >= 20 and escapes >= 10
 }
 
+fn expect_same_when_shuffled_or_trimmed(request: Request, seed: u64) {
+  redundant = shape_of(request.space, request.limits).redundant
+  var limits = copy request.limits, rng = random.new(seed)
+  rng.shuffle(edit limits)
+  found = outcome(request, request.limits)
+  expect outcome(request, limits) == found
+  expect outcome(request, limits.filter(limit => not redundant.has(limit.label))) == found
+}
+
 test "neither the order of the limits nor removing the redundant ones changes a view" {
   set_time_limit(120s)
   for seed in 0..2000 {
-    request = small_request(u64(seed), 6)
-    redundant = shape_of(request.space, request.limits).redundant
-    var limits = copy request.limits, rng = random.new(u64(seed))
-    rng.shuffle(edit limits)
-    found = outcome(request, request.limits)
-    expect outcome(request, limits) == found
-    expect outcome(request, limits.filter(limit => not redundant.has(limit.label))) == found
+    expect_same_when_shuffled_or_trimmed(small_request(u64(seed), 6), u64(seed))
+    expect_same_when_shuffled_or_trimmed(equations_request(u64(seed), 6), u64(seed))
   }
+}
+
+fn equations_request(seed: u64, most_axes: Int) -> Request {
+  request_for(seed, next => with_equations(sample(next, most_axes), next))
+}
+
+// Leaves out all that names a limit.
+fn unlabeled(found: Outcome) -> Outcome {
+  :view(view) = found else return found
+  faces = view.faces.map(face => ViewFace { ..face, formed_by: :limits([]) })
+  :view(View { ..view, sides: [], faces })
+}
+
+test "with equations, many views agree with the model and with pairs" {
+  set_time_limit(120s)
+  var sides = 0, faces = 0
+  for seed in 0..5000 {
+    request = equations_request(u64(seed), 4 + Int(seed % 8 == 0))
+    found = checked(request)
+    expect unlabeled(found) == unlabeled(outcome(request, as_pairs(request.limits)))
+
+    :view(view) = found else continue
+    equations = request.limits.filter(limit => limit.relation == :exactly)
+    count = boundaries(view).count(by => {
+      by is :limits(labels) and equations.any(limit => labels.has(limit.label))
+    })
+
+    if view.dimension == 2 { sides += count } else { faces += count }
+  }
+
+  expect sides >= 100 and faces >= 100
+}
+
+test "with equations and large numbers, a view agrees with the model" (seed: u64) {
+  set_time_limit(120s)
+  _ = checked(
+    request_for(seed, next => with_equations(large_sample(next), next), 1 << (2 + seed % 60))
+  )
 }
