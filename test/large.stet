@@ -1,5 +1,5 @@
 // Runs large regions whose shapes are known from geometry, and prints how long each takes.
-import halfspaces { Limit, Region, Shape, at_least, at_most }
+import halfspaces { Limit, Region, Shape, at_least, at_most, exactly }
 
 data Counts { dimension: Size?, vertices: Int, edges: Int, faces: Int, redundant: Int }
 
@@ -60,14 +60,18 @@ fn most_corners(axes: Size, count: Size) -> List<Limit> {
 
 // The square tables of nonnegative numbers whose rows and columns add up to 1. It's flat, and has a
 // corner for each permutation.
-fn birkhoff(side: Size) -> List<Limit> {
+fn birkhoff(side: Size, in_pairs: Bool) -> List<Limit> {
   cells = side * side
   var limits = List<Limit>()
   for n in 0..side {
     row = List.filled_by(cells, cell => Int(cell / side == n))
     column = List.filled_by(cells, cell => Int(cell % side == n))
-    limits.extend([at_most("row {n} high", row, 1), at_least("row {n} low", row, 1)])
-    limits.extend([at_most("column {n} high", column, 1), at_least("column {n} low", column, 1)])
+    if in_pairs {
+      limits.extend([at_most("row {n} high", row, 1), at_least("row {n} low", row, 1)])
+      limits.extend([at_most("column {n} high", column, 1), at_least("column {n} low", column, 1)])
+    } else {
+      limits.extend([exactly("row {n}", row, 1), exactly("column {n}", column, 1)])
+    }
   }
 
   limits + List.filled_by(cells, at => {
@@ -109,12 +113,20 @@ fn main() {
   })
 
   // The other sums imply the last row's, so its two limits are redundant.
-  check("5 by 5 tables", birkhoff(5), Counts {
+  check("5 by 5 tables", birkhoff(5, in_pairs: true), Counts {
     dimension: 16,
     vertices: 120,
     edges: 5040,
     faces: 25,
     redundant: 2,
+  })
+
+  check("5 by 5 tables, by equations", birkhoff(5, in_pairs: false), Counts {
+    dimension: 16,
+    vertices: 120,
+    edges: 5040,
+    faces: 25,
+    redundant: 1,
   })
 
   // This conflicts with the bowl's lowest plane, and its label comes after all of the others.

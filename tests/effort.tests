@@ -1,6 +1,6 @@
 // Regions with little to describe have to be quick. These tests fail by running out of steps.
 
-import halfspaces { Limit, Shape, at_least, at_most }
+import halfspaces { Limit, Shape, at_least, at_most, exactly }
 import random
 import ./helpers { cube, shape_of }
 
@@ -82,8 +82,8 @@ test "five equations don't slow a region with thousands of corners" {
   expect shape.edges == shape_of(7, solid).edges
 }
 
-// Equations can be given in pairs, or as one side of each and the other side of their sum.
-type Equations = paired | paired_twice | closed_by_sum
+// Equations can be given singly, in pairs, or as one side of each and the other side of their sum.
+type Equations = single | paired | paired_twice | closed_by_sum
 
 // Returns limits that make each of five more coordinates a random mix of the first `axes`.
 fn Equations.limits(self, edit rng: random.Rng, axes: Size) -> List<Limit> {
@@ -95,6 +95,7 @@ fn Equations.limits(self, edit rng: random.Rng, axes: Size) -> List<Limit> {
   pairs = lows + List.filled_by(5, at => at_most("high {at}", rows[at], 0))
   sum = List.filled_by(axes + 5, axis => rows.sum(row => row[axis]))
   match self {
+    :single => List.filled_by(5, at => exactly("tie {at}", rows[at], 0))
     :paired => pairs
     :paired_twice => pairs + pairs.map(limit => Limit { ..limit, label: "{limit.label} again" })
     :closed_by_sum => lows + [at_most("sum", sum, 0)]
@@ -116,4 +117,10 @@ test "a polygon isn't slowed by having far more equations than dimensions" {
   })
 
   expect shape_of(2 + more, equations + widened(polygon, more)).edges == shape_of(2, polygon).edges
+}
+
+test "a flat cube takes 50,000 equations that repeat one" {
+  repeats = List.filled_by(50_000, at => exactly("same {at}", [0, 0, at + 1], 0))
+  shape = shape_of(3, repeats + widened(cube(2, 1), 1))
+  expect shape.flattening == ["same 0"] and shape.redundant.size == repeats.size - 1
 }
