@@ -20,9 +20,13 @@ fn Region.sorted(self) -> Sorted {
   claim result.axes() == @axes(), have_same_limits(result.limits, sides_of(@limits))
 
   inequalities = @limits.flat_map(limit => limit.inequalities())
+  prove inequalities == sides_of(@limits)
+  proof sides_are_distinct(@limits)
   order = by_label(inequalities)
   limits = order.map(at => inequalities[at])
-  Sorted { limits, cone: @cone.sorted(wall_order(order)), owners: owners_of(limits) }
+  (cone, owners) = (@cone.sorted(wall_order(order)), owners_of(limits))
+  proof sides_have_owners(cone.frame(), owners, limits)
+  Sorted { limits, cone, owners }
 }
 
 fn owners_of(limits: [Limit]) -> List<Size> {
@@ -87,6 +91,7 @@ fn Sorted.empty_shape(self) -> Shape {
 
   conflict = roles.conflicting_walls(@cone, @owners)
   redundant = all_but(@cone, conflict)
+  proof rest_is_whole(@cone.frame(), @owners, redundant, conflict)
   shape = Shape {
     extent: :empty,
     dimension: none,
@@ -120,6 +125,8 @@ fn Sorted.occupied_shape(self) -> Shape {
   face_walls = found.map(facet => facet.wall)
   spec walls = face_walls
   redundant = all_but(cone, flattening + face_walls)
+  proof facets.kept_are_whole(cone.frame(), @owners, flattening, walls)
+  proof rest_is_whole(cone.frame(), @owners, redundant, flattening + walls)
   shape = Shape {
     extent: if rays.is_empty() and lines.is_empty() { :bounded } else { :unbounded },
     dimension,
@@ -151,7 +158,10 @@ fn Sorted.labels_of(self, walls: [Size]) -> List<Text> {
   proved require @cone.frame().are_limits(walls), ownership.are_whole(@owners, walls)
   claim are_labels_of(result, @limits, walls)
 
-  walls.filter(wall => @owners[wall] == wall).map(wall => copy @label_of(wall))
+  firsts = walls.filter(wall => @owners[wall] == wall)
+  labels = firsts.map(wall => copy @label_of(wall))
+  proof labels_follow_walls(self, labels, firsts, walls)
+  labels
 }
 
 // Returns the limits' walls that aren't among the kept ones.

@@ -213,8 +213,23 @@ pub fn Region.add(edit self, take limit: Limit) fails LimitError {
 
   if @labels.has(limit.label) { fail :label_in_use(limit.label) }
   @labels.add(limit.label)
-  for inequality in limit.inequalities() { @cone.cut(inequality.wall()) }
+  cut_by(edit @cone, limit)
+  proof side_walls_are_added((old self).cone.frame(), @limits, limit, @cone.frame())
   @limits.push(limit)
+}
+
+fn cut_by(edit cone: Cone, limit: Limit) {
+  proved require limit.coefficients.size == cone.space
+  claim cone.space == old cone.space
+  claim cone.frame().walls == (old cone).frame().walls + limit.sides().map(side => side.row())
+
+  sides = limit.inequalities()
+  for done, side in sides {
+    invariant cone.space == old cone.space
+    invariant cone.frame().walls == (old cone).frame().walls + sides[..done].map(each => each.row())
+
+    cone.cut(side.wall())
+  }
 }
 
 // Returns true if no point satisfies every limit. It's much quicker than `shape`.
@@ -246,6 +261,7 @@ pub fn Region.shape(self) -> Shape fails Overflow {
 
   sorted = @sorted()
   proof cone_has_limits(sorted, @limits)
+  proof sides_stand_in(sorted.limits, @limits)
   shape = sorted.shape()
   proof points_are_right(shape, sorted.cone.frame(), @axes(), @limits)
   proof edges_are_right(shape, sorted.cone.frame(), @axes(), @limits)
@@ -256,14 +272,15 @@ pub fn Region.shape(self) -> Shape fails Overflow {
 
 // An equation lets through exactly the points where its sum equals its value. The claims above say
 // that a region has just the points that satisfy its limits.
-pub proof fn equation_means_equal(label: Str, coefficients: [Int], value: Int, point: Row) {
-  spec axes = coefficients.size
+pub proof fn equation_means_equal(equation: Limit, numerators: [Int], denominator: Int) {
+  spec point = Row { entries: numerators + [denominator] }
 
-  require point.entries.size == axes + 1
+  require equation.relation == :exactly, numerators.size == equation.coefficients.size
 
-  claim satisfies(point, [exactly(label, coefficients, value)])
-    == (range_list(0, axes).sum(axis => coefficients[axis] * point.at(axis))
-      == value * point.at(axes))
+  claim satisfies(point, [equation])
+    == (equation.total(numerators, numerators.size) == equation.bound * denominator)
+
+  dot_matches_total(equation, numerators, denominator)
 }
 
 // Regions that have the same limits, added in any order, have the same shape or both overflow.

@@ -255,6 +255,7 @@ pub fn bounding_walls(cone: Cone, owners: [Size], candidates: [Size], bound: Vec
   found = just_enough(search, search_owners, all, [1])
   proof bounding.search_needs_opposite(search.frame(), whole, candidates, row_of(bound), found)
   needed = found[1..].map(at => candidates[at - 2])
+  proof bounding.search_is_whole(search_owners, owners, candidates, all, found, needed)
   proof bounding.search_is_right(
     search.frame(),
     search_owners,
@@ -320,6 +321,7 @@ fn just_enough(cone: Walls, owners: [Size], walls: [Size], targets: [Size]) -> L
     last = undecided[used - 1]
     needed = undecided.filter(wall => owners[wall] == owners[last]) + needed
     undecided = undecided.filter(wall => owners[wall] < owners[last])
+    proof round_keeps_state(whole, owners, walls, left, earlier, last, undecided, needed)
     proof forcing.round_keeps_forcing(
       whole,
       owners,

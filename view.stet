@@ -104,6 +104,7 @@ pub fn Region.view(self, axes: [Int], window: [Interval]? = none) -> View fails 
   if refusal_of(@axes(), axes, window) is some(refusal) { fail :refused(refusal) }
 
   (sorted, intervals) = (@sorted(), window else [])
+  proof sides_stand_in(sorted.limits, @limits)
   proof same_limits_show_the_same(sorted.scene(axes, intervals), scene)
   view = sorted.view(axes, intervals)
   proof same_limits_form_the_same(sorted.scene(axes, intervals), scene, view)

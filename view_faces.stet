@@ -16,7 +16,7 @@ type Sight {
   claim @whole.cone.frame() == @region.cone.frame(), @whole.places == @axes + [Int(@region.axes())]
   claim @scene().has_cones(@region.cone.frame(), @seen.frame()), outline.can_be_drawn(@seen)
   claim is_bounded(@seen.frame()), roles.is_dimension(@axes.size, @seen.frame())
-  claim facets.are_enough(@region.cone.frame(), @kept)
+  claim facets.are_enough(@region.cone.frame(), @kept), ownership.are_whole(@region.owners, @kept)
   claim every wall in @kept { 0 < wall < @region.cone.walls.size }
 
 spec fn Sight.scene(self) -> Scene { @region.scene(@axes, @window) }

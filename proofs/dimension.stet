@@ -28,6 +28,7 @@ proof fn equation_is_level(cone: Frame, axes: Int, limits: [Limit], limit: Limit
 
 proof fn equations_are_level_walls(cone: Frame, axes: Int, limits: [Limit]) {
   require cone.is_right(), has_walls_of(cone, axes, limits), cone.has_point()
+  require frame.have_same_rows(cone.walls, walls_of(axes, limits))
 
   spec equations = limits.filter(limit => limit.is_equation(axes, limits))
   claim frame.have_same_rows(cone.level_rows(), walls_of(axes, equations))
@@ -45,7 +46,24 @@ proof fn equations_are_level_walls(cone: Frame, axes: Int, limits: [Limit]) {
   }
 
   found = limits.filter(limit => limit.is_equation(axes, limits))
-  prove every limit in found { cone.level_rows().has(limit.row()) }
+  sides_are_listed(limits)
+  sides_are_listed(found)
+  prove every limit in limits {
+    every side in limit.sides() {
+      found.has(limit) == every ray in cone.rays { side.row().dot(ray) == 0 }
+    }
+  } by {
+    sides_say_the_same(limit)
+  }
+
+  prove every side in sides_of(found) { sides_of(limits).has(side) and cone.walls.has(side.row()) }
+  prove every side in sides_of(found) { cone.level_rows().has(side.row()) }
+  prove every side in sides_of(limits) {
+    sides_of(found).has(side) or any ray in cone.rays { side.row().dot(ray) != 0 }
+  }
+
+  prove every wall in cone.walls { wall == cone.walls[0] or has_side_on(limits, wall) }
+  prove every wall in cone.level_rows() { wall == cone.walls[0] or has_side_on(found, wall) }
 }
 
 proof fn dimension_is_right(shape: Shape, cone: Frame, axes: Int, limits: [Limit]) {
@@ -74,5 +92,15 @@ proof fn flat_if_pressed(axes: Int, equations: [Limit], count: Int) {
   }
 
   walls = walls_of(axes, equations)
+  sides_are_listed(equations)
+  prove every side in sides_of(equations) { side.coefficients.size == axes }
   spans.is_flat_if_pressed(axes, walls, count)
+  prove every limit in equations {
+    sides_of(equations).has(limit.sides()[0])
+      and limit.sides()[0].coefficients == limit.coefficients
+  }
+
+  prove (count < axes) == any side in sides_of(equations) {
+    any coefficient in side.coefficients { coefficient != 0 }
+  }
 }

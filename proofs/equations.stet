@@ -45,7 +45,149 @@ spec fn are_owners_of(owners: [Size], sides: [Limit]) -> Bool {
     }
 }
 
+proof fn sides_are_opposite(a: Limit, b: Limit) {
+  require a.is_opposite(b), a.relation != :exactly, b.relation != :exactly
+  claim ownership.are_opposite(a.row(), b.row())
+
+  prove every x: Row { a.row().dot(x) == -b.row().dot(x) } by {
+    row.dot_is_linear(x, 1, a.row(), -1, b.row(), 0, b.row())
+    row.dot_commutes(a.row(), x)
+    row.dot_commutes(b.row(), x)
+  }
+}
+
+proof fn sides_say_the_same(limit: Limit) {
+  claim limit.sides()[0].row() == limit.row()
+  claim limit.relation != :exactly or ownership.are_opposite(limit.sides()[1].row(), limit.row())
+  claim every x: Row {
+    limit.allows(x) == every side in limit.sides() { side.row().dot(x) >= 0 }
+  }
+
+  if limit.relation == :exactly { sides_are_opposite(limit.sides()[1], limit.sides()[0]) }
+}
+
+// Whether these are just the limits' sides, in any order.
+spec fn are_sides_of(sides: [Limit], limits: [Limit]) -> Bool {
+  (every limit in limits {
+    every side in limit.sides() { sides.has(side) }
+  })
+    and every side in sides {
+      any limit in limits { limit.sides().has(side) }
+    }
+}
+
+proof fn sides_are_listed(limits: [Limit]) {
+  claim are_sides_of(sides_of(limits), limits)
+
+  if limits.size > 0 {
+    (earlier, last) = (limits[..limits.size - 1], limits[limits.size - 1])
+    sides_are_listed(earlier)
+    prove sides_of(limits) == sides_of(earlier) + last.sides()
+  }
+}
+
+proof fn sides_are_distinct(limits: [Limit]) {
+  require limits.all_distinct(limit => limit.label)
+  claim are_distinct_sides(sides_of(limits))
+
+  if limits.size > 0 {
+    (earlier, last) = (limits[..limits.size - 1], limits[limits.size - 1])
+    sides_are_distinct(earlier)
+    sides_are_listed(earlier)
+    prove sides_of(limits) == sides_of(earlier) + last.sides()
+    prove every side in sides_of(earlier) { side.label != last.label }
+  }
+}
+
+proof fn side_walls_are_added(before: Frame, limits: [Limit], limit: Limit, after: Frame) {
+  require has_wall_for_each(before, sides_of(limits))
+  require after.walls == before.walls + limit.sides().map(side => side.row())
+  claim has_wall_for_each(after, sides_of(limits + [limit]))
+
+  prove sides_of(limits + [limit]) == sides_of(limits) + limit.sides()
+}
+
 proof fn same_limits_have_same_sides(a: [Limit], b: [Limit]) {
   require have_same_limits(a, b)
   claim have_same_limits(sides_of(a), sides_of(b))
+
+  sides_are_listed(a)
+  sides_are_listed(b)
+}
+
+// Whether `b` has each label that `a` has, and stops all that `a` does under the same label.
+spec fn stand_in_for(b: [Limit], a: [Limit]) -> Bool {
+  (every limit in a {
+    any other in b { other.label == limit.label }
+  })
+    and every x: Row {
+      every limit in a {
+        limit.allows(x) or any other in b { other.label == limit.label and not other.allows(x) }
+      }
+    }
+}
+
+spec fn say_the_same(a: [Limit], b: [Limit]) -> Bool { stand_in_for(a, b) and stand_in_for(b, a) }
+
+proof fn sides_stand_in(sides: [Limit], limits: [Limit]) {
+  require have_same_limits(sides, sides_of(limits))
+  claim are_sides_of(sides, limits), say_the_same(sides, limits)
+
+  sides_are_listed(limits)
+  prove are_sides_of(sides, limits)
+  prove every limit in limits {
+    every x: Row {
+      limit.allows(x) == every side in limit.sides() { side.allows(x) }
+    }
+  } by {
+    sides_say_the_same(limit)
+  }
+
+  prove every limit in limits { sides.has(limit.sides()[0]) }
+}
+
+// Whether a wall is a limit's, or the other side of an equation.
+spec fn Limit.has_wall(self, wall: Row) -> Bool {
+  wall == @row() or (@relation == :exactly and ownership.are_opposite(wall, @row()))
+}
+
+// Whether `walls_of` gives this wall for one of these limits.
+spec fn has_side_on(limits: [Limit], wall: Row) -> Bool {
+  any side in sides_of(limits) { side.row() == wall }
+}
+
+proof fn limits_have_sides(limits: [Limit]) {
+  claim every limit in limits { has_side_on(limits, limit.row()) }
+  claim every side in sides_of(limits) {
+    any limit in limits { limit.has_wall(side.row()) }
+  }
+
+  claim every x: Row {
+    satisfies(x, limits) == every side in sides_of(limits) { side.row().dot(x) >= 0 }
+  }
+
+  sides = sides_of(limits)
+  sides_stand_in(sides, limits)
+  prove every limit in limits {
+    has_side_on(limits, limit.row()) and every side in limit.sides() { limit.has_wall(side.row()) }
+  } by {
+    sides_say_the_same(limit)
+    prove sides.has(limit.sides()[0])
+  }
+
+  prove every side in sides { side.relation != :exactly }
+  prove every x: Row { satisfies(x, sides) == satisfies(x, limits) }
+}
+
+proof fn sides_have_owners(cone: Frame, owners: [Size], sides: [Limit]) {
+  require has_wall_for_each(cone, sides), are_distinct_sides(sides), are_owners_of(owners, sides)
+  claim ownership.are_owners(owners, cone)
+
+  prove every j in 0..owners.size {
+    every i in 0..j {
+      owners[i] != owners[j] or ownership.are_opposite(cone.walls[i], cone.walls[j])
+    }
+  } by {
+    if owners[i] == owners[j] { sides_are_opposite(sides[i - 1], sides[j - 1]) }
+  }
 }

@@ -9,10 +9,37 @@ spec fn are_labels_of(labels: [Text], limits: [Limit], walls: [Size]) -> Bool {
   }
 }
 
-proof fn labels_follow_walls(region: Sorted, labels: [Text], walls: [Size]) {
-  require region.cone.frame().are_limits(walls), labels.size == walls.size
-  require every at, wall in walls { labels[at] == region.limits[wall - 1].label }
+// Each label is that of one of the `firsts`, which are the walls that own themselves.
+proof fn labels_follow_walls(region: Sorted, labels: [Text], firsts: [Size], walls: [Size]) {
+  require region.cone.frame().are_limits(firsts), region.cone.frame().are_limits(walls)
+  require ownership.are_whole(region.owners, walls)
+  require every wall in firsts { walls.has(wall) and region.owners[wall] == wall }
+  require every wall in walls { region.owners[wall] != wall or firsts.has(wall) }
+  require labels.size == firsts.size,
+    every at, wall in firsts { labels[at] == region.limits[wall - 1].label }
   claim are_labels_of(labels, region.limits, walls)
+
+  (owners, limits) = (region.owners, region.limits)
+  prove every j in 0..labels.size {
+    every i in 0..j { labels[i] < labels[j] }
+  } by {
+    prove limits[firsts[i] - 1].is_before(limits[firsts[j] - 1])
+    prove owners[firsts[i]] != owners[firsts[j]]
+  }
+
+  prove every at, limit in limits {
+    labels.has(limit.label) == any wall in walls { wall == at + 1 }
+  } by {
+    if any wall in walls { wall == at + 1 } {
+      first = owners[at + 1]
+      prove ownership.have_same_owner(owners, at + 1, first), walls.has(first), firsts.has(first)
+      prove limits[first - 1].label == limit.label
+    }
+
+    if labels.find(limit.label) is some(k) {
+      prove walls.has(firsts[k]), ownership.have_same_owner(owners, firsts[k], at + 1)
+    }
+  }
 }
 
 spec fn Shape.has_right_labels(self, axes: Int, limits: [Limit]) -> Bool {
@@ -26,7 +53,6 @@ proof fn limits_have_walls(region: Sorted) {
   claim every at, limit in region.limits { region.cone.frame().walls[at + 1] == limit.row() }
   claim region.cone.frame().has_point() == can_be_met(region.axes(), region.limits)
 
-  walls_are_limits(region.cone.frame(), region.axes(), region.limits)
   has_point_if_met(region.cone.frame(), region.axes(), region.limits)
 }
 
@@ -78,6 +104,12 @@ spec fn are_the_rest(cone: Frame, rest: [Size], kept: [Size]) -> Bool {
   cone.are_limits(rest) and every wall in 1..cone.walls.size {
     (any each in rest { each == wall }) == every each in kept { each != wall }
   }
+}
+
+proof fn rest_is_whole(cone: Frame, owners: [Size], rest: [Size], kept: [Size]) {
+  require ownership.are_owners(owners, cone), ownership.are_whole(owners, kept)
+  require are_the_rest(cone, rest, kept)
+  claim ownership.are_whole(owners, rest)
 }
 
 proof fn empty_labels_are_right(region: Sorted, shape: Shape, conflict: [Size], rest: [Size]) {
@@ -146,7 +178,12 @@ proof fn occupied_labels_are_right(
 
   (whole, axes, limits) = (region.cone.frame(), region.axes(), region.limits)
   limits_have_walls(region)
-  labels_follow_walls(region, shape.faces.map(face => face.label), walls)
+  ownership.shared_walls_are_level(region.owners, whole)
+  prove every wall in walls { region.owners[wall] == wall } by {
+    prove ownership.have_same_owner(region.owners, wall, region.owners[wall])
+  }
+
+  labels_follow_walls(region, shape.faces.map(face => face.label), walls, walls)
   facets.kept_are_just_enough(whole, region.owners, level, flattening, walls)
   redundant_are_right(region, shape, flattening + walls)
   prove every at, limit in limits { limit.is_equation(axes, limits) == whole.is_level(at + 1) } by {
@@ -166,17 +203,32 @@ proof fn occupied_labels_are_right(
   prove shape.has_right_roles(axes, limits)
 }
 
-// None of this depends on the order of the limits.
+// None of this depends on the order of the limits, or on whether an equation is split into its
+// sides.
 proof fn labels_are_right(shape: Shape, axes: Int, sorted: [Limit], limits: [Limit]) {
-  require shape.has_right_labels(axes, sorted), have_same_limits(sorted, limits)
+  require shape.has_right_labels(axes, sorted),
+    are_sides_of(sorted, limits),
+    say_the_same(sorted, limits)
   claim shape.has_right_labels(axes, limits)
 
   prove every x: Row { satisfies(x, sorted) == satisfies(x, limits) }
-  prove every limit in limits {
-    limit.is_equation(axes, sorted) == limit.is_equation(axes, limits)
+  prove every x: Row { shape.keeps(x, axes, sorted) == shape.keeps(x, axes, limits) }
+  prove every side in sorted {
+    side.is_equation(axes, sorted) == side.is_equation(axes, limits)
   }
 
   prove every limit in limits {
-    not shape.needs(limit, axes, sorted) or shape.needs(limit, axes, limits)
+    limit.relation != :exactly
+      or every side in limit.sides() + [limit] { side.is_equation(axes, limits) }
+  } by {
+    sides_say_the_same(limit)
+  }
+
+  prove every limit in limits {
+    shape.redundant.has(limit.label) or shape.needs(limit, axes, limits)
+  } by {
+    side = limit.sides()[0]
+    prove sorted.has(side), side.label == limit.label
+    if not shape.redundant.has(limit.label) { unfold shape.needs(side, axes, sorted) }
   }
 }

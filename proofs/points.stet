@@ -15,16 +15,12 @@ spec fn Shape.shows(self, cone: Frame) -> Bool {
   }
 }
 
-proof fn region_has_its_walls(region: Sorted) {
-  claim region.cone.frame().walls == walls_of(region.axes(), region.limits)
-  claim region.cone.frame().is_weighted()
-}
-
 proof fn cone_has_limits(sorted: Sorted, limits: [Limit]) {
-  require have_same_limits(sorted.limits, limits)
+  require have_same_limits(sorted.limits, sides_of(limits))
   claim is_cone_of(sorted.cone.frame(), sorted.axes(), limits)
 
-  region_has_its_walls(sorted)
+  prove sorted.cone.frame().walls
+    == [row.unit(sorted.axes() + 1, sorted.axes())] + sorted.limits.map(side => side.row())
 }
 
 // What's true of all of a cone's walls is true of a row's weight, and of each limit.
@@ -34,7 +30,10 @@ spec fn has_walls_of(cone: Frame, axes: Int, limits: [Limit]) -> Bool {
     and cone.is_weighted()
     and (every limit in limits { cone.walls.has(limit.row()) })
     and (every wall in cone.walls {
-      wall == cone.walls[0] or any limit in limits { limit.row() == wall }
+      wall == cone.walls[0] or any limit in limits { limit.has_wall(wall) }
+    })
+    and (every x: Row {
+      is_inside(x, cone.walls) == (x.at(axes) >= 0 and satisfies(x, limits))
     })
     and every x: Row { cone.walls[0].dot(x) == x.at(axes) }
 }
@@ -44,6 +43,15 @@ proof fn walls_are_limits(cone: Frame, axes: Int, limits: [Limit]) {
     cone.is_weighted(),
     frame.have_same_rows(cone.walls, walls_of(axes, limits))
   claim has_walls_of(cone, axes, limits)
+
+  prove every x: Row { cone.walls[0].dot(x) == x.at(axes) }
+  prove every side in sides_of(limits) { cone.walls.has(side.row()) }
+  prove every wall in cone.walls { wall == cone.walls[0] or has_side_on(limits, wall) }
+
+  limits_have_sides(limits)
+  prove every x: Row {
+    is_inside(x, cone.walls) == (x.at(axes) >= 0 and satisfies(x, limits))
+  }
 }
 
 // The position of a listed point on the face of a point of the region.
@@ -136,6 +144,7 @@ proof fn dot_matches_total(limit: Limit, numbers: [Int], scale: Int) {
 
 proof fn limit_allows(cone: Frame, limit: Limit, numbers: [Int], scale: Int) {
   require unique.is_standard(cone), cone.walls.has(limit.row())
+  require every ray in cone.rays { limit.allows(ray) }
 
   spec x = Row { entries: numbers + [scale] }
   claim if cone.rays.has(x) { limit.holds(numbers, scale) }
@@ -152,6 +161,7 @@ proof fn shape_is_within(shape: Shape, cone: Frame, axes: Int, limits: [Limit]) 
   claim shape.is_within(limits)
 
   listed_rows(shape, cone)
+  prove every ray in cone.rays { is_inside(ray, cone.walls) and satisfies(ray, limits) }
   prove every limit in limits {
     every point in shape.vertices + shape.anchors { limit.allows_point(point) }
   } by {

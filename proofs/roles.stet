@@ -43,3 +43,26 @@ spec fn is_search_state(
       walls.has(wall) and every other in undecided { other < wall }
     }
 }
+
+proof fn round_keeps_state(
+  cone: Frame,
+  owners: [Size],
+  walls: [Size],
+  left: [Size],
+  earlier: [Size],
+  last: Size,
+  undecided: [Size],
+  needed: [Size],
+) {
+  require owners.size == cone.walls.size, ownership.are_ascending(owners), cone.are_limits(walls)
+  require is_search_state(cone, owners, walls, left, earlier), left.has(last)
+  require needed == left.filter(wall => owners[wall] == owners[last]) + earlier
+  require undecided == left.filter(wall => owners[wall] < owners[last])
+  claim is_search_state(cone, owners, walls, undecided, needed)
+
+  own = left.filter(wall => owners[wall] == owners[last])
+  prove are_whole_among(owners, own, walls)
+  prove are_whole_among(owners, undecided, walls)
+  prove are_whole_among(owners, needed, walls)
+  prove cone.are_limits(own), cone.are_limits(needed)
+}

@@ -312,9 +312,10 @@ proof fn corners_can_be_drawn(seen: Cone, level: [Size], dimension: Int) {
 
 // The order of the limits has no part in any of this.
 proof fn same_limits_show_the_same(a: Scene, b: Scene) {
-  require a == Scene { ..b, limits: a.limits }, have_same_limits(a.limits, b.limits)
+  require a == Scene { ..b, limits: a.limits }, say_the_same(a.limits, b.limits)
   claim every corners: Frame { a.has_corners(corners.rays) == b.has_corners(corners.rays) }
   claim every error: ViewError { a.is_hidden_by(error) == b.is_hidden_by(error) }
 
+  prove every x: Row { satisfies(x, a.limits) == satisfies(x, b.limits) }
   prove every y: Row { a.shows(y) == b.shows(y) }
 }

@@ -117,6 +117,8 @@ proof fn label_is_needed(
   require 0 <= at < scene.limits.size, bounding.is_needed(cone, owners, walls, at + 1, bound)
   require are_labels_of(labels, scene.limits, walls), cone.walls.size == scene.limits.size + 1
   require every k, limit in scene.limits { cone.walls[k + 1] == limit.row() }
+  require are_owners_of(owners, scene.limits),
+    every limit in scene.limits { limit.relation != :exactly }
   require every x: Row {
     cone.slack(0, x) == x.at(scene.space) and bound.dot(x) == plane.dot(scene.shadow_of(x))
   }
@@ -242,7 +244,7 @@ proof fn facets_differ(cone: Frame, a: Facet, b: Facet, face_a: ViewFace, face_b
 
 // The order of the limits has no part in any of this.
 proof fn same_limits_form_the_same(a: Scene, b: Scene, view: View) {
-  require a == Scene { ..b, limits: a.limits }, have_same_limits(a.limits, b.limits)
+  require a == Scene { ..b, limits: a.limits }, say_the_same(a.limits, b.limits)
   require view.has_right_sides(a), view.has_right_faces(a)
   claim view.has_right_sides(b), view.has_right_faces(b)
 
@@ -256,7 +258,7 @@ proof fn same_limits_form_the_same(a: Scene, b: Scene, view: View) {
 }
 
 proof fn same_limits_form_it(a: Scene, b: Scene, plane: Row, boundary: Boundary) {
-  require a == Scene { ..b, limits: a.limits }, have_same_limits(a.limits, b.limits)
+  require a == Scene { ..b, limits: a.limits }, say_the_same(a.limits, b.limits)
   require a.is_formed_by(plane, boundary)
   claim b.is_formed_by(plane, boundary)
 

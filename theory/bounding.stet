@@ -3,7 +3,7 @@
 import ./facets { are_enough, is_boundary, is_facet }
 import ./forcing { forces, just_forces, needs, passes, passes_others, pushed }
 import ./frame { Frame, is_on_face }
-import ./ownership { are_whole }
+import ./ownership { are_whole, are_whole_among, have_same_owner }
 import ./row { Row, is_inside, mix }
 import ./spans { center }
 
@@ -128,6 +128,34 @@ pub proof fn search_needs_opposite(
   require forces(search, found, [1])
   require any x: Row { is_inside(x, cone.walls) and bound.dot(x) != 0 }
   claim found.size > 0 and found[0] == 1
+}
+
+pub proof fn search_is_whole(
+  search_owners: [Size],
+  owners: [Size],
+  candidates: [Size],
+  all: [Size],
+  found: [Size],
+  walls: [Size],
+) {
+  require are_search_owners(search_owners, owners, candidates), are_whole(owners, candidates)
+  require all.size == candidates.size + 1, every at, wall in all { wall == at + 1 }
+  require are_whole_among(search_owners, found, all), found.size == walls.size + 1, found[0] == 1
+  require every at, wall in walls {
+    2 <= found[at + 1] < candidates.size + 2 and wall == candidates[found[at + 1] - 2]
+  }
+
+  claim are_whole(owners, walls)
+
+  prove every at, wall in walls {
+    every k, other in candidates { not have_same_owner(owners, wall, other) or walls.has(other) }
+  } by {
+    if have_same_owner(owners, wall, other) {
+      prove have_same_owner(search_owners, found[at + 1], all[k + 1])
+      place = found.find(all[k + 1]) else never
+      prove walls[place - 1] == other
+    }
+  }
 }
 
 pub proof fn search_is_right(
