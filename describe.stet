@@ -91,7 +91,6 @@ fn Sorted.empty_shape(self) -> Shape {
 
   conflict = roles.conflicting_walls(@cone, @owners)
   redundant = all_but(@cone, conflict)
-  proof rest_is_whole(@cone.frame(), @owners, redundant, conflict)
   shape = Shape {
     extent: :empty,
     dimension: none,
@@ -126,7 +125,6 @@ fn Sorted.occupied_shape(self) -> Shape {
   spec walls = face_walls
   redundant = all_but(cone, flattening + face_walls)
   proof facets.kept_are_whole(cone.frame(), @owners, flattening, walls)
-  proof rest_is_whole(cone.frame(), @owners, redundant, flattening + walls)
   shape = Shape {
     extent: if rays.is_empty() and lines.is_empty() { :bounded } else { :unbounded },
     dimension,

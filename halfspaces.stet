@@ -214,7 +214,6 @@ pub fn Region.add(edit self, take limit: Limit) fails LimitError {
   if @labels.has(limit.label) { fail :label_in_use(limit.label) }
   @labels.add(limit.label)
   cut_by(edit @cone, limit)
-  proof side_walls_are_added((old self).cone.frame(), @limits, limit, @cone.frame())
   @limits.push(limit)
 }
 
@@ -223,12 +222,10 @@ fn cut_by(edit cone: Cone, limit: Limit) {
   claim cone.space == old cone.space
   claim cone.frame().walls == (old cone).frame().walls + limit.sides().map(side => side.row())
 
-  sides = limit.inequalities()
-  for done, side in sides {
+  for inequality in limit.inequalities() {
     invariant cone.space == old cone.space
-    invariant cone.frame().walls == (old cone).frame().walls + sides[..done].map(each => each.row())
 
-    cone.cut(side.wall())
+    cone.cut(inequality.wall())
   }
 }
 

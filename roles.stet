@@ -306,6 +306,7 @@ fn just_enough(cone: Walls, owners: [Size], walls: [Size], targets: [Size]) -> L
   spec whole = cone.frame()
   var needed = List<Size>(), undecided = copy walls
   loop {
+    // Each limit is needed, undecided or dropped as a whole.
     invariant is_search_state(whole, owners, walls, undecided, needed)
 
     // The needed and undecided walls are enough, and wouldn't be without any needed limit.

@@ -26,44 +26,63 @@ proof fn equation_is_level(cone: Frame, axes: Int, limits: [Limit], limit: Limit
   }
 }
 
-proof fn equations_are_level_walls(cone: Frame, axes: Int, limits: [Limit]) {
+proof fn equations_are_level(cone: Frame, axes: Int, limits: [Limit]) {
   require cone.is_right(), has_walls_of(cone, axes, limits), cone.has_point()
-  require frame.have_same_rows(cone.walls, walls_of(axes, limits))
-
-  spec equations = limits.filter(limit => limit.is_equation(axes, limits))
-  claim frame.have_same_rows(cone.level_rows(), walls_of(axes, equations))
-
-  prove every limit in limits {
-    limit.is_equation(axes, limits) == every ray in cone.rays { limit.row().dot(ray) == 0 }
+  claim every limit in limits {
+    limit.is_equation(axes, limits) == adjacent.has_all_rays(limit.row(), cone)
   } by {
-    equation_is_level(
-      cone,
-      axes,
-      limits,
-      limit,
-      cone.walls.find_where(wall => wall == limit.row()) else never,
-    )
+    at = cone.walls.find_where(wall => wall == limit.row()) else never
+    equation_is_level(cone, axes, limits, limit, at)
+  }
+}
+
+proof fn sides_are_level(cone: Frame, limit: Limit) {
+  claim every side in limit.sides() {
+    adjacent.has_all_rays(side.row(), cone) == adjacent.has_all_rays(limit.row(), cone)
   }
 
-  found = limits.filter(limit => limit.is_equation(axes, limits))
+  sides_say_the_same(limit)
+}
+
+proof fn equations_are_level_walls(cone: Frame, axes: Int, limits: [Limit], found: [Limit]) {
+  require cone.size == axes + 1,
+    cone.has_point(),
+    frame.have_same_rows(cone.walls, walls_of(axes, limits))
+  require every limit in found { limits.has(limit) }
+  require every limit in limits { found.has(limit) == adjacent.has_all_rays(limit.row(), cone) }
+  claim frame.have_same_rows(cone.level_rows(), walls_of(axes, found))
+
   sides_are_listed(limits)
   sides_are_listed(found)
   prove every limit in limits {
-    every side in limit.sides() {
-      found.has(limit) == every ray in cone.rays { side.row().dot(ray) == 0 }
-    }
+    every side in limit.sides() { found.has(limit) == adjacent.has_all_rays(side.row(), cone) }
   } by {
-    sides_say_the_same(limit)
+    sides_are_level(cone, limit)
   }
 
-  prove every side in sides_of(found) { sides_of(limits).has(side) and cone.walls.has(side.row()) }
-  prove every side in sides_of(found) { cone.level_rows().has(side.row()) }
+  prove every side in sides_of(found) {
+    sides_of(limits).has(side) and adjacent.has_all_rays(side.row(), cone)
+  }
+
   prove every side in sides_of(limits) {
-    sides_of(found).has(side) or any ray in cone.rays { side.row().dot(ray) != 0 }
+    sides_of(found).has(side) or not adjacent.has_all_rays(side.row(), cone)
   }
 
-  prove every wall in cone.walls { wall == cone.walls[0] or has_side_on(limits, wall) }
-  prove every wall in cone.level_rows() { wall == cone.walls[0] or has_side_on(found, wall) }
+  level_sides_have_level_walls(cone, sides_of(limits), sides_of(found))
+}
+
+proof fn level_sides_have_level_walls(cone: Frame, sides: [Limit], found: [Limit]) {
+  spec weight = [row.unit(cone.size, cone.size - 1)]
+
+  require frame.have_same_rows(cone.walls, weight + sides.map(side => side.row()))
+  require every side in found { sides.has(side) and adjacent.has_all_rays(side.row(), cone) }
+  require every side in sides {
+    found.has(side) or not adjacent.has_all_rays(side.row(), cone)
+  }
+
+  claim frame.have_same_rows(cone.level_rows(), weight + found.map(side => side.row()))
+
+  prove every side in found { cone.level_rows().has(side.row()) }
 }
 
 proof fn dimension_is_right(shape: Shape, cone: Frame, axes: Int, limits: [Limit]) {
@@ -75,7 +94,8 @@ proof fn dimension_is_right(shape: Shape, cone: Frame, axes: Int, limits: [Limit
   if cone.has_point() and shape.dimension is some(count) {
     equations = limits.filter(limit => limit.is_equation(axes, limits))
     walls = walls_of(axes, equations)
-    equations_are_level_walls(cone, axes, limits)
+    equations_are_level(cone, axes, limits)
+    equations_are_level_walls(cone, axes, limits, equations)
     lines = spans.lines_along(cone.size, cone.level_rows(), count)
     spans.basis_gives_dimension(cone.size, cone.level_rows(), lines, walls)
 
@@ -92,13 +112,8 @@ proof fn flat_if_pressed(axes: Int, equations: [Limit], count: Int) {
   }
 
   walls = walls_of(axes, equations)
-  sides_are_listed(equations)
   prove every side in sides_of(equations) { side.coefficients.size == axes }
   spans.is_flat_if_pressed(axes, walls, count)
-  prove every limit in equations {
-    sides_of(equations).has(limit.sides()[0])
-      and limit.sides()[0].coefficients == limit.coefficients
-  }
 
   prove (count < axes) == any side in sides_of(equations) {
     any coefficient in side.coefficients { coefficient != 0 }

@@ -51,6 +51,8 @@ proof fn sides_are_opposite(a: Limit, b: Limit) {
 
   prove every x: Row { a.row().dot(x) == -b.row().dot(x) } by {
     row.dot_is_linear(x, 1, a.row(), -1, b.row(), 0, b.row())
+
+    // That has `x` on the left of both products.
     row.dot_commutes(a.row(), x)
     row.dot_commutes(b.row(), x)
   }
@@ -79,38 +81,21 @@ spec fn are_sides_of(sides: [Limit], limits: [Limit]) -> Bool {
 proof fn sides_are_listed(limits: [Limit]) {
   claim are_sides_of(sides_of(limits), limits)
 
-  if limits.size > 0 {
-    (earlier, last) = (limits[..limits.size - 1], limits[limits.size - 1])
-    sides_are_listed(earlier)
-    prove sides_of(limits) == sides_of(earlier) + last.sides()
-  }
+  if limits.size > 0 { sides_are_listed(limits[..limits.size - 1]) }
 }
 
 proof fn sides_are_distinct(limits: [Limit]) {
   require limits.all_distinct(limit => limit.label)
   claim are_distinct_sides(sides_of(limits))
 
-  if limits.size > 0 {
-    (earlier, last) = (limits[..limits.size - 1], limits[limits.size - 1])
-    sides_are_distinct(earlier)
-    sides_are_listed(earlier)
-    prove sides_of(limits) == sides_of(earlier) + last.sides()
-    prove every side in sides_of(earlier) { side.label != last.label }
-  }
-}
-
-proof fn side_walls_are_added(before: Frame, limits: [Limit], limit: Limit, after: Frame) {
-  require has_wall_for_each(before, sides_of(limits))
-  require after.walls == before.walls + limit.sides().map(side => side.row())
-  claim has_wall_for_each(after, sides_of(limits + [limit]))
-
-  prove sides_of(limits + [limit]) == sides_of(limits) + limit.sides()
+  if limits.size > 0 { sides_are_distinct(limits[..limits.size - 1]) }
 }
 
 proof fn same_limits_have_same_sides(a: [Limit], b: [Limit]) {
   require have_same_limits(a, b)
   claim have_same_limits(sides_of(a), sides_of(b))
 
+  // Both lists have just the sides of those limits.
   sides_are_listed(a)
   sides_are_listed(b)
 }
@@ -133,7 +118,6 @@ proof fn sides_stand_in(sides: [Limit], limits: [Limit]) {
   require have_same_limits(sides, sides_of(limits))
   claim are_sides_of(sides, limits), say_the_same(sides, limits)
 
-  sides_are_listed(limits)
   prove are_sides_of(sides, limits)
   prove every limit in limits {
     every x: Row {
@@ -142,8 +126,6 @@ proof fn sides_stand_in(sides: [Limit], limits: [Limit]) {
   } by {
     sides_say_the_same(limit)
   }
-
-  prove every limit in limits { sides.has(limit.sides()[0]) }
 }
 
 // Whether a wall is a limit's, or the other side of an equation.
@@ -172,11 +154,7 @@ proof fn limits_have_sides(limits: [Limit]) {
     has_side_on(limits, limit.row()) and every side in limit.sides() { limit.has_wall(side.row()) }
   } by {
     sides_say_the_same(limit)
-    prove sides.has(limit.sides()[0])
   }
-
-  prove every side in sides { side.relation != :exactly }
-  prove every x: Row { satisfies(x, sides) == satisfies(x, limits) }
 }
 
 proof fn sides_have_owners(cone: Frame, owners: [Size], sides: [Limit]) {

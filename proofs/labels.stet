@@ -20,22 +20,9 @@ proof fn labels_follow_walls(region: Sorted, labels: [Text], firsts: [Size], wal
   claim are_labels_of(labels, region.limits, walls)
 
   (owners, limits) = (region.owners, region.limits)
-  prove every j in 0..labels.size {
-    every i in 0..j { labels[i] < labels[j] }
-  } by {
-    prove limits[firsts[i] - 1].is_before(limits[firsts[j] - 1])
-    prove owners[firsts[i]] != owners[firsts[j]]
-  }
-
   prove every at, limit in limits {
     labels.has(limit.label) == any wall in walls { wall == at + 1 }
   } by {
-    if any wall in walls { wall == at + 1 } {
-      first = owners[at + 1]
-      prove ownership.have_same_owner(owners, at + 1, first), walls.has(first), firsts.has(first)
-      prove limits[first - 1].label == limit.label
-    }
-
     if labels.find(limit.label) is some(k) {
       prove walls.has(firsts[k]), ownership.have_same_owner(owners, firsts[k], at + 1)
     }
@@ -106,12 +93,6 @@ spec fn are_the_rest(cone: Frame, rest: [Size], kept: [Size]) -> Bool {
   }
 }
 
-proof fn rest_is_whole(cone: Frame, owners: [Size], rest: [Size], kept: [Size]) {
-  require ownership.are_owners(owners, cone), ownership.are_whole(owners, kept)
-  require are_the_rest(cone, rest, kept)
-  claim ownership.are_whole(owners, rest)
-}
-
 proof fn empty_labels_are_right(region: Sorted, shape: Shape, conflict: [Size], rest: [Size]) {
   spec cone = region.cone.frame()
 
@@ -179,10 +160,6 @@ proof fn occupied_labels_are_right(
   (whole, axes, limits) = (region.cone.frame(), region.axes(), region.limits)
   limits_have_walls(region)
   ownership.shared_walls_are_level(region.owners, whole)
-  prove every wall in walls { region.owners[wall] == wall } by {
-    prove ownership.have_same_owner(region.owners, wall, region.owners[wall])
-  }
-
   labels_follow_walls(region, shape.faces.map(face => face.label), walls, walls)
   facets.kept_are_just_enough(whole, region.owners, level, flattening, walls)
   redundant_are_right(region, shape, flattening + walls)

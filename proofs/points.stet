@@ -49,9 +49,6 @@ proof fn walls_are_limits(cone: Frame, axes: Int, limits: [Limit]) {
   prove every wall in cone.walls { wall == cone.walls[0] or has_side_on(limits, wall) }
 
   limits_have_sides(limits)
-  prove every x: Row {
-    is_inside(x, cone.walls) == (x.at(axes) >= 0 and satisfies(x, limits))
-  }
 }
 
 // The position of a listed point on the face of a point of the region.
@@ -161,7 +158,6 @@ proof fn shape_is_within(shape: Shape, cone: Frame, axes: Int, limits: [Limit]) 
   claim shape.is_within(limits)
 
   listed_rows(shape, cone)
-  prove every ray in cone.rays { is_inside(ray, cone.walls) and satisfies(ray, limits) }
   prove every limit in limits {
     every point in shape.vertices + shape.anchors { limit.allows_point(point) }
   } by {

@@ -316,6 +316,5 @@ proof fn same_limits_show_the_same(a: Scene, b: Scene) {
   claim every corners: Frame { a.has_corners(corners.rays) == b.has_corners(corners.rays) }
   claim every error: ViewError { a.is_hidden_by(error) == b.is_hidden_by(error) }
 
-  prove every x: Row { satisfies(x, a.limits) == satisfies(x, b.limits) }
   prove every y: Row { a.shows(y) == b.shows(y) }
 }

@@ -152,8 +152,6 @@ pub proof fn search_is_whole(
   } by {
     if have_same_owner(owners, wall, other) {
       prove have_same_owner(search_owners, found[at + 1], all[k + 1])
-      place = found.find(all[k + 1]) else never
-      prove walls[place - 1] == other
     }
   }
 }
