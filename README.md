@@ -1,7 +1,7 @@
 # halfspaces
 
-A Stet package that turns linear inequalities in a few dimensions into the exact shape of the
-region that they describe: its corners, edges, faces and endless directions, and which of the
+A Stet package that turns linear inequalities and equations in a few dimensions into the exact shape
+of the region that they describe: its corners, edges, faces and endless directions, and which of the
 limits are redundant. It uses the double description method, so you can add limits one at a time
 and look after each. It also gives views of the region on two or three axes, ready to draw.
 
@@ -33,14 +33,13 @@ draws the ways to mix concrete as SVG for a web page, with cement going right an
 Pointing at a side shows what forms it. The same program is in demo/draw.stet.
 
 ```stet
-import local/halfspaces { Interval, Region, at_least, at_most }
+import local/halfspaces { Interval, Region, at_least, at_most, exactly }
 
 fn main() {
   var mixes = Region.new(3)  // A point is the buckets of (cement, sand, gravel).
   mixes.add(at_least("cement", [1, 0, 0], 1))
   mixes.add(at_least("gravel", [0, -1, 1], 0))
-  mixes.add(at_most("mixer", [1, 1, 1], 12))
-  mixes.add(at_least("form", [1, 1, 1], 12))
+  mixes.add(exactly("total", [1, 1, 1], 12))
   mixes.add(at_most("workable", [0, -2, 1], 0))
   mixes.add(at_most("budget", [9, 2, 3], 50))
 
@@ -68,7 +67,7 @@ fn main() {
 }
 ```
 
-That draws five sides: `form and workable`, `budget and form`, `gravel and mixer`, the top of the
+That draws five sides: `total and workable`, `budget and total`, `gravel and total`, the top of the
 window, and `cement`. Gravel isn't drawn, so it takes two limits to form most of them. Without the
 window, as `mixes.view([0, 1])`, you get the whole shadow, which has four.
 
@@ -77,7 +76,7 @@ window, as `mixes.view([0, 1])`, you get the whole shadow, which has four.
 | Call | What it does |
 |-|-|
 | `Region.new(axes)` | Starts with the whole of a space. |
-| `region.add(limit)` | Cuts the region by an `at_most` or an `at_least`. For an equation, add both. It fails if the label is in use, or if there isn't one coefficient for each axis. |
+| `region.add(limit)` | Cuts the region by an `at_most`, an `at_least` or an `exactly`, which is an equation. It fails if the label is in use, or if there isn't one coefficient for each axis. |
 | `region.is_empty()` | Says quickly whether the limits can't all be met. |
 | `region.shape()` | Describes the region, or fails with `Overflow` if a number in the answer doesn't fit in 64 bits. The region can still be used after that. |
 | `region.view(axes, window)` | Gives the shadow on two or three different axes, in any order, counting from 0. The window is optional, and has an `Interval` for each of them, ends included. It fails with a `ViewError` if there's nothing to draw. |
@@ -94,6 +93,9 @@ window, as `mixes.view([0, 1])`, you get the whole shadow, which has four.
 | `faces` | The label of the limit that forms each face, and what lies on that face |
 | `flattening`, `conflict` | The labels of limits that together keep it flat, or empty |
 | `redundant` | The labels of all the other limits. They can all be removed at once. |
+
+An equation is one limit, and goes by its one label here and in a view. It never forms one of a
+shape's faces, so it's in `flattening`, `conflict` or `redundant`.
 
 | In a `View` | What it is |
 |-|-|
@@ -120,6 +122,8 @@ for the whole region.
 These hold for any limits, in any number of dimensions. "Every point" means every point whose
 coordinates are fractions, of any size.
 
+- **Equations.** One lets through exactly the points where its sum equals its value. In all that
+  follows it counts as one limit, and no list has its label twice.
 - **Corners.** Every corner and anchor satisfies every limit exactly, and no limit is broken by
   going along a ray, or either way along a line. The vertices are exactly the region's corners.
 - **Nothing is missing.** Any inequality that the listed points, rays and lines all keep is kept by
@@ -152,16 +156,15 @@ coordinates are fractions, of any size.
 - **Order.** Two regions with the same limits give equal shapes, or both overflow. They give equal
   views too, or the same error.
 - **Overflow** is reported only if the exact answer, in lowest terms, has a number that doesn't fit.
-- **Adding.** A limit is accepted exactly when its label is new and its size is right. One that's
-  refused changes nothing, and its error says why.
+- **Adding.** A limit is accepted exactly when its label is new and its size is right, and is then
+  given back just as it was added. One that's refused changes nothing, and its error says why.
 - **No call panics,** given fewer than 2^48 axes, and `new`, `add`, `is_empty`, `shape` and `view`
   all end. Running out of memory isn't ruled out, and nothing limits how long a call takes.
 
 The claims are on the calls in halfspaces.stet and view.stet, in terms that meaning.stet and
 view_meaning.stet define. theory/ has the geometry, and proofs/ ties it to the code. They rely on
-the claims of Stet's own lists, big integers, bit sets and shuffle. The two about order also take
-two sets with the same labels in the same order to be the same, as Stet's model of sets does. No
-rule is left to a check at run time.
+the claims of Stet's own lists, sets, big integers, bit sets and shuffle. No rule is left to a check
+at run time.
 
 `stet add` mentions unproved guards, and loops that may not end. The claims rule those out, and
 proved.stet has that checked here, so that your first `stet add` and `stet build` take only about
@@ -178,12 +181,14 @@ Stet doesn't let code of your own that says `must not panic` call the package, b
   of a view depends only on the region's points, which are proved to stay the same.
 - That the test for an edge above agrees with counting dimensions, and that each face has one
   dimension fewer than the region.
-- `at_most` and `at_least`, the text of points and errors, and `to_floats`.
+- That an equation gives the very same corners, edges, directions and outlines as a pair of limits.
+  Both are proved right for the same points, but no claim compares them.
+- `at_most`, `at_least` and `exactly`, the text of points and errors, and `to_floats`.
 
 tests/ also compares whole shapes and views with brute-force models that share no code with the
-package or its claims. The regions are random: in up to five dimensions with tiny numbers, and in up
-to four with numbers of up to 64 bits, where each of a numerator, a denominator, a ray and a line
-overflows.
+package or its claims. The regions are random, with and without equations: in up to five dimensions
+with tiny numbers, and in up to four with numbers of up to 64 bits, where each of a numerator, a
+denominator, a ray and a line overflows.
 
 ## Speed
 
@@ -193,7 +198,8 @@ in six take about 0.3 s. Each `add` looks at every corner, and `shape` at every 
 number of corners can grow exponentially with the dimension. For a flat or an empty region, `shape`
 also makes cuts of its own, to find which limits are needed. Those take milliseconds for hundreds of
 limits in eight dimensions, but can grow exponentially with the dimension too, even if each `add`
-was quick. Giving each limit twice can make a large region several times slower.
+was quick. Giving each limit twice can make a large region several times slower. An equation takes
+about as long as the pair of limits that would say the same.
 
 tests/effort.tests checks that equations cost little, and so do 100,000 limits that change nothing,
 and hundreds around an empty or a flat region.

@@ -1,13 +1,12 @@
 // Draws the ways to mix 12 buckets of concrete, with cement going right and sand going up. It
 // prints an SVG element for a web page, in which pointing at a side shows the limits that form it.
-import halfspaces { Interval, Region, at_least, at_most }
+import halfspaces { Interval, Region, at_least, at_most, exactly }
 
 fn main() {
   var mixes = Region.new(3)  // A point is the buckets of (cement, sand, gravel).
   mixes.add(at_least("cement", [1, 0, 0], 1))
   mixes.add(at_least("gravel", [0, -1, 1], 0))
-  mixes.add(at_most("mixer", [1, 1, 1], 12))
-  mixes.add(at_least("form", [1, 1, 1], 12))
+  mixes.add(exactly("total", [1, 1, 1], 12))
   mixes.add(at_most("workable", [0, -2, 1], 0))
   mixes.add(at_most("budget", [9, 2, 3], 50))
 
