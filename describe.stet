@@ -144,7 +144,7 @@ fn Sorted.occupied_shape(self) -> Shape {
   shape
 }
 
-// The cone's first wall isn't a limit, so each limit's wall is one place later.
+// The cone's first wall isn't a limit, so each inequality's wall is one place later.
 fn Sorted.label_of(self, wall: Size) -> Str {
   require 1 <= wall <= @limits.size
 

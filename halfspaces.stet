@@ -9,13 +9,8 @@
 pub module
 
 part describe, meaning, view, view_faces, view_meaning
-part proofs/any_order
-part proofs/dimension
-part proofs/edges
-part proofs/equations
-part proofs/labels
-part proofs/points
-part proofs/view_corners, proofs/view_faces
+part proofs/any_order, proofs/dimension, proofs/edges, proofs/equations, proofs/labels
+part proofs/points, proofs/view_corners, proofs/view_faces
 
 import big { Integer }
 import bitset { BitSet }
@@ -217,6 +212,7 @@ pub fn Region.add(edit self, take limit: Limit) fails LimitError {
   @limits.push(limit)
 }
 
+// Gives the cone a wall for a limit, or two for an equation.
 fn cut_by(edit cone: Cone, limit: Limit) {
   proved require limit.coefficients.size == cone.space
   claim cone.space == old cone.space
