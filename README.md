@@ -120,42 +120,44 @@ for the whole region.
 ## What's proved
 
 These hold for any limits, in any number of dimensions. "Every point" means every point whose
-coordinates are fractions, of any size.
+coordinates are fractions, of any size. A point is "on" a limit if its sum equals the limit's bound.
 
-- **Equations.** One lets through exactly the points where its sum equals its value. In all that
-  follows it counts as one limit, and no list has its label twice.
+- **Equations.** An equation lets through exactly the points where its sum equals its value. In all
+  that follows it counts as one limit, and no list has its label twice.
 - **Corners.** Every corner and anchor satisfies every limit exactly, and no limit is broken by
   going along a ray, or either way along a line. The vertices are exactly the region's corners.
-- **Nothing is missing.** Any inequality that the listed points, rays and lines all keep is kept by
-  every point of the region.
+- **Nothing is missing.** The listed points, rays and lines make up the whole region: an inequality
+  that none of them breaks holds at every point of it.
 - **Nothing is spare.** No point or ray is a repeat or a mix of others, the lines are independent,
   and no ray or line is all zeros. All are in lowest terms, and in order.
 - **Edges.** Each is listed once, and its positions are within their lists. Two corners, or a corner
   and a ray, have an edge exactly when no third one is on all the limits that both are on.
 - **Empty, unbounded and flat.** A region is called empty exactly when no point meets its limits,
   by `is_empty` and by `extent`. Any other is unbounded exactly when some direction never breaks a
-  limit, and then has a ray or a line. Its dimension is the number of independent directions along
-  the limits that it lies in, and it's flat exactly when that's less than the number of axes.
+  limit, and then has a ray or a line. Its dimension is the number of independent directions in
+  which it extends, and it's flat exactly when that's less than the number of axes.
 - **Redundant limits.** Removing them all lets no new point in, and removing any other as well does.
-  Each limit is in exactly one of `faces`, `flattening`, `conflict` and `redundant`, as its role
-  says. A face lists just the corners, anchors and rays that are on its limit.
-- **A view's corners.** Each is in the window, and is the shadow of a point of the region. Any
-  inequality that they all keep is kept by all of the shadow that's in the window, and none of them
-  is a mix of others. They're in lowest terms and in order, and span the dimension that's given.
+  Each limit is in exactly one of `faces`, `flattening`, `conflict` and `redundant`. Only an empty
+  region has a conflict. The whole region is on each limit in `flattening`, and never on a face's.
+  A face lists just the corners, anchors and rays that are on its limit.
+- **A view's corners.** Each is in the window, and is the shadow of a point of the region. None is
+  missing: an inequality that holds at all of them holds for all of the shadow that's in the window.
+  None is a mix of others. They're in lowest terms and in order, and the view's dimension is right.
 - **Outlines.** Each has every corner of its polygon or face just once, and starts at the earliest.
   Any three of its corners, in its order, turn in the stated direction. So it goes once around, and
   never crosses itself.
-- **A view's faces.** Each has just the corners on a plane that has the solid behind it. Wherever
-  such a plane touches, one face has all of those corners, and no face is part of another. They're
-  in order.
+- **A view's faces.** Each is where a plane touches the solid from outside, and has just the corners
+  on that plane. No face is missing, repeated or part of another, and they're in order.
 - **What forms a side or a face.** An end of the window is named only if the side or face lies in it
   and the shadow goes on beyond. Limits that are named are sorted, keep the shadow behind it, and
   wouldn't without any one of them.
 - **Nothing to draw.** A view is refused exactly when the axes or the window are wrong, and the fault
   that's named is real. Each other error is given only when its reason is true.
-- **Order.** Two regions with the same limits give equal shapes, or both overflow. They give equal
-  views too, or the same error.
-- **Overflow** is reported only if the exact answer, in lowest terms, has a number that doesn't fit.
+- **Order.** The same limits, with the same labels, give equal shapes in whatever order they're
+  added, or always overflow. They give equal views too, or the same error.
+- **Overflow** is reported only if the exact answer has a number that doesn't fit in 64 bits. A
+  point is written over its least common denominator, so it can overflow even if each coordinate
+  would fit alone, as (1/4294967291, 1/4294967279) does.
 - **Adding.** A limit is accepted exactly when its label is new and its size is right, and is then
   given back just as it was added. One that's refused changes nothing, and its error says why.
 - **No call panics,** given fewer than 2^48 axes, and `new`, `add`, `is_empty`, `shape` and `view`
