@@ -64,3 +64,81 @@ README.md or NOTES.md names each of these, and each could hurt a user.
 ### What's called proved
 Each rule in README.md has claims that support it. The one on overflow said "in lowest terms",
 which hid gap 4. In a scratch copy, proved.stet did catch an overflow planted in `to_floats`.
+
+## 2027-01-07, a second review, of 8268c75
+
+Two bugs, both in speed. No wrong answer and no panic was found. The code hasn't changed since the
+review above, so its bug and gaps still stand.
+
+### What was tried
+All of it went through programs that import the package. Times are for an optimized build.
+- 4,200 random regions of 6 to 9 axes, with equations, ties and up to 700 limits that change
+  nothing, against exact linear programming written for this review. It checked the choices that
+  are only tested: `conflict`, `flattening`, `redundant`, and what forms each side of a view on two
+  axes. All agreed.
+- 4,000 regions and 8,000 views in JavaScript and WebAssembly builds, with labels beyond ASCII, and
+  numbers and windows around 2^53 and 2^63. Their corners, outlines, labels and errors matched the
+  native build's, even though they also saved copies of each region, added limits and went back.
+- Times for about 2,900 random mixes of 8 to 10 ingredients, with ratio, group and gap rules, and
+  three views of each. No view that finished took over 2 s. Of 3,000 runs, about 70 were stopped at
+  12 s and not followed up, 54 of them while still adding.
+- Times for transport problems, chains of clearances, two-pointed pyramids, views that hide hundreds
+  of rays, mixes with amounts worked out by equations, and limits added after a conflict.
+- Both of the README's programs, run in a new project. `stet prove` passed on the first, under
+  `must only panic explicitly`, and `stet release` on the second. The times were as the README says.
+
+### Bug 1: adding limits to a region that's already empty can take minutes
+**Input.** Ten axes, j = 0 to 9, and in this order:
+- `too far`: x[0] >= 1, and `too near`: x[0] <= 0. From here on, `is_empty()` is true.
+- `clear i`, for i = 1 to m: the sum of c[j] * x[j] is at most 100, where c[9] is -1 and every other
+  c[j] is (((i + 1)^(j + 1) mod 1009) mod 41) - 20
+
+A user gets this by loading a table of clearances that has a slip in its first rows, and then asking
+what the conflict is.
+
+**Right answer.** Empty, with the conflict `too far` and `too near`, in well under a second. No
+later limit can bring a point back. README.md puts the cost of `add` down to corners, and says that
+hundreds of limits around an empty region cost little. This isn't gap 3 above, since the region has
+no corners at any step after its second limit.
+
+**What it did.** The answers were right.
+
+| Input | All the `add`s |
+|-|-|
+| m = 50 | 0.8 s |
+| m = 100 | **55 s** |
+| m = 150 | **4.5 minutes** |
+| m = 150, with x[9] <= 1000 added just after `too near` | 0.003 s |
+| The same on nine axes, with c[8] = -1 and m = 300 | **2.4 minutes** |
+| The same on eight axes, with c[7] = -1 and m = 300 | 5 s |
+
+### Bug 2: equations that aren't redundant can make `shape` take minutes too
+This looks like the first review's bug, but no limit here is redundant, so a cure that only skips
+such limits would miss it. It takes more than "a few dimensions", though the region itself has nine.
+
+**Input.** The first review's "mix with m rules", with k more axes on which its limits are 0. Then
+`nutrient i`, for i = 1 to k: the sum over j = 0 to 9 of ((i + 1)^(j + 1) mod 101) * x[j], less
+x[9 + i], is exactly 0. That's how a user gets an axis for each nutrient, so as to draw it.
+
+**Right answer.** The mix's own corners and edges, with more coordinates, in a few seconds at most.
+README.md says that equations cost little.
+
+**What it did.** The counts of corners, edges and faces were right.
+
+| The mix with | k | All the `add`s | `shape` |
+|-|-|-|-|
+| 13 rules (2,804 corners) | 0 | 0.05 s | 0.03 s |
+| 13 rules | 30 | 1.2 s | 0.2 s |
+| 13 rules | 32 | 1.6 s | **10 s** |
+| 20 rules (7,244 corners) | 50 | 12 s | 2 s |
+| 20 rules | 60 | 15 s | **3.6 minutes** |
+
+### Known gaps, for the owner to decide
+These follow the four above. README.md names both.
+
+5. **Three-digit coefficients can leave a ten-ingredient mix with nothing to draw.** Take the mix
+   with 13 rules, with mod 997 in place of mod 23. Its shape overflows, and so do its views on
+   (0, 1) and (0, 1, 2). With mod 101 all three work. The overflow is reported, as it should be, but
+   there's no way to ask for rounded corners. Are prices in cents "small integer coefficients"?
+6. **A view of a triangle can take 14 s.** With 100 ingredients, each at least 0, and a total of
+   100, `shape` takes 0.01 s and the view on (0, 1) takes 14 s. With 60 it takes 2 s.
