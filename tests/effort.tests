@@ -2,7 +2,7 @@
 
 import halfspaces { Limit, Shape, at_least, at_most, exactly }
 import random
-import ./helpers { cube, shape_of }
+import ./helpers { along, cube, labels_of, region_of, shape_of }
 
 // Limits in random directions that all allow the cube of side 1. Alone, a few hundred of them in
 // seven dimensions make a region with about 100,000 corners.
@@ -14,8 +14,7 @@ fn clearances(edit rng: random.Rng, axes: Size, count: Size) -> List<Limit> {
 
 test "two limits that conflict are found among hundreds with earlier labels" {
   var rng = random.new(1)
-  along = [1, 0, 0, 0, 0, 0, 0]
-  pair = [at_least("too far", along, 1), at_most("too near", along, 0)]
+  pair = [at_least("too far", along(7, 0), 1), at_most("too near", along(7, 0), 0)]
   expect shape_of(7, pair + clearances(edit rng, 7, 300)).conflict == ["too far", "too near"]
 }
 
@@ -123,4 +122,51 @@ test "a flat cube takes 50,000 equations that repeat one" {
   repeats = List.filled_by(50_000, at => exactly("same {at}", [0, 0, at + 1], 0))
   shape = shape_of(3, repeats + widened(cube(2, 1), 1))
   expect shape.flattening == ["same 0"] and shape.redundant.size == repeats.size - 1
+}
+
+// The same limits in the same order, with labels that sort at random. They may come before those of
+// another call, after them or among them.
+fn relabeled(edit rng: random.Rng, limits: [Limit]) -> List<Limit> {
+  group = rng.below(3)
+  limits.map(limit => Limit { ..limit, label: "{group} {rng.below(1000)} {limit.label}" })
+}
+
+// In the next two tests, some of the limits would make a box with millions of corners, though the
+// region never has more than a few dozen.
+test "a conflict among dozens of axes is found at once, whatever the labels" {
+  var rng = random.new(u64(each(0..16)))
+  axes = Size(22 + rng.below(9))
+  weights = List.filled_by(axes, _ => 1 + rng.below(3))
+  (low, high) = (1 + rng.below(2), 3 + rng.below(3))
+  lows = List.filled_by(axes, axis => at_least("low {axis}", along(axes, axis), low))
+  highs = List.filled_by(axes, axis => at_most("high {axis}", along(axes, axis), high))
+  (broken, spare, value) = if rng.below(2) == 0 {
+    (lows, highs, low * weights.sum() - 1 - rng.below(20))
+  } else {
+    (highs, lows, high * weights.sum() + 1 + rng.below(20))
+  }
+
+  conflict = relabeled(edit rng, [exactly("total", weights, value)]) + relabeled(edit rng, broken)
+  expect shape_of(axes, conflict + relabeled(edit rng, spare)).conflict == labels_of(conflict)
+}
+
+test "what keeps dozens of axes at 0 is found at once, for a shape or a view" {
+  var rng = random.new(u64(each(0..16)))
+  axes = Size(24 + rng.below(4))
+
+  // Each axis after the third is from 0 to a multiple of the third, and that's at most 0.
+  var pins: List<Limit> = [at_most("third", along(axes, 2), 0)]
+  for axis in 3..axes {
+    pins.push(at_least("least {axis}", along(axes, axis), 0))
+    var share = along(axes, axis)
+    share[2] = -1 - rng.below(9)
+    pins.push(at_most("most {axis}", share, 0))
+  }
+
+  pins = relabeled(edit rng, pins)
+  region = region_of(axes, pins + widened(cube(2, 1), axes - 2))
+  shape = region.shape()
+  expect shape.dimension == 2 and shape.flattening == labels_of(pins)
+  expect region.view([0, 1]).sides
+    == [:limits(["low 1"]), :limits(["high 0"]), :limits(["high 1"]), :limits(["low 0"])]
 }

@@ -10,13 +10,17 @@ pub fn shape_of(axes: Size, limits: [Limit]) -> Shape { region_of(axes, limits).
 
 pub fn texts(points: [Point]) -> Text { points.map(point => "{point}").join(" ") }
 
+pub fn labels_of(limits: [Limit]) -> List<Text> { limits.map(limit => limit.label).sorted() }
+
+// The coefficients that pick out one coordinate.
+pub fn along(axes: Size, axis: Int) -> List<Int> { List.filled_by(axes, at => Int(at == axis)) }
+
 // The limits that keep each coordinate from 0 to `side`, labeled "low 0", "high 0" and so on.
 pub fn cube(axes: Size, side: Int) -> List<Limit> {
   var limits = List<Limit>()
   for axis in 0..axes {
-    coefficients = List.filled_by(axes, at => Int(at == axis))
-    limits.push(at_least("low {axis}", coefficients, 0))
-    limits.push(at_most("high {axis}", coefficients, side))
+    limits.push(at_least("low {axis}", along(axes, axis), 0))
+    limits.push(at_most("high {axis}", along(axes, axis), side))
   }
 
   limits

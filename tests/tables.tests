@@ -1,11 +1,7 @@
 // Ordinary tables, whose answers have to come at once. These tests fail by running out of steps.
 
 import halfspaces { Limit, at_least, at_most, exactly }
-import ./helpers { shape_of }
-
-fn along(axes: Size, axis: Int) -> List<Int> { List.filled_by(axes, at => Int(at == axis)) }
-
-fn labels_of(limits: [Limit]) -> List<Text> { limits.map(limit => limit.label).sorted() }
+import ./helpers { along, labels_of, shape_of }
 
 fn caps(count: Size, cap: Int) -> List<Limit> {
   List.filled_by(count, j => at_most("max {j}", along(count, j), cap))
