@@ -65,10 +65,22 @@ pub fn dot(a: [Integer], b: [Integer]) -> Integer {
   require a.size == b.size
   claim result.value() == row_of(a).dot(row_of(b))
 
-  var total = Integer.from_int(0)
-  for at in 0..a.size { total = total.add(a[at].mul(b[at])) }
+  // Most products are small, and arithmetic on an Integer has to allocate.
+  var small = i128(0), large = Integer.from_int(0)
+  for at in 0..a.size {
+    invariant small + large.value() == row_of(a).partial_dot(row_of(b), at)
 
-  total
+    if a[at].is_zero() or b[at].is_zero() { continue }
+    if a[at].to_int() is some(x)
+        and b[at].to_int() is some(y)
+        and small.checked_add(i128(x) * y) is some(sum) {
+      small = sum
+    } else {
+      large = large.add(a[at].mul(b[at]))
+    }
+  }
+
+  if large.is_zero() { Integer.from_i128(small) } else { large.add(Integer.from_i128(small)) }
 }
 
 // Returns the shortest vector of integers that points the same way as `p * a + q * b`.
