@@ -20,7 +20,7 @@ import ./theory/frame { Frame, is_on_shared_face }
 import ./theory/ray_order { are_in_order, is_before }
 import ./theory/row { Row, is_between, is_slid }
 import ./theory/unique
-import ./vector { Vector, row_of, rows_of }
+import ./vector { Vector, row_of, rows_of, slide_to_wall, turned_inward }
 import ./wall_set { are_walls_of, count_shared, including, shared }
 
 pub data Ray {
@@ -290,18 +290,6 @@ fn Cone.crossing(self, outside: Size, inside: Size, wall: Vector) -> Ray {
   }
 }
 
-// Returns the direction along a line that goes to the inside of a wall that it crosses.
-fn turned_inward(take line: Vector, wall: Vector) -> Vector {
-  proved require line.size == wall.size, row_of(wall).dot(row_of(line)) != 0
-  claim result.size == wall.size, row_of(wall).dot(row_of(result)) > 0
-  claim is_lowest(row_of(result)) == is_lowest(row_of(old line))
-  claim every other: Row {
-    (other.dot(row_of(result)) == 0) == (other.dot(row_of(old line)) == 0)
-  }
-
-  if vector.dot(wall, line).sign() > 0 { line } else { vector.negated(line) }
-}
-
 // Slides a ray along a line to a wall, which is to follow `walls`.
 fn slide_ray(ray: Ray, inward: Vector, wall: Vector, walls: [Vector]) -> Ray {
   proved require ray.fits(wall.size - 1, rows_of(walls)), inward.size == wall.size
@@ -313,17 +301,4 @@ fn slide_ray(ray: Ray, inward: Vector, wall: Vector, walls: [Vector]) -> Ray {
     vector: slide_to_wall(ray.vector, inward, wall),
     touches: including(ray.touches, walls.size),
   }
-}
-
-// Adds to `start` the multiple of `inward` that leaves it with no slack at the wall.
-fn slide_to_wall(start: [Integer], inward: [Integer], wall: Vector) -> Vector {
-  require start.size == wall.size, inward.size == wall.size
-  proved require row_of(wall).dot(row_of(inward)) > 0
-  claim result.size == wall.size, is_lowest(row_of(result))
-  claim is_slid(row_of(result), row_of(start), row_of(inward), row_of(wall))
-  claim if row_of(wall).dot(row_of(start)) < 0 {
-    is_between(row_of(result), row_of(start), row_of(inward))
-  }
-
-  vector.combine(vector.dot(wall, inward), start, vector.dot(wall, start).neg(), inward)
 }

@@ -3,7 +3,7 @@
 import big { Integer, Nat }
 import ./euclid
 import ./theory/factors { content, is_lowest }
-import ./theory/row { Row }
+import ./theory/row { Row, is_between, is_slid }
 
 pub type Vector = List<Integer>
 
@@ -113,6 +113,31 @@ pub fn combine(p: Integer, a: [Integer], q: Integer, b: [Integer]) -> Vector {
 
   proof factors.content_scales(1, row_of(sum), divisor.value(), row_of(shortest), a.size)
   shortest
+}
+
+// Returns the direction along a line that goes to the inside of a wall that it crosses.
+pub fn turned_inward(take line: Vector, wall: Vector) -> Vector {
+  proved require line.size == wall.size, row_of(wall).dot(row_of(line)) != 0
+  claim result.size == wall.size, row_of(wall).dot(row_of(result)) > 0
+  claim is_lowest(row_of(result)) == is_lowest(row_of(old line))
+  claim every other: Row {
+    (other.dot(row_of(result)) == 0) == (other.dot(row_of(old line)) == 0)
+  }
+
+  if dot(wall, line).sign() > 0 { line } else { negated(line) }
+}
+
+// Adds to `start` the multiple of `inward` that leaves it with no slack at the wall.
+pub fn slide_to_wall(start: [Integer], inward: [Integer], wall: Vector) -> Vector {
+  require start.size == wall.size, inward.size == wall.size
+  proved require row_of(wall).dot(row_of(inward)) > 0
+  claim result.size == wall.size, is_lowest(row_of(result))
+  claim is_slid(row_of(result), row_of(start), row_of(inward), row_of(wall))
+  claim if row_of(wall).dot(row_of(start)) < 0 {
+    is_between(row_of(result), row_of(start), row_of(inward))
+  }
+
+  combine(dot(wall, inward), start, dot(wall, start).neg(), inward)
 }
 
 // Returns the entries' greatest common divisor, or 1 if they're all 0.
