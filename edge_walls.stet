@@ -58,7 +58,7 @@ fn Cone.level_walls(self, positions: BitSet) -> List<Vector> {
 }
 
 // Returns a basis for the vectors that lie in all of these walls, by Gaussian elimination.
-fn lines_along(size: Size, walls: [Vector]) -> List<Vector> {
+pub fn lines_along(size: Size, walls: [Vector]) -> List<Vector> {
   proved require every wall in walls { wall.size == size }
   claim is_basis(size, rows_of(walls), rows_of(result))
 

@@ -7,13 +7,13 @@
 
 part proofs/roles
 
-import big { Integer }
 import bitset { BitSet }
-import ./cone { Cone }
+import ./cone { Cone, lines_along }
+import ./simplex { Simplex }
 import ./theory/bounding
 import ./theory/spans { are_level_walls }
 import ./theory/facets { are_facets, is_covered_by, is_facet, is_under }
-import ./theory/forcing { forces, is_stray, just_forces, needs }
+import ./theory/forcing { forces, is_stray, just_forces, needs, passes }
 import ./theory/frame { Frame }
 import ./theory/ownership { are_owners, are_whole, are_whole_among }
 import ./theory/row { Row, is_inside }
@@ -63,9 +63,11 @@ pub fn dimension(cone: Cone, flattening: [Size], _level: [Size]) -> Size {
   proved require forces(cone.frame(), flattening, _level)
   claim is_dimension(result, cone.frame())
 
-  span = cut_by_only(walls_of(cone), flattening)
-  proof forcing.flat_part_has_dimension(cone.frame(), _level, span.frame(), flattening)
-  span.lines.size
+  walls = [cone.walls[0]] + walls_at(cone, flattening)
+  lines = lines_along(cone.space + 1, walls)
+  spec span = Frame { size: cone.space + 1, walls: rows_of(walls), rays: [], lines: rows_of(lines) }
+  proof forcing.flat_part_has_dimension(cone.frame(), _level, span, flattening)
+  lines.size
 }
 
 // Returns one wall for each face of the region, in order. The region mustn't be empty.
@@ -337,86 +339,63 @@ fn just_enough(cone: Walls, owners: [Size], walls: [Size], targets: [Size]) -> L
 }
 
 // Returns how many of `walls` it takes, beside the needed ones, to force the targets.
-//
-// Cutting by each wall in turn could build a vast cone that has no part in the answer. So this
-// looks for a stray, which is a vector that's still off a target, and cuts only by the first wall
-// that stops it. The stray shows that the walls before that one aren't enough.
 fn count_to_force(cone: Walls, needed: [Size], walls: [Size], targets: [Size]) -> Size {
   proved require cone.frame().has_walls(needed), cone.frame().has_walls(walls)
   proved require cone.frame().has_walls(targets), forces(cone.frame(), needed + walls, targets)
   claim result <= walls.size, forces(cone.frame(), needed + walls[..result], targets)
   claim result == 0 or not forces(cone.frame(), needed + walls[..result - 1], targets)
 
-  var partial = cut_by_only(cone, needed), is_cut = List.filled(walls.size, false), used: Size = 0
-  spec var chosen = needed + []
-  loop {
-    // The chosen walls make `partial`, and are among the needed and the used ones.
-    invariant cone.frame().has_part(partial.frame(), chosen), is_cut.size == walls.size
-    invariant used <= walls.size, every wall in chosen { (needed + walls[..used]).has(wall) }
-    invariant every wall in needed { chosen.has(wall) }
-    invariant every at, wall in walls { not is_cut[at] or chosen.has(wall) }
-
-    // One fewer wouldn't do, since a stray got as far as the last used wall.
-    invariant used == 0 or not forces(cone.frame(), needed + walls[..used - 1], targets)
-    decreases is_cut.count(done => not done)
-
-    stray = find_stray(cone, partial, proof_only(chosen), targets) else return used
-    at = first_to_stop(cone, walls, is_cut, stray)
-    prove is_stray(cone.frame(), needed + walls[..at], targets, row_of(stray))
-    partial.cut(cone.walls[walls[at]])
-    spec chosen = chosen + [walls[at]]
-    is_cut[at] = true
-    used = max(used, at + 1)
+  var search = Search {
+    cone,
+    needed,
+    walls,
+    targets,
+    partial: simplex_of(cone, needed),
+    is_added: List.filled(walls.size, false),
+    used: 0,
   }
+
+  for target in targets { search.force(target) }
+
+  search.used
 }
 
-// Returns a vector in `partial`, which the chosen walls make, that's off one of the targets.
-fn find_stray(
-  cone: Walls,
-  partial: Cone,
-  chosen: ProofOnly<List<Size>>,
+// A search for strays, which are vectors that are still off a target. Each gets the first wall that
+// stops it added, and shows that the walls before that one aren't enough.
+type Search {
+  cone: read Walls,
+  needed: [Size],
+  walls: [Size],
   targets: [Size],
-) -> Vector? {
-  proved require cone.frame().has_part(partial.frame(), chosen), cone.frame().has_walls(targets)
-  claim if result is some(stray) {
-    stray.size == cone.space + 1 and is_stray(cone.frame(), chosen, targets, row_of(stray))
-  } else {
-    forces(cone.frame(), chosen, targets)
-  }
-
-  proof forcing.strays_are_listed(cone.frame(), partial.frame(), chosen, targets)
-
-  // A ray is on the cone's very edge, so most walls would stop it, and each would cost a cut.
-  middle = middle_of(partial)
-  if is_off(cone, targets, middle) { return middle }
-  if partial.lines.first_where(line => is_off(cone, targets, line)) is some(line) { return line }
-  partial.rays.first_where(ray => is_off(cone, targets, ray.vector))?.vector
+  // It has the first wall, the needed ones and the added ones. Their cone could have a vast number
+  // of rays, even if the region has none.
+  partial: Simplex,
+  is_added: List<Bool>,
+  // How many of `walls` it takes to reach the last that was added.
+  used: Size,
 }
 
-// Returns a vector that's well inside a cone.
-fn middle_of(cone: Cone) -> Vector {
-  claim result.size == cone.space + 1, is_inside(row_of(result), cone.frame().walls)
+// Uses as many walls as it takes to force one target.
+fn Search.force(edit self, target: Size) {
+  wall = @cone.walls[target]
+  if @partial.lies_in(wall) { return }
+  @rule_out(wall)
+  @rule_out(vector.negated(wall))
 
-  var sum = List.filled(cone.space + 1, Integer.from_int(0))
-  prove every wall in cone.frame().walls { wall.dot(row_of(sum)) == 0 } by {
-    row.zero_dot(wall, row_of(sum), cone.space + 1)
-  }
-
-  one = Integer.from_int(1)
-  for at, ray in cone.rays {
-    prove cone.frame().allows_ray(cone.frame().rays[at])
-    sum = vector.combine(one, sum, one, ray.vector)
-  }
-
-  sum
+  // That leaves a dimension fewer to search, so most of the other targets need no search at all.
+  @partial.keep_in(wall)
 }
 
-fn is_off(cone: Walls, targets: [Size], x: Vector) -> Bool {
-  require x.size == cone.space + 1
-  proved require cone.frame().has_walls(targets)
-  claim result == cone.frame().is_off(targets, row_of(x))
+// Adds walls until nothing inside them has slack at one side of a target.
+fn Search.rule_out(edit self, side: Vector) {
+  while @partial.find(side) is some(stray) {
+    decreases @is_added.count(done => not done)
 
-  targets.any(target => side_of(cone, target, x) != 0)
+    at = first_to_stop(@cone, @walls, @is_added, stray)
+    @partial.add(@cone.walls[@walls[at]])
+    @is_added[at] = true
+    @used = max(@used, at + 1)
+  }
 }
 
 // Returns 1 if a vector is inside a wall, 0 if it lies in it, and -1 if it's outside.
@@ -427,34 +406,34 @@ fn side_of(cone: Walls, wall: Size, x: Vector) -> Int {
   vector.dot(cone.walls[wall], x).sign()
 }
 
-// Returns the position of the first wall that a stray is outside. It's inside those that are cut.
-fn first_to_stop(cone: Walls, walls: [Size], is_cut: [Bool], stray: Vector) -> Size {
+// Returns the position of the first wall that a stray is outside. It's inside the added ones.
+fn first_to_stop(cone: Walls, walls: [Size], is_added: [Bool], stray: Vector) -> Size {
   spec whole = cone.frame()
   spec x = row_of(stray)
-  proved require whole.has_walls(walls), is_cut.size == walls.size, stray.size == cone.space + 1
-  proved require every at, wall in walls { not is_cut[at] or whole.slack(wall, x) >= 0 }
+  proved require whole.has_walls(walls), is_added.size == walls.size, stray.size == cone.space + 1
+  proved require every at, wall in walls { not is_added[at] or whole.slack(wall, x) >= 0 }
   proved require any wall in walls { whole.slack(wall, x) < 0 }
   claim result < walls.size, whole.slack(walls[result], x) < 0
   claim every at in 0..result { whole.slack(walls[at], x) >= 0 }
 
   for at, wall in walls {
-    if not is_cut[at] and side_of(cone, wall, stray) < 0 { return at }
+    if not is_added[at] and side_of(cone, wall, stray) < 0 { return at }
   }
 
   never
 }
 
-// Returns the cone that some of a cone's walls would make without the others.
-fn cut_by_only(cone: Walls, walls: [Size]) -> Cone {
+// Returns a simplex that has a cone's first wall, and those at these positions.
+fn simplex_of(cone: Walls, walls: [Size]) -> Simplex {
   proved require cone.frame().has_walls(walls)
-  claim cone.frame().has_part(result.frame(), walls)
-
-  var partial = Cone.new(cone.space)
-  for done, wall in walls {
-    invariant cone.frame().has_part(partial.frame(), walls[..done])
-
-    partial.cut(cone.walls[wall])
+  claim result.size == cone.space + 1, result.tableau().level.is_empty()
+  claim every x: Row {
+    is_inside(x, result.tableau().walls) == passes(cone.frame(), walls, x)
   }
+
+  var partial = Simplex.new(cone.space + 1)
+  partial.add(cone.walls[0])
+  for wall in walls { partial.add(cone.walls[wall]) }
 
   partial
 }

@@ -1,5 +1,6 @@
 // When some of a cone's walls are enough to keep it flat, or empty.
 
+import ./basis { is_basis }
 import ./frame { Frame }
 import ./ownership { have_same_owner }
 import ./row { Row, is_along, is_inside, mix }
@@ -84,30 +85,6 @@ proof fn inside_part_passes(cone: Frame, fewer: Frame, walls: [Size]) {
   claim every x: Row { is_inside(x, fewer.walls) == passes(cone, walls, x) }
 }
 
-// If some walls leave any stray, then one of the rays or lines that they make is one.
-pub proof fn strays_are_listed(cone: Frame, fewer: Frame, walls: [Size], targets: [Size]) {
-  require cone.is_weighted(), cone.has_walls(targets)
-  require every wall in cone.walls { wall.entries.size == cone.size }
-  require fewer.is_right(), cone.has_part(fewer, walls)
-  claim every x: Row { is_inside(x, fewer.walls) == passes(cone, walls, x) }
-  claim every ray in fewer.rays { passes(cone, walls, ray) }
-  claim every line in fewer.lines { passes(cone, walls, line) }
-  claim forces(cone, walls, targets)
-    or (any ray in fewer.rays { cone.is_off(targets, ray) })
-    or any line in fewer.lines { cone.is_off(targets, line) }
-
-  if (every ray in fewer.rays { not cone.is_off(targets, ray) })
-      and every line in fewer.lines { not cone.is_off(targets, line) } {
-    prove every x: Row {
-      every target in targets { not passes(cone, walls, x) or cone.slack(target, x) == 0 }
-    } by {
-      if passes(cone, walls, x) and cone.slack(target, x) != 0 {
-        prove cone.slack(target, fewer.rays[fewer.ray_beside(x, cone.walls[target])]) != 0
-      }
-    }
-  }
-}
-
 pub proof fn empty_part_forces(cone: Frame, fewer: Frame, walls: [Size]) {
   require cone.is_weighted(), fewer.is_right(), cone.has_part(fewer, walls)
   claim forces(cone, walls, [0]) == not fewer.has_point()
@@ -163,7 +140,8 @@ pub proof fn level_walls_force_themselves(cone: Frame, level: [Size]) {
 // Level walls that force all of the others leave as many lines as the region has dimensions.
 pub proof fn flat_part_has_dimension(cone: Frame, level: [Size], fewer: Frame, walls: [Size]) {
   require cone.is_weighted(), cone.has_point(), are_level_walls(cone, level)
-  require fewer.is_right(), cone.has_part(fewer, walls), every wall in walls { level.has(wall) }
+  require is_basis(fewer.size, fewer.walls, fewer.lines), cone.has_part(fewer, walls)
+  require every wall in walls { level.has(wall) }
   require forces(cone, walls, level)
   claim have_dimension(cone.size, cone.level_rows(), fewer.lines.size)
 

@@ -3,7 +3,13 @@
 import ./row { Row, is_along, is_inside }
 
 // `held` has the position of each way's own wall, or -1 if it's free.
-pub spec data Tableau { size: Int, walls: List<Row>, level: List<Row>, ways: List<Row>, held: List<Int> }
+pub spec data Tableau {
+  size: Int,
+  walls: List<Row>,
+  level: List<Row>,
+  ways: List<Row>,
+  held: List<Int>,
+}
 
 // Whether no way is missing. A wall that they all lie in has all that lies in the level walls.
 pub spec fn span(size: Int, ways: [Row], level: [Row]) -> Bool {
@@ -38,10 +44,12 @@ pub spec fn Tableau.leads_to(self, goal: Row, at: Int) -> Bool {
     and if @held[at] < 0 { goal.dot(@ways[at]) != 0 } else { goal.dot(@ways[at]) > 0 }
 }
 
-// Whether it's a way to follow next. It's free, or no free way leads there and no later wall's does.
+// Whether it's a way to follow next. It's free, or no free way leads there and no later wall's
+// does.
 pub spec fn Tableau.is_way_to(self, goal: Row, at: Int) -> Bool {
   @leads_to(goal, at)
-    and (@held[at] < 0 or every k, wall in @held { not @leads_to(goal, k) or 0 <= wall <= @held[at] })
+    and (@held[at] < 0
+      or every k, wall in @held { not @leads_to(goal, k) or 0 <= wall <= @held[at] })
 }
 
 // Whether nothing that's inside the walls, and lies in the level ones, has slack at the goal.
