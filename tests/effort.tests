@@ -170,3 +170,32 @@ test "what keeps dozens of axes at 0 is found at once, for a shape or a view" {
   expect region.view([0, 1]).sides
     == [:limits(["low 1"]), :limits(["high 0"]), :limits(["high 1"]), :limits(["low 0"])]
 }
+
+// Ways for a region to become empty.
+type Slip = pair | triangle | equations | unmeetable
+
+fn Slip.limits(self, axes: Size) -> List<Limit> {
+  (x, y) = (along(axes, 0), along(axes, 1))
+  both = List.filled_by(axes, axis => x[axis] + y[axis])
+  match self {
+    :pair => [at_least("a", x, 1), at_most("b", x, 0)]
+    :triangle => [at_least("a", x, 1), at_least("b", y, 1), at_most("c", both, 1)]
+    :equations => [exactly("a", both, 1), exactly("b", both, 2)]
+    :unmeetable => [at_most("a", List.filled(axes, 0), -1)]
+  }
+}
+
+test "however a region became empty, it takes thousands more limits at once" {
+  var rng = random.new(u64(each(0..3)))
+  axes = Size(9 + rng.below(4))
+  slip = each(Slip.all).limits(axes)
+
+  // They all lean one way, so that endless directions get past every one of them.
+  others = clearances(edit rng, axes - 1, 5000)
+    .map(limit => at_most("other {limit.label}", limit.coefficients + [-1], limit.bound))
+  before = rng.below(12)
+  region = region_of(axes, others[..before] + slip + others[before..])
+  expect region.is_empty() and region.limits.size == slip.size + others.size
+  expect region.shape().conflict == labels_of(slip)
+  expect region.view([0, 1]) fails :empty
+}
