@@ -1,32 +1,51 @@
-// Works out a region's Shape from its cone.
+// Works out a region's Shape from its cone, or an empty one's from its limits.
 
 part of halfspaces
 
-// A region with an inequality for each wall, in order of their labels. Nothing in it depends on the
-// order in which limits really were added.
-type Sorted {
+// A region's limits as inequalities, in order of their labels. Nothing in it depends on the order
+// in which they really were added.
+type Sides {
   // An equation is here as its two sides.
   limits: List<Limit>,
-  cone: Cone,
   // For each wall, the first one that has the same label.
   owners: List<Size>,
 }
-  claim has_wall_for_each(@cone.frame(), @limits), @cone.is_sorted(), are_sorted_sides(@limits)
-  claim are_owners_of(@owners, @limits), ownership.are_owners(@owners, @cone.frame())
+  claim are_sorted_sides(@limits), are_owners_of(@owners, @limits)
+
+// A region that isn't empty, with a wall for each of its sides, in the same order.
+type Sorted { sides: Sides, cone: Cone }
+  claim has_wall_for_each(@cone.frame(), @sides.limits), @cone.is_sorted()
+  claim @cone.frame().has_point(), ownership.are_owners(@sides.owners, @cone.frame())
 
 fn Sorted.axes(self) -> Size { @cone.space }
 
-fn Region.sorted(self) -> Sorted {
-  claim result.axes() == @axes(), have_same_limits(result.limits, sides_of(@limits))
+// Returns none if the region is empty.
+fn Region.sorted(self) -> Sorted? {
+  claim (result is none) == (@cone is none)
+  claim if result is some(sorted) {
+    sorted.axes() == @axes() and have_same_limits(sorted.sides.limits, sides_of(@limits))
+  }
 
-  inequalities = @limits.flat_map(limit => limit.inequalities())
-  prove inequalities == sides_of(@limits)
-  proof sides_are_distinct(@limits)
+  unsorted = try @cone
+  (sides, order) = sorted_sides(@limits)
+  cone = unsorted.sorted(wall_order(order))
+  proof sides_have_owners(cone.frame(), sides.owners, sides.limits)
+  Sorted { sides, cone }
+}
+
+// Returns the limits' sides, and the position that each had before they were sorted.
+fn sorted_sides(limits: [Limit]) -> (Sides, List<Size>) {
+  proved require limits.all_distinct(limit => limit.label)
+  claim is_arrangement(result.1, sides_of(limits).size)
+  claim result.0.limits == result.1.map(at => sides_of(limits)[at])
+  claim have_same_limits(result.0.limits, sides_of(limits))
+
+  inequalities = limits.flat_map(limit => limit.inequalities())
+  prove inequalities == sides_of(limits)
+  proof sides_are_distinct(limits)
   order = by_label(inequalities)
-  limits = order.map(at => inequalities[at])
-  (cone, owners) = (@cone.sorted(wall_order(order)), owners_of(limits))
-  proof sides_have_owners(cone.frame(), owners, limits)
-  Sorted { limits, cone, owners }
+  sorted = order.map(at => inequalities[at])
+  (Sides { limits: sorted, owners: owners_of(sorted) }, order)
 }
 
 fn owners_of(limits: [Limit]) -> List<Size> {
@@ -75,23 +94,17 @@ spec fn Sorted.is_shown_by(self, shape: Shape) -> Bool {
   shape.shows(@cone.frame())
     and shape.shows_edges(@cone.frame())
     and shape.shows_dimension(@cone.frame())
-    and shape.has_right_labels(@axes(), @limits)
+    and shape.has_right_labels(@axes(), @sides.limits)
 }
 
-fn Sorted.shape(self) -> Shape {
-  claim if succeeds { @is_shown_by(result) }
-  claim if fails { @cone.frame().has_point() and not fits(@cone.frame()) }
+fn empty_shape(axes: Size, limits: [Limit]) -> Shape {
+  proved require axes < Size.max_items(), every limit in limits { limit.coefficients.size == axes }
+  proved require limits.all_distinct(limit => limit.label), not can_be_met(axes, limits)
 
-  if @cone.is_empty() { @empty_shape() } else { @occupied_shape() }
-}
-
-fn Sorted.empty_shape(self) -> Shape {
-  proved require @cone.is_empty()
-  claim @is_shown_by(result)
-
-  conflict = roles.conflicting_walls(@cone, @owners)
-  redundant = all_but(@cone, conflict)
-  shape = Shape {
+  (sides, _) = sorted_sides(limits)
+  walls = [vector.unit(axes + 1, axes)] + sides.limits.map(side => side.wall())
+  conflict = roles.conflicting_walls(Walls.new(axes, walls), sides.owners)
+  Shape {
     extent: :empty,
     dimension: none,
     is_flat: false,
@@ -102,29 +115,25 @@ fn Sorted.empty_shape(self) -> Shape {
     edges: [],
     faces: [],
     flattening: [],
-    conflict: @labels_of(conflict),
-    redundant: @labels_of(redundant),
+    conflict: sides.labels_of(conflict),
+    redundant: sides.labels_of(sides.all_but(conflict)),
   }
-
-  proof empty_labels_are_right(self, shape, conflict, redundant)
-  shape
 }
 
-fn Sorted.occupied_shape(self) -> Shape {
-  proved require not @cone.is_empty()
+fn Sorted.shape(self) -> Shape {
   claim if succeeds { @is_shown_by(result) }
   claim if fails { not fits(@cone.frame()) }
 
   cone = @cone
   (points, rays, lines) = points_and_directions(cone)
   level = roles.level_walls(cone)
-  flattening = roles.flattening_walls(cone, @owners, level)
+  flattening = roles.flattening_walls(cone, @sides.owners, level)
   dimension = roles.dimension(cone, flattening, level)
   found = roles.facets_of(cone)
   face_walls = found.map(facet => facet.wall)
   spec walls = face_walls
-  redundant = all_but(cone, flattening + face_walls)
-  proof facets.kept_are_whole(cone.frame(), @owners, flattening, walls)
+  redundant = @sides.all_but(flattening + face_walls)
+  proof facets.kept_are_whole(cone.frame(), @sides.owners, flattening, walls)
   shape = Shape {
     extent: if rays.is_empty() and lines.is_empty() { :bounded } else { :unbounded },
     dimension,
@@ -135,9 +144,9 @@ fn Sorted.occupied_shape(self) -> Shape {
     lines,
     edges: edges_of(cone, points.size),
     faces: @faces_of(found, points.size),
-    flattening: @labels_of(flattening),
+    flattening: @sides.labels_of(flattening),
     conflict: [],
-    redundant: @labels_of(redundant),
+    redundant: @sides.labels_of(redundant),
   }
 
   proof occupied_labels_are_right(self, shape, level, flattening, walls, redundant)
@@ -145,15 +154,15 @@ fn Sorted.occupied_shape(self) -> Shape {
 }
 
 // The cone's first wall isn't a limit, so each inequality's wall is one place later.
-fn Sorted.label_of(self, wall: Size) -> Str {
+fn Sides.label_of(self, wall: Size) -> Str {
   require 1 <= wall <= @limits.size
 
   @limits[wall - 1].label
 }
 
 // Returns each label once, though an equation has two walls.
-fn Sorted.labels_of(self, walls: [Size]) -> List<Text> {
-  proved require @cone.frame().are_limits(walls), ownership.are_whole(@owners, walls)
+fn Sides.labels_of(self, walls: [Size]) -> List<Text> {
+  proved require @are_walls(walls), ownership.are_whole(@owners, walls)
   claim are_labels_of(result, @limits, walls)
 
   firsts = walls.filter(wall => @owners[wall] == wall)
@@ -163,22 +172,22 @@ fn Sorted.labels_of(self, walls: [Size]) -> List<Text> {
 }
 
 // Returns the limits' walls that aren't among the kept ones.
-fn all_but(cone: Cone, kept: [Size]) -> List<Size> {
-  claim are_the_rest(cone.frame(), result, kept)
+fn Sides.all_but(self, kept: [Size]) -> List<Size> {
+  claim @are_the_rest(result, kept)
 
   kept_set = BitSet.of(kept)
-  roles.limit_walls(cone).filter(wall => not kept_set.has(wall))
+  roles.limit_walls(@limits.size).filter(wall => not kept_set.has(wall))
 }
 
 fn Sorted.faces_of(self, found: [Facet], point_count: Size) -> List<Face> {
   proved require point_count <= @cone.rays.size,
     every facet in found {
-      1 <= facet.wall <= @limits.size and facet.lists_its_rays(@cone.frame())
+      1 <= facet.wall <= @sides.limits.size and facet.lists_its_rays(@cone.frame())
     }
 
   claim result.size == found.size,
     every at, face in result {
-      face.label == @limits[found[at].wall - 1].label
+      face.label == @sides.limits[found[at].wall - 1].label
         and face.shows(@cone.frame(), found[at].wall, point_count)
     }
 
@@ -188,8 +197,8 @@ fn Sorted.faces_of(self, found: [Facet], point_count: Size) -> List<Face> {
 // The facet has to be of the sorted cone, whose first `point_count` rays are its points.
 fn Sorted.face_of(self, facet: Facet, point_count: Size) -> Face {
   proved require point_count <= @cone.rays.size
-  proved require 1 <= facet.wall <= @limits.size, facet.lists_its_rays(@cone.frame())
-  claim result.label == @limits[facet.wall - 1].label
+  proved require 1 <= facet.wall <= @sides.limits.size, facet.lists_its_rays(@cone.frame())
+  claim result.label == @sides.limits[facet.wall - 1].label
   claim result.shows(@cone.frame(), facet.wall, point_count)
 
   points = facet.rays.filter(at => at < point_count)
@@ -197,7 +206,7 @@ fn Sorted.face_of(self, facet: Facet, point_count: Size) -> Face {
   rays = later.map(at => Size(at - point_count))
   prove are_positions_on(points, @cone.frame().rays[..point_count], @cone.frame().walls[facet.wall])
   Face {
-    label: @label_of(facet.wall),
+    label: @sides.label_of(facet.wall),
     vertices: if @cone.lines.is_empty() { points } else { [] },
     anchors: if @cone.lines.is_empty() { [] } else { points },
     rays,

@@ -16,7 +16,7 @@ import big { Integer }
 import bitset { BitSet }
 import ./cone { Cone, is_arrangement }
 import ./outline
-import ./roles { Facet }
+import ./roles { Facet, Walls }
 import ./shadow { Shadow }
 import ./theory/adjacent
 import ./theory/basis
@@ -167,14 +167,25 @@ pub type Region {
   pub readonly limits: List<Limit>,
   // Lets `add` refuse a label without looking at every limit.
   labels: Set<Text>,
-  cone: Cone,
+  space: Size,
+  // An empty region has none. Its cone could still have any number of directions, which each limit
+  // would have to cut, and which no answer needs.
+  cone: Cone?,
 }
-  claim has_wall_for_each(@cone.frame(), sides_of(@limits))
+  claim @space < Size.max_items(), every limit in @limits { limit.coefficients.size == @space }
+  claim if @cone is some(kept) {
+    kept.space == @space
+      and kept.frame().has_point()
+      and has_wall_for_each(kept.frame(), sides_of(@limits))
+  } else {
+    not can_be_met(@space, @limits)
+  }
+
   claim @limits.all_distinct(limit => limit.label)
   claim @labels.keys() == @limits.map(limit => limit.label)
 
 // Returns how many coordinates a point has.
-pub fn Region.axes(self) -> Size { @cone.space }
+pub fn Region.axes(self) -> Size { @space }
 
 // Returns a region with no limits yet, whose points have this many coordinates.
 pub fn Region.new(axes: Size) -> Region {
@@ -182,7 +193,7 @@ pub fn Region.new(axes: Size) -> Region {
   claim result.axes() == axes and result.limits.is_empty()
   claim terminates
 
-  Region { limits: [], labels: Set(), cone: Cone.new(axes) }
+  Region { limits: [], labels: Set(), space: axes, cone: Cone.new(axes) }
 }
 
 // Cuts away the part of the region that breaks a limit. The limit needs a coefficient for each
@@ -202,13 +213,14 @@ pub fn Region.add(edit self, take limit: Limit) fails LimitError {
   claim @axes() == (old self).axes()
   claim terminates
 
-  if limit.coefficients.size != @cone.space {
-    fail :wrong_size(@cone.space, limit.coefficients.size)
-  }
-
+  if limit.coefficients.size != @space { fail :wrong_size(@space, limit.coefficients.size) }
   if @labels.has(limit.label) { fail :label_in_use(limit.label) }
   @labels.add(limit.label)
-  cut_by(edit @cone, limit)
+  if edit @cone is some(kept) {
+    cut_by(edit kept, limit)
+    if kept.is_empty() { @cone = none }
+  }
+
   @limits.push(limit)
 }
 
@@ -230,7 +242,7 @@ pub fn Region.is_empty(self) -> Bool {
   claim result == not can_be_met(@axes(), @limits) by { emptiness_is_right(self) }
   claim terminates
 
-  @cone.is_empty()
+  @cone is none
 }
 
 // Describes the region. The answer doesn't depend on the order in which limits were added, and nor
@@ -252,14 +264,14 @@ pub fn Region.shape(self) -> Shape fails Overflow {
   claim if fails { is_too_large(@axes(), @limits) }
   claim terminates
 
-  sorted = @sorted()
+  sorted = @sorted() else return empty_shape(@space, @limits)
   proof cone_has_limits(sorted, @limits)
-  proof sides_stand_in(sorted.limits, @limits)
+  proof sides_stand_in(sorted.sides.limits, @limits)
   shape = sorted.shape()
   proof points_are_right(shape, sorted.cone.frame(), @axes(), @limits)
   proof edges_are_right(shape, sorted.cone.frame(), @axes(), @limits)
   proof dimension_is_right(shape, sorted.cone.frame(), @axes(), @limits)
-  proof labels_are_right(shape, @axes(), sorted.limits, @limits)
+  proof labels_are_right(shape, @axes(), sorted.sides.limits, @limits)
   shape
 }
 
@@ -282,9 +294,7 @@ pub proof fn order_never_matters(a: Region, b: Region) {
   claim if a.outcome() returns first and b.outcome() returns second { first == second }
 
   same_limits_have_same_sides(a.limits, b.limits)
-  if a.sorted() returns first and b.sorted() returns second {
-    sorted_regions_are_identical(first, second)
-  }
+  sorted_regions_are_identical(a, b)
 }
 
 // How a call of `shape` ends, as a value that the claim above can compare.

@@ -23,12 +23,13 @@ import ./wall_set
 // A wall that forms a face, and the positions of the rays on it, in ascending order.
 pub data Facet { wall: Size, rays: List<Size> }
 
-// Returns every wall but the first.
-pub fn limit_walls(cone: Cone) -> List<Size> {
-  claim result.size == cone.walls.size - 1, every at, wall in result { wall == at + 1 }
-  claim every wall in 1..cone.walls.size { result[wall - 1] == wall }
+// Returns every wall but the first, for a cone that has this many of those.
+pub fn limit_walls(count: Size) -> List<Size> {
+  require count < Size.max_items()
+  claim result.size == count, every at, wall in result { wall == at + 1 }
+  claim every wall in 1..count + 1 { result[wall - 1] == wall }
 
-  List.filled_by(cone.walls.size - 1, at => Size(at + 1))
+  List.filled_by(count, at => Size(at + 1))
 }
 
 // Returns the owners for a cone in which no limit has two walls.
@@ -42,7 +43,7 @@ pub fn separate_owners(cone: Cone) -> List<Size> {
 pub fn level_walls(cone: Cone) -> List<Size> {
   claim are_level_walls(cone.frame(), result)
 
-  limit_walls(cone).filter(wall => is_level(cone, wall))
+  limit_walls(cone.walls.size - 1).filter(wall => is_level(cone, wall))
 }
 
 fn is_level(cone: Cone, wall: Size) -> Bool {
@@ -207,16 +208,17 @@ pub fn flattening_walls(cone: Cone, owners: [Size], level: [Size]) -> List<Size>
 }
 
 // Returns some walls that no point is inside, with none to spare.
-pub fn conflicting_walls(cone: Cone, owners: [Size]) -> List<Size> {
-  proved require not cone.frame().has_point(), are_owners(owners, cone.frame())
+pub fn conflicting_walls(cone: Walls, owners: [Size]) -> List<Size> {
+  proved require are_owners(owners, cone.frame())
+  proved require every x: Row {
+    not is_inside(x, cone.frame().walls) or x.at(cone.space) == 0
+  }
+
   claim cone.frame().are_limits(result), just_forces(cone.frame(), owners, result, [0])
   claim are_whole(owners, result)
 
-  walls = limit_walls(cone)
-  proof forcing.empty_part_forces(cone.frame(), cone.frame(), walls)
-
   // Only directions lie in the first wall, so to keep everything in it is to leave no point.
-  just_enough(walls_of(cone), owners, walls, [0])
+  just_enough(cone, owners, limit_walls(cone.walls.size - 1), [0])
 }
 
 // Returns the walls that aren't redundant. The region mustn't be empty.
@@ -280,12 +282,20 @@ fn walls_at(cone: Cone, positions: [Size]) -> List<Vector> {
 
 // A cone that's known only by its walls. That's enough to search among them, and its rays might
 // take far longer to find.
-type Walls { space: Size, walls: [Vector] }
+pub type Walls { pub readonly space: Size, pub readonly walls: [Vector] }
   claim @walls.size > 0, every wall in @walls { wall.size == @space + 1 }
   claim row_of(@walls[0]) == row.unit(@space + 1, @space)
 
-spec fn Walls.frame(self) -> Frame {
+pub spec fn Walls.frame(self) -> Frame {
   Frame { size: @space + 1, walls: rows_of(@walls), rays: [], lines: [] }
+}
+
+pub fn Walls.new(space: Size, walls: [Vector]) -> Walls {
+  proved require walls.size > 0, every wall in walls { wall.size == space + 1 }
+  proved require row_of(walls[0]) == row.unit(space + 1, space)
+  claim result.space == space, result.walls == walls
+
+  Walls { space, walls }
 }
 
 fn walls_of(cone: Cone) -> Walls { Walls { space: cone.space, walls: cone.walls } }

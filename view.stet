@@ -103,8 +103,9 @@ pub fn Region.view(self, axes: [Int], window: [Interval]? = none) -> View fails 
 
   if refusal_of(@axes(), axes, window) is some(refusal) { fail :refused(refusal) }
 
-  (sorted, intervals) = (@sorted(), window else [])
-  proof sides_stand_in(sorted.limits, @limits)
+  sorted = @sorted() else fail :empty
+  intervals = window else []
+  proof sides_stand_in(sorted.sides.limits, @limits)
   proof same_limits_show_the_same(sorted.scene(axes, intervals), scene)
   view = sorted.view(axes, intervals)
   proof same_limits_form_the_same(sorted.scene(axes, intervals), scene, view)
@@ -120,9 +121,7 @@ pub proof fn order_never_changes_a_view(a: Region, b: Region, axes: [Int], windo
   }
 
   same_limits_have_same_sides(a.limits, b.limits)
-  if a.sorted() returns first and b.sorted() returns second {
-    sorted_regions_are_identical(first, second)
-  }
+  sorted_regions_are_identical(a, b)
 }
 
 // How a call of `view` ends, as a value that the claim above can compare.
@@ -164,8 +163,6 @@ fn Sorted.view(self, axes: [Int], window: [Interval]) -> View fails ViewError {
   }
 
   proof limits_have_walls(self)
-  if @cone.is_empty() { fail :empty }
-
   whole = Shadow.new(@cone, axes)
   seen = visible_part(whole, window)
   proof fault_is_right(scene, @cone.frame(), seen.frame())
@@ -180,7 +177,14 @@ fn Sorted.view(self, axes: [Int], window: [Interval]) -> View fails ViewError {
   around = if dimension == 2 { outline.of_polygon(seen, level) } else { [] }
   if dimension < axes.size { return View { dimension, corners, outline: around } }
 
-  sight = Sight { region: self, axes, window, whole, seen, kept: roles.kept_walls(@cone, @owners) }
+  sight = Sight {
+    region: self,
+    axes,
+    window,
+    whole,
+    seen,
+    kept: roles.kept_walls(@cone, @sides.owners),
+  }
 
   if dimension == 2 {
     View { dimension, corners, outline: around, sides: sight.sides(around) }

@@ -12,11 +12,11 @@ type Sight {
   // The region's walls that aren't redundant.
   kept: List<Size>,
 }
-  claim @region.cone.frame().has_point()
   claim @whole.cone.frame() == @region.cone.frame(), @whole.places == @axes + [Int(@region.axes())]
   claim @scene().has_cones(@region.cone.frame(), @seen.frame()), outline.can_be_drawn(@seen)
   claim is_bounded(@seen.frame()), roles.is_dimension(@axes.size, @seen.frame())
-  claim facets.are_enough(@region.cone.frame(), @kept), ownership.are_whole(@region.owners, @kept)
+  claim facets.are_enough(@region.cone.frame(), @kept),
+    ownership.are_whole(@region.sides.owners, @kept)
   claim every wall in @kept { 0 < wall < @region.cone.walls.size }
 
 spec fn Sight.scene(self) -> Scene { @region.scene(@axes, @window) }
@@ -112,8 +112,8 @@ fn Sight.boundary_at(self, wall: Size) -> Boundary {
   }
 
   proof shadow_leaves_wall(@seen.frame(), @region.cone.frame(), @whole.places, @window, wall)
-  walls = @whole.walls_behind(plane, @region.owners, @kept)
-  labels = @region.labels_of(walls)
+  walls = @whole.walls_behind(plane, @region.sides.owners, @kept)
+  labels = @region.sides.labels_of(walls)
   proof limits_form_it(@region, @scene(), row_of(plane), walls, labels)
   :limits(labels)
 }

@@ -2,11 +2,7 @@
 
 part of halfspaces
 
-proof fn sorted_regions_are_identical(a: Sorted, b: Sorted) {
+proof fn sorted_regions_are_identical(a: Region, b: Region) {
   require a.axes() == b.axes(), have_same_limits(a.limits, b.limits)
-  claim identical(a, b)
-
-  same_members_sorted(a.limits, b.limits, (x, y) => x.is_before(y))
-
-  cone.sorted_cones_are_identical(a.cone, b.cone)
+  claim if a.sorted() returns first and b.sorted() returns second { identical(first, second) }
 }

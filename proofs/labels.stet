@@ -9,17 +9,24 @@ spec fn are_labels_of(labels: [Text], limits: [Limit], walls: [Size]) -> Bool {
   }
 }
 
-// Each label is that of one of the `firsts`, which are the walls that own themselves.
-proof fn labels_follow_walls(region: Sorted, labels: [Text], firsts: [Size], walls: [Size]) {
-  require region.cone.frame().are_limits(firsts), region.cone.frame().are_limits(walls)
-  require ownership.are_whole(region.owners, walls)
-  require every wall in firsts { walls.has(wall) and region.owners[wall] == wall }
-  require every wall in walls { region.owners[wall] != wall or firsts.has(wall) }
-  require labels.size == firsts.size,
-    every at, wall in firsts { labels[at] == region.limits[wall - 1].label }
-  claim are_labels_of(labels, region.limits, walls)
+// Whether these are the positions of some of the sides' walls, in ascending order.
+spec fn Sides.are_walls(self, walls: [Size]) -> Bool {
+  (every wall in walls { 1 <= wall <= @limits.size }) and every j in 0..walls.size {
+    every i in 0..j { walls[i] < walls[j] }
+  }
+}
 
-  (owners, limits) = (region.owners, region.limits)
+// Each label is that of one of the `firsts`, which are the walls that own themselves.
+proof fn labels_follow_walls(sides: Sides, labels: [Text], firsts: [Size], walls: [Size]) {
+  require sides.are_walls(firsts), sides.are_walls(walls)
+  require ownership.are_whole(sides.owners, walls)
+  require every wall in firsts { walls.has(wall) and sides.owners[wall] == wall }
+  require every wall in walls { sides.owners[wall] != wall or firsts.has(wall) }
+  require labels.size == firsts.size,
+    every at, wall in firsts { labels[at] == sides.limits[wall - 1].label }
+  claim are_labels_of(labels, sides.limits, walls)
+
+  (owners, limits) = (sides.owners, sides.limits)
   prove every at, limit in limits {
     labels.has(limit.label) == any wall in walls { wall == at + 1 }
   } by {
@@ -36,23 +43,23 @@ spec fn Shape.has_right_labels(self, axes: Int, limits: [Limit]) -> Bool {
 }
 
 proof fn limits_have_walls(region: Sorted) {
-  claim has_walls_of(region.cone.frame(), region.axes(), region.limits)
-  claim every at, limit in region.limits { region.cone.frame().walls[at + 1] == limit.row() }
-  claim region.cone.frame().has_point() == can_be_met(region.axes(), region.limits)
+  claim has_walls_of(region.cone.frame(), region.axes(), region.sides.limits)
+  claim every at, limit in region.sides.limits { region.cone.frame().walls[at + 1] == limit.row() }
+  claim region.cone.frame().has_point() == can_be_met(region.axes(), region.sides.limits)
 
-  has_point_if_met(region.cone.frame(), region.axes(), region.limits)
+  has_point_if_met(region.cone.frame(), region.axes(), region.sides.limits)
 }
 
 proof fn redundant_are_right(region: Sorted, shape: Shape, kept: [Size]) {
-  require facets.are_just_enough(region.cone.frame(), region.owners, kept)
-  require every wall in kept { 1 <= wall <= region.limits.size }
-  require every at, limit in region.limits {
+  require facets.are_just_enough(region.cone.frame(), region.sides.owners, kept)
+  require every wall in kept { 1 <= wall <= region.sides.limits.size }
+  require every at, limit in region.sides.limits {
     shape.redundant.has(limit.label) == every wall in kept { wall != at + 1 }
   }
 
-  claim shape.has_right_redundant(region.axes(), region.limits)
+  claim shape.has_right_redundant(region.axes(), region.sides.limits)
 
-  (cone, axes, limits) = (region.cone.frame(), region.axes(), region.limits)
+  (cone, axes, limits) = (region.cone.frame(), region.axes(), region.sides.limits)
   limits_have_walls(region)
 
   prove every x: Row {
@@ -69,44 +76,28 @@ proof fn redundant_are_right(region: Sorted, shape: Shape, kept: [Size]) {
 }
 
 proof fn limit_is_needed(region: Sorted, shape: Shape, kept: [Size], at: Int) {
-  require 0 <= at < region.limits.size,
-    facets.is_needed(region.cone.frame(), region.owners, kept, at + 1)
-  require every k, limit in region.limits {
+  require 0 <= at < region.sides.limits.size,
+    facets.is_needed(region.cone.frame(), region.sides.owners, kept, at + 1)
+  require every k, limit in region.sides.limits {
     shape.redundant.has(limit.label) or any wall in kept { wall == k + 1 }
   }
 
-  claim shape.needs(region.limits[at], region.axes(), region.limits)
+  claim shape.needs(region.sides.limits[at], region.axes(), region.sides.limits)
 
-  (cone, axes, limits) = (region.cone.frame(), region.axes(), region.limits)
+  (cone, axes, limits) = (region.cone.frame(), region.axes(), region.sides.limits)
   limits_have_walls(region)
   prove every x: Row {
-    if facets.is_only_outside(cone, region.owners, kept, at + 1, x) {
+    if facets.is_only_outside(cone, region.sides.owners, kept, at + 1, x) {
       shape.needs(limits[at], axes, limits)
     }
   }
 }
 
-// Whether `rest` is all of the limits' walls that aren't in `kept`.
-spec fn are_the_rest(cone: Frame, rest: [Size], kept: [Size]) -> Bool {
-  cone.are_limits(rest) and every wall in 1..cone.walls.size {
+// Whether `rest` is all of the sides' walls that aren't in `kept`.
+spec fn Sides.are_the_rest(self, rest: [Size], kept: [Size]) -> Bool {
+  @are_walls(rest) and every wall in 1..@limits.size + 1 {
     (any each in rest { each == wall }) == every each in kept { each != wall }
   }
-}
-
-proof fn empty_labels_are_right(region: Sorted, shape: Shape, conflict: [Size], rest: [Size]) {
-  spec cone = region.cone.frame()
-
-  require not cone.has_point(), shape.faces.is_empty(), shape.flattening.is_empty()
-  require cone.are_limits(conflict),
-    forcing.just_forces(cone, region.owners, conflict, [0]),
-    are_the_rest(cone, rest, conflict)
-  require are_labels_of(shape.conflict, region.limits, conflict)
-  require are_labels_of(shape.redundant, region.limits, rest)
-
-  claim shape.has_right_labels(region.axes(), region.limits)
-
-  limits_have_walls(region)
-  redundant_are_right(region, shape, conflict)
 }
 
 // Whether a face lists what's on a wall of a sorted cone, whose first `point_count` rays are
@@ -145,23 +136,23 @@ proof fn occupied_labels_are_right(
   require cone.has_point(), shape.shows(cone), shape.conflict.is_empty()
   require spans.are_level_walls(cone, level), facets.are_facets(cone, walls)
   require every wall in flattening { level.has(wall) },
-    forcing.just_forces(cone, region.owners, flattening, level)
-  require are_the_rest(cone, rest, flattening + walls)
-  require are_labels_of(shape.flattening, region.limits, flattening)
-  require are_labels_of(shape.redundant, region.limits, rest)
+    forcing.just_forces(cone, region.sides.owners, flattening, level)
+  require region.sides.are_the_rest(rest, flattening + walls)
+  require are_labels_of(shape.flattening, region.sides.limits, flattening)
+  require are_labels_of(shape.redundant, region.sides.limits, rest)
   require shape.faces.size == walls.size,
     every at, face in shape.faces {
-      face.label == region.limits[walls[at] - 1].label
+      face.label == region.sides.limits[walls[at] - 1].label
         and face.shows(cone, walls[at], shape.vertices.size + shape.anchors.size)
     }
 
-  claim shape.has_right_labels(region.axes(), region.limits)
+  claim shape.has_right_labels(region.axes(), region.sides.limits)
 
-  (whole, axes, limits) = (region.cone.frame(), region.axes(), region.limits)
+  (whole, axes, limits) = (region.cone.frame(), region.axes(), region.sides.limits)
   limits_have_walls(region)
-  ownership.shared_walls_are_level(region.owners, whole)
-  labels_follow_walls(region, shape.faces.map(face => face.label), walls, walls)
-  facets.kept_are_just_enough(whole, region.owners, level, flattening, walls)
+  ownership.shared_walls_are_level(region.sides.owners, whole)
+  labels_follow_walls(region.sides, shape.faces.map(face => face.label), walls, walls)
+  facets.kept_are_just_enough(whole, region.sides.owners, level, flattening, walls)
   redundant_are_right(region, shape, flattening + walls)
   prove every at, limit in limits { limit.is_equation(axes, limits) == whole.is_level(at + 1) } by {
     equation_is_level(whole, axes, limits, limit, at + 1)

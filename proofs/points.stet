@@ -16,11 +16,11 @@ spec fn Shape.shows(self, cone: Frame) -> Bool {
 }
 
 proof fn cone_has_limits(sorted: Sorted, limits: [Limit]) {
-  require have_same_limits(sorted.limits, sides_of(limits))
+  require have_same_limits(sorted.sides.limits, sides_of(limits))
   claim is_cone_of(sorted.cone.frame(), sorted.axes(), limits)
 
   prove sorted.cone.frame().walls
-    == [row.unit(sorted.axes() + 1, sorted.axes())] + sorted.limits.map(side => side.row())
+    == [row.unit(sorted.axes() + 1, sorted.axes())] + sorted.sides.limits.map(side => side.row())
 }
 
 // What's true of all of a cone's walls is true of a row's weight, and of each limit.
@@ -78,10 +78,12 @@ proof fn has_point_if_met(cone: Frame, axes: Int, limits: [Limit]) {
 }
 
 proof fn emptiness_is_right(region: Region) {
-  claim region.cone.frame().has_point() == can_be_met(region.axes(), region.limits)
+  claim (region.cone is none) == not can_be_met(region.axes(), region.limits)
 
-  walls_are_limits(region.cone.frame(), region.axes(), region.limits)
-  has_point_if_met(region.cone.frame(), region.axes(), region.limits)
+  if region.cone is some(kept) {
+    walls_are_limits(kept.frame(), region.axes(), region.limits)
+    has_point_if_met(kept.frame(), region.axes(), region.limits)
+  }
 }
 
 proof fn points_come_first(cone: Frame) {

@@ -80,29 +80,6 @@ pub proof fn round_keeps_forcing(
   claim every wall in needed { needs(cone, owners, after, wall, targets) }
 }
 
-proof fn inside_part_passes(cone: Frame, fewer: Frame, walls: [Size]) {
-  require cone.is_weighted(), cone.has_part(fewer, walls)
-  claim every x: Row { is_inside(x, fewer.walls) == passes(cone, walls, x) }
-}
-
-pub proof fn empty_part_forces(cone: Frame, fewer: Frame, walls: [Size]) {
-  require cone.is_weighted(), fewer.is_right(), cone.has_part(fewer, walls)
-  claim forces(cone, walls, [0]) == not fewer.has_point()
-
-  inside_part_passes(cone, fewer, walls)
-  prove every x: Row {
-    if passes(cone, walls, x) and cone.slack(0, x) != 0 { fewer.has_point() }
-  } by {
-    prove fewer.walls[0].dot(fewer.rays[fewer.ray_beside(x, fewer.walls[0])]) > 0
-  }
-
-  prove every ray in fewer.rays {
-    passes(cone, walls, ray) and cone.slack(0, ray) == ray.at(cone.size - 1)
-  } by {
-    prove fewer.allows_ray(ray)
-  }
-}
-
 // Adds so much of `base` to `way` that it's inside every wall that `base` is strictly inside.
 pub spec fn pushed(walls: [Row], base: Row, way: Row) -> Row {
   opaque
