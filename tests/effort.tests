@@ -2,7 +2,7 @@
 
 import halfspaces { Limit, Shape, at_least, at_most, exactly }
 import random
-import ./helpers { along, cube, labels_of, region_of, shape_of }
+import ./helpers { along, cube, labels_of, region_of, shape_of, widened }
 
 // Limits in random directions that all allow the cube of side 1. Alone, a few hundred of them in
 // seven dimensions make a region with about 100,000 corners.
@@ -66,11 +66,6 @@ test "a limit that changes nothing costs no more for coming after many others" {
   shape = shape_of(2, cube(2, 1) + spare)
   expect shape.redundant.size == spare.size
   expect Shape { ..shape, redundant: [] } == shape_of(2, cube(2, 1))
-}
-
-// The same limits, in a space that has more axes.
-fn widened(limits: [Limit], more: Size) -> List<Limit> {
-  limits.map(limit => Limit { ..limit, coefficients: limit.coefficients + List.filled(more, 0) })
 }
 
 test "five equations don't slow a region with thousands of corners" {

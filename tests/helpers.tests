@@ -25,3 +25,8 @@ pub fn cube(axes: Size, side: Int) -> List<Limit> {
 
   limits
 }
+
+// The same limits, in a space that has more axes.
+pub fn widened(limits: [Limit], more: Size) -> List<Limit> {
+  limits.map(limit => Limit { ..limit, coefficients: limit.coefficients + List.filled(more, 0) })
+}
