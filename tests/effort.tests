@@ -1,6 +1,6 @@
 // Regions with little to describe have to be quick. These tests fail by running out of steps.
 
-import halfspaces { Limit, Shape, at_least, at_most, exactly }
+import halfspaces { Limit, Relation, Shape, at_least, at_most, exactly }
 import random
 import ./helpers { along, cube, labels_of, region_of, shape_of, widened }
 
@@ -193,4 +193,59 @@ test "however a region became empty, it takes thousands more limits at once" {
   expect region.is_empty() and region.limits.size == slip.size + others.size
   expect region.shape().conflict == labels_of(slip)
   expect region.view([0, 1]) fails :empty
+}
+
+// Limits that a region's corners can lie on without being changed by them.
+type Padding = zeros | multiples | sums | disguises | repeated_ties | more_ties
+
+// Returns an equation that makes a later coordinate a random mix of the first seven.
+fn tie(edit rng: random.Rng, axes: Size, axis: Int) -> Limit {
+  coefficients = List.filled_by(axes, at => if at < 7 { rng.below(5) - 2 } else { Int(at == axis) })
+  exactly("tie {axis}", coefficients, 0)
+}
+
+// Returns `a + times * b`, with the first one's label and relation.
+fn plus(a: Limit, times: Int, b: Limit) -> Limit {
+  coefficients =
+    List.filled_by(a.coefficients.size, at => a.coefficients[at] + times * b.coefficients[at])
+  Limit { ..a, coefficients, bound: a.bound + times * b.bound }
+}
+
+// The region has the `solid` limits, which are all "at most", and is kept flat by `first_tie`.
+fn Padding.limits(self, edit rng: random.Rng, solid: [Limit], first_tie: Limit) -> List<Limit> {
+  axes = first_tie.coefficients.size
+  if self == :more_ties {
+    return List.filled_by(axes - 8, at => tie(edit rng, axes, 8 + at))
+  }
+
+  List.filled_by(400, at => {
+    (some_limit, times) = (solid[rng.below(solid.size)], 1 + rng.below(9))
+    limit = match self {
+      :zeros => Limit {
+        ..first_tie,
+        coefficients: List.filled(axes, 0),
+        relation: Relation.all[at % 3],
+      }
+      :multiples => plus(some_limit, times, some_limit)
+      :sums => plus(some_limit, times, solid[rng.below(solid.size)])
+      :disguises => plus(some_limit, times, first_tie)
+      :repeated_ties | :more_ties => plus(first_tie, times, first_tie)
+    }
+
+    Limit { ..limit, label: "with {at}" }
+  })
+}
+
+test "limits that leave its corners as they are don't slow a region with thousands of them" {
+  (padding, seed) = (each(Padding.all), each(0..2))
+  var rng = random.new(u64(seed))
+  axes: Size = if padding == :more_ties { 60 } else { 8 }
+  solid = clearances(edit rng, 7, 50)
+  (wide, first_tie) = (widened(solid, axes - 7), tie(edit rng, axes, 7))
+  var limits = wide + [first_tie] + padding.limits(edit rng, wide, first_tie)
+  if seed == 1 { rng.shuffle(edit limits) }
+
+  (plain, padded) = (shape_of(7, solid), shape_of(axes, limits))
+  expect plain.vertices.size > 4000
+  expect padded.edges == plain.edges and padded.faces == plain.faces
 }
