@@ -8,12 +8,10 @@
 // every wall, called its slack, is at least 0. Its rays and lines say how to make those vectors:
 // add up any positive multiples of the rays, and any multiples of the lines.
 
-part cone_sorting, edge_walls, proofs/cone
+part cone_edges, cone_sorting, proofs/cone
 
 import big { Integer }
 import bitset { BitSet }
-import ./theory/adjacent { edges_have_walls }
-import ./theory/basis { is_basis }
 import ./theory/cutting { Span }
 import ./theory/factors { is_lowest }
 import ./theory/frame { Frame, is_on_shared_face }
@@ -21,7 +19,7 @@ import ./theory/ray_order { are_in_order, is_before }
 import ./theory/row { Row, is_between, is_slid }
 import ./theory/unique
 import ./vector { Vector, row_of, rows_of, slide_to_wall, turned_inward }
-import ./wall_set { are_walls_of, count_shared, including, shared }
+import ./wall_set { are_walls_of, including, shared }
 
 pub data Ray {
   vector: Vector,
@@ -165,13 +163,13 @@ fn Cone.edges_across(self, sides: [Int]) -> List<(Size, Size)> {
 
   var edges = List<(Size, Size)>()
   if sides.all(side => side >= 0) { return edges }
-  needed = @walls_per_edge()
+  faces = @faces_at(List.filled_by(sides.size, at => Size(at)).filter(at => sides[at] < 0))
   for outside, side in sides {
     invariant are_edges_across(edges, @frame(), sides, outside)
 
     if side >= 0 { continue }
     edges.append(
-      @neighbors(outside, needed).filter(other => sides[other] > 0).map(inside => (outside, inside))
+      @neighbors(outside, faces).filter(other => sides[other] > 0).map(inside => (outside, inside))
     )
   }
 
@@ -191,74 +189,6 @@ fn not_outside(take rays: List<Ray>, sides: [Int], position: Size) -> List<Ray> 
   }
 
   kept
-}
-
-// Returns the positions of the rays that share an edge with the one at `at`, in ascending order.
-// Two rays do if no third one touches all the walls that they both touch. `needed` is what
-// `walls_per_edge` gives, so that it's found just once for many rays.
-pub fn Cone.neighbors(self, at: Size, needed: Int) -> List<Size> {
-  require at < @rays.size
-  proved require edges_have_walls(@frame(), needed)
-  claim every other in result { @frame().are_adjacent(at, other) }
-  claim every other in 0..@rays.size {
-    not @frame().are_adjacent(at, other) or any found in result { found == other }
-  }
-
-  claim every j in 0..result.size {
-    every i in 0..j { result[i] < result[j] }
-  }
-
-  candidates = @candidates(at, needed)
-  var found = List<Size>()
-  for done, (other, walls) in candidates {
-    invariant every each in found {
-      @frame().are_adjacent(at, each) and any k in 0..done { candidates[k].0 == each }
-    }
-
-    is_blocked = candidates.any(((third, its_walls)) => third != other and its_walls.has_all(walls))
-    prove is_blocked == not @frame().are_adjacent(at, other) by {
-      blocked_means_apart(self, at, needed, candidates, done)
-    }
-
-    if not is_blocked { found.push(other) }
-  }
-
-  prove every other in 0..@rays.size {
-    not @frame().are_adjacent(at, other) or @is_candidate(at, needed, other)
-  } by {
-    neighbor_is_candidate(self, at, needed, other)
-  }
-
-  found
-}
-
-// Returns the rays that might share an edge with the one at `at`, and the walls that each shares.
-fn Cone.candidates(self, at: Size, needed: Int) -> List<(Size, BitSet)> {
-  proved require at < @rays.size
-  claim @are_candidates(at, needed, result, @rays.size)
-
-  // Counting the shared walls rules out most pairs quickly. A third ray that touches all of a
-  // pair's walls has as many, so it's a candidate too.
-  touches = @rays[at].touches
-
-  // Among thousands of walls, looking up the few that a ray touches beats comparing whole sets.
-  (listed, words) = (touches.list(), touches.key())
-  is_sparse = listed.size * 64 < @walls.size
-  var candidates = List<(Size, BitSet)>()
-  for other, ray in @rays {
-    proof wall_set.listed_counts_shared(touches, listed, ray.touches, @walls.size)
-    in_common = if is_sparse {
-      listed.count(wall => ray.touches.has(wall))
-    } else {
-      count_shared(touches, words, ray.touches)
-    }
-
-    if other != at and in_common >= needed {
-      candidates.push((other, shared(touches, ray.touches)))
-    }
-  }
-
-  candidates
 }
 
 // Returns the rays where these edges cross the next wall.

@@ -231,23 +231,23 @@ fn edges_of(cone: Cone, point_count: Size) -> List<Edge> {
 
   if cone.lines.size > 1 { return [] }
 
-  needed = cone.walls_per_edge()
+  faces = cone.faces_at(List.filled_by(point_count, at => Size(at)))
   var edges = List<Edge>()
   for from in 0..point_count {
     invariant every edge: Edge {
       edges.has(edge) == (edge.is_in(cone.frame(), point_count) and edge.ends(point_count).0 < from)
     }
 
-    edges.append(edges_from(cone, from, point_count, needed))
+    edges.append(edges_from(cone, from, point_count, faces))
   }
 
   edges
 }
 
 // Returns the edges from a corner to the corners after it, and along rays.
-fn edges_from(cone: Cone, from: Size, point_count: Size, needed: Int) -> List<Edge> {
+fn edges_from(cone: Cone, from: Size, point_count: Size, faces: [BitSet]) -> List<Edge> {
   proved require from < point_count <= cone.rays.size, cone.lines.is_empty()
-  proved require adjacent.edges_have_walls(cone.frame(), needed)
+  proved require cone.are_faces_at(faces, from)
   claim every edge: Edge {
     result.has(edge) == (edge.is_in(cone.frame(), point_count) and edge.ends(point_count).0 == from)
   }
@@ -256,7 +256,7 @@ fn edges_from(cone: Cone, from: Size, point_count: Size, needed: Int) -> List<Ed
     every i in 0..j { result[i].is_before(result[j], point_count) }
   }
 
-  later = cone.neighbors(from, needed).filter(to => to > from)
+  later = cone.neighbors(from, faces).filter(to => to > from)
   later.map(to => if to < point_count {
     Edge.segment(from, to)
   } else {

@@ -18,7 +18,6 @@ import ./cone { Cone, is_arrangement }
 import ./outline
 import ./roles { Facet, Walls }
 import ./shadow { Shadow }
-import ./theory/adjacent
 import ./theory/basis
 import ./theory/bounding
 import ./theory/casting { Source }

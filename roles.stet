@@ -8,7 +8,8 @@
 part proofs/roles
 
 import bitset { BitSet }
-import ./cone { Cone, lines_along }
+import ./cone { Cone }
+import ./elimination { lines_along }
 import ./simplex { Simplex }
 import ./theory/bounding
 import ./theory/spans { are_level_walls }
@@ -129,27 +130,7 @@ fn facet_at(_cone: Cone, rays_on: [BitSet], wall: Size) -> Facet {
 fn rays_on_walls(cone: Cone) -> List<BitSet> {
   claim are_rays_on(cone.frame(), result, cone.rays.size)
 
-  var rays_on = List.filled(cone.walls.size, BitSet.new())
-  for at, ray in cone.rays {
-    invariant are_rays_on(cone.frame(), rays_on, at)
-
-    prove cone.frame().rays[at] == vector.row_of(ray.vector)
-    add_to_each(edit rays_on, ray.touches.list(), at)
-  }
-
-  rays_on
-}
-
-fn add_to_each(edit sets: [BitSet], chosen: [Size], number: Size) {
-  proved require every at in chosen { at < sets.size }
-  claim sets.size == old sets.size
-  claim every at, set in sets {
-    every n: Int {
-      set.has(n) == ((old sets)[at].has(n) or (n == number and chosen.has(at)))
-    }
-  }
-
-  for at in chosen { sets[at].add(number) }
+  cone.rays_on(wall_set.all_before(cone.walls.size))
 }
 
 // A face is a largest set of rays on one wall, short of all of them. `touched` lists the walls that

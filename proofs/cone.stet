@@ -12,70 +12,6 @@ proof fn touches_show_face(cone: Cone, i: Int, j: Int, k: Int) {
     == every wall: Int { c.has(wall) or not (a.has(wall) and b.has(wall)) }
 }
 
-// Whether two rays lie in enough of the same walls that they might share an edge.
-spec fn Cone.is_candidate(self, at: Int, needed: Int, other: Int) -> Bool {
-  0 <= at < @rays.size
-    and 0 <= other < @rays.size
-    and other != at
-    and wall_set.shared_before(@rays[at].touches, @rays[other].touches, @walls.size) >= needed
-}
-
-// A ray that shares an edge is a candidate.
-proof fn neighbor_is_candidate(cone: Cone, at: Int, needed: Int, other: Int) {
-  require cone.frame().are_adjacent(at, other), edges_have_walls(cone.frame(), needed)
-  claim cone.is_candidate(at, needed, other)
-
-  (rays, walls) = (cone.frame().rays, cone.frame().walls)
-  prove adjacent.shared_walls(cone.frame(), at, other).size >= needed
-  wall_set.counts_shared_walls(
-    cone.rays[at].touches,
-    rays[at],
-    cone.rays[other].touches,
-    rays[other],
-    walls,
-  )
-}
-
-// So is any ray that keeps a candidate from sharing one.
-proof fn third_is_candidate(cone: Cone, at: Int, needed: Int, other: Int) {
-  require cone.is_candidate(at, needed, other), not cone.frame().are_adjacent(at, other)
-  claim cone.is_candidate(at, needed, cone.frame().third_ray(at, other))
-}
-
-// Whether these are the candidates among the first `end` rays, in order, with their shared walls.
-spec fn Cone.are_candidates(self, at: Int, needed: Int, found: [(Size, BitSet)], end: Int) -> Bool {
-  (every each in found {
-    each.0 < end and @is_candidate(at, needed, each.0) and every wall: Int {
-      each.1.has(wall) == (@rays[at].touches.has(wall) and @rays[each.0].touches.has(wall))
-    }
-  })
-    and (every other in 0..end {
-      not @is_candidate(at, needed, other) or any each in found { each.0 == other }
-    })
-    and every j in 0..found.size {
-      every i in 0..j { found[i].0 < found[j].0 }
-    }
-}
-
-// Only the other candidates have to be looked at, to see whether one shares an edge.
-proof fn blocked_means_apart(cone: Cone, at: Int, needed: Int, found: [(Size, BitSet)], k: Int) {
-  require cone.are_candidates(at, needed, found, cone.rays.size), 0 <= k < found.size
-  claim cone.frame().are_adjacent(at, found[k].0) == every third in found {
-    third.0 == found[k].0 or any wall: Int { found[k].1.has(wall) and not third.1.has(wall) }
-  }
-
-  other = found[k].0
-  if cone.frame().are_adjacent(at, other) {
-    prove every third in found {
-      third.0 == other or any wall: Int { found[k].1.has(wall) and not third.1.has(wall) }
-    } by {
-      touches_show_face(cone, at, other, third.0)
-    }
-  } else {
-    third_is_candidate(cone, at, needed, other)
-  }
-}
-
 // The positions before `end` of the rays that aren't outside a wall.
 spec fn kept_before(sides: [Int], end: Int) -> List<Int> {
   require end <= sides.size

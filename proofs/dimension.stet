@@ -29,7 +29,7 @@ proof fn equation_is_level(cone: Frame, axes: Int, limits: [Limit], limit: Limit
 proof fn equations_are_level(cone: Frame, axes: Int, limits: [Limit]) {
   require cone.is_right(), has_walls_of(cone, axes, limits), cone.has_point()
   claim every limit in limits {
-    limit.is_equation(axes, limits) == adjacent.has_all_rays(limit.row(), cone)
+    limit.is_equation(axes, limits) == frame.has_all_rays(limit.row(), cone)
   } by {
     at = cone.walls.find_where(wall => wall == limit.row()) else never
     equation_is_level(cone, axes, limits, limit, at)
@@ -38,7 +38,7 @@ proof fn equations_are_level(cone: Frame, axes: Int, limits: [Limit]) {
 
 proof fn sides_are_level(cone: Frame, limit: Limit) {
   claim every side in limit.sides() {
-    adjacent.has_all_rays(side.row(), cone) == adjacent.has_all_rays(limit.row(), cone)
+    frame.has_all_rays(side.row(), cone) == frame.has_all_rays(limit.row(), cone)
   }
 
   sides_say_the_same(limit)
@@ -49,23 +49,23 @@ proof fn equations_are_level_walls(cone: Frame, axes: Int, limits: [Limit], foun
     cone.has_point(),
     frame.have_same_rows(cone.walls, walls_of(axes, limits))
   require every limit in found { limits.has(limit) }
-  require every limit in limits { found.has(limit) == adjacent.has_all_rays(limit.row(), cone) }
+  require every limit in limits { found.has(limit) == frame.has_all_rays(limit.row(), cone) }
   claim frame.have_same_rows(cone.level_rows(), walls_of(axes, found))
 
   sides_are_listed(limits)
   sides_are_listed(found)
   prove every limit in limits {
-    every side in limit.sides() { found.has(limit) == adjacent.has_all_rays(side.row(), cone) }
+    every side in limit.sides() { found.has(limit) == frame.has_all_rays(side.row(), cone) }
   } by {
     sides_are_level(cone, limit)
   }
 
   prove every side in sides_of(found) {
-    sides_of(limits).has(side) and adjacent.has_all_rays(side.row(), cone)
+    sides_of(limits).has(side) and frame.has_all_rays(side.row(), cone)
   }
 
   prove every side in sides_of(limits) {
-    sides_of(found).has(side) or not adjacent.has_all_rays(side.row(), cone)
+    sides_of(found).has(side) or not frame.has_all_rays(side.row(), cone)
   }
 
   level_sides_have_level_walls(cone, sides_of(limits), sides_of(found))
@@ -75,10 +75,8 @@ proof fn level_sides_have_level_walls(cone: Frame, sides: [Limit], found: [Limit
   spec weight = [row.unit(cone.size, cone.size - 1)]
 
   require frame.have_same_rows(cone.walls, weight + sides.map(side => side.row()))
-  require every side in found { sides.has(side) and adjacent.has_all_rays(side.row(), cone) }
-  require every side in sides {
-    found.has(side) or not adjacent.has_all_rays(side.row(), cone)
-  }
+  require every side in found { sides.has(side) and frame.has_all_rays(side.row(), cone) }
+  require every side in sides { found.has(side) or not frame.has_all_rays(side.row(), cone) }
 
   claim frame.have_same_rows(cone.level_rows(), weight + found.map(side => side.row()))
 

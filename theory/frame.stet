@@ -64,6 +64,10 @@ pub spec fn Frame.is_level(self, wall: Int) -> Bool {
   every ray in @rays { @slack(wall, ray) == 0 }
 }
 
+pub spec fn has_all_rays(wall: Row, cone: Frame) -> Bool {
+  every ray in cone.rays { wall.dot(ray) == 0 }
+}
+
 // The first wall, and then the level ones.
 pub spec fn Frame.level_rows(self) -> List<Row> {
   [row.unit(@size, @size - 1)] + @walls.filter(wall => every ray in @rays { wall.dot(ray) == 0 })

@@ -1,0 +1,130 @@
+// Finds which of a cone's rays share an edge.
+//
+// Two rays do if no third one is on every wall that they both are. So all that matters about a wall
+// is which rays are on it. Walls that have the same ones count as one, and those that have them all
+// don't count, however many there are and whatever their numbers say.
+
+part of cone
+
+// Returns the positions of the level walls, which are those that the whole cone lies in.
+pub fn Cone.level_positions(self) -> BitSet {
+  claim every at: Int {
+    result.has(at) == (0 <= at < @walls.size and @frame().is_level(at))
+  }
+
+  var positions = wall_set.all_before(@walls.size)
+  for done, ray in @rays {
+    invariant every at: Int {
+      positions.has(at)
+        == (0 <= at < @walls.size and every k in 0..done { @rays[k].touches.has(at) })
+    }
+
+    positions.retain_all(ray.touches)
+  }
+
+  positions
+}
+
+// Returns the positions of the rays that are on each wall, or none for a wall that isn't wanted.
+pub fn Cone.rays_on(self, wanted: BitSet) -> List<BitSet> {
+  claim @are_rays_on(result, wanted, @rays.size)
+
+  var rays_on = List.filled(@walls.size, BitSet.new())
+  for at, ray in @rays {
+    invariant @are_rays_on(rays_on, wanted, at)
+
+    if not ray.touches.has_any(wanted) { continue }
+    add_to_each(edit rays_on, shared(ray.touches, wanted).list(), at)
+  }
+
+  rays_on
+}
+
+// Whether each wanted wall's set has the positions of just the rays before `end` that are on it.
+pub spec fn Cone.are_rays_on(self, sets: [BitSet], wanted: BitSet, end: Int) -> Bool {
+  sets.size == @walls.size and end <= @rays.size and every wall, rays in sets {
+    every at: Int {
+      rays.has(at) == (wanted.has(wall) and 0 <= at < end and @rays[at].touches.has(wall))
+    }
+  }
+}
+
+fn add_to_each(edit sets: [BitSet], chosen: [Size], number: Size) {
+  proved require every at in chosen { at < sets.size }
+  claim sets.size == old sets.size
+  claim every at, set in sets {
+    every n: Int {
+      set.has(n) == ((old sets)[at].has(n) or (n == number and chosen.has(at)))
+    }
+  }
+
+  for at in chosen { sets[at].add(number) }
+}
+
+// Returns the set of rays on each wall that matters to the edges of the chosen rays.
+pub fn Cone.faces_at(self, chosen: [Size]) -> List<BitSet> {
+  proved require every at in chosen { at < @rays.size }
+  claim every at in chosen { @are_faces_at(result, at) }
+
+  var wanted = BitSet.new()
+  for at in chosen { wanted.add_all(@rays[at].touches) }
+  wanted.remove_all(@level_positions())
+  rays_on = @rays_on(wanted)
+  without_repeats(wanted.list().map(wall => rays_on[wall]))
+}
+
+// Whether these sets tell which rays are on all the walls that the one at `at` shares with another.
+pub spec fn Cone.are_faces_at(self, faces: [BitSet], at: Int) -> Bool {
+  opaque
+  rays = @frame().rays
+  0 <= at < rays.size and every other in 0..rays.size {
+    every third in 0..rays.size {
+      is_on_shared_face(rays[third], rays[at], rays[other], @frame().walls)
+        == every face in faces { face.has(third) or not (face.has(at) and face.has(other)) }
+    }
+  }
+}
+
+fn without_repeats(sets: [BitSet]) -> List<BitSet> {
+  Set.of(sets.map(set => copy set.key())).keys().map(words => BitSet.of_words(words))
+}
+
+// Returns the positions of the rays that share an edge with the one at `at`, in ascending order.
+// `faces` is what `faces_at` gives, so that it's found just once for many rays.
+pub fn Cone.neighbors(self, at: Size, faces: [BitSet]) -> List<Size> {
+  require at < @rays.size
+  proved require @are_faces_at(faces, at)
+  claim every other in result { @frame().are_adjacent(at, other) }
+  claim every other in 0..@rays.size {
+    not @frame().are_adjacent(at, other) or any found in result { found == other }
+  }
+
+  claim every j in 0..result.size {
+    every i in 0..j { result[i] < result[j] }
+  }
+
+  own = faces.filter(face => face.has(at))
+  var open = wall_set.all_before(@rays.size), found = BitSet.new()
+  open.remove(at)
+
+  // Each pass finds one neighbor, and rules out all the rays that it's closer than.
+  while open.first_from(0) is not none {
+    (closest, apart) = closest_of(open, own)
+    other = closest.first_from(0) else never
+    if closest.first_from(other + 1) is none { found.add(other) }
+    open.retain_all(apart)
+  }
+
+  found.list()
+}
+
+// Returns some open rays that are on the same faces, where no open ray is on those and more. The
+// second set has the rays that are on any of the other faces.
+fn closest_of(open: BitSet, faces: [BitSet]) -> (BitSet, BitSet) {
+  var closest = copy open, apart = BitSet.new()
+  for face in faces {
+    if closest.has_any(face) { closest.retain_all(face) } else { apart.add_all(face) }
+  }
+
+  (closest, apart)
+}
