@@ -47,10 +47,15 @@ fn Cone.renumbered_rays(
     every k, ray in result { ray.is_renumbered(@rays[sequence[k]], @space, walls) }
 
   places = inverse(order)
+
+  // There may be thousands of level walls, and they're the same for every ray.
+  level = @level_positions()
+  level_places = wall_set.renumbered(level, places)
   var rays = List<Ray>()
   for at in sequence {
     ray = @rays[at]
-    touches = wall_set.renumbered(ray.touches, places)
+    others = wall_set.renumbered(wall_set.without(ray.touches, level), places)
+    touches = wall_set.joined(others, level_places)
     rays.push(Ray { vector: ray.vector, touches })
   }
 

@@ -44,13 +44,7 @@ pub fn separate_owners(cone: Cone) -> List<Size> {
 pub fn level_walls(cone: Cone) -> List<Size> {
   claim are_level_walls(cone.frame(), result)
 
-  limit_walls(cone.walls.size - 1).filter(wall => is_level(cone, wall))
-}
-
-fn is_level(cone: Cone, wall: Size) -> Bool {
-  claim if wall < cone.walls.size { result == cone.frame().is_level(wall) }
-
-  cone.rays.all(ray => ray.touches.has(wall))
+  cone.level_positions().list().filter(wall => wall > 0)
 }
 
 pub spec fn is_dimension(count: Int, cone: Frame) -> Bool {
@@ -83,28 +77,19 @@ pub fn facets_of(cone: Cone) -> List<Facet> {
 }
 
 fn facet_walls(cone: Cone, rays_on: [BitSet]) -> List<Size> {
-  proved require are_rays_on(cone.frame(), rays_on, cone.rays.size)
+  proved require are_rays_on(cone.frame(), rays_on)
   claim are_facets(cone.frame(), result)
 
-  are_level = level_flags(cone, rays_on)
-  touched = cone.rays.map(ray => ray.touches.list())
+  level = cone.level_positions()
+  touched = cone.rays.map(ray => wall_set.without(ray.touches, level).list())
   var walls = List<Size>()
   for wall in 1..cone.walls.size {
     invariant facets.are_facets_before(cone.frame(), walls, wall)
 
-    if forms_face(cone, rays_on, are_level, touched, wall) { walls.push(wall) }
+    if forms_face(cone, rays_on, touched, wall) { walls.push(wall) }
   }
 
   walls
-}
-
-fn level_flags(cone: Cone, rays_on: [BitSet]) -> List<Bool> {
-  proved require are_rays_on(cone.frame(), rays_on, cone.rays.size)
-  claim result.size == rays_on.size
-  claim every wall, level in result { level == cone.frame().is_level(wall) }
-
-  all_rays = wall_set.all_before(cone.rays.size)
-  rays_on.map(rays => rays.has_all(all_rays))
 }
 
 pub spec fn Facet.lists_its_rays(self, cone: Frame) -> Bool {
@@ -120,36 +105,27 @@ pub spec fn Facet.lists_its_rays(self, cone: Frame) -> Bool {
 }
 
 fn facet_at(_cone: Cone, rays_on: [BitSet], wall: Size) -> Facet {
-  proved require are_rays_on(_cone.frame(), rays_on, _cone.rays.size), wall < rays_on.size
+  proved require are_rays_on(_cone.frame(), rays_on), wall < rays_on.size
+  proved require not _cone.frame().is_level(wall)
   claim result.wall == wall, result.lists_its_rays(_cone.frame())
 
   Facet { wall, rays: rays_on[wall].list() }
 }
 
-// Returns the positions of the rays that are on each wall.
+// Returns the positions of the rays that are on each wall, or none for a level wall.
 fn rays_on_walls(cone: Cone) -> List<BitSet> {
-  claim are_rays_on(cone.frame(), result, cone.rays.size)
+  claim are_rays_on(cone.frame(), result)
 
-  cone.rays_on(wall_set.all_before(cone.walls.size))
+  cone.rays_on(wall_set.without(wall_set.all_before(cone.walls.size), cone.level_positions()))
 }
 
 // A face is a largest set of rays on one wall, short of all of them. `touched` lists the walls that
-// each ray is on.
-fn forms_face(
-  cone: Cone,
-  rays_on: [BitSet],
-  are_level: [Bool],
-  touched: [List<Size>],
-  wall: Size,
-) -> Bool {
-  proved require are_rays_on(cone.frame(), rays_on, cone.rays.size), wall < rays_on.size
-  proved require are_level.size == rays_on.size
-  proved require every at, level in are_level { level == cone.frame().is_level(at) }
+// each ray is on, but for the level ones.
+fn forms_face(cone: Cone, rays_on: [BitSet], touched: [List<Size>], wall: Size) -> Bool {
+  proved require are_rays_on(cone.frame(), rays_on), wall < rays_on.size
   proved require touched.size == cone.rays.size,
-    every at, ray in cone.rays { lists(touched[at], ray.touches) }
+    every at, ray in cone.frame().rays { lists_walls_of(touched[at], cone.frame(), ray) }
   claim result == is_facet(cone.frame(), wall)
-
-  if are_level[wall] { return false }
 
   // A wall that touches only directions is parallel to the region there, and never meets it.
   proof points_have_weight(cone)
@@ -160,17 +136,18 @@ fn forms_face(
   prove cone.frame().slack(wall, cone.frame().rays[point]) == 0,
     facets.is_boundary(cone.frame(), wall)
   prove every other in 0..rays_on.size {
-    not is_covered_by(cone.frame(), wall, other) or cone.rays[point].touches.has(other)
+    not is_covered_by(cone.frame(), wall, other) or any each in others { each == other }
   }
 
-  not others.any(other => not are_level[other] and covers(cone, rays_on, other, wall))
+  not others.any(other => covers(cone, rays_on, other, wall))
 }
 
 // Returns true if another wall has all of this one's rays, and either has more or is earlier.
 fn covers(_cone: Cone, rays_on: [BitSet], other: Size, wall: Size) -> Bool {
-  proved require are_rays_on(_cone.frame(), rays_on, _cone.rays.size)
+  proved require are_rays_on(_cone.frame(), rays_on)
   proved require wall < rays_on.size, other < rays_on.size
-  claim _cone.frame().is_level(other) or result == is_covered_by(_cone.frame(), wall, other)
+  proved require not _cone.frame().is_level(wall), not _cone.frame().is_level(other)
+  claim result == is_covered_by(_cone.frame(), wall, other)
 
   rays_on[other].has_all(rays_on[wall])
     and (other < wall or not rays_on[wall].has_all(rays_on[other]))

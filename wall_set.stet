@@ -28,6 +28,14 @@ pub fn shared(a: BitSet, b: BitSet) -> BitSet {
   both
 }
 
+pub fn without(a: BitSet, b: BitSet) -> BitSet {
+  claim every at: Int { result.has(at) == (a.has(at) and not b.has(at)) }
+
+  var rest = copy a
+  rest.remove_all(b)
+  rest
+}
+
 pub fn including(take touches: BitSet, position: Size) -> BitSet {
   claim every at: Int { result.has(at) == ((old touches).has(at) or at == position) }
 
@@ -41,18 +49,17 @@ pub spec fn is_tidy(set: BitSet) -> Bool { identical(set, BitSet.of_words(set.ke
 // Returns the set that has `places[at]` for each `at` in this one.
 pub fn renumbered(touches: BitSet, places: [Size]) -> BitSet {
   proved require every at: Int { not touches.has(at) or 0 <= at < places.size }
-  claim is_tidy(result)
   claim every at, place in places { not touches.has(at) or result.has(place) }
   claim every place: Int {
     not result.has(place) or any at in 0..places.size { touches.has(at) and places[at] == place }
   }
 
-  moved = BitSet.of(touches.list().map(at => places[at]))
-  tidied(moved)
+  BitSet.of(touches.list().map(at => places[at]))
 }
 
-fn tidied(set: BitSet) -> BitSet {
-  claim is_tidy(result), every at: Int { result.has(at) == set.has(at) }
+pub fn joined(take a: BitSet, b: BitSet) -> BitSet {
+  claim is_tidy(result), every at: Int { result.has(at) == ((old a).has(at) or b.has(at)) }
 
-  BitSet.of_words(set.key())
+  a.add_all(b)
+  BitSet.of_words(a.key())
 }

@@ -2,21 +2,25 @@
 
 part of roles
 
-// Whether each set has the positions of just the rays before `end` that are on its wall.
-spec fn are_rays_on(cone: Frame, rays_on: [BitSet], end: Int) -> Bool {
+// Whether each wall's set has the positions of just the rays on it, or none if the wall is level.
+spec fn are_rays_on(cone: Frame, rays_on: [BitSet]) -> Bool {
   rays_on.size == cone.walls.size
-    and end <= cone.rays.size <= Size.max_items()
+    and cone.rays.size <= Size.max_items()
     and every wall, rays in rays_on {
       every at: Int {
-        rays.has(at) == (0 <= at < end and cone.slack(wall, cone.rays[at]) == 0)
+        rays.has(at)
+          == (0 <= at < cone.rays.size
+            and cone.slack(wall, cone.rays[at]) == 0
+            and not cone.is_level(wall))
       }
     }
 }
 
-// Whether this lists just the numbers in a set.
-spec fn lists(numbers: [Size], set: BitSet) -> Bool {
-  (every listed in numbers { set.has(listed) }) and every number: Int {
-    not set.has(number) or any listed in numbers { listed == number }
+// Whether these are the positions of just the walls that a ray is on, and that aren't level.
+spec fn lists_walls_of(walls: [Size], cone: Frame, ray: Row) -> Bool {
+  cone.has_walls(walls) and every wall in 0..cone.walls.size {
+    (any listed in walls { listed == wall })
+      == (cone.slack(wall, ray) == 0 and not cone.is_level(wall))
   }
 }
 
