@@ -162,7 +162,7 @@ fn Cone.edges_across(self, sides: [Int]) -> List<(Size, Size)> {
   claim are_edges_across(result, @frame(), sides, sides.size)
 
   var edges = List<(Size, Size)>()
-  if sides.all(side => side >= 0) { return edges }
+  if sides.all(side => side >= 0) or sides.all(side => side <= 0) { return edges }
   faces = @faces_at(List.filled_by(sides.size, at => Size(at)).filter(at => sides[at] < 0))
   for outside, side in sides {
     invariant are_edges_across(edges, @frame(), sides, outside)

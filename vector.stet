@@ -93,7 +93,11 @@ pub fn combine(p: Integer, a: [Integer], q: Integer, b: [Integer]) -> Vector {
       == (p.value() * wall.dot(row_of(a)) + q.value() * wall.dot(row_of(b))).sign()
   }
 
-  sum = List.filled_by(a.size, at => p.mul(a[at]).add(q.mul(b[at])))
+  sum = List.filled_by(a.size, at => {
+    if b[at].is_zero() { p.mul(a[at]) } else { p.mul(a[at]).add(q.mul(b[at])) }
+  })
+
+  spec unreduced = row_of(sum)
   divisor = common_factor(sum)
   shortest = divided(sum, divisor)
   prove every wall: Row {
@@ -111,7 +115,7 @@ pub fn combine(p: Integer, a: [Integer], q: Integer, b: [Integer]) -> Vector {
     )
   }
 
-  proof factors.content_scales(1, row_of(sum), divisor.value(), row_of(shortest), a.size)
+  proof factors.content_scales(1, unreduced, divisor.value(), row_of(shortest), a.size)
   shortest
 }
 
@@ -148,17 +152,18 @@ fn common_factor(vector: [Integer]) -> Integer {
   for at, entry in vector {
     invariant common.value() == content(row_of(vector), at)
 
-    common = euclid.gcd(common, entry.magnitude)
+    if common.to_u64() != 1 { common = euclid.gcd(common, entry.magnitude) }
   }
 
   if common.is_zero() { Integer.from_int(1) } else { common.to_integer() }
 }
 
-fn divided(vector: [Integer], divisor: Integer) -> Vector {
+fn divided(take vector: Vector, divisor: Integer) -> Vector {
   proved require divisor.value() == max(content(row_of(vector), vector.size), 1)
-  claim result.size == vector.size
-  claim every at, entry in vector { result[at].value() * divisor.value() == entry.value() }
+  claim result.size == old vector.size
+  claim every at, entry in old vector { result[at].value() * divisor.value() == entry.value() }
 
+  if divisor.to_int() == 1 { return vector }
   prove every at, entry in vector { entry.value().abs() % divisor.value() == 0 } by {
     if divisor.value() > 1 { factors.content_divides(row_of(vector), vector.size, at) }
   }

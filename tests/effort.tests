@@ -1,4 +1,5 @@
-// Regions with little to describe have to be quick. These tests fail by running out of steps.
+// Regions with little to describe have to be quick. These tests fail by running out of steps,
+// or of time.
 
 import halfspaces { Limit, Relation, Shape, at_least, at_most, exactly }
 import random
@@ -237,6 +238,7 @@ fn Padding.limits(self, edit rng: random.Rng, solid: [Limit], first_tie: Limit) 
 }
 
 test "limits that leave its corners as they are don't slow a region with thousands of them" {
+  set_time_limit(120s)
   (padding, seed) = (each(Padding.all), each(0..2))
   var rng = random.new(u64(seed))
   axes: Size = if padding == :more_ties { 60 } else { 8 }
