@@ -163,11 +163,14 @@ fn Cone.edges_across(self, sides: [Int]) -> List<(Size, Size)> {
 
   var edges = List<(Size, Size)>()
   if sides.all(side => side >= 0) or sides.all(side => side <= 0) { return edges }
-  faces = @faces_at(List.filled_by(sides.size, at => Size(at)).filter(at => sides[at] < 0))
+  positions = List.filled_by(sides.size, at => Size(at))
+  beyond = positions.filter(at => sides[at] < 0)
+  faces = @faces_at(beyond)
   for outside, side in sides {
     invariant are_edges_across(edges, @frame(), sides, outside)
 
     if side >= 0 { continue }
+    prove positions[outside] == outside, beyond.has(outside)
     edges.append(
       @neighbors(outside, faces).filter(other => sides[other] > 0).map(inside => (outside, inside))
     )

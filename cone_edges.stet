@@ -67,10 +67,23 @@ pub fn Cone.faces_at(self, chosen: [Size]) -> List<BitSet> {
   claim every at in chosen { @are_faces_at(result, at) }
 
   var wanted = BitSet.new()
-  for at in chosen { wanted.add_all(@rays[at].touches) }
+  for done, at in chosen {
+    invariant every wall: Int {
+      wanted.has(wall) == any each in chosen[..done] { @rays[each].touches.has(wall) }
+    }
+
+    wanted.add_all(@rays[at].touches)
+  }
+
   wanted.remove_all(@level_positions())
   rays_on = @rays_on(wanted)
-  without_repeats(wanted.list().map(wall => rays_on[wall]))
+  sets = wanted.list().map(wall => rays_on[wall])
+  faces = without_repeats(sets)
+  prove every at in chosen { @are_faces_at(faces, at) } by {
+    wanted_are_enough(self, wanted, rays_on, sets, faces, at)
+  }
+
+  faces
 }
 
 // Whether these sets tell which rays are on all the walls that the one at `at` shares with another.
@@ -80,12 +93,19 @@ pub spec fn Cone.are_faces_at(self, faces: [BitSet], at: Int) -> Bool {
   0 <= at < rays.size and every other in 0..rays.size {
     every third in 0..rays.size {
       is_on_shared_face(rays[third], rays[at], rays[other], @frame().walls)
-        == every face in faces { face.has(third) or not (face.has(at) and face.has(other)) }
+        == is_on_faces_of(third, at, other, faces)
     }
   }
 }
 
+// Whether `third` is in each set that has both of the others.
+pub spec fn is_on_faces_of(third: Int, at: Int, other: Int, faces: [BitSet]) -> Bool {
+  every face in faces { face.has(third) or not (face.has(at) and face.has(other)) }
+}
+
 fn without_repeats(sets: [BitSet]) -> List<BitSet> {
+  claim are_among(result, sets), are_among(sets, result)
+
   Set.of(sets.map(set => copy set.key())).keys().map(words => BitSet.of_words(words))
 }
 
@@ -104,15 +124,21 @@ pub fn Cone.neighbors(self, at: Size, faces: [BitSet]) -> List<Size> {
   }
 
   own = faces.filter(face => face.has(at))
+  proof own_faces_decide(self, at, faces, own)
   var open = wall_set.all_before(@rays.size), found = BitSet.new()
   open.remove(at)
 
   // Each pass finds one neighbor, and rules out all the rays that it's closer than.
   while open.first_from(0) is not none {
+    invariant @is_sifted(at, own, open, found)
+    decreases count_before(open, @rays.size)
+
+    spec (was_open, was_found) = (open, found)
     (closest, apart) = closest_of(open, own)
     other = closest.first_from(0) else never
     if closest.first_from(other + 1) is none { found.add(other) }
     open.retain_all(apart)
+    proof pass_keeps_sifted(self, at, own, was_open, was_found, closest, apart, other, open, found)
   }
 
   found.list()
@@ -121,8 +147,13 @@ pub fn Cone.neighbors(self, at: Size, faces: [BitSet]) -> List<Size> {
 // Returns some open rays that are on the same faces, where no open ray is on those and more. The
 // second set has the rays that are on any of the other faces.
 fn closest_of(open: BitSet, faces: [BitSet]) -> (BitSet, BitSet) {
+  proved require any at: Int { open.has(at) }
+  claim are_closest(result.0, result.1, open, faces)
+
   var closest = copy open, apart = BitSet.new()
-  for face in faces {
+  for done, face in faces {
+    invariant are_closest(closest, apart, open, faces[..done])
+
     if closest.has_any(face) { closest.retain_all(face) } else { apart.add_all(face) }
   }
 

@@ -54,8 +54,11 @@ fn Cone.renumbered_rays(
   var rays = List<Ray>()
   for at in sequence {
     ray = @rays[at]
-    others = wall_set.renumbered(wall_set.without(ray.touches, level), places)
-    touches = wall_set.joined(others, level_places)
+    prove every wall: Int { not level.has(wall) or ray.touches.has(wall) } by {
+      prove @frame().rays[at] == row_of(ray.vector)
+    }
+
+    touches = wall_set.renumbered_beside(ray.touches, places, level, level_places)
     rays.push(Ray { vector: ray.vector, touches })
   }
 

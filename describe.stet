@@ -100,11 +100,16 @@ spec fn Sorted.is_shown_by(self, shape: Shape) -> Bool {
 fn empty_shape(axes: Size, limits: [Limit]) -> Shape {
   proved require axes < Size.max_items(), every limit in limits { limit.coefficients.size == axes }
   proved require limits.all_distinct(limit => limit.label), not can_be_met(axes, limits)
+  claim result.shows_nothing(), result.has_right_labels(axes, limits)
 
   (sides, _) = sorted_sides(limits)
   walls = [vector.unit(axes + 1, axes)] + sides.limits.map(side => side.wall())
-  conflict = roles.conflicting_walls(Walls.new(axes, walls), sides.owners)
-  Shape {
+  cone = Walls.new(axes, walls)
+  proof sides_stand_in(sides.limits, limits)
+  proof sides_leave_no_point(cone.frame(), sides, limits)
+  conflict = roles.conflicting_walls(cone, sides.owners)
+  redundant = sides.all_but(conflict)
+  shape = Shape {
     extent: :empty,
     dimension: none,
     is_flat: false,
@@ -116,8 +121,12 @@ fn empty_shape(axes: Size, limits: [Limit]) -> Shape {
     faces: [],
     flattening: [],
     conflict: sides.labels_of(conflict),
-    redundant: sides.labels_of(sides.all_but(conflict)),
+    redundant: sides.labels_of(redundant),
   }
+
+  proof empty_labels_are_right(cone.frame(), sides, shape, conflict, redundant)
+  proof labels_are_right(shape, axes, sides.limits, limits)
+  shape
 }
 
 fn Sorted.shape(self) -> Shape {
@@ -231,13 +240,15 @@ fn edges_of(cone: Cone, point_count: Size) -> List<Edge> {
 
   if cone.lines.size > 1 { return [] }
 
-  faces = cone.faces_at(List.filled_by(point_count, at => Size(at)))
+  points = List.filled_by(point_count, at => Size(at))
+  faces = cone.faces_at(points)
   var edges = List<Edge>()
   for from in 0..point_count {
     invariant every edge: Edge {
       edges.has(edge) == (edge.is_in(cone.frame(), point_count) and edge.ends(point_count).0 < from)
     }
 
+    prove points[from] == from
     edges.append(edges_from(cone, from, point_count, faces))
   }
 

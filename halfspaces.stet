@@ -217,6 +217,7 @@ pub fn Region.add(edit self, take limit: Limit) fails LimitError {
   @labels.add(limit.label)
   if edit @cone is some(kept) {
     cut_by(edit kept, limit)
+    proof cone_decides(kept.frame(), @space, @limits + [limit])
     if kept.is_empty() { @cone = none }
   }
 
@@ -263,7 +264,12 @@ pub fn Region.shape(self) -> Shape fails Overflow {
   claim if fails { is_too_large(@axes(), @limits) }
   claim terminates
 
-  sorted = @sorted() else return empty_shape(@space, @limits)
+  sorted = @sorted() else {
+    nothing = empty_shape(@space, @limits)
+    proof nothing_is_right(nothing, @axes(), @limits)
+    return nothing
+  }
+
   proof cone_has_limits(sorted, @limits)
   proof sides_stand_in(sorted.sides.limits, @limits)
   shape = sorted.shape()
@@ -292,7 +298,6 @@ pub proof fn order_never_matters(a: Region, b: Region) {
   require a.axes() == b.axes(), have_same_limits(a.limits, b.limits)
   claim if a.outcome() returns first and b.outcome() returns second { first == second }
 
-  same_limits_have_same_sides(a.limits, b.limits)
   sorted_regions_are_identical(a, b)
 }
 

@@ -204,11 +204,6 @@ pub fn bounding_walls(cone: Cone, owners: [Size], candidates: [Size], bound: Vec
 
   // They do that if, beside the opposite wall, they keep everything lying in it.
   opposite = vector.negated(bound)
-  prove every x: Row { row_of(opposite).dot(x) == -row_of(bound).dot(x) } by {
-    row.dot_commutes(row_of(opposite), x)
-    row.dot_commutes(row_of(bound), x)
-  }
-
   walls = [cone.walls[0], opposite] + walls_at(cone, candidates)
   search = Walls { space: cone.space, walls }
   search_owners = [Size(0), Size(0)] + candidates.map(wall => owners[wall])
@@ -323,7 +318,14 @@ fn count_to_force(cone: Walls, needed: [Size], walls: [Size], targets: [Size]) -
     used: 0,
   }
 
-  for target in targets { search.force(target) }
+  for done, target in targets {
+    invariant search.is_for(cone.frame(), needed, walls, targets)
+    invariant every x: Row {
+      not search.lets_by(x) or not cone.frame().is_off(targets[..done], x)
+    }
+
+    search.force(target)
+  }
 
   search.used
 }
@@ -342,13 +344,22 @@ type Search {
   // How many of `walls` it takes to reach the last that was added.
   used: Size,
 }
+  claim @partial.size == @cone.space + 1, @is_added.size == @walls.size, @used <= @walls.size
+  claim @cone.frame().has_walls(@walls), @cone.frame().has_walls(@targets)
+  claim forces(@cone.frame(), @needed + @walls, @targets), @has_added_walls()
+  claim @used == 0 or not forces(@cone.frame(), @needed + @walls[..@used - 1], @targets)
 
 // Uses as many walls as it takes to force one target.
 fn Search.force(edit self, target: Size) {
+  proved require @targets.has(target)
+  claim @follows(old self)
+  claim every x: Row { not @lets_by(x) or @cone.frame().slack(target, x) == 0 }
+
   wall = @cone.walls[target]
   if @partial.lies_in(wall) { return }
+  opposite = vector.negated(wall)
   @rule_out(wall)
-  @rule_out(vector.negated(wall))
+  @rule_out(opposite)
 
   // That leaves a dimension fewer to search, so most of the other targets need no search at all.
   @partial.keep_in(wall)
@@ -356,14 +367,34 @@ fn Search.force(edit self, target: Size) {
 
 // Adds walls until nothing inside them has slack at one side of a target.
 fn Search.rule_out(edit self, side: Vector) {
-  while @partial.find(side) is some(stray) {
+  proved require side.size == @cone.space + 1
+  proved require every x: Row {
+    row_of(side).dot(x) <= 0 or @cone.frame().is_off(@targets, x)
+  }
+
+  claim @follows(old self), every x: Row { not @lets_by(x) or row_of(side).dot(x) <= 0 }
+
+  loop {
+    invariant @follows(old self)
     decreases @is_added.count(done => not done)
 
-    at = first_to_stop(@cone, @walls, @is_added, stray)
-    @partial.add(@cone.walls[@walls[at]])
-    @is_added[at] = true
-    @used = max(@used, at + 1)
+    @stop(@partial.find(side) else return)
   }
+}
+
+// Adds the first wall that stops a stray.
+fn Search.stop(edit self, stray: Vector) {
+  spec x = row_of(stray)
+  proved require stray.size == @cone.space + 1, is_inside(x, @partial.tableau().walls)
+  proved require @cone.frame().is_off(@targets, x)
+  claim @follows(old self)
+  claim @is_added.count(done => not done) < (old @is_added).count(done => not done)
+
+  at = first_to_stop(@cone, @walls, @is_added, stray)
+  prove is_stray(@cone.frame(), @needed + @walls[..at], @targets, x)
+  @partial.add(@cone.walls[@walls[at]])
+  @is_added[at] = true
+  @used = max(@used, at + 1)
 }
 
 // Returns 1 if a vector is inside a wall, 0 if it lies in it, and -1 if it's outside.
@@ -401,7 +432,14 @@ fn simplex_of(cone: Walls, walls: [Size]) -> Simplex {
 
   var partial = Simplex.new(cone.space + 1)
   partial.add(cone.walls[0])
-  for wall in walls { partial.add(cone.walls[wall]) }
+  for done, wall in walls {
+    invariant partial.size == cone.space + 1, partial.tableau().level.is_empty()
+    invariant every x: Row {
+      is_inside(x, partial.tableau().walls) == passes(cone.frame(), walls[..done], x)
+    }
+
+    partial.add(cone.walls[wall])
+  }
 
   partial
 }

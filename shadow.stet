@@ -16,7 +16,7 @@ import ./theory/facets
 import ./theory/frame
 import ./theory/ownership { are_owners, are_whole }
 import ./theory/row { Row }
-import ./vector { Vector, row_of, rows_of }
+import ./vector { Vector, row_of, rows_of, side_of }
 
 pub type Shadow {
   pub readonly cone: read Cone,
@@ -100,14 +100,6 @@ pub fn Shadow.goes_beyond(self, wall: Vector) -> Bool {
   proof casting.casts_decide(@cone.frame(), @sources, @places, rows_of(@casts), row_of(wall))
 
   @casts.any(x => side_of(wall, x) < 0)
-}
-
-// Returns 1 if a vector is inside a wall, 0 if it lies in it, and -1 if it's outside.
-fn side_of(wall: Vector, x: Vector) -> Int {
-  require wall.size == x.size
-  claim result == row_of(wall).dot(row_of(x)).sign()
-
-  vector.dot(wall, x).sign()
 }
 
 // Returns some of the cone's `kept` walls that together keep the shadow inside one of its own, with

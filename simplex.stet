@@ -7,7 +7,7 @@
 
 import ./theory/pivoting { Tableau }
 import ./theory/row { Row, is_along, is_inside, is_slid }
-import ./vector { Vector, row_of, rows_of, slide_to_wall, turned_inward }
+import ./vector { Vector, row_of, rows_of, side_of, slide_to_wall, turned_inward }
 
 data Way { vector: Vector, wall: Size? }
 
@@ -39,6 +39,7 @@ pub fn Simplex.new(size: Size) -> Simplex {
   claim result.size == size, result.walls.is_empty(), result.tableau().level.is_empty()
 
   ways = List.filled_by(size, axis => Way { vector: vector.unit(size, axis), wall: none })
+  proof pivoting.units_span(size, ways.map(way => row_of(way.vector)), [])
   Simplex { size, walls: [], level: proof_only([]), ways }
 }
 
@@ -70,6 +71,13 @@ pub fn Simplex.keep_in(edit self, wall: Vector) {
   at = @ways.find_where(way => not vector.dot(wall, way.vector).is_zero()) else return
   inward = turned_inward(@ways.remove(at).vector, wall)
   slide_all(edit @ways, inward, wall)
+  proof pivoting.keeping_is_right(
+    (old self).tableau(),
+    at,
+    row_of(inward),
+    row_of(wall),
+    @tableau(),
+  )
 }
 
 // Returns a vector that's inside all of the walls, and has some slack at `goal`, if there is one.
@@ -89,10 +97,19 @@ pub fn Simplex.find(edit self, goal: Vector) -> Vector? {
   claim terminates
 
   loop {
+    invariant @size == old @size,
+      @walls == old @walls,
+      @tableau().level == (old self).tableau().level
+    decreases (@tableau().free_ways(), @tableau().unsettled(row_of(goal), @walls.size))
+
+    spec before = @tableau()
     at = try @way_to(goal)
     x = turned_inward(@ways[at].vector, goal)
-    wall = @walls.find_last_where(each => vector.dot(each, x).sign() < 0) else return x
+    wall = last_to_stop(@walls, x) else return x
+    prove before.ways[at] == row_of(@ways[at].vector), before.walls[wall].dot(before.ways[at]) != 0
+    prove before.held[at] < 0 or row_of(x) == before.ways[at]
     @give(at, wall)
+    proof pivoting.step_counts_down(before, row_of(goal), at, wall, @tableau())
   }
 }
 
@@ -103,18 +120,29 @@ fn Simplex.way_to(self, goal: Vector) -> Size? {
   claim if result is some(at) {
     @tableau().is_way_to(row_of(goal), at)
   } else {
-    every at in 0..@ways.size { not @tableau().leads_to(row_of(goal), at) }
+    @tableau().rules_out(row_of(goal))
   }
 
   var best: Size? = none, latest = -1
   for at, way in @ways {
+    invariant if best is some(found) {
+      @tableau().leads_to(row_of(goal), found) and @tableau().held[found] == latest >= 0
+    } else {
+      latest == -1
+    }
+
+    invariant every k in 0..at {
+      not @tableau().leads_to(row_of(goal), k) or 0 <= @tableau().held[k] <= latest
+    }
+
     if way.wall is some(wall) {
-      if wall > latest and vector.dot(goal, way.vector).sign() > 0 { (best, latest) = (at, wall) }
+      if wall > latest and side_of(goal, way.vector) > 0 { (best, latest) = (at, wall) }
     } else if not vector.dot(goal, way.vector).is_zero() {
       return at
     }
   }
 
+  proof if best is none { pivoting.no_way_rules_out(@tableau(), row_of(goal)) }
   best
 }
 
@@ -127,7 +155,9 @@ fn Simplex.give(edit self, at: Size, wall: Size) {
 
   inward = turned_inward(@ways.remove(at).vector, @walls[wall])
   slide_all(edit @ways, inward, @walls[wall])
+  spec turned = row_of(inward)
   @ways.push(Way { vector: inward, wall })
+  proof pivoting.giving_is_right((old self).tableau(), at, turned, wall, @tableau())
 }
 
 // Slides each way along `inward`, until it lies in the wall.
@@ -145,4 +175,19 @@ fn slide_all(edit ways: [Way], inward: Vector, wall: Vector) {
     if vector.dot(wall, way.vector).is_zero() { continue }
     way.vector = slide_to_wall(way.vector, inward, wall)
   }
+}
+
+// Returns the position of the latest wall that a vector is outside.
+fn last_to_stop(walls: [Vector], x: Vector) -> Size? {
+  spec rows = rows_of(walls)
+  proved require every wall in walls { wall.size == x.size }
+  claim if result is some(at) {
+    at < rows.size
+      and rows[at].dot(row_of(x)) < 0
+      and every later in at + 1..rows.size { rows[later].dot(row_of(x)) >= 0 }
+  } else {
+    is_inside(row_of(x), rows)
+  }
+
+  walls.find_last_where(wall => side_of(wall, x) < 0)
 }

@@ -58,6 +58,11 @@ pub fn negated(vector: [Integer]) -> Vector {
     row.dot_is_linear(wall, 1, row_of(result), -1, row_of(vector), 0, row_of(vector))
   }
 
+  claim every x: Row { row_of(result).dot(x) == -row_of(vector).dot(x) } by {
+    row.dot_commutes(row_of(result), x)
+    row.dot_commutes(row_of(vector), x)
+  }
+
   vector.map(entry => entry.neg())
 }
 
@@ -81,6 +86,14 @@ pub fn dot(a: [Integer], b: [Integer]) -> Integer {
   }
 
   if large.is_zero() { Integer.from_i128(small) } else { large.add(Integer.from_i128(small)) }
+}
+
+// Returns 1 if a vector is inside a wall, 0 if it lies in it, and -1 if it's outside.
+pub fn side_of(wall: Vector, x: Vector) -> Int {
+  require wall.size == x.size
+  claim result == row_of(wall).dot(row_of(x)).sign()
+
+  dot(wall, x).sign()
 }
 
 // Returns the shortest vector of integers that points the same way as `p * a + q * b`.
@@ -124,6 +137,7 @@ pub fn turned_inward(take line: Vector, wall: Vector) -> Vector {
   proved require line.size == wall.size, row_of(wall).dot(row_of(line)) != 0
   claim result.size == wall.size, row_of(wall).dot(row_of(result)) > 0
   claim is_lowest(row_of(result)) == is_lowest(row_of(old line))
+  claim row_of(wall).dot(row_of(old line)) < 0 or result == old line
   claim every other: Row {
     (other.dot(row_of(result)) == 0) == (other.dot(row_of(old line)) == 0)
   }

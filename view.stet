@@ -120,7 +120,6 @@ pub proof fn order_never_changes_a_view(a: Region, b: Region, axes: [Int], windo
     first == second
   }
 
-  same_limits_have_same_sides(a.limits, b.limits)
   sorted_regions_are_identical(a, b)
 }
 

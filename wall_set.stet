@@ -46,20 +46,39 @@ pub fn including(take touches: BitSet, position: Size) -> BitSet {
 // Whether a set keeps no spare words, so that it's identical to any other such set of its numbers.
 pub spec fn is_tidy(set: BitSet) -> Bool { identical(set, BitSet.of_words(set.key())) }
 
-// Returns the set that has `places[at]` for each `at` in this one.
+// Whether `moved` is the set that has `places[at]` for each `at` in `touches`.
+pub spec fn is_renumbered(moved: BitSet, touches: BitSet, places: [Size]) -> Bool {
+  (every at, place in places { not touches.has(at) or moved.has(place) }) and every place: Int {
+    not moved.has(place) or any at in 0..places.size { touches.has(at) and places[at] == place }
+  }
+}
+
 pub fn renumbered(touches: BitSet, places: [Size]) -> BitSet {
   proved require every at: Int { not touches.has(at) or 0 <= at < places.size }
-  claim every at, place in places { not touches.has(at) or result.has(place) }
-  claim every place: Int {
-    not result.has(place) or any at in 0..places.size { touches.has(at) and places[at] == place }
-  }
+  claim is_renumbered(result, touches, places)
 
   BitSet.of(touches.list().map(at => places[at]))
 }
 
-pub fn joined(take a: BitSet, b: BitSet) -> BitSet {
-  claim is_tidy(result), every at: Int { result.has(at) == ((old a).has(at) or b.has(at)) }
+// The same, for a set that has a `common` part which is already renumbered as `moved_common`.
+pub fn renumbered_beside(
+  touches: BitSet,
+  places: [Size],
+  common: BitSet,
+  moved_common: BitSet,
+) -> BitSet {
+  proved require every at: Int { not touches.has(at) or 0 <= at < places.size }
+  proved require every at: Int { touches.has(at) or not common.has(at) },
+    is_renumbered(moved_common, common, places)
+  claim is_tidy(result), is_renumbered(result, touches, places)
 
-  a.add_all(b)
-  BitSet.of_words(a.key())
+  var moved = renumbered(without(touches, common), places)
+  moved.add_all(moved_common)
+  tidied(moved)
+}
+
+fn tidied(set: BitSet) -> BitSet {
+  claim is_tidy(result), every at: Int { result.has(at) == set.has(at) }
+
+  BitSet.of_words(set.key())
 }

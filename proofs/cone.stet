@@ -12,6 +12,165 @@ proof fn touches_show_face(cone: Cone, i: Int, j: Int, k: Int) {
     == every wall: Int { c.has(wall) or not (a.has(wall) and b.has(wall)) }
 }
 
+// Whether each of these sets has the same numbers as one of the others.
+spec fn are_among(sets: [BitSet], others: [BitSet]) -> Bool {
+  every set in sets {
+    any other in others {
+      every at: Int { set.has(at) == other.has(at) }
+    }
+  }
+}
+
+// The walls that a ray doesn't touch make no difference to its edges, and nor do the level ones.
+proof fn wanted_are_enough(
+  cone: Cone,
+  wanted: BitSet,
+  rays_on: [BitSet],
+  sets: [BitSet],
+  faces: [BitSet],
+  at: Int,
+) {
+  require 0 <= at < cone.rays.size, cone.are_rays_on(rays_on, wanted, cone.rays.size)
+  require every wall in 0..cone.walls.size {
+    wanted.has(wall) or cone.frame().is_level(wall) or not cone.rays[at].touches.has(wall)
+  }
+
+  require every set in sets {
+    any rays in rays_on { identical(rays, set) }
+  }
+
+  require every wall, rays in rays_on {
+    not wanted.has(wall) or any set in sets { identical(rays, set) }
+  }
+
+  require are_among(faces, sets), are_among(sets, faces)
+  claim cone.are_faces_at(faces, at)
+
+  rays = cone.frame().rays
+  prove every other in 0..rays.size {
+    every third in 0..rays.size {
+      is_on_shared_face(rays[third], rays[at], rays[other], cone.frame().walls)
+        == is_on_faces_of(third, at, other, faces)
+    }
+  } by {
+    touches_show_face(cone, at, other, third)
+    prove is_on_shared_face(rays[third], rays[at], rays[other], cone.frame().walls)
+      == is_on_faces_of(third, at, other, rays_on)
+    prove is_on_faces_of(third, at, other, rays_on) == is_on_faces_of(third, at, other, sets)
+    prove is_on_faces_of(third, at, other, sets) == is_on_faces_of(third, at, other, faces)
+  }
+}
+
+// Whether the ray at `a` is on each of these faces that the one at `b` is.
+spec fn is_as_close(a: Int, b: Int, faces: [BitSet]) -> Bool {
+  every face in faces { face.has(a) or not face.has(b) }
+}
+
+// Whether the neighbors of the ray at `at` are the rays that no third is as close as.
+spec fn Cone.are_own_faces(self, at: Int, faces: [BitSet]) -> Bool {
+  opaque
+  every other in 0..@rays.size {
+    @frame().are_adjacent(at, other)
+      == (other != at and every third in 0..@rays.size {
+        third == at or third == other or not is_as_close(third, other, faces)
+      })
+  }
+}
+
+proof fn own_faces_decide(cone: Cone, at: Int, faces: [BitSet], own: [BitSet]) {
+  require cone.are_faces_at(faces, at), identical(own, faces.filter(face => face.has(at)))
+  claim cone.are_own_faces(at, own)
+
+  unfold cone.are_faces_at(faces, at)
+  prove every other in 0..cone.rays.size {
+    every third in 0..cone.rays.size {
+      is_on_faces_of(third, at, other, faces) == is_as_close(third, other, own)
+    }
+  }
+}
+
+// Whether `closest` has the open rays that are as close as any one of its own, and `apart` has the
+// rays that one isn't as close as.
+spec fn are_closest(closest: BitSet, apart: BitSet, open: BitSet, faces: [BitSet]) -> Bool {
+  (any at: Int { closest.has(at) }) and every at: Int {
+    if closest.has(at) {
+      every other: Int {
+        closest.has(other) == (open.has(other) and is_as_close(other, at, faces))
+          and apart.has(other) == not is_as_close(at, other, faces)
+      }
+    }
+  }
+}
+
+// The neighbors that aren't open have been found, and what's as close as an open ray is open too.
+spec fn Cone.is_sifted(self, at: Int, faces: [BitSet], open: BitSet, found: BitSet) -> Bool {
+  (every other: Int {
+    found.has(other) == (@frame().are_adjacent(at, other) and not open.has(other))
+  })
+    and every other: Int {
+      if open.has(other) {
+        0 <= other < @rays.size and other != at and every third in 0..@rays.size {
+          third == at or open.has(third) or not is_as_close(third, other, faces)
+        }
+      }
+    }
+}
+
+spec fn count_before(set: BitSet, end: Size) -> Int {
+  claim result >= 0
+
+  if end == 0 { 0 } else { count_before(set, end - 1) + Int(set.has(end - 1)) }
+}
+
+proof fn fewer_are_left(before: BitSet, after: BitSet, gone: Int, end: Size) {
+  require every at: Int { before.has(at) or not after.has(at) }
+  require 0 <= gone <= Int.max_value(), before.has(gone), not after.has(gone)
+  claim count_before(after, end) + Int(gone < end) <= count_before(before, end)
+
+  if end > 0 { fewer_are_left(before, after, gone, end - 1) }
+}
+
+proof fn pass_keeps_sifted(
+  cone: Cone,
+  at: Int,
+  faces: [BitSet],
+  was_open: BitSet,
+  was_found: BitSet,
+  closest: BitSet,
+  apart: BitSet,
+  taken: Int,
+  open: BitSet,
+  found: BitSet,
+) {
+  spec is_alone = every other: Int { other == taken or not closest.has(other) }
+
+  require Int.min_value() <= taken <= Int.max_value()
+  require cone.are_own_faces(at, faces), cone.is_sifted(at, faces, was_open, was_found)
+  require are_closest(closest, apart, was_open, faces), closest.has(taken)
+  require every other: Int {
+    open.has(other) == (was_open.has(other) and apart.has(other))
+  }
+
+  require every other: Int {
+    found.has(other) == (was_found.has(other) or (other == taken and is_alone))
+  }
+
+  claim cone.is_sifted(at, faces, open, found)
+  claim count_before(open, cone.rays.size) < count_before(was_open, cone.rays.size)
+
+  unfold cone.are_own_faces(at, faces)
+  prove was_open.has(taken), not open.has(taken)
+  fewer_are_left(was_open, open, taken, cone.rays.size)
+  prove cone.frame().are_adjacent(at, taken) == is_alone
+  prove every other in 0..cone.rays.size {
+    if was_open.has(other) and not open.has(other) and other != taken {
+      not cone.frame().are_adjacent(at, other)
+    }
+  } by {
+    prove is_as_close(taken, other, faces)
+  }
+}
+
 // The positions before `end` of the rays that aren't outside a wall.
 spec fn kept_before(sides: [Int], end: Int) -> List<Int> {
   require end <= sides.size

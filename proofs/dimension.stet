@@ -3,13 +3,10 @@
 part of halfspaces
 
 spec fn Shape.shows_dimension(self, cone: Frame) -> Bool {
-  if cone.has_point() {
-    @dimension is some(count)
-      and roles.is_dimension(count, cone)
-      and @is_flat == (count < cone.size - 1)
-  } else {
-    @dimension is none and not @is_flat
-  }
+  cone.has_point()
+    and @dimension is some(count)
+    and roles.is_dimension(count, cone)
+    and @is_flat == (count < cone.size - 1)
 }
 
 // A limit is an equation just if its wall is level.
@@ -89,7 +86,7 @@ proof fn dimension_is_right(shape: Shape, cone: Frame, axes: Int, limits: [Limit
 
   walls_are_limits(cone, axes, limits)
   has_point_if_met(cone, axes, limits)
-  if cone.has_point() and shape.dimension is some(count) {
+  if shape.dimension is some(count) {
     equations = limits.filter(limit => limit.is_equation(axes, limits))
     walls = walls_of(axes, equations)
     equations_are_level(cone, axes, limits)

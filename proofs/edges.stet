@@ -10,9 +10,7 @@ proof fn edges_are_right(shape: Shape, cone: Frame, axes: Int, limits: [Limit]) 
   require is_cone_of(cone, axes, limits), shape.shows(cone), shape.shows_edges(cone)
   claim shape.has_just_the_edges(axes, limits)
 
-  if cone.has_point() {
-    listed = Frame { ..cone, walls: walls_of(axes, limits) }
-    count = shape.vertices.size + shape.anchors.size
-    prove every edge: Edge { edge.is_in(cone, count) == edge.is_in(listed, count) }
-  }
+  listed = Frame { ..cone, walls: walls_of(axes, limits) }
+  count = shape.vertices.size + shape.anchors.size
+  prove every edge: Edge { edge.is_in(cone, count) == edge.is_in(listed, count) }
 }

@@ -42,25 +42,48 @@ spec fn Shape.has_right_labels(self, axes: Int, limits: [Limit]) -> Bool {
     and @has_right_roles(axes, limits)
 }
 
+// Whether a cone has a wall for each of the sides, in order. Its rays needn't be known.
+spec fn Sides.are_walls_of(self, cone: Frame) -> Bool {
+  cone.is_weighted() and has_wall_for_each(cone, @limits)
+}
+
+proof fn sides_have_walls(cone: Frame, sides: Sides) {
+  require sides.are_walls_of(cone)
+  claim has_walls_of(cone, cone.size - 1, sides.limits)
+}
+
+proof fn sides_leave_no_point(cone: Frame, sides: Sides, limits: [Limit]) {
+  require sides.are_walls_of(cone),
+    say_the_same(sides.limits, limits),
+    not can_be_met(cone.size - 1, limits)
+  claim ownership.are_owners(sides.owners, cone), not can_be_met(cone.size - 1, sides.limits)
+  claim every x: Row { not is_inside(x, cone.walls) or x.at(cone.size - 1) == 0 }
+
+  sides_have_walls(cone, sides)
+  sides_have_owners(cone, sides.owners, sides.limits)
+  prove every x: Row { satisfies(x, sides.limits) == satisfies(x, limits) }
+}
+
 proof fn limits_have_walls(region: Sorted) {
   claim has_walls_of(region.cone.frame(), region.axes(), region.sides.limits)
   claim every at, limit in region.sides.limits { region.cone.frame().walls[at + 1] == limit.row() }
-  claim region.cone.frame().has_point() == can_be_met(region.axes(), region.sides.limits)
+  claim can_be_met(region.axes(), region.sides.limits)
 
+  sides_have_walls(region.cone.frame(), region.sides)
   has_point_if_met(region.cone.frame(), region.axes(), region.sides.limits)
 }
 
-proof fn redundant_are_right(region: Sorted, shape: Shape, kept: [Size]) {
-  require facets.are_just_enough(region.cone.frame(), region.sides.owners, kept)
-  require every wall in kept { 1 <= wall <= region.sides.limits.size }
-  require every at, limit in region.sides.limits {
+proof fn redundant_are_right(cone: Frame, sides: Sides, shape: Shape, kept: [Size]) {
+  require sides.are_walls_of(cone), facets.are_just_enough(cone, sides.owners, kept)
+  require every wall in kept { 1 <= wall <= sides.limits.size }
+  require every at, limit in sides.limits {
     shape.redundant.has(limit.label) == every wall in kept { wall != at + 1 }
   }
 
-  claim shape.has_right_redundant(region.axes(), region.sides.limits)
+  claim shape.has_right_redundant(cone.size - 1, sides.limits)
 
-  (cone, axes, limits) = (region.cone.frame(), region.axes(), region.sides.limits)
-  limits_have_walls(region)
+  (axes, limits) = (cone.size - 1, sides.limits)
+  sides_have_walls(cone, sides)
 
   prove every x: Row {
     if shape.keeps(x, axes, limits) { satisfies(x, limits) }
@@ -71,23 +94,23 @@ proof fn redundant_are_right(region: Sorted, shape: Shape, kept: [Size]) {
   prove every at, needed in limits {
     shape.redundant.has(needed.label) or shape.needs(needed, axes, limits)
   } by {
-    if not shape.redundant.has(needed.label) { limit_is_needed(region, shape, kept, at) }
+    if not shape.redundant.has(needed.label) { limit_is_needed(cone, sides, shape, kept, at) }
   }
 }
 
-proof fn limit_is_needed(region: Sorted, shape: Shape, kept: [Size], at: Int) {
-  require 0 <= at < region.sides.limits.size,
-    facets.is_needed(region.cone.frame(), region.sides.owners, kept, at + 1)
-  require every k, limit in region.sides.limits {
+proof fn limit_is_needed(cone: Frame, sides: Sides, shape: Shape, kept: [Size], at: Int) {
+  require sides.are_walls_of(cone)
+  require 0 <= at < sides.limits.size, facets.is_needed(cone, sides.owners, kept, at + 1)
+  require every k, limit in sides.limits {
     shape.redundant.has(limit.label) or any wall in kept { wall == k + 1 }
   }
 
-  claim shape.needs(region.sides.limits[at], region.axes(), region.sides.limits)
+  claim shape.needs(sides.limits[at], cone.size - 1, sides.limits)
 
-  (cone, axes, limits) = (region.cone.frame(), region.axes(), region.sides.limits)
-  limits_have_walls(region)
+  (axes, limits) = (cone.size - 1, sides.limits)
+  sides_have_walls(cone, sides)
   prove every x: Row {
-    if facets.is_only_outside(cone, region.sides.owners, kept, at + 1, x) {
+    if facets.is_only_outside(cone, sides.owners, kept, at + 1, x) {
       shape.needs(limits[at], axes, limits)
     }
   }
@@ -98,6 +121,27 @@ spec fn Sides.are_the_rest(self, rest: [Size], kept: [Size]) -> Bool {
   @are_walls(rest) and every wall in 1..@limits.size + 1 {
     (any each in rest { each == wall }) == every each in kept { each != wall }
   }
+}
+
+proof fn empty_labels_are_right(
+  cone: Frame,
+  sides: Sides,
+  shape: Shape,
+  conflict: [Size],
+  rest: [Size],
+) {
+  require sides.are_walls_of(cone), not can_be_met(cone.size - 1, sides.limits)
+  require shape.faces.is_empty(), shape.flattening.is_empty()
+  require cone.are_limits(conflict),
+    forcing.just_forces(cone, sides.owners, conflict, [0]),
+    sides.are_the_rest(rest, conflict)
+  require are_labels_of(shape.conflict, sides.limits, conflict)
+  require are_labels_of(shape.redundant, sides.limits, rest)
+
+  claim shape.has_right_labels(cone.size - 1, sides.limits)
+
+  sides_have_walls(cone, sides)
+  redundant_are_right(cone, sides, shape, conflict)
 }
 
 // Whether a face lists what's on a wall of a sorted cone, whose first `point_count` rays are
@@ -153,7 +197,7 @@ proof fn occupied_labels_are_right(
   ownership.shared_walls_are_level(region.sides.owners, whole)
   labels_follow_walls(region.sides, shape.faces.map(face => face.label), walls, walls)
   facets.kept_are_just_enough(whole, region.sides.owners, level, flattening, walls)
-  redundant_are_right(region, shape, flattening + walls)
+  redundant_are_right(whole, region.sides, shape, flattening + walls)
   prove every at, limit in limits { limit.is_equation(axes, limits) == whole.is_level(at + 1) } by {
     equation_is_level(whole, axes, limits, limit, at + 1)
   }

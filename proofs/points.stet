@@ -2,17 +2,29 @@
 
 part of halfspaces
 
-// Whether the shape lists just what the cone has, or nothing if that has no point.
+// Whether the shape lists just what the cone has, which includes a point.
 spec fn Shape.shows(self, cone: Frame) -> Bool {
-  has_directions = @rays.size + @lines.size > 0
-  if cone.has_point() {
-    @rows() == cone.rays
-      and direction_rows(@lines) == cone.lines
-      and (if @lines.is_empty() { @anchors.is_empty() } else { @vertices.is_empty() })
-      and @extent == if has_directions { :unbounded } else { :bounded }
-  } else {
-    @vertices.is_empty() and @anchors.is_empty() and not has_directions and @extent == :empty
-  }
+  cone.has_point()
+    and @rows() == cone.rays
+    and direction_rows(@lines) == cone.lines
+    and (if @lines.is_empty() { @anchors.is_empty() } else { @vertices.is_empty() })
+    and @extent == if @rays.size + @lines.size > 0 { :unbounded } else { :bounded }
+}
+
+// Whether the shape is that of an empty region, apart from its labels.
+spec fn Shape.shows_nothing(self) -> Bool {
+  @extent == :empty
+    and @dimension is none
+    and not @is_flat
+    and @vertices.size + @anchors.size + @rays.size + @lines.size + @edges.size == 0
+}
+
+proof fn nothing_is_right(shape: Shape, axes: Int, limits: [Limit]) {
+  require shape.shows_nothing(), not can_be_met(axes, limits)
+  claim shape.is_within(limits), shape.has_right_extent(axes, limits)
+  claim shape.has_right_dimension(axes, limits), shape.has_just_the_corners(axes, limits)
+  claim shape.misses_nothing(axes, limits), shape.has_nothing_spare(axes, limits)
+  claim shape.has_just_the_edges(axes, limits)
 }
 
 proof fn cone_has_limits(sorted: Sorted, limits: [Limit]) {
@@ -77,13 +89,21 @@ proof fn has_point_if_met(cone: Frame, axes: Int, limits: [Limit]) {
   }
 }
 
+proof fn cone_decides(cone: Frame, axes: Int, limits: [Limit]) {
+  require cone.is_right(),
+    cone.is_weighted(),
+    cone.size == axes + 1,
+    has_wall_for_each(cone, sides_of(limits))
+  claim cone.has_point() == can_be_met(axes, limits)
+
+  walls_are_limits(cone, axes, limits)
+  has_point_if_met(cone, axes, limits)
+}
+
 proof fn emptiness_is_right(region: Region) {
   claim (region.cone is none) == not can_be_met(region.axes(), region.limits)
 
-  if region.cone is some(kept) {
-    walls_are_limits(kept.frame(), region.axes(), region.limits)
-    has_point_if_met(kept.frame(), region.axes(), region.limits)
-  }
+  if region.cone is some(kept) { cone_decides(kept.frame(), region.axes(), region.limits) }
 }
 
 proof fn points_come_first(cone: Frame) {
@@ -105,7 +125,7 @@ proof fn points_come_first(cone: Frame) {
 
 // The same facts as `shows`, for one item at a time.
 proof fn listed_rows(shape: Shape, cone: Frame) {
-  require shape.shows(cone), cone.has_point()
+  require shape.shows(cone)
 
   spec count = shape.vertices.size + shape.anchors.size
   claim cone.rays.size == count + shape.rays.size, cone.lines.size == shape.lines.size
@@ -116,7 +136,7 @@ proof fn listed_rows(shape: Shape, cone: Frame) {
 }
 
 proof fn listed_weights(shape: Shape, cone: Frame) {
-  require shape.shows(cone), cone.has_point(), unique.is_standard(cone)
+  require shape.shows(cone), unique.is_standard(cone)
 
   spec count = shape.vertices.size + shape.anchors.size
   claim every at in 0..cone.rays.size { cone.rays[at].at(cone.size - 1).sign() == Int(at < count) }
@@ -153,10 +173,7 @@ proof fn limit_allows(cone: Frame, limit: Limit, numbers: [Int], scale: Int) {
 }
 
 proof fn shape_is_within(shape: Shape, cone: Frame, axes: Int, limits: [Limit]) {
-  require unique.is_standard(cone),
-    has_walls_of(cone, axes, limits),
-    shape.shows(cone),
-    cone.has_point()
+  require unique.is_standard(cone), has_walls_of(cone, axes, limits), shape.shows(cone)
   claim shape.is_within(limits)
 
   listed_rows(shape, cone)
@@ -206,7 +223,7 @@ proof fn extent_is_right(shape: Shape, cone: Frame, axes: Int, limits: [Limit]) 
 
   has_point_if_met(cone, axes, limits)
   has_direction_if_endless(cone, axes, limits)
-  if cone.has_point() { listed_weights(shape, cone) }
+  listed_weights(shape, cone)
 }
 
 proof fn point_is_corner(cone: Frame, axes: Int, limits: [Limit], at: Int) {
@@ -238,7 +255,7 @@ proof fn corners_are_right(shape: Shape, cone: Frame, axes: Int, limits: [Limit]
   require unique.is_standard(cone), has_walls_of(cone, axes, limits), shape.shows(cone)
   claim shape.has_just_the_corners(axes, limits)
 
-  if cone.has_point() { listed_rows(shape, cone) }
+  listed_rows(shape, cone)
 
   prove every at, vertex in shape.vertices { is_corner(vertex.row(), axes, limits) } by {
     point_is_corner(cone, axes, limits, at)
@@ -276,11 +293,9 @@ proof fn nothing_is_spare(shape: Shape, cone: Frame, axes: Int, limits: [Limit])
   require is_cone_of(cone, axes, limits), has_walls_of(cone, axes, limits), shape.shows(cone)
   claim shape.has_nothing_spare(axes, limits)
 
-  if cone.has_point() {
-    frame.any_wall_order_is_right(cone, Frame { ..cone, walls: walls_of(axes, limits) })
-    listed_rows(shape, cone)
-    listed_weights(shape, cone)
-  }
+  frame.any_wall_order_is_right(cone, Frame { ..cone, walls: walls_of(axes, limits) })
+  listed_rows(shape, cone)
+  listed_weights(shape, cone)
 }
 
 proof fn points_are_right(shape: Shape, cone: Frame, axes: Int, limits: [Limit]) {
@@ -290,7 +305,7 @@ proof fn points_are_right(shape: Shape, cone: Frame, axes: Int, limits: [Limit])
   claim shape.misses_nothing(axes, limits), shape.has_nothing_spare(axes, limits)
 
   walls_are_limits(cone, axes, limits)
-  if cone.has_point() { shape_is_within(shape, cone, axes, limits) }
+  shape_is_within(shape, cone, axes, limits)
   extent_is_right(shape, cone, axes, limits)
   corners_are_right(shape, cone, axes, limits)
   nothing_is_missing(shape, cone, axes, limits)

@@ -70,3 +70,34 @@ proof fn round_keeps_state(
   prove are_whole_among(owners, needed, walls)
   prove cone.are_limits(own), cone.are_limits(needed)
 }
+
+spec fn Search.is_for(self, cone: Frame, needed: [Size], walls: [Size], targets: [Size]) -> Bool {
+  @cone.frame() == cone and @needed == needed and @walls == walls and @targets == targets
+}
+
+// Whether this is the same search as `earlier`, and has used at least as many walls.
+spec fn Search.follows(self, earlier: Search) -> Bool {
+  @is_for(earlier.cone.frame(), earlier.needed, earlier.walls, earlier.targets)
+    and @used >= earlier.used
+}
+
+// Whether a row is inside the needed walls and the used ones.
+spec fn Search.lets_by(self, x: Row) -> Bool {
+  passes(@cone.frame(), @needed, x)
+    and every at, wall in @walls { at >= @used or @cone.frame().slack(wall, x) >= 0 }
+}
+
+// The simplex looks at all that's let by, and stops whatever a needed or an added wall does.
+spec fn Search.has_added_walls(self) -> Bool {
+  state = @partial.tableau()
+  @is_added.size == @walls.size
+    and (every x: Row {
+      not @lets_by(x) or (is_inside(x, state.walls) and row.is_along(x, state.level))
+    })
+    and every x: Row {
+      if is_inside(x, state.walls) {
+        passes(@cone.frame(), @needed, x)
+          and every at, wall in @walls { not @is_added[at] or @cone.frame().slack(wall, x) >= 0 }
+      }
+    }
+}
