@@ -20,6 +20,7 @@ pub fn Cone.level_positions(self) -> BitSet {
     }
 
     positions.retain_all(ray.touches)
+    if positions.is_empty() { break }
   }
 
   positions
