@@ -131,6 +131,7 @@ pub fn Cone.neighbors(self, at: Size, faces: [BitSet]) -> List<Size> {
 
   // Each pass finds one neighbor, and rules out all the rays that it's closer than.
   while open.first_from(0) is not none {
+    // Every neighbor is either found or still open.
     invariant @is_sifted(at, own, open, found)
     decreases count_before(open, @rays.size)
 

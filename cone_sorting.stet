@@ -54,10 +54,6 @@ fn Cone.renumbered_rays(
   var rays = List<Ray>()
   for at in sequence {
     ray = @rays[at]
-    prove every wall: Int { not level.has(wall) or ray.touches.has(wall) } by {
-      prove @frame().rays[at] == row_of(ray.vector)
-    }
-
     touches = wall_set.renumbered_beside(ray.touches, places, level, level_places)
     rays.push(Ray { vector: ray.vector, touches })
   }

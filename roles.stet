@@ -318,11 +318,8 @@ fn count_to_force(cone: Walls, needed: [Size], walls: [Size], targets: [Size]) -
     used: 0,
   }
 
-  for done, target in targets {
+  for target in targets {
     invariant search.is_for(cone.frame(), needed, walls, targets)
-    invariant every x: Row {
-      not search.lets_by(x) or not cone.frame().is_off(targets[..done], x)
-    }
 
     search.force(target)
   }
@@ -375,7 +372,6 @@ fn Search.rule_out(edit self, side: Vector) {
   claim @follows(old self), every x: Row { not @lets_by(x) or row_of(side).dot(x) <= 0 }
 
   loop {
-    invariant @follows(old self)
     decreases @is_added.count(done => not done)
 
     @stop(@partial.find(side) else return)
@@ -433,7 +429,6 @@ fn simplex_of(cone: Walls, walls: [Size]) -> Simplex {
   var partial = Simplex.new(cone.space + 1)
   partial.add(cone.walls[0])
   for done, wall in walls {
-    invariant partial.size == cone.space + 1, partial.tableau().level.is_empty()
     invariant every x: Row {
       is_inside(x, partial.tableau().walls) == passes(cone.frame(), walls[..done], x)
     }

@@ -97,16 +97,12 @@ pub fn Simplex.find(edit self, goal: Vector) -> Vector? {
   claim terminates
 
   loop {
-    invariant @size == old @size,
-      @walls == old @walls,
-      @tableau().level == (old self).tableau().level
     decreases (@tableau().free_ways(), @tableau().unsettled(row_of(goal), @walls.size))
 
     spec before = @tableau()
     at = try @way_to(goal)
     x = turned_inward(@ways[at].vector, goal)
     wall = last_to_stop(@walls, x) else return x
-    prove before.ways[at] == row_of(@ways[at].vector), before.walls[wall].dot(before.ways[at]) != 0
     prove before.held[at] < 0 or row_of(x) == before.ways[at]
     @give(at, wall)
     proof pivoting.step_counts_down(before, row_of(goal), at, wall, @tableau())

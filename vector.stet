@@ -60,7 +60,6 @@ pub fn negated(vector: [Integer]) -> Vector {
 
   claim every x: Row { row_of(result).dot(x) == -row_of(vector).dot(x) } by {
     row.dot_commutes(row_of(result), x)
-    row.dot_commutes(row_of(vector), x)
   }
 
   vector.map(entry => entry.neg())

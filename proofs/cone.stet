@@ -57,7 +57,6 @@ proof fn wanted_are_enough(
     prove is_on_shared_face(rays[third], rays[at], rays[other], cone.frame().walls)
       == is_on_faces_of(third, at, other, rays_on)
     prove is_on_faces_of(third, at, other, rays_on) == is_on_faces_of(third, at, other, sets)
-    prove is_on_faces_of(third, at, other, sets) == is_on_faces_of(third, at, other, faces)
   }
 }
 
@@ -81,7 +80,6 @@ proof fn own_faces_decide(cone: Cone, at: Int, faces: [BitSet], own: [BitSet]) {
   require cone.are_faces_at(faces, at), identical(own, faces.filter(face => face.has(at)))
   claim cone.are_own_faces(at, own)
 
-  unfold cone.are_faces_at(faces, at)
   prove every other in 0..cone.rays.size {
     every third in 0..cone.rays.size {
       is_on_faces_of(third, at, other, faces) == is_as_close(third, other, own)
@@ -159,16 +157,8 @@ proof fn pass_keeps_sifted(
   claim count_before(open, cone.rays.size) < count_before(was_open, cone.rays.size)
 
   unfold cone.are_own_faces(at, faces)
-  prove was_open.has(taken), not open.has(taken)
   fewer_are_left(was_open, open, taken, cone.rays.size)
   prove cone.frame().are_adjacent(at, taken) == is_alone
-  prove every other in 0..cone.rays.size {
-    if was_open.has(other) and not open.has(other) and other != taken {
-      not cone.frame().are_adjacent(at, other)
-    }
-  } by {
-    prove is_as_close(taken, other, faces)
-  }
 }
 
 // The positions before `end` of the rays that aren't outside a wall.

@@ -70,12 +70,6 @@ pub proof fn units_span(size: Int, ways: [Row], level: [Row]) {
   } by {
     prove every axis in 0..size { wall.at(axis) == 0 } by {
       row.picks_entry_of_wall(wall, size, axis)
-      prove wall.dot(ways[axis]) == 0
-    }
-
-    prove every x: Row { wall.dot(x) == 0 } by {
-      row.zero_dot(x, wall, max(size, x.entries.size))
-      row.dot_commutes(wall, x)
     }
   }
 }
@@ -131,13 +125,6 @@ proof fn had_all_ways(
   claim every x: Row { not is_along(x, before.level) or other.dot(x) == 0 }
 
   slid_sides(before, at, inward, wall, after)
-  prove every k, way in before.ways { other.dot(way) == 0 } by {
-    if k != at {
-      prove other.dot(after.ways[if k < at { k } else { k - 1 }]) == 0
-    }
-  }
-
-  unfold span(before.size, before.ways, before.level)
 }
 
 proof fn slid_ways_are_right(before: Tableau, at: Int, inward: Row, wall: Row, after: Tableau) {
@@ -149,15 +136,9 @@ proof fn slid_ways_are_right(before: Tableau, at: Int, inward: Row, wall: Row, a
     wall.dot(after.ways[k]) == 0 and is_along(after.ways[k], before.level)
   }
 
-  claim every k in 0..before.ways.size - 1 { after.has_own_wall(k) } by {
-    slid_sides(before, at, inward, wall, after)
-    from = if k < at { k } else { k + 1 }
-    prove before.has_own_wall(from), after.held[k] == before.held[from]
-    if after.held[k] >= 0 { prove before.walls[after.held[k]].dot(inward) == 0 }
-  }
+  claim every k in 0..before.ways.size - 1 { after.has_own_wall(k) }
 
   slid_sides(before, at, inward, wall, after)
-  prove is_along(inward, before.level)
 }
 
 // A way is dropped, and the others are slid along it to a wall that becomes level.
@@ -182,8 +163,6 @@ pub proof fn keeping_is_right(before: Tableau, at: Int, inward: Row, wall: Row, 
       mix(wall.dot(inward), other, -other.dot(inward), wall),
     )
   }
-
-  prove span(after.size, after.ways, after.level)
 }
 
 // A way gets the wall at `position`, and goes last.
@@ -202,12 +181,7 @@ pub proof fn giving_is_right(before: Tableau, at: Int, inward: Row, position: In
     if other.entries.size == after.size and every way in after.ways { other.dot(way) == 0 } {
       every x: Row { not is_along(x, after.level) or other.dot(x) == 0 }
     }
-  } by {
-    had_all_ways(before, at, inward, wall, after, other)
   }
-
-  prove span(after.size, after.ways, after.level)
-  prove after.has_own_wall(last)
 }
 
 // Whether the part of `x` that goes along the way at `at` takes it no closer to the goal.
@@ -231,10 +205,7 @@ proof fn parts_add_up(state: Tableau, goal: Row, x: Row, end: Int) {
   decreases end
   claim goal.dot(x) <= 0
 
-  if end == 0 {
-    unfold span(state.size, state.ways, state.level)
-    return
-  }
+  if end == 0 { return }
 
   way = state.ways[end - 1]
   if goal.dot(way) == 0 {
@@ -246,15 +217,8 @@ proof fn parts_add_up(state: Tableau, goal: Row, x: Row, end: Int) {
   wall = state.walls[state.held[end - 1]]
   rest = mix(wall.dot(way), goal, -goal.dot(way), wall)
   row.mixed_wall(wall.dot(way), goal, -goal.dot(way), wall)
-  prove wall.dot(way) > 0, rest.dot(way) == 0
-  prove every at, other in state.ways {
-    at == end - 1 or rest.dot(other).sign() == goal.dot(other).sign()
-  } by {
-    prove at == end - 1 or wall.dot(other) == 0
-  }
 
   parts_add_up(state, rest, x, end - 1)
-  prove goal.dot(way) * wall.dot(x) <= 0
 }
 
 pub proof fn no_way_rules_out(state: Tableau, goal: Row) {
@@ -265,10 +229,6 @@ pub proof fn no_way_rules_out(state: Tableau, goal: Row) {
   prove every x: Row {
     if is_inside(x, state.walls) and is_along(x, state.level) { goal.dot(x) <= 0 }
   } by {
-    prove every at in 0..state.ways.size { state.is_no_help(goal, x, at) } by {
-      prove not state.leads_to(goal, at), state.has_own_wall(at)
-    }
-
     parts_add_up(state, goal, x, state.ways.size)
   }
 }
@@ -316,18 +276,6 @@ spec fn agree_before(a: Tableau, b: Tableau, position: Int) -> Bool {
     and every wall in 0..position { a.held.has(wall) == b.held.has(wall) }
 }
 
-proof fn stops_the_same(a: Tableau, b: Tableau, goal: Row, position: Int) {
-  require agree_before(a, b, position)
-  claim a.stops_any(goal, position) == b.stops_any(goal, position)
-
-  prove every x: Row {
-    a.is_stopped_by(goal, position, x) == b.is_stopped_by(goal, position, x)
-  }
-
-  unfold a.stops_any(goal, position)
-  unfold b.stops_any(goal, position)
-}
-
 proof fn settling_counts_down(before: Tableau, after: Tableau, goal: Row, position: Int, end: Int) {
   require position >= 0,
     agree_before(before, after, position),
@@ -337,10 +285,7 @@ proof fn settling_counts_down(before: Tableau, after: Tableau, goal: Row, positi
   claim end > position or after.unsettled(goal, end) == before.unsettled(goal, end)
   claim end <= position or after.unsettled(goal, end) < before.unsettled(goal, end)
 
-  if end > 0 {
-    settling_counts_down(before, after, goal, position, end - 1)
-    if end - 1 <= position { stops_the_same(before, after, goal, end - 1) }
-  }
+  if end > 0 { settling_counts_down(before, after, goal, position, end - 1) }
 }
 
 // The wall that's given up stops nothing, so it wasn't settled.
@@ -353,17 +298,9 @@ proof fn leaving_wall_stops_none(state: Tableau, goal: Row, at: Int) {
 
   prove every x: Row { not state.is_stopped_by(goal, state.held[at], x) } by {
     if state.is_stopped_by(goal, state.held[at], x) {
-      prove every k in 0..state.ways.size { state.is_no_help(goal, x, k) } by {
-        prove state.has_own_wall(k), state.has_own_wall(at), state.held.has(state.held[k])
-        prove k == at or state.held[k] != state.held[at]
-        prove not state.leads_to(goal, k) or 0 <= state.held[k] <= state.held[at]
-      }
-
       parts_add_up(state, goal, x, state.ways.size)
     }
   }
-
-  unfold state.stops_any(goal, state.held[at])
 }
 
 // A step takes the way at `at`, and gives it the latest wall that stops it.
@@ -385,25 +322,9 @@ pub proof fn step_counts_down(before: Tableau, goal: Row, at: Int, position: Int
   given_up = before.held[at]
   if given_up < 0 { return }
 
-  prove before.has_own_wall(at)
-  prove every k, wall in before.held { wall != position and (k == at or wall != given_up) } by {
-    prove before.has_own_wall(k)
-  }
-
-  prove before.held.has(given_up),
-    not before.held.has(position),
-    after.held.has(position),
-    not after.held.has(given_up)
-  prove every wall in 0..min(position, given_up) { before.held.has(wall) == after.held.has(wall) }
   if position < given_up {
-    prove every k, wall in before.held {
-      not 0 <= wall < position or before.walls[wall].dot(before.ways[at]) == 0
-    } by {
-      prove before.has_own_wall(k)
-    }
-
+    // The wall that's taken up stops this very way, so it wasn't settled.
     prove before.is_stopped_by(goal, position, before.ways[at])
-    unfold before.stops_any(goal, position)
   } else {
     leaving_wall_stops_none(before, goal, at)
   }
