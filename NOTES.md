@@ -18,6 +18,9 @@ None.
 10. Every outline goes once around, in the stated direction, and never crosses itself.
 11. Neither the order of my limits, nor removing those called redundant, changes a view.
 12. An equation lets through exactly the points where its sum equals its value.
+13. Once my region is empty, adding a limit is quick, however many I add.
+14. Limits that repeat others, or whose coefficients are all 0, don't make a large shape much slower
+    to find.
 
 ## Other rules that a user would notice
 - Every limit includes its boundary. There's no strict `<` or `>`.
@@ -44,6 +47,12 @@ None.
 - An empty region isn't flat, and has no directions. A single point is flat and has no faces. A
   space with no axes is allowed, and its one point isn't flat.
 - Each line's first nonzero step is positive, and every other line, ray and anchor is 0 on that axis.
+- Limits that are added to an empty region are still checked and kept, and count when its conflict
+  is chosen.
+- A mix of up to 30 ingredients whose caps can't fill its total gives its conflict within a few
+  seconds, whatever the labels.
+- Axes that equations work out from the others, such as 60 nutrients of a mix, leave its shape
+  taking a few seconds at most, with no sudden jump as more are added.
 - `Region.new` requires fewer than 2^48 axes, though memory runs out long before that.
 
 ### Equations

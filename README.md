@@ -185,6 +185,7 @@ Stet doesn't let code of your own that says `must not panic` call the package, b
   dimension fewer than the region.
 - That an equation gives the very same corners, edges, directions and outlines as a pair of limits.
   Both are proved right for the same points, but no claim compares them.
+- How long anything takes.
 - `at_most`, `at_least` and `exactly`, the text of points and errors, and `to_floats`.
 
 tests/ also compares whole shapes and views with brute-force models that share no code with the
@@ -194,21 +195,38 @@ denominator, a ray and a line overflows.
 
 ## Speed
 
-test/large.stet checks large regions whose shapes are known. In an optimized build, 2,500 limits
-with as many corners in three dimensions take about 1.2 s in all, and 40 limits with 8,400 corners
-in six take about 0.3 s. Each `add` looks at every corner, and `shape` at every pair of them. The
-number of corners can grow exponentially with the dimension. For a flat or an empty region, `shape`
-also makes cuts of its own, to find which limits are needed. Those take milliseconds for hundreds of
-limits in eight dimensions, but can grow exponentially with the dimension too, even if each `add`
-was quick. Giving each limit twice can make a large region several times slower. An equation takes
-about as long as the pair of limits that would say the same.
+Times are for an optimized build.
 
-tests/effort.tests checks that equations cost little, and so do 100,000 limits that change nothing,
-and hundreds around an empty or a flat region.
+| What | How long |
+|-|-|
+| 2,500 limits with as many corners, in three dimensions | 0.4 s in all |
+| 40 limits with 8,400 corners, in six | 0.15 s in all |
+| A ten-ingredient mix with 7,244 corners | 0.2 s in all, and 0.06 s of that for `shape` |
+| That mix with each limit twice, or with 350 equations of 0 = 0 | About the same |
+| That mix with an axis and an equation for each of 60 nutrients | 2 s in all, and 0.4 s of that for `shape` |
+| The conflict of a 30-ingredient mix whose caps can't fill it | 0.1 s, whatever the labels |
+| 5,000 limits added to an empty region of ten axes, and then its shape | 0.01 s |
+| A view of a ten-ingredient mix with over 2,000 corners | Under 0.1 s |
+| A view with 1,000 faces | 0.3 s, or 1 s if each is formed by up to eight limits |
 
-test/large_views.stet times views. In an optimized build, 1,000 faces on three axes take up to 1 s,
-and a ten-ingredient mix with over 2,000 corners about 0.1 s. The slowest is a region of ten axes
-whose view has 1,000 faces, each formed by up to eight limits, which takes about 3 s. The time grows
-with the region's corners times the faces of its whole shadow, however small the window is, so 6,000
-faces take about a minute. Naming the limits that form one face grows with about the fourth power of
-the axes, from 2 ms at ten to 3 s at sixty.
+The scripts in test/ time large regions, tables and views whose shapes are known. tests/effort.tests
+and tests/tables.tests check that conflicts, equations and limits that change nothing cost little.
+
+These can still be slow:
+- **A vast number of corners,** which can grow exponentially with the dimension. The time for
+  `shape` grows with their square, so the 65,536 of a 16-dimensional cube take 8 s.
+- **A vast number on the way,** even if later limits cut them all off. So the order of adding
+  matters: give a mix its total first, since its caps and floors alone make a box. The 1,024 faces
+  of a ten-dimensional octahedron take 0.02 s in a regular order, and 10 s shuffled.
+- **Many limits on a region with many corners.** Until the region is empty, each `add` looks at
+  every corner, even if it changes nothing. Adding 5,000 equations of 0 = 0 after the mix above
+  takes 3 s. Each copy of a face's limit also costs `shape` a look at that face's corners.
+- **A conflict or a set of equations with many dozens of limits.** Finding which are needed grows
+  with about the fourth power of their number. A capped mix of 60 ingredients takes 1 s, 100
+  nutrients take 2 s, and 200 take 20 s. That search uses the simplex method, which can take
+  exponentially many steps on input that's built to defeat it.
+- **A view with thousands of faces.** The time grows with the region's corners times the faces of
+  its whole shadow, however small the window is, so 6,000 faces take 25 s.
+- **A view of a region with dozens of axes,** since each side or face needs a search for the limits
+  that form it. A view of two nutrients out of 60 takes 3 s, and so does the triangle that a plain
+  mix of 200 ingredients casts.

@@ -26,7 +26,7 @@ pub fn Cone.level_positions(self) -> BitSet {
   positions
 }
 
-// Returns the positions of the rays that are on each wall, or none for a wall that isn't wanted.
+// Returns the positions of the rays that are on each wanted wall. The other walls' sets are empty.
 pub fn Cone.rays_on(self, wanted: BitSet) -> List<BitSet> {
   claim @are_rays_on(result, wanted, @rays.size)
 

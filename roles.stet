@@ -112,7 +112,7 @@ fn facet_at(_cone: Cone, rays_on: [BitSet], wall: Size) -> Facet {
   Facet { wall, rays: rays_on[wall].list() }
 }
 
-// Returns the positions of the rays that are on each wall, or none for a level wall.
+// Returns the positions of the rays that are on each wall, but leaves a level wall's set empty.
 fn rays_on_walls(cone: Cone) -> List<BitSet> {
   claim are_rays_on(cone.frame(), result)
 
