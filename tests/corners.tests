@@ -80,6 +80,12 @@ test "a refused limit changes nothing" {
   expect region.is_empty()
 }
 
+test "a refusal on one axis asks for one coefficient" {
+  var region = Region.new(1), refusal = ""
+  region.add(at_most("wide", [1, 1], 2)) catch error { refusal = "{error}" }
+  expect refusal == "a limit needs 1 coefficient, not 2"
+}
+
 expect "{LimitError.wrong_size(2, 1)}" == "a limit needs 2 coefficients, not 1"
 expect "{LimitError.label_in_use("a")}" == "there's already a limit labeled \"a\""
 expect "{Overflow {}}" == "the region's shape has a number that doesn't fit in 64 bits"

@@ -1,4 +1,4 @@
-import halfspaces { Boundary, Limit, Overflow, Shape, at_least, at_most, exactly }
+import halfspaces { Boundary, Face, Limit, Overflow, Shape, at_least, at_most, exactly }
 import ./helpers { region_of, shape_of, texts }
 
 fn concrete() -> List<Limit> {
@@ -54,6 +54,16 @@ test "one equation leaves a line of a plane, and two a point" {
   point = region.shape()
   expect point.extent == :bounded and point.dimension == 0
   expect texts(point.vertices) == "(4/3, 4/3)" and point.flattening == ["even", "slope"]
+}
+
+test "an equation and a floor leave half of a plane" {
+  shape = shape_of(3, [exactly("plane", [1, 2, 3], 6), at_least("floor", [0, 0, 1], 1)])
+  expect shape.extent == :unbounded and shape.is_flat and shape.dimension == 2
+  expect shape.vertices.is_empty() and texts(shape.anchors) == "(0, 3/2, 1)"
+  expect shape.rays == [[0, -3, 2]] and shape.lines == [[2, -1, 0]]
+  expect shape.edges == [:whole_line(0)]
+  expect shape.faces == [Face { label: "floor", vertices: [], anchors: [0], rays: [] }]
+  expect shape.flattening == ["plane"] and shape.redundant.is_empty()
 }
 
 test "an equation can be part of a conflict" {

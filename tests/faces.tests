@@ -1,5 +1,5 @@
 import halfspaces { Face, Shape, at_least, at_most }
-import ./helpers { cube, shape_of }
+import ./helpers { cube, region_of, shape_of }
 
 fn face_labels(shape: Shape) -> List<Text> { shape.faces.map(face => face.label) }
 
@@ -33,6 +33,16 @@ test "a limit that only touches a corner or an edge forms no face" {
 test "of two limits on one face, the earlier label forms it" {
   shape = shape_of(1, [at_most("c", [1], 2), at_most("b", [2], 4), at_most("a", [1], 3)])
   expect face_labels(shape) == ["b"]
+}
+
+test "labels are compared by their bytes, and an empty one comes first" {
+  var region = region_of(1, ["é", "a", "Z", "9", "10"].map(label => at_most(label, [1], 2)))
+  expect face_labels(region.shape()) == ["10"]
+  expect region.shape().redundant == ["9", "Z", "a", "é"]
+
+  region.add(at_most("", [1], 2))
+  expect face_labels(region.shape()) == [""]
+  expect region.shape().redundant == ["10", "9", "Z", "a", "é"]
 }
 
 test "a face lists what lies on it" {

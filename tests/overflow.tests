@@ -1,8 +1,8 @@
 // Moving a region far along an axis changes nothing but its corners, so a small region says what a
 // huge one's shape must be, and whether it fits.
 
-import halfspaces { Limit, Overflow, Point, Shape }
-import ./helpers { shape_of }
+import halfspaces { Limit, Overflow, Point, Shape, at_least, exactly }
+import ./helpers { region_of, shape_of }
 import ./samples { sample }
 
 // Returns none if the moved point doesn't fit.
@@ -37,4 +37,15 @@ test "overflow is reported exactly when a corner doesn't fit" {
   }
 
   expect fitted >= 50 and overflowed >= 50
+}
+
+test "a shared denominator overflows, until a limit leaves no point" {
+  var region = region_of(2, [exactly("x", [4294967291, 0], 1), exactly("y", [0, 4294967279], 1)])
+  expect region.shape() fails Overflow {}
+  expect region.view([0, 1]) fails :overflow
+
+  region.add(at_least("far", [1, 0], 1))
+  shape = region.shape()
+  expect shape.extent == :empty and shape.conflict == ["far", "x"] and shape.redundant == ["y"]
+  expect region.view([0, 1]) fails :empty
 }

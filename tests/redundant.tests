@@ -34,6 +34,17 @@ test "an empty region names the limits that conflict" {
   expect shape_of(2, cube(2, 1) + [at_least("never", [0, 0], 1)]).conflict == ["never"]
 }
 
+test "earlier labels make the conflict, even if a later limit alone can't be met" {
+  shape = shape_of(2, [
+    at_least("a", [1, 0], 1),
+    at_least("b", [0, 1], 1),
+    at_most("c", [1, 1], 1),
+    at_most("d", [0, 0], -1),
+  ])
+
+  expect shape.conflict == ["a", "b", "c"] and shape.redundant == ["d"]
+}
+
 test "a space with no axes is one point, which isn't flat" {
   shape = shape_of(0, [at_most("true", [], each(0, 1))])
   expect texts(shape.vertices) == "()" and shape.dimension == 0 and not shape.is_flat

@@ -1,5 +1,7 @@
-import halfspaces { Boundary, Interval, Limit, Overflow, View, ViewError, at_least, at_most }
-import ./helpers { region_of, shape_of, texts }
+import halfspaces {
+  Boundary, Interval, Limit, Overflow, View, ViewError, at_least, at_most, exactly,
+}
+import ./helpers { along, region_of, shape_of, texts }
 
 const x = 0
 const y = 1
@@ -118,6 +120,13 @@ test message {
   :overflow                        => "a corner of the view has a number that doesn't fit in 64 bits"
 }
 
+test "a region on one axis has no second axis to view" {
+  var refusal = ""
+  region = region_of(1, [])
+  { _ = region.view([x, y]) } catch error { refusal = message(error) }
+  expect refusal == "the region has no axis 1"
+}
+
 test "a window cuts a corner off the triangle" {
   view = view_of(triangle(), [x, y], window([(0, 1), (-1, 5)]))
   expect texts(view.corners) == "(0, 0) (0, 4/3) (1, 0) (1, 2/3)"
@@ -151,6 +160,26 @@ test "a cube" {
     == [[0, 1, 3, 2], [0, 2, 6, 4], [0, 4, 5, 1], [1, 5, 7, 3], [2, 3, 7, 6], [4, 6, 7, 5]]
   expect names(view.faces.map(face => face.formed_by)) == "x0, z0, y0, z1, y1, x1"
   expect view.sides == []
+}
+
+test "a window cuts the tip off a solid whose axes are in another order" {
+  floors = List.filled_by(3, axis => at_least(["x", "y", "z"][axis], along(3, axis), 0))
+  limits = floors + [at_most("roof", [1, 1, 1], 2)]
+  view = view_of(limits, [z, x, y], window([(0, 1), (0, 5), (-1, 5)]))
+  expect view.dimension == 3
+  expect texts(view.corners) == "(0, 0, 0) (0, 0, 2) (0, 2, 0) (1, 0, 0) (1, 0, 1) (1, 1, 0)"
+  expect view.faces.map(face => face.outline)
+    == [[0, 1, 2], [0, 2, 5, 3], [0, 3, 4, 1], [1, 4, 5, 2], [3, 5, 4]]
+  expect names(view.faces.map(face => face.formed_by)) == "z, y, x, roof, high z"
+}
+
+test "a hidden amount and the total form a face together" {
+  floors = List.filled_by(4, axis => at_least(["a", "b", "c", "d"][axis], along(4, axis), 0))
+  view = view_of(floors + [exactly("total", [1, 1, 1, 1], 6)], [3, 1, 0])
+  expect view.dimension == 3
+  expect texts(view.corners) == "(0, 0, 0) (0, 0, 6) (0, 6, 0) (6, 0, 0)"
+  expect view.faces.map(face => face.outline) == [[0, 1, 2], [0, 2, 3], [0, 3, 1], [1, 3, 2]]
+  expect names(view.faces.map(face => face.formed_by)) == "d, a, b, c and total"
 }
 
 test "concrete on two axes" {
