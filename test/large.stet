@@ -1,12 +1,12 @@
 // Runs large regions whose shapes are known from geometry, and prints how long each takes.
-import halfspaces { Limit, Region, Shape, at_least, at_most, exactly }
+import halfspaces { Limit, Shape, at_least, at_most, exactly }
+import /tests/helpers { along, as_pairs, cube, region_of }
 
 data Counts { dimension: Size?, vertices: Int, edges: Int, faces: Int, redundant: Int }
 
 fn check(name: Str, limits: [Limit], expected: Counts) {
   start = Clock.monotonic()
-  var region = Region.new(limits[0].coefficients.size)
-  for limit in limits { region.add(limit) }
+  region = region_of(limits[0].coefficients.size, limits)
   added = Clock.monotonic()
   found = counts(region.shape())
   times = "added in {(added - start).ms()} ms, shape in {(Clock.monotonic() - added).ms()} ms"
@@ -36,12 +36,6 @@ fn bowl(side: Int) -> List<Limit> {
   limits
 }
 
-fn cube(axes: Size) -> List<Limit> {
-  List.filled_by(2 * axes, at => {
-    at_most("{at}", List.filled_by(axes, axis => Int(axis == at / 2) * (1 - at % 2 * 2)), 1)
-  })
-}
-
 // An octahedron in any dimension. Each of its corners is on half of all its faces.
 fn cross_polytope(axes: Size) -> List<Limit> {
   List.filled_by(1 << axes, signs => {
@@ -60,23 +54,16 @@ fn most_corners(axes: Size, count: Size) -> List<Limit> {
 
 // The square tables of nonnegative numbers whose rows and columns add up to 1. It's flat, and has a
 // corner for each permutation.
-fn birkhoff(side: Size, in_pairs: Bool) -> List<Limit> {
+fn birkhoff(side: Size) -> List<Limit> {
   cells = side * side
   var limits = List<Limit>()
   for n in 0..side {
     row = List.filled_by(cells, cell => Int(cell / side == n))
     column = List.filled_by(cells, cell => Int(cell % side == n))
-    if in_pairs {
-      limits.extend([at_most("row {n} high", row, 1), at_least("row {n} low", row, 1)])
-      limits.extend([at_most("column {n} high", column, 1), at_least("column {n} low", column, 1)])
-    } else {
-      limits.extend([exactly("row {n}", row, 1), exactly("column {n}", column, 1)])
-    }
+    limits.extend([exactly("row {n}", row, 1), exactly("column {n}", column, 1)])
   }
 
-  limits + List.filled_by(cells, at => {
-    at_least("cell {at}", List.filled_by(cells, cell => Int(cell == at)), 0)
-  })
+  limits + List.filled_by(cells, at => at_least("cell {at}", along(cells, at), 0))
 }
 
 fn main() {
@@ -88,7 +75,7 @@ fn main() {
     redundant: 0,
   })
 
-  check("12-cube", cube(12), Counts {
+  check("12-cube", cube(12, 2), Counts {
     dimension: 12,
     vertices: 4096,
     edges: 12 * 2048,
@@ -113,7 +100,7 @@ fn main() {
   })
 
   // The other sums imply the last row's, so its two limits are redundant.
-  check("5 by 5 tables", birkhoff(5, in_pairs: true), Counts {
+  check("5 by 5 tables", as_pairs(birkhoff(5)), Counts {
     dimension: 16,
     vertices: 120,
     edges: 5040,
@@ -121,7 +108,7 @@ fn main() {
     redundant: 2,
   })
 
-  check("5 by 5 tables, by equations", birkhoff(5, in_pairs: false), Counts {
+  check("5 by 5 tables, by equations", birkhoff(5), Counts {
     dimension: 16,
     vertices: 120,
     edges: 5040,

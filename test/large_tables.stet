@@ -1,5 +1,7 @@
 // Times a large mix beside the same one with more rows, which mustn't make it much slower.
-import halfspaces { Limit, Region, at_least, at_most, exactly }
+import halfspaces { Limit }
+import /tests/helpers { copies, each_twice, region_of, widened }
+import /tests/mixes { idle_rows, mix, nutrients }
 
 // A table should take a few seconds at most. This leaves room for a slow or a busy machine.
 const patience = 20s
@@ -11,8 +13,7 @@ fn timed(name: Str, limits: [Limit], redundant: Int) -> Times {
   var best = Times { in_all: patience, shape: patience }
   for _ in 0..3 {
     start = Clock.monotonic()
-    var region = Region.new(limits[0].coefficients.size)
-    for limit in limits { region.add(limit) }
+    region = region_of(limits[0].coefficients.size, limits)
     added = Clock.monotonic()
     shape = region.shape()
     end = Clock.monotonic()
@@ -30,48 +31,15 @@ fn check_close(time: Duration, plain: Duration) {
   if time > plain * 3 + 200ms { panic("that's too slow beside the plain mix") }
 }
 
-fn along(axes: Size, axis: Int) -> List<Int> { List.filled_by(axes, at => Int(at == axis)) }
-
-// Returns base, base^2 and so on up to base^10, each mod `modulus`.
-fn powers(base: Int, modulus: Int) -> List<Int> {
-  var power = 1, all = List<Int>()
-  for _ in 0..10 {
-    power = power * base % modulus
-    all.push(power)
-  }
-
-  all
-}
-
-// Ten amounts that add up to 100 under 20 rules, and an axis for each nutrient.
-fn mix(nutrients: Size) -> List<Limit> {
-  List.filled_by(10, j => at_least("some {j}", along(10 + nutrients, j), 0))
-    + [exactly("total", List.filled(10, 1) + List.filled(nutrients, 0), 100)]
-    + List.filled_by(20, at => {
-      costs = powers(at + 2, 23)
-      at_most("rule {at + 1}", costs + List.filled(nutrients, 0), 11 * costs.sum())
-    })
-    + List.filled_by(nutrients, at => {
-      less = along(nutrients, at).map(entry => -entry)
-      exactly("nutrient {at + 1}", powers(at + 2, 101) + less, 0)
-    })
-}
-
-fn idle(count: Size) -> List<Limit> {
-  List.filled_by(count, at => exactly("idle {at + 1}", List.filled(10, 0), 0))
-}
-
 fn main() {
-  limits = mix(0)
+  limits = mix(20)
   plain = timed("the mix", limits, 0)
 
-  copies = limits.map(limit => Limit { ..limit, label: "{limit.label} again" })
-  in_turn = List.filled_by(62, at => if at % 2 == 0 { limits[at / 2] } else { copies[at / 2] })
-  check_close(timed("copies last", limits + copies, 31).in_all, plain.in_all)
-  check_close(timed("copies in turn", in_turn, 31).in_all, plain.in_all)
+  check_close(timed("copies last", limits + copies(limits), 31).in_all, plain.in_all)
+  check_close(timed("copies in turn", each_twice(limits), 31).in_all, plain.in_all)
 
-  check_close(timed("350 idle rows last", limits + idle(350), 350).shape, plain.shape)
-  check_close(timed("2,000 idle rows first", idle(2000) + limits, 2000).shape, plain.shape)
+  check_close(timed("350 idle rows last", limits + idle_rows(350), 350).shape, plain.shape)
+  check_close(timed("2,000 idle rows first", idle_rows(2000) + limits, 2000).shape, plain.shape)
 
-  _ = timed("60 nutrients", mix(60), 0)
+  _ = timed("60 nutrients", widened(limits, 60) + nutrients(60), 0)
 }

@@ -1,19 +1,15 @@
 // Asks for views of large regions, checks what geometry says of them, and prints how long each
 // takes.
-import halfspaces { Interval, Limit, Region, View, at_least, at_most, exactly }
+import halfspaces { Interval, Limit, View, at_least, at_most, exactly }
 import random
+import /tests/helpers { along, as_pairs, region_of, shape_of }
+import /tests/mixes { mix, mix_rule }
 
 // A view should take a few seconds at most. This leaves room for a slow or a busy machine.
 const patience = 20s
 
-fn region_of(limits: [Limit]) -> Region {
-  var region = Region.new(limits[0].coefficients.size)
-  for limit in limits { region.add(limit) }
-  region
-}
-
 fn timed_view(name: Str, limits: [Limit], axes: [Int], window: [Interval]? = none) -> View {
-  region = region_of(limits)
+  region = region_of(limits[0].coefficients.size, limits)
   start = Clock.monotonic()
   view = region.view(axes, window)
   time = Clock.monotonic() - start
@@ -71,42 +67,19 @@ fn pyramid() -> List<Limit> {
     + [at_most("back", [0, 1, -1_000_000], 0), at_most("base", [0, 0, 1], 1)]
 }
 
-// An equation can be given as one limit, or as a pair.
-type Form = single | paired
-
-fn Form.limits(self, label: Str, coefficients: [Int], value: Int) -> List<Limit> {
-  match self {
-    :single => [exactly(label, coefficients, value)]
-    :paired => [
-      at_least("low {label}", coefficients, value),
-      at_most("high {label}", coefficients, value),
-    ]
-  }
-}
-
-// Ten amounts that add up to 100, under some random rules.
-fn mix(form: Form) -> List<Limit> {
+fn random_mix() -> List<Limit> {
   var rng = random.new(1)
-  all = List.filled(10, 1)
-  List.filled_by(10, at => at_least("some {at}", List.filled_by(10, axis => Int(axis == at)), 0))
-    + form.limits("total", all, 100)
-    + List.filled_by(13, at => {
-      costs = List.filled_by(10, _ => rng.below(20))
-      at_most("rule {at}", costs, 11 * costs.sum())
-    })
+  mix(rules: 0)
+    + List.filled_by(13, at => mix_rule("rule {at}", List.filled_by(10, _ => rng.below(20))))
 }
 
 // The ball, with seven more amounts that equations tie to its three. Every corner shows, and it
 // takes up to eight limits to form a face.
-fn tied_ball(form: Form) -> List<Limit> {
+fn tied_ball() -> List<Limit> {
   var rng = random.new(1)
-  ties = List.filled_by(7, at => {
-    List.filled_by(3, _ => rng.below(19) - 9) + List.filled_by(7, axis => Int(axis == at))
-  })
+  ties = List.filled_by(7, at => { List.filled_by(3, _ => rng.below(19) - 9) + along(7, at) })
 
-  var limits = List<Limit>()
-  for at, tie in ties { limits.append(form.limits("tie {at}", tie, 0)) }
-
+  var limits = List.filled_by(7, at => exactly("tie {at}", ties[at], 0))
   for limit in ball() {
     var coefficients = limit.coefficients + List.filled(7, 0)
     for tie in ties {
@@ -128,11 +101,13 @@ fn main() {
   check_counts(timed_view("prism", prism(), [2, 1, 0]), 2 * 998, 1000)
   check_counts(timed_view("prism", prism(), [0, 1]), 998, 0)
   check_counts(timed_view("pyramid", pyramid(), [2, 1, 0]), 1000, 1000)
-  for form in Form.all {
-    if region_of(mix(form)).shape().vertices.size < 2000 { panic("the mix has too few corners") }
-    _ = timed_view("mix, {form.name}", mix(form), [7, 1])
-    _ = timed_view("mix, {form.name}", mix(form), [0, 1, 2])
-    tied = timed_view("tied ball, {form.name}", tied_ball(form), [0, 1, 2])
-    check_counts(tied, round.corners.size, 1000)
+  if shape_of(10, random_mix()).vertices.size < 2000 { panic("the mix has too few corners") }
+  for (form, mixed, tied) in [
+    ("single", random_mix(), tied_ball()),
+    ("paired", as_pairs(random_mix()), as_pairs(tied_ball())),
+  ] {
+    _ = timed_view("mix, {form}", mixed, [7, 1])
+    _ = timed_view("mix, {form}", mixed, [0, 1, 2])
+    check_counts(timed_view("tied ball, {form}", tied, [0, 1, 2]), round.corners.size, 1000)
   }
 }

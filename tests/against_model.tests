@@ -1,8 +1,8 @@
 import halfspaces { Edge, Face, Limit, Overflow, Point, Shape }
 import random
-import ./helpers { shape_of }
+import ./helpers { as_pairs, shape_of }
 import ./model { Model, Row, fits, row_of }
-import ./samples { Sample, as_pairs, large_sample, sample, with_equations }
+import ./samples { Sample, large_sample, sample, with_equations }
 
 fn point_row(point: Point) -> Row { row_of(point.numerators, point.denominator) }
 

@@ -1,20 +1,8 @@
-import halfspaces { Boundary, Face, Limit, Overflow, Shape, at_least, at_most, exactly }
-import ./helpers { region_of, shape_of, texts }
-
-fn concrete() -> List<Limit> {
-  [
-    at_least("cement", [1, 0, 0], 1),
-    at_least("sand", [0, 1, 0], 1),
-    at_least("gravel", [0, -1, 1], 0),
-    at_most("workable", [0, -2, 1], 0),
-    at_most("budget", [9, 2, 3], 50),
-    exactly("total", [1, 1, 1], 12),
-  ]
-}
+import halfspaces { Boundary, Face, Limit, Overflow, at_least, at_most, exactly }
+import ./helpers { face_labels, region_of, shape_of, texts }
+import ./mixes { concrete }
 
 fn quadrant() -> List<Limit> { [at_least("left", [1, 0], 0), at_least("floor", [0, 1], 0)] }
-
-fn face_labels(shape: Shape) -> List<Text> { shape.faces.map(face => face.label) }
 
 test "a mix's total is one limit, which keeps it flat" {
   region = region_of(3, concrete())

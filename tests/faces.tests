@@ -1,7 +1,5 @@
-import halfspaces { Face, Shape, at_least, at_most }
-import ./helpers { cube, region_of, shape_of }
-
-fn face_labels(shape: Shape) -> List<Text> { shape.faces.map(face => face.label) }
+import halfspaces { Face, at_least, at_most }
+import ./helpers { along, cube, face_labels, region_of, shape_of }
 
 test "a cube flattens to a square, a segment, a point and nothing" {
   var limits = cube(3, 1)
@@ -9,7 +7,7 @@ test "a cube flattens to a square, a segment, a point and nothing" {
   expect solid.dimension == 3 and not solid.is_flat and solid.faces.size == 6
 
   for axis in 0..3 {
-    limits.push(at_most("press {axis}", List.filled_by(3, at => Int(at == axis)), 0))
+    limits.push(at_most("press {axis}", along(3, axis), 0))
     flat = shape_of(3, limits)
     expect flat.is_flat and flat.extent == :bounded
     expect flat.dimension == 2 - axis and flat.faces.size == 2 * (2 - axis)

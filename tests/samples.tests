@@ -86,18 +86,3 @@ pub fn with_equations(given: Sample, seed: u64) -> Sample {
 
   Sample { ..given, limits }
 }
-
-// Replaces each equation with an "at most" and an "at least".
-pub fn as_pairs(limits: [Limit]) -> List<Limit> {
-  var paired = List<Limit>()
-  for limit in limits {
-    if limit.relation == :exactly {
-      paired.push(at_least("{limit.label} low", limit.coefficients, limit.bound))
-      paired.push(at_most("{limit.label} high", limit.coefficients, limit.bound))
-    } else {
-      paired.push(limit)
-    }
-  }
-
-  paired
-}

@@ -1,7 +1,8 @@
 // Ordinary tables, whose answers have to come at once. These tests fail by running out of steps.
 
 import halfspaces { Limit, Shape, at_least, at_most, exactly }
-import ./helpers { along, labels_of, region_of, shape_of, widened }
+import ./helpers { along, copies, each_twice, labels_of, region_of, shape_of, widened }
+import ./mixes { idle_rows, mix, mix_total, nutrients, powers }
 
 fn caps(count: Size, cap: Int) -> List<Limit> {
   List.filled_by(count, j => at_most("max {j}", along(count, j), cap))
@@ -26,17 +27,6 @@ test "caps that can't fill the batch conflict with just the low side of its tota
   shape = shape_of(30, [high, low] + caps(30, 3) + floors(30))
   expect shape.conflict == labels_of([low] + caps(30, 3))
   expect shape.redundant == labels_of([high] + floors(30))
-}
-
-// Returns base, base^2 and so on up to base^10, each mod `modulus`.
-fn powers(base: Int, modulus: Int) -> List<Int> {
-  var power = 1, all = List<Int>()
-  for _ in 0..10 {
-    power = power * base % modulus
-    all.push(power)
-  }
-
-  all
 }
 
 fn slipped_table() -> List<Limit> {
@@ -65,17 +55,6 @@ test "a table loads after a slip in its first rows, and its later rows still cou
   expect region.shape().redundant == labels_of(region.limits[..153])
 }
 
-fn mix_total(label: Str) -> Limit { exactly(label, List.filled(10, 1), 100) }
-
-fn mix(rules: Size) -> List<Limit> {
-  List.filled_by(10, j => at_least("some {j}", along(10, j), 0))
-    + [mix_total("total")]
-    + List.filled_by(rules, at => {
-      costs = powers(at + 2, 23)
-      at_most("rule {at + 1}", costs, 11 * costs.sum())
-    })
-}
-
 fn expect_mix(shape: Shape, corners: Int, edges: Int, faces: Int) {
   expect shape.extent == :bounded and shape.dimension == 9
   expect (shape.vertices.size, shape.edges.size, shape.faces.size) == (corners, edges, faces)
@@ -87,10 +66,9 @@ test "rows that say nothing new are just redundant, before the mix or after it" 
   expect_mix(plain, 2804, 12_618, 23)
   expect plain.flattening == ["total"]
 
-  zeros = List.filled(10, 0)
   idle = each(
-    List.filled_by(150, at => exactly("idle {at + 1}", zeros, 0)),
-    List.filled_by(400, at => at_most("idle {at + 1}", zeros, 0)),
+    idle_rows(150),
+    List.filled_by(400, at => at_most("idle {at + 1}", List.filled(10, 0), 0)),
     List.filled_by(200, at => mix_total("total {at + 1}")),
   )
   limits = if each(true, false) { mix(13) + idle } else { idle + mix(13) }
@@ -98,14 +76,10 @@ test "rows that say nothing new are just redundant, before the mix or after it" 
 }
 
 test "an axis for each nutrient just gives the mix's corners more coordinates" {
-  nutrients = List.filled_by(32, at => {
-    exactly("nutrient {at + 1}", powers(at + 2, 101) + along(32, at).map(entry => -entry), 0)
-  })
-
-  (plain, shape) = (shape_of(10, mix(13)), shape_of(42, widened(mix(13), 32) + nutrients))
+  (plain, shape) = (shape_of(10, mix(13)), shape_of(42, widened(mix(13), 32) + nutrients(32)))
   expect_mix(shape, 2804, 12_618, 23)
   expect shape.faces == plain.faces and shape.edges == plain.edges
-  expect shape.flattening == labels_of(nutrients) + ["total"]
+  expect shape.flattening == labels_of(nutrients(32)) + ["total"]
   for at, corner in shape.vertices {
     expect corner.numerators[..10] == plain.vertices[at].numerators
     expect corner.denominator == plain.vertices[at].denominator
@@ -118,8 +92,6 @@ test "giving each limit twice just makes the copies redundant" {
   expect_mix(plain, 7244, 32_598, 30)
   expect plain.flattening == ["total"]
 
-  copies = limits.map(limit => Limit { ..limit, label: "{limit.label} again" })
-  in_turn = List.filled_by(62, at => if at % 2 == 0 { limits[at / 2] } else { copies[at / 2] })
-  expect shape_of(10, each(limits + copies, in_turn))
-    == Shape { ..plain, redundant: labels_of(copies) }
+  expect shape_of(10, each(limits + copies(limits), each_twice(limits)))
+    == Shape { ..plain, redundant: labels_of(copies(limits)) }
 }

@@ -1,7 +1,8 @@
 import halfspaces {
   Boundary, Interval, Limit, Overflow, View, ViewError, at_least, at_most, exactly,
 }
-import ./helpers { along, region_of, shape_of, texts }
+import ./helpers { along, as_pairs, cube, region_of, shape_of, texts }
+import ./mixes { concrete }
 
 const x = 0
 const y = 1
@@ -30,29 +31,6 @@ fn triangle() -> List<Limit> {
     at_least("floor", [0, 1], 0),
     at_most("roof", [2, 3], 4),
     at_most("right", [1, 0], 5),
-  ]
-}
-
-fn cube() -> List<Limit> {
-  [
-    at_least("x0", [1, 0, 0], 0),
-    at_most("x1", [1, 0, 0], 1),
-    at_least("y0", [0, 1, 0], 0),
-    at_most("y1", [0, 1, 0], 1),
-    at_least("z0", [0, 0, 1], 0),
-    at_most("z1", [0, 0, 1], 1),
-  ]
-}
-
-fn concrete() -> List<Limit> {
-  [
-    at_least("cement", [1, 0, 0], 1),
-    at_least("sand", [0, 1, 0], 1),
-    at_least("gravel", [0, -1, 1], 0),
-    at_most("mixer", [1, 1, 1], 12),
-    at_least("form", [1, 1, 1], 12),
-    at_most("workable", [0, -2, 1], 0),
-    at_most("budget", [9, 2, 3], 50),
   ]
 }
 
@@ -151,14 +129,15 @@ test "a region that's out of sight isn't mistaken for an empty one" {
 }
 
 test "a cube" {
-  view = view_of(cube(), [x, y, z])
+  view = view_of(cube(3, 1), [x, y, z])
   expect view.dimension == 3
   expect texts(view.corners)
     == "(0, 0, 0) (0, 0, 1) (0, 1, 0) (0, 1, 1) (1, 0, 0) (1, 0, 1) (1, 1, 0) (1, 1, 1)"
   expect view.outline == []
   expect view.faces.map(face => face.outline)
     == [[0, 1, 3, 2], [0, 2, 6, 4], [0, 4, 5, 1], [1, 5, 7, 3], [2, 3, 7, 6], [4, 6, 7, 5]]
-  expect names(view.faces.map(face => face.formed_by)) == "x0, z0, y0, z1, y1, x1"
+  expect names(view.faces.map(face => face.formed_by))
+    == "low 0, low 2, low 1, high 2, high 1, high 0"
   expect view.sides == []
 }
 
@@ -183,14 +162,15 @@ test "a hidden amount and the total form a face together" {
 }
 
 test "concrete on two axes" {
-  view = view_of(concrete(), [x, y])
+  view = view_of(as_pairs(concrete()), [x, y])
   expect texts(view.corners) == "(1, 11/3) (1, 11/2) (54/19, 58/19) (40/13, 58/13)"
   expect view.outline == [0, 2, 3, 1]
-  expect names(view.sides) == "form and workable, budget and form, gravel and mixer, cement"
+  expect names(view.sides)
+    == "total low and workable, budget and total low, gravel and total high, cement"
 }
 
 test "concrete on three axes is a polygon" {
-  view = view_of(concrete(), [x, y, z])
+  view = view_of(as_pairs(concrete()), [x, y, z])
   expect view.dimension == 2
   expect texts(view.corners)
     == "(1, 11/3, 22/3) (1, 11/2, 11/2) (54/19, 58/19, 116/19) (40/13, 58/13, 58/13)"
@@ -200,7 +180,7 @@ test "concrete on three axes is a polygon" {
 test "a polygon on three axes goes first to the earlier neighbor, whichever way it faces" {
   var intervals = window([(0, 1), (0, 1), (0, 1)])
   intervals[each(0..3)] = each(Interval { low: -1, high: 0 }, Interval { low: 1, high: 2 })
-  view = view_of(cube(), each([x, y, z], [y, x, z]), intervals)
+  view = view_of(cube(3, 1), each([x, y, z], [y, x, z]), intervals)
   expect view.dimension == 2 and view.outline == [0, 1, 3, 2]
 }
 
@@ -214,13 +194,13 @@ test "a strip needs a window" {
 }
 
 test "an endless column has a bounded shadow" {
-  column = cube()[..4]
+  column = cube(3, 1)[..4]
   expect view_of(column, [x, z]) fails :endless
 
   view = view_of(column, [x, y])
   expect texts(view.corners) == "(0, 0) (0, 1) (1, 0) (1, 1)"
   expect view.outline == [0, 2, 3, 1]
-  expect names(view.sides) == "y0, x1, y1, x0"
+  expect names(view.sides) == "low 1, high 0, high 1, low 0"
 }
 
 test "a hidden corner doesn't overflow" {

@@ -1,7 +1,7 @@
 import halfspaces { Boundary, Interval, Limit, View, ViewError, ViewFace }
 import random
-import ./helpers { cube, region_of, shape_of }
-import ./samples { Sample, as_pairs, large_sample, sample, with_equations }
+import ./helpers { as_pairs, cube, region_of, shape_of }
+import ./samples { Sample, large_sample, sample, with_equations }
 import ./view_model { Request }
 
 type Outcome = view(View) | nothing(ViewError)
