@@ -1,17 +1,10 @@
-// Regions with little to describe have to be quick. These tests fail by running out of steps,
-// or of time.
+// An empty or a flat region has to be quick, even if some of its limits alone would make a vast
+// number of corners. These tests fail by running out of steps.
 
-import halfspaces { Limit, Relation, Shape, at_least, at_most, exactly }
+import halfspaces { Limit, Shape, at_least, at_most, exactly }
 import random
 import ./helpers { along, cube, labels_of, region_of, shape_of, widened }
-
-// Limits in random directions that all allow the cube of side 1. Alone, a few hundred of them in
-// seven dimensions make a region with about 100,000 corners.
-fn clearances(edit rng: random.Rng, axes: Size, count: Size) -> List<Limit> {
-  List.filled_by(count, at => {
-    at_most("clearance {at}", List.filled_by(axes, _ => rng.below(41) - 20), 20 * axes)
-  })
-}
+import ./samples { clearances }
 
 test "two limits that conflict are found among hundreds with earlier labels" {
   var rng = random.new(1)
@@ -41,83 +34,6 @@ test "an empty or a flat region is described without building what its spare lim
   expect shape.dimension == if is_empty { none } else { 0 }
   kept = limits.filter(limit => not shape.redundant.has(limit.label))
   expect shape_of(axes, kept) == Shape { ..shape, redundant: [] }
-}
-
-test "a cube takes 100,000 limits that miss it" {
-  far = List.filled_by(100_000, at => at_most("far {at}", [1, 1, 1], 10 + at))
-  expect shape_of(3, cube(3, 1) + far).redundant.size == far.size
-}
-
-type Spare = misses | grazes | repeats | says_nothing
-
-fn Spare.limit(self, edit rng: random.Rng, label: Str) -> Limit {
-  slope = List.filled_by(2, _ => 1 + rng.below(1000))
-  match self {
-    :misses => at_most(label, slope, slope.sum() + 1)
-    :grazes => at_most(label, slope, slope.sum())
-    :repeats => at_most(label, [slope[0], 0], slope[0])
-    :says_nothing => at_most(label, [0, 0], rng.below(2))
-  }
-}
-
-test "a limit that changes nothing costs no more for coming after many others" {
-  kind = each(Spare.all)
-  var rng = random.new(1)
-  spare = List.filled_by(100_000, at => kind.limit(edit rng, "spare {at}"))
-  shape = shape_of(2, cube(2, 1) + spare)
-  expect shape.redundant.size == spare.size
-  expect Shape { ..shape, redundant: [] } == shape_of(2, cube(2, 1))
-}
-
-test "five equations don't slow a region with thousands of corners" {
-  var rng = random.new(1)
-  solid = clearances(edit rng, 7, 50)
-  shape = shape_of(12, cube(12, 0)[14..] + widened(solid, 5))
-  expect shape.dimension == 7 and shape.vertices.size > 4000
-  expect shape.edges == shape_of(7, solid).edges
-}
-
-// Equations can be given singly, in pairs, or as one side of each and the other side of their sum.
-type Equations = single | paired | paired_twice | closed_by_sum
-
-// Returns limits that make each of five more coordinates a random mix of the first `axes`.
-fn Equations.limits(self, edit rng: random.Rng, axes: Size) -> List<Limit> {
-  rows = List.filled_by(5, at => {
-    List.filled_by(axes, _ => rng.below(5) - 2) + List.filled_by(5, axis => Int(axis == at))
-  })
-
-  lows = List.filled_by(5, at => at_least("low {at}", rows[at], 0))
-  pairs = lows + List.filled_by(5, at => at_most("high {at}", rows[at], 0))
-  sum = List.filled_by(axes + 5, axis => rows.sum(row => row[axis]))
-  match self {
-    :single => List.filled_by(5, at => exactly("tie {at}", rows[at], 0))
-    :paired => pairs
-    :paired_twice => pairs + pairs.map(limit => Limit { ..limit, label: "{limit.label} again" })
-    :closed_by_sum => lows + [at_most("sum", sum, 0)]
-  }
-}
-
-test "a flat region has the edges of a solid one like it, and costs about as much" {
-  var rng = random.new(u64(each(0..2)))
-  solid = clearances(edit rng, 7, 50)
-  flat = shape_of(12, each(Equations.all).limits(edit rng, 7) + widened(solid, 5))
-  expect flat.dimension == 7 and flat.edges == shape_of(7, solid).edges
-}
-
-test "a polygon isn't slowed by having far more equations than dimensions" {
-  (more, repeats) = each((38, 1), (1, 3000))
-  polygon = List.filled_by(600, x => at_most("side {x}", [2 * x, -1], x * x))
-  equations = cube(2 + more, 0)[4..].flat_map(limit => {
-    List.filled_by(repeats, at => Limit { ..limit, label: "{limit.label} {at}" })
-  })
-
-  expect shape_of(2 + more, equations + widened(polygon, more)).edges == shape_of(2, polygon).edges
-}
-
-test "a flat cube takes 50,000 equations that repeat one" {
-  repeats = List.filled_by(50_000, at => exactly("same {at}", [0, 0, at + 1], 0))
-  shape = shape_of(3, repeats + widened(cube(2, 1), 1))
-  expect shape.flattening == ["same 0"] and shape.redundant.size == repeats.size - 1
 }
 
 // The same limits in the same order, with labels that sort at random. They may come before those of
@@ -194,60 +110,4 @@ test "however a region became empty, it takes thousands more limits at once" {
   expect region.is_empty() and region.limits.size == slip.size + others.size
   expect region.shape().conflict == labels_of(slip)
   expect region.view([0, 1]) fails :empty
-}
-
-// Limits that a region's corners can lie on without being changed by them.
-type Padding = zeros | multiples | sums | disguises | repeated_ties | more_ties
-
-// Returns an equation that makes a later coordinate a random mix of the first seven.
-fn tie(edit rng: random.Rng, axes: Size, axis: Int) -> Limit {
-  coefficients = List.filled_by(axes, at => if at < 7 { rng.below(5) - 2 } else { Int(at == axis) })
-  exactly("tie {axis}", coefficients, 0)
-}
-
-// Returns `a + times * b`, with the first one's label and relation.
-fn plus(a: Limit, times: Int, b: Limit) -> Limit {
-  coefficients =
-    List.filled_by(a.coefficients.size, at => a.coefficients[at] + times * b.coefficients[at])
-  Limit { ..a, coefficients, bound: a.bound + times * b.bound }
-}
-
-// The region has the `solid` limits, which are all "at most", and is kept flat by `first_tie`.
-fn Padding.limits(self, edit rng: random.Rng, solid: [Limit], first_tie: Limit) -> List<Limit> {
-  axes = first_tie.coefficients.size
-  if self == :more_ties {
-    return List.filled_by(axes - 8, at => tie(edit rng, axes, 8 + at))
-  }
-
-  List.filled_by(400, at => {
-    (some_limit, times) = (solid[rng.below(solid.size)], 1 + rng.below(9))
-    limit = match self {
-      :zeros => Limit {
-        ..first_tie,
-        coefficients: List.filled(axes, 0),
-        relation: Relation.all[at % 3],
-      }
-      :multiples => plus(some_limit, times, some_limit)
-      :sums => plus(some_limit, times, solid[rng.below(solid.size)])
-      :disguises => plus(some_limit, times, first_tie)
-      :repeated_ties | :more_ties => plus(first_tie, times, first_tie)
-    }
-
-    Limit { ..limit, label: "with {at}" }
-  })
-}
-
-test "limits that leave its corners as they are don't slow a region with thousands of them" {
-  set_time_limit(120s)
-  (padding, seed) = (each(Padding.all), each(0..2))
-  var rng = random.new(u64(seed))
-  axes: Size = if padding == :more_ties { 60 } else { 8 }
-  solid = clearances(edit rng, 7, 50)
-  (wide, first_tie) = (widened(solid, axes - 7), tie(edit rng, axes, 7))
-  var limits = wide + [first_tie] + padding.limits(edit rng, wide, first_tie)
-  if seed == 1 { rng.shuffle(edit limits) }
-
-  (plain, padded) = (shape_of(7, solid), shape_of(axes, limits))
-  expect plain.vertices.size > 4000
-  expect padded.edges == plain.edges and padded.faces == plain.faces
 }

@@ -86,3 +86,11 @@ pub fn with_equations(given: Sample, seed: u64) -> Sample {
 
   Sample { ..given, limits }
 }
+
+// Limits in random directions that all allow the cube of side 1. Alone, a few hundred of them in
+// seven dimensions make a region with about 100,000 corners.
+pub fn clearances(edit rng: random.Rng, axes: Size, count: Size) -> List<Limit> {
+  List.filled_by(count, at => {
+    at_most("clearance {at}", List.filled_by(axes, _ => rng.below(41) - 20), 20 * axes)
+  })
+}
