@@ -19,7 +19,7 @@ import ./theory/ray_order { are_in_order, is_before }
 import ./theory/row { Row, is_between, is_slid }
 import ./theory/unique
 import ./vector { Vector, row_of, rows_of, slide_to_wall, turned_inward }
-import ./wall_set { are_walls_of, including, shared }
+import ./position_set { including, shared }
 
 pub data Ray {
   vector: Vector,
@@ -52,6 +52,13 @@ pub spec fn Ray.fits(self, space: Int, walls: [Row]) -> Bool {
   @vector.size == space + 1
     and is_lowest(row_of(@vector))
     and are_walls_of(@touches, row_of(@vector), walls)
+}
+
+// Whether these are the positions of just the walls that `x` lies in.
+pub spec fn are_walls_of(touches: BitSet, x: Row, walls: [Row]) -> Bool {
+  every at: Int {
+    touches.has(at) == (0 <= at < walls.size and walls[at].dot(x) == 0)
+  }
 }
 
 // The cone as the theory sees it.
@@ -116,7 +123,7 @@ fn Cone.halve_line(edit self, at: Size, take wall: Vector) {
   @lines = @lines.map(other => slide_to_wall(other, inward, wall))
   @rays = @rays.map(ray => slide_ray(ray, inward, wall, @walls))
 
-  half = Ray { vector: inward, touches: wall_set.all_before(@walls.size) }
+  half = Ray { vector: inward, touches: position_set.all_before(@walls.size) }
   prove half.fits(@space, rows_of(@walls) + [row_of(wall)])
   @rays.push(half)
   @walls.push(wall)
@@ -137,18 +144,18 @@ fn Cone.cut_rays(edit self, take wall: Vector) {
     every line in @lines { row_of(wall).dot(row_of(line)) == 0 }
   claim @space == old @space and @walls == old @walls + [old wall]
 
-  sides = @sides_of(wall)
-  edges = @edges_across(sides)
+  signs = @slack_signs(wall)
+  edges = @edges_across(signs)
   crossings = @crossings(edges, wall)
-  var kept = not_outside(replace(edit @rays, []), sides, @walls.size)
+  var kept = not_outside(replace(edit @rays, []), signs, @walls.size)
   kept.append(crossings)
   @rays = kept
   @walls.push(wall)
-  proof cut_is_right((old self).frame(), row_of(old wall), sides, edges, @frame())
+  proof cut_is_right((old self).frame(), row_of(old wall), signs, edges, @frame())
 }
 
 // Returns 1 for each ray that's inside a wall, 0 for one that lies in it, and -1 for one outside.
-fn Cone.sides_of(self, wall: Vector) -> List<Int> {
+fn Cone.slack_signs(self, wall: Vector) -> List<Int> {
   proved require wall.size == @space + 1
   claim result.size == @rays.size
   claim every at, ray in @frame().rays { result[at] == row_of(wall).dot(ray).sign() }
@@ -157,22 +164,22 @@ fn Cone.sides_of(self, wall: Vector) -> List<Int> {
 }
 
 // Returns the ends of each edge that goes from a ray outside a wall to one inside it.
-fn Cone.edges_across(self, sides: [Int]) -> List<(Size, Size)> {
-  proved require sides.size == @rays.size
-  claim are_edges_across(result, @frame(), sides, sides.size)
+fn Cone.edges_across(self, signs: [Int]) -> List<(Size, Size)> {
+  proved require signs.size == @rays.size
+  claim are_edges_across(result, @frame(), signs, signs.size)
 
   var edges = List<(Size, Size)>()
-  if sides.all(side => side >= 0) or sides.all(side => side <= 0) { return edges }
-  positions = List.filled_by(sides.size, at => Size(at))
-  beyond = positions.filter(at => sides[at] < 0)
+  if signs.all(sign => sign >= 0) or signs.all(sign => sign <= 0) { return edges }
+  positions = List.filled_by(signs.size, at => Size(at))
+  beyond = positions.filter(at => signs[at] < 0)
   faces = @faces_at(beyond)
-  for outside, side in sides {
-    invariant are_edges_across(edges, @frame(), sides, outside)
+  for outside, sign in signs {
+    invariant are_edges_across(edges, @frame(), signs, outside)
 
-    if side >= 0 { continue }
+    if sign >= 0 { continue }
     prove positions[outside] == outside, beyond.has(outside)
     edges.append(
-      @neighbors(outside, faces).filter(other => sides[other] > 0).map(inside => (outside, inside))
+      @neighbors(outside, faces).filter(other => signs[other] > 0).map(inside => (outside, inside))
     )
   }
 
@@ -180,15 +187,15 @@ fn Cone.edges_across(self, sides: [Int]) -> List<(Size, Size)> {
 }
 
 // Drops the rays that are outside the wall that's to go at `position`, and notes which lie in it.
-fn not_outside(take rays: List<Ray>, sides: [Int], position: Size) -> List<Ray> {
-  proved require sides.size == rays.size
-  claim are_kept(result, rays, sides, sides.size, position)
+fn not_outside(take rays: List<Ray>, signs: [Int], position: Size) -> List<Ray> {
+  proved require signs.size == rays.size
+  claim are_kept(result, rays, signs, signs.size, position)
 
   var kept = List<Ray>()
   for at, ray in take rays {
-    if sides[at] < 0 { continue }
+    if signs[at] < 0 { continue }
     kept.push(ray)
-    if sides[at] == 0 { kept[kept.size - 1].touches.add(position) }
+    if signs[at] == 0 { kept[kept.size - 1].touches.add(position) }
   }
 
   kept

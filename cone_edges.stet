@@ -12,7 +12,7 @@ pub fn Cone.level_positions(self) -> BitSet {
     result.has(at) == (0 <= at < @walls.size and @frame().is_level(at))
   }
 
-  var positions = wall_set.all_before(@walls.size)
+  var positions = position_set.all_before(@walls.size)
   for done, ray in @rays {
     invariant every at: Int {
       positions.has(at)
@@ -126,7 +126,7 @@ pub fn Cone.neighbors(self, at: Size, faces: [BitSet]) -> List<Size> {
 
   own = faces.filter(face => face.has(at))
   proof own_faces_decide(self, at, faces, own)
-  var open = wall_set.all_before(@rays.size), found = BitSet.new()
+  var open = position_set.all_before(@rays.size), found = BitSet.new()
   open.remove(at)
 
   // Each pass finds one neighbor, and rules out all the rays that it's closer than.

@@ -30,7 +30,7 @@ pub spec fn is_arrangement(order: [Size], size: Int) -> Bool {
 }
 
 pub spec fn Cone.is_sorted(self) -> Bool {
-  are_in_order(@frame().rays, @space) and every ray in @rays { wall_set.is_tidy(ray.touches) }
+  are_in_order(@frame().rays, @space) and every ray in @rays { position_set.is_tidy(ray.touches) }
 }
 
 // Returns the rays at these positions, each with the new positions of the walls that it touches.
@@ -50,11 +50,11 @@ fn Cone.renumbered_rays(
 
   // There may be thousands of level walls, and they're the same for every ray.
   level = @level_positions()
-  level_places = wall_set.renumbered(level, places)
+  level_places = position_set.renumbered(level, places)
   var rays = List<Ray>()
   for at in sequence {
     ray = @rays[at]
-    touches = wall_set.renumbered_beside(ray.touches, places, level, level_places)
+    touches = position_set.renumbered_beside(ray.touches, places, level, level_places)
     rays.push(Ray { vector: ray.vector, touches })
   }
 
@@ -62,7 +62,7 @@ fn Cone.renumbered_rays(
 }
 
 spec fn Ray.is_renumbered(self, before: Ray, space: Int, walls: [Row]) -> Bool {
-  @vector == before.vector and @fits(space, walls) and wall_set.is_tidy(@touches)
+  @vector == before.vector and @fits(space, walls) and position_set.is_tidy(@touches)
 }
 
 // Returns where each position is in the order.

@@ -4,18 +4,18 @@ part of halfspaces
 
 // A region's limits as inequalities, in order of their labels. Nothing in it depends on the order
 // in which they really were added.
-type Sides {
-  // An equation is here as its two sides.
-  limits: List<Limit>,
+type Inequalities {
+  // An equation is here as its two inequalities.
+  list: List<Limit>,
   // For each wall, the first one that has the same label.
   owners: List<Size>,
 }
-  claim are_sorted_sides(@limits), are_owners_of(@owners, @limits)
+  claim are_sorted_inequalities(@list), are_owners_of(@owners, @list)
 
-// A region that isn't empty, with a wall for each of its sides, in the same order.
-type Sorted { sides: Sides, cone: Cone }
-  claim has_wall_for_each(@cone.frame(), @sides.limits), @cone.is_sorted()
-  claim @cone.frame().has_point(), ownership.are_owners(@sides.owners, @cone.frame())
+// A region that isn't empty, with a wall for each of its inequalities, in the same order.
+type Sorted { inequalities: Inequalities, cone: Cone }
+  claim has_wall_for_each(@cone.frame(), @inequalities.list), @cone.is_sorted()
+  claim @cone.frame().has_point(), ownership.are_owners(@inequalities.owners, @cone.frame())
 
 fn Sorted.axes(self) -> Size { @cone.space }
 
@@ -23,37 +23,38 @@ fn Sorted.axes(self) -> Size { @cone.space }
 fn Region.sorted(self) -> Sorted? {
   claim (result is none) == (@cone is none)
   claim if result is some(sorted) {
-    sorted.axes() == @axes() and have_same_limits(sorted.sides.limits, sides_of(@limits))
+    sorted.axes() == @axes()
+      and have_same_limits(sorted.inequalities.list, inequalities_of(@limits))
   }
 
   unsorted = try @cone
-  (sides, order) = sorted_sides(@limits)
+  (inequalities, order) = sorted_inequalities(@limits)
   cone = unsorted.sorted(wall_order(order))
-  proof sides_have_owners(cone.frame(), sides.owners, sides.limits)
-  Sorted { sides, cone }
+  proof inequalities_have_owners(cone.frame(), inequalities.owners, inequalities.list)
+  Sorted { inequalities, cone }
 }
 
-// Returns the limits' sides, and the position that each had before they were sorted.
-fn sorted_sides(limits: [Limit]) -> (Sides, List<Size>) {
+// Returns the limits' inequalities, and the position that each had before they were sorted.
+fn sorted_inequalities(limits: [Limit]) -> (Inequalities, List<Size>) {
   proved require limits.all_distinct(limit => limit.label)
-  claim is_arrangement(result.1, sides_of(limits).size)
-  claim result.0.limits == result.1.map(at => sides_of(limits)[at])
-  claim have_same_limits(result.0.limits, sides_of(limits))
+  claim is_arrangement(result.1, inequalities_of(limits).size)
+  claim result.0.list == result.1.map(at => inequalities_of(limits)[at])
+  claim have_same_limits(result.0.list, inequalities_of(limits))
 
-  inequalities = limits.flat_map(limit => limit.inequalities())
-  prove inequalities == sides_of(limits)
-  proof sides_are_distinct(limits)
+  inequalities = limits.flat_map(limit => limit.split())
+  prove inequalities == inequalities_of(limits)
+  proof inequalities_are_distinct(limits)
   order = by_label(inequalities)
   sorted = order.map(at => inequalities[at])
-  (Sides { limits: sorted, owners: owners_of(sorted) }, order)
+  (Inequalities { list: sorted, owners: owners_of(sorted) }, order)
 }
 
-fn owners_of(limits: [Limit]) -> List<Size> {
-  proved require are_sorted_sides(limits)
-  claim are_owners_of(result, limits)
+fn owners_of(inequalities: [Limit]) -> List<Size> {
+  proved require are_sorted_inequalities(inequalities)
+  claim are_owners_of(result, inequalities)
 
-  List.filled_by(limits.size + 1, wall => {
-    is_second = wall > 1 and limits[wall - 1].label == limits[wall - 2].label
+  List.filled_by(inequalities.size + 1, wall => {
+    is_second = wall > 1 and inequalities[wall - 1].label == inequalities[wall - 2].label
     Size(wall - Int(is_second))
   })
 }
@@ -76,15 +77,15 @@ fn wall_order(order: [Size]) -> List<Size> {
 }
 
 // Returns the inequalities' positions, in order of their labels. An equation's "at most" is first.
-fn by_label(limits: [Limit]) -> List<Size> {
-  proved require are_distinct_sides(limits)
-  claim is_arrangement(result, limits.size)
+fn by_label(inequalities: [Limit]) -> List<Size> {
+  proved require are_distinct_inequalities(inequalities)
+  claim is_arrangement(result, inequalities.size)
   claim every j in 0..result.size {
-    every i in 0..j { limits[result[i]].is_before(limits[result[j]]) }
+    every i in 0..j { inequalities[result[i]].is_before(inequalities[result[j]]) }
   }
 
-  keys = List.filled_by(limits.size, at => {
-    (limits[at].label[..], Int(limits[at].relation), Size(at))
+  keys = List.filled_by(inequalities.size, at => {
+    (inequalities[at].label[..], Int(inequalities[at].relation), Size(at))
   })
 
   keys.sorted().map(key => key.2)
@@ -94,7 +95,7 @@ spec fn Sorted.is_shown_by(self, shape: Shape) -> Bool {
   shape.shows(@cone.frame())
     and shape.shows_edges(@cone.frame())
     and shape.shows_dimension(@cone.frame())
-    and shape.has_right_labels(@axes(), @sides.limits)
+    and shape.has_right_labels(@axes(), @inequalities.list)
 }
 
 fn empty_shape(axes: Size, limits: [Limit]) -> Shape {
@@ -102,13 +103,13 @@ fn empty_shape(axes: Size, limits: [Limit]) -> Shape {
   proved require limits.all_distinct(limit => limit.label), not can_be_met(axes, limits)
   claim result.shows_nothing(), result.has_right_labels(axes, limits)
 
-  (sides, _) = sorted_sides(limits)
-  walls = [vector.unit(axes + 1, axes)] + sides.limits.map(side => side.wall())
+  (inequalities, _) = sorted_inequalities(limits)
+  walls = [vector.unit(axes + 1, axes)] + inequalities.list.map(inequality => inequality.wall())
   cone = Walls.new(axes, walls)
-  proof sides_stand_in(sides.limits, limits)
-  proof sides_leave_no_point(cone.frame(), sides, limits)
-  conflict = roles.conflicting_walls(cone, sides.owners)
-  redundant = sides.all_but(conflict)
+  proof inequalities_stand_in(inequalities.list, limits)
+  proof inequalities_leave_no_point(cone.frame(), inequalities, limits)
+  conflict = roles.conflicting_walls(cone, inequalities.owners)
+  redundant = inequalities.all_but(conflict)
   shape = Shape {
     extent: :empty,
     dimension: none,
@@ -120,12 +121,12 @@ fn empty_shape(axes: Size, limits: [Limit]) -> Shape {
     edges: [],
     faces: [],
     flattening: [],
-    conflict: sides.labels_of(conflict),
-    redundant: sides.labels_of(redundant),
+    conflict: inequalities.labels_of(conflict),
+    redundant: inequalities.labels_of(redundant),
   }
 
-  proof empty_labels_are_right(cone.frame(), sides, shape, conflict, redundant)
-  proof labels_are_right(shape, axes, sides.limits, limits)
+  proof empty_labels_are_right(cone.frame(), inequalities, shape, conflict, redundant)
+  proof labels_are_right(shape, axes, inequalities.list, limits)
   shape
 }
 
@@ -136,13 +137,13 @@ fn Sorted.shape(self) -> Shape {
   cone = @cone
   (points, rays, lines) = points_and_directions(cone)
   level = roles.level_walls(cone)
-  flattening = roles.flattening_walls(cone, @sides.owners, level)
+  flattening = roles.flattening_walls(cone, @inequalities.owners, level)
   dimension = roles.dimension(cone, flattening, level)
   found = roles.facets_of(cone)
   face_walls = found.map(facet => facet.wall)
   spec walls = face_walls
-  redundant = @sides.all_but(flattening + face_walls)
-  proof facets.kept_are_whole(cone.frame(), @sides.owners, flattening, walls)
+  redundant = @inequalities.all_but(flattening + face_walls)
+  proof facets.kept_are_whole(cone.frame(), @inequalities.owners, flattening, walls)
   shape = Shape {
     extent: if rays.is_empty() and lines.is_empty() { :bounded } else { :unbounded },
     dimension,
@@ -153,9 +154,9 @@ fn Sorted.shape(self) -> Shape {
     lines,
     edges: edges_of(cone, points.size),
     faces: @faces_of(found, points.size),
-    flattening: @sides.labels_of(flattening),
+    flattening: @inequalities.labels_of(flattening),
     conflict: [],
-    redundant: @sides.labels_of(redundant),
+    redundant: @inequalities.labels_of(redundant),
   }
 
   proof occupied_labels_are_right(self, shape, level, flattening, walls, redundant)
@@ -163,16 +164,16 @@ fn Sorted.shape(self) -> Shape {
 }
 
 // The cone's first wall isn't a limit, so each inequality's wall is one place later.
-fn Sides.label_of(self, wall: Size) -> Str {
-  require 1 <= wall <= @limits.size
+fn Inequalities.label_of(self, wall: Size) -> Str {
+  require 1 <= wall <= @list.size
 
-  @limits[wall - 1].label
+  @list[wall - 1].label
 }
 
 // Returns each label once, though an equation has two walls.
-fn Sides.labels_of(self, walls: [Size]) -> List<Text> {
+fn Inequalities.labels_of(self, walls: [Size]) -> List<Text> {
   proved require @are_walls(walls), ownership.are_whole(@owners, walls)
-  claim are_labels_of(result, @limits, walls)
+  claim are_labels_of(result, @list, walls)
 
   firsts = walls.filter(wall => @owners[wall] == wall)
   labels = firsts.map(wall => copy @label_of(wall))
@@ -181,22 +182,22 @@ fn Sides.labels_of(self, walls: [Size]) -> List<Text> {
 }
 
 // Returns the limits' walls that aren't among the kept ones.
-fn Sides.all_but(self, kept: [Size]) -> List<Size> {
+fn Inequalities.all_but(self, kept: [Size]) -> List<Size> {
   claim @are_the_rest(result, kept)
 
   kept_set = BitSet.of(kept)
-  roles.limit_walls(@limits.size).filter(wall => not kept_set.has(wall))
+  roles.limit_walls(@list.size).filter(wall => not kept_set.has(wall))
 }
 
 fn Sorted.faces_of(self, found: [Facet], point_count: Size) -> List<Face> {
   proved require point_count <= @cone.rays.size,
     every facet in found {
-      1 <= facet.wall <= @sides.limits.size and facet.lists_its_rays(@cone.frame())
+      1 <= facet.wall <= @inequalities.list.size and facet.lists_its_rays(@cone.frame())
     }
 
   claim result.size == found.size,
     every at, face in result {
-      face.label == @sides.limits[found[at].wall - 1].label
+      face.label == @inequalities.list[found[at].wall - 1].label
         and face.shows(@cone.frame(), found[at].wall, point_count)
     }
 
@@ -206,8 +207,8 @@ fn Sorted.faces_of(self, found: [Facet], point_count: Size) -> List<Face> {
 // The facet has to be of the sorted cone, whose first `point_count` rays are its points.
 fn Sorted.face_of(self, facet: Facet, point_count: Size) -> Face {
   proved require point_count <= @cone.rays.size
-  proved require 1 <= facet.wall <= @sides.limits.size, facet.lists_its_rays(@cone.frame())
-  claim result.label == @sides.limits[facet.wall - 1].label
+  proved require 1 <= facet.wall <= @inequalities.list.size, facet.lists_its_rays(@cone.frame())
+  claim result.label == @inequalities.list[facet.wall - 1].label
   claim result.shows(@cone.frame(), facet.wall, point_count)
 
   points = facet.rays.filter(at => at < point_count)
@@ -215,7 +216,7 @@ fn Sorted.face_of(self, facet: Facet, point_count: Size) -> Face {
   rays = later.map(at => Size(at - point_count))
   prove are_positions_on(points, @cone.frame().rays[..point_count], @cone.frame().walls[facet.wall])
   Face {
-    label: @sides.label_of(facet.wall),
+    label: @inequalities.label_of(facet.wall),
     vertices: if @cone.lines.is_empty() { points } else { [] },
     anchors: if @cone.lines.is_empty() { [] } else { points },
     rays,

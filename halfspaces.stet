@@ -50,9 +50,9 @@ pub fn exactly(label: Str, coefficients: [Int], value: Int) -> Limit {
   Limit { label, coefficients, relation: :exactly, bound: value }
 }
 
-// Returns an equation's two sides, which both have its label, or any other limit as it is.
-fn Limit.inequalities(self) -> List<Limit> {
-  claim result == @sides()
+// Returns an equation's two inequalities, which both have its label, or any other limit as it is.
+fn Limit.split(self) -> List<Limit> {
+  claim result == @inequalities()
 
   if @relation != :exactly { return [self] }
   [Limit { ..self, relation: :at_most }, Limit { ..self, relation: :at_least }]
@@ -175,7 +175,7 @@ pub type Region {
   claim if @cone is some(kept) {
     kept.space == @space
       and kept.frame().has_point()
-      and has_wall_for_each(kept.frame(), sides_of(@limits))
+      and has_wall_for_each(kept.frame(), inequalities_of(@limits))
   } else {
     not can_be_met(@space, @limits)
   }
@@ -228,9 +228,10 @@ pub fn Region.add(edit self, take limit: Limit) fails LimitError {
 fn cut_by(edit cone: Cone, limit: Limit) {
   proved require limit.coefficients.size == cone.space
   claim cone.space == old cone.space
-  claim cone.frame().walls == (old cone).frame().walls + limit.sides().map(side => side.row())
+  claim cone.frame().walls
+    == (old cone).frame().walls + limit.inequalities().map(inequality => inequality.row())
 
-  for inequality in limit.inequalities() {
+  for inequality in limit.split() {
     invariant cone.space == old cone.space
 
     cone.cut(inequality.wall())
@@ -271,12 +272,12 @@ pub fn Region.shape(self) -> Shape fails Overflow {
   }
 
   proof cone_has_limits(sorted, @limits)
-  proof sides_stand_in(sorted.sides.limits, @limits)
+  proof inequalities_stand_in(sorted.inequalities.list, @limits)
   shape = sorted.shape()
   proof points_are_right(shape, sorted.cone.frame(), @axes(), @limits)
   proof edges_are_right(shape, sorted.cone.frame(), @axes(), @limits)
   proof dimension_is_right(shape, sorted.cone.frame(), @axes(), @limits)
-  proof labels_are_right(shape, @axes(), sorted.sides.limits, @limits)
+  proof labels_are_right(shape, @axes(), sorted.inequalities.list, @limits)
   shape
 }
 

@@ -59,14 +59,14 @@ pub spec fn direction_rows(directions: [Direction]) -> List<Row> {
 }
 
 // A limit's dot product with a point is positive inside it, 0 on its boundary and negative outside.
-// An equation has no inside, and has the row of its "at most" side.
+// An equation has no inside, and has the row of its "at most".
 pub spec fn Limit.row(self) -> Row {
   opaque
 
   claim result.entries.size == @coefficients.size + 1
 
-  side = if @relation == :at_least { 1 } else { -1 }
-  Row { entries: @coefficients.map(coefficient => side * coefficient) + [-side * @bound] }
+  sign = if @relation == :at_least { 1 } else { -1 }
+  Row { entries: @coefficients.map(coefficient => sign * coefficient) + [-sign * @bound] }
 }
 
 pub spec fn Limit.allows(self, x: Row) -> Bool {
@@ -78,12 +78,14 @@ pub spec fn satisfies(x: Row, limits: [Limit]) -> Bool {
 }
 
 // The inequalities that say the same as a limit.
-pub spec fn Limit.sides(self) -> List<Limit> {
+pub spec fn Limit.inequalities(self) -> List<Limit> {
   if @relation != :exactly { return [self] }
   [Limit { ..self, relation: :at_most }, Limit { ..self, relation: :at_least }]
 }
 
-pub spec fn sides_of(limits: [Limit]) -> List<Limit> { limits.flat_map(limit => limit.sides()) }
+pub spec fn inequalities_of(limits: [Limit]) -> List<Limit> {
+  limits.flat_map(limit => limit.inequalities())
+}
 
 // Whether `x` is a point of the region that the limits describe.
 pub spec fn is_point_of(x: Row, axes: Int, limits: [Limit]) -> Bool {
@@ -161,9 +163,9 @@ pub spec fn Shape.misses_nothing(self, axes: Int, limits: [Limit]) -> Bool {
   }
 }
 
-// The rows of the limits' sides, after one that keeps a denominator from being negative.
+// The rows of the limits' inequalities, after one that keeps a denominator from being negative.
 pub spec fn walls_of(axes: Int, limits: [Limit]) -> List<Row> {
-  [row.unit(axes + 1, axes)] + sides_of(limits).map(side => side.row())
+  [row.unit(axes + 1, axes)] + inequalities_of(limits).map(inequality => inequality.row())
 }
 
 // Nothing that's listed is all zeros, a repeat, or a mix of other things that are listed.

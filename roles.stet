@@ -18,8 +18,8 @@ import ./theory/forcing { forces, is_stray, just_forces, needs, passes }
 import ./theory/frame { Frame }
 import ./theory/ownership { are_owners, are_whole, are_whole_among }
 import ./theory/row { Row, is_inside }
-import ./vector { Vector, row_of, rows_of }
-import ./wall_set
+import ./vector { Vector, row_of, rows_of, slack_sign }
+import ./position_set
 
 // A wall that forms a face, and the positions of the rays on it, in ascending order.
 pub data Facet { wall: Size, rays: List<Size> }
@@ -81,7 +81,7 @@ fn facet_walls(cone: Cone, rays_on: [BitSet]) -> List<Size> {
   claim are_facets(cone.frame(), result)
 
   level = cone.level_positions()
-  touched = cone.rays.map(ray => wall_set.without(ray.touches, level).list())
+  touched = cone.rays.map(ray => position_set.without(ray.touches, level).list())
   var walls = List<Size>()
   for wall in 1..cone.walls.size {
     invariant facets.are_facets_before(cone.frame(), walls, wall)
@@ -116,7 +116,9 @@ fn facet_at(_cone: Cone, rays_on: [BitSet], wall: Size) -> Facet {
 fn rays_on_walls(cone: Cone) -> List<BitSet> {
   claim are_rays_on(cone.frame(), result)
 
-  cone.rays_on(wall_set.without(wall_set.all_before(cone.walls.size), cone.level_positions()))
+  cone.rays_on(
+    position_set.without(position_set.all_before(cone.walls.size), cone.level_positions())
+  )
 }
 
 // A face is a largest set of rays on one wall, short of all of them. `touched` lists the walls that
@@ -393,14 +395,6 @@ fn Search.stop(edit self, stray: Vector) {
   @used = max(@used, at + 1)
 }
 
-// Returns 1 if a vector is inside a wall, 0 if it lies in it, and -1 if it's outside.
-fn side_of(cone: Walls, wall: Size, x: Vector) -> Int {
-  require wall < cone.walls.size, x.size == cone.space + 1
-  claim result == cone.frame().slack(wall, row_of(x)).sign()
-
-  vector.dot(cone.walls[wall], x).sign()
-}
-
 // Returns the position of the first wall that a stray is outside. It's inside the added ones.
 fn first_to_stop(cone: Walls, walls: [Size], is_added: [Bool], stray: Vector) -> Size {
   spec whole = cone.frame()
@@ -412,7 +406,7 @@ fn first_to_stop(cone: Walls, walls: [Size], is_added: [Bool], stray: Vector) ->
   claim every at in 0..result { whole.slack(walls[at], x) >= 0 }
 
   for at, wall in walls {
-    if not is_added[at] and side_of(cone, wall, stray) < 0 { return at }
+    if not is_added[at] and slack_sign(cone.walls[wall], stray) < 0 { return at }
   }
 
   never

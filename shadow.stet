@@ -16,7 +16,7 @@ import ./theory/facets
 import ./theory/frame
 import ./theory/ownership { are_owners, are_whole }
 import ./theory/row { Row }
-import ./vector { Vector, row_of, rows_of, side_of }
+import ./vector { Vector, row_of, rows_of, slack_sign }
 
 pub type Shadow {
   pub readonly cone: read Cone,
@@ -99,7 +99,7 @@ pub fn Shadow.goes_beyond(self, wall: Vector) -> Bool {
 
   proof casting.casts_decide(@cone.frame(), @sources, @places, rows_of(@casts), row_of(wall))
 
-  @casts.any(x => side_of(wall, x) < 0)
+  @casts.any(x => slack_sign(wall, x) < 0)
 }
 
 // Returns some of the cone's `kept` walls that together keep the shadow inside one of its own, with
@@ -145,7 +145,7 @@ fn Shadow.walls_touching(self, wall: Vector, kept: [Size]) -> List<Size> {
       }
     }
 
-    if side_of(wall, @casts[at]) == 0 { touching.retain_all(ray.touches) }
+    if slack_sign(wall, @casts[at]) == 0 { touching.retain_all(ray.touches) }
   }
 
   touching.list()

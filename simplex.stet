@@ -7,7 +7,7 @@
 
 import ./theory/pivoting { Tableau }
 import ./theory/row { Row, is_along, is_inside, is_slid }
-import ./vector { Vector, row_of, rows_of, side_of, slide_to_wall, turned_inward }
+import ./vector { Vector, row_of, rows_of, slack_sign, slide_to_wall, turned_inward }
 
 data Way { vector: Vector, wall: Size? }
 
@@ -132,7 +132,7 @@ fn Simplex.way_to(self, goal: Vector) -> Size? {
     }
 
     if way.wall is some(wall) {
-      if wall > latest and side_of(goal, way.vector) > 0 { (best, latest) = (at, wall) }
+      if wall > latest and slack_sign(goal, way.vector) > 0 { (best, latest) = (at, wall) }
     } else if not vector.dot(goal, way.vector).is_zero() {
       return at
     }
@@ -185,5 +185,5 @@ fn last_to_stop(walls: [Vector], x: Vector) -> Size? {
     is_inside(row_of(x), rows)
   }
 
-  walls.find_last_where(wall => side_of(wall, x) < 0)
+  walls.find_last_where(wall => slack_sign(wall, x) < 0)
 }

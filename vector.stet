@@ -88,7 +88,7 @@ pub fn dot(a: [Integer], b: [Integer]) -> Integer {
 }
 
 // Returns 1 if a vector is inside a wall, 0 if it lies in it, and -1 if it's outside.
-pub fn side_of(wall: Vector, x: Vector) -> Int {
+pub fn slack_sign(wall: Vector, x: Vector) -> Int {
   require wall.size == x.size
   claim result == row_of(wall).dot(row_of(x)).sign()
 

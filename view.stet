@@ -105,7 +105,7 @@ pub fn Region.view(self, axes: [Int], window: [Interval]? = none) -> View fails 
 
   sorted = @sorted() else fail :empty
   intervals = window else []
-  proof sides_stand_in(sorted.sides.limits, @limits)
+  proof inequalities_stand_in(sorted.inequalities.list, @limits)
   proof same_limits_show_the_same(sorted.scene(axes, intervals), scene)
   view = sorted.view(axes, intervals)
   proof same_limits_form_the_same(sorted.scene(axes, intervals), scene, view)
@@ -182,7 +182,7 @@ fn Sorted.view(self, axes: [Int], window: [Interval]) -> View fails ViewError {
     window,
     whole,
     seen,
-    kept: roles.kept_walls(@cone, @sides.owners),
+    kept: roles.kept_walls(@cone, @inequalities.owners),
   }
 
   if dimension == 2 {

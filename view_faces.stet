@@ -16,7 +16,7 @@ type Sight {
   claim @scene().has_cones(@region.cone.frame(), @seen.frame()), outline.can_be_drawn(@seen)
   claim is_bounded(@seen.frame()), roles.is_dimension(@axes.size, @seen.frame())
   claim facets.are_enough(@region.cone.frame(), @kept),
-    ownership.are_whole(@region.sides.owners, @kept)
+    ownership.are_whole(@region.inequalities.owners, @kept)
   claim every wall in @kept { 0 < wall < @region.cone.walls.size }
 
 spec fn Sight.scene(self) -> Scene { @region.scene(@axes, @window) }
@@ -112,8 +112,8 @@ fn Sight.boundary_at(self, wall: Size) -> Boundary {
   }
 
   proof shadow_leaves_wall(@seen.frame(), @region.cone.frame(), @whole.places, @window, wall)
-  walls = @whole.walls_behind(plane, @region.sides.owners, @kept)
-  labels = @region.sides.labels_of(walls)
+  walls = @whole.walls_behind(plane, @region.inequalities.owners, @kept)
+  labels = @region.inequalities.labels_of(walls)
   proof limits_form_it(@region, @scene(), row_of(plane), walls, labels)
   :limits(labels)
 }

@@ -162,43 +162,43 @@ proof fn pass_keeps_sifted(
 }
 
 // The positions before `end` of the rays that aren't outside a wall.
-spec fn kept_before(sides: [Int], end: Int) -> List<Int> {
-  require end <= sides.size
-  claim every at in result { 0 <= at < end and sides[at] >= 0 }
-  claim every at in 0..end { sides[at] < 0 or result.has(at) }
+spec fn kept_before(signs: [Int], end: Int) -> List<Int> {
+  require end <= signs.size
+  claim every at in result { 0 <= at < end and signs[at] >= 0 }
+  claim every at in 0..end { signs[at] < 0 or result.has(at) }
   claim every j in 0..result.size {
     every i in 0..j { result[i] < result[j] }
   }
 
   if end <= 0 { return [] }
-  if sides[end - 1] < 0 {
-    kept_before(sides, end - 1)
+  if signs[end - 1] < 0 {
+    kept_before(signs, end - 1)
   } else {
-    kept_before(sides, end - 1) + [end - 1]
+    kept_before(signs, end - 1) + [end - 1]
   }
 }
 
 // Whether `kept` is what's left of the first `end` rays, given a wall that's to go at `position`.
-spec fn are_kept(kept: [Ray], rays: [Ray], sides: [Int], end: Int, position: Int) -> Bool {
-  end <= rays.size == sides.size
-    and kept.size == kept_before(sides, end).size
-    and every k, at in kept_before(sides, end) {
+spec fn are_kept(kept: [Ray], rays: [Ray], signs: [Int], end: Int, position: Int) -> Bool {
+  end <= rays.size == signs.size
+    and kept.size == kept_before(signs, end).size
+    and every k, at in kept_before(signs, end) {
       kept[k].vector == rays[at].vector and every wall: Int {
         kept[k].touches.has(wall)
-          == (rays[at].touches.has(wall) or (wall == position and sides[at] == 0))
+          == (rays[at].touches.has(wall) or (wall == position and signs[at] == 0))
       }
     }
 }
 
 // Whether these are the edges from the first `end` rays that cross a wall, each just once.
-spec fn are_edges_across(edges: [(Size, Size)], frame: Frame, sides: [Int], end: Int) -> Bool {
-  sides.size == frame.rays.size
+spec fn are_edges_across(edges: [(Size, Size)], frame: Frame, signs: [Int], end: Int) -> Bool {
+  signs.size == frame.rays.size
     and (every edge in edges {
-      edge.0 < end and frame.are_adjacent(edge.0, edge.1) and sides[edge.0] < 0 < sides[edge.1]
+      edge.0 < end and frame.are_adjacent(edge.0, edge.1) and signs[edge.0] < 0 < signs[edge.1]
     })
-    and (every outside in 0..min(end, sides.size) {
-      every inside in 0..sides.size {
-        if sides[outside] < 0 < sides[inside] and frame.are_adjacent(outside, inside) {
+    and (every outside in 0..min(end, signs.size) {
+      every inside in 0..signs.size {
+        if signs[outside] < 0 < signs[inside] and frame.are_adjacent(outside, inside) {
           any edge in edges { edge.0 == outside and edge.1 == inside }
         }
       }
@@ -217,15 +217,15 @@ spec fn Cone.is_crossing(self, ray: Ray, outside: Int, inside: Int, wall: Row) -
     and is_between(row_of(ray.vector), @frame().rays[outside], @frame().rays[inside])
 }
 
-proof fn cut_is_right(before: Frame, wall: Row, sides: [Int], edges: [(Size, Size)], after: Frame) {
+proof fn cut_is_right(before: Frame, wall: Row, signs: [Int], edges: [(Size, Size)], after: Frame) {
   require before.is_right(), wall.entries.size == before.size, before.has_lines_in(wall)
-  require are_edges_across(edges, before, sides, sides.size)
-  require every at, ray in before.rays { sides[at] == wall.dot(ray).sign() }
+  require are_edges_across(edges, before, signs, signs.size)
+  require every at, ray in before.rays { signs[at] == wall.dot(ray).sign() }
   require after.size == before.size,
     after.walls == before.walls + [wall],
     after.lines == before.lines
 
-  spec kept = kept_before(sides, sides.size)
+  spec kept = kept_before(signs, signs.size)
 
   require after.rays.size == kept.size + edges.size
   require every k, at in kept { after.rays[k] == before.rays[at] }
@@ -236,7 +236,7 @@ proof fn cut_is_right(before: Frame, wall: Row, sides: [Int], edges: [(Size, Siz
 
   claim after.is_right()
 
-  same = kept_before(sides, sides.size).map(at => Span { outside: at, inside: at })
+  same = kept_before(signs, signs.size).map(at => Span { outside: at, inside: at })
   across = edges.map(edge => Span { outside: edge.0, inside: edge.1 })
   spans = same + across
 
@@ -308,7 +308,7 @@ pub proof fn sorted_cones_are_identical(a: Cone, b: Cone) {
   same_rows_are_same_vectors(a.lines, b.lines)
   prove every at in 0..a.rays.size { identical(a.rays[at], b.rays[at]) } by {
     vector.same_row_is_same_vector(a.rays[at].vector, b.rays[at].vector)
-    wall_set.tidy_sets_are_identical(a.rays[at].touches, b.rays[at].touches)
+    position_set.tidy_sets_are_identical(a.rays[at].touches, b.rays[at].touches)
   }
 }
 

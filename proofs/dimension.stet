@@ -33,12 +33,12 @@ proof fn equations_are_level(cone: Frame, axes: Int, limits: [Limit]) {
   }
 }
 
-proof fn sides_are_level(cone: Frame, limit: Limit) {
-  claim every side in limit.sides() {
-    frame.has_all_rays(side.row(), cone) == frame.has_all_rays(limit.row(), cone)
+proof fn inequalities_are_level(cone: Frame, limit: Limit) {
+  claim every inequality in limit.inequalities() {
+    frame.has_all_rays(inequality.row(), cone) == frame.has_all_rays(limit.row(), cone)
   }
 
-  sides_say_the_same(limit)
+  inequalities_say_the_same(limit)
 }
 
 proof fn equations_are_level_walls(cone: Frame, axes: Int, limits: [Limit], found: [Limit]) {
@@ -49,35 +49,45 @@ proof fn equations_are_level_walls(cone: Frame, axes: Int, limits: [Limit], foun
   require every limit in limits { found.has(limit) == frame.has_all_rays(limit.row(), cone) }
   claim frame.have_same_rows(cone.level_rows(), walls_of(axes, found))
 
-  sides_are_listed(limits)
-  sides_are_listed(found)
+  inequalities_are_listed(limits)
+  inequalities_are_listed(found)
   prove every limit in limits {
-    every side in limit.sides() { found.has(limit) == frame.has_all_rays(side.row(), cone) }
+    every inequality in limit.inequalities() {
+      found.has(limit) == frame.has_all_rays(inequality.row(), cone)
+    }
   } by {
-    sides_are_level(cone, limit)
+    inequalities_are_level(cone, limit)
   }
 
-  prove every side in sides_of(found) {
-    sides_of(limits).has(side) and frame.has_all_rays(side.row(), cone)
+  prove every inequality in inequalities_of(found) {
+    inequalities_of(limits).has(inequality) and frame.has_all_rays(inequality.row(), cone)
   }
 
-  prove every side in sides_of(limits) {
-    sides_of(found).has(side) or not frame.has_all_rays(side.row(), cone)
+  prove every inequality in inequalities_of(limits) {
+    inequalities_of(found).has(inequality) or not frame.has_all_rays(inequality.row(), cone)
   }
 
-  level_sides_have_level_walls(cone, sides_of(limits), sides_of(found))
+  level_inequalities_have_level_walls(cone, inequalities_of(limits), inequalities_of(found))
 }
 
-proof fn level_sides_have_level_walls(cone: Frame, sides: [Limit], found: [Limit]) {
+proof fn level_inequalities_have_level_walls(cone: Frame, inequalities: [Limit], found: [Limit]) {
   spec weight = [row.unit(cone.size, cone.size - 1)]
 
-  require frame.have_same_rows(cone.walls, weight + sides.map(side => side.row()))
-  require every side in found { sides.has(side) and frame.has_all_rays(side.row(), cone) }
-  require every side in sides { found.has(side) or not frame.has_all_rays(side.row(), cone) }
+  require frame.have_same_rows(
+    cone.walls,
+    weight + inequalities.map(inequality => inequality.row()),
+  )
+  require every inequality in found {
+    inequalities.has(inequality) and frame.has_all_rays(inequality.row(), cone)
+  }
 
-  claim frame.have_same_rows(cone.level_rows(), weight + found.map(side => side.row()))
+  require every inequality in inequalities {
+    found.has(inequality) or not frame.has_all_rays(inequality.row(), cone)
+  }
 
-  prove every side in found { cone.level_rows().has(side.row()) }
+  claim frame.have_same_rows(cone.level_rows(), weight + found.map(inequality => inequality.row()))
+
+  prove every inequality in found { cone.level_rows().has(inequality.row()) }
 }
 
 proof fn dimension_is_right(shape: Shape, cone: Frame, axes: Int, limits: [Limit]) {
@@ -107,10 +117,10 @@ proof fn flat_if_pressed(axes: Int, equations: [Limit], count: Int) {
   }
 
   walls = walls_of(axes, equations)
-  prove every side in sides_of(equations) { side.coefficients.size == axes }
+  prove every inequality in inequalities_of(equations) { inequality.coefficients.size == axes }
   spans.is_flat_if_pressed(axes, walls, count)
 
-  prove (count < axes) == any side in sides_of(equations) {
-    any coefficient in side.coefficients { coefficient != 0 }
+  prove (count < axes) == any inequality in inequalities_of(equations) {
+    any coefficient in inequality.coefficients { coefficient != 0 }
   }
 }

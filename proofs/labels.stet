@@ -3,34 +3,39 @@
 part of halfspaces
 
 // Whether these are the labels of the limits that have these walls, in order.
-spec fn are_labels_of(labels: [Text], limits: [Limit], walls: [Size]) -> Bool {
-  are_labels_in_order(labels, limits) and every at, limit in limits {
-    labels.has(limit.label) == any wall in walls { wall == at + 1 }
+spec fn are_labels_of(labels: [Text], list: [Limit], walls: [Size]) -> Bool {
+  are_labels_in_order(labels, list) and every at, inequality in list {
+    labels.has(inequality.label) == any wall in walls { wall == at + 1 }
   }
 }
 
-// Whether these are the positions of some of the sides' walls, in ascending order.
-spec fn Sides.are_walls(self, walls: [Size]) -> Bool {
-  (every wall in walls { 1 <= wall <= @limits.size }) and every j in 0..walls.size {
+// Whether these are the positions of some of the inequalities' walls, in ascending order.
+spec fn Inequalities.are_walls(self, walls: [Size]) -> Bool {
+  (every wall in walls { 1 <= wall <= @list.size }) and every j in 0..walls.size {
     every i in 0..j { walls[i] < walls[j] }
   }
 }
 
 // Each label is that of one of the `firsts`, which are the walls that own themselves.
-proof fn labels_follow_walls(sides: Sides, labels: [Text], firsts: [Size], walls: [Size]) {
-  require sides.are_walls(firsts), sides.are_walls(walls)
-  require ownership.are_whole(sides.owners, walls)
-  require every wall in firsts { walls.has(wall) and sides.owners[wall] == wall }
-  require every wall in walls { sides.owners[wall] != wall or firsts.has(wall) }
+proof fn labels_follow_walls(
+  inequalities: Inequalities,
+  labels: [Text],
+  firsts: [Size],
+  walls: [Size],
+) {
+  require inequalities.are_walls(firsts), inequalities.are_walls(walls)
+  require ownership.are_whole(inequalities.owners, walls)
+  require every wall in firsts { walls.has(wall) and inequalities.owners[wall] == wall }
+  require every wall in walls { inequalities.owners[wall] != wall or firsts.has(wall) }
   require labels.size == firsts.size,
-    every at, wall in firsts { labels[at] == sides.limits[wall - 1].label }
-  claim are_labels_of(labels, sides.limits, walls)
+    every at, wall in firsts { labels[at] == inequalities.list[wall - 1].label }
+  claim are_labels_of(labels, inequalities.list, walls)
 
-  (owners, limits) = (sides.owners, sides.limits)
-  prove every at, limit in limits {
-    labels.has(limit.label) == any wall in walls { wall == at + 1 }
+  (owners, list) = (inequalities.owners, inequalities.list)
+  prove every at, inequality in list {
+    labels.has(inequality.label) == any wall in walls { wall == at + 1 }
   } by {
-    if labels.find(limit.label) is some(k) {
+    if labels.find(inequality.label) is some(k) {
       prove walls.has(firsts[k]), ownership.have_same_owner(owners, firsts[k], at + 1)
     }
   }
@@ -42,106 +47,119 @@ spec fn Shape.has_right_labels(self, axes: Int, limits: [Limit]) -> Bool {
     and @has_right_roles(axes, limits)
 }
 
-// Whether a cone has a wall for each of the sides, in order. Its rays needn't be known.
-spec fn Sides.are_walls_of(self, cone: Frame) -> Bool {
-  cone.is_weighted() and has_wall_for_each(cone, @limits)
+// Whether a cone has a wall for each of the inequalities, in order. Its rays needn't be known.
+spec fn Inequalities.are_walls_of(self, cone: Frame) -> Bool {
+  cone.is_weighted() and has_wall_for_each(cone, @list)
 }
 
-proof fn sides_have_walls(cone: Frame, sides: Sides) {
-  require sides.are_walls_of(cone)
-  claim has_walls_of(cone, cone.size - 1, sides.limits)
+proof fn inequalities_have_walls(cone: Frame, inequalities: Inequalities) {
+  require inequalities.are_walls_of(cone)
+  claim has_walls_of(cone, cone.size - 1, inequalities.list)
 }
 
-proof fn sides_leave_no_point(cone: Frame, sides: Sides, limits: [Limit]) {
-  require sides.are_walls_of(cone),
-    say_the_same(sides.limits, limits),
+proof fn inequalities_leave_no_point(cone: Frame, inequalities: Inequalities, limits: [Limit]) {
+  require inequalities.are_walls_of(cone),
+    say_the_same(inequalities.list, limits),
     not can_be_met(cone.size - 1, limits)
-  claim ownership.are_owners(sides.owners, cone), not can_be_met(cone.size - 1, sides.limits)
+  claim ownership.are_owners(inequalities.owners, cone),
+    not can_be_met(cone.size - 1, inequalities.list)
   claim every x: Row { not is_inside(x, cone.walls) or x.at(cone.size - 1) == 0 }
 
-  sides_have_walls(cone, sides)
-  sides_have_owners(cone, sides.owners, sides.limits)
-  prove every x: Row { satisfies(x, sides.limits) == satisfies(x, limits) }
+  inequalities_have_walls(cone, inequalities)
+  inequalities_have_owners(cone, inequalities.owners, inequalities.list)
+  prove every x: Row { satisfies(x, inequalities.list) == satisfies(x, limits) }
 }
 
 proof fn limits_have_walls(region: Sorted) {
-  claim has_walls_of(region.cone.frame(), region.axes(), region.sides.limits)
-  claim every at, limit in region.sides.limits { region.cone.frame().walls[at + 1] == limit.row() }
-  claim can_be_met(region.axes(), region.sides.limits)
-
-  sides_have_walls(region.cone.frame(), region.sides)
-  has_point_if_met(region.cone.frame(), region.axes(), region.sides.limits)
-}
-
-proof fn redundant_are_right(cone: Frame, sides: Sides, shape: Shape, kept: [Size]) {
-  require sides.are_walls_of(cone), facets.are_just_enough(cone, sides.owners, kept)
-  require every wall in kept { 1 <= wall <= sides.limits.size }
-  require every at, limit in sides.limits {
-    shape.redundant.has(limit.label) == every wall in kept { wall != at + 1 }
+  claim has_walls_of(region.cone.frame(), region.axes(), region.inequalities.list)
+  claim every at, limit in region.inequalities.list {
+    region.cone.frame().walls[at + 1] == limit.row()
   }
 
-  claim shape.has_right_redundant(cone.size - 1, sides.limits)
+  claim can_be_met(region.axes(), region.inequalities.list)
 
-  (axes, limits) = (cone.size - 1, sides.limits)
-  sides_have_walls(cone, sides)
+  inequalities_have_walls(region.cone.frame(), region.inequalities)
+  has_point_if_met(region.cone.frame(), region.axes(), region.inequalities.list)
+}
+
+proof fn redundant_are_right(cone: Frame, inequalities: Inequalities, shape: Shape, kept: [Size]) {
+  require inequalities.are_walls_of(cone), facets.are_just_enough(cone, inequalities.owners, kept)
+  require every wall in kept { 1 <= wall <= inequalities.list.size }
+  require every at, inequality in inequalities.list {
+    shape.redundant.has(inequality.label) == every wall in kept { wall != at + 1 }
+  }
+
+  claim shape.has_right_redundant(cone.size - 1, inequalities.list)
+
+  (axes, list) = (cone.size - 1, inequalities.list)
+  inequalities_have_walls(cone, inequalities)
 
   prove every x: Row {
-    if shape.keeps(x, axes, limits) { satisfies(x, limits) }
+    if shape.keeps(x, axes, list) { satisfies(x, list) }
   } by {
     prove forcing.passes(cone, kept, x), cone.slack(0, x) > 0
   }
 
-  prove every at, needed in limits {
-    shape.redundant.has(needed.label) or shape.needs(needed, axes, limits)
+  prove every at, needed in list {
+    shape.redundant.has(needed.label) or shape.needs(needed, axes, list)
   } by {
-    if not shape.redundant.has(needed.label) { limit_is_needed(cone, sides, shape, kept, at) }
-  }
-}
-
-proof fn limit_is_needed(cone: Frame, sides: Sides, shape: Shape, kept: [Size], at: Int) {
-  require sides.are_walls_of(cone)
-  require 0 <= at < sides.limits.size, facets.is_needed(cone, sides.owners, kept, at + 1)
-  require every k, limit in sides.limits {
-    shape.redundant.has(limit.label) or any wall in kept { wall == k + 1 }
-  }
-
-  claim shape.needs(sides.limits[at], cone.size - 1, sides.limits)
-
-  (axes, limits) = (cone.size - 1, sides.limits)
-  sides_have_walls(cone, sides)
-  prove every x: Row {
-    if facets.is_only_outside(cone, sides.owners, kept, at + 1, x) {
-      shape.needs(limits[at], axes, limits)
+    if not shape.redundant.has(needed.label) {
+      limit_is_needed(cone, inequalities, shape, kept, at)
     }
   }
 }
 
-// Whether `rest` is all of the sides' walls that aren't in `kept`.
-spec fn Sides.are_the_rest(self, rest: [Size], kept: [Size]) -> Bool {
-  @are_walls(rest) and every wall in 1..@limits.size + 1 {
+proof fn limit_is_needed(
+  cone: Frame,
+  inequalities: Inequalities,
+  shape: Shape,
+  kept: [Size],
+  at: Int,
+) {
+  require inequalities.are_walls_of(cone)
+  require 0 <= at < inequalities.list.size,
+    facets.is_needed(cone, inequalities.owners, kept, at + 1)
+  require every k, inequality in inequalities.list {
+    shape.redundant.has(inequality.label) or any wall in kept { wall == k + 1 }
+  }
+
+  claim shape.needs(inequalities.list[at], cone.size - 1, inequalities.list)
+
+  (axes, list) = (cone.size - 1, inequalities.list)
+  inequalities_have_walls(cone, inequalities)
+  prove every x: Row {
+    if facets.is_only_outside(cone, inequalities.owners, kept, at + 1, x) {
+      shape.needs(list[at], axes, list)
+    }
+  }
+}
+
+// Whether `rest` is all of the inequalities' walls that aren't in `kept`.
+spec fn Inequalities.are_the_rest(self, rest: [Size], kept: [Size]) -> Bool {
+  @are_walls(rest) and every wall in 1..@list.size + 1 {
     (any each in rest { each == wall }) == every each in kept { each != wall }
   }
 }
 
 proof fn empty_labels_are_right(
   cone: Frame,
-  sides: Sides,
+  inequalities: Inequalities,
   shape: Shape,
   conflict: [Size],
   rest: [Size],
 ) {
-  require sides.are_walls_of(cone), not can_be_met(cone.size - 1, sides.limits)
+  require inequalities.are_walls_of(cone), not can_be_met(cone.size - 1, inequalities.list)
   require shape.faces.is_empty(), shape.flattening.is_empty()
   require cone.are_limits(conflict),
-    forcing.just_forces(cone, sides.owners, conflict, [0]),
-    sides.are_the_rest(rest, conflict)
-  require are_labels_of(shape.conflict, sides.limits, conflict)
-  require are_labels_of(shape.redundant, sides.limits, rest)
+    forcing.just_forces(cone, inequalities.owners, conflict, [0]),
+    inequalities.are_the_rest(rest, conflict)
+  require are_labels_of(shape.conflict, inequalities.list, conflict)
+  require are_labels_of(shape.redundant, inequalities.list, rest)
 
-  claim shape.has_right_labels(cone.size - 1, sides.limits)
+  claim shape.has_right_labels(cone.size - 1, inequalities.list)
 
-  sides_have_walls(cone, sides)
-  redundant_are_right(cone, sides, shape, conflict)
+  inequalities_have_walls(cone, inequalities)
+  redundant_are_right(cone, inequalities, shape, conflict)
 }
 
 // Whether a face lists what's on a wall of a sorted cone, whose first `point_count` rays are
@@ -180,67 +198,69 @@ proof fn occupied_labels_are_right(
   require cone.has_point(), shape.shows(cone), shape.conflict.is_empty()
   require spans.are_level_walls(cone, level), facets.are_facets(cone, walls)
   require every wall in flattening { level.has(wall) },
-    forcing.just_forces(cone, region.sides.owners, flattening, level)
-  require region.sides.are_the_rest(rest, flattening + walls)
-  require are_labels_of(shape.flattening, region.sides.limits, flattening)
-  require are_labels_of(shape.redundant, region.sides.limits, rest)
+    forcing.just_forces(cone, region.inequalities.owners, flattening, level)
+  require region.inequalities.are_the_rest(rest, flattening + walls)
+  require are_labels_of(shape.flattening, region.inequalities.list, flattening)
+  require are_labels_of(shape.redundant, region.inequalities.list, rest)
   require shape.faces.size == walls.size,
     every at, face in shape.faces {
-      face.label == region.sides.limits[walls[at] - 1].label
+      face.label == region.inequalities.list[walls[at] - 1].label
         and face.shows(cone, walls[at], shape.vertices.size + shape.anchors.size)
     }
 
-  claim shape.has_right_labels(region.axes(), region.sides.limits)
+  claim shape.has_right_labels(region.axes(), region.inequalities.list)
 
-  (whole, axes, limits) = (region.cone.frame(), region.axes(), region.sides.limits)
+  (whole, axes, list) = (region.cone.frame(), region.axes(), region.inequalities.list)
   limits_have_walls(region)
-  ownership.shared_walls_are_level(region.sides.owners, whole)
-  labels_follow_walls(region.sides, shape.faces.map(face => face.label), walls, walls)
-  facets.kept_are_just_enough(whole, region.sides.owners, level, flattening, walls)
-  redundant_are_right(whole, region.sides, shape, flattening + walls)
-  prove every at, limit in limits { limit.is_equation(axes, limits) == whole.is_level(at + 1) } by {
-    equation_is_level(whole, axes, limits, limit, at + 1)
+  ownership.shared_walls_are_level(region.inequalities.owners, whole)
+  labels_follow_walls(region.inequalities, shape.faces.map(face => face.label), walls, walls)
+  facets.kept_are_just_enough(whole, region.inequalities.owners, level, flattening, walls)
+  redundant_are_right(whole, region.inequalities, shape, flattening + walls)
+  prove every at, inequality in list {
+    inequality.is_equation(axes, list) == whole.is_level(at + 1)
+  } by {
+    equation_is_level(whole, axes, list, inequality, at + 1)
   }
 
   prove every at, face in shape.faces {
-    any limit in limits {
-      limit.label == face.label
-        and not limit.is_equation(axes, limits)
-        and shape.has_face_on(face, limit)
+    any inequality in list {
+      inequality.label == face.label
+        and not inequality.is_equation(axes, list)
+        and shape.has_face_on(face, inequality)
     }
   } by {
-    face_is_right(shape, whole, face, walls[at], limits[walls[at] - 1])
+    face_is_right(shape, whole, face, walls[at], list[walls[at] - 1])
   }
 
-  prove shape.has_right_roles(axes, limits)
+  prove shape.has_right_roles(axes, list)
 }
 
 // None of this depends on the order of the limits, or on whether an equation is split into its
-// sides.
+// inequalities.
 proof fn labels_are_right(shape: Shape, axes: Int, sorted: [Limit], limits: [Limit]) {
   require shape.has_right_labels(axes, sorted),
-    are_sides_of(sorted, limits),
+    are_inequalities_of(sorted, limits),
     say_the_same(sorted, limits)
   claim shape.has_right_labels(axes, limits)
 
   prove every x: Row { satisfies(x, sorted) == satisfies(x, limits) }
   prove every x: Row { shape.keeps(x, axes, sorted) == shape.keeps(x, axes, limits) }
-  prove every side in sorted {
-    side.is_equation(axes, sorted) == side.is_equation(axes, limits)
+  prove every inequality in sorted {
+    inequality.is_equation(axes, sorted) == inequality.is_equation(axes, limits)
   }
 
   prove every limit in limits {
     limit.relation != :exactly
-      or every side in limit.sides() + [limit] { side.is_equation(axes, limits) }
+      or every inequality in limit.inequalities() + [limit] { inequality.is_equation(axes, limits) }
   } by {
-    sides_say_the_same(limit)
+    inequalities_say_the_same(limit)
   }
 
   prove every limit in limits {
     shape.redundant.has(limit.label) or shape.needs(limit, axes, limits)
   } by {
-    side = limit.sides()[0]
-    prove sorted.has(side), side.label == limit.label
-    if not shape.redundant.has(limit.label) { unfold shape.needs(side, axes, sorted) }
+    inequality = limit.inequalities()[0]
+    prove sorted.has(inequality), inequality.label == limit.label
+    if not shape.redundant.has(limit.label) { unfold shape.needs(inequality, axes, sorted) }
   }
 }

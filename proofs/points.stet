@@ -28,11 +28,12 @@ proof fn nothing_is_right(shape: Shape, axes: Int, limits: [Limit]) {
 }
 
 proof fn cone_has_limits(sorted: Sorted, limits: [Limit]) {
-  require have_same_limits(sorted.sides.limits, sides_of(limits))
+  require have_same_limits(sorted.inequalities.list, inequalities_of(limits))
   claim is_cone_of(sorted.cone.frame(), sorted.axes(), limits)
 
   prove sorted.cone.frame().walls
-    == [row.unit(sorted.axes() + 1, sorted.axes())] + sorted.sides.limits.map(side => side.row())
+    == [row.unit(sorted.axes() + 1, sorted.axes())]
+      + sorted.inequalities.list.map(inequality => inequality.row())
 }
 
 // What's true of all of a cone's walls is true of a row's weight, and of each limit.
@@ -57,10 +58,10 @@ proof fn walls_are_limits(cone: Frame, axes: Int, limits: [Limit]) {
   claim has_walls_of(cone, axes, limits)
 
   prove every x: Row { cone.walls[0].dot(x) == x.at(axes) }
-  prove every side in sides_of(limits) { cone.walls.has(side.row()) }
-  prove every wall in cone.walls { wall == cone.walls[0] or has_side_on(limits, wall) }
+  prove every inequality in inequalities_of(limits) { cone.walls.has(inequality.row()) }
+  prove every wall in cone.walls { wall == cone.walls[0] or has_inequality_on(limits, wall) }
 
-  limits_have_sides(limits)
+  limits_have_inequalities(limits)
 }
 
 // The position of a listed point on the face of a point of the region.
@@ -93,7 +94,7 @@ proof fn cone_decides(cone: Frame, axes: Int, limits: [Limit]) {
   require cone.is_right(),
     cone.is_weighted(),
     cone.size == axes + 1,
-    has_wall_for_each(cone, sides_of(limits))
+    has_wall_for_each(cone, inequalities_of(limits))
   claim cone.has_point() == can_be_met(axes, limits)
 
   walls_are_limits(cone, axes, limits)

@@ -34,7 +34,7 @@ proof fn cuts_make_visible_part(
 }
 
 spec fn Sorted.scene(self, axes: [Int], window: [Interval]) -> Scene {
-  Scene { space: @axes(), limits: @sides.limits, axes, window }
+  Scene { space: @axes(), limits: @inequalities.list, axes, window }
 }
 
 spec fn Scene.is_good(self) -> Bool {

@@ -74,19 +74,19 @@ proof fn window_forms_it(scene: Scene, whole: Frame, seen: Frame, wall: Int, end
 proof fn limits_form_it(region: Sorted, scene: Scene, plane: Row, walls: [Size], labels: [Text]) {
   spec places = scene.axes + [scene.space]
 
-  require scene.is_good(), scene.space == region.axes(), scene.limits == region.sides.limits
+  require scene.is_good(), scene.space == region.axes(), scene.limits == region.inequalities.list
   require plane.entries.size == places.size, region.cone.frame().are_limits(walls)
-  require are_labels_of(labels, region.sides.limits, walls)
+  require are_labels_of(labels, region.inequalities.list, walls)
   require bounding.just_keep_inside(
     region.cone.frame(),
-    region.sides.owners,
+    region.inequalities.owners,
     walls,
     casting.lifted(plane, places, scene.space + 1, places.size),
   )
 
   claim scene.are_just_enough(labels, plane)
 
-  (cone, limits) = (region.cone.frame(), region.sides.limits)
+  (cone, limits) = (region.cone.frame(), region.inequalities.list)
   bound = casting.lifted(plane, places, scene.space + 1, places.size)
   limits_have_walls(region)
   casting.lifted_looks_the_same(plane, places, scene.space + 1)
@@ -100,7 +100,7 @@ proof fn limits_form_it(region: Sorted, scene: Scene, plane: Row, walls: [Size],
 
   prove every label in labels { scene.needs(labels, label, plane) } by {
     at = limits.find_where(limit => limit.label == label) else never
-    label_is_needed(scene, cone, region.sides.owners, plane, bound, walls, labels, at)
+    label_is_needed(scene, cone, region.inequalities.owners, plane, bound, walls, labels, at)
   }
 }
 

@@ -23,9 +23,9 @@ fn expect_points_and_directions(shape: Shape, expected: Model) {
   expect (shape.extent == :unbounded) == is_endless
 }
 
-fn is_on(limit: Limit, point: Point) -> Bool { model.side(limit, point_row(point)) == 0 }
+fn is_on(limit: Limit, point: Point) -> Bool { model.slack_sign(limit, point_row(point)) == 0 }
 
-fn is_along(limit: Limit, ray: [Int]) -> Bool { model.side(limit, row_of(ray, 0)) == 0 }
+fn is_along(limit: Limit, ray: [Int]) -> Bool { model.slack_sign(limit, row_of(ray, 0)) == 0 }
 
 // Something is an edge if the limits that it lies on leave it just one way to move.
 fn is_edge(given: Sample, lies_on: fn(Limit) -> Bool) -> Bool {
@@ -66,8 +66,8 @@ fn expect_dimension_and_faces(given: Sample, shape: Shape, expected: Model) {
 
   var faces = List<Face>()
   for limit in given.limits.sorted_by(limit => limit.label) {
-    points = expected.points.filter(point => model.side(limit, point) == 0)
-    rays = expected.rays.filter(ray => model.side(limit, ray) == 0)
+    points = expected.points.filter(point => model.slack_sign(limit, point) == 0)
+    rays = expected.rays.filter(ray => model.slack_sign(limit, ray) == 0)
     face_dimension = expected.dimension_of(points, rays) else continue
     face = Face {
       label: limit.label,
@@ -104,7 +104,7 @@ fn expect_earliest_sets(given: Sample, shape: Shape, expected: Model) {
     expect shape.conflict == model.earliest_set(given.axes, given.limits)
   } else {
     rows = expected.points + expected.rays
-    equations = given.limits.filter(limit => rows.all(row => model.side(limit, row) == 0))
+    equations = given.limits.filter(limit => rows.all(row => model.slack_sign(limit, row) == 0))
     expect shape.flattening == model.earliest_set(given.axes, equations)
   }
 }

@@ -37,13 +37,13 @@ fn equation(limit: Limit) -> Row {
 
 // Returns 1 if a point or a direction is inside a limit, 0 if it's on it, and -1 if it's outside.
 // For an equation, anything but 0 is outside.
-pub fn side(limit: Limit, row: [Integer]) -> Int {
+pub fn slack_sign(limit: Limit, row: [Integer]) -> Int {
   excess = total(equation(limit), row).sign()
   if limit.relation == :at_most { -excess } else { excess }
 }
 
 pub fn allows(limit: Limit, row: [Integer]) -> Bool {
-  if limit.relation == :exactly { side(limit, row) == 0 } else { side(limit, row) >= 0 }
+  if limit.relation == :exactly { slack_sign(limit, row) == 0 } else { slack_sign(limit, row) >= 0 }
 }
 
 pub fn reduced(row: [Integer]) -> Row {
@@ -163,7 +163,7 @@ pub fn solve(axes: Size, limits: [Limit]) -> Model {
   rays = solutions(axes, equations, pins, row => limits.all(limit => allows(limit, row)))
   lines = List.filled_by(free_axes.size, at => {
     solutions(axes, equations, pins[..at] + pins[at + 1..], row => {
-      row[free_axes[at]].sign() > 0 and limits.all(limit => side(limit, row) == 0)
+      row[free_axes[at]].sign() > 0 and limits.all(limit => slack_sign(limit, row) == 0)
     })
   })
 
@@ -187,7 +187,7 @@ pub fn implies(axes: Size, kept: [Limit], others: [Limit]) -> Bool {
   region = solve(axes, kept)
   others.all(limit => {
     (region.points + region.rays).all(row => allows(limit, row))
-      and region.lines.all(line => side(limit, line) == 0)
+      and region.lines.all(line => slack_sign(limit, line) == 0)
   })
 }
 

@@ -35,7 +35,7 @@ fn is_on(plane: Row, point: Row) -> Bool { total(plane, point).is_zero() }
 // whose shadows are on the plane.
 fn Request.boundary(self, kept: [Limit], plane: Row, on: [Row]) -> Boundary {
   if not @is_behind(kept, plane) {
-    end = @window_ends().first_where(end => on.all(point => model.side(end.0, point) == 0))
+    end = @window_ends().first_where(end => on.all(point => model.slack_sign(end.0, point) == 0))
     return end?.1 else panic("the shadow goes beyond a side that isn't the window's")
   }
 

@@ -204,9 +204,9 @@ spec fn span_on(cone: Frame, wall: Row, x: Row) -> Span {
   if cone.are_adjacent(outside, inside) { return Span { outside, inside } }
 
   third = cone.third_ray(outside, inside)
-  side = wall.dot(cone.rays[third])
-  if side == 0 { return Span { outside: third, inside: third } }
-  tighter = if side > 0 {
+  sign = wall.dot(cone.rays[third])
+  if sign == 0 { return Span { outside: third, inside: third } }
+  tighter = if sign > 0 {
     tighter_crossing(cone, wall, outside, inside, third)
   } else {
     tighter_crossing(cone, wall, inside, outside, third)

@@ -237,7 +237,7 @@ pub proof fn kept_are_just_enough(
   }
 }
 
-// A wall that forms a face isn't a side of an equation.
+// A wall that forms a face doesn't belong to an equation.
 pub proof fn kept_are_whole(cone: Frame, owners: [Size], flattening: [Size], facets: [Size]) {
   require cone.is_right(), are_owners(owners, cone), are_facets(cone, facets)
   require are_whole(owners, flattening)

@@ -19,8 +19,7 @@ pub spec fn are_opposite(a: Row, b: Row) -> Bool {
   every x: Row { a.dot(x) == -b.dot(x) }
 }
 
-// The first wall has an owner of its own, and two walls that share one are the sides of an
-// equation.
+// The first wall has an owner of its own, and two walls that share one are those of an equation.
 pub spec fn are_owners(owners: [Size], cone: Frame) -> Bool {
   owners.size == cone.walls.size
     and are_ascending(owners)
@@ -48,7 +47,7 @@ pub spec fn are_whole_among(owners: [Size], walls: [Size], among: [Size]) -> Boo
   }
 }
 
-// A cone lies in both sides of an equation.
+// A cone lies in both walls of an equation.
 pub proof fn shared_walls_are_level(owners: [Size], cone: Frame) {
   require cone.is_right(), are_owners(owners, cone)
   claim every wall in 0..owners.size {

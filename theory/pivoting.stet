@@ -96,7 +96,7 @@ pub spec fn are_slid(before: Tableau, at: Int, inward: Row, wall: Row, after: Ta
 }
 
 // A wall that `inward` lies in has each way on the same side as before.
-proof fn slid_sides(before: Tableau, at: Int, inward: Row, wall: Row, after: Tableau) {
+proof fn slid_signs(before: Tableau, at: Int, inward: Row, wall: Row, after: Tableau) {
   require are_slid(before, at, inward, wall, after)
   claim every k in 0..before.ways.size - 1 { wall.dot(after.ways[k]) == 0 }
   claim every other: Row {
@@ -124,7 +124,7 @@ proof fn had_all_ways(
     every k in 0..before.ways.size - 1 { other.dot(after.ways[k]) == 0 }
   claim every x: Row { not is_along(x, before.level) or other.dot(x) == 0 }
 
-  slid_sides(before, at, inward, wall, after)
+  slid_signs(before, at, inward, wall, after)
 }
 
 proof fn slid_ways_are_right(before: Tableau, at: Int, inward: Row, wall: Row, after: Tableau) {
@@ -138,7 +138,7 @@ proof fn slid_ways_are_right(before: Tableau, at: Int, inward: Row, wall: Row, a
 
   claim every k in 0..before.ways.size - 1 { after.has_own_wall(k) }
 
-  slid_sides(before, at, inward, wall, after)
+  slid_signs(before, at, inward, wall, after)
 }
 
 // A way is dropped, and the others are slid along it to a wall that becomes level.

@@ -129,8 +129,8 @@ proof fn forward_never_cancels(p: Int, a: Spot, q: Int, b: Spot, r: Int, c: Spot
 }
 
 // Whether a step goes forward within a plane, and heads to one side of a wall.
-spec fn Spot.heads(self, plane: Spot, wall: Spot, side: Int) -> Bool {
-  @is_forward() and plane.dot(self) == 0 and wall.dot(self).sign() == side
+spec fn Spot.heads(self, plane: Spot, wall: Spot, sign: Int) -> Bool {
+  @is_forward() and plane.dot(self) == 0 and wall.dot(self).sign() == sign
 }
 
 // Two forward steps that head to opposite sides of a wall aren't parallel.
