@@ -172,14 +172,16 @@ fn Cone.edges_across(self, signs: [Int]) -> List<(Size, Size)> {
   if signs.all(sign => sign >= 0) or signs.all(sign => sign <= 0) { return edges }
   positions = List.filled_by(signs.size, at => Size(at))
   beyond = positions.filter(at => signs[at] < 0)
-  faces = @faces_at(beyond)
+  ray_sets = @ray_sets_at(beyond)
   for outside, sign in signs {
     invariant are_edges_across(edges, @frame(), signs, outside)
 
     if sign >= 0 { continue }
     prove positions[outside] == outside, beyond.has(outside)
     edges.append(
-      @neighbors(outside, faces).filter(other => signs[other] > 0).map(inside => (outside, inside))
+      @neighbors(outside, ray_sets)
+        .filter(other => signs[other] > 0)
+        .map(inside => (outside, inside))
     )
   }
 

@@ -26,7 +26,7 @@ test "the first cuts turn lines into rays" {
 test "a cut joins neighbors, and not the ends of a diagonal" {
   var cone = plane_cut_by(square)
   expect cone.ray_ints() == [[0, 0, 1], [0, 2, 1], [2, 0, 1], [2, 2, 1]]
-  expect cone.neighbors(each(0..4), cone.faces_at([0, 1, 2, 3])).size == 2
+  expect cone.neighbors(each(0..4), cone.ray_sets_at([0, 1, 2, 3])).size == 2
 
   cone.cut(vector.from_ints([-2, -2, 7]))
   expect cone.ray_ints() == [[0, 0, 1], [0, 2, 1], [2, 0, 1], [3, 4, 2], [4, 3, 2]]

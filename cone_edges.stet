@@ -63,9 +63,9 @@ fn add_to_each(edit sets: [BitSet], chosen: [Size], number: Size) {
 }
 
 // Returns the set of rays on each wall that matters to the edges of the chosen rays.
-pub fn Cone.faces_at(self, chosen: [Size]) -> List<BitSet> {
+pub fn Cone.ray_sets_at(self, chosen: [Size]) -> List<BitSet> {
   proved require every at in chosen { at < @rays.size }
-  claim every at in chosen { @are_faces_at(result, at) }
+  claim every at in chosen { @are_ray_sets_at(result, at) }
 
   var wanted = BitSet.new()
   for done, at in chosen {
@@ -79,29 +79,29 @@ pub fn Cone.faces_at(self, chosen: [Size]) -> List<BitSet> {
   wanted.remove_all(@level_positions())
   rays_on = @rays_on(wanted)
   sets = wanted.list().map(wall => rays_on[wall])
-  faces = without_repeats(sets)
-  prove every at in chosen { @are_faces_at(faces, at) } by {
-    wanted_are_enough(self, wanted, rays_on, sets, faces, at)
+  ray_sets = without_repeats(sets)
+  prove every at in chosen { @are_ray_sets_at(ray_sets, at) } by {
+    wanted_are_enough(self, wanted, rays_on, sets, ray_sets, at)
   }
 
-  faces
+  ray_sets
 }
 
 // Whether these sets tell which rays are on all the walls that the one at `at` shares with another.
-pub spec fn Cone.are_faces_at(self, faces: [BitSet], at: Int) -> Bool {
+pub spec fn Cone.are_ray_sets_at(self, ray_sets: [BitSet], at: Int) -> Bool {
   opaque
   rays = @frame().rays
   0 <= at < rays.size and every other in 0..rays.size {
     every third in 0..rays.size {
       is_on_shared_face(rays[third], rays[at], rays[other], @frame().walls)
-        == is_on_faces_of(third, at, other, faces)
+        == is_in_sets_of(third, at, other, ray_sets)
     }
   }
 }
 
 // Whether `third` is in each set that has both of the others.
-pub spec fn is_on_faces_of(third: Int, at: Int, other: Int, faces: [BitSet]) -> Bool {
-  every face in faces { face.has(third) or not (face.has(at) and face.has(other)) }
+pub spec fn is_in_sets_of(third: Int, at: Int, other: Int, ray_sets: [BitSet]) -> Bool {
+  every set in ray_sets { set.has(third) or not (set.has(at) and set.has(other)) }
 }
 
 fn without_repeats(sets: [BitSet]) -> List<BitSet> {
@@ -111,10 +111,10 @@ fn without_repeats(sets: [BitSet]) -> List<BitSet> {
 }
 
 // Returns the positions of the rays that share an edge with the one at `at`, in ascending order.
-// `faces` is what `faces_at` gives, so that it's found just once for many rays.
-pub fn Cone.neighbors(self, at: Size, faces: [BitSet]) -> List<Size> {
+// `ray_sets` is what `ray_sets_at` gives, so that it's found just once for many rays.
+pub fn Cone.neighbors(self, at: Size, ray_sets: [BitSet]) -> List<Size> {
   require at < @rays.size
-  proved require @are_faces_at(faces, at)
+  proved require @are_ray_sets_at(ray_sets, at)
   claim every other in result { @frame().are_adjacent(at, other) }
   claim every other in 0..@rays.size {
     not @frame().are_adjacent(at, other) or any found in result { found == other }
@@ -124,8 +124,8 @@ pub fn Cone.neighbors(self, at: Size, faces: [BitSet]) -> List<Size> {
     every i in 0..j { result[i] < result[j] }
   }
 
-  own = faces.filter(face => face.has(at))
-  proof own_faces_decide(self, at, faces, own)
+  own = ray_sets.filter(set => set.has(at))
+  proof own_sets_decide(self, at, ray_sets, own)
   var open = position_set.all_before(@rays.size), found = BitSet.new()
   open.remove(at)
 
@@ -146,17 +146,17 @@ pub fn Cone.neighbors(self, at: Size, faces: [BitSet]) -> List<Size> {
   found.list()
 }
 
-// Returns some open rays that are on the same faces, where no open ray is on those and more. The
-// second set has the rays that are on any of the other faces.
-fn closest_of(open: BitSet, faces: [BitSet]) -> (BitSet, BitSet) {
+// Returns some open rays that are in the same sets, where no open ray is in those and more. It also
+// returns the rays that are in any of the other sets.
+fn closest_of(open: BitSet, ray_sets: [BitSet]) -> (BitSet, BitSet) {
   proved require any at: Int { open.has(at) }
-  claim are_closest(result.0, result.1, open, faces)
+  claim are_closest(result.0, result.1, open, ray_sets)
 
   var closest = copy open, apart = BitSet.new()
-  for done, face in faces {
-    invariant are_closest(closest, apart, open, faces[..done])
+  for done, set in ray_sets {
+    invariant are_closest(closest, apart, open, ray_sets[..done])
 
-    if closest.has_any(face) { closest.retain_all(face) } else { apart.add_all(face) }
+    if closest.has_any(set) { closest.retain_all(set) } else { apart.add_all(set) }
   }
 
   (closest, apart)

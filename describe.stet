@@ -242,7 +242,7 @@ fn edges_of(cone: Cone, point_count: Size) -> List<Edge> {
   if cone.lines.size > 1 { return [] }
 
   points = List.filled_by(point_count, at => Size(at))
-  faces = cone.faces_at(points)
+  ray_sets = cone.ray_sets_at(points)
   var edges = List<Edge>()
   for from in 0..point_count {
     invariant every edge: Edge {
@@ -250,16 +250,16 @@ fn edges_of(cone: Cone, point_count: Size) -> List<Edge> {
     }
 
     prove points[from] == from
-    edges.append(edges_from(cone, from, point_count, faces))
+    edges.append(edges_from(cone, from, point_count, ray_sets))
   }
 
   edges
 }
 
 // Returns the edges from a corner to the corners after it, and along rays.
-fn edges_from(cone: Cone, from: Size, point_count: Size, faces: [BitSet]) -> List<Edge> {
+fn edges_from(cone: Cone, from: Size, point_count: Size, ray_sets: [BitSet]) -> List<Edge> {
   proved require from < point_count <= cone.rays.size, cone.lines.is_empty()
-  proved require cone.are_faces_at(faces, from)
+  proved require cone.are_ray_sets_at(ray_sets, from)
   claim every edge: Edge {
     result.has(edge) == (edge.is_in(cone.frame(), point_count) and edge.ends(point_count).0 == from)
   }
@@ -268,7 +268,7 @@ fn edges_from(cone: Cone, from: Size, point_count: Size, faces: [BitSet]) -> Lis
     every i in 0..j { result[i].is_before(result[j], point_count) }
   }
 
-  later = cone.neighbors(from, faces).filter(to => to > from)
+  later = cone.neighbors(from, ray_sets).filter(to => to > from)
   later.map(to => if to < point_count {
     Edge.segment(from, to)
   } else {

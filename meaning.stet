@@ -238,25 +238,26 @@ pub spec fn Shape.has_just_the_edges(self, axes: Int, limits: [Limit]) -> Bool {
   }
 }
 
-// Whether the whole region is on a limit's boundary, whether or not it was added as an equation.
-pub spec fn Limit.is_equation(self, axes: Int, limits: [Limit]) -> Bool {
+// A limit is level if the whole region is on its boundary. An equation always is, and so may an
+// inequality be.
+pub spec fn Limit.is_level(self, axes: Int, limits: [Limit]) -> Bool {
   opaque
   every x: Row {
     if is_point_of(x, axes, limits) { @row().dot(x) == 0 }
   }
 }
 
-// The dimension is the number of independent directions that keep all of the region's equations.
+// The dimension is the number of independent directions that stay on all of the level limits.
 // It's flat just if one of those says something.
 pub spec fn Shape.has_right_dimension(self, axes: Int, limits: [Limit]) -> Bool {
   opaque
-  equations = limits.filter(limit => limit.is_equation(axes, limits))
+  level = limits.filter(limit => limit.is_level(axes, limits))
   if can_be_met(axes, limits) {
     @dimension is some(count)
-      and spans.have_dimension(axes + 1, walls_of(axes, equations), count)
+      and spans.have_dimension(axes + 1, walls_of(axes, level), count)
       and count <= axes
       and @is_flat == (count < axes)
-      and @is_flat == any limit in equations {
+      and @is_flat == any limit in level {
         any coefficient in limit.coefficients { coefficient != 0 }
       }
   } else {
@@ -331,7 +332,7 @@ pub spec fn Shape.has_face_on(self, face: Face, limit: Limit) -> Bool {
 }
 
 // Of the limits that aren't redundant, an empty region's are its conflict. In any other, the
-// equations keep it flat, and each of the rest has a face that lists just what's on it.
+// level ones keep it flat, and each of the rest has a face that lists just what's on it.
 pub spec fn Shape.has_right_roles(self, axes: Int, limits: [Limit]) -> Bool {
   opaque
   (if can_be_met(axes, limits) {
@@ -340,13 +341,11 @@ pub spec fn Shape.has_right_roles(self, axes: Int, limits: [Limit]) -> Bool {
     @faces.is_empty() and @flattening.is_empty()
   })
     and (every limit in limits {
-      not @flattening.has(limit.label) or limit.is_equation(axes, limits)
+      not @flattening.has(limit.label) or limit.is_level(axes, limits)
     })
     and every face in @faces {
       any limit in limits {
-        limit.label == face.label
-          and not limit.is_equation(axes, limits)
-          and @has_face_on(face, limit)
+        limit.label == face.label and not limit.is_level(axes, limits) and @has_face_on(face, limit)
       }
     }
 }

@@ -27,7 +27,7 @@ proof fn wanted_are_enough(
   wanted: BitSet,
   rays_on: [BitSet],
   sets: [BitSet],
-  faces: [BitSet],
+  ray_sets: [BitSet],
   at: Int,
 ) {
   require 0 <= at < cone.rays.size, cone.are_rays_on(rays_on, wanted, cone.rays.size)
@@ -43,72 +43,72 @@ proof fn wanted_are_enough(
     not wanted.has(wall) or any set in sets { identical(rays, set) }
   }
 
-  require are_among(faces, sets), are_among(sets, faces)
-  claim cone.are_faces_at(faces, at)
+  require are_among(ray_sets, sets), are_among(sets, ray_sets)
+  claim cone.are_ray_sets_at(ray_sets, at)
 
   rays = cone.frame().rays
   prove every other in 0..rays.size {
     every third in 0..rays.size {
       is_on_shared_face(rays[third], rays[at], rays[other], cone.frame().walls)
-        == is_on_faces_of(third, at, other, faces)
+        == is_in_sets_of(third, at, other, ray_sets)
     }
   } by {
     touches_show_face(cone, at, other, third)
     prove is_on_shared_face(rays[third], rays[at], rays[other], cone.frame().walls)
-      == is_on_faces_of(third, at, other, rays_on)
-    prove is_on_faces_of(third, at, other, rays_on) == is_on_faces_of(third, at, other, sets)
+      == is_in_sets_of(third, at, other, rays_on)
+    prove is_in_sets_of(third, at, other, rays_on) == is_in_sets_of(third, at, other, sets)
   }
 }
 
-// Whether the ray at `a` is on each of these faces that the one at `b` is.
-spec fn is_as_close(a: Int, b: Int, faces: [BitSet]) -> Bool {
-  every face in faces { face.has(a) or not face.has(b) }
+// Whether the ray at `a` is in each of these sets that the one at `b` is.
+spec fn is_as_close(a: Int, b: Int, ray_sets: [BitSet]) -> Bool {
+  every set in ray_sets { set.has(a) or not set.has(b) }
 }
 
 // Whether the neighbors of the ray at `at` are the rays that no third is as close as.
-spec fn Cone.are_own_faces(self, at: Int, faces: [BitSet]) -> Bool {
+spec fn Cone.are_own_sets(self, at: Int, ray_sets: [BitSet]) -> Bool {
   opaque
   every other in 0..@rays.size {
     @frame().are_adjacent(at, other)
       == (other != at and every third in 0..@rays.size {
-        third == at or third == other or not is_as_close(third, other, faces)
+        third == at or third == other or not is_as_close(third, other, ray_sets)
       })
   }
 }
 
-proof fn own_faces_decide(cone: Cone, at: Int, faces: [BitSet], own: [BitSet]) {
-  require cone.are_faces_at(faces, at), identical(own, faces.filter(face => face.has(at)))
-  claim cone.are_own_faces(at, own)
+proof fn own_sets_decide(cone: Cone, at: Int, ray_sets: [BitSet], own: [BitSet]) {
+  require cone.are_ray_sets_at(ray_sets, at), identical(own, ray_sets.filter(set => set.has(at)))
+  claim cone.are_own_sets(at, own)
 
   prove every other in 0..cone.rays.size {
     every third in 0..cone.rays.size {
-      is_on_faces_of(third, at, other, faces) == is_as_close(third, other, own)
+      is_in_sets_of(third, at, other, ray_sets) == is_as_close(third, other, own)
     }
   }
 }
 
 // Whether `closest` has the open rays that are as close as any one of its own, and `apart` has the
 // rays that one isn't as close as.
-spec fn are_closest(closest: BitSet, apart: BitSet, open: BitSet, faces: [BitSet]) -> Bool {
+spec fn are_closest(closest: BitSet, apart: BitSet, open: BitSet, ray_sets: [BitSet]) -> Bool {
   (any at: Int { closest.has(at) }) and every at: Int {
     if closest.has(at) {
       every other: Int {
-        closest.has(other) == (open.has(other) and is_as_close(other, at, faces))
-          and apart.has(other) == not is_as_close(at, other, faces)
+        closest.has(other) == (open.has(other) and is_as_close(other, at, ray_sets))
+          and apart.has(other) == not is_as_close(at, other, ray_sets)
       }
     }
   }
 }
 
 // The neighbors that aren't open have been found, and what's as close as an open ray is open too.
-spec fn Cone.is_sifted(self, at: Int, faces: [BitSet], open: BitSet, found: BitSet) -> Bool {
+spec fn Cone.is_sifted(self, at: Int, ray_sets: [BitSet], open: BitSet, found: BitSet) -> Bool {
   (every other: Int {
     found.has(other) == (@frame().are_adjacent(at, other) and not open.has(other))
   })
     and every other: Int {
       if open.has(other) {
         0 <= other < @rays.size and other != at and every third in 0..@rays.size {
-          third == at or open.has(third) or not is_as_close(third, other, faces)
+          third == at or open.has(third) or not is_as_close(third, other, ray_sets)
         }
       }
     }
@@ -131,7 +131,7 @@ proof fn fewer_are_left(before: BitSet, after: BitSet, gone: Int, end: Size) {
 proof fn pass_keeps_sifted(
   cone: Cone,
   at: Int,
-  faces: [BitSet],
+  ray_sets: [BitSet],
   was_open: BitSet,
   was_found: BitSet,
   closest: BitSet,
@@ -143,8 +143,8 @@ proof fn pass_keeps_sifted(
   spec is_alone = every other: Int { other == taken or not closest.has(other) }
 
   require Int.min_value() <= taken <= Int.max_value()
-  require cone.are_own_faces(at, faces), cone.is_sifted(at, faces, was_open, was_found)
-  require are_closest(closest, apart, was_open, faces), closest.has(taken)
+  require cone.are_own_sets(at, ray_sets), cone.is_sifted(at, ray_sets, was_open, was_found)
+  require are_closest(closest, apart, was_open, ray_sets), closest.has(taken)
   require every other: Int {
     open.has(other) == (was_open.has(other) and apart.has(other))
   }
@@ -153,10 +153,10 @@ proof fn pass_keeps_sifted(
     found.has(other) == (was_found.has(other) or (other == taken and is_alone))
   }
 
-  claim cone.is_sifted(at, faces, open, found)
+  claim cone.is_sifted(at, ray_sets, open, found)
   claim count_before(open, cone.rays.size) < count_before(was_open, cone.rays.size)
 
-  unfold cone.are_own_faces(at, faces)
+  unfold cone.are_own_sets(at, ray_sets)
   fewer_are_left(was_open, open, taken, cone.rays.size)
   prove cone.frame().are_adjacent(at, taken) == is_alone
 }

@@ -9,11 +9,17 @@ spec fn Shape.shows_dimension(self, cone: Frame) -> Bool {
     and @is_flat == (count < cone.size - 1)
 }
 
-// A limit is an equation just if its wall is level.
-proof fn equation_is_level(cone: Frame, axes: Int, limits: [Limit], limit: Limit, wall: Int) {
+// A limit is level just if its wall is.
+proof fn level_limit_has_level_wall(
+  cone: Frame,
+  axes: Int,
+  limits: [Limit],
+  limit: Limit,
+  wall: Int,
+) {
   require cone.is_right(), has_walls_of(cone, axes, limits), cone.has_point()
   require 0 <= wall < cone.walls.size, cone.walls[wall] == limit.row()
-  claim limit.is_equation(axes, limits) == cone.is_level(wall)
+  claim limit.is_level(axes, limits) == cone.is_level(wall)
 
   prove is_point_of(spans.center(cone), axes, limits)
   prove every x: Row {
@@ -23,13 +29,13 @@ proof fn equation_is_level(cone: Frame, axes: Int, limits: [Limit], limit: Limit
   }
 }
 
-proof fn equations_are_level(cone: Frame, axes: Int, limits: [Limit]) {
+proof fn level_limits_have_all_rays(cone: Frame, axes: Int, limits: [Limit]) {
   require cone.is_right(), has_walls_of(cone, axes, limits), cone.has_point()
   claim every limit in limits {
-    limit.is_equation(axes, limits) == frame.has_all_rays(limit.row(), cone)
+    limit.is_level(axes, limits) == frame.has_all_rays(limit.row(), cone)
   } by {
     at = cone.walls.find_where(wall => wall == limit.row()) else never
-    equation_is_level(cone, axes, limits, limit, at)
+    level_limit_has_level_wall(cone, axes, limits, limit, at)
   }
 }
 
@@ -41,7 +47,7 @@ proof fn inequalities_are_level(cone: Frame, limit: Limit) {
   inequalities_say_the_same(limit)
 }
 
-proof fn equations_are_level_walls(cone: Frame, axes: Int, limits: [Limit], found: [Limit]) {
+proof fn level_limits_have_level_walls(cone: Frame, axes: Int, limits: [Limit], found: [Limit]) {
   require cone.size == axes + 1,
     cone.has_point(),
     frame.have_same_rows(cone.walls, walls_of(axes, limits))
@@ -97,30 +103,30 @@ proof fn dimension_is_right(shape: Shape, cone: Frame, axes: Int, limits: [Limit
   walls_are_limits(cone, axes, limits)
   has_point_if_met(cone, axes, limits)
   if shape.dimension is some(count) {
-    equations = limits.filter(limit => limit.is_equation(axes, limits))
-    walls = walls_of(axes, equations)
-    equations_are_level(cone, axes, limits)
-    equations_are_level_walls(cone, axes, limits, equations)
+    level = limits.filter(limit => limit.is_level(axes, limits))
+    walls = walls_of(axes, level)
+    level_limits_have_all_rays(cone, axes, limits)
+    level_limits_have_level_walls(cone, axes, limits, level)
     lines = spans.lines_along(cone.size, cone.level_rows(), count)
     spans.basis_gives_dimension(cone.size, cone.level_rows(), lines, walls)
 
-    flat_if_pressed(axes, equations, count)
+    flat_if_pressed(axes, level, count)
   }
 }
 
-proof fn flat_if_pressed(axes: Int, equations: [Limit], count: Int) {
-  require axes >= 0, every limit in equations { limit.coefficients.size == axes }
-  require spans.have_dimension(axes + 1, walls_of(axes, equations), count)
+proof fn flat_if_pressed(axes: Int, level: [Limit], count: Int) {
+  require axes >= 0, every limit in level { limit.coefficients.size == axes }
+  require spans.have_dimension(axes + 1, walls_of(axes, level), count)
   claim count <= axes
-  claim (count < axes) == any limit in equations {
+  claim (count < axes) == any limit in level {
     any coefficient in limit.coefficients { coefficient != 0 }
   }
 
-  walls = walls_of(axes, equations)
-  prove every inequality in inequalities_of(equations) { inequality.coefficients.size == axes }
+  walls = walls_of(axes, level)
+  prove every inequality in inequalities_of(level) { inequality.coefficients.size == axes }
   spans.is_flat_if_pressed(axes, walls, count)
 
-  prove (count < axes) == any inequality in inequalities_of(equations) {
+  prove (count < axes) == any inequality in inequalities_of(level) {
     any coefficient in inequality.coefficients { coefficient != 0 }
   }
 }

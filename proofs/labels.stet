@@ -217,15 +217,15 @@ proof fn occupied_labels_are_right(
   facets.kept_are_just_enough(whole, region.inequalities.owners, level, flattening, walls)
   redundant_are_right(whole, region.inequalities, shape, flattening + walls)
   prove every at, inequality in list {
-    inequality.is_equation(axes, list) == whole.is_level(at + 1)
+    inequality.is_level(axes, list) == whole.is_level(at + 1)
   } by {
-    equation_is_level(whole, axes, list, inequality, at + 1)
+    level_limit_has_level_wall(whole, axes, list, inequality, at + 1)
   }
 
   prove every at, face in shape.faces {
     any inequality in list {
       inequality.label == face.label
-        and not inequality.is_equation(axes, list)
+        and not inequality.is_level(axes, list)
         and shape.has_face_on(face, inequality)
     }
   } by {
@@ -246,12 +246,12 @@ proof fn labels_are_right(shape: Shape, axes: Int, sorted: [Limit], limits: [Lim
   prove every x: Row { satisfies(x, sorted) == satisfies(x, limits) }
   prove every x: Row { shape.keeps(x, axes, sorted) == shape.keeps(x, axes, limits) }
   prove every inequality in sorted {
-    inequality.is_equation(axes, sorted) == inequality.is_equation(axes, limits)
+    inequality.is_level(axes, sorted) == inequality.is_level(axes, limits)
   }
 
   prove every limit in limits {
     limit.relation != :exactly
-      or every inequality in limit.inequalities() + [limit] { inequality.is_equation(axes, limits) }
+      or every inequality in limit.inequalities() + [limit] { inequality.is_level(axes, limits) }
   } by {
     inequalities_say_the_same(limit)
   }
