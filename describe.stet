@@ -104,11 +104,11 @@ fn empty_shape(axes: Size, limits: [Limit]) -> Shape {
   claim result.shows_nothing(), result.has_right_labels(axes, limits)
 
   (inequalities, _) = sorted_inequalities(limits)
-  walls = [vector.unit(axes + 1, axes)] + inequalities.list.map(inequality => inequality.wall())
-  cone = Walls.new(axes, walls)
+  vectors = [vector.unit(axes + 1, axes)] + inequalities.list.map(inequality => inequality.wall())
+  walls = Walls.new(axes, vectors)
   proof inequalities_stand_in(inequalities.list, limits)
-  proof inequalities_leave_no_point(cone.frame(), inequalities, limits)
-  conflict = roles.conflicting_walls(cone, inequalities.owners)
+  proof inequalities_leave_no_point(walls.frame(), inequalities, limits)
+  conflict = roles.conflicting_walls(walls, inequalities.owners)
   redundant = inequalities.all_but(conflict)
   shape = Shape {
     extent: :empty,
@@ -125,7 +125,7 @@ fn empty_shape(axes: Size, limits: [Limit]) -> Shape {
     redundant: inequalities.labels_of(redundant),
   }
 
-  proof empty_labels_are_right(cone.frame(), inequalities, shape, conflict, redundant)
+  proof empty_labels_are_right(walls.frame(), inequalities, shape, conflict, redundant)
   proof labels_are_right(shape, axes, inequalities.list, limits)
   shape
 }

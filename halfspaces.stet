@@ -16,7 +16,7 @@ import big { Integer }
 import bitset { BitSet }
 import ./cone { Cone, is_arrangement }
 import ./outline
-import ./roles { Facet, Walls }
+import ./roles { Facet }
 import ./shadow { Shadow }
 import ./theory/basis
 import ./theory/bounding
@@ -31,6 +31,7 @@ import ./theory/spans
 import ./theory/turning { next_place }
 import ./theory/unique
 import ./vector { Vector, row_of, rows_of }
+import ./wall_search { Walls }
 
 pub type Relation = at_most | at_least | exactly
 
