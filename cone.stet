@@ -40,12 +40,14 @@ pub type Cone {
   pub readonly walls: List<Vector>,
   pub readonly rays: List<Ray>,
   pub readonly lines: List<Vector>,
+  // The positions of the level walls, which are those that the whole cone lies in.
+  pub readonly level: BitSet,
 }
   claim @walls.size > 0, every wall in @walls { wall.size == @space + 1 }
   claim row_of(@walls[0]) == row.unit(@space + 1, @space)
   claim every ray in @rays { ray.fits(@space, rows_of(@walls)) }
   claim every line in @lines { line.size == @space + 1 and is_lowest(row_of(line)) }
-  claim @frame().is_right()
+  claim @frame().is_right(), is_level_set(@level, @frame())
 
 // Whether a ray has the right size, is in lowest terms, and knows which of the walls it touches.
 pub spec fn Ray.fits(self, space: Int, walls: [Row]) -> Bool {
@@ -58,6 +60,12 @@ pub spec fn Ray.fits(self, space: Int, walls: [Row]) -> Bool {
 pub spec fn are_walls_of(touches: BitSet, x: Row, walls: [Row]) -> Bool {
   every at: Int {
     touches.has(at) == (0 <= at < walls.size and walls[at].dot(x) == 0)
+  }
+}
+
+pub spec fn is_level_set(level: BitSet, cone: Frame) -> Bool {
+  every at: Int {
+    level.has(at) == (0 <= at < cone.walls.size and cone.is_level(at))
   }
 }
 
@@ -83,6 +91,7 @@ pub fn Cone.new(space: Size) -> Cone {
     walls: [origin],
     rays: [Ray { vector: origin, touches: BitSet.new() }],
     lines,
+    level: BitSet.new(),
   }
 
   proof cutting.whole_space_is_right(cone.frame())
@@ -152,6 +161,30 @@ fn Cone.cut_rays(edit self, take wall: Vector) {
   @rays = kept
   @walls.push(wall)
   proof cut_is_right((old self).frame(), row_of(old wall), signs, edges, @frame())
+
+  // A cut only makes walls level if it leaves no ray strictly inside.
+  if signs.all(sign => sign == 0) {
+    @level.add(@walls.size - 1)
+  } else if signs.all(sign => sign <= 0) {
+    @level = touched_by_all(@rays, @walls.size)
+  }
+}
+
+fn touched_by_all(rays: [Ray], wall_count: Size) -> BitSet {
+  claim every at: Int {
+    result.has(at) == (0 <= at < wall_count and every ray in rays { ray.touches.has(at) })
+  }
+
+  var walls = position_set.all_before(wall_count)
+  for done, ray in rays {
+    invariant every at: Int {
+      walls.has(at) == (0 <= at < wall_count and every k in 0..done { rays[k].touches.has(at) })
+    }
+
+    walls.retain_all(ray.touches)
+  }
+
+  walls
 }
 
 // Returns 1 for each ray that's inside a wall, 0 for one that lies in it, and -1 for one outside.

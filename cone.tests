@@ -53,3 +53,19 @@ test "every ray knows which walls it touches" (walls: List<[Int; 3]>) {
     }
   }
 }
+
+type Tiny = Int where -1 <= it <= 1
+
+test "a cone knows its level walls after each cut, and once it's sorted" (walls: List<[Tiny; 3]>) {
+  var cone = Cone.new(2)
+  for wall in walls {
+    cone.cut(vector.from_ints(wall.map(entry => Int(entry))))
+    count = cone.walls.size
+    for version in [cone, cone.sorted(List.filled_by(count, at => Size((count - at) % count)))] {
+      for at, plane in version.walls {
+        expect version.level.has(at)
+          == version.rays.all(ray => vector.dot(plane, ray.vector).is_zero())
+      }
+    }
+  }
+}

@@ -6,26 +6,6 @@
 
 part of cone
 
-// Returns the positions of the level walls, which are those that the whole cone lies in.
-pub fn Cone.level_positions(self) -> BitSet {
-  claim every at: Int {
-    result.has(at) == (0 <= at < @walls.size and @frame().is_level(at))
-  }
-
-  var positions = position_set.all_before(@walls.size)
-  for done, ray in @rays {
-    invariant every at: Int {
-      positions.has(at)
-        == (0 <= at < @walls.size and every k in 0..done { @rays[k].touches.has(at) })
-    }
-
-    positions.retain_all(ray.touches)
-    if positions.is_empty() { break }
-  }
-
-  positions
-}
-
 // Returns the positions of the rays that are on each wanted wall. The other walls' sets are empty.
 pub fn Cone.rays_on(self, wanted: BitSet) -> List<BitSet> {
   claim @are_rays_on(result, wanted, @rays.size)
@@ -76,7 +56,7 @@ pub fn Cone.ray_sets_at(self, chosen: [Size]) -> List<BitSet> {
     wanted.add_all(@rays[at].touches)
   }
 
-  wanted.remove_all(@level_positions())
+  wanted.remove_all(@level)
   rays_on = @rays_on(wanted)
   sets = wanted.list().map(wall => rays_on[wall])
   ray_sets = without_repeats(sets)

@@ -11,8 +11,10 @@ pub fn Cone.sorted(self, order: [Size]) -> Cone {
 
   walls = order.map(at => @walls[at])
   sequence = @ray_sequence()
-  rays = @renumbered_rays(sequence, order, proof_only(rows_of(walls)))
-  cone = Cone { space: @space, walls, rays, lines: @lines }
+  places = inverse(order)
+  level = position_set.tidied(position_set.renumbered(@level, places))
+  rays = @renumbered_rays(sequence, places, level, proof_only(rows_of(walls)))
+  cone = Cone { space: @space, walls, rays, lines: @lines, level }
   proof sorted_is_right(@frame(), order, sequence, cone.frame())
   cone
 }
@@ -30,31 +32,31 @@ pub spec fn is_arrangement(order: [Size], size: Int) -> Bool {
 }
 
 pub spec fn Cone.is_sorted(self) -> Bool {
-  are_in_order(@frame().rays, @space) and every ray in @rays { position_set.is_tidy(ray.touches) }
+  are_in_order(@frame().rays, @space)
+    and position_set.is_tidy(@level)
+    and every ray in @rays { position_set.is_tidy(ray.touches) }
 }
 
 // Returns the rays at these positions, each with the new positions of the walls that it touches.
+// There may be thousands of level walls, so they come renumbered already, as `level_places`.
 fn Cone.renumbered_rays(
   self,
   sequence: [Size],
-  order: [Size],
+  places: [Size],
+  level_places: BitSet,
   walls: ProofOnly<List<Row>>,
 ) -> List<Ray> {
-  proved require is_arrangement(order, @walls.size), every at in sequence { at < @rays.size }
-  proved require walls.size == order.size,
-    every place, at in order { walls[place] == rows_of(@walls)[at] }
+  proved require is_arrangement(places, @walls.size), every at in sequence { at < @rays.size }
+  proved require position_set.is_renumbered(level_places, @level, places)
+  proved require walls.size == places.size,
+    every at, place in places { walls[place] == rows_of(@walls)[at] }
   claim result.size == sequence.size,
     every k, ray in result { ray.is_renumbered(@rays[sequence[k]], @space, walls) }
 
-  places = inverse(order)
-
-  // There may be thousands of level walls, and they're the same for every ray.
-  level = @level_positions()
-  level_places = position_set.renumbered(level, places)
   var rays = List<Ray>()
   for at in sequence {
     ray = @rays[at]
-    touches = position_set.renumbered_beside(ray.touches, places, level, level_places)
+    touches = position_set.renumbered_beside(ray.touches, places, @level, level_places)
     rays.push(Ray { vector: ray.vector, touches })
   }
 

@@ -136,9 +136,8 @@ fn Sorted.shape(self) -> Shape {
 
   cone = @cone
   (points, rays, lines) = points_and_directions(cone)
-  level = roles.level_walls(cone)
-  flattening = roles.flattening_walls(cone, @inequalities.owners, level)
-  dimension = roles.dimension(cone, flattening, level)
+  flattening = roles.flattening_walls(cone, @inequalities.owners)
+  dimension = roles.dimension(cone, flattening)
   found = roles.facets_of(cone)
   face_walls = found.map(facet => facet.wall)
   spec walls = face_walls
@@ -159,7 +158,8 @@ fn Sorted.shape(self) -> Shape {
     redundant: @inequalities.labels_of(redundant),
   }
 
-  proof occupied_labels_are_right(self, shape, level, flattening, walls, redundant)
+  proof roles.level_walls_flatten(cone)
+  proof occupied_labels_are_right(self, shape, cone.level.list(), flattening, walls, redundant)
   shape
 }
 

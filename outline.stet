@@ -4,7 +4,6 @@ import big { Integer }
 import ./cone { Cone }
 import ./roles { Facet }
 import ./theory/facets
-import ./theory/spans
 import ./theory/turning { are_convex, are_on, have_same_corners, is_outline, spot }
 import ./vector { Vector, row_of }
 
@@ -18,18 +17,18 @@ pub spec fn spots_of(cone: Cone) -> List<turning.Spot> {
 pub spec fn can_be_drawn(cone: Cone) -> Bool { 2 <= cone.space <= 3 and are_convex(spots_of(cone)) }
 
 // Returns the outline of a sorted cone's polygon. On two axes it runs counterclockwise, and on
-// three it goes first to the earlier neighbor. `level` is the walls that the polygon lies in.
-pub fn of_polygon(cone: Cone, level: [Size]) -> List<Size> {
-  proved require can_be_drawn(cone), cone.rays.size > 0, spans.are_level_walls(cone.frame(), level)
+// three it goes first to the earlier neighbor.
+pub fn of_polygon(cone: Cone) -> List<Size> {
+  proved require can_be_drawn(cone), cone.rays.size > 0
   proved require cone.space == 2
-    or any wall in level { spot(cone.frame().walls[wall], 3).has_direction() }
+    or any wall in cone.level.list() { spot(cone.frame().walls[wall], 3).has_direction() }
   claim turning.is_polygons_outline(result, spots_of(cone), cone.space)
 
   corners = List.filled_by(cone.rays.size, at => Size(at))
   prove every at in 0..corners.size { corners[at] == at }
   if cone.space == 2 { return around(cone, corners, vector.from_ints([0, 0, 1, 0])) }
 
-  plane = level.first_where(wall => has_direction(cone.walls[wall])) else never
+  plane = cone.level.list().first_where(wall => has_direction(cone.walls[wall])) else never
   proof spots_are_on_wall(cone, plane, corners)
   earlier_way_around(cone, corners, cone.walls[plane])
 }

@@ -69,7 +69,7 @@ pub fn renumbered_beside(
   tidied(moved)
 }
 
-fn tidied(set: BitSet) -> BitSet {
+pub fn tidied(set: BitSet) -> BitSet {
   claim is_tidy(result), every at: Int { result.has(at) == set.has(at) }
 
   BitSet.of_words(set.key())

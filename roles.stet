@@ -33,36 +33,24 @@ pub fn limit_walls(count: Size) -> List<Size> {
   List.filled_by(count, at => Size(at + 1))
 }
 
-// Returns the owners for a cone in which no limit has two walls.
-pub fn separate_owners(cone: Cone) -> List<Size> {
-  claim are_owners(result, cone.frame())
-
-  List.filled_by(cone.walls.size, wall => Size(wall))
-}
-
-// Returns the walls that the whole region lies in. The region mustn't be empty.
-pub fn level_walls(cone: Cone) -> List<Size> {
-  claim are_level_walls(cone.frame(), result)
-
-  cone.level_positions().list().filter(wall => wall > 0)
-}
-
 pub spec fn is_dimension(count: Int, cone: Frame) -> Bool {
   spans.have_dimension(cone.size, cone.level_rows(), count)
 }
 
-// Returns the dimension of the region that these walls keep flat. Alone, they leave just the point,
-// line, plane or larger space that the region spans, and that has a line for each dimension.
-pub fn dimension(cone: Cone, flattening: [Size], _level: [Size]) -> Size {
-  proved require cone.frame().has_point(), are_level_walls(cone.frame(), _level)
-  proved require every wall in flattening { _level.has(wall) }
-  proved require forces(cone.frame(), flattening, _level)
+// Returns the region's dimension, given all of its level walls or just enough to keep it as flat.
+// Alone, they leave the point, line, plane or larger space that the region spans, and that has a
+// line for each dimension.
+pub fn dimension(cone: Cone, flattening: [Size]) -> Size {
+  spec level = cone.level.list()
+  proved require cone.frame().has_point(), every wall in flattening { level.has(wall) }
+  proved require forces(cone.frame(), flattening, level)
   claim is_dimension(result, cone.frame())
 
   walls = [cone.walls[0]] + vectors_at(cone, flattening)
   lines = lines_along(cone.space + 1, walls)
   spec span = Frame { size: cone.space + 1, walls: rows_of(walls), rays: [], lines: rows_of(lines) }
-  proof forcing.flat_part_has_dimension(cone.frame(), _level, span, flattening)
+  proof level_walls_flatten(cone)
+  proof forcing.flat_part_has_dimension(cone.frame(), level, span, flattening)
   lines.size
 }
 
@@ -80,8 +68,7 @@ fn facet_walls(cone: Cone, rays_on: [BitSet]) -> List<Size> {
   proved require are_rays_on(cone.frame(), rays_on)
   claim are_facets(cone.frame(), result)
 
-  level = cone.level_positions()
-  touched = cone.rays.map(ray => position_set.without(ray.touches, level).list())
+  touched = cone.rays.map(ray => position_set.without(ray.touches, cone.level).list())
   var walls = List<Size>()
   for wall in 1..cone.walls.size {
     invariant facets.are_facets_before(cone.frame(), walls, wall)
@@ -116,9 +103,7 @@ fn facet_at(_cone: Cone, rays_on: [BitSet], wall: Size) -> Facet {
 fn rays_on_walls(cone: Cone) -> List<BitSet> {
   claim are_rays_on(cone.frame(), result)
 
-  cone.rays_on(
-    position_set.without(position_set.all_before(cone.walls.size), cone.level_positions())
-  )
+  cone.rays_on(position_set.without(position_set.all_before(cone.walls.size), cone.level))
 }
 
 // A face is a largest set of rays on one wall, short of all of them. `touched` lists the walls that
@@ -156,13 +141,13 @@ fn covers(_cone: Cone, rays_on: [BitSet], other: Size, wall: Size) -> Bool {
 }
 
 // Returns some of the level walls that keep the region as flat as they all do, with none to spare.
-pub fn flattening_walls(cone: Cone, owners: [Size], level: [Size]) -> List<Size> {
-  proved require are_owners(owners, cone.frame())
-  proved require cone.frame().has_point(), are_level_walls(cone.frame(), level)
-  claim cone.frame().are_limits(result), every wall in result { level.has(wall) }
-  claim just_forces(cone.frame(), owners, result, level), are_whole(owners, result)
+pub fn flattening_walls(cone: Cone, owners: [Size]) -> List<Size> {
+  proved require cone.frame().has_point(), are_owners(owners, cone.frame())
+  claim cone.frame().are_limits(result), every wall in result { cone.level.list().has(wall) }
+  claim just_forces(cone.frame(), owners, result, cone.level.list()), are_whole(owners, result)
 
-  proof forcing.level_walls_force_themselves(cone.frame(), level)
+  level = cone.level.list()
+  proof level_walls_flatten(cone)
   proof ownership.shared_walls_are_level(owners, cone.frame())
   just_enough(Walls.new(cone.space, cone.walls), owners, level, level)
 }
@@ -187,10 +172,10 @@ pub fn kept_walls(cone: Cone, owners: [Size]) -> List<Size> {
   claim are_whole(owners, result)
   claim facets.are_enough(cone.frame(), result), every wall in result { 0 < wall < cone.walls.size }
 
-  level = level_walls(cone)
-  flattening = flattening_walls(cone, owners, level)
+  flattening = flattening_walls(cone, owners)
   faces = facet_walls(cone, rays_on_walls(cone))
-  proof facets.kept_are_just_enough(cone.frame(), owners, level, flattening, faces)
+  proof level_walls_flatten(cone)
+  proof facets.kept_are_just_enough(cone.frame(), owners, cone.level.list(), flattening, faces)
   proof facets.kept_are_whole(cone.frame(), owners, flattening, faces)
   flattening + faces
 }
@@ -239,4 +224,15 @@ fn vectors_at(cone: Cone, positions: [Size]) -> List<Vector> {
   claim result.size == positions.size, every k, at in positions { result[k] == cone.walls[at] }
 
   positions.map(at => cone.walls[at])
+}
+
+// A region's level walls are all limits, and keep it flat by themselves.
+pub proof fn level_walls_flatten(cone: Cone) {
+  spec level = cone.level.list()
+
+  require cone.frame().has_point()
+
+  claim are_level_walls(cone.frame(), level), forces(cone.frame(), level, level)
+
+  forcing.level_walls_force_themselves(cone.frame(), level)
 }

@@ -7,7 +7,7 @@ fn cone_of(walls: [List<Int>]) -> Cone {
 test "a limit's other wall can make an earlier limit spare" {
   // x >= 0, and then x >= 0 and x <= 0.
   cone = cone_of([[1, 0], [1, 0], [-1, 0]])
-  expect kept_walls(cone, separate_owners(cone)) == [1, 3]
+  expect kept_walls(cone, [0, 1, 2, 3]) == [1, 3]
   expect kept_walls(cone, [0, 1, 2, 2]) == [2, 3]
 }
 

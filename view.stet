@@ -168,12 +168,11 @@ fn Sorted.view(self, axes: [Int], window: [Interval]) -> View fails ViewError {
   corners = corners_of(seen)
   proof rays_are_corners(scene, @cone.frame(), seen.frame())
 
-  level = roles.level_walls(seen)
-  flattening = roles.flattening_walls(seen, roles.separate_owners(seen), level)
-  dimension = roles.dimension(seen, flattening, level)
+  proof roles.level_walls_flatten(seen)
+  dimension = roles.dimension(seen, seen.level.list())
   proof corners_span_dimension(seen.frame(), dimension)
-  proof corners_can_be_drawn(seen, level, dimension)
-  around = if dimension == 2 { outline.of_polygon(seen, level) } else { [] }
+  proof corners_can_be_drawn(seen, seen.level.list(), dimension)
+  around = if dimension == 2 { outline.of_polygon(seen) } else { [] }
   if dimension < axes.size { return View { dimension, corners, outline: around } }
 
   sight = Sight {

@@ -306,6 +306,7 @@ pub proof fn sorted_cones_are_identical(a: Cone, b: Cone) {
   unique.only_one_frame(a.frame(), b.frame())
   same_rows_are_same_vectors(a.walls, b.walls)
   same_rows_are_same_vectors(a.lines, b.lines)
+  position_set.tidy_sets_are_identical(a.level, b.level)
   prove every at in 0..a.rays.size { identical(a.rays[at], b.rays[at]) } by {
     vector.same_row_is_same_vector(a.rays[at].vector, b.rays[at].vector)
     position_set.tidy_sets_are_identical(a.rays[at].touches, b.rays[at].touches)
