@@ -105,6 +105,16 @@ pub fn Cone.is_empty(self) -> Bool {
   not @rays.any(ray => ray.is_point())
 }
 
+// Sets the level walls aside. Every ray touches them, so they tell no rays apart, and there may be
+// thousands.
+pub fn Cone.without_level(self, walls: BitSet) -> BitSet {
+  claim every at: Int { result.has(at) == (walls.has(at) and not @level.has(at)) }
+
+  var rest = copy walls
+  rest.remove_all(@level)
+  rest
+}
+
 // Keeps only the part of the cone whose slack at `wall` is at least 0.
 pub fn Cone.cut(edit self, take wall: Vector) {
   require wall.size == @space + 1

@@ -56,7 +56,7 @@ pub fn Cone.ray_sets_at(self, chosen: [Size]) -> List<BitSet> {
     wanted.add_all(@rays[at].touches)
   }
 
-  wanted.remove_all(@level)
+  wanted = @without_level(wanted)
   rays_on = @rays_on(wanted)
   sets = wanted.list().map(wall => rays_on[wall])
   ray_sets = without_repeats(sets)

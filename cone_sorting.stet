@@ -38,7 +38,7 @@ pub spec fn Cone.is_sorted(self) -> Bool {
 }
 
 // Returns the rays at these positions, each with the new positions of the walls that it touches.
-// There may be thousands of level walls, so they come renumbered already, as `level_places`.
+// `level_places` has those of the level walls, which are the same for every ray.
 fn Cone.renumbered_rays(
   self,
   sequence: [Size],
@@ -56,11 +56,21 @@ fn Cone.renumbered_rays(
   var rays = List<Ray>()
   for at in sequence {
     ray = @rays[at]
-    touches = position_set.renumbered_beside(ray.touches, places, @level, level_places)
-    rays.push(Ray { vector: ray.vector, touches })
+    rays.push(Ray { vector: ray.vector, touches: @renumbered(ray.touches, places, level_places) })
   }
 
   rays
+}
+
+fn Cone.renumbered(self, touches: BitSet, places: [Size], level_places: BitSet) -> BitSet {
+  proved require every at: Int { not touches.has(at) or 0 <= at < places.size }
+  proved require every at: Int { touches.has(at) or not @level.has(at) }
+  proved require position_set.is_renumbered(level_places, @level, places)
+  claim position_set.is_tidy(result), position_set.is_renumbered(result, touches, places)
+
+  var moved = position_set.renumbered(@without_level(touches), places)
+  moved.add_all(level_places)
+  position_set.tidied(moved)
 }
 
 spec fn Ray.is_renumbered(self, before: Ray, space: Int, walls: [Row]) -> Bool {

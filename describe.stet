@@ -138,7 +138,7 @@ fn Sorted.shape(self) -> Shape {
   (points, rays, lines) = points_and_directions(cone)
   flattening = roles.flattening_walls(cone, @inequalities.owners)
   dimension = roles.dimension(cone, flattening)
-  found = roles.facets_of(cone)
+  found = facets_of(cone)
   face_walls = found.map(facet => facet.wall)
   spec walls = face_walls
   redundant = @inequalities.all_but(flattening + face_walls)

@@ -15,8 +15,9 @@ part proofs/points, proofs/view_corners, proofs/view_faces
 import big { Integer }
 import bitset { BitSet }
 import ./cone { Cone, is_arrangement }
+import ./facet_search { Facet, facets_of }
 import ./outline
-import ./roles { Facet }
+import ./roles
 import ./shadow { Shadow }
 import ./theory/basis
 import ./theory/bounding

@@ -2,7 +2,7 @@
 
 import big { Integer }
 import ./cone { Cone }
-import ./roles { Facet }
+import ./facet_search { Facet }
 import ./theory/facets
 import ./theory/turning { are_convex, are_on, have_same_corners, is_outline, spot }
 import ./vector { Vector, row_of }

@@ -20,14 +20,6 @@ pub fn shared(a: BitSet, b: BitSet) -> BitSet {
   both
 }
 
-pub fn without(a: BitSet, b: BitSet) -> BitSet {
-  claim every at: Int { result.has(at) == (a.has(at) and not b.has(at)) }
-
-  var rest = copy a
-  rest.remove_all(b)
-  rest
-}
-
 pub fn including(take set: BitSet, position: Size) -> BitSet {
   claim every at: Int { result.has(at) == ((old set).has(at) or at == position) }
 
@@ -50,23 +42,6 @@ pub fn renumbered(set: BitSet, places: [Size]) -> BitSet {
   claim is_renumbered(result, set, places)
 
   BitSet.of(set.list().map(at => places[at]))
-}
-
-// The same, for a set that has a `common` part which is already renumbered as `moved_common`.
-pub fn renumbered_beside(
-  set: BitSet,
-  places: [Size],
-  common: BitSet,
-  moved_common: BitSet,
-) -> BitSet {
-  proved require every at: Int { not set.has(at) or 0 <= at < places.size }
-  proved require every at: Int { set.has(at) or not common.has(at) },
-    is_renumbered(moved_common, common, places)
-  claim is_tidy(result), is_renumbered(result, set, places)
-
-  var moved = renumbered(without(set, common), places)
-  moved.add_all(moved_common)
-  tidied(moved)
 }
 
 pub fn tidied(set: BitSet) -> BitSet {

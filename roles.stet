@@ -5,24 +5,18 @@
 // A limit may have two walls, side by side, which are kept or dropped together. `owners` has a
 // number for each wall, which those two share.
 
-part proofs/roles
-
-import bitset { BitSet }
 import ./cone { Cone }
 import ./elimination { lines_along }
+import ./facet_search { facet_walls }
 import ./theory/bounding
 import ./theory/spans { are_level_walls }
-import ./theory/facets { are_facets, is_covered_by, is_facet, is_under }
+import ./theory/facets
 import ./theory/forcing { forces, just_forces }
 import ./theory/frame { Frame }
 import ./theory/ownership { are_owners, are_whole }
 import ./theory/row { Row, is_inside }
 import ./vector { Vector, row_of, rows_of }
 import ./wall_search { Walls, just_enough }
-import ./position_set
-
-// A wall that forms a face, and the positions of the rays on it, in ascending order.
-pub data Facet { wall: Size, rays: List<Size> }
 
 // Returns every wall but the first, for a cone that has this many of those.
 pub fn limit_walls(count: Size) -> List<Size> {
@@ -52,92 +46,6 @@ pub fn dimension(cone: Cone, flattening: [Size]) -> Size {
   proof level_walls_flatten(cone)
   proof forcing.flat_part_has_dimension(cone.frame(), level, span, flattening)
   lines.size
-}
-
-// Returns one wall for each face of the region, in order. The region mustn't be empty.
-pub fn facets_of(cone: Cone) -> List<Facet> {
-  claim are_facets(cone.frame(), result.map(facet => facet.wall))
-  claim every facet in result { facet.lists_its_rays(cone.frame()) }
-
-  rays_on = rays_on_walls(cone)
-  walls = facet_walls(cone, rays_on)
-  walls.map(wall => facet_at(cone, rays_on, wall))
-}
-
-fn facet_walls(cone: Cone, rays_on: [BitSet]) -> List<Size> {
-  proved require are_rays_on(cone.frame(), rays_on)
-  claim are_facets(cone.frame(), result)
-
-  touched = cone.rays.map(ray => position_set.without(ray.touches, cone.level).list())
-  var walls = List<Size>()
-  for wall in 1..cone.walls.size {
-    invariant facets.are_facets_before(cone.frame(), walls, wall)
-
-    if forms_face(cone, rays_on, touched, wall) { walls.push(wall) }
-  }
-
-  walls
-}
-
-pub spec fn Facet.lists_its_rays(self, cone: Frame) -> Bool {
-  (every at in @rays {
-    at < cone.rays.size and cone.slack(@wall, cone.rays[at]) == 0
-  })
-    and (every at, ray in cone.rays {
-      cone.slack(@wall, ray) != 0 or any listed in @rays { listed == at }
-    })
-    and every j in 0..@rays.size {
-      every i in 0..j { @rays[i] < @rays[j] }
-    }
-}
-
-fn facet_at(_cone: Cone, rays_on: [BitSet], wall: Size) -> Facet {
-  proved require are_rays_on(_cone.frame(), rays_on), wall < rays_on.size
-  proved require not _cone.frame().is_level(wall)
-  claim result.wall == wall, result.lists_its_rays(_cone.frame())
-
-  Facet { wall, rays: rays_on[wall].list() }
-}
-
-// Returns the positions of the rays that are on each wall, but leaves a level wall's set empty.
-fn rays_on_walls(cone: Cone) -> List<BitSet> {
-  claim are_rays_on(cone.frame(), result)
-
-  cone.rays_on(position_set.without(position_set.all_before(cone.walls.size), cone.level))
-}
-
-// A face is a largest set of rays on one wall, short of all of them. `touched` lists the walls that
-// each ray is on, but for the level ones.
-fn forms_face(cone: Cone, rays_on: [BitSet], touched: [List<Size>], wall: Size) -> Bool {
-  proved require are_rays_on(cone.frame(), rays_on), wall < rays_on.size
-  proved require touched.size == cone.rays.size,
-    every at, ray in cone.frame().rays { lists_walls_of(touched[at], cone.frame(), ray) }
-  claim result == is_facet(cone.frame(), wall)
-
-  // A wall that touches only directions is parallel to the region there, and never meets it.
-  proof points_have_weight(cone)
-  point = rays_on[wall].list().first_where(at => cone.rays[at].is_point()) else return false
-
-  // Any wall that covers this one touches each of its points.
-  others = touched[point]
-  prove cone.frame().slack(wall, cone.frame().rays[point]) == 0,
-    facets.is_boundary(cone.frame(), wall)
-  prove every other in 0..rays_on.size {
-    not is_covered_by(cone.frame(), wall, other) or any each in others { each == other }
-  }
-
-  not others.any(other => covers(cone, rays_on, other, wall))
-}
-
-// Returns true if another wall has all of this one's rays, and either has more or is earlier.
-fn covers(_cone: Cone, rays_on: [BitSet], other: Size, wall: Size) -> Bool {
-  proved require are_rays_on(_cone.frame(), rays_on)
-  proved require wall < rays_on.size, other < rays_on.size
-  proved require not _cone.frame().is_level(wall), not _cone.frame().is_level(other)
-  claim result == is_covered_by(_cone.frame(), wall, other)
-
-  rays_on[other].has_all(rays_on[wall])
-    and (other < wall or not rays_on[wall].has_all(rays_on[other]))
 }
 
 // Returns some of the level walls that keep the region as flat as they all do, with none to spare.
@@ -173,7 +81,7 @@ pub fn kept_walls(cone: Cone, owners: [Size]) -> List<Size> {
   claim facets.are_enough(cone.frame(), result), every wall in result { 0 < wall < cone.walls.size }
 
   flattening = flattening_walls(cone, owners)
-  faces = facet_walls(cone, rays_on_walls(cone))
+  faces = facet_walls(cone)
   proof level_walls_flatten(cone)
   proof facets.kept_are_just_enough(cone.frame(), owners, cone.level.list(), flattening, faces)
   proof facets.kept_are_whole(cone.frame(), owners, flattening, faces)

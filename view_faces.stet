@@ -26,7 +26,7 @@ fn Sight.sides(self, around: [Size]) -> List<Boundary> {
   proved require @axes.size == 2, turning.is_polygons_outline(around, outline.spots_of(@seen), 2)
   claim @scene().has_sides(@seen.frame().rays, around, result)
 
-  found = roles.facets_of(@seen)
+  found = facets_of(@seen)
   var sides = List<Boundary>()
   for at, from in around {
     invariant sides.size == at,
@@ -55,7 +55,7 @@ fn Sight.faces(self) -> List<ViewFace> {
   proved require @axes.size == 3
   claim @scene().has_faces(@seen.frame().rays, result)
 
-  found = roles.facets_of(@seen)
+  found = facets_of(@seen)
   var faces = List<ViewFace>()
   for at in 0..found.size { faces.push(@face_at(found, at)) }
 
