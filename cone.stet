@@ -12,14 +12,15 @@ part cone_edges, cone_sorting, proofs/cone
 
 import big { Integer }
 import bitset { BitSet }
+import ./elimination { pivot }
+import ./position_set { including, shared }
 import ./theory/cutting { Span }
 import ./theory/factors { is_lowest }
 import ./theory/frame { Frame, is_on_shared_face }
 import ./theory/ray_order { are_in_order, is_before }
 import ./theory/row { Row, is_between, is_slid }
 import ./theory/unique
-import ./vector { Vector, row_of, rows_of, slide_to_wall, turned_inward }
-import ./position_set { including, shared }
+import ./vector { Vector, row_of, rows_of, slide_to_wall }
 
 pub data Ray {
   vector: Vector,
@@ -137,9 +138,8 @@ fn Cone.halve_line(edit self, at: Size, take wall: Vector) {
   proved require every later in at + 1..@lines.size { row_of(wall).dot(row_of(@lines[later])) == 0 }
   claim @space == old @space and @walls == old @walls + [old wall]
 
-  inward = turned_inward(@lines.remove(at), wall)
+  inward = pivot(edit @lines, at, wall)
   prove row.is_along(row_of(inward), rows_of(@walls)) and row_of(wall).dot(row_of(inward)) > 0
-  @lines = @lines.map(other => slide_to_wall(other, inward, wall))
   @rays = @rays.map(ray => slide_ray(ray, inward, wall, @walls))
 
   half = Ray { vector: inward, touches: position_set.all_before(@walls.size) }

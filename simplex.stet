@@ -5,11 +5,10 @@
 // the ways are the rays and lines of a cone that has just those few walls, and each step swaps one
 // of them for another.
 
+import ./elimination { pivot }
 import ./theory/pivoting { Tableau }
-import ./theory/row { Row, is_along, is_inside, is_slid }
-import ./vector { Vector, row_of, rows_of, slack_sign, slide_to_wall, turned_inward }
-
-data Way { vector: Vector, wall: Size? }
+import ./theory/row { Row, is_along, is_inside }
+import ./vector { Vector, row_of, rows_of, slack_sign, turned_inward }
 
 pub type Simplex {
   // How many entries a vector has.
@@ -17,9 +16,11 @@ pub type Simplex {
   pub readonly walls: List<Vector>,
   // Only vectors that lie in all of these are looked at.
   level: ProofOnly<List<Row>>,
-  ways: List<Way>,
+  ways: List<Vector>,
+  // The position of each way's own wall, or none if it's free.
+  held: List<Size?>,
 }
-  claim every way in @ways { way.vector.size == @size }
+  claim every way in @ways { way.size == @size }
   claim every wall in @walls { wall.size == @size }
   claim @tableau().is_right()
 
@@ -29,8 +30,8 @@ pub spec fn Simplex.tableau(self) -> Tableau {
     size: @size,
     walls: rows_of(@walls),
     level: @level,
-    ways: @ways.map(way => row_of(way.vector)),
-    held: @ways.map(way => if way.wall is some(wall) { Int(wall) } else { -1 }),
+    ways: rows_of(@ways),
+    held: @held.map(own => if own is some(wall) { Int(wall) } else { -1 }),
   }
 }
 
@@ -38,9 +39,9 @@ pub fn Simplex.new(size: Size) -> Simplex {
   require size <= Size.max_items()
   claim result.size == size, result.walls.is_empty(), result.tableau().level.is_empty()
 
-  ways = List.filled_by(size, axis => Way { vector: vector.unit(size, axis), wall: none })
-  proof pivoting.units_span(size, ways.map(way => row_of(way.vector)), [])
-  Simplex { size, walls: [], level: proof_only([]), ways }
+  ways = List.filled_by(size, axis => vector.unit(size, axis))
+  proof pivoting.units_span(size, rows_of(ways), [])
+  Simplex { size, walls: [], level: proof_only([]), ways, held: List.filled(size, none) }
 }
 
 pub fn Simplex.add(edit self, take wall: Vector) {
@@ -58,7 +59,7 @@ pub fn Simplex.lies_in(self, wall: Vector) -> Bool {
     if result and is_along(x, @tableau().level) { row_of(wall).dot(x) == 0 }
   }
 
-  @ways.all(way => vector.dot(wall, way.vector).is_zero())
+  @ways.all(way => vector.dot(wall, way).is_zero())
 }
 
 // From now on, looks only at the vectors that lie in a wall.
@@ -68,9 +69,9 @@ pub fn Simplex.keep_in(edit self, wall: Vector) {
   claim @tableau().level == (old self).tableau().level + [row_of(wall)]
 
   @level = proof_only(@level + [row_of(wall)])
-  at = @ways.find_where(way => not vector.dot(wall, way.vector).is_zero()) else return
-  inward = turned_inward(@ways.remove(at).vector, wall)
-  slide_all(edit @ways, inward, wall)
+  at = @ways.find_where(way => not vector.dot(wall, way).is_zero()) else return
+  inward = pivot(edit @ways, at, wall)
+  _ = @held.remove(at)
   proof pivoting.keeping_is_right(
     (old self).tableau(),
     at,
@@ -101,7 +102,7 @@ pub fn Simplex.find(edit self, goal: Vector) -> Vector? {
 
     spec before = @tableau()
     at = try @way_to(goal)
-    x = turned_inward(@ways[at].vector, goal)
+    x = turned_inward(@ways[at], goal)
     wall = last_to_stop(@walls, x) else return x
     prove before.held[at] < 0 or row_of(x) == before.ways[at]
     @give(at, wall)
@@ -131,9 +132,9 @@ fn Simplex.way_to(self, goal: Vector) -> Size? {
       not @tableau().leads_to(row_of(goal), k) or 0 <= @tableau().held[k] <= latest
     }
 
-    if way.wall is some(wall) {
-      if wall > latest and slack_sign(goal, way.vector) > 0 { (best, latest) = (at, wall) }
-    } else if not vector.dot(goal, way.vector).is_zero() {
+    if @held[at] is some(wall) {
+      if wall > latest and slack_sign(goal, way) > 0 { (best, latest) = (at, wall) }
+    } else if not vector.dot(goal, way).is_zero() {
       return at
     }
   }
@@ -149,28 +150,12 @@ fn Simplex.give(edit self, at: Size, wall: Size) {
   claim @size == old @size, @walls == old @walls, @tableau().level == (old self).tableau().level
   claim @tableau().held == (old self).tableau().held.without(at) + [Int(wall)]
 
-  inward = turned_inward(@ways.remove(at).vector, @walls[wall])
-  slide_all(edit @ways, inward, @walls[wall])
+  inward = pivot(edit @ways, at, @walls[wall])
+  _ = @held.remove(at)
   spec turned = row_of(inward)
-  @ways.push(Way { vector: inward, wall })
+  @ways.push(inward)
+  @held.push(wall)
   proof pivoting.giving_is_right((old self).tableau(), at, turned, wall, @tableau())
-}
-
-// Slides each way along `inward`, until it lies in the wall.
-fn slide_all(edit ways: [Way], inward: Vector, wall: Vector) {
-  proved require inward.size == wall.size, every way in ways { way.vector.size == wall.size }
-  proved require row_of(wall).dot(row_of(inward)) > 0
-  claim ways.size == old ways.size
-  claim every at, way in ways {
-    way.wall == (old ways)[at].wall
-      and way.vector.size == wall.size
-      and is_slid(row_of(way.vector), row_of((old ways)[at].vector), row_of(inward), row_of(wall))
-  }
-
-  for edit way in ways {
-    if vector.dot(wall, way.vector).is_zero() { continue }
-    way.vector = slide_to_wall(way.vector, inward, wall)
-  }
 }
 
 // Returns the position of the latest wall that a vector is outside.
