@@ -163,7 +163,9 @@ fn Sorted.view(self, axes: [Int], window: [Interval]) -> View fails ViewError {
 
   proof limits_have_walls(self)
   whole = Shadow.new(@cone, axes)
-  seen = visible_part(whole, window)
+  ends = window_ends(axes, window)
+  seen = visible_part(whole, ends)
+  proof ends_make_visible_part(seen.frame(), @cone.frame(), whole.places, axes, window, ends)
   proof fault_is_right(scene, @cone.frame(), seen.frame())
   corners = corners_of(seen)
   proof rays_are_corners(scene, @cone.frame(), seen.frame())
@@ -177,8 +179,8 @@ fn Sorted.view(self, axes: [Int], window: [Interval]) -> View fails ViewError {
 
   sight = Sight {
     region: self,
-    axes,
-    window,
+    scene: proof_only(scene),
+    window_ends: ends,
     whole,
     seen,
     kept: roles.kept_walls(@cone, @inequalities.owners),
@@ -191,46 +193,45 @@ fn Sorted.view(self, axes: [Int], window: [Interval]) -> View fails ViewError {
   }
 }
 
-// Returns the sorted cone of the part of a shadow that's in a window. After its first wall come the
-// low and the high of each interval, and then the shadow's own.
-fn visible_part(whole: Shadow, window: [Interval]) -> Cone {
-  proved require window.size < whole.places.size
-  claim result.is_sorted(),
-    is_visible_part(result.frame(), whole.cone.frame(), whole.places, window)
+// Returns the sorted cone of the part of a shadow that's in a window.
+fn visible_part(whole: Shadow, ends: [WindowEnd]) -> Cone {
+  proved require every end in ends { end.wall.size == whole.places.size }
+  claim result.is_sorted(), is_cut_to(result.frame(), whole.cone.frame(), whole.places, ends)
 
-  var seen = window_cone(whole.places.size - 1, window)
+  var seen = Cone.new(whole.places.size - 1)
+  for done, end in ends {
+    invariant seen.space == whole.places.size - 1, seen.walls.size == done + 1
+    invariant every at in 0..done { seen.walls[at + 1] == ends[at].wall }
+
+    seen.cut(end.wall)
+  }
+
   spec framed = seen.frame()
   walls = whole.walls()
   spec planes = rows_of(walls)
   shadow.cut_by_all(edit seen, walls)
   sorted = seen.sorted(List.filled_by(seen.walls.size, at => Size(at)))
   prove sorted.frame().walls == seen.frame().walls
-  proof cuts_make_visible_part(
-    framed,
-    planes,
-    sorted.frame(),
-    whole.cone.frame(),
-    whole.places,
-    window,
-  )
+  proof cuts_keep_ends(framed, planes, sorted.frame(), whole.cone.frame(), whole.places, ends)
   sorted
 }
 
-fn window_cone(axes: Size, window: [Interval]) -> Cone {
-  proved require window.size <= axes <= 3
-  claim result.space == axes, result.walls.size == 2 * window.size + 1
-  claim every at, interval in window { has_interval(result.frame().walls, interval, at, axes) }
+// One end of an interval, and its wall. The axis is numbered as it is in the region.
+data WindowEnd { axis: Int, end: End, wall: Vector }
 
-  var inside = Cone.new(axes)
-  for done, interval in window {
-    invariant inside.space == axes, inside.walls.size == 2 * done + 1
-    invariant every at in 0..done { has_interval(inside.frame().walls, window[at], at, axes) }
+fn window_ends(axes: [Int], window: [Interval]) -> List<WindowEnd> {
+  proved require window.size <= axes.size <= 3
+  claim are_ends_of(result, axes, window)
 
-    inside.cut(interval.wall(:low, done, axes))
-    inside.cut(interval.wall(:high, done, axes))
+  var ends = List<WindowEnd>()
+  for at, interval in window {
+    invariant are_ends_of(ends, axes, window[..at])
+
+    ends.push(WindowEnd { axis: axes[at], end: :low, wall: interval.wall(:low, at, axes.size) })
+    ends.push(WindowEnd { axis: axes[at], end: :high, wall: interval.wall(:high, at, axes.size) })
   }
 
-  inside
+  ends
 }
 
 // Returns the wall at one end of the interval for the coordinate at `at`.

@@ -5,33 +5,36 @@ part of halfspaces
 // A sorted region's shadow, and the part of it that's seen, which is bounded and isn't flat.
 type Sight {
   region: read Sorted,
-  axes: [Int],
-  window: [Interval],
+  scene: ProofOnly<Scene>,
+  window_ends: List<WindowEnd>,
   whole: read Shadow,
   seen: read Cone,
   // The region's walls that aren't redundant.
   kept: List<Size>,
 }
-  claim @whole.cone.frame() == @region.cone.frame(), @whole.places == @axes + [Int(@region.axes())]
-  claim @scene().has_cones(@region.cone.frame(), @seen.frame()), outline.can_be_drawn(@seen)
-  claim is_bounded(@seen.frame()), roles.is_dimension(@axes.size, @seen.frame())
+  claim @scene.space == @region.axes(), @scene.limits == @region.inequalities.list
+  claim are_ends_of(@window_ends, @scene.axes, @scene.window)
+  claim starts_with_ends(@seen.frame(), @window_ends)
+  claim @whole.cone.frame() == @region.cone.frame(),
+    @whole.places == @scene.axes + [Int(@region.axes())]
+  claim @scene.has_cones(@region.cone.frame(), @seen.frame()), outline.can_be_drawn(@seen)
+  claim is_bounded(@seen.frame()), roles.is_dimension(@scene.axes.size, @seen.frame())
   claim facets.are_enough(@region.cone.frame(), @kept),
     ownership.are_whole(@region.inequalities.owners, @kept)
   claim every wall in @kept { 0 < wall < @region.cone.walls.size }
 
-spec fn Sight.scene(self) -> Scene { @region.scene(@axes, @window) }
-
 // Returns what forms each side of a polygon, in the order of its outline.
 fn Sight.sides(self, around: [Size]) -> List<Boundary> {
-  proved require @axes.size == 2, turning.is_polygons_outline(around, outline.spots_of(@seen), 2)
-  claim @scene().has_sides(@seen.frame().rays, around, result)
+  proved require @scene.axes.size == 2,
+    turning.is_polygons_outline(around, outline.spots_of(@seen), 2)
+  claim @scene.has_sides(@seen.frame().rays, around, result)
 
   found = facets_of(@seen)
   var sides = List<Boundary>()
   for at, from in around {
     invariant sides.size == at,
       every k, side in sides {
-        @scene().has_side(@seen.frame().rays, around[k], around[next_place(k, around.size)], side)
+        @scene.has_side(@seen.frame().rays, around[k], around[next_place(k, around.size)], side)
       }
 
     proof side_is_on_facet(@seen.frame(), found, around, at)
@@ -43,7 +46,7 @@ fn Sight.sides(self, around: [Size]) -> List<Boundary> {
 
 fn Sight.side_between(self, found: [Facet], from: Size, to: Size) -> Boundary {
   proved require are_all_facets(@seen.frame(), found), are_joined(found, from, to)
-  claim @scene().has_side(@seen.frame().rays, from, to, result)
+  claim @scene.has_side(@seen.frame().rays, from, to, result)
 
   at = found.find_where(facet => facet.rays.has(from) and facet.rays.has(to)) else never
   proof facet_is_boundary(@seen.frame(), found, at)
@@ -52,15 +55,15 @@ fn Sight.side_between(self, found: [Facet], from: Size, to: Size) -> Boundary {
 
 // Returns a solid's faces, in order of their outlines.
 fn Sight.faces(self) -> List<ViewFace> {
-  proved require @axes.size == 3
-  claim @scene().has_faces(@seen.frame().rays, result)
+  proved require @scene.axes.size == 3
+  claim @scene.has_faces(@seen.frame().rays, result)
 
   found = facets_of(@seen)
   var faces = List<ViewFace>()
   for at in 0..found.size { faces.push(@face_at(found, at)) }
 
-  proof faces_are_right(@scene(), @seen.frame(), found, faces)
-  in_order(faces, proof_only(@scene()), proof_only(@seen.frame().rays))
+  proof faces_are_right(@scene, @seen.frame(), found, faces)
+  in_order(faces, @scene, proof_only(@seen.frame().rays))
 }
 
 fn in_order(
@@ -85,9 +88,9 @@ fn in_order(
 }
 
 fn Sight.face_at(self, found: [Facet], at: Size) -> ViewFace {
-  proved require @axes.size == 3, are_all_facets(@seen.frame(), found), at < found.size
+  proved require @scene.axes.size == 3, are_all_facets(@seen.frame(), found), at < found.size
   claim turning.have_same_corners(result.outline, found[at].rays)
-  claim @scene().has_face(@seen.frame().rays, result)
+  claim @scene.has_face(@seen.frame().rays, result)
 
   proof facet_is_boundary(@seen.frame(), found, at)
   face = ViewFace {
@@ -95,25 +98,24 @@ fn Sight.face_at(self, found: [Facet], at: Size) -> ViewFace {
     formed_by: @boundary_at(found[at].wall),
   }
 
-  proof facet_is_face(@scene(), @seen.frame(), found[at], face)
+  proof facet_is_face(@scene, @seen.frame(), found[at], face)
   face
 }
 
 // Returns what forms the side or the face that's on one of the visible part's walls.
 fn Sight.boundary_at(self, wall: Size) -> Boundary {
   proved require wall > 0, facets.is_facet(@seen.frame(), wall)
-  claim @scene().is_formed_by(@seen.frame().walls[wall], result)
+  claim @scene.is_formed_by(@seen.frame().walls[wall], result)
 
   plane = @seen.walls[wall]
-  if wall <= 2 * @window.size and @whole.goes_beyond(plane) {
-    end: End = if wall % 2 == 1 { :low } else { :high }
-    proof window_forms_it(@scene(), @region.cone.frame(), @seen.frame(), wall, end)
-    return :window(@axes[(wall - 1) / 2], end)
+  if @window_ends.find_where(end => end.wall == plane) is some(at) and @whole.goes_beyond(plane) {
+    proof window_forms_it(@scene, @region.cone.frame(), @seen.frame(), @window_ends, at)
+    return :window(@window_ends[at].axis, @window_ends[at].end)
   }
 
-  proof shadow_leaves_wall(@seen.frame(), @region.cone.frame(), @whole.places, @window, wall)
+  proof shadow_leaves_wall(@seen.frame(), @region.cone.frame(), @whole.places, @scene.window, wall)
   walls = @whole.walls_behind(plane, @region.inequalities.owners, @kept)
   labels = @region.inequalities.labels_of(walls)
-  proof limits_form_it(@region, @scene(), row_of(plane), walls, labels)
+  proof limits_form_it(@region, @scene, row_of(plane), walls, labels)
   :limits(labels)
 }

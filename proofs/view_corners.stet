@@ -18,18 +18,56 @@ spec fn is_visible_part(seen: Frame, whole: Frame, places: [Int], window: [Inter
     and casting.enclose(seen.walls[2 * window.size + 1..], whole.walls, places)
 }
 
-proof fn cuts_make_visible_part(
+// Whether these are the low and the high end of each interval, in order.
+spec fn are_ends_of(ends: [WindowEnd], axes: [Int], window: [Interval]) -> Bool {
+  ends.size == 2 * window.size and window.size <= axes.size and every k, each in ends {
+    each.axis == axes[k / 2]
+      and (each.end == :low) == (k % 2 == 0)
+      and each.wall.size == axes.size + 1
+      and every y: Row {
+        row_of(each.wall).dot(y).sign() == window[k / 2].room(each.end, y, k / 2, axes.size).sign()
+      }
+  }
+}
+
+// Whether the walls after a cone's first begin with those of a window's ends.
+spec fn starts_with_ends(seen: Frame, ends: [WindowEnd]) -> Bool {
+  ends.size < seen.walls.size and every at, end in ends { seen.walls[at + 1] == row_of(end.wall) }
+}
+
+// Whether a cone has the walls of a window's ends, and then those of a shadow.
+spec fn is_cut_to(seen: Frame, whole: Frame, places: [Int], ends: [WindowEnd]) -> Bool {
+  seen.size == places.size
+    and seen.is_weighted()
+    and starts_with_ends(seen, ends)
+    and casting.enclose(seen.walls[ends.size + 1..], whole.walls, places)
+}
+
+proof fn cuts_keep_ends(
   before: Frame,
   planes: [Row],
   seen: Frame,
   whole: Frame,
   places: [Int],
-  window: [Interval],
+  ends: [WindowEnd],
 ) {
-  require before.walls.size == 2 * window.size + 1, before.walls.is_prefix_of(seen.walls)
-  require every at, interval in window { has_interval(before.walls, interval, at, seen.size - 1) }
+  require before.walls.size == ends.size + 1, starts_with_ends(before, ends)
+  require before.walls.is_prefix_of(seen.walls)
   require frame.have_same_rows(seen.walls[before.walls.size..], planes)
   require casting.enclose(planes, whole.walls, places), seen.size == places.size, seen.is_weighted()
+  claim is_cut_to(seen, whole, places, ends)
+}
+
+proof fn ends_make_visible_part(
+  seen: Frame,
+  whole: Frame,
+  places: [Int],
+  axes: [Int],
+  window: [Interval],
+  ends: [WindowEnd],
+) {
+  require is_cut_to(seen, whole, places, ends), are_ends_of(ends, axes, window)
+  require places.size == axes.size + 1
   claim is_visible_part(seen, whole, places, window)
 }
 

@@ -49,16 +49,14 @@ proof fn shadow_leaves_wall(
   claim wall <= 2 * window.size or casting.is_behind(seen.walls[wall], whole.walls, places)
 }
 
-proof fn window_forms_it(scene: Scene, whole: Frame, seen: Frame, wall: Int, end: End) {
-  spec at = (wall - 1) / 2
-
+proof fn window_forms_it(scene: Scene, whole: Frame, seen: Frame, ends: [WindowEnd], at: Int) {
   require scene.has_cones(whole, seen), bounding.is_occupied(whole)
-  require 0 < wall <= 2 * scene.window.size, (end == :low) == (wall % 2 == 1)
-  require not casting.is_behind(seen.walls[wall], whole.walls, scene.axes + [scene.space])
+  require are_ends_of(ends, scene.axes, scene.window), 0 <= at < ends.size
+  require not casting.is_behind(row_of(ends[at].wall), whole.walls, scene.axes + [scene.space])
 
-  claim scene.is_windows_end(seen.walls[wall], scene.axes[at], end)
+  claim scene.is_windows_end(row_of(ends[at].wall), ends[at].axis, ends[at].end)
 
-  (plane, places) = (seen.walls[wall], scene.axes + [scene.space])
+  (plane, places) = (row_of(ends[at].wall), scene.axes + [scene.space])
   bound = casting.lifted(plane, places, whole.size, places.size)
   casting.lifted_looks_the_same(plane, places, whole.size)
 
