@@ -164,7 +164,8 @@ fn Cone.cut_rays(edit self, take wall: Vector) {
   claim @space == old @space and @walls == old @walls + [old wall]
 
   signs = @slack_signs(wall)
-  edges = @edges_across(signs)
+  has_inside = signs.any(sign => sign > 0)
+  edges = if has_inside and signs.any(sign => sign < 0) { @edges_across(signs) } else { [] }
   crossings = @crossings(edges, wall)
   var kept = not_outside(replace(edit @rays, []), signs, @walls.size)
   kept.append(crossings)
@@ -172,10 +173,12 @@ fn Cone.cut_rays(edit self, take wall: Vector) {
   @walls.push(wall)
   proof cut_is_right((old self).frame(), row_of(old wall), signs, edges, @frame())
 
-  // A cut only makes walls level if it leaves no ray strictly inside.
-  if signs.all(sign => sign == 0) {
+  // A cut only makes walls level if no ray is strictly inside. If it drops none, that's just its
+  // own.
+  if has_inside { return }
+  if @rays.size == signs.size {
     @level.add(@walls.size - 1)
-  } else if signs.all(sign => sign <= 0) {
+  } else {
     @level = touched_by_all(@rays, @walls.size)
   }
 }
@@ -212,7 +215,6 @@ fn Cone.edges_across(self, signs: [Int]) -> List<(Size, Size)> {
   claim are_edges_across(result, @frame(), signs, signs.size)
 
   var edges = List<(Size, Size)>()
-  if signs.all(sign => sign >= 0) or signs.all(sign => sign <= 0) { return edges }
   positions = List.filled_by(signs.size, at => Size(at))
   beyond = positions.filter(at => signs[at] < 0)
   ray_sets = @ray_sets_at(beyond)
@@ -269,8 +271,9 @@ fn Cone.crossing(self, outside: Size, inside: Size, wall: Vector) -> Ray {
     < row_of(wall).dot(@frame().rays[inside])
   claim @is_crossing(result, outside, inside, row_of(wall))
 
+  start = @rays[outside].vector
   Ray {
-    vector: slide_to_wall(@rays[outside].vector, @rays[inside].vector, wall),
+    vector: slide_to_wall(start, vector.dot(wall, start), @rays[inside].vector, wall),
     touches: including(shared(@rays[outside].touches, @rays[inside].touches), @walls.size),
   }
 }
@@ -283,7 +286,7 @@ fn slide_ray(ray: Ray, inward: Vector, wall: Vector, walls: [Vector]) -> Ray {
   claim result.fits(wall.size - 1, rows_of(walls) + [row_of(wall)])
 
   Ray {
-    vector: slide_to_wall(ray.vector, inward, wall),
+    vector: slide_to_wall(ray.vector, vector.dot(wall, ray.vector), inward, wall),
     touches: including(ray.touches, walls.size),
   }
 }

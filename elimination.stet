@@ -3,7 +3,7 @@
 import ./theory/basis { is_basis }
 import ./theory/factors { is_lowest }
 import ./theory/row { Row, is_slid }
-import ./vector { Vector, row_of, rows_of, slack_sign, slide_to_wall, turned_inward }
+import ./vector { Vector, row_of, rows_of, slide_to_wall, turned_inward }
 
 // Takes out the vector at `at`, which crosses a wall, and returns it turned toward the inside. The
 // others slide along it until they lie in the wall, so those that already do are left alone.
@@ -19,7 +19,8 @@ pub fn pivot(edit vectors: List<Vector>, at: Size, wall: Vector) -> Vector {
 
   inward = turned_inward(vectors.remove(at), wall)
   for edit other in vectors {
-    if slack_sign(wall, other) != 0 { other = slide_to_wall(other, inward, wall) }
+    slack = vector.dot(wall, other)
+    if not slack.is_zero() { other = slide_to_wall(other, slack, inward, wall) }
   }
 
   inward

@@ -144,9 +144,10 @@ pub fn turned_inward(take line: Vector, wall: Vector) -> Vector {
   if dot(wall, line).sign() > 0 { line } else { negated(line) }
 }
 
-// Adds to `start` the multiple of `inward` that leaves it with no slack at the wall.
-pub fn slide_to_wall(start: [Integer], inward: [Integer], wall: Vector) -> Vector {
+// Adds to `start` the multiple of `inward` that cancels its slack at the wall.
+pub fn slide_to_wall(start: [Integer], slack: Integer, inward: [Integer], wall: Vector) -> Vector {
   require start.size == wall.size, inward.size == wall.size
+  proved require slack.value() == row_of(wall).dot(row_of(start))
   proved require row_of(wall).dot(row_of(inward)) > 0
   claim result.size == wall.size, is_lowest(row_of(result))
   claim is_slid(row_of(result), row_of(start), row_of(inward), row_of(wall))
@@ -154,7 +155,7 @@ pub fn slide_to_wall(start: [Integer], inward: [Integer], wall: Vector) -> Vecto
     is_between(row_of(result), row_of(start), row_of(inward))
   }
 
-  combine(dot(wall, inward), start, dot(wall, start).neg(), inward)
+  combine(dot(wall, inward), start, slack.neg(), inward)
 }
 
 // Returns the entries' greatest common divisor, or 1 if they're all 0.
