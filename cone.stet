@@ -18,7 +18,8 @@ import ./theory/cutting { Span }
 import ./theory/factors { is_lowest }
 import ./theory/frame { Frame, is_on_shared_face }
 import ./theory/ray_order { are_in_order, is_before }
-import ./theory/row { Row, is_between, is_slid }
+import ./theory/row { Row, is_between, is_inside, is_slid }
+import ./theory/spans { lies_in_level_wall }
 import ./theory/unique
 import ./vector { Vector, row_of, rows_of, slide_to_wall }
 
@@ -154,6 +155,7 @@ fn Cone.halve_line(edit self, at: Size, take wall: Vector) {
     @frame().rays[@rays.size - 1],
     @frame(),
   )
+  proof halving_keeps_level(@level, (old self).frame(), row_of(old wall), @frame())
 }
 
 // Cuts by a wall that every line lies in. The rays outside are dropped, and each edge from one of
@@ -172,10 +174,12 @@ fn Cone.cut_rays(edit self, take wall: Vector) {
   @rays = kept
   @walls.push(wall)
   proof cut_is_right((old self).frame(), row_of(old wall), signs, edges, @frame())
+  proof cut_keeps_level(@level, (old self).frame(), row_of(old wall), signs, @frame())
 
   // A cut only makes walls level if no ray is strictly inside. If it drops none, that's just its
   // own.
   if has_inside { return }
+  proof all_are_kept(signs, signs.size)
   if @rays.size == signs.size {
     @level.add(@walls.size - 1)
   } else {

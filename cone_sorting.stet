@@ -16,6 +16,7 @@ pub fn Cone.sorted(self, order: [Size]) -> Cone {
   rays = @renumbered_rays(sequence, places, level, proof_only(rows_of(walls)))
   cone = Cone { space: @space, walls, rays, lines: @lines, level }
   proof sorted_is_right(@frame(), order, sequence, cone.frame())
+  proof sorting_keeps_level(@frame(), order, sequence, cone.frame())
   cone
 }
 

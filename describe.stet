@@ -158,8 +158,7 @@ fn Sorted.shape(self) -> Shape {
     redundant: @inequalities.labels_of(redundant),
   }
 
-  proof roles.level_walls_flatten(cone)
-  proof occupied_labels_are_right(self, shape, cone.level.list(), flattening, walls, redundant)
+  proof occupied_labels_are_right(self, shape, roles.level_list(cone), flattening, walls, redundant)
   shape
 }
 

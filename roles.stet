@@ -35,7 +35,7 @@ pub spec fn is_dimension(count: Int, cone: Frame) -> Bool {
 // Alone, they leave the point, line, plane or larger space that the region spans, and that has a
 // line for each dimension.
 pub fn dimension(cone: Cone, flattening: [Size]) -> Size {
-  spec level = cone.level.list()
+  spec level = level_list(cone)
   proved require cone.frame().has_point(), every wall in flattening { level.has(wall) }
   proved require forces(cone.frame(), flattening, level)
   claim is_dimension(result, cone.frame())
@@ -43,7 +43,6 @@ pub fn dimension(cone: Cone, flattening: [Size]) -> Size {
   walls = [cone.walls[0]] + vectors_at(cone, flattening)
   lines = lines_along(cone.space + 1, walls)
   spec span = Frame { size: cone.space + 1, walls: rows_of(walls), rays: [], lines: rows_of(lines) }
-  proof level_walls_flatten(cone)
   proof forcing.flat_part_has_dimension(cone.frame(), level, span, flattening)
   lines.size
 }
@@ -51,11 +50,11 @@ pub fn dimension(cone: Cone, flattening: [Size]) -> Size {
 // Returns some of the level walls that keep the region as flat as they all do, with none to spare.
 pub fn flattening_walls(cone: Cone, owners: [Size]) -> List<Size> {
   proved require cone.frame().has_point(), are_owners(owners, cone.frame())
-  claim cone.frame().are_limits(result), every wall in result { cone.level.list().has(wall) }
-  claim just_forces(cone.frame(), owners, result, cone.level.list()), are_whole(owners, result)
+  claim cone.frame().are_limits(result), every wall in result { level_list(cone).has(wall) }
+  claim just_forces(cone.frame(), owners, result, level_list(cone)), are_whole(owners, result)
 
   level = cone.level.list()
-  proof level_walls_flatten(cone)
+  proof level_walls_flatten(cone, level)
   proof ownership.shared_walls_are_level(owners, cone.frame())
   just_enough(Walls.new(cone.space, cone.walls), owners, level, level)
 }
@@ -82,8 +81,7 @@ pub fn kept_walls(cone: Cone, owners: [Size]) -> List<Size> {
 
   flattening = flattening_walls(cone, owners)
   faces = facet_walls(cone)
-  proof level_walls_flatten(cone)
-  proof facets.kept_are_just_enough(cone.frame(), owners, cone.level.list(), flattening, faces)
+  proof facets.kept_are_just_enough(cone.frame(), owners, level_list(cone), flattening, faces)
   proof facets.kept_are_whole(cone.frame(), owners, flattening, faces)
   flattening + faces
 }
@@ -134,13 +132,29 @@ fn vectors_at(cone: Cone, positions: [Size]) -> List<Vector> {
   positions.map(at => cone.walls[at])
 }
 
-// A region's level walls are all limits, and keep it flat by themselves.
-pub proof fn level_walls_flatten(cone: Cone) {
-  spec level = cone.level.list()
+// What `cone.level.list()` gives for a region that isn't empty, for claims that can't call that.
+pub spec fn level_list(cone: Cone) -> List<Size> {
+  opaque
 
-  require cone.frame().has_point()
+  claim are_level_walls(cone.frame(), result)
 
-  claim are_level_walls(cone.frame(), level), forces(cone.frame(), level, level)
+  all = range_list(1, cone.walls.size).map(at => Size(at))
+  prove every wall in 1..cone.walls.size { all[wall - 1] == wall }
+  all.filter(wall => cone.frame().is_level(wall))
+}
 
+// A region's level walls keep it flat by themselves.
+pub proof fn level_walls_flatten(cone: Cone, level: [Size]) {
+  require cone.frame().has_point(), level == cone.level.list()
+  claim level == level_list(cone), forces(cone.frame(), level, level)
+
+  prove every ray in cone.frame().rays { cone.frame().slack(0, ray) == ray.at(cone.space) } by {
+    row.unit_picks_entry(cone.space + 1, cone.space, ray)
+  }
+
+  prove not cone.frame().is_level(0)
+  prove are_level_walls(cone.frame(), level)
+
+  same_members_sorted(level, level_list(cone), (a, b) => a < b)
   forcing.level_walls_force_themselves(cone.frame(), level)
 }

@@ -170,10 +170,11 @@ fn Sorted.view(self, axes: [Int], window: [Interval]) -> View fails ViewError {
   corners = corners_of(seen)
   proof rays_are_corners(scene, @cone.frame(), seen.frame())
 
-  proof roles.level_walls_flatten(seen)
-  dimension = roles.dimension(seen, seen.level.list())
+  level = seen.level.list()
+  proof roles.level_walls_flatten(seen, level)
+  dimension = roles.dimension(seen, level)
   proof corners_span_dimension(seen.frame(), dimension)
-  proof corners_can_be_drawn(seen, seen.level.list(), dimension)
+  proof corners_can_be_drawn(seen, level, dimension)
   around = if dimension == 2 { outline.of_polygon(seen) } else { [] }
   if dimension < axes.size { return View { dimension, corners, outline: around } }
 

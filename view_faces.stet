@@ -113,6 +113,10 @@ fn Sight.boundary_at(self, wall: Size) -> Boundary {
     return :window(@window_ends[at].axis, @window_ends[at].end)
   }
 
+  proof if wall <= @window_ends.size {
+    vector.same_row_is_same_vector(@window_ends[wall - 1].wall, plane)
+  }
+
   proof shadow_leaves_wall(@seen.frame(), @region.cone.frame(), @whole.places, @scene.window, wall)
   walls = @whole.walls_behind(plane, @region.inequalities.owners, @kept)
   labels = @region.inequalities.labels_of(walls)

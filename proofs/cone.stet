@@ -247,6 +247,62 @@ proof fn cut_is_right(before: Frame, wall: Row, signs: [Int], edges: [(Size, Siz
   cutting.cutting_is_right(before, wall, spans, after)
 }
 
+// The new ray lies in every old wall, and is off the new one.
+proof fn halving_keeps_level(level: BitSet, before: Frame, wall: Row, after: Frame) {
+  spec count = before.rays.size
+
+  require is_level_set(level, before), after.walls == before.walls + [wall]
+  require after.rays.size == count + 1, wall.dot(after.rays[count]) > 0
+  require row.is_along(after.rays[count], before.walls)
+  require every i in 0..count {
+    is_slid(after.rays[i], before.rays[i], after.rays[count], wall)
+  }
+
+  claim is_level_set(level, after)
+
+  prove every at in 0..before.walls.size { after.is_level(at) == before.is_level(at) } by {
+    prove every i in 0..count {
+      after.slack(at, after.rays[i]).sign() == before.slack(at, before.rays[i]).sign()
+    }
+  }
+}
+
+// With enough of a ray that's strictly inside the new wall, any old ray is inside it too.
+proof fn cut_keeps_level(level: BitSet, before: Frame, wall: Row, signs: [Int], after: Frame) {
+  require before.is_right(), after.is_right(), after.walls == before.walls + [wall]
+  require is_level_set(level, before), signs.size == before.rays.size
+  require every at, ray in before.rays { signs[at] == wall.dot(ray).sign() }
+  claim if any sign in signs { sign > 0 } { is_level_set(level, after) }
+
+  inside = signs.find_where(sign => sign > 0) else return
+  inner = before.rays[inside]
+  prove is_inside(inner, after.walls), after.slack(before.walls.size, inner) > 0
+  if after.is_level(before.walls.size) { lies_in_level_wall(after, before.walls.size, inner) }
+  prove every at in 0..before.walls.size { after.is_level(at) == before.is_level(at) } by {
+    if before.is_level(at) {
+      prove every ray in after.rays { after.slack(at, ray) == 0 } by {
+        lies_in_level_wall(before, at, ray)
+      }
+    }
+
+    if after.is_level(at) {
+      prove every ray in before.rays { before.slack(at, ray) == 0 } by {
+        lies_in_level_wall(after, at, row.mix(wall.dot(ray).abs(), inner, 1, ray))
+      }
+    }
+  }
+}
+
+proof fn all_are_kept(signs: [Int], end: Int) {
+  require 0 <= end <= signs.size
+  claim kept_before(signs, end).size <= end
+  claim if kept_before(signs, end).size == end {
+    every k, at in kept_before(signs, end) { at == k }
+  }
+
+  if end > 0 { all_are_kept(signs, end - 1) }
+}
+
 spec fn precedes(cone: Frame, i: Int, j: Int) -> Bool {
   0 <= i < cone.rays.size
     and 0 <= j < cone.rays.size
@@ -297,6 +353,16 @@ proof fn sorted_is_right(before: Frame, order: [Size], sequence: [Size], after: 
 
   frame.any_wall_order_is_right(between, after)
   ray_order.neighbors_are_enough(after.rays, after.size - 1)
+}
+
+proof fn sorting_keeps_level(before: Frame, order: [Size], sequence: [Size], after: Frame) {
+  require is_arrangement(order, before.walls.size), after.walls.size == order.size
+  require every place, at in order { after.walls[place] == before.walls[at] }
+  require is_arrangement(sequence, before.rays.size), after.rays.size == sequence.size
+  require every place, at in sequence { after.rays[place] == before.rays[at] }
+  claim every place, at in order { after.is_level(place) == before.is_level(at) }
+
+  prove frame.have_same_rows(before.rays, after.rays)
 }
 
 pub proof fn sorted_cones_are_identical(a: Cone, b: Cone) {
