@@ -144,7 +144,6 @@ fn Cone.halve_line(edit self, at: Size, take wall: Vector) {
   @rays = @rays.map(ray => slide_ray(ray, inward, wall, @walls))
 
   half = Ray { vector: inward, touches: position_set.all_before(@walls.size) }
-  prove half.fits(@space, rows_of(@walls) + [row_of(wall)])
   @rays.push(half)
   @walls.push(wall)
   prove rows_of(@walls) == rows_of(old @walls) + [row_of(old wall)]
@@ -193,13 +192,7 @@ fn touched_by_all(rays: [Ray], wall_count: Size) -> BitSet {
   }
 
   var walls = position_set.all_before(wall_count)
-  for done, ray in rays {
-    invariant every at: Int {
-      walls.has(at) == (0 <= at < wall_count and every k in 0..done { rays[k].touches.has(at) })
-    }
-
-    walls.retain_all(ray.touches)
-  }
+  for ray in rays { walls.retain_all(ray.touches) }
 
   walls
 }

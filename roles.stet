@@ -152,9 +152,6 @@ pub proof fn level_walls_flatten(cone: Cone, level: [Size]) {
     row.unit_picks_entry(cone.space + 1, cone.space, ray)
   }
 
-  prove not cone.frame().is_level(0)
-  prove are_level_walls(cone.frame(), level)
-
   same_members_sorted(level, level_list(cone), (a, b) => a < b)
   forcing.level_walls_force_themselves(cone.frame(), level)
 }

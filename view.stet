@@ -226,8 +226,6 @@ fn window_ends(axes: [Int], window: [Interval]) -> List<WindowEnd> {
 
   var ends = List<WindowEnd>()
   for at, interval in window {
-    invariant are_ends_of(ends, axes, window[..at])
-
     ends.push(WindowEnd { axis: axes[at], end: :low, wall: interval.wall(:low, at, axes.size) })
     ends.push(WindowEnd { axis: axes[at], end: :high, wall: interval.wall(:high, at, axes.size) })
   }

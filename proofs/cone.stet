@@ -54,8 +54,6 @@ proof fn wanted_are_enough(
     }
   } by {
     touches_show_face(cone, at, other, third)
-    prove is_on_shared_face(rays[third], rays[at], rays[other], cone.frame().walls)
-      == is_in_sets_of(third, at, other, rays_on)
     prove is_in_sets_of(third, at, other, rays_on) == is_in_sets_of(third, at, other, sets)
   }
 }
@@ -259,12 +257,6 @@ proof fn halving_keeps_level(level: BitSet, before: Frame, wall: Row, after: Fra
   }
 
   claim is_level_set(level, after)
-
-  prove every at in 0..before.walls.size { after.is_level(at) == before.is_level(at) } by {
-    prove every i in 0..count {
-      after.slack(at, after.rays[i]).sign() == before.slack(at, before.rays[i]).sign()
-    }
-  }
 }
 
 // With enough of a ray that's strictly inside the new wall, any old ray is inside it too.
@@ -361,8 +353,6 @@ proof fn sorting_keeps_level(before: Frame, order: [Size], sequence: [Size], aft
   require is_arrangement(sequence, before.rays.size), after.rays.size == sequence.size
   require every place, at in sequence { after.rays[place] == before.rays[at] }
   claim every place, at in order { after.is_level(place) == before.is_level(at) }
-
-  prove frame.have_same_rows(before.rays, after.rays)
 }
 
 pub proof fn sorted_cones_are_identical(a: Cone, b: Cone) {
