@@ -149,19 +149,19 @@ fn Search.force(edit self, target: Size) {
   @partial.keep_in(wall)
 }
 
-// Adds walls until nothing inside them has slack at one side of a target.
-fn Search.rule_out(edit self, side: Vector) {
-  proved require side.size == @walls.space + 1
+// Adds walls until nothing inside them has slack at `goal`, which is a target or its opposite.
+fn Search.rule_out(edit self, goal: Vector) {
+  proved require goal.size == @walls.space + 1
   proved require every x: Row {
-    row_of(side).dot(x) <= 0 or @walls.frame().is_off(@targets, x)
+    row_of(goal).dot(x) <= 0 or @walls.frame().is_off(@targets, x)
   }
 
-  claim @follows(old self), every x: Row { not @lets_by(x) or row_of(side).dot(x) <= 0 }
+  claim @follows(old self), every x: Row { not @lets_by(x) or row_of(goal).dot(x) <= 0 }
 
   loop {
     decreases @is_added.count(done => not done)
 
-    @stop(@partial.find(side) else return)
+    @stop(@partial.find(goal) else return)
   }
 }
 

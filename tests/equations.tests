@@ -18,7 +18,7 @@ test "a mix's total is one limit, which keeps it flat" {
   expect shape.flattening == ["total"] and shape.redundant == ["sand"]
 }
 
-test "a view names the total by its one label, whichever side of it is used" {
+test "a view names the total by its one label, whichever of its inequalities is used" {
   view = region_of(3, concrete()).view([0, 1])
   expect texts(view.corners) == "(1, 11/3) (1, 11/2) (54/19, 58/19) (40/13, 58/13)"
   expect view.outline == [0, 2, 3, 1]
@@ -88,7 +88,7 @@ test "an equation takes the least Int" {
   expect region.shape() fails Overflow {}
 }
 
-test "a limit that repeats one side of an equation is redundant, even with an earlier label" {
+test "a limit that repeats half of an equation is redundant, even with an earlier label" {
   shape = shape_of(1, [each(at_most("a", [1], 3), at_least("a", [1], 3)), exactly("b", [1], 3)])
   expect shape.flattening == ["b"] and shape.redundant == ["a"]
 }

@@ -21,7 +21,7 @@ test "caps that can't fill the batch are its conflict, whatever the total is cal
   expect shape.redundant == labels_of(floors(count))
 }
 
-test "caps that can't fill the batch conflict with just the low side of its total" {
+test "caps that can't fill the batch conflict with just the low limit on its total" {
   high = at_most("total high", List.filled(30, 1), 100)
   low = at_least("total low", List.filled(30, 1), 100)
   shape = shape_of(30, [high, low] + caps(30, 3) + floors(30))
