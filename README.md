@@ -1,11 +1,24 @@
 # halfspaces
 
-A Stet package that turns linear inequalities and equations in a few dimensions into the exact shape
-of the region that they describe: its corners, edges, faces and endless directions, and which of the
-limits are redundant. It uses the double description method, so you can add limits one at a time
-and look after each. It also gives views of the region on two or three axes, ready to draw.
+This Stet package is for programs that need to show what a set of limits allows, such as the ratios
+in a mix or the clearances between parts. You give it labeled linear inequalities and equations with
+whole-number coefficients, one at a time, and can look at the result after each.
 
-Add it to your project with `stet add PATH_TO_THIS_FOLDER local/halfspaces`, and then:
+It gives you the exact shape of the region that they leave: its corners, edges, faces and endless
+directions. It tells you which limits are redundant, or which ones conflict if nothing meets them
+all. It also gives views of the region on two or three axes, ready to draw.
+
+## Finding a region's shape
+
+Make a project beside this package's folder, which is called halfspaces here, and add the package:
+
+```sh
+stet new triangle tool empty
+cd triangle
+stet add ../halfspaces local/halfspaces
+```
+
+Put this in src/main.stet:
 
 ```stet
 import local/halfspaces { Region, at_least, at_most }
@@ -18,19 +31,39 @@ fn main() {
   region.add(at_most("right", [1, 0], 5))  // x <= 5
 
   shape = region.shape()
-  Console.print(shape.extent.name)  // bounded
-  for vertex in shape.vertices { Console.print("{vertex}") }  // (0, 0), (0, 4/3) and (2, 0)
-  Console.print(shape.redundant.join(", "))  // right
+  Console.print(shape.extent.name)
+  for vertex in shape.vertices { Console.print("{vertex}") }
+  Console.print(shape.redundant.join(", "))
 }
 ```
 
-demo/main.stet is a longer example, which narrows down the ways to mix concrete.
+`stet run src/main.stet` then prints that the region is bounded, its three corners, and the one limit
+that makes no difference:
+
+```text
+bounded
+(0, 0)
+(0, 4/3)
+(2, 0)
+right
+```
+
+**Your project's first `stet prove` or `stet release` takes a minute or two,** since Stet proves
+again what the package's functions require of each other. Later ones use its cache, and your first
+`stet add` and `stet build` take only about 8 seconds in all. `stet add` mentions unproved guards,
+and loops that may not end, but the package's claims rule those out.
+
+For a longer example, run `stet run demo/main.stet` in this package's folder. It narrows down the
+ways to mix concrete.
 
 ## Drawing a mix
 
-A view is the region's shadow on two or three of its axes, cut to a window if you give one. This
-draws the ways to mix concrete as SVG for a web page, with cement going right and sand going up.
-Pointing at a side shows what forms it. The same program is in demo/draw.stet.
+A view is the region's shadow on two or three of its axes, cut to a window if you give one. A point
+is in the shadow if some values of the other axes complete it to a point of the region.
+
+This program draws the ways to mix concrete as SVG for a web page, with cement going right and sand
+going up. Pointing at a side shows what forms it. To try it, run `stet run demo/draw.stet` in this
+package's folder.
 
 ```stet
 import local/halfspaces { Interval, Region, at_least, at_most, exactly }
@@ -100,7 +133,7 @@ shape's faces, so it's in `flattening`, `conflict` or `redundant`.
 | In a `View` | What it is |
 |-|-|
 | `dimension`, `corners` | As in a shape, with just the chosen coordinates. A point or a segment has nothing more. |
-| `outline` | A polygon's corners in order around it, by position, starting at 0. On two axes it runs counterclockwise, with the first axis pointing right and the second up. On three, it goes first to the earlier neighbor. |
+| `outline` | A polygon's corners in order around it, by position, starting at 0. On two axes it runs counterclockwise, with the first axis pointing right and the second up. On three, it goes first to the earlier neighbor. A solid has none of its own. |
 | `sides` | For a polygon on two axes, what forms the side from each corner of the outline to the next |
 | `faces` | A solid's faces, in order of their outlines. Each has an `outline` that starts at its earliest corner and runs counterclockwise as seen from outside, with the axes right-handed, and what it's `formed_by`. |
 
@@ -168,25 +201,23 @@ view_meaning.stet define. theory/ has the geometry, and proofs/ ties it to the c
 the claims of Stet's own lists, sets, big integers, bit sets and shuffle. No rule is left to a check
 at run time.
 
-`stet add` mentions unproved guards, and loops that may not end. The claims rule those out, and
-proved.stet has that checked here, so that your first `stet add` and `stet build` take only about
-8 seconds in all. But **your first `stet prove` or `stet release` takes a minute or two,** since
-Stet proves again what the package's functions require of each other. Later ones use its cache.
-Stet doesn't let code of your own that says `must not panic` call the package, but
-`must only panic explicitly` is fine.
+proved.stet has Stet prove here that no call panics. Even so, Stet doesn't let code of your own that
+says `must not panic` call the package, but `must only panic explicitly` is fine.
 
 ## What's only tested
 
-- Which limits are chosen where several would do: for a face, a conflict, keeping a region flat, or
-  a view's side or face. Also which fault a refused view names, if it has several.
-- That a view names no redundant limit, and so names the same ones once those are removed. The rest
-  of a view depends only on the region's points, which are proved to stay the same.
-- That the test for an edge above agrees with counting dimensions, and that each face has one
-  dimension fewer than the region.
-- That an equation gives the very same corners, edges, directions and outlines as a pair of limits.
-  Both are proved right for the same points, but no claim compares them.
-- How long anything takes.
-- `at_most`, `at_least` and `exactly`, the text of points and errors, and `to_floats`.
+Tests check these things, and no claim covers them:
+- Where several limits would do for a face, a conflict, keeping a region flat, or a view's side or
+  face, the labels decide as NOTES.md says. A refused view with several faults names the first.
+- A view names no redundant limit, and so names the same ones once those are removed. The rest of a
+  view depends only on the region's points, which are proved to stay the same.
+- The test for an edge above agrees with counting dimensions, and each face has one dimension fewer
+  than the region.
+- An equation gives the very same corners, edges, directions and outlines as a pair of limits. Both
+  are proved right for the same points, but no claim compares them.
+- Calls are quick on large inputs like those in the table below.
+- `at_most`, `at_least` and `exactly` make the limits that they name, points and errors have the
+  right text, and `to_floats` rounds a point's coordinates.
 
 tests/ also compares whole shapes and views with brute-force models that share no code with the
 package or its claims. The regions are random, with and without equations: in up to five dimensions
@@ -209,8 +240,9 @@ Times are for an optimized build.
 | A view of a ten-ingredient mix with over 2,000 corners | Under 0.1 s |
 | A view with 1,000 faces | 0.3 s, or 1 s if each is formed by up to eight limits |
 
-The scripts in test/ time large regions, tables and views whose shapes are known. tests/effort.tests
-and tests/tables.tests check that conflicts, equations and limits that change nothing cost little.
+The scripts in test/ time large regions, tables and views whose shapes are known. In tests/,
+effort.tests, padding.tests and tables.tests check that conflicts, equations and limits that change
+nothing cost little.
 
 These can still be slow:
 - **A vast number of corners,** which can grow exponentially with the dimension. The time for
@@ -230,3 +262,10 @@ These can still be slow:
 - **A view of a region with dozens of axes,** since each side or face needs a search for the limits
   that form it. A view of two nutrients out of 60 takes 3 s, and so does the triangle that a plain
   mix of 200 ingredients casts.
+
+## Reading the code
+
+The calls are in halfspaces.stet and view.stet. cone.stet keeps a region's corners and directions by
+the double description method, and describe.stet turns them into a shape. facet_search.stet finds
+the faces. roles.stet finds the limits that keep a region flat, empty or behind a side of its view,
+using the search in wall_search.stet.
