@@ -112,8 +112,21 @@ fn Contacts.covers(self, other: Size, wall: Size) -> Bool {
   proved require @walls.has(wall), @walls.has(other)
   claim result == is_covered_by(@cone.frame(), wall, other)
 
+  @is_under(wall, other) and (other < wall or not @is_under(other, wall))
+}
+
+fn Contacts.is_under(self, wall: Size, other: Size) -> Bool {
+  spec whole = @cone.frame()
+  proved require @walls.has(wall), @walls.has(other)
+  claim result == facets.is_under(whole, wall, other)
+
+  // Neither wall is level, so each one's set has just the rays that lie in it.
+  prove every at, ray in whole.rays {
+    @rays_on[wall].has(at) == (whole.slack(wall, ray) == 0)
+      and @rays_on[other].has(at) == (whole.slack(other, ray) == 0)
+  }
+
   @rays_on[other].has_all(@rays_on[wall])
-    and (other < wall or not @rays_on[wall].has_all(@rays_on[other]))
 }
 
 // Whether these are the positions of just the walls that a ray is on, and that aren't level.
